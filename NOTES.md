@@ -1,0 +1,14 @@
+# Notes
+## Open questions about the spec
+- **Is a surplus limit for each kind, or for all of them?** Here it's one number for each recipient, which limits the surplus units of all kinds together.
+- **Who is worst covered?** Here it's the recipient that has the smallest share of the units it needs. Surplus doesn't count, and penalties only break ties.
+- **May an exchange hurt one recipient to help another more?** Here it may not, since that would undo serving the worst covered first.
+- **Should a pack that may be opened ever go out whole with a surplus?** Here it does, whenever that lowers the penalty, since the spec leaves loose units to the end. A surplus limit of 0 prevents it.
+
+## Rules that must always hold
+1. No unit is lost or made up. For every kind, what's shipped and what remains add up to the starting stock.
+2. Nobody gets more surplus than their limit.
+3. A sealed-only pack is never opened.
+4. Nobody gets a pack that doesn't lower their penalty. That's true of the finished plan too: taking any one pack out of a shipment would raise it.
+5. The shortage, surplus and penalty that a plan reports are those of the goods that it ships.
+6. Nobody goes short while stock that would help them, and that they may have, is left over.
