@@ -1,0 +1,131 @@
+// What the caller gives: the stock, and who needs what.
+
+// A number of units or packs, or a penalty for one unit.
+pub type Count = Int where it >= 0
+
+// The largest total that a request may have. It leaves an Int room to add a few such totals.
+pub const max_total = 1_000_000_000_000_000_000
+
+pub type Seal = sealed_only | may_open
+
+// `contents` has the units of each kind in one pack, and `stock` is the number of packs.
+pub data PackType { name: Text, contents: List<Count>, stock: Count, seal: Seal }
+
+// What a recipient needs of one kind, and what each unit too few or too many costs it.
+pub data Need { units: Count, shortage_penalty: Count, surplus_penalty: Count }
+
+// `surplus_limit` is the most surplus units that it accepts, of all kinds together, or none if it
+// accepts any number.
+pub data Recipient { name: Text, needs: List<Need>, surplus_limit: Count? }
+
+// A pack's contents, a recipient's needs and `loose` each have one item for each of the `kinds`, in
+// the same order. `loose` is the units that are in stock outside any pack, and may be left out.
+pub data Request {
+  kinds: List<Text>,
+  packs: List<PackType>,
+  recipients: List<Recipient>,
+  loose: List<Count> = [],
+}
+
+// Why a request was refused. A Text is the name of the pack type or the recipient that's at fault.
+pub type Problem =
+  | contents_mismatch(Text)
+  | needs_mismatch(Text)
+  | loose_mismatch
+  | pack_too_large(Text)
+  | stock_too_large
+  | needs_too_large
+  | penalty_too_large(Text)
+
+Problem is Shown {
+  fn text(self) -> Text {
+    match self {
+      :contents_mismatch(pack) => "pack {pack} has to give one count for each kind"
+      :needs_mismatch(recipient) => "recipient {recipient} has to give one need for each kind"
+      :loose_mismatch => "the loose stock has to be empty, or give one count for each kind"
+      :pack_too_large(pack) => "pack {pack} holds more than 10^18 units"
+      :stock_too_large => "the stock has more than 10^18 units"
+      :needs_too_large => "the recipients need more than 10^18 units"
+      :penalty_too_large(recipient) => "recipient {recipient}'s penalty could be more than 10^18"
+    }
+  }
+}
+
+// Makes a recipient whose penalties are the same for every kind.
+pub fn Recipient.new(
+  name: Str,
+  needs: [Count],
+  shortage_penalty: Count,
+  surplus_penalty: Count,
+  surplus_limit: Count? = none,
+) -> Recipient {
+  Recipient {
+    name,
+    needs: needs.map(units => Need { units, shortage_penalty, surplus_penalty }),
+    surplus_limit,
+  }
+}
+
+// Whether each list that goes by kind has an item for every kind.
+pub spec fn Request.is_aligned(self) -> Bool {
+  (every pack in @packs { pack.contents.size == @kinds.size })
+    and (every recipient in @recipients { recipient.needs.size == @kinds.size })
+    and (@loose.size == 0 or @loose.size == @kinds.size)
+}
+
+// Refuses a request whose lists don't line up, or whose totals could overflow.
+pub fn check(request: Request) fails Problem {
+  claim if succeeds { request.is_aligned() }
+
+  check_alignment(request)
+  check_stock(request)
+  check_needs(request.recipients)
+}
+
+fn check_alignment(request: Request) fails Problem {
+  claim succeeds == request.is_aligned()
+
+  kinds = request.kinds.size
+  for pack in request.packs {
+    if pack.contents.size != kinds { fail :contents_mismatch(pack.name) }
+  }
+
+  for recipient in request.recipients {
+    if recipient.needs.size != kinds { fail :needs_mismatch(recipient.name) }
+  }
+
+  if not request.loose.is_empty() and request.loose.size != kinds { fail :loose_mismatch }
+}
+
+fn check_stock(request: Request) fails Problem {
+  var stock = total_of(request.loose) else fail :stock_too_large
+  for pack in request.packs {
+    units = total_of(pack.contents) else fail :pack_too_large(pack.name)
+    stock = add_to_total(stock, units, pack.stock) else fail :stock_too_large
+  }
+}
+
+// No recipient's penalty ever goes above the one for getting nothing, so that's the one to limit.
+fn check_needs(recipients: [Recipient]) fails Problem {
+  var units = 0
+  for recipient in recipients {
+    var penalty = 0
+    for need in recipient.needs {
+      units = add_to_total(units, need.units) else fail :needs_too_large
+      penalty = add_to_total(penalty, need.units, need.shortage_penalty)
+        else fail :penalty_too_large(recipient.name)
+    }
+  }
+}
+
+fn total_of(counts: [Count]) -> Count? {
+  var total = 0
+  for count in counts { total = try add_to_total(total, count) }
+  total
+}
+
+// Returns none if the sum is over max_total.
+fn add_to_total(total: Count, count: Count, times: Count = 1) -> Count? {
+  sum = i128(count) * times + total
+  if sum <= max_total { Count(sum) } else { none }
+}
