@@ -1,0 +1,43 @@
+// The terms that the package's claims are written in. None of this is compiled, and none of it
+// calls the code that it judges.
+
+import ./requests { Need, Recipient }
+
+// An item of a list of counts, where a missing one counts as 0.
+pub spec fn at(counts: [Int], index: Int) -> Int { counts.get(index) else 0 }
+
+// What a recipient has of each kind after it gives some units back and takes others.
+pub spec fn traded(units: [Int], given_back: [Int], taken: [Int]) -> [Int] {
+  claim result.size == units.size
+  claim every kind in 0..units.size {
+    result[kind] == units[kind] - at(given_back, kind) + at(taken, kind)
+  }
+
+  range_list(0, units.size).map(kind => at(units, kind) - at(given_back, kind) + at(taken, kind))
+}
+
+pub spec fn shortage_of(need: Need, units: Int) -> Int { max(need.units - units, 0) }
+
+pub spec fn surplus_of(need: Need, units: Int) -> Int { max(units - need.units, 0) }
+
+pub spec fn penalty_of(need: Need, units: Int) -> Int {
+  shortage_of(need, units) * need.shortage_penalty + surplus_of(need, units) * need.surplus_penalty
+}
+
+pub spec fn total_penalty(needs: [Need], units: [Int]) -> Int {
+  last = needs.last() else return 0
+  total_penalty(needs[..needs.size - 1], units) + penalty_of(last, at(units, needs.size - 1))
+}
+
+pub spec fn total_surplus(needs: [Need], units: [Int]) -> Int {
+  last = needs.last() else return 0
+  total_surplus(needs[..needs.size - 1], units) + surplus_of(last, at(units, needs.size - 1))
+}
+
+pub spec fn is_within_limit(recipient: Recipient, units: [Int]) -> Bool {
+  if recipient.surplus_limit is some(limit) {
+    total_surplus(recipient.needs, units) <= limit
+  } else {
+    true
+  }
+}

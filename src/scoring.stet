@@ -1,0 +1,74 @@
+// Measures how well some units suit a recipient. Every list here has one item for each kind.
+
+import ./requests { Need, Recipient }
+import ./rules
+
+// Returns an i128, since the surplus penalty of a pack that's only being considered has no limit.
+fn penalty_for(need: Need, units: Int) -> i128 {
+  claim result == rules.penalty_of(need, units)
+
+  if units < need.units {
+    i128(need.units - units) * need.shortage_penalty
+  } else {
+    i128(units - need.units) * need.surplus_penalty
+  }
+}
+
+pub fn penalty(needs: [Need], units: [Int]) -> i128 {
+  claim result == rules.total_penalty(needs, units)
+
+  var total: i128 = 0
+  for kind, need in needs {
+    invariant total == rules.total_penalty(needs[..kind], units)
+
+    total += penalty_for(need, units[kind])
+  }
+
+  total
+}
+
+// Returns how far a recipient's penalty would fall if it gave some units back and took others.
+// That's negative if it would rise, and none if the recipient would be over its surplus limit.
+pub fn gain(recipient: Recipient, units: [Int], given_back: [Int], taken: [Int]) -> i128? {
+  spec needs = recipient.needs
+  spec after = rules.traded(units, given_back, taken)
+
+  claim (result is not none) == rules.is_within_limit(recipient, after)
+  claim if result is some(fall) {
+    fall == rules.total_penalty(needs, units) - rules.total_penalty(needs, after)
+  }
+
+  var fall: i128 = 0, surplus = 0
+  for kind, need in recipient.needs {
+    invariant surplus == rules.total_surplus(needs[..kind], after)
+    invariant fall
+      == rules.total_penalty(needs[..kind], units) - rules.total_penalty(needs[..kind], after)
+
+    held = units[kind] - given_back[kind] + taken[kind]
+    surplus += max(held - need.units, 0)
+    fall += penalty_for(need, units[kind]) - penalty_for(need, held)
+  }
+
+  if recipient.surplus_limit is some(limit) and surplus > limit { none } else { fall }
+}
+
+// A recipient's place in the queue. It has `covered` of the `needed` units, not counting surplus.
+pub data Turn { recipient: Int, covered: Int, needed: Int, penalty: i128 }
+
+pub fn Turn.new(recipient: Int, needs: [Need], units: [Int]) -> Turn {
+  var covered = 0, needed = 0
+  for kind, need in needs {
+    covered += min(units[kind], need.units)
+    needed += need.units
+  }
+
+  Turn { recipient, covered, needed, penalty: penalty(needs, units) }
+}
+
+// The worst covered goes first, then the one with the higher penalty, then the one listed first.
+// A recipient that needs nothing has no share to compare, so it mustn't be in a queue.
+pub fn goes_before(a: Turn, b: Turn) -> Bool {
+  // Cross-multiplying compares the two shares exactly.
+  (i128(a.covered) * b.needed, b.penalty, a.recipient)
+    < (i128(b.covered) * a.needed, a.penalty, b.recipient)
+}
