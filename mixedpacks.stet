@@ -2,12 +2,26 @@
 
 pub module
 
+import ./src/ledger { Ledger }
+import ./src/plans
 import ./src/requests
+import ./src/serving
 
 pub type Count = requests.Count
 pub type Need = requests.Need
 pub type PackType = requests.PackType
+pub type Plan = plans.Plan
 pub type Problem = requests.Problem
 pub type Recipient = requests.Recipient
 pub type Request = requests.Request
 pub type Seal = requests.Seal
+pub type Shipment = plans.Shipment
+
+// Decides who gets what. The same request always gives the same plan.
+pub fn share_out(request: Request) -> Plan fails Problem {
+  requests.check(request)
+
+  var ledger = Ledger(request)
+  serving.serve(edit ledger)
+  plans.plan_of(ledger)
+}

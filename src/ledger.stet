@@ -1,0 +1,50 @@
+// Records where every pack and unit is. Goods only move through the methods here, and the other
+// modules just choose the moves. Recipients, pack types and kinds are positions in the request.
+
+import ./requests { Count, Request }
+import ./scoring { Turn }
+
+// What one recipient has. `packs` goes by pack type, and `units` counts what's in them by kind.
+pub data Holding { packs: List<Count>, units: List<Count> }
+
+pub type Ledger {
+  pub readonly request: read Request,
+  pub readonly holdings: List<Holding>,
+  pub readonly packs_left: List<Count>,
+  no_units: List<Count>,
+}
+
+// Starts with everything in stock.
+pub fn Ledger.new(request: Request) -> Ledger {
+  no_packs = List.filled(request.packs.size, Count(0))
+  no_units = List.filled(request.kinds.size, Count(0))
+
+  Ledger {
+    request,
+    holdings: List.filled(request.recipients.size, Holding { packs: no_packs, units: no_units }),
+    packs_left: request.packs.map(pack => pack.stock),
+    no_units,
+  }
+}
+
+pub fn Ledger.turn(self, recipient: Int) -> Turn {
+  Turn(recipient, @request.recipients[recipient].needs, @holdings[recipient].units)
+}
+
+// How far one more pack would lower a recipient's penalty, or none if its surplus limit forbids it.
+pub fn Ledger.gain_from(self, recipient: Int, pack: Int) -> i128? {
+  contents = @request.packs[pack].contents
+  scoring.gain(@request.recipients[recipient], @holdings[recipient].units, @no_units, contents)
+}
+
+// Moves one pack from the stock to a recipient.
+pub fn Ledger.send(edit self, recipient: Int, pack: Int) {
+  edit holding = @holdings[recipient]
+  @packs_left[pack] -= 1
+  holding.packs[pack] += 1
+  add_units(edit holding.units, @request.packs[pack].contents)
+}
+
+fn add_units(edit units: [Count], added: [Count]) {
+  for kind in 0..units.size { units[kind] += added[kind] }
+}

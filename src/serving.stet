@@ -1,0 +1,61 @@
+// Sends whole packs, one at a time, to whichever recipient is worst covered.
+
+import ./ledger { Ledger }
+import ./scoring { Turn, goes_before }
+
+// A pack type that would help a recipient. `gain` is how much it would when it was last scored.
+data Candidate { pack: Int, gain: i128, units: Int, may_open: Bool }
+
+// The larger gain is the more useful. Ties go to the smaller pack and then to a sealed-only one,
+// since that leaves the most for others.
+fn is_more_useful(a: Candidate, b: Candidate) -> Bool {
+  (b.gain, a.units, a.may_open, a.pack) < (a.gain, b.units, b.may_open, b.pack)
+}
+
+// Sends packs until none that's in stock would help anyone.
+pub fn serve(edit ledger: Ledger) {
+  var candidates = List.filled_by(ledger.holdings.size, each => candidates_for(ledger, each))
+  var queue = Heap<Turn>()
+  for recipient, packs in candidates {
+    if not packs.is_empty() { queue.push(ledger.turn(recipient), goes_before) }
+  }
+
+  while queue.pop(goes_before) is some(turn) {
+    recipient = turn.recipient
+    pack = most_useful(ledger, recipient, edit candidates[recipient]) else continue
+    ledger.send(recipient, pack)
+    queue.push(ledger.turn(recipient), goes_before)
+  }
+}
+
+fn candidates_for(ledger: Ledger, recipient: Int) -> Heap<Candidate> {
+  var candidates = Heap<Candidate>()
+  for pack, pack_type in ledger.request.packs {
+    gain = useful_gain(ledger, recipient, pack) else continue
+    units = pack_type.contents.sum()
+    may_open = pack_type.seal is :may_open
+    candidates.push(Candidate { pack, gain, units, may_open }, is_more_useful)
+  }
+
+  candidates
+}
+
+// A pack's gain can only fall as a recipient gets more. So if the first candidate's gain hasn't
+// changed, it's still the best, and the others needn't be scored again.
+fn most_useful(ledger: Ledger, recipient: Int, edit candidates: Heap<Candidate>) -> Int? {
+  loop {
+    first = copy try candidates.peek()
+    match useful_gain(ledger, recipient, first.pack) {
+      some(gain) if gain == first.gain => return first.pack
+      some(gain) => candidates.replace_first(Candidate { ..first, gain }, is_more_useful)
+      none => candidates.pop(is_more_useful)
+    }
+  }
+}
+
+// Returns none unless the pack is in stock, fits the surplus limit and lowers the penalty.
+fn useful_gain(ledger: Ledger, recipient: Int, pack: Int) -> i128? {
+  if ledger.packs_left[pack] == 0 { return none }
+  gain = try ledger.gain_from(recipient, pack)
+  if gain > 0 { gain } else { none }
+}

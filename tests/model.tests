@@ -1,0 +1,85 @@
+// A slow and plain version of the spec, which calls none of the package's code.
+
+import mixedpacks { Recipient, Request }
+
+// The units of each kind in some packs.
+pub fn units_in(request: Request, packs: [Int]) -> List<Int> {
+  var units = List.filled(request.kinds.size, 0)
+  for pack, count in packs { units = plus(units, request.packs[pack].contents, count) }
+  units
+}
+
+pub fn plus(units: [Int], more: [Int], times: Int = 1) -> List<Int> {
+  List.filled_by(units.size, kind => units[kind] + more[kind] * times)
+}
+
+pub fn shortage(recipient: Recipient, units: [Int]) -> List<Int> {
+  List.filled_by(units.size, kind => max(recipient.needs[kind].units - units[kind], 0))
+}
+
+pub fn surplus(recipient: Recipient, units: [Int]) -> List<Int> {
+  List.filled_by(units.size, kind => max(units[kind] - recipient.needs[kind].units, 0))
+}
+
+pub fn penalty(recipient: Recipient, units: [Int]) -> i128 {
+  var total: i128 = 0
+  for kind, count in shortage(recipient, units) {
+    total += i128(count) * recipient.needs[kind].shortage_penalty
+  }
+
+  for kind, count in surplus(recipient, units) {
+    total += i128(count) * recipient.needs[kind].surplus_penalty
+  }
+
+  total
+}
+
+pub fn fits(recipient: Recipient, units: [Int]) -> Bool {
+  limit = recipient.surplus_limit else return true
+  surplus(recipient, units).sum() <= limit
+}
+
+pub fn is_better(recipient: Recipient, before: [Int], after: [Int]) -> Bool {
+  fits(recipient, after) and penalty(recipient, after) < penalty(recipient, before)
+}
+
+// Of the recipients that can be helped, the one that's served next. Floats are exact enough for the
+// small requests that this is given.
+fn worst_covered(request: Request, units: [List<Int>], can_be_helped: fn(Int) -> Bool) -> Int? {
+  List.filled_by(units.size, who => who).filter(can_be_helped).min_by(who => {
+    recipient = request.recipients[who]
+    missing = F64(shortage(recipient, units[who]).sum())
+    needed = F64(recipient.needs.sum(need => need.units))
+    (-missing / needed, -Int(penalty(recipient, units[who])))
+  })
+}
+
+fn most_useful(request: Request, stock: [Int], recipient: Recipient, units: [Int]) -> Int? {
+  List
+    .filled_by(stock.size, pack => pack)
+    .filter(pack => {
+      stock[pack] > 0 and is_better(recipient, units, plus(units, request.packs[pack].contents))
+    })
+    .min_by(pack => {
+      contents = request.packs[pack].contents
+      may_open = request.packs[pack].seal == :may_open
+      (Int(penalty(recipient, plus(units, contents))), contents.sum(), may_open)
+    })
+}
+
+// The packs that each recipient has once the worst covered has been served again and again.
+pub fn served(request: Request) -> List<List<Int>> {
+  var stock = request.packs.map(pack => Int(pack.stock))
+  var sent = List.filled(request.recipients.size, List.filled(stock.size, 0))
+  loop {
+    units = sent.map(packs => units_in(request, packs))
+    best = List.filled_by(sent.size, who => {
+      most_useful(request, stock, request.recipients[who], units[who])
+    })
+
+    next = worst_covered(request, units, who => best[who] is not none) else return sent
+    pack = best[next] else panic("it can be helped")
+    stock[pack] -= 1
+    sent[next][pack] += 1
+  }
+}

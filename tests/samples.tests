@@ -1,0 +1,52 @@
+// Ways to make requests for the tests.
+
+import mixedpacks { Count, Need, PackType, Recipient, Request }
+import random
+
+pub fn sealed(contents: [Count], stock: Count) -> PackType {
+  PackType { name: "sealed", contents, stock, seal: :sealed_only }
+}
+
+pub fn openable(contents: [Count], stock: Count) -> PackType {
+  PackType { name: "openable", contents, stock, seal: :may_open }
+}
+
+// A recipient that pays 2 for each unit too few, and 1 for each unit too many.
+pub fn needing(needs: [Count], surplus_limit: Count? = none) -> Recipient {
+  Recipient("shop", needs, 2, 1, surplus_limit)
+}
+
+pub fn request_of(packs: [PackType], recipients: [Recipient], loose: [Count] = []) -> Request {
+  kinds = List.filled_by(recipients[0].needs.size, kind => "kind {kind}")
+  Request { kinds, packs, recipients, loose }
+}
+
+// The numbers are small, so that ties, zeros and scarce stock are all common.
+pub fn small_request(edit rng: random.Rng) -> Request {
+  kinds = List.filled_by(rng.below(5), kind => "kind {kind}")
+  packs = List.filled_by(rng.below(6), index => PackType {
+    name: "pack {index}",
+    contents: kinds.map(_ => Count(rng.below(4))),
+    stock: rng.below(7),
+    seal: if rng.below(2) == 0 { :sealed_only } else { :may_open },
+  })
+
+  recipients = List.filled_by(rng.below(6), index => Recipient {
+    name: "recipient {index}",
+    needs: kinds.map(_ => Need {
+      units: rng.below(10),
+      shortage_penalty: rng.below(4),
+      surplus_penalty: rng.below(3),
+    }),
+    surplus_limit: if rng.below(2) == 0 { none } else { rng.below(5) },
+  })
+
+  loose = if rng.below(2) == 0 { List<Count>() } else { kinds.map(_ => Count(rng.below(4))) }
+  Request { kinds, packs, recipients, loose }
+}
+
+// One seed makes many requests, since few of them reach the rarer moves.
+pub fn small_requests(seed: u64) -> List<Request> {
+  var rng = random.new(seed)
+  List.filled_by(40, _ => small_request(edit rng))
+}

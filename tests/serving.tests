@@ -1,0 +1,39 @@
+import mixedpacks { Recipient, Request, share_out }
+import ../src/ledger { Ledger }
+import ../src/serving
+import ./model
+import ./samples { needing, openable, request_of, sealed, small_requests }
+
+fn served(request: Request) -> List<List<Int>> {
+  var ledger = Ledger(request)
+  serving.serve(edit ledger)
+  ledger.holdings.map(holding => holding.packs.map(count => Int(count)))
+}
+
+test "a plan gives the packs, the units, the shortage, the surplus and what's left" {
+  plan = share_out(request_of([sealed([2, 1], 9)], [needing([3, 3], 1)]))
+  shipment = plan.shipments[0]
+  expect shipment.packs == [2] and shipment.units == [4, 2] and plan.packs_left == [7]
+  expect shipment.shortage == [0, 1] and shipment.surplus == [1, 0] and shipment.penalty == 3
+}
+
+test "a request that's refused gives no plan" {
+  expect share_out(request_of([sealed([1], 1)], [needing([1, 1])])) fails :contents_mismatch(_)
+}
+
+test "scarce packs are shared in proportion to need" {
+  expect served(request_of([sealed([1], 20)], [needing([10]), needing([30])])) == [[5], [15]]
+}
+
+test "a pack that leaves the penalty as it was stays in stock" {
+  expect served(request_of([sealed([3], 1)], [needing([1])])) == [[0]]
+  expect served(request_of([sealed([3], 1)], [Recipient("keen", [1], 3, 1)])) == [[1]]
+}
+
+test "a sealed-only pack goes before an equal one that could be opened" {
+  expect served(request_of([openable([2], 1), sealed([2], 1)], [needing([2])])) == [[0, 1]]
+}
+
+test "serving agrees with the plain model" (seed: u64) {
+  for request in small_requests(seed) { expect served(request) == model.served(request) }
+}
