@@ -2,6 +2,7 @@
 
 pub module
 
+import ./src/exchanges
 import ./src/ledger { Ledger }
 import ./src/plans
 import ./src/requests
@@ -22,6 +23,17 @@ pub fn share_out(request: Request) -> Plan fails Problem {
   requests.check(request)
 
   var ledger = Ledger(request)
-  serving.serve(edit ledger)
+  place_whole_packs(edit ledger)
   plans.plan_of(ledger)
+}
+
+// An exchange can free a pack, or make room for one, so this goes round until nothing changes. That
+// has to happen, since each move lowers the total penalty, or else leaves it and sends fewer packs.
+fn place_whole_packs(edit ledger: Ledger) {
+  loop {
+    serving.serve(edit ledger)
+    if not exchanges.take_back_spares(edit ledger) and not exchanges.exchange(edit ledger) {
+      return
+    }
+  }
 }

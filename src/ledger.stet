@@ -2,7 +2,7 @@
 // modules just choose the moves. Recipients, pack types and kinds are positions in the request.
 
 import ./requests { Count, Request }
-import ./scoring { Turn }
+import ./scoring { Turn, goes_before }
 
 // What one recipient has. `packs` goes by pack type, and `units` counts what's in them by kind.
 pub data Holding { packs: List<Count>, units: List<Count> }
@@ -27,14 +27,41 @@ pub fn Ledger.new(request: Request) -> Ledger {
   }
 }
 
+pub fn Ledger.recipients(self) -> List<Int> { List.filled_by(@holdings.size, each => each) }
+
 pub fn Ledger.turn(self, recipient: Int) -> Turn {
   Turn(recipient, @request.recipients[recipient].needs, @holdings[recipient].units)
+}
+
+// Queues some recipients, each of which has to need something. Pop it with `goes_before`.
+pub fn Ledger.queue_of(self, recipients: [Int]) -> Heap<Turn> {
+  Heap.of(recipients.map(recipient => @turn(recipient)), goes_before)
 }
 
 // How far one more pack would lower a recipient's penalty, or none if its surplus limit forbids it.
 pub fn Ledger.gain_from(self, recipient: Int, pack: Int) -> i128? {
   contents = @request.packs[pack].contents
   scoring.gain(@request.recipients[recipient], @holdings[recipient].units, @no_units, contents)
+}
+
+// How far a recipient's penalty would fall without one of its packs.
+pub fn Ledger.gain_without(self, recipient: Int, pack: Int) -> i128? {
+  contents = @request.packs[pack].contents
+  scoring.gain(@request.recipients[recipient], @holdings[recipient].units, contents, @no_units)
+}
+
+// The same for taking one pack in place of another. It's none if the recipient hasn't that other.
+pub fn Ledger.gain_from_trade(self, recipient: Int, given: Int, taken: Int) -> i128? {
+  holding = @holdings[recipient]
+  if holding.packs[given] == 0 { return none }
+
+  packs = @request.packs
+  scoring.gain(
+    @request.recipients[recipient],
+    holding.units,
+    packs[given].contents,
+    packs[taken].contents,
+  )
 }
 
 // Moves one pack from the stock to a recipient.
@@ -45,6 +72,23 @@ pub fn Ledger.send(edit self, recipient: Int, pack: Int) {
   add_units(edit holding.units, @request.packs[pack].contents)
 }
 
+// Moves one pack from a recipient to the stock.
+pub fn Ledger.take_back(edit self, recipient: Int, pack: Int) {
+  edit holding = @holdings[recipient]
+  @packs_left[pack] += 1
+  holding.packs[pack] -= 1
+  remove_units(edit holding.units, @request.packs[pack].contents)
+}
+
+pub fn Ledger.trade(edit self, recipient: Int, given: Int, taken: Int) {
+  @take_back(recipient, given)
+  @send(recipient, taken)
+}
+
 fn add_units(edit units: [Count], added: [Count]) {
   for kind in 0..units.size { units[kind] += added[kind] }
+}
+
+fn remove_units(edit units: [Count], removed: [Count]) {
+  for kind in 0..units.size { units[kind] -= removed[kind] }
 }

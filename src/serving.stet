@@ -1,7 +1,7 @@
 // Sends whole packs, one at a time, to whichever recipient is worst covered.
 
 import ./ledger { Ledger }
-import ./scoring { Turn, goes_before }
+import ./scoring { goes_before }
 
 // A pack type that would help a recipient. `gain` is how much it would when it was last scored.
 data Candidate { pack: Int, gain: i128, units: Int, may_open: Bool }
@@ -14,12 +14,9 @@ fn is_more_useful(a: Candidate, b: Candidate) -> Bool {
 
 // Sends packs until none that's in stock would help anyone.
 pub fn serve(edit ledger: Ledger) {
-  var candidates = List.filled_by(ledger.holdings.size, each => candidates_for(ledger, each))
-  var queue = Heap<Turn>()
-  for recipient, packs in candidates {
-    if not packs.is_empty() { queue.push(ledger.turn(recipient), goes_before) }
-  }
-
+  recipients = ledger.recipients()
+  var candidates = recipients.map(each => candidates_for(ledger, each))
+  var queue = ledger.queue_of(recipients.filter(each => not candidates[each].is_empty()))
   while queue.pop(goes_before) is some(turn) {
     recipient = turn.recipient
     pack = most_useful(ledger, recipient, edit candidates[recipient]) else continue
