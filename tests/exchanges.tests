@@ -1,5 +1,6 @@
-import mixedpacks { Count, Recipient, Request, share_out }
-import ./samples { needing, request_of, sealed }
+import mixedpacks { Count, Plan, Recipient, Request, share_out }
+import ./model { fits, is_better, penalty, plus, units_in }
+import ./samples { needing, request_of, sealed, small_requests }
 
 fn packs_sent(request: Request) -> List<List<Count>> {
   share_out(request).shipments.map(shipment => shipment.packs)
@@ -21,4 +22,72 @@ test "a pack that's traded in goes to someone else who needs it" {
   packs = [sealed([5, 0], 1), sealed([3, 1], 2)]
   first = Recipient("first", [6, 2], 9, 1)
   expect packs_sent(request_of(packs, [first, needing([5, 0], 0)])) == [[0, 2], [1, 0]]
+}
+
+test "two recipients swap packs when one gains and the other loses nothing" {
+  packs = [sealed([2, 0], 1), sealed([1, 1], 1)]
+  recipients = [needing([9, 9]), needing([2, 0])]
+  expect packs_sent(request_of(packs, recipients)) == [[0, 1], [1, 0]]
+}
+
+test "a pack is passed on when its holder does as well with one from the stock" {
+  packs = [sealed([2, 0], 1), sealed([1, 1], 2)]
+  recipients = [needing([2, 1], 0), needing([2, 0], 0)]
+  expect packs_sent(request_of(packs, recipients)) == [[0, 1], [1, 0]]
+}
+
+test "nobody is made worse off to help someone else more" {
+  packs = [sealed([3, 0], 1), sealed([1, 1], 1)]
+  recipients = [needing([99, 99]), Recipient("second", [3, 0], 50, 0)]
+  expect packs_sent(request_of(packs, recipients)) == [[1, 0], [0, 1]]
+}
+
+test "nobody ends with a higher penalty than serving gave it" (seed: u64) {
+  for request in small_requests(seed) {
+    sent = packs_sent(request)
+    for who, served in model.served(request) {
+      recipient = request.recipients[who]
+      before = penalty(recipient, units_in(request, served))
+      expect penalty(recipient, units_in(request, sent[who])) <= before
+    }
+  }
+}
+
+test "no exchange that would help is left untried" (seed: u64) {
+  for request in small_requests(seed) {
+    plan = share_out(request)
+    for wanted in 0..request.packs.size {
+      for other in 0..request.packs.size {
+        if other != wanted { expect_no_exchange(request, plan, wanted, other) }
+      }
+    }
+  }
+}
+
+fn expect_no_exchange(request: Request, plan: Plan, wanted: Int, other: Int) {
+  for who, recipient in request.recipients {
+    has_partner = List.filled_by(plan.shipments.size, each => each).any(each => {
+      each != who
+        and gain_from_trade(request, plan, each, wanted, other) is some(gain)
+        and gain >= 0
+    })
+
+    if gain_from_trade(request, plan, who, other, wanted) is some(gain) and gain > 0 {
+      expect plan.packs_left[wanted] == 0 and not has_partner
+    }
+
+    units = units_in(request, plan.shipments[who].packs)
+    if is_better(recipient, units, plus(units, request.packs[wanted].contents)) {
+      expect plan.packs_left[other] == 0 or not has_partner
+    }
+  }
+}
+
+fn gain_from_trade(request: Request, plan: Plan, who: Int, given: Int, taken: Int) -> i128? {
+  recipient = request.recipients[who]
+  packs = plan.shipments[who].packs
+  before = units_in(request, packs)
+  after = plus(plus(before, request.packs[given].contents, -1), request.packs[taken].contents)
+  if packs[given] == 0 or not fits(recipient, after) { return none }
+  penalty(recipient, before) - penalty(recipient, after)
 }
