@@ -4,6 +4,7 @@ pub module
 
 import ./src/exchanges
 import ./src/ledger { Ledger }
+import ./src/loose_units
 import ./src/plans
 import ./src/requests
 import ./src/serving
@@ -24,6 +25,7 @@ pub fn share_out(request: Request) -> Plan fails Problem {
 
   var ledger = Ledger(request)
   place_whole_packs(edit ledger)
+  loose_units.top_up(edit ledger)
   plans.plan_of(ledger)
 }
 

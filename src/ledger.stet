@@ -4,13 +4,16 @@
 import ./requests { Count, Request }
 import ./scoring { Turn, goes_before }
 
-// What one recipient has. `packs` goes by pack type, and `units` counts what's in them by kind.
-pub data Holding { packs: List<Count>, units: List<Count> }
+// What one recipient has. `packs` goes by pack type, and the others by kind. `units` counts both
+// the loose units and those in the packs.
+pub data Holding { packs: List<Count>, loose: List<Count>, units: List<Count> }
 
 pub type Ledger {
   pub readonly request: read Request,
   pub readonly holdings: List<Holding>,
   pub readonly packs_left: List<Count>,
+  pub readonly loose_left: List<Count>,
+  pub readonly opened: List<Count>,
   no_units: List<Count>,
 }
 
@@ -18,11 +21,14 @@ pub type Ledger {
 pub fn Ledger.new(request: Request) -> Ledger {
   no_packs = List.filled(request.packs.size, Count(0))
   no_units = List.filled(request.kinds.size, Count(0))
+  nothing = Holding { packs: no_packs, loose: no_units, units: no_units }
 
   Ledger {
     request,
-    holdings: List.filled(request.recipients.size, Holding { packs: no_packs, units: no_units }),
+    holdings: List.filled(request.recipients.size, nothing),
     packs_left: request.packs.map(pack => pack.stock),
+    loose_left: if request.loose.is_empty() { no_units } else { request.loose },
+    opened: no_packs,
     no_units,
   }
 }
@@ -69,7 +75,7 @@ pub fn Ledger.send(edit self, recipient: Int, pack: Int) {
   edit holding = @holdings[recipient]
   @packs_left[pack] -= 1
   holding.packs[pack] += 1
-  add_units(edit holding.units, @request.packs[pack].contents)
+  add_units(edit holding.units, @request.packs[pack].contents, 1)
 }
 
 // Moves one pack from a recipient to the stock.
@@ -77,7 +83,7 @@ pub fn Ledger.take_back(edit self, recipient: Int, pack: Int) {
   edit holding = @holdings[recipient]
   @packs_left[pack] += 1
   holding.packs[pack] -= 1
-  remove_units(edit holding.units, @request.packs[pack].contents)
+  add_units(edit holding.units, @request.packs[pack].contents, -1)
 }
 
 pub fn Ledger.trade(edit self, recipient: Int, given: Int, taken: Int) {
@@ -85,10 +91,28 @@ pub fn Ledger.trade(edit self, recipient: Int, given: Int, taken: Int) {
   @send(recipient, taken)
 }
 
-fn add_units(edit units: [Count], added: [Count]) {
-  for kind in 0..units.size { units[kind] += added[kind] }
+// Turns packs in stock into loose units.
+pub fn Ledger.open(edit self, pack: Int, count: Count) {
+  @packs_left[pack] -= count
+  @opened[pack] += count
+  add_units(edit @loose_left, @request.packs[pack].contents, count)
 }
 
-fn remove_units(edit units: [Count], removed: [Count]) {
-  for kind in 0..units.size { units[kind] -= removed[kind] }
+// Undoes `open`.
+pub fn Ledger.leave_closed(edit self, pack: Int, count: Count) {
+  @packs_left[pack] += count
+  @opened[pack] -= count
+  add_units(edit @loose_left, @request.packs[pack].contents, -count)
+}
+
+// Moves loose units from the stock to a recipient.
+pub fn Ledger.send_loose(edit self, recipient: Int, kind: Int, count: Count) {
+  edit holding = @holdings[recipient]
+  @loose_left[kind] -= count
+  holding.loose[kind] += count
+  holding.units[kind] += count
+}
+
+fn add_units(edit units: [Count], contents: [Count], times: Int) {
+  for kind in 0..units.size { units[kind] += contents[kind] * times }
 }

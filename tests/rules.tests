@@ -12,17 +12,19 @@ pub fn expect_rules(request: Request, plan: Plan) {
   expect_nothing_lost(request, plan)
   expect_true_reports(request, plan)
   expect_no_unwanted_packs(request, plan)
+  expect_no_unwanted_opening(request, plan)
   expect_no_help_left(request, plan)
 }
 
 fn expect_nothing_lost(request: Request, plan: Plan) {
   for pack, pack_type in request.packs {
     sent = plan.shipments.sum(shipment => shipment.packs[pack])
-    expect sent + plan.packs_left[pack] == pack_type.stock
+    expect sent + plan.opened[pack] + plan.packs_left[pack] == pack_type.stock
   }
 
-  var total = units_in(request, plan.packs_left)
+  var total = plus(units_in(request, plan.packs_left), plan.loose_left)
   for shipment in plan.shipments { total = plus(total, shipment.units) }
+  if not request.loose.is_empty() { total = plus(total, request.loose, -1) }
   expect total == units_in(request, request.packs.map(pack => pack.stock))
 }
 
@@ -30,7 +32,7 @@ fn expect_true_reports(request: Request, plan: Plan) {
   expect plan.shipments.size == request.recipients.size
   for who, recipient in request.recipients {
     shipment = plan.shipments[who]
-    units = units_in(request, shipment.packs)
+    units = plus(units_in(request, shipment.packs), shipment.loose)
     expect shipment.recipient == recipient.name and shipment.units == units
     expect shipment.shortage == model.shortage(recipient, units)
     expect shipment.surplus == model.surplus(recipient, units)
@@ -49,12 +51,36 @@ fn expect_no_unwanted_packs(request: Request, plan: Plan) {
   }
 }
 
+fn expect_no_unwanted_opening(request: Request, plan: Plan) {
+  for pack, pack_type in request.packs {
+    if plan.opened[pack] == 0 { continue }
+    expect pack_type.seal == :may_open
+    expect plus(plan.loose_left, pack_type.contents, -1).any(count => count < 0)
+  }
+
+  for who, shipment in plan.shipments {
+    for kind, need in request.recipients[who].needs {
+      if shipment.loose[kind] == 0 { continue }
+      expect shipment.surplus[kind] == 0 and need.shortage_penalty > 0
+    }
+  }
+}
+
 fn expect_no_help_left(request: Request, plan: Plan) {
+  openable = List.filled_by(request.packs.size, pack => {
+    if request.packs[pack].seal == :may_open { plan.packs_left[pack] } else { 0 }
+  })
+
+  obtainable = plus(units_in(request, openable), plan.loose_left)
   for who, recipient in request.recipients {
     units = plan.shipments[who].units
     for pack, count in plan.packs_left {
       if count == 0 { continue }
       expect not is_better(recipient, units, plus(units, request.packs[pack].contents))
+    }
+
+    for kind, need in recipient.needs {
+      if units[kind] < need.units and need.shortage_penalty > 0 { expect obtainable[kind] == 0 }
     }
   }
 }

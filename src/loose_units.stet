@@ -1,0 +1,113 @@
+// Fills the shortages that whole packs left, with loose units, and opens packs to get more.
+
+import ./ledger { Ledger }
+import ./requests { Count }
+import ./scoring { goes_before }
+
+// A turn gives one unit, or this fraction of the recipient's whole need if that's more. Otherwise
+// a need that's counted in grams or tablets could take billions of turns.
+const turns_for_a_whole_need = 1000
+
+// Sends loose units to the worst-covered recipient, until there are none that anyone lacks.
+pub fn top_up(edit ledger: Ledger) {
+  var lacking = units_lacking(ledger), obtainable = units_obtainable(ledger)
+  var queue = ledger.queue_of(ledger.recipients().filter(each => ledger.turn(each).penalty > 0))
+  while queue.pop(goes_before) is some(turn) {
+    recipient = turn.recipient
+    kind = most_urgent_kind(ledger, recipient, obtainable) else continue
+    portion = min(max(turn.needed / turns_for_a_whole_need, 1), lack(ledger, recipient, kind))
+    if ledger.loose_left[kind] == 0 { open_packs(edit ledger, kind, portion, lacking) }
+
+    count = min(portion, ledger.loose_left[kind])
+    ledger.send_loose(recipient, kind, count)
+    lacking[kind] -= count
+    obtainable[kind] -= count
+    queue.push(ledger.turn(recipient), goes_before)
+  }
+
+  close_unused_packs(edit ledger)
+}
+
+// How many more units of a kind would each lower a recipient's penalty.
+fn lack(ledger: Ledger, recipient: Int, kind: Int) -> Count {
+  need = ledger.request.recipients[recipient].needs[kind]
+  if need.shortage_penalty == 0 { return 0 }
+  max(need.units - ledger.holdings[recipient].units[kind], 0)
+}
+
+fn units_lacking(ledger: Ledger) -> List<Int> {
+  recipients = ledger.recipients()
+  List.filled_by(ledger.loose_left.size, kind => recipients.sum(each => lack(ledger, each, kind)))
+}
+
+// The units of each kind that are loose, or in packs that may be opened.
+fn units_obtainable(ledger: Ledger) -> List<Int> {
+  var units = ledger.loose_left.map(count => Int(count))
+  for pack, pack_type in ledger.request.packs {
+    if pack_type.seal is :sealed_only { continue }
+    for kind, count in pack_type.contents { units[kind] += count * ledger.packs_left[pack] }
+  }
+
+  units
+}
+
+// The kind with the highest shortage penalty, and among those the one that the recipient lacks
+// most.
+fn most_urgent_kind(ledger: Ledger, recipient: Int, obtainable: [Int]) -> Int? {
+  var best: Int? = none, best_urgency = (0, 0)
+  for kind, need in ledger.request.recipients[recipient].needs {
+    missing = lack(ledger, recipient, kind)
+    urgency = (Int(need.shortage_penalty), Int(missing))
+    if missing > 0 and obtainable[kind] > 0 and urgency > best_urgency {
+      best = kind
+      best_urgency = urgency
+    }
+  }
+
+  best
+}
+
+// Opens packs of one type, enough for a portion of a kind if the stock has that many.
+fn open_packs(edit ledger: Ledger, kind: Int, portion: Count, lacking: [Int]) {
+  pack = best_pack_to_open(ledger, kind, lacking) else panic("an obtainable unit is in some pack")
+  enough = portion.ceil_div(ledger.request.packs[pack].contents[kind])
+  ledger.open(pack, min(enough, ledger.packs_left[pack]))
+}
+
+// Of the packs that could supply a kind, the one with the fewest units that nobody would get, and
+// among those the one with the most of that kind.
+fn best_pack_to_open(ledger: Ledger, kind: Int, lacking: [Int]) -> Int? {
+  var best: Int? = none, best_cost = (0, 0)
+  for pack, pack_type in ledger.request.packs {
+    contents = pack_type.contents
+    if pack_type.seal is :sealed_only or ledger.packs_left[pack] == 0 or contents[kind] == 0 {
+      continue
+    }
+
+    cost = (leftovers(contents, ledger.loose_left, lacking), -contents[kind])
+    if best is none or cost < best_cost {
+      best = pack
+      best_cost = cost
+    }
+  }
+
+  best
+}
+
+fn leftovers(contents: [Count], loose: [Count], lacking: [Int]) -> Int {
+  var total = 0
+  for kind, count in contents { total += max(count - max(lacking[kind] - loose[kind], 0), 0) }
+  total
+}
+
+// A pack that's opened for one kind can also cover what an earlier one was opened for.
+fn close_unused_packs(edit ledger: Ledger) {
+  for pack in 0..ledger.opened.size {
+    var unused = ledger.opened[pack]
+    for kind, count in ledger.request.packs[pack].contents {
+      if count > 0 { unused = min(unused, ledger.loose_left[kind] / count) }
+    }
+
+    ledger.leave_closed(pack, unused)
+  }
+}
