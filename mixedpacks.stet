@@ -5,6 +5,7 @@ pub module
 import ./src/exchanges
 import ./src/ledger { Ledger }
 import ./src/loose_units
+import ./src/offers { Offers }
 import ./src/plans
 import ./src/requests
 import ./src/serving
@@ -32,10 +33,10 @@ pub fn share_out(request: Request) -> Plan fails Problem {
 // An exchange can free a pack, or make room for one, so this goes round until nothing changes. That
 // has to happen, since each move lowers the total penalty, or else leaves it and sends fewer packs.
 fn place_whole_packs(edit ledger: Ledger) {
+  var offers = Offers.new()
   loop {
     serving.serve(edit ledger)
-    if not exchanges.take_back_spares(edit ledger) and not exchanges.exchange(edit ledger) {
-      return
-    }
+    if exchanges.take_back_spares(edit ledger) { continue }
+    if not exchanges.exchange(edit ledger, edit offers) { return }
   }
 }

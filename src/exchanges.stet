@@ -2,6 +2,7 @@
 // in which recipients were served. Each function here returns whether it changed anything.
 
 import ./ledger { Ledger }
+import ./offers { Offers, Trade, helps, is_harmless }
 import ./scoring { goes_before }
 
 // Takes back the packs that no longer lower their holder's penalty, because of what it got later.
@@ -20,23 +21,23 @@ pub fn take_back_spares(edit ledger: Ledger) -> Bool {
   has_changed
 }
 
-// Tries each pack type in place of each other one.
-pub fn exchange(edit ledger: Ledger) -> Bool {
-  // These go out of date as packs move, so every exchange is scored again just before it's made.
-  recipients = ledger.recipients()
-  holders = List.filled_by(ledger.packs_left.size, pack => {
-    recipients.filter(each => ledger.holdings[each].packs[pack] > 0)
-  })
-
+// Tries each pack type in place of each other one. The market goes out of date as packs move, so
+// every exchange is scored again just before it's made.
+pub fn exchange(edit ledger: Ledger, edit offers: Offers) -> Bool {
+  market = offers.market(ledger)
   var has_changed = false
-  for wanted in 0..holders.size {
-    takers = recipients.filter(each => helps(ledger.gain_from(each, wanted)))
-    for other in 0..holders.size {
-      if other == wanted { continue }
+  for wanted in 0..ledger.packs_left.size {
+    for other in 0..ledger.packs_left.size {
+      willing = market.willing.get(Trade { given: wanted, taken: other }) else []
+      var partners = Partners { given: wanted, taken: other, willing }
 
-      traders = holders[other].filter(each => helps(ledger.gain_from_trade(each, other, wanted)))
-      if trade(edit ledger, traders, holders[wanted], other, wanted) { has_changed = true }
-      if pass_on(edit ledger, takers, holders[wanted], other, wanted) { has_changed = true }
+      if market.traders.get(Trade { given: other, taken: wanted }) is some(traders) {
+        if trade(edit ledger, traders, edit partners) { has_changed = true }
+      }
+
+      if market.takers.get(wanted) is some(takers) {
+        if pass_on(edit ledger, takers, edit partners) { has_changed = true }
+      }
     }
   }
 
@@ -45,10 +46,10 @@ pub fn exchange(edit ledger: Ledger) -> Bool {
 
 // Each trader gives up a pack for one that suits it better. That comes from the stock while there
 // is any, and then from a holder that takes the trader's pack in its place.
-fn trade(edit ledger: Ledger, traders: [Int], holders: [Int], given: Int, wanted: Int) -> Bool {
-  if traders.is_empty() { return false }
+fn trade(edit ledger: Ledger, traders: [Int], edit partners: Partners) -> Bool {
+  (given, wanted) = (partners.taken, partners.given)
+  if ledger.packs_left[wanted] == 0 and partners.willing.is_empty() { return false }
 
-  var partners = Partners(ledger, holders, wanted, given)
   var queue = ledger.queue_of(traders), has_changed = false
   while queue.pop(goes_before) is some(turn) {
     trader = turn.recipient
@@ -71,13 +72,10 @@ fn trade(edit ledger: Ledger, traders: [Int], holders: [Int], given: Int, wanted
 }
 
 // Each taker gets a pack that has run out, from a holder that takes another from the stock instead.
-fn pass_on(edit ledger: Ledger, takers: [Int], holders: [Int], spare: Int, wanted: Int) -> Bool {
-  if takers.is_empty() or ledger.packs_left[wanted] > 0 or ledger.packs_left[spare] == 0 {
-    return false
-  }
-
-  var partners = Partners(ledger, holders, wanted, spare)
+fn pass_on(edit ledger: Ledger, takers: [Int], edit partners: Partners) -> Bool {
+  (spare, wanted) = (partners.taken, partners.given)
   if partners.willing.is_empty() { return false }
+  if ledger.packs_left[wanted] > 0 or ledger.packs_left[spare] == 0 { return false }
 
   var queue = ledger.queue_of(takers), has_changed = false
   while ledger.packs_left[spare] > 0 and queue.pop(goes_before) is some(turn) {
@@ -97,11 +95,6 @@ fn pass_on(edit ledger: Ledger, takers: [Int], holders: [Int], spare: Int, wante
 // The recipients that would be no worse off with a pack of type `taken` in place of a `given`.
 type Partners { given: Int, taken: Int, willing: List<Int> }
 
-fn Partners.new(ledger: Ledger, holders: [Int], given: Int, taken: Int) -> Partners {
-  willing = holders.filter(each => is_harmless(ledger.gain_from_trade(each, given, taken)))
-  Partners { given, taken, willing }
-}
-
 // Finds one that's still willing, other than the recipient who is asking.
 fn Partners.next_for(edit self, ledger: Ledger, asker: Int) -> Int? {
   for index in reverse 0..@willing.size {
@@ -113,7 +106,3 @@ fn Partners.next_for(edit self, ledger: Ledger, asker: Int) -> Int? {
 
   none
 }
-
-fn helps(gain: i128?) -> Bool { gain is some(fall) and fall > 0 }
-
-fn is_harmless(gain: i128?) -> Bool { gain is some(fall) and fall >= 0 }

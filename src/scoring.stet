@@ -7,11 +7,9 @@ import ./rules
 fn penalty_for(need: Need, units: Int) -> i128 {
   claim result == rules.penalty_of(need, units)
 
-  if units < need.units {
-    i128(need.units - units) * need.shortage_penalty
-  } else {
-    i128(units - need.units) * need.surplus_penalty
-  }
+  excess = units - need.units
+  rate = if excess < 0 { -need.shortage_penalty } else { need.surplus_penalty }
+  i128(excess) * rate
 }
 
 pub fn penalty(needs: [Need], units: [Int]) -> i128 {
@@ -46,7 +44,9 @@ pub fn gain(recipient: Recipient, units: [Int], given_back: [Int], taken: [Int])
 
     held = units[kind] - given_back[kind] + taken[kind]
     surplus += max(held - need.units, 0)
-    fall += penalty_for(need, units[kind]) - penalty_for(need, held)
+    if held != units[kind] {
+      fall += penalty_for(need, units[kind]) - penalty_for(need, held)
+    }
   }
 
   if recipient.surplus_limit is some(limit) and surplus > limit { none } else { fall }
