@@ -1,0 +1,79 @@
+// Requests at the edges: the largest numbers that are allowed, and long lists.
+
+import mixedpacks { Count, Need, PackType, Recipient, Request, share_out }
+import random
+import ./rules { expect_rules }
+import ./samples { needing, openable, request_of, sealed }
+
+const largest = 1_000_000_000_000_000_000
+
+test "a request with nothing in it has an empty plan" {
+  plan = share_out(Request { kinds: [], packs: [], recipients: [] })
+  expect plan.shipments.is_empty() and plan.packs_left.is_empty() and plan.loose_left.is_empty()
+}
+
+test "an empty pack is neither sent nor opened" {
+  plan = share_out(request_of([openable([0], Int.max_value())], [needing([5])]))
+  expect plan.packs_left == [Int.max_value()] and plan.shipments[0].shortage == [5]
+}
+
+test "the largest stock can go to the largest need" {
+  plan = share_out(request_of([sealed([largest], 1)], [Recipient("all", [largest], 1, 1)]))
+  expect plan.shipments[0].units == [largest] and plan.shipments[0].penalty == 0
+}
+
+test "a surplus whose penalty wouldn't fit in an Int is still weighed" {
+  plan =
+    share_out(request_of([openable([largest], 1)], [Recipient("one", [1], 1, Int.max_value())]))
+  expect plan.shipments[0].loose == [1] and plan.loose_left == [largest - 1]
+}
+
+fn one_of(edit rng: random.Rng, counts: [Count]) -> Count { counts[rng.below(counts.size)] }
+
+// The stocks are small, since whole packs are sent one at a time.
+fn huge_request(edit rng: random.Rng) -> Request {
+  amounts: List<Count> = [0, 1, 7, 1_000_000_007, largest / 50, largest / 41]
+  packs = List.filled_by(3, _ => PackType {
+    name: "pack",
+    contents: List.filled_by(2, _ => one_of(edit rng, amounts)),
+    stock: rng.below(4),
+    seal: if rng.below(2) == 0 { :sealed_only } else { :may_open },
+  })
+
+  recipients = List.filled_by(3, _ => Recipient {
+    name: "recipient",
+    needs: List.filled_by(2, _ => {
+      units = one_of(edit rng, amounts)
+      Need {
+        units,
+        shortage_penalty: one_of(edit rng, [0, 1, largest / 2 / max(units, 1)]),
+        surplus_penalty: one_of(edit rng, [0, 1, Int.max_value()]),
+      }
+    }),
+    surplus_limit: one_of(edit rng, [0, largest / 50, Int.max_value()]),
+  })
+
+  request_of(packs, recipients, List.filled_by(2, _ => one_of(edit rng, amounts)))
+}
+
+test "plans with huge numbers keep the rules" (seed: u64) {
+  var rng = random.new(seed)
+  request = huge_request(edit rng)
+  expect_rules(request, share_out(request))
+}
+
+test "a plan for hundreds of recipients keeps the rules, with too little stock or too much" {
+  var rng = random.new(7)
+  stock = each(150, 600)
+  packs = List.filled_by(10, index => {
+    contents = List.filled_by(6, _ => Count(rng.below(5)))
+    if index % 2 == 0 { sealed(contents, stock) } else { openable(contents, stock) }
+  })
+
+  recipients = List.filled_by(300, _ => {
+    needing(List.filled_by(6, _ => Count(rng.below(40))), Count(rng.below(12)))
+  })
+
+  request = request_of(packs, recipients)
+  expect_rules(request, share_out(request))
+}
