@@ -7,6 +7,7 @@ import ./src/ledger { Ledger }
 import ./src/loose_units
 import ./src/offers { Offers }
 import ./src/plans
+import ./src/promises
 import ./src/requests
 import ./src/serving
 
@@ -22,6 +23,15 @@ pub type Shipment = plans.Shipment
 
 // Decides who gets what. The same request always gives the same plan.
 pub fn share_out(request: Request) -> Plan fails Problem {
+  claim if succeeds { promises.is_complete(request, result) }
+  claim if succeeds { promises.loses_no_unit(request, result) }
+  claim if succeeds { promises.loses_no_pack(request, result) }
+  claim if succeeds {
+    every who, recipient in request.recipients {
+      promises.is_true_report(request, recipient, result.shipments[who])
+    }
+  }
+
   requests.check(request)
 
   var ledger = Ledger(request)

@@ -2,6 +2,7 @@
 // modules just choose the moves. Recipients, pack types and kinds are positions in the request.
 
 import ./requests { Count, Request }
+import ./rules { at, packed, starting_units }
 import ./scoring { Turn, goes_before }
 
 // What one recipient has. `packs` goes by pack type, and the others by kind. `units` counts both
@@ -16,17 +17,59 @@ pub type Ledger {
   pub readonly opened: List<Count>,
   no_units: List<Count>,
 }
+  claim @request.is_aligned() and @holdings.size == @request.recipients.size
+  claim @packs_left.size == @request.packs.size and @opened.size == @request.packs.size
+  claim @loose_left.size == @request.kinds.size and @no_units.size == @request.kinds.size
+  claim every count in @no_units { count == 0 }
+  claim every holding in @holdings { is_counted(@request, holding) }
+
+  // Every pack is with a recipient, opened or in stock.
+  claim every pack in 0..@request.packs.size {
+    @holdings.sum(holding => at(holding.packs, pack)) + @opened[pack] + @packs_left[pack]
+      == @request.packs[pack].stock
+  }
+
+  // Every unit is with a recipient or in stock.
+  claim every kind in 0..@request.kinds.size {
+    @holdings.sum(holding => at(holding.units, kind))
+        + packed(@request.packs, @packs_left, kind)
+        + @loose_left[kind]
+      == starting_units(@request, kind)
+  }
+
+// Whether a holding's units are those of its packs, plus its loose ones.
+pub spec fn is_counted(request: Request, holding: Holding) -> Bool {
+  holding.packs.size == request.packs.size
+    and holding.loose.size == request.kinds.size
+    and holding.units.size == request.kinds.size
+    and every kind in 0..request.kinds.size {
+      holding.units[kind] == packed(request.packs, holding.packs, kind) + holding.loose[kind]
+    }
+}
 
 // Starts with everything in stock.
 pub fn Ledger.new(request: Request) -> Ledger {
+  proved require request.is_aligned()
+  claim identical(result.request, request)
+
   no_packs = List.filled(request.packs.size, Count(0))
   no_units = List.filled(request.kinds.size, Count(0))
   nothing = Holding { packs: no_packs, loose: no_units, units: no_units }
+  packs_left = request.packs.map(pack => pack.stock)
+
+  prove every kind in 0..request.kinds.size {
+    packed(request.packs, no_packs, kind) == 0
+      and packed(request.packs, packs_left, kind) + at(request.loose, kind)
+        == starting_units(request, kind)
+  } by {
+    rules.packed_when_empty(request.packs, no_packs, kind)
+    rules.packed_when_full(request.packs, packs_left, kind)
+  }
 
   Ledger {
     request,
     holdings: List.filled(request.recipients.size, nothing),
-    packs_left: request.packs.map(pack => pack.stock),
+    packs_left,
     loose_left: if request.loose.is_empty() { no_units } else { request.loose },
     opened: no_packs,
     no_units,
@@ -73,16 +116,16 @@ pub fn Ledger.gain_from_trade(self, recipient: Int, given: Int, taken: Int) -> i
 // Moves one pack from the stock to a recipient.
 pub fn Ledger.send(edit self, recipient: Int, pack: Int) {
   edit holding = @holdings[recipient]
-  @packs_left[pack] -= 1
-  holding.packs[pack] += 1
+  add_packs(@request, edit @packs_left, pack, -1)
+  add_packs(@request, edit holding.packs, pack, 1)
   add_units(edit holding.units, @request.packs[pack].contents, 1)
 }
 
 // Moves one pack from a recipient to the stock.
 pub fn Ledger.take_back(edit self, recipient: Int, pack: Int) {
   edit holding = @holdings[recipient]
-  @packs_left[pack] += 1
-  holding.packs[pack] -= 1
+  add_packs(@request, edit @packs_left, pack, 1)
+  add_packs(@request, edit holding.packs, pack, -1)
   add_units(edit holding.units, @request.packs[pack].contents, -1)
 }
 
@@ -93,14 +136,14 @@ pub fn Ledger.trade(edit self, recipient: Int, given: Int, taken: Int) {
 
 // Turns packs in stock into loose units.
 pub fn Ledger.open(edit self, pack: Int, count: Count) {
-  @packs_left[pack] -= count
+  add_packs(@request, edit @packs_left, pack, -count)
   @opened[pack] += count
   add_units(edit @loose_left, @request.packs[pack].contents, count)
 }
 
 // Undoes `open`.
 pub fn Ledger.leave_closed(edit self, pack: Int, count: Count) {
-  @packs_left[pack] += count
+  add_packs(@request, edit @packs_left, pack, count)
   @opened[pack] -= count
   add_units(edit @loose_left, @request.packs[pack].contents, -count)
 }
@@ -113,6 +156,27 @@ pub fn Ledger.send_loose(edit self, recipient: Int, kind: Int, count: Count) {
   holding.units[kind] += count
 }
 
+fn add_packs(request: Request, edit counts: List<Count>, pack: Int, count: Int) {
+  proved require request.is_aligned() and counts.size == request.packs.size
+  claim 0 <= pack < counts.size and counts.size == old counts.size
+  claim every each in 0..counts.size {
+    counts[each] == (old counts)[each] + if each == pack { count } else { 0 }
+  }
+
+  claim every kind in 0..request.kinds.size {
+    packed(request.packs, counts, kind)
+      == packed(request.packs, old counts, kind) + request.packs[pack].contents[kind] * count
+  } by {
+    rules.packed_after_adding(request.packs, old counts, counts, pack, count, kind)
+  }
+
+  counts[pack] += count
+}
+
 fn add_units(edit units: [Count], contents: [Count], times: Int) {
+  claim every kind in 0..units.size {
+    units[kind] == (old units)[kind] + at(contents, kind) * times
+  }
+
   for kind in 0..units.size { units[kind] += contents[kind] * times }
 }

@@ -2,6 +2,7 @@
 
 import ./ledger { Holding, Ledger }
 import ./requests { Count, Recipient }
+import ./rules
 import ./scoring
 
 pub data Shipment {
@@ -22,6 +23,12 @@ pub data Plan {
 }
 
 pub fn plan_of(ledger: Ledger) -> Plan {
+  claim result.opened == ledger.opened and result.packs_left == ledger.packs_left
+  claim result.loose_left == ledger.loose_left and result.shipments.size == ledger.holdings.size
+  claim every who, shipment in result.shipments {
+    describes(shipment, ledger.request.recipients[who], ledger.holdings[who])
+  }
+
   recipients = ledger.request.recipients
   Plan {
     shipments: List.filled_by(recipients.size, i => shipment_of(recipients[i], ledger.holdings[i])),
@@ -32,6 +39,8 @@ pub fn plan_of(ledger: Ledger) -> Plan {
 }
 
 fn shipment_of(recipient: Recipient, holding: Holding) -> Shipment {
+  claim describes(result, recipient, holding)
+
   needs = recipient.needs
   units = holding.units
   Shipment {
@@ -43,4 +52,20 @@ fn shipment_of(recipient: Recipient, holding: Holding) -> Shipment {
     surplus: List.filled_by(needs.size, kind => Count(max(units[kind] - needs[kind].units, 0))),
     penalty: Int(scoring.penalty(needs, units)),
   }
+}
+
+pub spec fn describes(shipment: Shipment, recipient: Recipient, holding: Holding) -> Bool {
+  needs = recipient.needs
+  shipment.recipient == recipient.name
+    and shipment.packs == holding.packs
+    and shipment.loose == holding.loose
+    and shipment.units == holding.units
+    and shipment.penalty == rules.total_penalty(needs, holding.units)
+    and shipment.shortage.size == needs.size
+    and shipment.surplus.size == needs.size
+    and every kind, need in needs {
+      units = rules.at(holding.units, kind)
+      shipment.shortage[kind] == rules.shortage_of(need, units)
+        and shipment.surplus[kind] == rules.surplus_of(need, units)
+    }
 }

@@ -1,7 +1,7 @@
 // The terms that the package's claims are written in. None of this is compiled, and none of it
 // calls the code that it judges.
 
-import ./requests { Need, Recipient }
+import ./requests { Need, PackType, Recipient, Request }
 
 // An item of a list of counts, where a missing one counts as 0.
 pub spec fn at(counts: [Int], index: Int) -> Int { counts.get(index) else 0 }
@@ -39,5 +39,49 @@ pub spec fn is_within_limit(recipient: Recipient, units: [Int]) -> Bool {
     total_surplus(recipient.needs, units) <= limit
   } else {
     true
+  }
+}
+
+// The units of one kind that are inside some packs. `counts` goes by pack type.
+pub spec fn packed(types: [PackType], counts: [Int], kind: Int) -> Int {
+  last = types.last() else return 0
+  packed(types[..types.size - 1], counts, kind)
+    + at(counts, types.size - 1) * at(last.contents, kind)
+}
+
+pub spec fn starting_units(request: Request, kind: Int) -> Int {
+  request.packs.sum(pack => pack.stock * at(pack.contents, kind)) + at(request.loose, kind)
+}
+
+pub proof fn packed_when_empty(types: [PackType], counts: [Int], kind: Int) {
+  require every pack in 0..types.size { at(counts, pack) == 0 }
+  claim packed(types, counts, kind) == 0
+}
+
+pub proof fn packed_when_full(types: [PackType], counts: [Int], kind: Int) {
+  require every pack in 0..types.size { at(counts, pack) == types[pack].stock }
+  claim packed(types, counts, kind) == types.sum(pack => pack.stock * at(pack.contents, kind))
+}
+
+// Adding packs of one type adds their contents.
+pub proof fn packed_after_adding(
+  types: [PackType],
+  before: [Int],
+  after: [Int],
+  pack: Int,
+  count: Int,
+  kind: Int,
+) {
+  require 0 <= pack
+  require every each in 0..types.size {
+    at(after, each) == at(before, each) + if each == pack { count } else { 0 }
+  }
+
+  claim packed(types, after, kind)
+    == packed(types, before, kind)
+      + if pack < types.size { count * at(types[pack].contents, kind) } else { 0 }
+
+  if types.size > 0 {
+    packed_after_adding(types[..types.size - 1], before, after, pack, count, kind)
   }
 }

@@ -1,0 +1,49 @@
+// What `share_out` claims of every plan. These are the rules in NOTES.md.
+
+import ./plans { Plan, Shipment }
+import ./requests { Recipient, Request }
+import ./rules { at, packed, shortage_of, starting_units, surplus_of, total_penalty }
+
+// Every list in the plan has an item for each recipient, pack type or kind.
+pub spec fn is_complete(request: Request, plan: Plan) -> Bool {
+  kinds = request.kinds.size
+  packs = request.packs.size
+  plan.shipments.size == request.recipients.size
+    and plan.opened.size == packs
+    and plan.packs_left.size == packs
+    and plan.loose_left.size == kinds
+    and every shipment in plan.shipments {
+      shipment.packs.size == packs
+        and shipment.loose.size == kinds
+        and shipment.units.size == kinds
+        and shipment.shortage.size == kinds
+        and shipment.surplus.size == kinds
+    }
+}
+
+pub spec fn loses_no_unit(request: Request, plan: Plan) -> Bool {
+  every kind in 0..request.kinds.size {
+    shipped = plan.shipments.sum(shipment => at(shipment.units, kind))
+    remaining = packed(request.packs, plan.packs_left, kind) + at(plan.loose_left, kind)
+    shipped + remaining == starting_units(request, kind)
+  }
+}
+
+pub spec fn loses_no_pack(request: Request, plan: Plan) -> Bool {
+  every pack, pack_type in request.packs {
+    shipped = plan.shipments.sum(shipment => at(shipment.packs, pack))
+    shipped + at(plan.opened, pack) + at(plan.packs_left, pack) == pack_type.stock
+  }
+}
+
+// A shipment's figures are those of the packs and loose units that it lists.
+pub spec fn is_true_report(request: Request, recipient: Recipient, shipment: Shipment) -> Bool {
+  shipment.recipient == recipient.name
+    and shipment.penalty == total_penalty(recipient.needs, shipment.units)
+    and every kind, need in recipient.needs {
+      units = packed(request.packs, shipment.packs, kind) + at(shipment.loose, kind)
+      at(shipment.units, kind) == units
+        and at(shipment.shortage, kind) == shortage_of(need, units)
+        and at(shipment.surplus, kind) == surplus_of(need, units)
+    }
+}
