@@ -9,6 +9,7 @@ import ./src/offers { Offers }
 import ./src/plans
 import ./src/promises
 import ./src/requests
+import ./src/rules
 import ./src/serving
 
 pub type Count = requests.Count
@@ -26,9 +27,11 @@ pub fn share_out(request: Request) -> Plan fails Problem {
   claim if succeeds { promises.is_complete(request, result) }
   claim if succeeds { promises.loses_no_unit(request, result) }
   claim if succeeds { promises.loses_no_pack(request, result) }
+  claim if succeeds { promises.keeps_seals(request, result) }
   claim if succeeds {
     every who, recipient in request.recipients {
       promises.is_true_report(request, recipient, result.shipments[who])
+        and rules.is_within_limit(recipient, result.shipments[who].units)
     }
   }
 

@@ -97,6 +97,10 @@ type Partners { given: Int, taken: Int, willing: List<Int> }
 
 // Finds one that's still willing, other than the recipient who is asking.
 fn Partners.next_for(edit self, ledger: Ledger, asker: Int) -> Int? {
+  claim if result is some(partner) {
+    partner != asker and ledger.has_room(partner, @given, @taken)
+  }
+
   for index in reverse 0..@willing.size {
     partner = @willing[index]
     if partner == asker { continue }

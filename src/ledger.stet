@@ -2,7 +2,7 @@
 // modules just choose the moves. Recipients, pack types and kinds are positions in the request.
 
 import ./requests { Count, Request }
-import ./rules { at, packed, starting_units }
+import ./rules { at, is_within_limit, packed, starting_units, traded }
 import ./scoring { Turn, goes_before }
 
 // What one recipient has. `packs` goes by pack type, and the others by kind. `units` counts both
@@ -37,6 +37,9 @@ pub type Ledger {
       == starting_units(@request, kind)
   }
 
+  claim every who, holding in @holdings { is_within_limit(@request.recipients[who], holding.units) }
+  claim every pack, count in @opened { count == 0 or @request.packs[pack].seal is :may_open }
+
 // Whether a holding's units are those of its packs, plus its loose ones.
 pub spec fn is_counted(request: Request, holding: Holding) -> Bool {
   holding.packs.size == request.packs.size
@@ -66,6 +69,10 @@ pub fn Ledger.new(request: Request) -> Ledger {
     rules.packed_when_full(request.packs, packs_left, kind)
   }
 
+  prove every recipient in request.recipients { is_within_limit(recipient, no_units) } by {
+    rules.no_surplus(recipient.needs, no_units)
+  }
+
   Ledger {
     request,
     holdings: List.filled(request.recipients.size, nothing),
@@ -87,8 +94,27 @@ pub fn Ledger.queue_of(self, recipients: [Int]) -> Heap<Turn> {
   Heap.of(recipients.map(recipient => @turn(recipient)), goes_before)
 }
 
+// What a recipient would have after it gave back one pack and took another. Either may be none.
+pub spec fn Ledger.units_after(self, recipient: Int, given: Int?, taken: Int?) -> [Int] {
+  holding = @holdings.get(recipient) else return []
+  traded(holding.units, contents_of(@request, given), contents_of(@request, taken))
+}
+
+spec fn contents_of(request: Request, pack: Int?) -> [Int] {
+  index = pack else return []
+  pack_type = request.packs.get(index) else return []
+  pack_type.contents
+}
+
+pub spec fn Ledger.has_room(self, recipient: Int, given: Int?, taken: Int) -> Bool {
+  @request.recipients.get(recipient) is some(who)
+    and is_within_limit(who, @units_after(recipient, given, taken))
+}
+
 // How far one more pack would lower a recipient's penalty, or none if its surplus limit forbids it.
 pub fn Ledger.gain_from(self, recipient: Int, pack: Int) -> i128? {
+  claim if result is not none { @has_room(recipient, none, pack) }
+
   contents = @request.packs[pack].contents
   scoring.gain(@request.recipients[recipient], @holdings[recipient].units, @no_units, contents)
 }
@@ -101,6 +127,8 @@ pub fn Ledger.gain_without(self, recipient: Int, pack: Int) -> i128? {
 
 // The same for taking one pack in place of another. It's none if the recipient hasn't that other.
 pub fn Ledger.gain_from_trade(self, recipient: Int, given: Int, taken: Int) -> i128? {
+  claim if result is not none { @has_room(recipient, given, taken) }
+
   holding = @holdings[recipient]
   if holding.packs[given] == 0 { return none }
 
@@ -115,30 +143,63 @@ pub fn Ledger.gain_from_trade(self, recipient: Int, given: Int, taken: Int) -> i
 
 // Moves one pack from the stock to a recipient.
 pub fn Ledger.send(edit self, recipient: Int, pack: Int) {
+  proved require @has_room(recipient, none, pack)
+  claim only_changes(old @holdings, @holdings, recipient)
+
   edit holding = @holdings[recipient]
   add_packs(@request, edit @packs_left, pack, -1)
   add_packs(@request, edit holding.packs, pack, 1)
   add_units(edit holding.units, @request.packs[pack].contents, 1)
+  proof rules.surplus_at_most(
+    @request.recipients[recipient].needs,
+    holding.units,
+    (old self).units_after(recipient, none, pack),
+  )
 }
 
 // Moves one pack from a recipient to the stock.
 pub fn Ledger.take_back(edit self, recipient: Int, pack: Int) {
+  claim only_changes(old @holdings, @holdings, recipient)
+  claim every taken: Int {
+    if (old self).has_room(recipient, pack, taken) { @has_room(recipient, none, taken) }
+  } by {
+    rules.surplus_at_most(
+      @request.recipients[recipient].needs,
+      @units_after(recipient, none, taken),
+      (old self).units_after(recipient, pack, taken),
+    )
+  }
+
   edit holding = @holdings[recipient]
   add_packs(@request, edit @packs_left, pack, 1)
   add_packs(@request, edit holding.packs, pack, -1)
   add_units(edit holding.units, @request.packs[pack].contents, -1)
+  proof rules.surplus_at_most(
+    @request.recipients[recipient].needs,
+    holding.units,
+    (old @holdings)[recipient].units,
+  )
 }
 
 pub fn Ledger.trade(edit self, recipient: Int, given: Int, taken: Int) {
+  proved require @has_room(recipient, given, taken)
+  claim only_changes(old @holdings, @holdings, recipient)
+
   @take_back(recipient, given)
   @send(recipient, taken)
 }
 
 // Turns packs in stock into loose units.
 pub fn Ledger.open(edit self, pack: Int, count: Count) {
+  proved require @may_open(pack)
+
   add_packs(@request, edit @packs_left, pack, -count)
   @opened[pack] += count
   add_units(edit @loose_left, @request.packs[pack].contents, count)
+}
+
+pub spec fn Ledger.may_open(self, pack: Int) -> Bool {
+  @request.packs.get(pack) is some(pack_type) and pack_type.seal is :may_open
 }
 
 // Undoes `open`.
@@ -150,10 +211,30 @@ pub fn Ledger.leave_closed(edit self, pack: Int, count: Count) {
 
 // Moves loose units from the stock to a recipient.
 pub fn Ledger.send_loose(edit self, recipient: Int, kind: Int, count: Count) {
+  proved require @is_short(recipient, kind, count)
+
   edit holding = @holdings[recipient]
   @loose_left[kind] -= count
   holding.loose[kind] += count
   holding.units[kind] += count
+  proof rules.surplus_at_most(
+    @request.recipients[recipient].needs,
+    holding.units,
+    (old @holdings)[recipient].units,
+  )
+}
+
+// Whether a recipient's shortage of a kind is at least `count`.
+pub spec fn Ledger.is_short(self, recipient: Int, kind: Int, count: Int) -> Bool {
+  @request.recipients.get(recipient) is some(who)
+    and who.needs.get(kind) is some(need)
+    and @holdings.get(recipient) is some(holding)
+    and count <= rules.shortage_of(need, at(holding.units, kind))
+}
+
+pub spec fn only_changes(before: [Holding], after: [Holding], recipient: Int) -> Bool {
+  after.size == before.size
+    and every who, holding in after { who == recipient or identical(holding, before[who]) }
 }
 
 fn add_packs(request: Request, edit counts: List<Count>, pack: Int, count: Int) {

@@ -77,8 +77,12 @@ fn open_packs(edit ledger: Ledger, kind: Int, portion: Count, lacking: [Int]) {
 // Of the packs that could supply a kind, the one with the fewest units that nobody would get, and
 // among those the one with the most of that kind.
 fn best_pack_to_open(ledger: Ledger, kind: Int, lacking: [Int]) -> Int? {
+  claim if result is some(pack) { ledger.may_open(pack) }
+
   var best: Int? = none, best_cost = (0, 0)
   for pack, pack_type in ledger.request.packs {
+    invariant if best is some(chosen) { ledger.may_open(chosen) }
+
     contents = pack_type.contents
     if pack_type.seal is :sealed_only or ledger.packs_left[pack] == 0 or contents[kind] == 0 {
       continue

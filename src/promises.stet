@@ -47,3 +47,9 @@ pub spec fn is_true_report(request: Request, recipient: Recipient, shipment: Shi
         and at(shipment.surplus, kind) == surplus_of(need, units)
     }
 }
+
+pub spec fn keeps_seals(request: Request, plan: Plan) -> Bool {
+  every pack, pack_type in request.packs {
+    if pack_type.seal is :sealed_only { at(plan.opened, pack) == 0 }
+  }
+}

@@ -85,3 +85,13 @@ pub proof fn packed_after_adding(
     packed_after_adding(types[..types.size - 1], before, after, pack, count, kind)
   }
 }
+
+pub proof fn surplus_at_most(needs: [Need], lower: [Int], higher: [Int]) {
+  require every kind, need in needs { at(lower, kind) <= max(at(higher, kind), need.units) }
+  claim total_surplus(needs, lower) <= total_surplus(needs, higher)
+}
+
+pub proof fn no_surplus(needs: [Need], units: [Int]) {
+  require every kind in 0..needs.size { at(units, kind) == 0 }
+  claim total_surplus(needs, units) == 0
+}

@@ -40,6 +40,8 @@ fn candidates_for(ledger: Ledger, recipient: Int) -> Heap<Candidate> {
 // A pack's gain can only fall as a recipient gets more. So if the first candidate's gain hasn't
 // changed, it's still the best, and the others needn't be scored again.
 fn most_useful(ledger: Ledger, recipient: Int, edit candidates: Heap<Candidate>) -> Int? {
+  claim if result is some(pack) { ledger.has_room(recipient, none, pack) }
+
   loop {
     first = copy try candidates.peek()
     match useful_gain(ledger, recipient, first.pack) {
