@@ -32,6 +32,12 @@ pub fn share_out(request: Request) -> Plan fails Problem {
     every who, recipient in request.recipients {
       promises.is_true_report(request, recipient, result.shipments[who])
         and rules.is_within_limit(recipient, result.shipments[who].units)
+        and rules.has_only_useful_packs(
+          request,
+          recipient,
+          result.shipments[who].packs,
+          result.shipments[who].units,
+        )
     }
   }
 
@@ -46,6 +52,8 @@ pub fn share_out(request: Request) -> Plan fails Problem {
 // An exchange can free a pack, or make room for one, so this goes round until nothing changes. That
 // has to happen, since each move lowers the total penalty, or else leaves it and sends fewer packs.
 fn place_whole_packs(edit ledger: Ledger) {
+  claim ledger.has_no_spares()
+
   var offers = Offers.new()
   loop {
     serving.serve(edit ledger)

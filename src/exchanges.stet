@@ -7,6 +7,8 @@ import ./scoring { goes_before }
 
 // Takes back the packs that no longer lower their holder's penalty, because of what it got later.
 pub fn take_back_spares(edit ledger: Ledger) -> Bool {
+  claim result or ledger.has_no_spares()
+
   var has_changed = false
   for recipient in 0..ledger.holdings.size {
     for pack in 0..ledger.packs_left.size {
@@ -24,6 +26,8 @@ pub fn take_back_spares(edit ledger: Ledger) -> Bool {
 // Tries each pack type in place of each other one. The market goes out of date as packs move, so
 // every exchange is scored again just before it's made.
 pub fn exchange(edit ledger: Ledger, edit offers: Offers) -> Bool {
+  claim result or identical(ledger, old ledger)
+
   market = offers.market(ledger)
   var has_changed = false
   for wanted in 0..ledger.packs_left.size {
@@ -47,6 +51,8 @@ pub fn exchange(edit ledger: Ledger, edit offers: Offers) -> Bool {
 // Each trader gives up a pack for one that suits it better. That comes from the stock while there
 // is any, and then from a holder that takes the trader's pack in its place.
 fn trade(edit ledger: Ledger, traders: [Int], edit partners: Partners) -> Bool {
+  claim result or identical(ledger, old ledger)
+
   (given, wanted) = (partners.taken, partners.given)
   if ledger.packs_left[wanted] == 0 and partners.willing.is_empty() { return false }
 
@@ -73,6 +79,8 @@ fn trade(edit ledger: Ledger, traders: [Int], edit partners: Partners) -> Bool {
 
 // Each taker gets a pack that has run out, from a holder that takes another from the stock instead.
 fn pass_on(edit ledger: Ledger, takers: [Int], edit partners: Partners) -> Bool {
+  claim result or identical(ledger, old ledger)
+
   (spare, wanted) = (partners.taken, partners.given)
   if partners.willing.is_empty() { return false }
   if ledger.packs_left[wanted] > 0 or ledger.packs_left[spare] == 0 { return false }

@@ -94,6 +94,13 @@ pub fn Ledger.queue_of(self, recipients: [Int]) -> Heap<Turn> {
   Heap.of(recipients.map(recipient => @turn(recipient)), goes_before)
 }
 
+// Whether every pack that's been sent lowers its holder's penalty.
+pub spec fn Ledger.has_no_spares(self) -> Bool {
+  every who, holding in @holdings {
+    rules.has_only_useful_packs(@request, @request.recipients[who], holding.packs, holding.units)
+  }
+}
+
 // What a recipient would have after it gave back one pack and took another. Either may be none.
 pub spec fn Ledger.units_after(self, recipient: Int, given: Int?, taken: Int?) -> [Int] {
   holding = @holdings.get(recipient) else return []
@@ -121,8 +128,18 @@ pub fn Ledger.gain_from(self, recipient: Int, pack: Int) -> i128? {
 
 // How far a recipient's penalty would fall without one of its packs.
 pub fn Ledger.gain_without(self, recipient: Int, pack: Int) -> i128? {
+  claim result is some(fall)
+    and (fall < 0) == rules.is_useful(
+      @request.recipients[recipient].needs,
+      @holdings[recipient].units,
+      @request.packs[pack].contents,
+    )
+
   contents = @request.packs[pack].contents
-  scoring.gain(@request.recipients[recipient], @holdings[recipient].units, contents, @no_units)
+  who = @request.recipients[recipient]
+  units = @holdings[recipient].units
+  proof rules.surplus_at_most(who.needs, traded(units, contents, @no_units), units)
+  scoring.gain(who, units, contents, @no_units)
 }
 
 // The same for taking one pack in place of another. It's none if the recipient hasn't that other.
@@ -212,6 +229,7 @@ pub fn Ledger.leave_closed(edit self, pack: Int, count: Count) {
 // Moves loose units from the stock to a recipient.
 pub fn Ledger.send_loose(edit self, recipient: Int, kind: Int, count: Count) {
   proved require @is_short(recipient, kind, count)
+  claim if (old self).has_no_spares() { @has_no_spares() }
 
   edit holding = @holdings[recipient]
   @loose_left[kind] -= count
@@ -222,6 +240,15 @@ pub fn Ledger.send_loose(edit self, recipient: Int, kind: Int, count: Count) {
     holding.units,
     (old @holdings)[recipient].units,
   )
+
+  spec needs = @request.recipients[recipient].needs
+  spec before = (old @holdings)[recipient].units
+  prove every pack in @request.packs {
+    rules.is_useful(needs, holding.units, pack.contents)
+      == rules.is_useful(needs, before, pack.contents)
+  } by {
+    rules.filling_keeps_worth(needs, before, holding.units, pack.contents)
+  }
 }
 
 // Whether a recipient's shortage of a kind is at least `count`.

@@ -95,3 +95,44 @@ pub proof fn no_surplus(needs: [Need], units: [Int]) {
   require every kind in 0..needs.size { at(units, kind) == 0 }
   claim total_surplus(needs, units) == 0
 }
+
+// Whether a recipient's penalty would be higher without one pack of these contents.
+pub spec fn is_useful(needs: [Need], units: [Int], contents: [Int]) -> Bool {
+  total_penalty(needs, units) < total_penalty(needs, traded(units, contents, []))
+}
+
+pub spec fn has_only_useful_packs(
+  request: Request,
+  recipient: Recipient,
+  packs: [Int],
+  units: [Int],
+) -> Bool {
+  every pack, pack_type in request.packs {
+    if at(packs, pack) > 0 { is_useful(recipient.needs, units, pack_type.contents) }
+  }
+}
+
+// Filling a shortage doesn't change what it would cost to lose a pack.
+pub proof fn filling_keeps_worth(needs: [Need], before: [Int], after: [Int], contents: [Int]) {
+  require needs.size <= before.size and before.size == after.size
+  require every count in contents { count >= 0 }
+  require every kind, need in needs {
+    before[kind] == after[kind] or before[kind] < after[kind] <= need.units
+  }
+
+  claim total_penalty(needs, traded(after, contents, [])) - total_penalty(needs, after)
+    == total_penalty(needs, traded(before, contents, [])) - total_penalty(needs, before)
+
+  last = needs.last() else return
+  kind = needs.size - 1
+  filling_keeps_worth(needs[..kind], before, after, contents)
+  if before[kind] != after[kind] {
+    loss_when_short(last, before[kind], at(contents, kind))
+    loss_when_short(last, after[kind], at(contents, kind))
+  }
+}
+
+proof fn loss_when_short(need: Need, units: Int, lost: Int) {
+  require units <= need.units and lost >= 0
+  claim penalty_of(need, units - lost) - penalty_of(need, units) == lost * need.shortage_penalty
+}
