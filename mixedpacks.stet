@@ -24,6 +24,7 @@ pub type Shipment = plans.Shipment
 
 // Decides who gets what. The same request always gives the same plan.
 pub fn share_out(request: Request) -> Plan fails Problem {
+  claim succeeds == (request.is_aligned() and request.is_small_enough())
   claim if succeeds { promises.is_complete(request, result) }
   claim if succeeds { promises.loses_no_unit(request, result) }
   claim if succeeds { promises.loses_no_pack(request, result) }

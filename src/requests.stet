@@ -73,9 +73,33 @@ pub spec fn Request.is_aligned(self) -> Bool {
     and (@loose.size == 0 or @loose.size == @kinds.size)
 }
 
+pub spec fn Request.is_small_enough(self) -> Bool {
+  is_stock_small_enough(self) and are_needs_small_enough(@recipients)
+}
+
+spec fn is_stock_small_enough(request: Request) -> Bool {
+  request.loose.sum() + units_in(request.packs) <= max_total
+    and every pack in request.packs { pack.contents.sum() <= max_total }
+}
+
+spec fn are_needs_small_enough(recipients: [Recipient]) -> Bool {
+  units_needed(recipients) <= max_total
+    and every recipient in recipients { worst_penalty(recipient.needs) <= max_total }
+}
+
+spec fn units_in(packs: [PackType]) -> Int { packs.sum(pack => pack.contents.sum() * pack.stock) }
+
+spec fn units_needed(recipients: [Recipient]) -> Int {
+  recipients.sum(recipient => recipient.needs.sum(need => need.units))
+}
+
+spec fn worst_penalty(needs: [Need]) -> Int {
+  needs.sum(need => need.units * need.shortage_penalty)
+}
+
 // Refuses a request whose lists don't line up, or whose totals could overflow.
 pub fn check(request: Request) fails Problem {
-  claim if succeeds { request.is_aligned() }
+  claim succeeds == (request.is_aligned() and request.is_small_enough())
 
   check_alignment(request)
   check_stock(request)
@@ -98,8 +122,12 @@ fn check_alignment(request: Request) fails Problem {
 }
 
 fn check_stock(request: Request) fails Problem {
+  claim succeeds == is_stock_small_enough(request)
+
   var stock = total_of(request.loose) else fail :stock_too_large
-  for pack in request.packs {
+  for index, pack in request.packs {
+    invariant stock == request.loose.sum() + units_in(request.packs[..index]) and stock <= max_total
+
     units = total_of(pack.contents) else fail :pack_too_large(pack.name)
     stock = add_to_total(stock, units, pack.stock) else fail :stock_too_large
   }
@@ -107,10 +135,19 @@ fn check_stock(request: Request) fails Problem {
 
 // No recipient's penalty ever goes above the one for getting nothing, so that's the one to limit.
 fn check_needs(recipients: [Recipient]) fails Problem {
+  claim succeeds == are_needs_small_enough(recipients)
+
   var units = 0
-  for recipient in recipients {
+  for index, recipient in recipients {
+    invariant units == units_needed(recipients[..index]) and units <= max_total
+
     var penalty = 0
-    for need in recipient.needs {
+    for kind, need in recipient.needs {
+      invariant penalty == worst_penalty(recipient.needs[..kind]) and penalty <= max_total
+      invariant units
+          == units_needed(recipients[..index]) + recipient.needs[..kind].sum(each => each.units)
+        and units <= max_total
+
       units = add_to_total(units, need.units) else fail :needs_too_large
       penalty = add_to_total(penalty, need.units, need.shortage_penalty)
         else fail :penalty_too_large(recipient.name)
@@ -119,6 +156,12 @@ fn check_needs(recipients: [Recipient]) fails Problem {
 }
 
 fn total_of(counts: [Count]) -> Count? {
+  claim if result is some(total) {
+    total == counts.sum() and total <= max_total
+  } else {
+    counts.sum() > max_total
+  }
+
   var total = 0
   for count in counts { total = try add_to_total(total, count) }
   total
