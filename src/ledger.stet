@@ -179,12 +179,6 @@ pub fn Ledger.take_back(edit self, recipient: Int, pack: Int) {
   claim only_changes(old @holdings, @holdings, recipient)
   claim every taken: Int {
     if (old self).has_room(recipient, pack, taken) { @has_room(recipient, none, taken) }
-  } by {
-    rules.surplus_at_most(
-      @request.recipients[recipient].needs,
-      @units_after(recipient, none, taken),
-      (old self).units_after(recipient, pack, taken),
-    )
   }
 
   edit holding = @holdings[recipient]
@@ -235,11 +229,6 @@ pub fn Ledger.send_loose(edit self, recipient: Int, kind: Int, count: Count) {
   @loose_left[kind] -= count
   holding.loose[kind] += count
   holding.units[kind] += count
-  proof rules.surplus_at_most(
-    @request.recipients[recipient].needs,
-    holding.units,
-    (old @holdings)[recipient].units,
-  )
 
   spec needs = @request.recipients[recipient].needs
   spec before = (old @holdings)[recipient].units

@@ -83,8 +83,6 @@ fn best_pack_to_open(ledger: Ledger, kind: Int, lacking: [Int]) -> Int? {
 
   var best: Int? = none, best_cost = (0, 0)
   for pack, pack_type in ledger.request.packs {
-    invariant if best is some(chosen) { ledger.may_open(chosen) }
-
     contents = pack_type.contents
     if pack_type.seal is :sealed_only or ledger.packs_left[pack] == 0 or contents[kind] == 0 {
       continue

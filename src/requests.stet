@@ -139,8 +139,6 @@ fn check_needs(recipients: [Recipient]) fails Problem {
 
   var units = 0
   for index, recipient in recipients {
-    invariant units == units_needed(recipients[..index]) and units <= max_total
-
     var penalty = 0
     for kind, need in recipient.needs {
       invariant penalty == worst_penalty(recipient.needs[..kind]) and penalty <= max_total

@@ -16,11 +16,7 @@ pub fn penalty(needs: [Need], units: [Int]) -> i128 {
   claim result == rules.total_penalty(needs, units)
 
   var total: i128 = 0
-  for kind, need in needs {
-    invariant total == rules.total_penalty(needs[..kind], units)
-
-    total += penalty_for(need, units[kind])
-  }
+  for kind, need in needs { total += penalty_for(need, units[kind]) }
 
   total
 }
@@ -38,7 +34,6 @@ pub fn gain(recipient: Recipient, units: [Int], given_back: [Int], taken: [Int])
 
   var fall: i128 = 0, surplus = 0
   for kind, need in recipient.needs {
-    invariant surplus == rules.total_surplus(needs[..kind], after)
     invariant fall
       == rules.total_penalty(needs[..kind], units) - rules.total_penalty(needs[..kind], after)
 
