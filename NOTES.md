@@ -4,6 +4,7 @@
 - **Who is worst covered?** Here it's the recipient that has the smallest share of the units it needs. Surplus doesn't count, and penalties only break ties.
 - **May an exchange hurt one recipient to help another more?** Here it may not, since that would undo serving the worst covered first.
 - **Should a pack that may be opened ever go out whole with a surplus?** Here it does, whenever that lowers the penalty, since the spec leaves loose units to the end. A surplus limit of 0 prevents it.
+- **Should packs be held back to open for a recipient that no whole pack suits?** Here they aren't, for the same reason. So when stock is scarce, the others may take every pack, and leave it with nothing.
 
 ## Rules that must always hold
 1. No unit is lost or made up. For every kind, what's shipped and what remains add up to the starting stock.
@@ -12,3 +13,12 @@
 4. Nobody gets a pack that doesn't lower their penalty. That's true of the finished plan too: taking any one pack out of a shipment would raise it.
 5. The shortage, surplus and penalty that a plan reports are those of the goods that it ships.
 6. Nobody goes short while stock that would help them, and that they may have, is left over.
+
+## Other rules
+- Of two recipients that are equally covered, the one with the higher penalty is served first, and then the one listed first.
+- Of two packs that are equally useful, the one with fewer units is sent, then a sealed-only one, and then the one listed first.
+- A shortage whose penalty is 0 gets no loose units, and no pack is opened for it.
+- A turn at the loose units gives one kind: the one with the highest shortage penalty, and then the one that the recipient lacks most.
+- That turn gives one unit, or up to a thousandth of the recipient's whole need if that's more, so that huge needs don't take long.
+- The pack that's opened is the one with the fewest units that nobody would get, and then the one with the most of the kind that's wanted.
+- Names are only labels, and needn't be different.
