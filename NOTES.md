@@ -18,7 +18,8 @@
 - Of two recipients that are equally covered, the one with the higher penalty is served first, and then the one listed first.
 - Of two packs that are equally useful, the one with fewer units is sent, then a sealed-only one, and then the one listed first.
 - A shortage whose penalty is 0 gets no loose units, and no pack is opened for it.
-- A turn at the loose units gives one kind: the one with the highest shortage penalty, and then the one that the recipient lacks most.
+- A turn at the loose units gives one kind: the one with the highest shortage penalty, then the one that the recipient lacks most, and then the one listed first.
 - That turn gives one unit, or up to a thousandth of the recipient's whole need if that's more, so that huge needs don't take long.
-- The pack that's opened is the one with the fewest units that nobody would get, and then the one with the most of the kind that's wanted.
+- The pack that's opened is the one with the fewest units that nobody would get, then the one with the most of the kind that's wanted, and then the one listed first.
+- A pack stays closed after all if the loose units that are left over would fill it. Pack types are tried for that in the order listed.
 - Names are only labels, and needn't be different.

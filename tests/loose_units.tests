@@ -1,5 +1,7 @@
 import mixedpacks { Count, Need, Recipient, Request, share_out }
-import ./samples { needing, openable, request_of, sealed }
+import random
+import ./loose_model { Goods, topped_up }
+import ./samples { loose_request, needing, openable, request_of, sealed, small_requests }
 
 fn loose_sent(request: Request) -> List<List<Count>> {
   share_out(request).shipments.map(shipment => shipment.loose)
@@ -41,6 +43,17 @@ test "a recipient's turn goes to the kind that costs it most to lack" {
   expect loose_sent(request_of([], [first, needing([1, 1])], [1, 1])) == [[0, 1], [1, 0]]
 }
 
+test "of two kinds that cost the same to lack, a turn goes to the one that's lacked most" {
+  // The first recipient has one turn, and the second takes what that leaves.
+  second = needing([1, 1])
+  expect loose_sent(request_of([], [needing([1, 2]), second], [1, 1])) == [[0, 1], [1, 0]]
+  expect loose_sent(request_of([], [needing([2, 1]), second], [1, 1])) == [[1, 0], [0, 1]]
+}
+
+test "of two kinds that are lacked alike, a turn goes to the one listed first" {
+  expect loose_sent(request_of([], [needing([1, 1]), needing([1, 1])], [1, 1])) == [[1, 0], [0, 1]]
+}
+
 test "nothing is opened for a shortage that costs nothing" {
   expect share_out(request_of([openable([4], 1)], [Recipient("shop", [3], 0, 0)])).opened == [0]
 }
@@ -49,6 +62,24 @@ test "the pack that's opened is the one that leaves the least over" {
   packs = [openable([2, 0, 2], 1), openable([2, 2, 0], 1)]
   plan = share_out(request_of(packs, [needing([2, 0, 0], 0), needing([0, 2, 0], 0)]))
   expect plan.opened == [0, 1] and plan.loose_left == [0, 0, 0]
+}
+
+test "units that have been sent are no longer counted as wanted when a pack is chosen" {
+  // The loose units meet the need for the first kind, so the first pack's would be left over.
+  packs = [openable([3, 2, 0], 1), openable([0, 2, 1], 1)]
+  plan = share_out(request_of(packs, [needing([3, 0, 0], 0), needing([3, 1, 0], 0)], [6, 0, 0]))
+  expect plan.opened == [0, 1] and plan.loose_left == [0, 1, 1]
+}
+
+test "of two packs that leave the same over, the one with more of the wanted kind is opened" {
+  recipients = List.filled(3, needing([1], 0))
+  expect share_out(request_of([openable([2], 2), openable([3], 2)], recipients)).opened == [0, 1]
+  expect share_out(request_of([openable([3], 2), openable([2], 2)], recipients)).opened == [1, 0]
+}
+
+test "of two packs that are alike, the one listed first is opened" {
+  plan = share_out(request_of([openable([2], 1), openable([2], 1)], [needing([1], 0)]))
+  expect plan.opened == [1, 0]
 }
 
 test "a pack stays closed if one that's opened later covers for it" {
@@ -64,3 +95,29 @@ test "a huge need is shared out in portions of a thousandth" {
   expect plan.shipments[0].loose == [billion / 2, 0]
     and plan.shipments[1].loose == [3 * billion / 2, 0]
 }
+
+test "loose units agree with the plain model" (seed: u64) {
+  for request in small_requests(seed) { expect_as_modeled(request) }
+
+  var rng = random.new(seed)
+  for _ in 0..20 { expect_as_modeled(loose_request(edit rng, 1)) }
+}
+
+test "portions of several units agree with the plain model" {
+  var rng = random.new(each(u64(0), 1, 2, 3, 4, 5, 6, 7, 8, 9, 10, 11))
+  expect_as_modeled(loose_request(edit rng, 600))
+}
+
+fn expect_as_modeled(request: Request) {
+  plan = share_out(request)
+  goods = Goods {
+    units: plan.shipments.map(shipment => ints(shipment.units)),
+    packs_left: ints(plan.packs_left),
+    loose_left: ints(plan.loose_left),
+    opened: ints(plan.opened),
+  }
+
+  expect goods == topped_up(request, plan.shipments.map(shipment => ints(shipment.packs)))
+}
+
+fn ints(counts: [Count]) -> List<Int> { counts.map(count => Int(count)) }

@@ -45,7 +45,7 @@ pub fn is_better(recipient: Recipient, before: [Int], after: [Int]) -> Bool {
 
 // Of the recipients that can be helped, the one that's served next. Floats are exact enough for the
 // small requests that this is given.
-fn worst_covered(request: Request, units: [List<Int>], can_be_helped: fn(Int) -> Bool) -> Int? {
+pub fn worst_covered(request: Request, units: [List<Int>], can_be_helped: fn(Int) -> Bool) -> Int? {
   List.filled_by(units.size, who => who).filter(can_be_helped).min_by(who => {
     recipient = request.recipients[who]
     missing = F64(shortage(recipient, units[who]).sum())

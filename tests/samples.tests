@@ -50,3 +50,27 @@ pub fn small_requests(seed: u64) -> List<Request> {
   var rng = random.new(seed)
   List.filled_by(40, _ => small_request(edit rng))
 }
+
+// Few whole packs suit these recipients, so most of what they get is loose. `scale` multiplies the
+// needs and the stock.
+pub fn loose_request(edit rng: random.Rng, scale: Int) -> Request {
+  kinds = List.filled_by(3, kind => "kind {kind}")
+  packs = List.filled_by(4, index => PackType {
+    name: "pack {index}",
+    contents: kinds.map(_ => Count(rng.below(6))),
+    stock: rng.below(3 * scale),
+    seal: if index == 1 { :sealed_only } else { :may_open },
+  })
+
+  recipients = List.filled_by(3, index => Recipient {
+    name: "recipient {index}",
+    needs: kinds.map(_ => Need {
+      units: if rng.below(3) == 0 { 0 } else { rng.below(7 * scale) },
+      shortage_penalty: rng.below(3),
+      surplus_penalty: 1,
+    }),
+    surplus_limit: 0,
+  })
+
+  Request { kinds, packs, recipients, loose: kinds.map(_ => Count(rng.below(3 * scale))) }
+}
