@@ -1,0 +1,95 @@
+// When several recipients want an exchange that only some can have, the worst covered gets it.
+
+import mixedpacks { Count, Need, Recipient, Request, share_out }
+import random
+import ../src/exchanges
+import ../src/ledger { Ledger }
+import ../src/offers { Offers }
+import ./model { is_better, plus, units_in, worst_covered }
+import ./samples { request_of, sealed }
+
+test "the last pack in stock is traded to the worst covered" {
+  // Serving gives each a 5 and a 3, and leaves one 3. No pack has the second kind.
+  packs = [sealed([5, 0], 2), sealed([3, 0], 3)]
+  (better, worse) = (Recipient("better", [6, 1], 9, 1), Recipient("worse", [6, 2], 9, 1))
+  expect share_out(request_of(packs, [better, worse])).shipments[1].packs == [0, 2]
+  expect share_out(request_of(packs, [worse, better])).shipments[0].packs == [0, 2]
+}
+
+// Where the pack that everyone wants comes from.
+type Source = stock | swap | passed_on
+
+const plain = 0
+const prized = 1
+
+// It does as well with a plain pack as with a prized one.
+fn easygoing(packs: Count) -> Recipient {
+  plain_need = Need { units: packs, shortage_penalty: 2, surplus_penalty: 0 }
+  prized_need = Need { units: 2 * packs, shortage_penalty: 1, surplus_penalty: 0 }
+  Recipient { name: "easygoing", needs: [plain_need, prized_need], surplus_limit: 0 }
+}
+
+// Three rivals would each like several prized packs. Unless those are in stock, a fourth recipient
+// has them all. Returns the request, and the packs that each recipient starts with.
+fn contest(edit rng: random.Rng, source: Source) -> (Request, List<List<Int>>) {
+  supply = 1 + rng.below(6)
+  plain_needs = List.filled_by(3, _ => 1 + rng.below(4))
+  var recipients = plain_needs.map(need => Recipient("rival", [need, 2 + rng.below(9)], 3, 1))
+  var held: List<List<Int>> =
+    plain_needs.map(need => [if source is :passed_on { 0 } else { need }, 0])
+  if source is not :stock {
+    recipients.push(easygoing(supply))
+    held.push([0, supply])
+  }
+
+  plain_stock = if source is :passed_on { supply } else { plain_needs.sum() }
+  (request_of([sealed([1, 0], plain_stock), sealed([0, 2], supply)], recipients), held)
+}
+
+// Each rival's prized packs, if they go one at a time to the worst covered of those who'd gain.
+fn fair_shares(request: Request, start: [List<Int>], source: Source) -> List<Int> {
+  change = [if source is :passed_on { 0 } else { -1 }, 1]
+  var held = copy start[..3]
+  for _ in 0..request.packs[prized].stock {
+    units = held.map(packs => units_in(request, packs))
+    winner = worst_covered(request, units, who => {
+      after = plus(held[who], change)
+      after[plain] >= 0 and is_better(request.recipients[who], units[who], units_in(request, after))
+    }) else break
+
+    held[winner] = plus(held[winner], change)
+  }
+
+  held.map(packs => packs[prized])
+}
+
+fn ledger_with(request: Request, held: [List<Int>]) -> Ledger {
+  var ledger = Ledger(request)
+  for who, packs in held {
+    for pack, count in packs {
+      for _ in 0..count { ledger.send(who, pack) }
+    }
+  }
+
+  ledger
+}
+
+test "each scarce exchange goes to whoever is then worst covered" (seed: u64) {
+  var rng = random.new(seed)
+  for source in Source.all {
+    (request, held) = contest(edit rng, source)
+    var ledger = ledger_with(request, held), offers = Offers.new()
+    _ = exchanges.exchange(edit ledger, edit offers)
+
+    shares = ledger.holdings[..3].map(holding => Int(holding.packs[prized]))
+    expect shares == fair_shares(request, held, source)
+  }
+}
+
+test "a trade takes a pack from the stock before it takes one from another recipient" {
+  packs = [sealed([1, 0], 1), sealed([1, 1], 2)]
+  request = request_of(packs, [Recipient("keen", [1, 1], 1, 0), Recipient("willing", [1, 0], 1, 0)])
+  var ledger = ledger_with(request, [[1, 0], [0, 1]]), offers = Offers.new()
+  expect exchanges.exchange(edit ledger, edit offers)
+  expect ledger.holdings[0].packs == [0, 1] and ledger.holdings[1].packs == [0, 1]
+}
