@@ -18,10 +18,14 @@ test "a list that's too short or too long is refused" {
   expect check(two_kinds([], [], counts)) fails :loose_mismatch
 }
 
+// The claims use this constant too, so they'd follow a slip in it.
+expect max_total == 10.pow(18)
+
 test "the stock may reach the largest total, and not pass it" {
   full = carton([1, 9], max_total / 10)
   expect check(two_kinds([full], [])) succeeds
   expect check(two_kinds([full], [], [0, 1])) fails :stock_too_large
+  expect check(two_kinds([], [], [max_total, 1])) fails :stock_too_large
   expect check(two_kinds([full, carton([1, 0], 1)], [])) fails :stock_too_large
   expect check(two_kinds([carton([9, 9], Int.max_value())], [])) fails :stock_too_large
   expect check(two_kinds([carton([max_total, 1], 0)], [])) fails :pack_too_large("carton")
@@ -36,4 +40,14 @@ test "needs and penalties may reach the largest total, and not pass it" {
   expect check(two_kinds([], [costly])) fails :penalty_too_large("Cy")
 }
 
-expect "{Problem.needs_mismatch("Ann")}" == "recipient Ann has to give one need for each kind"
+fn message(problem: Problem) -> Text { "{problem}" }
+
+test message {
+  :contents_mismatch("box") => "pack box has to give one count for each kind"
+  :needs_mismatch("Ann")    => "recipient Ann has to give one need for each kind"
+  :loose_mismatch           => "the loose stock has to be empty, or give one count for each kind"
+  :pack_too_large("box")    => "pack box holds more than 10^18 units"
+  :stock_too_large          => "the stock has more than 10^18 units"
+  :needs_too_large          => "the recipients need more than 10^18 units"
+  :penalty_too_large("Ann") => "recipient Ann's penalty could be more than 10^18"
+}
