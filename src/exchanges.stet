@@ -3,7 +3,6 @@
 
 import ./ledger { Ledger }
 import ./offers { Offers, Trade, helps, is_harmless }
-import ./scoring { goes_before }
 
 // Takes back the packs that no longer lower their holder's penalty, because of what it got later.
 pub fn take_back_spares(edit ledger: Ledger) -> Bool {
@@ -57,7 +56,7 @@ fn trade(edit ledger: Ledger, traders: [Int], edit partners: Partners) -> Bool {
   if ledger.packs_left[wanted] == 0 and partners.willing.is_empty() { return false }
 
   var queue = ledger.queue_of(traders), has_changed = false
-  while queue.pop(goes_before) is some(turn) {
+  while queue.pop() is some(turn) {
     trader = turn.recipient
     if not helps(ledger.gain_from_trade(trader, given, wanted)) { continue }
 
@@ -70,7 +69,7 @@ fn trade(edit ledger: Ledger, traders: [Int], edit partners: Partners) -> Bool {
       ledger.send(trader, wanted)
     }
 
-    queue.push(ledger.turn(trader), goes_before)
+    queue.push(ledger.turn(trader))
     has_changed = true
   }
 
@@ -86,14 +85,14 @@ fn pass_on(edit ledger: Ledger, takers: [Int], edit partners: Partners) -> Bool 
   if ledger.packs_left[wanted] > 0 or ledger.packs_left[spare] == 0 { return false }
 
   var queue = ledger.queue_of(takers), has_changed = false
-  while ledger.packs_left[spare] > 0 and queue.pop(goes_before) is some(turn) {
+  while ledger.packs_left[spare] > 0 and queue.pop() is some(turn) {
     taker = turn.recipient
     if not helps(ledger.gain_from(taker, wanted)) { continue }
 
     partner = partners.next_for(ledger, taker) else continue
     ledger.trade(partner, wanted, spare)
     ledger.send(taker, wanted)
-    queue.push(ledger.turn(taker), goes_before)
+    queue.push(ledger.turn(taker))
     has_changed = true
   }
 

@@ -1,9 +1,10 @@
 // Records where every pack and unit is. Goods only move through the methods here, and the other
 // modules just choose the moves. Recipients, pack types and kinds are positions in the request.
 
+import ./queue { Queue }
 import ./requests { Count, Request }
 import ./rules { at, is_within_limit, packed, starting_units, traded }
-import ./scoring { Turn, goes_before }
+import ./scoring { Turn }
 
 // What one recipient has. `packs` goes by pack type, and the others by kind. `units` counts both
 // the loose units and those in the packs.
@@ -89,9 +90,8 @@ pub fn Ledger.turn(self, recipient: Int) -> Turn {
   Turn(recipient, @request.recipients[recipient].needs, @holdings[recipient].units)
 }
 
-// Queues some recipients, each of which has to need something. Pop it with `goes_before`.
-pub fn Ledger.queue_of(self, recipients: [Int]) -> Heap<Turn> {
-  Heap.of(recipients.map(recipient => @turn(recipient)), goes_before)
+pub fn Ledger.queue_of(self, recipients: [Int]) -> Queue {
+  Queue(recipients.map(recipient => @turn(recipient)))
 }
 
 // Whether every pack that's been sent lowers its holder's penalty.

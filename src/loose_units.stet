@@ -2,7 +2,6 @@
 
 import ./ledger { Ledger }
 import ./requests { Count }
-import ./scoring { goes_before }
 
 // A turn gives one unit, or this fraction of the recipient's whole need if that's more. Otherwise
 // a need that's counted in grams or tablets could take billions of turns.
@@ -14,7 +13,7 @@ pub fn top_up(edit ledger: Ledger) {
 
   var lacking = units_lacking(ledger), obtainable = units_obtainable(ledger)
   var queue = ledger.queue_of(ledger.recipients().filter(each => ledger.turn(each).penalty > 0))
-  while queue.pop(goes_before) is some(turn) {
+  while queue.pop() is some(turn) {
     recipient = turn.recipient
     kind = most_urgent_kind(ledger, recipient, obtainable) else continue
     portion = min(max(turn.needed / turns_for_a_whole_need, 1), lack(ledger, recipient, kind))
@@ -24,7 +23,7 @@ pub fn top_up(edit ledger: Ledger) {
     ledger.send_loose(recipient, kind, count)
     lacking[kind] -= count
     obtainable[kind] -= count
-    queue.push(ledger.turn(recipient), goes_before)
+    queue.push(ledger.turn(recipient))
   }
 
   close_unused_packs(edit ledger)

@@ -48,7 +48,9 @@ pub fn gain(recipient: Recipient, units: [Int], given_back: [Int], taken: [Int])
 }
 
 // A recipient's place in the queue. It has `covered` of the `needed` units, not counting surplus.
-pub data Turn { recipient: Int, covered: Int, needed: Int, penalty: i128 }
+pub data Turn { recipient: Int, covered: Int, needed: Positive, penalty: i128 }
+
+pub type Positive = Int where it > 0
 
 pub fn Turn.new(recipient: Int, needs: [Need], units: [Int]) -> Turn {
   var covered = 0, needed = 0
@@ -57,11 +59,13 @@ pub fn Turn.new(recipient: Int, needs: [Need], units: [Int]) -> Turn {
     needed += need.units
   }
 
+  // Whoever needs nothing is fully covered. A share of 0 in 0 would tie with every other.
+  if needed == 0 { (covered, needed) = (1, 1) }
+
   Turn { recipient, covered, needed, penalty: penalty(needs, units) }
 }
 
 // The worst covered goes first, then the one with the higher penalty, then the one listed first.
-// A recipient that needs nothing has no share to compare, so it mustn't be in a queue.
 pub fn goes_before(a: Turn, b: Turn) -> Bool {
   // Cross-multiplying compares the two shares exactly.
   (i128(a.covered) * b.needed, b.penalty, a.recipient)

@@ -40,3 +40,9 @@ test "a tie goes to the higher penalty, and then to the first listed" {
   expect goes_before(Turn(0, needs, [1, 0]), Turn(1, needs, [1, 0]))
   expect not goes_before(Turn(1, needs, [1, 0]), Turn(0, needs, [1, 0]))
 }
+
+test "a recipient that needs nothing counts as fully covered" {
+  content = Recipient("content", [0, 0], 1, 1).needs
+  expect goes_before(Turn(1, school().needs, [4, 1]), Turn(0, content, [0, 0]))
+  expect not goes_before(Turn(0, content, [0, 9]), Turn(1, school().needs, [4, 1]))
+}

@@ -1,7 +1,6 @@
 // Sends whole packs, one at a time, to whichever recipient is worst covered.
 
 import ./ledger { Ledger }
-import ./scoring { goes_before }
 
 // A pack type that would help a recipient. `gain` is how much it would when it was last scored.
 data Candidate { pack: Int, gain: i128, units: Int, may_open: Bool }
@@ -17,11 +16,11 @@ pub fn serve(edit ledger: Ledger) {
   recipients = ledger.recipients()
   var candidates = recipients.map(each => candidates_for(ledger, each))
   var queue = ledger.queue_of(recipients.filter(each => not candidates[each].is_empty()))
-  while queue.pop(goes_before) is some(turn) {
+  while queue.pop() is some(turn) {
     recipient = turn.recipient
     pack = most_useful(ledger, recipient, edit candidates[recipient]) else continue
     ledger.send(recipient, pack)
-    queue.push(ledger.turn(recipient), goes_before)
+    queue.push(ledger.turn(recipient))
   }
 }
 
