@@ -3,7 +3,7 @@
 pub module
 
 import ./src/exchanges
-import ./src/ledger { Ledger }
+import ./src/ledger { Ledger, giving_makes_no_need }
 import ./src/loose_units
 import ./src/offers { Offers }
 import ./src/plans
@@ -29,6 +29,7 @@ pub fn share_out(request: Request) -> Plan fails Problem {
   claim if succeeds { promises.loses_no_unit(request, result) }
   claim if succeeds { promises.loses_no_pack(request, result) }
   claim if succeeds { promises.keeps_seals(request, result) }
+  claim if succeeds { promises.leaves_no_helpful_pack(request, result) }
   claim if succeeds {
     every who, recipient in request.recipients {
       promises.is_true_report(request, recipient, result.shipments[who])
@@ -46,14 +47,16 @@ pub fn share_out(request: Request) -> Plan fails Problem {
 
   var ledger = Ledger(request)
   place_whole_packs(edit ledger)
+  spec before = ledger
   loose_units.top_up(edit ledger)
+  proof giving_makes_no_need(before, ledger)
   plans.plan_of(ledger)
 }
 
 // An exchange can free a pack, or make room for one, so this goes round until nothing changes. That
 // has to happen, since each move lowers the total penalty, or else leaves it and sends fewer packs.
 fn place_whole_packs(edit ledger: Ledger) {
-  claim ledger.has_no_spares()
+  claim ledger.has_no_spares() and ledger.has_no_helpful_pack()
 
   var offers = Offers.new()
   loop {

@@ -7,6 +7,7 @@ import ./offers { Offers, Trade, helps, is_harmless }
 // Takes back the packs that no longer lower their holder's penalty, because of what it got later.
 pub fn take_back_spares(edit ledger: Ledger) -> Bool {
   claim result or ledger.has_no_spares()
+  claim result or identical(ledger, old ledger)
 
   var has_changed = false
   for recipient in 0..ledger.holdings.size {

@@ -54,7 +54,7 @@ pub spec fn is_counted(request: Request, holding: Holding) -> Bool {
 // Starts with everything in stock.
 pub fn Ledger.new(request: Request) -> Ledger {
   proved require request.is_aligned()
-  claim identical(result.request, request)
+  claim identical(result.request, request) and result.has_opened_nothing()
 
   no_packs = List.filled(request.packs.size, Count(0))
   no_units = List.filled(request.kinds.size, Count(0))
@@ -91,6 +91,8 @@ pub fn Ledger.turn(self, recipient: Int) -> Turn {
 }
 
 pub fn Ledger.queue_of(self, recipients: [Int]) -> Queue {
+  claim every who: Int { result.has(who) == recipients.has(who) }
+
   Queue(recipients.map(recipient => @turn(recipient)))
 }
 
@@ -98,6 +100,61 @@ pub fn Ledger.queue_of(self, recipients: [Int]) -> Queue {
 pub spec fn Ledger.has_no_spares(self) -> Bool {
   every who, holding in @holdings {
     rules.has_only_useful_packs(@request, @request.recipients[who], holding.packs, holding.units)
+  }
+}
+
+pub spec fn Ledger.has_opened_nothing(self) -> Bool {
+  every count in @opened { count == 0 }
+}
+
+// Whether a pack type would fit a recipient's limit and lower its penalty, if it were in stock.
+pub spec fn Ledger.would_help(self, recipient: Int, pack: Int) -> Bool {
+  @request.recipients.get(recipient) is some(who)
+    and @holdings.get(recipient) is some(holding)
+    and @request.packs.get(pack) is some(pack_type)
+    and rules.would_help(who, holding.units, pack_type.contents)
+}
+
+pub spec fn Ledger.can_help(self, recipient: Int, pack: Int) -> Bool {
+  at(@packs_left, pack) > 0 and @would_help(recipient, pack)
+}
+
+pub spec fn Ledger.has_no_helpful_pack(self) -> Bool {
+  every who in 0..@holdings.size {
+    every pack in 0..@packs_left.size { not @can_help(who, pack) }
+  }
+}
+
+// Whether everyone has at least the units that they had earlier, and the stock has no more packs.
+pub spec fn Ledger.has_only_given_since(self, earlier: Ledger) -> Bool {
+  identical(@request, earlier.request)
+    and rules.is_at_most(@packs_left, earlier.packs_left)
+    and @holdings.size == earlier.holdings.size
+    and every who, holding in @holdings {
+      rules.is_at_most(earlier.holdings[who].units, holding.units)
+    }
+}
+
+// Giving goods out never makes another pack helpful.
+pub proof fn giving_makes_no_need(earlier: Ledger, later: Ledger) {
+  require later.has_only_given_since(earlier)
+  claim every who in 0..later.holdings.size {
+    every pack in 0..later.packs_left.size {
+      if later.can_help(who, pack) { earlier.can_help(who, pack) }
+    }
+  }
+
+  prove every who in 0..later.holdings.size {
+    every pack in 0..later.packs_left.size {
+      if later.would_help(who, pack) { earlier.would_help(who, pack) }
+    }
+  } by {
+    rules.more_is_helped_less(
+      later.request.recipients[who],
+      earlier.holdings[who].units,
+      later.holdings[who].units,
+      later.request.packs[pack].contents,
+    )
   }
 }
 
@@ -121,6 +178,7 @@ pub spec fn Ledger.has_room(self, recipient: Int, given: Int?, taken: Int) -> Bo
 // How far one more pack would lower a recipient's penalty, or none if its surplus limit forbids it.
 pub fn Ledger.gain_from(self, recipient: Int, pack: Int) -> i128? {
   claim if result is not none { @has_room(recipient, none, pack) }
+  claim (result is some(fall) and fall > 0) == @would_help(recipient, pack)
 
   contents = @request.packs[pack].contents
   scoring.gain(@request.recipients[recipient], @holdings[recipient].units, @no_units, contents)
@@ -161,6 +219,7 @@ pub fn Ledger.gain_from_trade(self, recipient: Int, given: Int, taken: Int) -> i
 // Moves one pack from the stock to a recipient.
 pub fn Ledger.send(edit self, recipient: Int, pack: Int) {
   proved require @has_room(recipient, none, pack)
+  claim @has_only_given_since(old self)
   claim only_changes(old @holdings, @holdings, recipient)
 
   edit holding = @holdings[recipient]

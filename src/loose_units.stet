@@ -10,6 +10,7 @@ const turns_for_a_whole_need = 1000
 // Sends loose units to the worst-covered recipient, until there are none that anyone lacks.
 pub fn top_up(edit ledger: Ledger) {
   claim if (old ledger).has_no_spares() { ledger.has_no_spares() }
+  claim if (old ledger).has_opened_nothing() { ledger.has_only_given_since(old ledger) }
 
   var lacking = units_lacking(ledger), obtainable = units_obtainable(ledger)
   var queue = ledger.queue_of(ledger.recipients().filter(each => ledger.turn(each).penalty > 0))

@@ -2,7 +2,7 @@
 
 import ./plans { Plan, Shipment }
 import ./requests { Recipient, Request }
-import ./rules { at, packed, shortage_of, starting_units, surplus_of, total_penalty }
+import ./rules { at, packed, shortage_of, starting_units, surplus_of, total_penalty, would_help }
 
 // Every list in the plan has an item for each recipient, pack type or kind.
 pub spec fn is_complete(request: Request, plan: Plan) -> Bool {
@@ -51,5 +51,16 @@ pub spec fn is_true_report(request: Request, recipient: Recipient, shipment: Shi
 pub spec fn keeps_seals(request: Request, plan: Plan) -> Bool {
   every pack, pack_type in request.packs {
     if pack_type.seal is :sealed_only { at(plan.opened, pack) == 0 }
+  }
+}
+
+// No whole pack that stays in stock would fit a recipient's limit and lower its penalty.
+pub spec fn leaves_no_helpful_pack(request: Request, plan: Plan) -> Bool {
+  every who, recipient in request.recipients {
+    every pack, pack_type in request.packs {
+      if at(plan.packs_left, pack) > 0 and plan.shipments.get(who) is some(shipment) {
+        not would_help(recipient, shipment.units, pack_type.contents)
+      }
+    }
   }
 }

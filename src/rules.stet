@@ -136,3 +136,47 @@ proof fn loss_when_short(need: Need, units: Int, lost: Int) {
   require units <= need.units and lost >= 0
   claim penalty_of(need, units - lost) - penalty_of(need, units) == lost * need.shortage_penalty
 }
+
+// Whether one more pack of these contents would fit a recipient's limit and lower its penalty.
+pub spec fn would_help(recipient: Recipient, units: [Int], contents: [Int]) -> Bool {
+  after = traded(units, [], contents)
+  is_within_limit(recipient, after)
+    and total_penalty(recipient.needs, after) < total_penalty(recipient.needs, units)
+}
+
+pub spec fn is_at_most(lower: [Int], higher: [Int]) -> Bool {
+  lower.size == higher.size and every index in 0..lower.size { lower[index] <= higher[index] }
+}
+
+// A pack that didn't help a recipient still doesn't once the recipient has more.
+pub proof fn more_is_helped_less(
+  recipient: Recipient,
+  lower: [Int],
+  higher: [Int],
+  contents: [Int],
+) {
+  require is_at_most(lower, higher) and recipient.needs.size <= lower.size
+  require every count in contents { count >= 0 }
+  claim if would_help(recipient, higher, contents) { would_help(recipient, lower, contents) }
+
+  gain_falls(recipient.needs, lower, higher, contents)
+  surplus_at_most(recipient.needs, traded(lower, [], contents), traded(higher, [], contents))
+}
+
+proof fn gain_falls(needs: [Need], lower: [Int], higher: [Int], contents: [Int]) {
+  require is_at_most(lower, higher) and needs.size <= lower.size
+  require every count in contents { count >= 0 }
+  claim total_penalty(needs, higher) - total_penalty(needs, traded(higher, [], contents))
+    <= total_penalty(needs, lower) - total_penalty(needs, traded(lower, [], contents))
+
+  last = needs.last() else return
+  kind = needs.size - 1
+  gain_falls(needs[..kind], lower, higher, contents)
+  penalty_is_convex(last, lower[kind], higher[kind], at(contents, kind))
+}
+
+proof fn penalty_is_convex(need: Need, lower: Int, higher: Int, more: Int) {
+  require lower <= higher and more >= 0
+  claim penalty_of(need, higher) - penalty_of(need, higher + more)
+    <= penalty_of(need, lower) - penalty_of(need, lower + more)
+}

@@ -1,6 +1,6 @@
 // Sends whole packs, one at a time, to whichever recipient is worst covered.
 
-import ./ledger { Ledger }
+import ./ledger { Ledger, giving_makes_no_need }
 
 // A pack type that would help a recipient. `gain` is how much it would when it was last scored.
 data Candidate { pack: Int, gain: i128, units: Int, may_open: Bool }
@@ -13,20 +13,46 @@ fn is_more_useful(a: Candidate, b: Candidate) -> Bool {
 
 // Sends packs until none that's in stock would help anyone.
 pub fn serve(edit ledger: Ledger) {
+  claim ledger.has_no_helpful_pack()
+
   recipients = ledger.recipients()
   var candidates = recipients.map(each => candidates_for(ledger, each))
   var queue = ledger.queue_of(recipients.filter(each => not candidates[each].is_empty()))
   while queue.pop() is some(turn) {
+    invariant candidates.size == ledger.holdings.size
+    invariant every who in 0..ledger.holdings.size {
+      misses_none(candidates[who], ledger, who) and (queue.has(who) or candidates[who].is_empty())
+    }
+
     recipient = turn.recipient
     pack = most_useful(ledger, recipient, edit candidates[recipient]) else continue
+    spec before = ledger
     ledger.send(recipient, pack)
+    proof giving_makes_no_need(before, ledger)
     queue.push(ledger.turn(recipient))
   }
 }
 
+spec fn lists(candidates: Heap<Candidate>, pack: Int) -> Bool {
+  any candidate in candidates.items() { candidate.pack == pack }
+}
+
+// Whether every pack that can help a recipient is among its candidates.
+spec fn misses_none(candidates: Heap<Candidate>, ledger: Ledger, recipient: Int) -> Bool {
+  every pack in 0..ledger.packs_left.size {
+    if ledger.can_help(recipient, pack) { lists(candidates, pack) }
+  }
+}
+
 fn candidates_for(ledger: Ledger, recipient: Int) -> Heap<Candidate> {
+  claim misses_none(result, ledger, recipient)
+
   var candidates = Heap<Candidate>()
   for pack, pack_type in ledger.request.packs {
+    invariant every done in 0..pack {
+      if ledger.can_help(recipient, done) { lists(candidates, done) }
+    }
+
     gain = useful_gain(ledger, recipient, pack) else continue
     units = pack_type.contents.sum()
     may_open = pack_type.seal is :may_open
@@ -39,9 +65,17 @@ fn candidates_for(ledger: Ledger, recipient: Int) -> Heap<Candidate> {
 // A pack's gain can only fall as a recipient gets more. So if the first candidate's gain hasn't
 // changed, it's still the best, and the others needn't be scored again.
 fn most_useful(ledger: Ledger, recipient: Int, edit candidates: Heap<Candidate>) -> Int? {
-  claim if result is some(pack) { ledger.has_room(recipient, none, pack) }
+  proved require misses_none(candidates, ledger, recipient)
+  claim misses_none(candidates, ledger, recipient)
+  claim if result is some(pack) {
+    ledger.has_room(recipient, none, pack) and ledger.can_help(recipient, pack)
+  } else {
+    candidates.size == 0
+  }
 
   loop {
+    invariant misses_none(candidates, ledger, recipient)
+
     first = copy try candidates.peek()
     match useful_gain(ledger, recipient, first.pack) {
       some(gain) if gain == first.gain => return first.pack
@@ -53,6 +87,9 @@ fn most_useful(ledger: Ledger, recipient: Int, edit candidates: Heap<Candidate>)
 
 // Returns none unless the pack is in stock, fits the surplus limit and lowers the penalty.
 fn useful_gain(ledger: Ledger, recipient: Int, pack: Int) -> i128? {
+  claim (result is not none) == ledger.can_help(recipient, pack)
+  claim if result is not none { ledger.has_room(recipient, none, pack) }
+
   if ledger.packs_left[pack] == 0 { return none }
   gain = try ledger.gain_from(recipient, pack)
   if gain > 0 { gain } else { none }
