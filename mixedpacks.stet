@@ -30,6 +30,7 @@ pub fn share_out(request: Request) -> Plan fails Problem {
   claim if succeeds { promises.loses_no_pack(request, result) }
   claim if succeeds { promises.keeps_seals(request, result) }
   claim if succeeds { promises.leaves_no_helpful_pack(request, result) }
+  claim if succeeds { promises.leaves_no_helpful_unit(request, result) }
   claim if succeeds {
     every who, recipient in request.recipients {
       promises.is_true_report(request, recipient, result.shipments[who])

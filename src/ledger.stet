@@ -125,6 +125,33 @@ pub spec fn Ledger.has_no_helpful_pack(self) -> Bool {
   }
 }
 
+// The units of a kind that are loose in stock, or in packs that may be opened.
+pub spec fn Ledger.obtainable(self, kind: Int) -> Int {
+  at(@loose_left, kind) + rules.openable(@request.packs, @packs_left, kind)
+}
+
+pub spec fn Ledger.goes_short(self, recipient: Int, kind: Int) -> Bool {
+  @request.recipients.get(recipient) is some(who)
+    and who.needs.get(kind) is some(need)
+    and @holdings.get(recipient) is some(holding)
+    and rules.goes_short(need, at(holding.units, kind))
+}
+
+pub spec fn Ledger.is_lacked(self, kind: Int) -> Bool {
+  any who in 0..@holdings.size { @goes_short(who, kind) }
+}
+
+// Whether no whole pack has been sent or taken back, and nobody has lost a unit.
+pub spec fn Ledger.has_only_filled_since(self, earlier: Ledger) -> Bool {
+  identical(@request, earlier.request)
+    and (every pack in 0..@request.packs.size {
+      @packs_left[pack] + @opened[pack] == earlier.packs_left[pack] + earlier.opened[pack]
+    })
+    and every who, holding in @holdings {
+      rules.is_at_most(earlier.holdings[who].units, holding.units)
+    }
+}
+
 // Whether everyone has at least the units that they had earlier, and the stock has no more packs.
 pub spec fn Ledger.has_only_given_since(self, earlier: Ledger) -> Bool {
   identical(@request, earlier.request)
@@ -262,6 +289,7 @@ pub fn Ledger.trade(edit self, recipient: Int, given: Int, taken: Int) {
 // Turns packs in stock into loose units.
 pub fn Ledger.open(edit self, pack: Int, count: Count) {
   proved require @may_open(pack)
+  claim every kind in 0..@loose_left.size { @obtainable(kind) == (old self).obtainable(kind) }
 
   add_packs(@request, edit @packs_left, pack, -count)
   @opened[pack] += count
@@ -274,6 +302,8 @@ pub spec fn Ledger.may_open(self, pack: Int) -> Bool {
 
 // Undoes `open`.
 pub fn Ledger.leave_closed(edit self, pack: Int, count: Count) {
+  claim every kind in 0..@loose_left.size { @obtainable(kind) == (old self).obtainable(kind) }
+
   add_packs(@request, edit @packs_left, pack, count)
   @opened[pack] -= count
   add_units(edit @loose_left, @request.packs[pack].contents, -count)
@@ -324,6 +354,14 @@ fn add_packs(request: Request, edit counts: List<Count>, pack: Int, count: Int) 
       == packed(request.packs, old counts, kind) + request.packs[pack].contents[kind] * count
   } by {
     rules.packed_after_adding(request.packs, old counts, counts, pack, count, kind)
+  }
+
+  claim every kind in 0..request.kinds.size {
+    rules.openable(request.packs, counts, kind)
+      == rules.openable(request.packs, old counts, kind)
+        + rules.yield_of(request.packs[pack], kind) * count
+  } by {
+    rules.openable_after_adding(request.packs, old counts, counts, pack, count, kind)
   }
 
   counts[pack] += count

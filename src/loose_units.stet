@@ -1,7 +1,8 @@
 // Fills the shortages that whole packs left, with loose units, and opens packs to get more.
 
-import ./ledger { Ledger }
+import ./ledger { Ledger, only_changes }
 import ./requests { Count }
+import ./rules
 
 // A turn gives one unit, or this fraction of the recipient's whole need if that's more. Otherwise
 // a need that's counted in grams or tablets could take billions of turns.
@@ -9,25 +10,78 @@ const turns_for_a_whole_need = 1000
 
 // Sends loose units to the worst-covered recipient, until there are none that anyone lacks.
 pub fn top_up(edit ledger: Ledger) {
+  proved require ledger.has_opened_nothing()
   claim if (old ledger).has_no_spares() { ledger.has_no_spares() }
-  claim if (old ledger).has_opened_nothing() { ledger.has_only_given_since(old ledger) }
+  claim ledger.has_only_given_since(old ledger)
+  claim every kind in 0..ledger.loose_left.size {
+    if ledger.is_lacked(kind) {
+      ledger.loose_left[kind] == 0
+        and rules.has_none_to_open(ledger.request.packs, ledger.packs_left, kind)
+    }
+  } by {
+    rules.openable_when_none(ledger.request.packs, ledger.packs_left, kind)
+  }
+
+  fill_shortages(edit ledger)
+  close_unused_packs(edit ledger)
+}
+
+fn fill_shortages(edit ledger: Ledger) {
+  claim if (old ledger).has_no_spares() { ledger.has_no_spares() }
+  claim ledger.has_only_filled_since(old ledger)
+  claim every kind in 0..ledger.loose_left.size {
+    if ledger.is_lacked(kind) { ledger.obtainable(kind) <= 0 }
+  }
 
   var lacking = units_lacking(ledger), obtainable = units_obtainable(ledger)
-  var queue = ledger.queue_of(ledger.recipients().filter(each => ledger.turn(each).penalty > 0))
+  var queue = ledger.queue_of(ledger.recipients())
   while queue.pop() is some(turn) {
+    invariant ledger.has_only_filled_since(old ledger)
+    invariant is_obtainable(ledger, obtainable)
+    invariant every who in 0..ledger.holdings.size {
+      queue.has(who) or has_all_it_can(ledger, who, obtainable)
+    }
+
     recipient = turn.recipient
     kind = most_urgent_kind(ledger, recipient, obtainable) else continue
     portion = min(max(turn.needed / turns_for_a_whole_need, 1), lack(ledger, recipient, kind))
-    if ledger.loose_left[kind] == 0 { open_packs(edit ledger, kind, portion, lacking) }
-
-    count = min(portion, ledger.loose_left[kind])
-    ledger.send_loose(recipient, kind, count)
+    count = send_portion(edit ledger, recipient, kind, portion, lacking)
     lacking[kind] -= count
     obtainable[kind] -= count
     queue.push(ledger.turn(recipient))
   }
+}
 
-  close_unused_packs(edit ledger)
+// Returns how many units it sent, which is less than the portion if the loose ones run out.
+fn send_portion(
+  edit ledger: Ledger,
+  recipient: Int,
+  kind: Int,
+  portion: Count,
+  lacking: [Int],
+) -> Count {
+  proved require ledger.is_short(recipient, kind, portion)
+  claim if (old ledger).has_no_spares() { ledger.has_no_spares() }
+  claim ledger.has_only_filled_since(old ledger)
+  claim only_changes((old ledger).holdings, ledger.holdings, recipient)
+  claim every each in 0..ledger.loose_left.size {
+    ledger.obtainable(each) == (old ledger).obtainable(each) - if each == kind { result } else { 0 }
+  }
+
+  if ledger.loose_left[kind] == 0 { open_packs(edit ledger, kind, portion, lacking) }
+
+  count = min(portion, ledger.loose_left[kind])
+  ledger.send_loose(recipient, kind, count)
+  count
+}
+
+spec fn is_obtainable(ledger: Ledger, units: [Int]) -> Bool {
+  units.size == ledger.loose_left.size
+    and every kind, count in units { count == ledger.obtainable(kind) }
+}
+
+spec fn has_all_it_can(ledger: Ledger, recipient: Int, obtainable: [Int]) -> Bool {
+  every kind, count in obtainable { count <= 0 or not ledger.goes_short(recipient, kind) }
 }
 
 // How many more units of a kind would each lower a recipient's penalty.
@@ -44,8 +98,16 @@ fn units_lacking(ledger: Ledger) -> List<Int> {
 
 // The units of each kind that are loose, or in packs that may be opened.
 fn units_obtainable(ledger: Ledger) -> List<Int> {
+  claim is_obtainable(ledger, result)
+
   var units = ledger.loose_left.map(count => Int(count))
   for pack, pack_type in ledger.request.packs {
+    invariant units.size == ledger.loose_left.size and every kind, count in units {
+      count
+        == ledger.loose_left[kind]
+          + rules.openable(ledger.request.packs[..pack], ledger.packs_left, kind)
+    }
+
     if pack_type.seal is :sealed_only { continue }
     for kind, count in pack_type.contents { units[kind] += count * ledger.packs_left[pack] }
   }
@@ -56,8 +118,18 @@ fn units_obtainable(ledger: Ledger) -> List<Int> {
 // The kind with the highest shortage penalty, and among those the one that the recipient lacks
 // most.
 fn most_urgent_kind(ledger: Ledger, recipient: Int, obtainable: [Int]) -> Int? {
+  proved require obtainable.size == ledger.loose_left.size
+  claim if result is some(kind) {
+    ledger.goes_short(recipient, kind) and obtainable[kind] > 0
+  } else {
+    has_all_it_can(ledger, recipient, obtainable)
+  }
+
   var best: Int? = none, best_urgency = (0, 0)
   for kind, need in ledger.request.recipients[recipient].needs {
+    invariant best is not none
+      or (best_urgency == (0, 0) and has_all_it_can(ledger, recipient, obtainable[..kind]))
+
     missing = lack(ledger, recipient, kind)
     urgency = (Int(need.shortage_penalty), Int(missing))
     if missing > 0 and obtainable[kind] > 0 and urgency > best_urgency {
@@ -106,6 +178,11 @@ fn leftovers(contents: [Count], loose: [Count], lacking: [Int]) -> Int {
 
 // A pack that's opened for one kind can also cover what an earlier one was opened for.
 fn close_unused_packs(edit ledger: Ledger) {
+  claim ledger.has_only_filled_since(old ledger)
+  claim every kind in 0..ledger.loose_left.size {
+    ledger.obtainable(kind) == (old ledger).obtainable(kind)
+  }
+
   for pack in 0..ledger.opened.size {
     var unused = ledger.opened[pack]
     for kind, count in ledger.request.packs[pack].contents {

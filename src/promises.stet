@@ -64,3 +64,17 @@ pub spec fn leaves_no_helpful_pack(request: Request, plan: Plan) -> Bool {
     }
   }
 }
+
+// If a shortage costs a recipient anything, no unit of that kind is left loose, or in a pack that
+// may be opened.
+pub spec fn leaves_no_helpful_unit(request: Request, plan: Plan) -> Bool {
+  every who, recipient in request.recipients {
+    every kind, need in recipient.needs {
+      if plan.shipments.get(who) is some(shipment)
+          and rules.goes_short(need, at(shipment.units, kind)) {
+        at(plan.loose_left, kind) == 0
+          and rules.has_none_to_open(request.packs, plan.packs_left, kind)
+      }
+    }
+  }
+}

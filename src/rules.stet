@@ -180,3 +180,55 @@ proof fn penalty_is_convex(need: Need, lower: Int, higher: Int, more: Int) {
   claim penalty_of(need, higher) - penalty_of(need, higher + more)
     <= penalty_of(need, lower) - penalty_of(need, lower + more)
 }
+
+// Whether one more unit of a kind would lower a recipient's penalty.
+pub spec fn goes_short(need: Need, units: Int) -> Bool {
+  units < need.units and need.shortage_penalty > 0
+}
+
+// The units of one kind that are inside those of some packs that may be opened.
+pub spec fn openable(types: [PackType], counts: [Int], kind: Int) -> Int {
+  last = types.last() else return 0
+  openable(types[..types.size - 1], counts, kind)
+    + at(counts, types.size - 1) * yield_of(last, kind)
+}
+
+// The units of one kind that can be had by opening one pack.
+pub spec fn yield_of(pack: PackType, kind: Int) -> Int {
+  if pack.seal is :may_open { at(pack.contents, kind) } else { 0 }
+}
+
+pub proof fn openable_after_adding(
+  types: [PackType],
+  before: [Int],
+  after: [Int],
+  pack: Int,
+  count: Int,
+  kind: Int,
+) {
+  require 0 <= pack
+  require every each in 0..types.size {
+    at(after, each) == at(before, each) + if each == pack { count } else { 0 }
+  }
+
+  claim openable(types, after, kind)
+    == openable(types, before, kind)
+      + if pack < types.size { count * yield_of(types[pack], kind) } else { 0 }
+
+  if types.size > 0 {
+    openable_after_adding(types[..types.size - 1], before, after, pack, count, kind)
+  }
+}
+
+// Whether no pack in stock could be opened for a kind.
+pub spec fn has_none_to_open(types: [PackType], counts: [Int], kind: Int) -> Bool {
+  every pack, pack_type in types { at(counts, pack) == 0 or yield_of(pack_type, kind) == 0 }
+}
+
+pub proof fn openable_when_none(types: [PackType], counts: [Int], kind: Int) {
+  require every count in counts { count >= 0 }
+  claim openable(types, counts, kind) >= 0
+  claim (openable(types, counts, kind) == 0) == has_none_to_open(types, counts, kind)
+
+  if types.size > 0 { openable_when_none(types[..types.size - 1], counts, kind) }
+}
