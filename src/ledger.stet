@@ -131,10 +131,19 @@ pub spec fn Ledger.obtainable(self, kind: Int) -> Int {
 }
 
 pub spec fn Ledger.goes_short(self, recipient: Int, kind: Int) -> Bool {
-  @request.recipients.get(recipient) is some(who)
-    and who.needs.get(kind) is some(need)
-    and @holdings.get(recipient) is some(holding)
-    and rules.goes_short(need, at(holding.units, kind))
+  @lack(recipient, kind) > 0
+}
+
+// How many more units of a kind would each lower a recipient's penalty.
+pub spec fn Ledger.lack(self, recipient: Int, kind: Int) -> Int {
+  who = @request.recipients.get(recipient) else return 0
+  need = who.needs.get(kind) else return 0
+  holding = @holdings.get(recipient) else return 0
+  if need.shortage_penalty > 0 { rules.shortage_of(need, at(holding.units, kind)) } else { 0 }
+}
+
+pub spec fn Ledger.total_lack(self, kind: Int) -> Int {
+  range_list(0, @holdings.size).sum(who => @lack(who, kind))
 }
 
 pub spec fn Ledger.is_lacked(self, kind: Int) -> Bool {
@@ -311,7 +320,18 @@ pub fn Ledger.leave_closed(edit self, pack: Int, count: Count) {
 
 // Moves loose units from the stock to a recipient.
 pub fn Ledger.send_loose(edit self, recipient: Int, kind: Int, count: Count) {
-  proved require @is_short(recipient, kind, count)
+  proved require count <= @lack(recipient, kind)
+  claim every each in 0..@loose_left.size {
+    @total_lack(each) == (old self).total_lack(each) - if each == kind { count } else { 0 }
+  } by {
+    sum_differs_at(
+      range_list(0, @holdings.size),
+      recipient,
+      who => @lack(who, each),
+      who => (old self).lack(who, each),
+    )
+  }
+
   claim if (old self).has_no_spares() { @has_no_spares() }
 
   edit holding = @holdings[recipient]
@@ -327,14 +347,6 @@ pub fn Ledger.send_loose(edit self, recipient: Int, kind: Int, count: Count) {
   } by {
     rules.filling_keeps_worth(needs, before, holding.units, pack.contents)
   }
-}
-
-// Whether a recipient's shortage of a kind is at least `count`.
-pub spec fn Ledger.is_short(self, recipient: Int, kind: Int, count: Int) -> Bool {
-  @request.recipients.get(recipient) is some(who)
-    and who.needs.get(kind) is some(need)
-    and @holdings.get(recipient) is some(holding)
-    and count <= rules.shortage_of(need, at(holding.units, kind))
 }
 
 pub spec fn only_changes(before: [Holding], after: [Holding], recipient: Int) -> Bool {

@@ -1,6 +1,10 @@
 // Fills the shortages that whole packs left, with loose units, and opens packs to get more.
 
 import ./ledger { Ledger, only_changes }
+import ./loose_rules {
+  has_all_it_can, is_best_to_open, is_lacking, is_most_urgent, is_obtainable, shortage_penalty,
+  supply, unwanted_in,
+}
 import ./requests { Count }
 import ./rules
 
@@ -37,7 +41,7 @@ fn fill_shortages(edit ledger: Ledger) {
   var queue = ledger.queue_of(ledger.recipients())
   while queue.pop() is some(turn) {
     invariant ledger.has_only_filled_since(old ledger)
-    invariant is_obtainable(ledger, obtainable)
+    invariant is_obtainable(ledger, obtainable) and is_lacking(ledger, lacking)
     invariant every who in 0..ledger.holdings.size {
       queue.has(who) or has_all_it_can(ledger, who, obtainable)
     }
@@ -60,12 +64,14 @@ fn send_portion(
   portion: Count,
   lacking: [Int],
 ) -> Count {
-  proved require ledger.is_short(recipient, kind, portion)
+  proved require portion <= ledger.lack(recipient, kind) and is_lacking(ledger, lacking)
   claim if (old ledger).has_no_spares() { ledger.has_no_spares() }
   claim ledger.has_only_filled_since(old ledger)
   claim only_changes((old ledger).holdings, ledger.holdings, recipient)
   claim every each in 0..ledger.loose_left.size {
-    ledger.obtainable(each) == (old ledger).obtainable(each) - if each == kind { result } else { 0 }
+    sent = if each == kind { Int(result) } else { 0 }
+    ledger.obtainable(each) == (old ledger).obtainable(each) - sent
+      and ledger.total_lack(each) == (old ledger).total_lack(each) - sent
   }
 
   if ledger.loose_left[kind] == 0 { open_packs(edit ledger, kind, portion, lacking) }
@@ -75,23 +81,18 @@ fn send_portion(
   count
 }
 
-spec fn is_obtainable(ledger: Ledger, units: [Int]) -> Bool {
-  units.size == ledger.loose_left.size
-    and every kind, count in units { count == ledger.obtainable(kind) }
-}
-
-spec fn has_all_it_can(ledger: Ledger, recipient: Int, obtainable: [Int]) -> Bool {
-  every kind, count in obtainable { count <= 0 or not ledger.goes_short(recipient, kind) }
-}
-
 // How many more units of a kind would each lower a recipient's penalty.
 fn lack(ledger: Ledger, recipient: Int, kind: Int) -> Count {
+  claim result == ledger.lack(recipient, kind)
+
   need = ledger.request.recipients[recipient].needs[kind]
   if need.shortage_penalty == 0 { return 0 }
   max(need.units - ledger.holdings[recipient].units[kind], 0)
 }
 
 fn units_lacking(ledger: Ledger) -> List<Int> {
+  claim is_lacking(ledger, result)
+
   recipients = ledger.recipients()
   List.filled_by(ledger.loose_left.size, kind => recipients.sum(each => lack(ledger, each, kind)))
 }
@@ -120,15 +121,20 @@ fn units_obtainable(ledger: Ledger) -> List<Int> {
 fn most_urgent_kind(ledger: Ledger, recipient: Int, obtainable: [Int]) -> Int? {
   proved require obtainable.size == ledger.loose_left.size
   claim if result is some(kind) {
-    ledger.goes_short(recipient, kind) and obtainable[kind] > 0
+    is_most_urgent(ledger, recipient, obtainable, kind)
   } else {
     has_all_it_can(ledger, recipient, obtainable)
   }
 
   var best: Int? = none, best_urgency = (0, 0)
   for kind, need in ledger.request.recipients[recipient].needs {
-    invariant best is not none
-      or (best_urgency == (0, 0) and has_all_it_can(ledger, recipient, obtainable[..kind]))
+    invariant if best is some(so_far) {
+      is_most_urgent(ledger, recipient, obtainable[..kind], so_far)
+        and best_urgency.0 == shortage_penalty(ledger, recipient, so_far)
+        and best_urgency.1 == ledger.lack(recipient, so_far)
+    } else {
+      best_urgency == (0, 0) and has_all_it_can(ledger, recipient, obtainable[..kind])
+    }
 
     missing = lack(ledger, recipient, kind)
     urgency = (Int(need.shortage_penalty), Int(missing))
@@ -143,6 +149,8 @@ fn most_urgent_kind(ledger: Ledger, recipient: Int, obtainable: [Int]) -> Int? {
 
 // Opens packs of one type, enough for a portion of a kind if the stock has that many.
 fn open_packs(edit ledger: Ledger, kind: Int, portion: Count, lacking: [Int]) {
+  proved require is_lacking(ledger, lacking)
+
   pack = best_pack_to_open(ledger, kind, lacking) else panic("an obtainable unit is in some pack")
   enough = portion.ceil_div(ledger.request.packs[pack].contents[kind])
   ledger.open(pack, min(enough, ledger.packs_left[pack]))
@@ -151,16 +159,30 @@ fn open_packs(edit ledger: Ledger, kind: Int, portion: Count, lacking: [Int]) {
 // Of the packs that could supply a kind, the one with the fewest units that nobody would get, and
 // among those the one with the most of that kind.
 fn best_pack_to_open(ledger: Ledger, kind: Int, lacking: [Int]) -> Int? {
-  claim if result is some(pack) { ledger.may_open(pack) }
+  proved require is_lacking(ledger, lacking)
+  claim if result is some(pack) {
+    is_best_to_open(ledger, kind, pack, ledger.packs_left.size)
+  } else {
+    rules.has_none_to_open(ledger.request.packs, ledger.packs_left, kind)
+  }
 
   var best: Int? = none, best_cost = (0, 0)
   for pack, pack_type in ledger.request.packs {
+    invariant if best is some(so_far) {
+      so_far < pack
+        and is_best_to_open(ledger, kind, so_far, pack)
+        and best_cost.0 == unwanted_in(ledger, so_far, ledger.loose_left.size)
+        and best_cost.1 == -supply(ledger, so_far, kind)
+    } else {
+      rules.has_none_to_open(ledger.request.packs[..pack], ledger.packs_left, kind)
+    }
+
     contents = pack_type.contents
     if pack_type.seal is :sealed_only or ledger.packs_left[pack] == 0 or contents[kind] == 0 {
       continue
     }
 
-    cost = (leftovers(contents, ledger.loose_left, lacking), -contents[kind])
+    cost = (leftovers(ledger, pack, lacking), -contents[kind])
     if best is none or cost < best_cost {
       best = pack
       best_cost = cost
@@ -170,9 +192,17 @@ fn best_pack_to_open(ledger: Ledger, kind: Int, lacking: [Int]) -> Int? {
   best
 }
 
-fn leftovers(contents: [Count], loose: [Count], lacking: [Int]) -> Int {
+fn leftovers(ledger: Ledger, pack: Int, lacking: [Int]) -> Int {
+  proved require is_lacking(ledger, lacking)
+  claim result == unwanted_in(ledger, pack, ledger.loose_left.size)
+
   var total = 0
-  for kind, count in contents { total += max(count - max(lacking[kind] - loose[kind], 0), 0) }
+  for kind, count in ledger.request.packs[pack].contents {
+    invariant total == unwanted_in(ledger, pack, kind)
+
+    total += max(count - max(lacking[kind] - ledger.loose_left[kind], 0), 0)
+  }
+
   total
 }
 
