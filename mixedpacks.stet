@@ -3,7 +3,7 @@
 pub module
 
 import ./src/exchanges
-import ./src/ledger { Ledger, giving_makes_no_need }
+import ./src/ledger { Ledger, giving_makes_no_need, hurting_nobody_keeps_total }
 import ./src/loose_units
 import ./src/offers { Offers }
 import ./src/plans
@@ -24,6 +24,7 @@ pub type Shipment = plans.Shipment
 
 // Decides who gets what. The same request always gives the same plan.
 pub fn share_out(request: Request) -> Plan fails Problem {
+  claim terminates
   claim succeeds == (request.is_aligned() and request.is_small_enough())
   claim if succeeds { promises.is_complete(request, result) }
   claim if succeeds { promises.loses_no_unit(request, result) }
@@ -58,11 +59,20 @@ pub fn share_out(request: Request) -> Plan fails Problem {
 // has to happen, since each move lowers the total penalty, or else leaves it and sends fewer packs.
 fn place_whole_packs(edit ledger: Ledger) {
   claim ledger.has_no_spares() and ledger.has_no_helpful_pack()
+  claim ledger.has_hurt_nobody_since(old ledger)
 
   var offers = Offers.new()
   loop {
+    decreases (ledger.total_penalty(), ledger.packs_sent())
+    invariant ledger.has_hurt_nobody_since(old ledger)
+
     serving.serve(edit ledger)
-    if exchanges.take_back_spares(edit ledger) { continue }
+    spec served = ledger
+    if exchanges.take_back_spares(edit ledger) {
+      proof hurting_nobody_keeps_total(served, ledger)
+      continue
+    }
+
     if not exchanges.exchange(edit ledger, edit offers) { return }
   }
 }

@@ -103,6 +103,69 @@ pub spec fn Ledger.has_no_spares(self) -> Bool {
   }
 }
 
+pub spec fn Ledger.penalty(self, recipient: Int) -> Int {
+  claim result >= 0
+
+  who = @request.recipients.get(recipient) else return 0
+  holding = @holdings.get(recipient) else return 0
+  rules.total_penalty(who.needs, holding.units)
+}
+
+// Whether nobody's penalty is higher than it was earlier, and nobody's loose units have changed.
+pub spec fn Ledger.has_hurt_nobody_since(self, earlier: Ledger) -> Bool {
+  identical(@request, earlier.request) and every who, holding in @holdings {
+    @penalty(who) <= earlier.penalty(who) and holding.loose == earlier.holdings[who].loose
+  }
+}
+
+pub spec fn Ledger.total_penalty(self) -> Int {
+  claim result >= 0
+
+  range_list(0, @holdings.size).sum(who => @penalty(who))
+}
+
+pub spec fn Ledger.packs_sent(self) -> Int {
+  claim result >= 0
+
+  @holdings.sum(holding => holding.packs.sum())
+}
+
+pub spec fn Ledger.has_improved_since(self, earlier: Ledger) -> Bool {
+  @has_hurt_nobody_since(earlier) and @total_penalty() < earlier.total_penalty()
+}
+
+pub proof fn hurting_nobody_keeps_total(earlier: Ledger, later: Ledger) {
+  require later.has_hurt_nobody_since(earlier)
+  claim later.total_penalty() <= earlier.total_penalty()
+
+  sum_le(range_list(0, later.holdings.size), who => later.penalty(who), who => earlier.penalty(who))
+}
+
+// A move that helps one recipient and hurts nobody lowers the total, which is why the loops end.
+pub proof fn helping_improves(earlier: Ledger, later: Ledger, helped: Int) {
+  require later.has_hurt_nobody_since(earlier) and later.penalty(helped) < earlier.penalty(helped)
+  claim later.has_improved_since(earlier)
+
+  spec everyone = range_list(0, later.holdings.size)
+  sum_differs_at(
+    everyone,
+    helped,
+    who => later.penalty(who),
+    who => if who == helped { earlier.penalty(who) } else { later.penalty(who) },
+  )
+  sum_le(
+    everyone,
+    who => if who == helped { earlier.penalty(who) } else { later.penalty(who) },
+    who => earlier.penalty(who),
+  )
+}
+
+// How far a recipient's penalty would fall if it gave back one pack and took another.
+pub spec fn Ledger.fall(self, recipient: Int, given: Int?, taken: Int?) -> Int {
+  who = @request.recipients.get(recipient) else return 0
+  @penalty(recipient) - rules.total_penalty(who.needs, @units_after(recipient, given, taken))
+}
+
 pub spec fn Ledger.has_opened_nothing(self) -> Bool {
   every count in @opened { count == 0 }
 }
@@ -143,6 +206,8 @@ pub spec fn Ledger.lack(self, recipient: Int, kind: Int) -> Int {
 }
 
 pub spec fn Ledger.total_lack(self, kind: Int) -> Int {
+  claim result >= 0
+
   range_list(0, @holdings.size).sum(who => @lack(who, kind))
 }
 
@@ -214,6 +279,7 @@ pub spec fn Ledger.has_room(self, recipient: Int, given: Int?, taken: Int) -> Bo
 // How far one more pack would lower a recipient's penalty, or none if its surplus limit forbids it.
 pub fn Ledger.gain_from(self, recipient: Int, pack: Int) -> i128? {
   claim if result is not none { @has_room(recipient, none, pack) }
+  claim if result is some(fall) { fall == @fall(recipient, none, pack) }
   claim (result is some(fall) and fall > 0) == @would_help(recipient, pack)
 
   contents = @request.packs[pack].contents
@@ -222,6 +288,7 @@ pub fn Ledger.gain_from(self, recipient: Int, pack: Int) -> i128? {
 
 // How far a recipient's penalty would fall without one of its packs.
 pub fn Ledger.gain_without(self, recipient: Int, pack: Int) -> i128? {
+  claim result is some(fall) and fall == @fall(recipient, pack, none)
   claim result is some(fall)
     and (fall < 0) == rules.is_useful(
       @request.recipients[recipient].needs,
@@ -238,7 +305,9 @@ pub fn Ledger.gain_without(self, recipient: Int, pack: Int) -> i128? {
 
 // The same for taking one pack in place of another. It's none if the recipient hasn't that other.
 pub fn Ledger.gain_from_trade(self, recipient: Int, given: Int, taken: Int) -> i128? {
-  claim if result is not none { @has_room(recipient, given, taken) }
+  claim if result is some(fall) {
+    @has_room(recipient, given, taken) and fall == @fall(recipient, given, taken)
+  }
 
   holding = @holdings[recipient]
   if holding.packs[given] == 0 { return none }
@@ -256,6 +325,7 @@ pub fn Ledger.gain_from_trade(self, recipient: Int, given: Int, taken: Int) -> i
 pub fn Ledger.send(edit self, recipient: Int, pack: Int) {
   proved require @has_room(recipient, none, pack)
   claim @has_only_given_since(old self)
+  claim @has_exchanged(old self, recipient, none, pack)
   claim only_changes(old @holdings, @holdings, recipient)
 
   edit holding = @holdings[recipient]
@@ -271,6 +341,8 @@ pub fn Ledger.send(edit self, recipient: Int, pack: Int) {
 
 // Moves one pack from a recipient to the stock.
 pub fn Ledger.take_back(edit self, recipient: Int, pack: Int) {
+  claim @has_exchanged(old self, recipient, pack, none)
+  claim @packs_sent() == (old self).packs_sent() - 1
   claim only_changes(old @holdings, @holdings, recipient)
   claim every taken: Int {
     if (old self).has_room(recipient, pack, taken) { @has_room(recipient, none, taken) }
@@ -289,10 +361,25 @@ pub fn Ledger.take_back(edit self, recipient: Int, pack: Int) {
 
 pub fn Ledger.trade(edit self, recipient: Int, given: Int, taken: Int) {
   proved require @has_room(recipient, given, taken)
+  claim @has_exchanged(old self, recipient, given, taken)
   claim only_changes(old @holdings, @holdings, recipient)
 
   @take_back(recipient, given)
   @send(recipient, taken)
+}
+
+// One recipient gives another a pack, and takes one of its packs in return.
+pub fn Ledger.swap_packs(edit self, one: Int, other: Int, given: Int, taken: Int) {
+  proved require one != other and @has_room(one, given, taken) and @has_room(other, taken, given)
+  claim @has_exchanged(old self, one, given, taken)
+    and @has_exchanged(old self, other, taken, given)
+  claim every who, holding in @holdings {
+    who == one or who == other or identical(holding, (old @holdings)[who])
+  }
+
+  @take_back(one, given)
+  @trade(other, taken, given)
+  @send(one, taken)
 }
 
 // Turns packs in stock into loose units.
@@ -349,6 +436,20 @@ pub fn Ledger.send_loose(edit self, recipient: Int, kind: Int, count: Count) {
   }
 }
 
+// Whether a recipient has given back one pack and taken another since earlier. Either may be none.
+pub spec fn Ledger.has_exchanged(
+  self,
+  earlier: Ledger,
+  recipient: Int,
+  given: Int?,
+  taken: Int?,
+) -> Bool {
+  @holdings.get(recipient) is some(holding)
+    and earlier.holdings.get(recipient) is some(before)
+    and holding.units == earlier.units_after(recipient, given, taken)
+    and holding.loose == before.loose
+}
+
 pub spec fn only_changes(before: [Holding], after: [Holding], recipient: Int) -> Bool {
   after.size == before.size
     and every who, holding in after { who == recipient or identical(holding, before[who]) }
@@ -357,6 +458,7 @@ pub spec fn only_changes(before: [Holding], after: [Holding], recipient: Int) ->
 fn add_packs(request: Request, edit counts: List<Count>, pack: Int, count: Int) {
   proved require request.is_aligned() and counts.size == request.packs.size
   claim 0 <= pack < counts.size and counts.size == old counts.size
+  claim counts.sum() == (old counts).sum() + count
   claim every each in 0..counts.size {
     counts[each] == (old counts)[each] + if each == pack { count } else { 0 }
   }

@@ -40,6 +40,7 @@ fn fill_shortages(edit ledger: Ledger) {
   var lacking = units_lacking(ledger), obtainable = units_obtainable(ledger)
   var queue = ledger.queue_of(ledger.recipients())
   while queue.pop() is some(turn) {
+    decreases (lacking.sum(), queue.waiting().size)
     invariant ledger.has_only_filled_since(old ledger)
     invariant is_obtainable(ledger, obtainable) and is_lacking(ledger, lacking)
     invariant every who in 0..ledger.holdings.size {
@@ -64,7 +65,8 @@ fn send_portion(
   portion: Count,
   lacking: [Int],
 ) -> Count {
-  proved require portion <= ledger.lack(recipient, kind) and is_lacking(ledger, lacking)
+  proved require 0 < portion <= ledger.lack(recipient, kind) and is_lacking(ledger, lacking)
+  claim result > 0
   claim if (old ledger).has_no_spares() { ledger.has_no_spares() }
   claim ledger.has_only_filled_since(old ledger)
   claim only_changes((old ledger).holdings, ledger.holdings, recipient)

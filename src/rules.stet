@@ -25,6 +25,8 @@ pub spec fn penalty_of(need: Need, units: Int) -> Int {
 }
 
 pub spec fn total_penalty(needs: [Need], units: [Int]) -> Int {
+  claim result >= 0
+
   last = needs.last() else return 0
   total_penalty(needs[..needs.size - 1], units) + penalty_of(last, at(units, needs.size - 1))
 }

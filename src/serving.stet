@@ -1,6 +1,6 @@
 // Sends whole packs, one at a time, to whichever recipient is worst covered.
 
-import ./ledger { Ledger, giving_makes_no_need }
+import ./ledger { Ledger, giving_makes_no_need, helping_improves }
 
 // A pack type that would help a recipient. `gain` is how much it would when it was last scored.
 data Candidate { pack: Int, gain: i128, units: Int, may_open: Bool }
@@ -14,11 +14,14 @@ fn is_more_useful(a: Candidate, b: Candidate) -> Bool {
 // Sends packs until none that's in stock would help anyone.
 pub fn serve(edit ledger: Ledger) {
   claim ledger.has_no_helpful_pack()
+  claim identical(ledger, old ledger) or ledger.has_improved_since(old ledger)
 
   recipients = ledger.recipients()
   var candidates = recipients.map(each => candidates_for(ledger, each))
   var queue = ledger.queue_of(recipients.filter(each => not candidates[each].is_empty()))
   while queue.pop() is some(turn) {
+    decreases (ledger.total_penalty(), queue.waiting().size)
+    invariant identical(ledger, old ledger) or ledger.has_improved_since(old ledger)
     invariant candidates.size == ledger.holdings.size
     invariant every who in 0..ledger.holdings.size {
       misses_none(candidates[who], ledger, who) and (queue.has(who) or candidates[who].is_empty())
@@ -29,6 +32,7 @@ pub fn serve(edit ledger: Ledger) {
     spec before = ledger
     ledger.send(recipient, pack)
     proof giving_makes_no_need(before, ledger)
+    proof helping_improves(before, ledger, recipient)
     queue.push(ledger.turn(recipient))
   }
 }
@@ -74,6 +78,10 @@ fn most_useful(ledger: Ledger, recipient: Int, edit candidates: Heap<Candidate>)
   }
 
   loop {
+    decreases (
+      candidates.size,
+      candidates.items().count(each => each.gain != ledger.fall(recipient, none, each.pack)),
+    )
     invariant misses_none(candidates, ledger, recipient)
 
     first = copy try candidates.peek()
@@ -88,7 +96,9 @@ fn most_useful(ledger: Ledger, recipient: Int, edit candidates: Heap<Candidate>)
 // Returns none unless the pack is in stock, fits the surplus limit and lowers the penalty.
 fn useful_gain(ledger: Ledger, recipient: Int, pack: Int) -> i128? {
   claim (result is not none) == ledger.can_help(recipient, pack)
-  claim if result is not none { ledger.has_room(recipient, none, pack) }
+  claim if result is some(gain) {
+    ledger.has_room(recipient, none, pack) and gain == ledger.fall(recipient, none, pack)
+  }
 
   if ledger.packs_left[pack] == 0 { return none }
   gain = try ledger.gain_from(recipient, pack)
