@@ -2,7 +2,7 @@
 // modules just choose the moves. Recipients, pack types and kinds are positions in the request.
 
 import ./queue { Queue }
-import ./requests { Count, Request }
+import ./requests { Count, Request, worst_penalty }
 import ./rules { at, is_within_limit, packed, starting_units, traded }
 import ./scoring { Turn }
 
@@ -55,6 +55,12 @@ pub spec fn is_counted(request: Request, holding: Holding) -> Bool {
 pub fn Ledger.new(request: Request) -> Ledger {
   proved require request.is_aligned()
   claim identical(result.request, request) and result.has_opened_nothing()
+  claim every who, holding in result.holdings {
+    (every count in holding.loose { count == 0 })
+      and result.penalty(who) == worst_penalty(request.recipients[who].needs)
+  } by {
+    rules.penalty_for_nothing(request.recipients[who].needs, holding.units)
+  }
 
   no_packs = List.filled(request.packs.size, Count(0))
   no_units = List.filled(request.kinds.size, Count(0))
@@ -215,7 +221,13 @@ pub spec fn Ledger.is_lacked(self, kind: Int) -> Bool {
   any who in 0..@holdings.size { @goes_short(who, kind) }
 }
 
-// Whether no whole pack has been sent or taken back, and nobody has lost a unit.
+pub spec fn Ledger.has_no_spare_loose(self) -> Bool {
+  every who, holding in @holdings {
+    rules.has_only_useful_loose(@request.recipients[who].needs, holding.loose, holding.units)
+  }
+}
+
+// Whether no whole pack has been sent or taken back, and nobody has lost a unit or is worse off.
 pub spec fn Ledger.has_only_filled_since(self, earlier: Ledger) -> Bool {
   identical(@request, earlier.request)
     and (every pack in 0..@request.packs.size {
@@ -223,6 +235,7 @@ pub spec fn Ledger.has_only_filled_since(self, earlier: Ledger) -> Bool {
     })
     and every who, holding in @holdings {
       rules.is_at_most(earlier.holdings[who].units, holding.units)
+        and @penalty(who) <= earlier.penalty(who)
     }
 }
 
@@ -420,6 +433,8 @@ pub fn Ledger.send_loose(edit self, recipient: Int, kind: Int, count: Count) {
   }
 
   claim if (old self).has_no_spares() { @has_no_spares() }
+  claim if (old self).has_no_spare_loose() { @has_no_spare_loose() }
+  claim @has_only_filled_since(old self)
 
   edit holding = @holdings[recipient]
   @loose_left[kind] -= count
@@ -428,6 +443,7 @@ pub fn Ledger.send_loose(edit self, recipient: Int, kind: Int, count: Count) {
 
   spec needs = @request.recipients[recipient].needs
   spec before = (old @holdings)[recipient].units
+  proof rules.filling_lowers_penalty(needs, before, holding.units)
   prove every pack in @request.packs {
     rules.is_useful(needs, holding.units, pack.contents)
       == rules.is_useful(needs, before, pack.contents)

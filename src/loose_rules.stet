@@ -63,3 +63,9 @@ pub spec fn unwanted_in(ledger: Ledger, pack: Int, kinds: Int) -> Int {
   wanted = max(ledger.total_lack(kind) - rules.at(ledger.loose_left, kind), 0)
   unwanted_in(ledger, pack, kind) + max(rules.at(pack_type.contents, kind) - wanted, 0)
 }
+
+pub spec fn could_stay_closed(ledger: Ledger, pack: Int) -> Bool {
+  ledger.request.packs.get(pack) is some(pack_type)
+    and rules.at(ledger.opened, pack) > 0
+    and rules.would_fill(ledger.loose_left, pack_type.contents)
+}

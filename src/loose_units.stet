@@ -2,8 +2,8 @@
 
 import ./ledger { Ledger, only_changes }
 import ./loose_rules {
-  has_all_it_can, is_best_to_open, is_lacking, is_most_urgent, is_obtainable, shortage_penalty,
-  supply, unwanted_in,
+  could_stay_closed, has_all_it_can, is_best_to_open, is_lacking, is_most_urgent, is_obtainable,
+  shortage_penalty, supply, unwanted_in,
 }
 import ./requests { Count }
 import ./rules
@@ -16,7 +16,9 @@ const turns_for_a_whole_need = 1000
 pub fn top_up(edit ledger: Ledger) {
   proved require ledger.has_opened_nothing()
   claim if (old ledger).has_no_spares() { ledger.has_no_spares() }
-  claim ledger.has_only_given_since(old ledger)
+  claim if (old ledger).has_no_spare_loose() { ledger.has_no_spare_loose() }
+  claim ledger.has_only_given_since(old ledger) and ledger.has_only_filled_since(old ledger)
+  claim every pack in 0..ledger.opened.size { not could_stay_closed(ledger, pack) }
   claim every kind in 0..ledger.loose_left.size {
     if ledger.is_lacked(kind) {
       ledger.loose_left[kind] == 0
@@ -32,6 +34,7 @@ pub fn top_up(edit ledger: Ledger) {
 
 fn fill_shortages(edit ledger: Ledger) {
   claim if (old ledger).has_no_spares() { ledger.has_no_spares() }
+  claim if (old ledger).has_no_spare_loose() { ledger.has_no_spare_loose() }
   claim ledger.has_only_filled_since(old ledger)
   claim every kind in 0..ledger.loose_left.size {
     if ledger.is_lacked(kind) { ledger.obtainable(kind) <= 0 }
@@ -68,6 +71,7 @@ fn send_portion(
   proved require 0 < portion <= ledger.lack(recipient, kind) and is_lacking(ledger, lacking)
   claim result > 0
   claim if (old ledger).has_no_spares() { ledger.has_no_spares() }
+  claim if (old ledger).has_no_spare_loose() { ledger.has_no_spare_loose() }
   claim ledger.has_only_filled_since(old ledger)
   claim only_changes((old ledger).holdings, ledger.holdings, recipient)
   claim every each in 0..ledger.loose_left.size {
@@ -210,17 +214,32 @@ fn leftovers(ledger: Ledger, pack: Int, lacking: [Int]) -> Int {
 
 // A pack that's opened for one kind can also cover what an earlier one was opened for.
 fn close_unused_packs(edit ledger: Ledger) {
+  claim every pack in 0..ledger.opened.size { not could_stay_closed(ledger, pack) }
   claim ledger.has_only_filled_since(old ledger)
   claim every kind in 0..ledger.loose_left.size {
     ledger.obtainable(kind) == (old ledger).obtainable(kind)
   }
 
   for pack in 0..ledger.opened.size {
-    var unused = ledger.opened[pack]
-    for kind, count in ledger.request.packs[pack].contents {
-      if count > 0 { unused = min(unused, ledger.loose_left[kind] / count) }
-    }
+    invariant every done in 0..pack { not could_stay_closed(ledger, done) }
 
-    ledger.leave_closed(pack, unused)
+    ledger.leave_closed(pack, unused_packs(ledger, pack))
   }
+}
+
+// How many of the opened packs of one type the loose units would fill.
+fn unused_packs(ledger: Ledger, pack: Int) -> Count {
+  spec contents = ledger.request.packs[pack].contents
+
+  claim result <= ledger.opened[pack]
+  claim every kind, count in contents { count * result <= ledger.loose_left[kind] }
+  claim result == ledger.opened[pack]
+    or any kind, count in contents { ledger.loose_left[kind] - count * result < count }
+
+  var unused = ledger.opened[pack]
+  for kind, count in ledger.request.packs[pack].contents {
+    if count > 0 { unused = min(unused, ledger.loose_left[kind] / count) }
+  }
+
+  unused
 }

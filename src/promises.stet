@@ -1,7 +1,7 @@
 // What `share_out` claims of every plan. These are the rules in NOTES.md.
 
 import ./plans { Plan, Shipment }
-import ./requests { Recipient, Request }
+import ./requests { Recipient, Request, worst_penalty }
 import ./rules { at, packed, shortage_of, starting_units, surplus_of, total_penalty, would_help }
 
 // Every list in the plan has an item for each recipient, pack type or kind.
@@ -76,5 +76,29 @@ pub spec fn leaves_no_helpful_unit(request: Request, plan: Plan) -> Bool {
           and rules.has_none_to_open(request.packs, plan.packs_left, kind)
       }
     }
+  }
+}
+
+// Nobody's penalty is higher than if it had been sent nothing.
+pub spec fn harms_nobody(request: Request, plan: Plan) -> Bool {
+  every who, recipient in request.recipients {
+    if plan.shipments.get(who) is some(shipment) {
+      shipment.penalty <= worst_penalty(recipient.needs)
+    }
+  }
+}
+
+pub spec fn wastes_no_loose_unit(request: Request, plan: Plan) -> Bool {
+  every who, recipient in request.recipients {
+    if plan.shipments.get(who) is some(shipment) {
+      rules.has_only_useful_loose(recipient.needs, shipment.loose, shipment.units)
+    }
+  }
+}
+
+// The loose units that are left over wouldn't fill any pack that was opened.
+pub spec fn opens_no_pack_in_vain(request: Request, plan: Plan) -> Bool {
+  every pack, pack_type in request.packs {
+    at(plan.opened, pack) == 0 or not rules.would_fill(plan.loose_left, pack_type.contents)
   }
 }

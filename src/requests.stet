@@ -93,7 +93,8 @@ spec fn units_needed(recipients: [Recipient]) -> Int {
   recipients.sum(recipient => recipient.needs.sum(need => need.units))
 }
 
-spec fn worst_penalty(needs: [Need]) -> Int {
+// A recipient's penalty if it gets nothing.
+pub spec fn worst_penalty(needs: [Need]) -> Int {
   needs.sum(need => need.units * need.shortage_penalty)
 }
 

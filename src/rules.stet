@@ -1,7 +1,7 @@
 // The terms that the package's claims are written in. None of this is compiled, and none of it
 // calls the code that it judges.
 
-import ./requests { Need, PackType, Recipient, Request }
+import ./requests { Need, PackType, Recipient, Request, worst_penalty }
 
 // An item of a list of counts, where a missing one counts as 0.
 pub spec fn at(counts: [Int], index: Int) -> Int { counts.get(index) else 0 }
@@ -233,4 +233,28 @@ pub proof fn openable_when_none(types: [PackType], counts: [Int], kind: Int) {
   claim (openable(types, counts, kind) == 0) == has_none_to_open(types, counts, kind)
 
   if types.size > 0 { openable_when_none(types[..types.size - 1], counts, kind) }
+}
+
+// Whether each kind that a recipient gets loose is one that it pays to lack, and has no surplus of.
+pub spec fn has_only_useful_loose(needs: [Need], loose: [Int], units: [Int]) -> Bool {
+  every kind, need in needs {
+    at(loose, kind) == 0 or (need.shortage_penalty > 0 and at(units, kind) <= need.units)
+  }
+}
+
+pub spec fn would_fill(loose: [Int], contents: [Int]) -> Bool {
+  every kind, count in contents { count <= at(loose, kind) }
+}
+
+pub proof fn penalty_for_nothing(needs: [Need], units: [Int]) {
+  require every kind in 0..needs.size { at(units, kind) == 0 }
+  claim total_penalty(needs, units) == worst_penalty(needs)
+}
+
+pub proof fn filling_lowers_penalty(needs: [Need], before: [Int], after: [Int]) {
+  require every kind, need in needs {
+    at(before, kind) == at(after, kind) or at(before, kind) < at(after, kind) <= need.units
+  }
+
+  claim total_penalty(needs, after) <= total_penalty(needs, before)
 }
