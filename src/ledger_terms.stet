@@ -1,0 +1,214 @@
+// The terms that claims about a ledger are written in, and the lemmas about them. None of this is
+// compiled.
+
+part of ledger
+
+pub spec fn Ledger.penalty(self, recipient: Int) -> Int {
+  claim result >= 0
+
+  who = @request.recipients.get(recipient) else return 0
+  holding = @holdings.get(recipient) else return 0
+  rules.total_penalty(who.needs, holding.units)
+}
+
+// What a recipient would have after it gave back one pack and took another. Either may be none.
+pub spec fn Ledger.units_after(self, recipient: Int, given: Int?, taken: Int?) -> [Int] {
+  holding = @holdings.get(recipient) else return []
+  traded(holding.units, contents_of(@request, given), contents_of(@request, taken))
+}
+
+spec fn contents_of(request: Request, pack: Int?) -> [Int] {
+  index = pack else return []
+  pack_type = request.packs.get(index) else return []
+  pack_type.contents
+}
+
+pub spec fn Ledger.has_room(self, recipient: Int, given: Int?, taken: Int) -> Bool {
+  @request.recipients.get(recipient) is some(who)
+    and is_within_limit(who, @units_after(recipient, given, taken))
+}
+
+// How far a recipient's penalty would fall if it gave back one pack and took another.
+pub spec fn Ledger.fall(self, recipient: Int, given: Int?, taken: Int?) -> Int {
+  who = @request.recipients.get(recipient) else return 0
+  @penalty(recipient) - rules.total_penalty(who.needs, @units_after(recipient, given, taken))
+}
+
+// Whether a pack type would fit a recipient's limit and lower its penalty, if it were in stock.
+pub spec fn Ledger.would_help(self, recipient: Int, pack: Int) -> Bool {
+  @request.recipients.get(recipient) is some(who)
+    and @holdings.get(recipient) is some(holding)
+    and @request.packs.get(pack) is some(pack_type)
+    and rules.would_help(who, holding.units, pack_type.contents)
+}
+
+pub spec fn Ledger.can_help(self, recipient: Int, pack: Int) -> Bool {
+  at(@packs_left, pack) > 0 and @would_help(recipient, pack)
+}
+
+pub spec fn Ledger.may_open(self, pack: Int) -> Bool {
+  @request.packs.get(pack) is some(pack_type) and pack_type.seal is :may_open
+}
+
+// The units of a kind that are loose in stock, or in packs that may be opened.
+pub spec fn Ledger.obtainable(self, kind: Int) -> Int {
+  at(@loose_left, kind) + rules.openable(@request.packs, @packs_left, kind)
+}
+
+// How many more units of a kind would each lower a recipient's penalty.
+pub spec fn Ledger.lack(self, recipient: Int, kind: Int) -> Int {
+  who = @request.recipients.get(recipient) else return 0
+  need = who.needs.get(kind) else return 0
+  holding = @holdings.get(recipient) else return 0
+  if need.shortage_penalty > 0 { rules.shortage_of(need, at(holding.units, kind)) } else { 0 }
+}
+
+pub spec fn Ledger.goes_short(self, recipient: Int, kind: Int) -> Bool {
+  @lack(recipient, kind) > 0
+}
+
+pub spec fn Ledger.total_lack(self, kind: Int) -> Int {
+  claim result >= 0
+
+  range_list(0, @holdings.size).sum(who => @lack(who, kind))
+}
+
+pub spec fn Ledger.is_lacked(self, kind: Int) -> Bool {
+  any who in 0..@holdings.size { @goes_short(who, kind) }
+}
+
+pub spec fn Ledger.total_penalty(self) -> Int {
+  claim result >= 0
+
+  range_list(0, @holdings.size).sum(who => @penalty(who))
+}
+
+pub spec fn Ledger.packs_sent(self) -> Int {
+  claim result >= 0
+
+  @holdings.sum(holding => holding.packs.sum())
+}
+
+// Whether every pack that's been sent lowers its holder's penalty.
+pub spec fn Ledger.has_no_spares(self) -> Bool {
+  every who, holding in @holdings {
+    rules.has_only_useful_packs(@request, @request.recipients[who], holding.packs, holding.units)
+  }
+}
+
+pub spec fn Ledger.has_no_helpful_pack(self) -> Bool {
+  every who in 0..@holdings.size {
+    every pack in 0..@packs_left.size { not @can_help(who, pack) }
+  }
+}
+
+pub spec fn Ledger.has_no_spare_loose(self) -> Bool {
+  every who, holding in @holdings {
+    rules.has_only_useful_loose(@request.recipients[who].needs, holding.loose, holding.units)
+  }
+}
+
+pub spec fn Ledger.has_opened_nothing(self) -> Bool {
+  every count in @opened { count == 0 }
+}
+
+pub spec fn only_changes(before: [Holding], after: [Holding], recipient: Int) -> Bool {
+  after.size == before.size
+    and every who, holding in after { who == recipient or identical(holding, before[who]) }
+}
+
+// Whether a recipient has given back one pack and taken another since earlier. Either may be none.
+pub spec fn Ledger.has_exchanged(
+  self,
+  earlier: Ledger,
+  recipient: Int,
+  given: Int?,
+  taken: Int?,
+) -> Bool {
+  @holdings.get(recipient) is some(holding)
+    and earlier.holdings.get(recipient) is some(before)
+    and holding.units == earlier.units_after(recipient, given, taken)
+    and holding.loose == before.loose
+}
+
+// Whether nobody's penalty is higher than it was earlier, and nobody's loose units have changed.
+pub spec fn Ledger.has_hurt_nobody_since(self, earlier: Ledger) -> Bool {
+  identical(@request, earlier.request) and every who, holding in @holdings {
+    @penalty(who) <= earlier.penalty(who) and holding.loose == earlier.holdings[who].loose
+  }
+}
+
+pub spec fn Ledger.has_improved_since(self, earlier: Ledger) -> Bool {
+  @has_hurt_nobody_since(earlier) and @total_penalty() < earlier.total_penalty()
+}
+
+// Whether everyone has at least the units that they had earlier, and the stock has no more packs.
+pub spec fn Ledger.has_only_given_since(self, earlier: Ledger) -> Bool {
+  identical(@request, earlier.request)
+    and rules.is_at_most(@packs_left, earlier.packs_left)
+    and @holdings.size == earlier.holdings.size
+    and every who, holding in @holdings {
+      rules.is_at_most(earlier.holdings[who].units, holding.units)
+    }
+}
+
+// Whether no whole pack has been sent or taken back, and nobody has lost a unit or is worse off.
+pub spec fn Ledger.has_only_filled_since(self, earlier: Ledger) -> Bool {
+  identical(@request, earlier.request)
+    and (every pack in 0..@request.packs.size {
+      @packs_left[pack] + @opened[pack] == earlier.packs_left[pack] + earlier.opened[pack]
+    })
+    and every who, holding in @holdings {
+      rules.is_at_most(earlier.holdings[who].units, holding.units)
+        and @penalty(who) <= earlier.penalty(who)
+    }
+}
+
+pub proof fn hurting_nobody_keeps_total(earlier: Ledger, later: Ledger) {
+  require later.has_hurt_nobody_since(earlier)
+  claim later.total_penalty() <= earlier.total_penalty()
+
+  sum_le(range_list(0, later.holdings.size), who => later.penalty(who), who => earlier.penalty(who))
+}
+
+// A move that helps one recipient and hurts nobody lowers the total, which is why the loops end.
+pub proof fn helping_improves(earlier: Ledger, later: Ledger, helped: Int) {
+  require later.has_hurt_nobody_since(earlier) and later.penalty(helped) < earlier.penalty(helped)
+  claim later.has_improved_since(earlier)
+
+  spec everyone = range_list(0, later.holdings.size)
+  sum_differs_at(
+    everyone,
+    helped,
+    who => later.penalty(who),
+    who => if who == helped { earlier.penalty(who) } else { later.penalty(who) },
+  )
+  sum_le(
+    everyone,
+    who => if who == helped { earlier.penalty(who) } else { later.penalty(who) },
+    who => earlier.penalty(who),
+  )
+}
+
+// Giving goods out never makes another pack helpful.
+pub proof fn giving_makes_no_need(earlier: Ledger, later: Ledger) {
+  require later.has_only_given_since(earlier)
+  claim every who in 0..later.holdings.size {
+    every pack in 0..later.packs_left.size {
+      if later.can_help(who, pack) { earlier.can_help(who, pack) }
+    }
+  }
+
+  prove every who in 0..later.holdings.size {
+    every pack in 0..later.packs_left.size {
+      if later.would_help(who, pack) { earlier.would_help(who, pack) }
+    }
+  } by {
+    rules.more_is_helped_less(
+      later.request.recipients[who],
+      earlier.holdings[who].units,
+      later.holdings[who].units,
+      later.request.packs[pack].contents,
+    )
+  }
+}
