@@ -62,6 +62,8 @@ pub fn exchange(edit ledger: Ledger, edit offers: Offers) -> Bool {
 // Each trader gives up a pack for one that suits it better. That comes from the stock while there
 // is any, and then from a holder that takes the trader's pack in its place.
 fn trade(edit ledger: Ledger, traders: [Int], edit partners: Partners) -> Bool {
+  proved require ledger.has_all(traders) and partners.are_in(ledger)
+  claim partners.are_in(ledger)
   claim is_progress(old ledger, ledger, result)
 
   (given, wanted) = (partners.taken, partners.given)
@@ -71,6 +73,7 @@ fn trade(edit ledger: Ledger, traders: [Int], edit partners: Partners) -> Bool {
   while queue.pop() is some(turn) {
     decreases (ledger.total_penalty(), queue.waiting().size)
     invariant is_progress(old ledger, ledger, has_changed)
+    invariant ledger.has_everyone_in(queue) and partners.are_in(ledger)
 
     trader = turn.recipient
     if not helps(ledger.gain_from_trade(trader, given, wanted)) { continue }
@@ -93,6 +96,7 @@ fn trade(edit ledger: Ledger, traders: [Int], edit partners: Partners) -> Bool {
 
 // Each taker gets a pack that has run out, from a holder that takes another from the stock instead.
 fn pass_on(edit ledger: Ledger, takers: [Int], edit partners: Partners) -> Bool {
+  proved require ledger.has_all(takers) and partners.are_in(ledger)
   claim is_progress(old ledger, ledger, result)
 
   (spare, wanted) = (partners.taken, partners.given)
@@ -103,6 +107,7 @@ fn pass_on(edit ledger: Ledger, takers: [Int], edit partners: Partners) -> Bool 
   while ledger.packs_left[spare] > 0 and queue.pop() is some(turn) {
     decreases (ledger.total_penalty(), queue.waiting().size)
     invariant is_progress(old ledger, ledger, has_changed)
+    invariant ledger.has_everyone_in(queue) and partners.are_in(ledger)
 
     taker = turn.recipient
     if not helps(ledger.gain_from(taker, wanted)) { continue }
@@ -122,10 +127,17 @@ fn pass_on(edit ledger: Ledger, takers: [Int], edit partners: Partners) -> Bool 
 // The recipients that would be no worse off with a pack of type `taken` in place of a `given`.
 type Partners { given: Int, taken: Int, willing: List<Int> }
 
+spec fn Partners.are_in(self, ledger: Ledger) -> Bool {
+  ledger.has_pack(@given) and ledger.has_pack(@taken) and ledger.has_all(@willing)
+}
+
 // Finds one that's still willing, other than the recipient who is asking.
 fn Partners.next_for(edit self, ledger: Ledger, asker: Int) -> Int? {
+  proved require @are_in(ledger)
+  claim @are_in(ledger)
   claim if result is some(partner) {
     partner != asker
+      and ledger.holds(partner, @given)
       and ledger.has_room(partner, @given, @taken)
       and ledger.fall(partner, @given, @taken) >= 0
   }

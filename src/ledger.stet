@@ -3,8 +3,9 @@
 
 part ledger_terms
 
+import ./bounds { are_modest, is_modest }
 import ./queue { Queue }
-import ./requests { Count, Request, worst_penalty }
+import ./requests { Count, Request, max_total, worst_penalty }
 import ./rules { at, is_within_limit, packed, starting_units, traded }
 import ./scoring { Turn }
 
@@ -20,7 +21,8 @@ pub type Ledger {
   pub readonly opened: List<Count>,
   no_units: List<Count>,
 }
-  claim @request.is_aligned() and @holdings.size == @request.recipients.size
+  claim @request.is_aligned() and @request.is_small_enough()
+  claim @holdings.size == @request.recipients.size
   claim @packs_left.size == @request.packs.size and @opened.size == @request.packs.size
   claim @loose_left.size == @request.kinds.size and @no_units.size == @request.kinds.size
   claim every count in @no_units { count == 0 }
@@ -55,7 +57,7 @@ pub spec fn is_counted(request: Request, holding: Holding) -> Bool {
 
 // Starts with everything in stock.
 pub fn Ledger.new(request: Request) -> Ledger {
-  proved require request.is_aligned()
+  proved require request.is_aligned() and request.is_small_enough()
   claim identical(result.request, request) and result.has_opened_nothing()
   claim every who, holding in result.holdings {
     (every count in holding.loose { count == 0 })
@@ -95,10 +97,17 @@ pub fn Ledger.new(request: Request) -> Ledger {
 pub fn Ledger.recipients(self) -> List<Int> { List.filled_by(@holdings.size, each => each) }
 
 pub fn Ledger.turn(self, recipient: Int) -> Turn {
+  proved require @has_recipient(recipient)
+  claim never panics
+  claim result.recipient == recipient
+
+  proof can_be_scored(self, recipient)
   Turn(recipient, @request.recipients[recipient].needs, @holdings[recipient].units)
 }
 
 pub fn Ledger.queue_of(self, recipients: [Int]) -> Queue {
+  proved require @has_all(recipients)
+  claim @has_everyone_in(result)
   claim every who: Int { result.has(who) == recipients.has(who) }
 
   Queue(recipients.map(recipient => @turn(recipient)))
@@ -106,16 +115,21 @@ pub fn Ledger.queue_of(self, recipients: [Int]) -> Queue {
 
 // How far one more pack would lower a recipient's penalty, or none if its surplus limit forbids it.
 pub fn Ledger.gain_from(self, recipient: Int, pack: Int) -> i128? {
+  proved require @has_recipient(recipient) and @has_pack(pack)
+  claim never panics
   claim if result is not none { @has_room(recipient, none, pack) }
   claim if result is some(fall) { fall == @fall(recipient, none, pack) }
   claim (result is some(fall) and fall > 0) == @would_help(recipient, pack)
 
+  proof can_be_scored(self, recipient)
   contents = @request.packs[pack].contents
   scoring.gain(@request.recipients[recipient], @holdings[recipient].units, @no_units, contents)
 }
 
 // How far a recipient's penalty would fall without one of its packs.
 pub fn Ledger.gain_without(self, recipient: Int, pack: Int) -> i128? {
+  proved require @has_recipient(recipient) and @has_pack(pack)
+  claim never panics
   claim result is some(fall) and fall == @fall(recipient, pack, none)
   claim result is some(fall)
     and (fall < 0) == rules.is_useful(
@@ -124,6 +138,7 @@ pub fn Ledger.gain_without(self, recipient: Int, pack: Int) -> i128? {
       @request.packs[pack].contents,
     )
 
+  proof can_be_scored(self, recipient)
   contents = @request.packs[pack].contents
   who = @request.recipients[recipient]
   units = @holdings[recipient].units
@@ -133,13 +148,18 @@ pub fn Ledger.gain_without(self, recipient: Int, pack: Int) -> i128? {
 
 // The same for taking one pack in place of another. It's none if the recipient hasn't that other.
 pub fn Ledger.gain_from_trade(self, recipient: Int, given: Int, taken: Int) -> i128? {
+  proved require @has_recipient(recipient) and @has_pack(given) and @has_pack(taken)
+  claim never panics
   claim if result is some(fall) {
-    @has_room(recipient, given, taken) and fall == @fall(recipient, given, taken)
+    @holds(recipient, given)
+      and @has_room(recipient, given, taken)
+      and fall == @fall(recipient, given, taken)
   }
 
   holding = @holdings[recipient]
   if holding.packs[given] == 0 { return none }
 
+  proof can_be_scored(self, recipient)
   packs = @request.packs
   scoring.gain(
     @request.recipients[recipient],

@@ -3,6 +3,22 @@
 
 part of ledger
 
+pub spec fn Ledger.has_recipient(self, recipient: Int) -> Bool { 0 <= recipient < @holdings.size }
+
+pub spec fn Ledger.has_all(self, recipients: [Int]) -> Bool {
+  every recipient in recipients { @has_recipient(recipient) }
+}
+
+pub spec fn Ledger.has_everyone_in(self, queue: Queue) -> Bool {
+  every turn in queue.waiting() { @has_recipient(turn.recipient) }
+}
+
+pub spec fn Ledger.has_pack(self, pack: Int) -> Bool { 0 <= pack < @packs_left.size }
+
+pub spec fn Ledger.holds(self, recipient: Int, pack: Int) -> Bool {
+  @holdings.get(recipient) is some(holding) and at(holding.packs, pack) > 0
+}
+
 pub spec fn Ledger.penalty(self, recipient: Int) -> Int {
   claim result >= 0
 
@@ -211,4 +227,21 @@ pub proof fn giving_makes_no_need(earlier: Ledger, later: Ledger) {
       later.request.packs[pack].contents,
     )
   }
+}
+
+// A recipient's needs, its units and every pack are small enough to score.
+pub proof fn can_be_scored(ledger: Ledger, recipient: Int) {
+  require ledger.has_recipient(recipient)
+  claim are_modest(ledger.request.recipients[recipient].needs)
+  claim is_modest(ledger.holdings[recipient].units) and is_modest(ledger.no_units)
+  claim every pack in ledger.request.packs { is_modest(pack.contents) }
+
+  spec request = ledger.request
+  spec units = ledger.holdings[recipient].units
+  bounds.request_is_modest(request)
+  prove every kind, count in units { count <= starting_units(request, kind) } by {
+    bounds.packed_at_least(request.packs, ledger.packs_left, kind)
+  }
+
+  bounds.part_is_modest(request, units)
 }

@@ -44,7 +44,7 @@ fn fill_shortages(edit ledger: Ledger) {
   var queue = ledger.queue_of(ledger.recipients())
   while queue.pop() is some(turn) {
     decreases (lacking.sum(), queue.waiting().size)
-    invariant ledger.has_only_filled_since(old ledger)
+    invariant ledger.has_everyone_in(queue) and ledger.has_only_filled_since(old ledger)
     invariant is_obtainable(ledger, obtainable) and is_lacking(ledger, lacking)
     invariant every who in 0..ledger.holdings.size {
       queue.has(who) or has_all_it_can(ledger, who, obtainable)

@@ -21,9 +21,19 @@ pub data Market {
   willing: Map<Trade, List<Int>> = Map(),
 }
 
+pub spec fn lists_only_recipients(market: Market, ledger: Ledger) -> Bool {
+  (every _, takers in market.takers { ledger.has_all(takers) })
+    and (every _, traders in market.traders { ledger.has_all(traders) })
+    and every _, willing in market.willing { ledger.has_all(willing) }
+}
+
 pub fn Offers.market(edit self, ledger: Ledger) -> Market {
+  claim lists_only_recipients(result, ledger)
+
   var market = Market {}
   for recipient, holding in ledger.holdings {
+    invariant lists_only_recipients(market, ledger)
+
     edit offer = @by_recipient.get_or_insert_by(recipient, () => offer_of(ledger, recipient))
     if offer.holding != holding { offer = offer_of(ledger, recipient) }
 
@@ -36,6 +46,8 @@ pub fn Offers.market(edit self, ledger: Ledger) -> Market {
 }
 
 fn offer_of(ledger: Ledger, recipient: Int) -> Offer {
+  proved require ledger.has_recipient(recipient)
+
   holding = ledger.holdings[recipient]
   var offer = Offer { holding, wants: [], helpful: [], harmless: [] }
   for given, count in holding.packs {

@@ -1,6 +1,7 @@
 // What the caller gets back. Each list follows the order of the request's own.
 
-import ./ledger { Holding, Ledger }
+import ./bounds { are_modest, is_modest }
+import ./ledger { Holding, Ledger, can_be_scored }
 import ./requests { Count, Recipient }
 import ./rules
 import ./scoring
@@ -30,6 +31,12 @@ pub fn plan_of(ledger: Ledger) -> Plan {
   }
 
   recipients = ledger.request.recipients
+  prove every who, holding in ledger.holdings {
+    are_modest(recipients[who].needs) and is_modest(holding.units)
+  } by {
+    can_be_scored(ledger, who)
+  }
+
   Plan {
     shipments: List.filled_by(recipients.size, i => shipment_of(recipients[i], ledger.holdings[i])),
     opened: ledger.opened,
@@ -39,6 +46,8 @@ pub fn plan_of(ledger: Ledger) -> Plan {
 }
 
 fn shipment_of(recipient: Recipient, holding: Holding) -> Shipment {
+  proved require are_modest(recipient.needs) and is_modest(holding.units)
+  proved require holding.units.size == recipient.needs.size
   claim describes(result, recipient, holding)
 
   needs = recipient.needs

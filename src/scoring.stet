@@ -1,11 +1,18 @@
 // Measures how well some units suit a recipient. Every list here has one item for each kind.
 
-import ./requests { Need, Recipient }
+import ./bounds { are_modest, is_modest }
+import ./requests { Need, Recipient, max_total }
 import ./rules
+
+// No penalty for one unit is above this.
+const top_rate = Int.max_value()
 
 // Returns an i128, since the surplus penalty of a pack that's only being considered has no limit.
 fn penalty_for(need: Need, units: Int) -> i128 {
+  proved require need.units <= max_total and -max_total <= units <= 2 * max_total
+  claim never panics
   claim result == rules.penalty_of(need, units)
+  claim 0 <= result <= (need.units + max(units, -units)) * top_rate
 
   excess = units - need.units
   rate = if excess < 0 { -need.shortage_penalty } else { need.surplus_penalty }
@@ -13,10 +20,17 @@ fn penalty_for(need: Need, units: Int) -> i128 {
 }
 
 pub fn penalty(needs: [Need], units: [Int]) -> i128 {
+  proved require are_modest(needs) and is_modest(units) and units.size == needs.size
+  claim never panics
   claim result == rules.total_penalty(needs, units)
 
   var total: i128 = 0
-  for kind, need in needs { total += penalty_for(need, units[kind]) }
+  for kind, need in needs {
+    invariant total == rules.total_penalty(needs[..kind], units)
+    invariant total <= (needs[..kind].sum(each => each.units) + units[..kind].sum()) * top_rate
+
+    total += penalty_for(need, units[kind])
+  }
 
   total
 }
@@ -27,6 +41,10 @@ pub fn gain(recipient: Recipient, units: [Int], given_back: [Int], taken: [Int])
   spec needs = recipient.needs
   spec after = rules.traded(units, given_back, taken)
 
+  proved require are_modest(needs) and is_modest(units) and units.size == needs.size
+  proved require is_modest(given_back) and given_back.size == needs.size
+  proved require is_modest(taken) and taken.size == needs.size
+  claim never panics
   claim (result is not none) == rules.is_within_limit(recipient, after)
   claim if result is some(fall) {
     fall == rules.total_penalty(needs, units) - rules.total_penalty(needs, after)
@@ -36,6 +54,13 @@ pub fn gain(recipient: Recipient, units: [Int], given_back: [Int], taken: [Int])
   for kind, need in recipient.needs {
     invariant fall
       == rules.total_penalty(needs[..kind], units) - rules.total_penalty(needs[..kind], after)
+    invariant surplus == rules.total_surplus(needs[..kind], after)
+    invariant surplus <= units[..kind].sum() + taken[..kind].sum()
+    invariant max(fall, -fall)
+      <= (
+        needs[..kind].sum(each => each.units) + units[..kind].sum() + given_back[..kind].sum()
+          + taken[..kind].sum()
+      ) * top_rate
 
     held = units[kind] - given_back[kind] + taken[kind]
     surplus += max(held - need.units, 0)
@@ -53,8 +78,14 @@ pub data Turn { recipient: Int, covered: Int, needed: Positive, penalty: i128 }
 pub type Positive = Int where it > 0
 
 pub fn Turn.new(recipient: Int, needs: [Need], units: [Int]) -> Turn {
+  proved require are_modest(needs) and is_modest(units) and units.size == needs.size
+  claim never panics
+  claim result.recipient == recipient
+
   var covered = 0, needed = 0
   for kind, need in needs {
+    invariant 0 <= covered <= needed and needed == needs[..kind].sum(each => each.units)
+
     covered += min(units[kind], need.units)
     needed += need.units
   }

@@ -22,6 +22,8 @@ pub fn serve(edit ledger: Ledger) {
   while queue.pop() is some(turn) {
     decreases (ledger.total_penalty(), queue.waiting().size)
     invariant identical(ledger, old ledger) or ledger.has_improved_since(old ledger)
+    invariant ledger.has_everyone_in(queue)
+    invariant every heap in candidates { lists_only_packs(heap, ledger) }
     invariant candidates.size == ledger.holdings.size
     invariant every who in 0..ledger.holdings.size {
       misses_none(candidates[who], ledger, who) and (queue.has(who) or candidates[who].is_empty())
@@ -41,6 +43,10 @@ spec fn lists(candidates: Heap<Candidate>, pack: Int) -> Bool {
   any candidate in candidates.items() { candidate.pack == pack }
 }
 
+spec fn lists_only_packs(candidates: Heap<Candidate>, ledger: Ledger) -> Bool {
+  every candidate in candidates.items() { ledger.has_pack(candidate.pack) }
+}
+
 // Whether every pack that can help a recipient is among its candidates.
 spec fn misses_none(candidates: Heap<Candidate>, ledger: Ledger, recipient: Int) -> Bool {
   every pack in 0..ledger.packs_left.size {
@@ -49,7 +55,8 @@ spec fn misses_none(candidates: Heap<Candidate>, ledger: Ledger, recipient: Int)
 }
 
 fn candidates_for(ledger: Ledger, recipient: Int) -> Heap<Candidate> {
-  claim misses_none(result, ledger, recipient)
+  proved require ledger.has_recipient(recipient)
+  claim misses_none(result, ledger, recipient) and lists_only_packs(result, ledger)
 
   var candidates = Heap<Candidate>()
   for pack, pack_type in ledger.request.packs {
@@ -69,8 +76,9 @@ fn candidates_for(ledger: Ledger, recipient: Int) -> Heap<Candidate> {
 // A pack's gain can only fall as a recipient gets more. So if the first candidate's gain hasn't
 // changed, it's still the best, and the others needn't be scored again.
 fn most_useful(ledger: Ledger, recipient: Int, edit candidates: Heap<Candidate>) -> Int? {
-  proved require misses_none(candidates, ledger, recipient)
-  claim misses_none(candidates, ledger, recipient)
+  proved require ledger.has_recipient(recipient)
+  proved require misses_none(candidates, ledger, recipient) and lists_only_packs(candidates, ledger)
+  claim misses_none(candidates, ledger, recipient) and lists_only_packs(candidates, ledger)
   claim if result is some(pack) {
     ledger.has_room(recipient, none, pack) and ledger.can_help(recipient, pack)
   } else {
@@ -82,7 +90,7 @@ fn most_useful(ledger: Ledger, recipient: Int, edit candidates: Heap<Candidate>)
       candidates.size,
       candidates.items().count(each => each.gain != ledger.fall(recipient, none, each.pack)),
     )
-    invariant misses_none(candidates, ledger, recipient)
+    invariant misses_none(candidates, ledger, recipient) and lists_only_packs(candidates, ledger)
 
     first = copy try candidates.peek()
     match useful_gain(ledger, recipient, first.pack) {
@@ -95,6 +103,7 @@ fn most_useful(ledger: Ledger, recipient: Int, edit candidates: Heap<Candidate>)
 
 // Returns none unless the pack is in stock, fits the surplus limit and lowers the penalty.
 fn useful_gain(ledger: Ledger, recipient: Int, pack: Int) -> i128? {
+  proved require ledger.has_recipient(recipient) and ledger.has_pack(pack)
   claim (result is not none) == ledger.can_help(recipient, pack)
   claim if result is some(gain) {
     ledger.has_room(recipient, none, pack) and gain == ledger.fall(recipient, none, pack)
