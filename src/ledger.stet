@@ -171,11 +171,13 @@ pub fn Ledger.gain_from_trade(self, recipient: Int, given: Int, taken: Int) -> i
 
 // Moves one pack from the stock to a recipient.
 pub fn Ledger.send(edit self, recipient: Int, pack: Int) {
-  proved require @has_room(recipient, none, pack)
+  proved require at(@packs_left, pack) > 0 and @has_room(recipient, none, pack)
+  claim never panics
   claim @has_only_given_since(old self)
   claim @has_exchanged(old self, recipient, none, pack)
   claim only_changes(old @holdings, @holdings, recipient)
 
+  proof can_be_scored(self, recipient)
   edit holding = @holdings[recipient]
   add_packs(@request, edit @packs_left, pack, -1)
   add_packs(@request, edit holding.packs, pack, 1)
@@ -189,11 +191,19 @@ pub fn Ledger.send(edit self, recipient: Int, pack: Int) {
 
 // Moves one pack from a recipient to the stock.
 pub fn Ledger.take_back(edit self, recipient: Int, pack: Int) {
+  proved require @holds(recipient, pack)
+  claim never panics
   claim @has_exchanged(old self, recipient, pack, none)
   claim @packs_sent() == (old self).packs_sent() - 1
   claim only_changes(old @holdings, @holdings, recipient)
   claim every taken: Int {
     if (old self).has_room(recipient, pack, taken) { @has_room(recipient, none, taken) }
+  }
+
+  prove every kind, count in @request.packs[pack].contents {
+    count <= @holdings[recipient].units[kind]
+  } by {
+    bounds.packed_at_least(@request.packs, @holdings[recipient].packs, kind)
   }
 
   edit holding = @holdings[recipient]
@@ -208,7 +218,9 @@ pub fn Ledger.take_back(edit self, recipient: Int, pack: Int) {
 }
 
 pub fn Ledger.trade(edit self, recipient: Int, given: Int, taken: Int) {
+  proved require @holds(recipient, given) and at(@packs_left, taken) > 0
   proved require @has_room(recipient, given, taken)
+  claim at(@packs_left, given) > 0
   claim @has_exchanged(old self, recipient, given, taken)
   claim only_changes(old @holdings, @holdings, recipient)
 
@@ -218,7 +230,8 @@ pub fn Ledger.trade(edit self, recipient: Int, given: Int, taken: Int) {
 
 // One recipient gives another a pack, and takes one of its packs in return.
 pub fn Ledger.swap_packs(edit self, one: Int, other: Int, given: Int, taken: Int) {
-  proved require one != other and @has_room(one, given, taken) and @has_room(other, taken, given)
+  proved require one != other and @holds(one, given) and @holds(other, taken)
+  proved require @has_room(one, given, taken) and @has_room(other, taken, given)
   claim @has_exchanged(old self, one, given, taken)
     and @has_exchanged(old self, other, taken, given)
   claim every who, holding in @holdings {
@@ -232,8 +245,16 @@ pub fn Ledger.swap_packs(edit self, one: Int, other: Int, given: Int, taken: Int
 
 // Turns packs in stock into loose units.
 pub fn Ledger.open(edit self, pack: Int, count: Count) {
-  proved require @may_open(pack)
+  proved require @may_open(pack) and count <= @packs_left[pack]
+  claim never panics
   claim every kind in 0..@loose_left.size { @obtainable(kind) == (old self).obtainable(kind) }
+
+  prove every kind, units in @request.packs[pack].contents {
+    @loose_left[kind] + units * count <= max_total
+  } by {
+    bounds.packed_at_least(@request.packs, @packs_left, kind)
+    bounds.stock_is_modest(@request, kind)
+  }
 
   add_packs(@request, edit @packs_left, pack, -count)
   @opened[pack] += count
@@ -242,6 +263,12 @@ pub fn Ledger.open(edit self, pack: Int, count: Count) {
 
 // Undoes `open`.
 pub fn Ledger.leave_closed(edit self, pack: Int, count: Count) {
+  proved require @has_pack(pack) and count <= @opened[pack]
+  proved require every kind, units in @request.packs[pack].contents {
+    units * count <= @loose_left[kind]
+  }
+
+  claim never panics
   claim every kind in 0..@loose_left.size { @obtainable(kind) == (old self).obtainable(kind) }
 
   add_packs(@request, edit @packs_left, pack, count)
@@ -251,7 +278,8 @@ pub fn Ledger.leave_closed(edit self, pack: Int, count: Count) {
 
 // Moves loose units from the stock to a recipient.
 pub fn Ledger.send_loose(edit self, recipient: Int, kind: Int, count: Count) {
-  proved require count <= @lack(recipient, kind)
+  proved require 0 < count <= @lack(recipient, kind) and count <= at(@loose_left, kind)
+  claim never panics
   claim every each in 0..@loose_left.size {
     @total_lack(each) == (old self).total_lack(each) - if each == kind { count } else { 0 }
   } by {
@@ -267,6 +295,7 @@ pub fn Ledger.send_loose(edit self, recipient: Int, kind: Int, count: Count) {
   claim if (old self).has_no_spare_loose() { @has_no_spare_loose() }
   claim @has_only_filled_since(old self)
 
+  proof bounds.packed_at_least(@request.packs, @holdings[recipient].packs, kind)
   edit holding = @holdings[recipient]
   @loose_left[kind] -= count
   holding.loose[kind] += count
@@ -285,7 +314,9 @@ pub fn Ledger.send_loose(edit self, recipient: Int, kind: Int, count: Count) {
 
 fn add_packs(request: Request, edit counts: List<Count>, pack: Int, count: Int) {
   proved require request.is_aligned() and counts.size == request.packs.size
-  claim 0 <= pack < counts.size and counts.size == old counts.size
+  proved require 0 <= pack < counts.size and 0 <= counts[pack] + count <= Int.max_value()
+  claim never panics
+  claim counts.size == old counts.size
   claim counts.sum() == (old counts).sum() + count
   claim every each in 0..counts.size {
     counts[each] == (old counts)[each] + if each == pack { count } else { 0 }
@@ -310,6 +341,12 @@ fn add_packs(request: Request, edit counts: List<Count>, pack: Int, count: Int) 
 }
 
 fn add_units(edit units: [Count], contents: [Count], times: Int) {
+  proved require contents.size == units.size
+  proved require every kind, count in units {
+    0 <= count + contents[kind] * times <= Int.max_value()
+  }
+
+  claim never panics
   claim every kind in 0..units.size {
     units[kind] == (old units)[kind] + at(contents, kind) * times
   }

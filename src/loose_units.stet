@@ -68,7 +68,8 @@ fn send_portion(
   portion: Count,
   lacking: [Int],
 ) -> Count {
-  proved require 0 < portion <= ledger.lack(recipient, kind) and is_lacking(ledger, lacking)
+  proved require 0 < portion <= ledger.lack(recipient, kind) and ledger.obtainable(kind) > 0
+  proved require is_lacking(ledger, lacking)
   claim result > 0
   claim if (old ledger).has_no_spares() { ledger.has_no_spares() }
   claim if (old ledger).has_no_spare_loose() { ledger.has_no_spare_loose() }
@@ -155,8 +156,12 @@ fn most_urgent_kind(ledger: Ledger, recipient: Int, obtainable: [Int]) -> Int? {
 
 // Opens packs of one type, enough for a portion of a kind if the stock has that many.
 fn open_packs(edit ledger: Ledger, kind: Int, portion: Count, lacking: [Int]) {
-  proved require is_lacking(ledger, lacking)
+  proved require is_lacking(ledger, lacking) and portion > 0
+  proved require rules.at(ledger.loose_left, kind) == 0
+    and ledger.obtainable(kind) > 0
+    and 0 <= kind < ledger.loose_left.size
 
+  proof rules.openable_when_none(ledger.request.packs, ledger.packs_left, kind)
   pack = best_pack_to_open(ledger, kind, lacking) else panic("an obtainable unit is in some pack")
   enough = portion.ceil_div(ledger.request.packs[pack].contents[kind])
   ledger.open(pack, min(enough, ledger.packs_left[pack]))
@@ -231,6 +236,7 @@ fn close_unused_packs(edit ledger: Ledger) {
 fn unused_packs(ledger: Ledger, pack: Int) -> Count {
   spec contents = ledger.request.packs[pack].contents
 
+  proved require ledger.has_pack(pack)
   claim result <= ledger.opened[pack]
   claim every kind, count in contents { count * result <= ledger.loose_left[kind] }
   claim result == ledger.opened[pack]
