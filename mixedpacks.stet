@@ -25,6 +25,7 @@ pub type Shipment = plans.Shipment
 // Decides who gets what. The same request always gives the same plan.
 pub fn share_out(request: Request) -> Plan fails Problem {
   claim terminates
+  claim never panics
   claim succeeds == (request.is_aligned() and request.is_small_enough())
   claim if succeeds { promises.is_complete(request, result) }
   claim if succeeds { promises.loses_no_unit(request, result) }
@@ -61,6 +62,7 @@ pub fn share_out(request: Request) -> Plan fails Problem {
 // An exchange can free a pack, or make room for one, so this goes round until nothing changes. That
 // has to happen, since each move lowers the total penalty, or else leaves it and sends fewer packs.
 fn place_whole_packs(edit ledger: Ledger) {
+  claim never panics
   claim ledger.has_no_spares() and ledger.has_no_helpful_pack()
   claim ledger.has_hurt_nobody_since(old ledger)
 

@@ -37,6 +37,7 @@ pub spec fn is_progress(before: Ledger, after: Ledger, has_changed: Bool) -> Boo
 // Tries each pack type in place of each other one. The market goes out of date as packs move, so
 // every exchange is scored again just before it's made.
 pub fn exchange(edit ledger: Ledger, edit offers: Offers) -> Bool {
+  claim never panics
   claim is_progress(old ledger, ledger, result)
 
   market = offers.market(ledger)

@@ -15,6 +15,8 @@ pub spec fn Ledger.has_everyone_in(self, queue: Queue) -> Bool {
 
 pub spec fn Ledger.has_pack(self, pack: Int) -> Bool { 0 <= pack < @packs_left.size }
 
+pub spec fn Ledger.has_kind(self, kind: Int) -> Bool { 0 <= kind < @loose_left.size }
+
 pub spec fn Ledger.holds(self, recipient: Int, pack: Int) -> Bool {
   @holdings.get(recipient) is some(holding) and at(holding.packs, pack) > 0
 }
@@ -244,4 +246,14 @@ pub proof fn can_be_scored(ledger: Ledger, recipient: Int) {
   }
 
   bounds.part_is_modest(request, units)
+}
+
+// The first few recipients lack no more of a kind than all that they need.
+pub proof fn lack_is_modest(ledger: Ledger, kind: Int, few: Int) {
+  require 0 <= few <= ledger.holdings.size
+  claim range_list(0, few).sum(who => ledger.lack(who, kind))
+    <= ledger.request.recipients[..few].sum(recipient => recipient.needs.sum(need => need.units))
+    <= max_total
+
+  if few > 0 { lack_is_modest(ledger, kind, few - 1) }
 }

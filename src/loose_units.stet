@@ -1,11 +1,12 @@
 // Fills the shortages that whole packs left, with loose units, and opens packs to get more.
 
-import ./ledger { Ledger, only_changes }
+import ./bounds
+import ./ledger { Ledger, lack_is_modest, only_changes }
 import ./loose_rules {
   could_stay_closed, has_all_it_can, is_best_to_open, is_lacking, is_most_urgent, is_obtainable,
   shortage_penalty, supply, unwanted_in,
 }
-import ./requests { Count }
+import ./requests { Count, max_total }
 import ./rules
 
 // A turn gives one unit, or this fraction of the recipient's whole need if that's more. Otherwise
@@ -33,6 +34,7 @@ pub fn top_up(edit ledger: Ledger) {
 }
 
 fn fill_shortages(edit ledger: Ledger) {
+  claim never panics
   claim if (old ledger).has_no_spares() { ledger.has_no_spares() }
   claim if (old ledger).has_no_spare_loose() { ledger.has_no_spare_loose() }
   claim ledger.has_only_filled_since(old ledger)
@@ -90,6 +92,8 @@ fn send_portion(
 
 // How many more units of a kind would each lower a recipient's penalty.
 fn lack(ledger: Ledger, recipient: Int, kind: Int) -> Count {
+  proved require ledger.has_recipient(recipient) and ledger.has_kind(kind)
+  claim never panics
   claim result == ledger.lack(recipient, kind)
 
   need = ledger.request.recipients[recipient].needs[kind]
@@ -98,14 +102,31 @@ fn lack(ledger: Ledger, recipient: Int, kind: Int) -> Count {
 }
 
 fn units_lacking(ledger: Ledger) -> List<Int> {
+  claim never panics
   claim is_lacking(ledger, result)
 
-  recipients = ledger.recipients()
-  List.filled_by(ledger.loose_left.size, kind => recipients.sum(each => lack(ledger, each, kind)))
+  List.filled_by(ledger.loose_left.size, kind => total_lack(ledger, kind))
+}
+
+fn total_lack(ledger: Ledger, kind: Int) -> Int {
+  proved require ledger.has_kind(kind)
+  claim never panics
+  claim result == ledger.total_lack(kind)
+
+  var total = 0
+  for recipient in 0..ledger.holdings.size {
+    invariant total == range_list(0, recipient).sum(who => ledger.lack(who, kind))
+
+    proof lack_is_modest(ledger, kind, recipient + 1)
+    total += lack(ledger, recipient, kind)
+  }
+
+  total
 }
 
 // The units of each kind that are loose, or in packs that may be opened.
 fn units_obtainable(ledger: Ledger) -> List<Int> {
+  claim never panics
   claim is_obtainable(ledger, result)
 
   var units = ledger.loose_left.map(count => Int(count))
@@ -117,6 +138,13 @@ fn units_obtainable(ledger: Ledger) -> List<Int> {
     }
 
     if pack_type.seal is :sealed_only { continue }
+    prove every kind, count in pack_type.contents {
+      units[kind] + count * ledger.packs_left[pack] <= max_total
+    } by {
+      bounds.openable_at_most(ledger.request.packs, ledger.packs_left, kind, pack + 1)
+      bounds.stock_is_modest(ledger.request, kind)
+    }
+
     for kind, count in pack_type.contents { units[kind] += count * ledger.packs_left[pack] }
   }
 
@@ -126,7 +154,8 @@ fn units_obtainable(ledger: Ledger) -> List<Int> {
 // The kind with the highest shortage penalty, and among those the one that the recipient lacks
 // most.
 fn most_urgent_kind(ledger: Ledger, recipient: Int, obtainable: [Int]) -> Int? {
-  proved require obtainable.size == ledger.loose_left.size
+  proved require ledger.has_recipient(recipient) and obtainable.size == ledger.loose_left.size
+  claim never panics
   claim if result is some(kind) {
     is_most_urgent(ledger, recipient, obtainable, kind)
   } else {
@@ -157,9 +186,9 @@ fn most_urgent_kind(ledger: Ledger, recipient: Int, obtainable: [Int]) -> Int? {
 // Opens packs of one type, enough for a portion of a kind if the stock has that many.
 fn open_packs(edit ledger: Ledger, kind: Int, portion: Count, lacking: [Int]) {
   proved require is_lacking(ledger, lacking) and portion > 0
-  proved require rules.at(ledger.loose_left, kind) == 0
+  proved require ledger.has_kind(kind)
+    and ledger.loose_left[kind] == 0
     and ledger.obtainable(kind) > 0
-    and 0 <= kind < ledger.loose_left.size
 
   proof rules.openable_when_none(ledger.request.packs, ledger.packs_left, kind)
   pack = best_pack_to_open(ledger, kind, lacking) else panic("an obtainable unit is in some pack")
@@ -204,12 +233,15 @@ fn best_pack_to_open(ledger: Ledger, kind: Int, lacking: [Int]) -> Int? {
 }
 
 fn leftovers(ledger: Ledger, pack: Int, lacking: [Int]) -> Int {
-  proved require is_lacking(ledger, lacking)
+  proved require ledger.has_pack(pack) and is_lacking(ledger, lacking)
+  claim never panics
   claim result == unwanted_in(ledger, pack, ledger.loose_left.size)
 
+  proof bounds.request_is_modest(ledger.request)
   var total = 0
   for kind, count in ledger.request.packs[pack].contents {
     invariant total == unwanted_in(ledger, pack, kind)
+    invariant 0 <= total <= ledger.request.packs[pack].contents[..kind].sum()
 
     total += max(count - max(lacking[kind] - ledger.loose_left[kind], 0), 0)
   }

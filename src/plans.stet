@@ -2,7 +2,7 @@
 
 import ./bounds { are_modest, is_modest }
 import ./ledger { Holding, Ledger, can_be_scored }
-import ./requests { Count, Recipient }
+import ./requests { Count, Recipient, max_total }
 import ./rules
 import ./scoring
 
@@ -24,6 +24,8 @@ pub data Plan {
 }
 
 pub fn plan_of(ledger: Ledger) -> Plan {
+  proved require every who in 0..ledger.holdings.size { ledger.penalty(who) <= max_total }
+  claim never panics
   claim result.opened == ledger.opened and result.packs_left == ledger.packs_left
   claim result.loose_left == ledger.loose_left and result.shipments.size == ledger.holdings.size
   claim every who, shipment in result.shipments {
@@ -48,6 +50,8 @@ pub fn plan_of(ledger: Ledger) -> Plan {
 fn shipment_of(recipient: Recipient, holding: Holding) -> Shipment {
   proved require are_modest(recipient.needs) and is_modest(holding.units)
   proved require holding.units.size == recipient.needs.size
+  proved require rules.total_penalty(recipient.needs, holding.units) <= max_total
+  claim never panics
   claim describes(result, recipient, holding)
 
   needs = recipient.needs

@@ -1,6 +1,6 @@
 // Sends whole packs, one at a time, to whichever recipient is worst covered.
 
-import ./ledger { Ledger, giving_makes_no_need, helping_improves }
+import ./ledger { Ledger, can_be_scored, giving_makes_no_need, helping_improves }
 
 // A pack type that would help a recipient. `gain` is how much it would when it was last scored.
 data Candidate { pack: Int, gain: i128, units: Int, may_open: Bool }
@@ -13,6 +13,7 @@ fn is_more_useful(a: Candidate, b: Candidate) -> Bool {
 
 // Sends packs until none that's in stock would help anyone.
 pub fn serve(edit ledger: Ledger) {
+  claim never panics
   claim ledger.has_no_helpful_pack()
   claim identical(ledger, old ledger) or ledger.has_improved_since(old ledger)
 
@@ -56,8 +57,10 @@ spec fn misses_none(candidates: Heap<Candidate>, ledger: Ledger, recipient: Int)
 
 fn candidates_for(ledger: Ledger, recipient: Int) -> Heap<Candidate> {
   proved require ledger.has_recipient(recipient)
+  claim never panics
   claim misses_none(result, ledger, recipient) and lists_only_packs(result, ledger)
 
+  proof can_be_scored(ledger, recipient)
   var candidates = Heap<Candidate>()
   for pack, pack_type in ledger.request.packs {
     invariant every done in 0..pack {
