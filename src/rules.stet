@@ -165,7 +165,7 @@ pub proof fn more_is_helped_less(
   surplus_at_most(recipient.needs, traded(lower, [], contents), traded(higher, [], contents))
 }
 
-proof fn gain_falls(needs: [Need], lower: [Int], higher: [Int], contents: [Int]) {
+pub proof fn gain_falls(needs: [Need], lower: [Int], higher: [Int], contents: [Int]) {
   require is_at_most(lower, higher) and needs.size <= lower.size
   require every count in contents { count >= 0 }
   claim total_penalty(needs, higher) - total_penalty(needs, traded(higher, [], contents))

@@ -1,6 +1,7 @@
 // Sends whole packs, one at a time, to whichever recipient is worst covered.
 
-import ./ledger { Ledger, can_be_scored, giving_makes_no_need, helping_improves }
+import ./rules
+import ./ledger { Ledger, can_be_scored, giving_makes_no_need, helping_improves, only_changes }
 
 // A pack type that would help a recipient. `gain` is how much it would when it was last scored.
 data Candidate { pack: Int, gain: i128, units: Int, may_open: Bool }
@@ -24,19 +25,40 @@ pub fn serve(edit ledger: Ledger) {
     decreases (ledger.total_penalty(), queue.waiting().size)
     invariant identical(ledger, old ledger) or ledger.has_improved_since(old ledger)
     invariant ledger.has_everyone_in(queue)
-    invariant every heap in candidates { lists_only_packs(heap, ledger) }
     invariant candidates.size == ledger.holdings.size
     invariant every who in 0..ledger.holdings.size {
-      misses_none(candidates[who], ledger, who) and (queue.has(who) or candidates[who].is_empty())
+      are_candidates(candidates[who], ledger, who)
+        and (queue.has(who) or candidates[who].is_empty())
     }
 
     recipient = turn.recipient
     pack = most_useful(ledger, recipient, edit candidates[recipient]) else continue
     spec before = ledger
-    ledger.send(recipient, pack)
-    proof giving_makes_no_need(before, ledger)
-    proof helping_improves(before, ledger, recipient)
+    serve_one(edit ledger, recipient, pack)
+    prove every who in 0..ledger.holdings.size { are_candidates(candidates[who], ledger, who) } by {
+      still_candidates(candidates[who], before, ledger, who)
+    }
+
     queue.push(ledger.turn(recipient))
+  }
+}
+
+// The spec's rule for serving is proved here, of every pack that's sent.
+fn serve_one(edit ledger: Ledger, recipient: Int, pack: Int) {
+  proved require is_most_useful(ledger, recipient, pack)
+  claim ledger.has_only_given_since(old ledger) and ledger.has_improved_since(old ledger)
+  claim only_changes((old ledger).holdings, ledger.holdings, recipient)
+
+  ledger.send(recipient, pack)
+  proof helping_improves(old ledger, ledger, recipient)
+}
+
+// Whether a pack can help a recipient, and no other in stock would lower its penalty more.
+spec fn is_most_useful(ledger: Ledger, recipient: Int, pack: Int) -> Bool {
+  ledger.can_help(recipient, pack) and every other in 0..ledger.packs_left.size {
+    if ledger.can_help(recipient, other) {
+      ledger.fall(recipient, none, other) <= ledger.fall(recipient, none, pack)
+    }
   }
 }
 
@@ -44,25 +66,57 @@ spec fn lists(candidates: Heap<Candidate>, pack: Int) -> Bool {
   any candidate in candidates.items() { candidate.pack == pack }
 }
 
-spec fn lists_only_packs(candidates: Heap<Candidate>, ledger: Ledger) -> Bool {
-  every candidate in candidates.items() { ledger.has_pack(candidate.pack) }
+// Whether the candidates are in order, and none has a gain that's too low.
+spec fn are_sound(candidates: Heap<Candidate>, ledger: Ledger, recipient: Int) -> Bool {
+  is_heap(candidates.items(), is_more_useful) and every candidate in candidates.items() {
+    ledger.has_pack(candidate.pack)
+      and ledger.fall(recipient, none, candidate.pack) <= candidate.gain
+  }
 }
 
-// Whether every pack that can help a recipient is among its candidates.
-spec fn misses_none(candidates: Heap<Candidate>, ledger: Ledger, recipient: Int) -> Bool {
-  every pack in 0..ledger.packs_left.size {
+// Whether they also include every pack that can help the recipient.
+spec fn are_candidates(candidates: Heap<Candidate>, ledger: Ledger, recipient: Int) -> Bool {
+  are_sound(candidates, ledger, recipient) and every pack in 0..ledger.packs_left.size {
     if ledger.can_help(recipient, pack) { lists(candidates, pack) }
   }
+}
+
+proof fn still_candidates(
+  candidates: Heap<Candidate>,
+  earlier: Ledger,
+  later: Ledger,
+  recipient: Int,
+) {
+  require later.has_only_given_since(earlier) and later.has_recipient(recipient)
+  require are_candidates(candidates, earlier, recipient)
+  claim are_candidates(candidates, later, recipient)
+
+  giving_makes_no_need(earlier, later)
+  prove every pack in 0..later.packs_left.size {
+    later.fall(recipient, none, pack) <= earlier.fall(recipient, none, pack)
+  } by {
+    rules.gain_falls(
+      later.request.recipients[recipient].needs,
+      earlier.holdings[recipient].units,
+      later.holdings[recipient].units,
+      later.request.packs[pack].contents,
+    )
+  }
+}
+
+proof fn is_an_order(candidates: [Candidate]) {
+  claim is_strict_weak_order(candidates, is_more_useful)
 }
 
 fn candidates_for(ledger: Ledger, recipient: Int) -> Heap<Candidate> {
   proved require ledger.has_recipient(recipient)
   claim never panics
-  claim misses_none(result, ledger, recipient) and lists_only_packs(result, ledger)
+  claim are_candidates(result, ledger, recipient)
 
   proof can_be_scored(ledger, recipient)
   var candidates = Heap<Candidate>()
   for pack, pack_type in ledger.request.packs {
+    invariant are_sound(candidates, ledger, recipient)
     invariant every done in 0..pack {
       if ledger.can_help(recipient, done) { lists(candidates, done) }
     }
@@ -70,7 +124,9 @@ fn candidates_for(ledger: Ledger, recipient: Int) -> Heap<Candidate> {
     gain = useful_gain(ledger, recipient, pack) else continue
     units = pack_type.contents.sum()
     may_open = pack_type.seal is :may_open
-    candidates.push(Candidate { pack, gain, units, may_open }, is_more_useful)
+    candidate = Candidate { pack, gain, units, may_open }
+    proof is_an_order(candidates.items() + [candidate])
+    candidates.push(candidate, is_more_useful)
   }
 
   candidates
@@ -80,10 +136,10 @@ fn candidates_for(ledger: Ledger, recipient: Int) -> Heap<Candidate> {
 // changed, it's still the best, and the others needn't be scored again.
 fn most_useful(ledger: Ledger, recipient: Int, edit candidates: Heap<Candidate>) -> Int? {
   proved require ledger.has_recipient(recipient)
-  proved require misses_none(candidates, ledger, recipient) and lists_only_packs(candidates, ledger)
-  claim misses_none(candidates, ledger, recipient) and lists_only_packs(candidates, ledger)
+  proved require are_candidates(candidates, ledger, recipient)
+  claim are_candidates(candidates, ledger, recipient)
   claim if result is some(pack) {
-    ledger.has_room(recipient, none, pack) and ledger.can_help(recipient, pack)
+    is_most_useful(ledger, recipient, pack)
   } else {
     candidates.size == 0
   }
@@ -93,9 +149,11 @@ fn most_useful(ledger: Ledger, recipient: Int, edit candidates: Heap<Candidate>)
       candidates.size,
       candidates.items().count(each => each.gain != ledger.fall(recipient, none, each.pack)),
     )
-    invariant misses_none(candidates, ledger, recipient) and lists_only_packs(candidates, ledger)
+    invariant are_candidates(candidates, ledger, recipient)
 
     first = copy try candidates.peek()
+    proof is_an_order(candidates.items())
+    proof heap_root_is_minimum(candidates.items(), is_more_useful)
     match useful_gain(ledger, recipient, first.pack) {
       some(gain) if gain == first.gain => return first.pack
       some(gain) => candidates.replace_first(Candidate { ..first, gain }, is_more_useful)
@@ -108,9 +166,7 @@ fn most_useful(ledger: Ledger, recipient: Int, edit candidates: Heap<Candidate>)
 fn useful_gain(ledger: Ledger, recipient: Int, pack: Int) -> i128? {
   proved require ledger.has_recipient(recipient) and ledger.has_pack(pack)
   claim (result is not none) == ledger.can_help(recipient, pack)
-  claim if result is some(gain) {
-    ledger.has_room(recipient, none, pack) and gain == ledger.fall(recipient, none, pack)
-  }
+  claim if result is some(gain) { gain == ledger.fall(recipient, none, pack) }
 
   if ledger.packs_left[pack] == 0 { return none }
   gain = try ledger.gain_from(recipient, pack)
