@@ -99,7 +99,7 @@ pub fn Ledger.recipients(self) -> List<Int> { List.filled_by(@holdings.size, eac
 pub fn Ledger.turn(self, recipient: Int) -> Turn {
   proved require @has_recipient(recipient)
   claim never panics
-  claim result.recipient == recipient
+  claim result.recipient == recipient and @is_current(result)
 
   proof can_be_scored(self, recipient)
   Turn(recipient, @request.recipients[recipient].needs, @holdings[recipient].units)
@@ -108,6 +108,7 @@ pub fn Ledger.turn(self, recipient: Int) -> Turn {
 pub fn Ledger.queue_of(self, recipients: [Int]) -> Queue {
   proved require @has_all(recipients)
   claim @has_everyone_in(result)
+  claim if is_rising(recipients) { @is_in_step_with(result) }
   claim every who: Int { result.has(who) == recipients.has(who) }
 
   Queue(recipients.map(recipient => @turn(recipient)))

@@ -13,12 +13,46 @@ pub spec fn Ledger.has_everyone_in(self, queue: Queue) -> Bool {
   every turn in queue.waiting() { @has_recipient(turn.recipient) }
 }
 
+// Whether a turn gives the share of its need that its recipient has now.
+pub spec fn Ledger.is_current(self, turn: Turn) -> Bool {
+  opaque
+
+  claim if result { @has_recipient(turn.recipient) }
+
+  @has_recipient(turn.recipient)
+    and if @needed(turn.recipient) > 0 {
+      turn.covered == @covered(turn.recipient) and turn.needed == @needed(turn.recipient)
+    } else {
+      @covered(turn.recipient) == 0 and @needed(turn.recipient) == 0
+    }
+}
+
+pub spec fn Ledger.is_in_step_with(self, turns: Queue) -> Bool {
+  turns.has_nobody_twice() and every turn in turns.waiting() { @is_current(turn) }
+}
+
 pub spec fn Ledger.has_pack(self, pack: Int) -> Bool { 0 <= pack < @packs_left.size }
 
 pub spec fn Ledger.has_kind(self, kind: Int) -> Bool { 0 <= kind < @loose_left.size }
 
 pub spec fn Ledger.holds(self, recipient: Int, pack: Int) -> Bool {
   @holdings.get(recipient) is some(holding) and at(holding.packs, pack) > 0
+}
+
+pub spec fn Ledger.needed(self, recipient: Int) -> Int {
+  who = @request.recipients.get(recipient) else return 0
+  rules.total_need(who.needs)
+}
+
+pub spec fn Ledger.covered(self, recipient: Int) -> Int {
+  who = @request.recipients.get(recipient) else return 0
+  holding = @holdings.get(recipient) else return 0
+  rules.total_covered(who.needs, holding.units)
+}
+
+// Whether one recipient's share of its need is no larger than another's.
+pub spec fn Ledger.is_no_better_covered(self, one: Int, other: Int) -> Bool {
+  @covered(one) * @needed(other) <= @covered(other) * @needed(one)
 }
 
 pub spec fn Ledger.penalty(self, recipient: Int) -> Int {
@@ -256,4 +290,42 @@ pub proof fn lack_is_modest(ledger: Ledger, kind: Int, few: Int) {
     <= max_total
 
   if few > 0 { lack_is_modest(ledger, kind, few - 1) }
+}
+
+pub spec fn is_rising(numbers: [Int]) -> Bool {
+  every i in 0..numbers.size {
+    every j in 0..i { numbers[j] < numbers[i] }
+  }
+}
+
+// Serving one recipient leaves the others' turns as they were.
+pub proof fn stays_in_step(turns: Queue, earlier: Ledger, later: Ledger, served: Int) {
+  require earlier.is_in_step_with(turns) and not turns.has(served)
+  require identical(later.request, earlier.request)
+    and only_changes(earlier.holdings, later.holdings, served)
+  claim later.is_in_step_with(turns)
+}
+
+// Nobody who is still waiting is worse covered than the recipient whose turn has come.
+pub proof fn first_is_worst_covered(ledger: Ledger, first: Turn, turns: Queue) {
+  require ledger.is_current(first) and ledger.is_in_step_with(turns)
+  require every turn in turns.waiting() {
+    first.covered * turn.needed <= turn.covered * first.needed
+  }
+
+  claim every who in 0..ledger.holdings.size {
+    if turns.has(who) { ledger.is_no_better_covered(first.recipient, who) }
+  }
+
+  prove every turn in turns.waiting() {
+    ledger.is_no_better_covered(first.recipient, turn.recipient)
+  } by {
+    compares_shares(ledger, first, turn)
+  }
+}
+
+proof fn compares_shares(ledger: Ledger, one: Turn, other: Turn) {
+  require ledger.is_current(one) and ledger.is_current(other)
+  require one.covered * other.needed <= other.covered * one.needed
+  claim ledger.is_no_better_covered(one.recipient, other.recipient)
 }

@@ -34,6 +34,7 @@ pub fn top_up(edit ledger: Ledger) {
 }
 
 fn fill_shortages(edit ledger: Ledger) {
+  claim terminates
   claim never panics
   claim if (old ledger).has_no_spares() { ledger.has_no_spares() }
   claim if (old ledger).has_no_spare_loose() { ledger.has_no_spare_loose() }
@@ -51,6 +52,8 @@ fn fill_shortages(edit ledger: Ledger) {
     invariant every who in 0..ledger.holdings.size {
       queue.has(who) or has_all_it_can(ledger, who, obtainable)
     }
+
+    invariant every count in lacking { count >= 0 }
 
     recipient = turn.recipient
     kind = most_urgent_kind(ledger, recipient, obtainable) else continue

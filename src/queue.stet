@@ -12,17 +12,30 @@ pub spec fn Queue.has(self, recipient: Int) -> Bool {
   any turn in @waiting() { turn.recipient == recipient }
 }
 
+pub spec fn Queue.has_nobody_twice(self) -> Bool { has_nobody_twice(@waiting()) }
+
+spec fn has_nobody_twice(turns: [Turn]) -> Bool {
+  opaque
+
+  every who: Int { turns.count(turn => turn.recipient == who) <= 1 }
+}
+
 pub fn Queue.new(take turns: List<Turn>) -> Queue {
   claim is_permutation(result.waiting(), old turns)
   claim every turn in old turns { result.has(turn.recipient) }
+  claim if is_in_listed_order(old turns) { result.has_nobody_twice() }
 
   proof is_an_order(turns)
+  proof in_order_has_nobody_twice(turns)
   Queue { turns: Heap.of(turns, goes_before) }
 }
 
 pub fn Queue.push(edit self, turn: Turn) {
   claim is_permutation(@waiting(), (old self).waiting() + [turn])
   claim every who: Int { @has(who) == (who == turn.recipient or (old self).has(who)) }
+  claim if (old self).has_nobody_twice() and not (old self).has(turn.recipient) {
+    @has_nobody_twice()
+  }
 
   proof is_an_order(@waiting() + [turn])
   @turns.push(turn, goes_before)
@@ -41,8 +54,40 @@ pub fn Queue.pop(edit self) -> Turn? {
     (old self).has(who) == (@has(who) or (result is some(first) and first.recipient == who))
   }
 
+  claim if (old self).has_nobody_twice() and result is some(first) {
+    @has_nobody_twice() and not @has(first.recipient)
+  }
+
   proof is_an_order(@waiting())
-  @turns.pop(goes_before)
+  first = try @turns.pop(goes_before)
+  proof leaves_no_twin(@waiting(), first, (old self).waiting())
+  first
 }
 
 proof fn is_an_order(turns: [Turn]) { claim is_strict_weak_order(turns, goes_before) }
+
+proof fn leaves_no_twin(rest: [Turn], first: Turn, all: [Turn]) {
+  require is_permutation(rest + [first], all)
+  claim if has_nobody_twice(all) {
+    has_nobody_twice(rest) and every turn in rest { turn.recipient != first.recipient }
+  }
+
+  prove all.count(turn => turn.recipient == first.recipient)
+    == rest.count(turn => turn.recipient == first.recipient) + 1
+}
+
+spec fn is_in_listed_order(turns: [Turn]) -> Bool {
+  every i in 0..turns.size {
+    every j in 0..i { turns[j].recipient < turns[i].recipient }
+  }
+}
+
+proof fn in_order_has_nobody_twice(turns: [Turn]) {
+  claim if is_in_listed_order(turns) { has_nobody_twice(turns) }
+
+  last = turns.last() else return
+  in_order_has_nobody_twice(turns[..turns.size - 1])
+  prove if is_in_listed_order(turns) {
+    turns[..turns.size - 1].count(turn => turn.recipient == last.recipient) == 0
+  }
+}

@@ -81,10 +81,16 @@ pub fn Turn.new(recipient: Int, needs: [Need], units: [Int]) -> Turn {
   proved require are_modest(needs) and is_modest(units) and units.size == needs.size
   claim never panics
   claim result.recipient == recipient
+  claim if rules.total_need(needs) > 0 {
+    result.covered == rules.total_covered(needs, units) and result.needed == rules.total_need(needs)
+  } else {
+    rules.total_covered(needs, units) == 0
+  }
 
   var covered = 0, needed = 0
   for kind, need in needs {
     invariant 0 <= covered <= needed and needed == needs[..kind].sum(each => each.units)
+    invariant covered == rules.total_covered(needs[..kind], units)
 
     covered += min(units[kind], need.units)
     needed += need.units

@@ -1,7 +1,10 @@
 // Sends whole packs, one at a time, to whichever recipient is worst covered.
 
 import ./rules
-import ./ledger { Ledger, can_be_scored, giving_makes_no_need, helping_improves, only_changes }
+import ./ledger {
+  Ledger, can_be_scored, first_is_worst_covered, giving_makes_no_need, helping_improves,
+  only_changes, stays_in_step,
+}
 
 // A pack type that would help a recipient. `gain` is how much it would when it was last scored.
 data Candidate { pack: Int, gain: i128, units: Int, may_open: Bool }
@@ -24,7 +27,7 @@ pub fn serve(edit ledger: Ledger) {
   while queue.pop() is some(turn) {
     decreases (ledger.total_penalty(), queue.waiting().size)
     invariant identical(ledger, old ledger) or ledger.has_improved_since(old ledger)
-    invariant ledger.has_everyone_in(queue)
+    invariant ledger.is_in_step_with(queue)
     invariant candidates.size == ledger.holdings.size
     invariant every who in 0..ledger.holdings.size {
       are_candidates(candidates[who], ledger, who)
@@ -33,24 +36,35 @@ pub fn serve(edit ledger: Ledger) {
 
     recipient = turn.recipient
     pack = most_useful(ledger, recipient, edit candidates[recipient]) else continue
+    proof first_is_worst_covered(ledger, turn, queue)
     spec before = ledger
     serve_one(edit ledger, recipient, pack)
     prove every who in 0..ledger.holdings.size { are_candidates(candidates[who], ledger, who) } by {
       still_candidates(candidates[who], before, ledger, who)
     }
 
+    proof stays_in_step(queue, before, ledger, recipient)
     queue.push(ledger.turn(recipient))
   }
 }
 
 // The spec's rule for serving is proved here, of every pack that's sent.
 fn serve_one(edit ledger: Ledger, recipient: Int, pack: Int) {
-  proved require is_most_useful(ledger, recipient, pack)
+  proved require is_worst_covered(ledger, recipient) and is_most_useful(ledger, recipient, pack)
   claim ledger.has_only_given_since(old ledger) and ledger.has_improved_since(old ledger)
   claim only_changes((old ledger).holdings, ledger.holdings, recipient)
 
   ledger.send(recipient, pack)
   proof helping_improves(old ledger, ledger, recipient)
+}
+
+// Whether nobody that a pack in stock could help has a smaller share of its need.
+spec fn is_worst_covered(ledger: Ledger, recipient: Int) -> Bool {
+  every who in 0..ledger.holdings.size {
+    every pack in 0..ledger.packs_left.size {
+      if ledger.can_help(who, pack) { ledger.is_no_better_covered(recipient, who) }
+    }
+  }
 }
 
 // Whether a pack can help a recipient, and no other in stock would lower its penalty more.
