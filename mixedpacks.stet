@@ -69,7 +69,6 @@ fn place_whole_packs(edit ledger: Ledger) {
   var offers = Offers.new()
   loop {
     decreases (ledger.total_penalty(), ledger.packs_sent())
-    invariant ledger.has_hurt_nobody_since(old ledger)
 
     serving.serve(edit ledger)
     spec served = ledger

@@ -12,12 +12,6 @@ pub spec fn are_modest(needs: [Need]) -> Bool {
   (every need in needs { need.units <= max_total }) and needs.sum(need => need.units) <= max_total
 }
 
-pub proof fn request_is_modest(request: Request) {
-  require request.is_small_enough()
-  claim every pack in request.packs { is_modest(pack.contents) }
-  claim every recipient in request.recipients { are_modest(recipient.needs) }
-}
-
 // Any part of the starting stock is modest.
 pub proof fn part_is_modest(request: Request, units: [Int]) {
   require request.is_aligned() and request.is_small_enough() and units.size == request.kinds.size
@@ -25,11 +19,6 @@ pub proof fn part_is_modest(request: Request, units: [Int]) {
   claim is_modest(units)
 
   part_of_first_kinds(request, units, units.size)
-  sum_same(
-    request.packs,
-    pack => pack.stock * first(pack.contents, units.size),
-    pack => pack.contents.sum() * pack.stock,
-  )
 }
 
 // The total of the first few counts.
@@ -62,12 +51,6 @@ proof fn one_more_kind(packs: [PackType], few: Int) {
 pub proof fn stock_is_modest(request: Request, kind: Int) {
   require request.is_aligned() and request.is_small_enough() and 0 <= kind < request.kinds.size
   claim starting_units(request, kind) <= max_total
-
-  sum_le(
-    request.packs,
-    pack => pack.stock * at(pack.contents, kind),
-    pack => pack.contents.sum() * pack.stock,
-  )
 }
 
 // Some packs hold at least the units of those of one type.

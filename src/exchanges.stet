@@ -73,6 +73,8 @@ fn trade(edit ledger: Ledger, traders: [Int], edit partners: Partners) -> Bool {
   var queue = ledger.queue_of(traders), has_changed = false
   while queue.pop() is some(turn) {
     decreases (ledger.total_penalty(), queue.waiting().size)
+
+    // Each trade helps the trader, and hurts nobody.
     invariant is_progress(old ledger, ledger, has_changed)
     invariant ledger.has_everyone_in(queue) and partners.are_in(ledger)
 

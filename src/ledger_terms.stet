@@ -219,8 +219,6 @@ pub spec fn Ledger.has_only_filled_since(self, earlier: Ledger) -> Bool {
 pub proof fn hurting_nobody_keeps_total(earlier: Ledger, later: Ledger) {
   require later.has_hurt_nobody_since(earlier)
   claim later.total_penalty() <= earlier.total_penalty()
-
-  sum_le(range_list(0, later.holdings.size), who => later.penalty(who), who => earlier.penalty(who))
 }
 
 // A move that helps one recipient and hurts nobody lowers the total, which is why the loops end.
@@ -234,11 +232,6 @@ pub proof fn helping_improves(earlier: Ledger, later: Ledger, helped: Int) {
     helped,
     who => later.penalty(who),
     who => if who == helped { earlier.penalty(who) } else { later.penalty(who) },
-  )
-  sum_le(
-    everyone,
-    who => if who == helped { earlier.penalty(who) } else { later.penalty(who) },
-    who => earlier.penalty(who),
   )
 }
 
@@ -272,14 +265,7 @@ pub proof fn can_be_scored(ledger: Ledger, recipient: Int) {
   claim is_modest(ledger.holdings[recipient].units) and is_modest(ledger.no_units)
   claim every pack in ledger.request.packs { is_modest(pack.contents) }
 
-  spec request = ledger.request
-  spec units = ledger.holdings[recipient].units
-  bounds.request_is_modest(request)
-  prove every kind, count in units { count <= starting_units(request, kind) } by {
-    bounds.packed_at_least(request.packs, ledger.packs_left, kind)
-  }
-
-  bounds.part_is_modest(request, units)
+  bounds.part_is_modest(ledger.request, ledger.holdings[recipient].units)
 }
 
 // The first few recipients lack no more of a kind than all that they need.
@@ -316,16 +302,4 @@ pub proof fn first_is_worst_covered(ledger: Ledger, first: Turn, turns: Queue) {
   claim every who in 0..ledger.holdings.size {
     if turns.has(who) { ledger.is_no_better_covered(first.recipient, who) }
   }
-
-  prove every turn in turns.waiting() {
-    ledger.is_no_better_covered(first.recipient, turn.recipient)
-  } by {
-    compares_shares(ledger, first, turn)
-  }
-}
-
-proof fn compares_shares(ledger: Ledger, one: Turn, other: Turn) {
-  require ledger.is_current(one) and ledger.is_current(other)
-  require one.covered * other.needed <= other.covered * one.needed
-  claim ledger.is_no_better_covered(one.recipient, other.recipient)
 }

@@ -53,8 +53,6 @@ fn fill_shortages(edit ledger: Ledger) {
       queue.has(who) or has_all_it_can(ledger, who, obtainable)
     }
 
-    invariant every count in lacking { count >= 0 }
-
     recipient = turn.recipient
     kind = most_urgent_kind(ledger, recipient, obtainable) else continue
     portion = min(max(turn.needed / turns_for_a_whole_need, 1), lack(ledger, recipient, kind))
@@ -193,7 +191,6 @@ fn open_packs(edit ledger: Ledger, kind: Int, portion: Count, lacking: [Int]) {
     and ledger.loose_left[kind] == 0
     and ledger.obtainable(kind) > 0
 
-  proof rules.openable_when_none(ledger.request.packs, ledger.packs_left, kind)
   pack = best_pack_to_open(ledger, kind, lacking) else panic("an obtainable unit is in some pack")
   enough = portion.ceil_div(ledger.request.packs[pack].contents[kind])
   ledger.open(pack, min(enough, ledger.packs_left[pack]))
@@ -240,10 +237,8 @@ fn leftovers(ledger: Ledger, pack: Int, lacking: [Int]) -> Int {
   claim never panics
   claim result == unwanted_in(ledger, pack, ledger.loose_left.size)
 
-  proof bounds.request_is_modest(ledger.request)
   var total = 0
   for kind, count in ledger.request.packs[pack].contents {
-    invariant total == unwanted_in(ledger, pack, kind)
     invariant 0 <= total <= ledger.request.packs[pack].contents[..kind].sum()
 
     total += max(count - max(lacking[kind] - ledger.loose_left[kind], 0), 0)

@@ -25,7 +25,6 @@ pub fn Queue.new(take turns: List<Turn>) -> Queue {
   claim every turn in old turns { result.has(turn.recipient) }
   claim if is_in_listed_order(old turns) { result.has_nobody_twice() }
 
-  proof is_an_order(turns)
   proof in_order_has_nobody_twice(turns)
   Queue { turns: Heap.of(turns, goes_before) }
 }
@@ -37,7 +36,6 @@ pub fn Queue.push(edit self, turn: Turn) {
     @has_nobody_twice()
   }
 
-  proof is_an_order(@waiting() + [turn])
   @turns.push(turn, goes_before)
 }
 

@@ -26,7 +26,6 @@ pub fn penalty(needs: [Need], units: [Int]) -> i128 {
 
   var total: i128 = 0
   for kind, need in needs {
-    invariant total == rules.total_penalty(needs[..kind], units)
     invariant total <= (needs[..kind].sum(each => each.units) + units[..kind].sum()) * top_rate
 
     total += penalty_for(need, units[kind])

@@ -1,10 +1,10 @@
 // Sends whole packs, one at a time, to whichever recipient is worst covered.
 
-import ./rules
 import ./ledger {
-  Ledger, can_be_scored, first_is_worst_covered, giving_makes_no_need, helping_improves,
-  only_changes, stays_in_step,
+  Ledger, first_is_worst_covered, giving_makes_no_need, helping_improves, only_changes,
+  stays_in_step,
 }
+import ./rules
 
 // A pack type that would help a recipient. `gain` is how much it would when it was last scored.
 data Candidate { pack: Int, gain: i128, units: Int, may_open: Bool }
@@ -127,7 +127,6 @@ fn candidates_for(ledger: Ledger, recipient: Int) -> Heap<Candidate> {
   claim never panics
   claim are_candidates(result, ledger, recipient)
 
-  proof can_be_scored(ledger, recipient)
   var candidates = Heap<Candidate>()
   for pack, pack_type in ledger.request.packs {
     invariant are_sound(candidates, ledger, recipient)
@@ -138,9 +137,7 @@ fn candidates_for(ledger: Ledger, recipient: Int) -> Heap<Candidate> {
     gain = useful_gain(ledger, recipient, pack) else continue
     units = pack_type.contents.sum()
     may_open = pack_type.seal is :may_open
-    candidate = Candidate { pack, gain, units, may_open }
-    proof is_an_order(candidates.items() + [candidate])
-    candidates.push(candidate, is_more_useful)
+    candidates.push(Candidate { pack, gain, units, may_open }, is_more_useful)
   }
 
   candidates
