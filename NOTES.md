@@ -13,6 +13,9 @@
 4. Nobody gets a pack that doesn't lower their penalty. That's true of the finished plan too: taking any one pack out of a shipment would raise it.
 5. The shortage, surplus and penalty that a plan reports are those of the goods that it ships.
 6. Nobody goes short while stock that would help them, and that they may have, is left over.
+7. Nobody is worse off than with nothing, and no exchange raises anyone's penalty.
+8. Loose units make no surplus, and no pack is opened that the leftover loose units would fill.
+9. Every request that isn't refused gets a plan, without a panic.
 
 ## Other rules
 - Of two recipients that are equally covered, the one with the higher penalty is served first, and then the one listed first.

@@ -57,21 +57,30 @@ The plan is a good one, and not always the best possible. NOTES.md has the tie-b
 Time grows with the number of whole packs sent, and with the square of the number of pack types. In bench/main.stet, sending 47,000 packs of 10 types to 2,000 recipients took 0.1 s. With 50 types and 20 kinds, 150,000 packs took 3 s, and 1.5 million took 14 s.
 
 ## What's proved
-These hold for every plan that `share_out` returns:
+`share_out` fails exactly in the cases given above. For every other request it returns a plan: it never panics, overflows or loops forever. That doesn't say how long it takes, or that memory won't run out.
+
+These hold for every plan:
 - For every kind, the units shipped and the units remaining add up to the starting stock. For every pack type, so do the packs shipped, opened and left.
 - No recipient's surplus is over its limit.
 - No sealed-only pack is opened.
-- Every pack in a shipment lowers that recipient's penalty: without any one of them, it would be higher.
+- Every pack in a shipment lowers that recipient's penalty: without any one of them, it would be higher. Nobody's penalty is higher than if it got nothing.
+- No pack that stays in stock would fit a recipient's limit and lower its penalty.
+- If a shortage costs a recipient anything, no unit of that kind is left loose, or in a pack that may be opened.
+- A recipient only gets loose units of a kind that it pays to lack, and ends with no surplus of that kind.
+- The loose units that are left over wouldn't fill any pack that was opened.
 - A shipment's units, shortage, surplus and penalty are those of the packs and loose units that it lists.
 
-It's also proved that `share_out` fails exactly in the cases given above.
+These are proved of the steps that lead to a plan:
+- Each pack that step 1 serves goes to a recipient with the smallest share of its need, among those that a pack in stock could help. No other pack in stock that fits its limit would lower its penalty more. Step 2 may move that pack again.
+- No round of exchanges raises anyone's penalty.
+- In step 3, the functions that choose a turn's kind and the pack to open follow NOTES.md, with all of its tie-breaks.
 
-## What's only tested, or checked as it runs
-The proofs don't say that a plan ships enough. These are tested, on examples and on generated requests:
-- Whole packs are served in the order described, compared with a plain model.
-- No stock that would help someone is left over, and no exchange of those three kinds is missed.
-- Exchanges leave nobody worse off than the first serving did.
-- Loose units make no surplus, and no pack is opened that could have stayed closed.
-- A call ends, without a panic, even with numbers near the limit.
+## What's only tested
+These are tested on examples and on generated requests:
+- How step 1 breaks ties, compared with a plain model.
+- That no helpful exchange of those three kinds is missed, and that the worst covered gets a scarce one first.
+- Step 3 as a whole, compared with a plain model: whose turn it is, how many units a turn gives, that it acts on those two choices, and how many packs are opened or stay closed after all.
 
-Who gets scarce loose units, and which pack is opened, are tested on examples alone. That no count goes below 0 or overflows is checked on every call.
+These are tested on examples alone: that a trade uses the stock before another recipient's pack, which `Problem` a refusal gives and its message, that the limit in the code and the claims is 10^18, and the `Recipient(…)` shorthand.
+
+Nothing checks how close a plan comes to the best possible, or how fast it's made. No rule relies on a check at run time.
