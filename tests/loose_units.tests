@@ -96,6 +96,14 @@ test "a huge need is shared out in portions of a thousandth" {
     and plan.shipments[1].loose == [3 * billion / 2, 0]
 }
 
+test "two clinics that need a tonne of rice each get half of the vaccines" {
+  rice = Need { units: 1_000_000, shortage_penalty: 1, surplus_penalty: 1 }
+  vaccines = Need { units: 500, shortage_penalty: each(1, 100), surplus_penalty: 1 }
+  clinic = Recipient { name: "clinic", needs: [rice, vaccines], surplus_limit: none }
+  expect loose_sent(request_of([], [clinic, clinic], [2_000_000, 500]))
+    == [[1_000_000, 250], [1_000_000, 250]]
+}
+
 test "loose units agree with the plain model" (seed: u64) {
   for request in small_requests(seed) { expect_as_modeled(request) }
 
