@@ -104,6 +104,37 @@ test "two clinics that need a tonne of rice each get half of the vaccines" {
     == [[1_000_000, 250], [1_000_000, 250]]
 }
 
+// Identical recipients, whose kinds are counted in very different units and each have a penalty of
+// their own. Every pack has a kind that they refuse, so it can only be opened.
+fn twins_request(edit rng: random.Rng) -> Request {
+  twins = 2 + rng.below(4)
+  var penalties: List<Count> = [1, 2, 3]
+  rng.shuffle(edit penalties)
+  wanted = penalties.map(shortage_penalty => {
+    Need { units: 1 + rng.below(10.pow(1 + rng.below(9))), shortage_penalty, surplus_penalty: 1 }
+  })
+
+  needs = wanted + [Need { units: 0, shortage_penalty: 0, surplus_penalty: 1 }]
+  packs = List.filled_by(2, _ => {
+    openable(needs.map(need => Count(1 + rng.below(1 + need.units / 9))), rng.below(9 * twins))
+  })
+
+  twin = Recipient { name: "twin", needs, surplus_limit: 0 }
+  loose = needs.map(need => Count(rng.below(1 + need.units * twins)))
+  request_of(packs, List.filled(twins, twin), loose)
+}
+
+// One unit at a time, their totals would stay within 1. A twin that's a unit behind when one kind
+// runs out can be a unit ahead when the next does, so one kind can differ by 2.
+test "identical recipients get the same loose units, but for rounding" (seed: u64) {
+  var rng = random.new(seed)
+  request = twins_request(edit rng)
+  sent = loose_sent(request)
+  for kind in 0..request.kinds.size {
+    expect sent.all(one => sent.all(other => one[kind] - other[kind] <= 2))
+  }
+}
+
 test "loose units agree with the plain model" (seed: u64) {
   for request in small_requests(seed) { expect_as_modeled(request) }
 
