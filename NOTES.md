@@ -5,6 +5,7 @@
 - **May an exchange hurt one recipient to help another more?** Here it may not, since that would undo serving the worst covered first.
 - **Should a pack that may be opened ever go out whole with a surplus?** Here it does, whenever that lowers the penalty, since the spec leaves loose units to the end. A surplus limit of 0 prevents it.
 - **Should packs be held back to open for a recipient that no whole pack suits?** Here they aren't, for the same reason. So when stock is scarce, the others may take every pack, and leave it with nothing.
+- **Must loose units be shared as exactly as if they went one at a time?** Here a large need gets several in a turn, to save time. Where kinds of very different sizes have the same shortage penalty, that can still give one of two identical recipients most of the smaller kind. A different penalty for each kind prevents it.
 
 ## Rules that must always hold
 1. No unit is lost or made up. For every kind, what's shipped and what remains add up to the starting stock.
@@ -23,7 +24,7 @@
 - Of the recipients that want the same exchange, the worst covered gets it first, one pack at a time. A trade uses the stock before another recipient's pack.
 - A shortage whose penalty is 0 gets no loose units, and no pack is opened for it.
 - A turn at the loose units gives one kind: the one with the highest shortage penalty, then the one that the recipient lacks most, and then the one listed first.
-- That turn gives one unit, or up to a thousandth of the recipient's whole need if that's more, so that huge needs don't take long.
+- That turn gives one unit, or up to a thousandth of the recipient's whole need if that's more, so that huge needs don't take long. If there's too little of the kind for everyone, a turn of several units is also limited to what's left of it, divided by the number of recipients.
 - The pack that's opened is the one with the fewest units that nobody would get, then the one with the most of the kind that's wanted, and then the one listed first.
 - A pack stays closed after all if the loose units that are left over would fill it. Pack types are tried for that in the order listed.
 - Names are only labels, and needn't be different.

@@ -8,6 +8,7 @@ import ./loose_rules {
 }
 import ./requests { Count, max_total }
 import ./rules
+import ./scoring { Positive }
 
 // A turn gives one unit, or this fraction of the recipient's whole need if that's more. Otherwise
 // a need that's counted in grams or tablets could take billions of turns.
@@ -55,12 +56,20 @@ fn fill_shortages(edit ledger: Ledger) {
 
     recipient = turn.recipient
     kind = most_urgent_kind(ledger, recipient, obtainable) else continue
-    portion = min(max(turn.needed / turns_for_a_whole_need, 1), lack(ledger, recipient, kind))
+    largest = largest_portion(turn.needed, obtainable[kind], lacking[kind], ledger.holdings.size)
+    portion = min(largest, lack(ledger, recipient, kind))
     count = send_portion(edit ledger, recipient, kind, portion, lacking)
     lacking[kind] -= count
     obtainable[kind] -= count
     queue.push(ledger.turn(recipient))
   }
+}
+
+// A thousandth of a need for grams can be all the vaccines that there are. So when a kind won't go
+// round, a turn takes no more than an equal share of what's left, and the last units go one by one.
+fn largest_portion(whole_need: Int, obtainable: Int, lacking: Int, recipients: Positive) -> Count {
+  usual = whole_need / turns_for_a_whole_need
+  max(if obtainable < lacking { min(usual, obtainable / recipients) } else { usual }, 1)
 }
 
 // Returns how many units it sent, which is less than the portion if the loose ones run out.

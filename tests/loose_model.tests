@@ -41,8 +41,7 @@ fn next_recipient(request: Request, goods: Goods) -> Int? {
 
 fn take_turn(request: Request, edit goods: Goods, who: Int) {
   kind = kind_for(request, goods, who) else panic("it can be helped")
-  whole_need = request.recipients[who].needs.sum(need => need.units)
-  portion = min(max(whole_need / 1000, 1), wanted_by(request, goods, who)[kind])
+  portion = portion_for(request, goods, who, kind)
   if goods.loose_left[kind] == 0 {
     pack = pack_to_open(request, goods, kind) else panic("the kind can be had")
     while goods.loose_left[kind] < portion and goods.packs_left[pack] > 0 {
@@ -53,6 +52,20 @@ fn take_turn(request: Request, edit goods: Goods, who: Int) {
   count = min(portion, goods.loose_left[kind])
   goods.loose_left[kind] -= count
   goods.units[who][kind] += count
+}
+
+fn portion_for(request: Request, goods: Goods, who: Int, kind: Int) -> Int {
+  everyone = List.filled_by(goods.units.size, each => each)
+  in_packs = suppliers(request, goods, kind)
+    .sum(pack => { goods.packs_left[pack] * request.packs[pack].contents[kind] })
+
+  left = goods.loose_left[kind] + in_packs
+  var portion = request.recipients[who].needs.sum(need => need.units) / 1000
+  if everyone.sum(each => wanted_by(request, goods, each)[kind]) > left {
+    portion = min(portion, left / everyone.size)
+  }
+
+  portion.clamp(1, wanted_by(request, goods, who)[kind])
 }
 
 fn open(request: Request, edit goods: Goods, pack: Int, count: Int) {
