@@ -1,13 +1,41 @@
 // A large recipient can take thousands of rounds of exchanges to settle, and those mustn't each
-// cost a look at everyone else. These tests rely on the limit on a test's steps, which is the same
-// on every machine, so don't give them a `set_time_limit`.
+// cost a look at everyone else. These tests catch that by running out of time, so don't give them
+// more with `set_time_limit`.
 
-import mixedpacks { share_out }
-import ./samples { needing, request_of, sealed }
+import mixedpacks { Count, Recipient, Request, share_out }
+import random
+import ./rules { expect_rules }
+import ./samples { needing, openable, request_of, sealed }
 
 test "a depot that settles slowly isn't slowed by thousands of shops" {
   packs = [sealed([1, 2], 1_000_000), sealed([1, 1], 1_000_000)]
   shops = List.filled(5000, needing([5, 8], 3))
   plan = share_out(request_of(packs, [needing([200_000, 200_000], 3)] + shops))
   expect plan.shipments.all(shipment => shipment.penalty == 0)
+}
+
+fn recipient_of(edit rng: random.Rng, kinds: Int, size: Int) -> Recipient {
+  needs = List.filled_by(kinds, _ => Count(size / 5 + rng.below(size)))
+  Recipient("shop", needs, 2 + rng.below(4), 1, Count(rng.below(11)))
+}
+
+// A few depots and a crowd of shops. The stock runs from too little to far too much.
+fn lopsided_request(edit rng: random.Rng) -> Request {
+  kinds = 3 + rng.below(4)
+  depots = List.filled_by(1 + rng.below(5), _ => recipient_of(edit rng, kinds, 200_000))
+  shops = List.filled_by(3000, _ => recipient_of(edit rng, kinds, 10))
+  largest_stock = 10_000 << rng.below(6)
+  packs = List.filled_by(12, index => {
+    contents = List.filled_by(kinds, _ => Count(rng.below(7)))
+    stock = rng.below(largest_stock)
+    if index % 2 == 0 { sealed(contents, stock) } else { openable(contents, stock) }
+  })
+
+  request_of(packs, depots + shops)
+}
+
+test "recipients of very different sizes are planned within the limit, whatever the stock" {
+  var rng = random.new(u64(each(0..12)))
+  request = lopsided_request(edit rng)
+  expect_rules(request, share_out(request))
 }
