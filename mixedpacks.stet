@@ -5,7 +5,7 @@ pub module
 import ./src/exchanges
 import ./src/ledger { Ledger, giving_makes_no_need, hurting_nobody_keeps_total }
 import ./src/loose_units
-import ./src/offers { Offers }
+import ./src/market { Market }
 import ./src/plans
 import ./src/promises
 import ./src/requests
@@ -66,17 +66,18 @@ fn place_whole_packs(edit ledger: Ledger) {
   claim ledger.has_no_spares() and ledger.has_no_helpful_pack()
   claim ledger.has_hurt_nobody_since(old ledger)
 
-  var offers = Offers.new()
+  var market = Market(ledger)
   loop {
     decreases (ledger.total_penalty(), ledger.packs_sent())
+    invariant market.is_true_of(ledger)
 
-    serving.serve(edit ledger)
+    serving.serve(edit ledger, edit market)
     spec served = ledger
-    if exchanges.take_back_spares(edit ledger) {
+    if exchanges.take_back_spares(edit ledger, edit market) {
       proof hurting_nobody_keeps_total(served, ledger)
       continue
     }
 
-    if not exchanges.exchange(edit ledger, edit offers) { return }
+    if not exchanges.exchange(edit ledger, edit market) { return }
   }
 }

@@ -1,11 +1,16 @@
-// Improves on what serving chose. No exchange raises anyone's penalty, so none can undo the order
-// in which recipients were served. Each function here returns whether it changed anything.
+// Improves on what serving chose. No exchange raises anyone's penalty. Each function here returns
+// whether it moved any pack.
 
-import ./ledger { Ledger, helping_improves }
-import ./offers { Offers, Trade, helps, is_harmless }
+import ./ledger { Ledger, helping_improves, only_changes }
+import ./market { Market, Trade, helps, is_harmless, stays_true }
+import ./rules
 
 // Takes back the packs that no longer lower their holder's penalty, because of what it got later.
-pub fn take_back_spares(edit ledger: Ledger) -> Bool {
+// Only a recipient that has changed can have one. Any that hasn't one is listed in the market
+// again.
+pub fn take_back_spares(edit ledger: Ledger, edit market: Market) -> Bool {
+  proved require market.is_true_of(ledger)
+  claim market.is_true_of(ledger)
   claim result or ledger.has_no_spares()
   claim if result {
     ledger.has_hurt_nobody_since(old ledger) and ledger.packs_sent() < (old ledger).packs_sent()
@@ -14,15 +19,52 @@ pub fn take_back_spares(edit ledger: Ledger) -> Bool {
   }
 
   var has_changed = false
-  for recipient in 0..ledger.holdings.size {
-    for pack in 0..ledger.packs_left.size {
-      while ledger.holdings[recipient].packs[pack] > 0
-          and is_harmless(ledger.gain_without(recipient, pack)) {
-        decreases ledger.packs_sent()
+  recipients = market.changed.keys()
+  for done, recipient in recipients {
+    invariant market.is_true_of(ledger)
+    invariant every who in recipients[done..] { market.changed.has(who) }
+    invariant has_changed or every who: Int {
+      if market.changed.has(who) { recipients[done..].has(who) }
+    }
 
-        ledger.take_back(recipient, pack)
-        has_changed = true
-      }
+    spec before = ledger
+    if take_back_from(edit ledger, recipient) {
+      proof stays_true(market, market, before, ledger)
+      has_changed = true
+    } else {
+      market.relist(ledger, recipient)
+    }
+  }
+
+  has_changed
+}
+
+fn take_back_from(edit ledger: Ledger, recipient: Int) -> Bool {
+  proved require ledger.has_recipient(recipient)
+  claim only_changes((old ledger).holdings, ledger.holdings, recipient)
+  claim if result {
+    ledger.has_hurt_nobody_since(old ledger) and ledger.packs_sent() < (old ledger).packs_sent()
+  } else {
+    identical(ledger, old ledger) and ledger.has_no_spare(recipient)
+  }
+
+  var has_changed = false
+  for pack in 0..ledger.packs_left.size {
+    invariant has_changed or every done in 0..pack {
+      not ledger.holds(recipient, done)
+        or rules.is_useful(
+          ledger.request.recipients[recipient].needs,
+          ledger.holdings[recipient].units,
+          ledger.request.packs[done].contents,
+        )
+    }
+
+    while ledger.holdings[recipient].packs[pack] > 0
+        and is_harmless(ledger.gain_without(recipient, pack)) {
+      decreases ledger.packs_sent()
+
+      ledger.take_back(recipient, pack)
+      has_changed = true
     }
   }
 
@@ -36,24 +78,17 @@ pub spec fn is_progress(before: Ledger, after: Ledger, has_changed: Bool) -> Boo
 
 // Tries each pack type in place of each other one. The market goes out of date as packs move, so
 // every exchange is scored again just before it's made.
-pub fn exchange(edit ledger: Ledger, edit offers: Offers) -> Bool {
+pub fn exchange(edit ledger: Ledger, edit market: Market) -> Bool {
+  proved require market.is_true_of(ledger)
   claim never panics
+  claim market.is_true_of(ledger)
   claim is_progress(old ledger, ledger, result)
 
-  market = offers.market(ledger)
   var has_changed = false
   for wanted in 0..ledger.packs_left.size {
     for other in 0..ledger.packs_left.size {
-      willing = market.willing.get(Trade { given: wanted, taken: other }) else []
-      var partners = Partners { given: wanted, taken: other, willing }
-
-      if market.traders.get(Trade { given: other, taken: wanted }) is some(traders) {
-        if trade(edit ledger, traders, edit partners) { has_changed = true }
-      }
-
-      if market.takers.get(wanted) is some(takers) {
-        if pass_on(edit ledger, takers, edit partners) { has_changed = true }
-      }
+      if trade(edit ledger, edit market, wanted, other) { has_changed = true }
+      if pass_on(edit ledger, edit market, wanted, other) { has_changed = true }
     }
   }
 
@@ -62,31 +97,39 @@ pub fn exchange(edit ledger: Ledger, edit offers: Offers) -> Bool {
 
 // Each trader gives up a pack for one that suits it better. That comes from the stock while there
 // is any, and then from a holder that takes the trader's pack in its place.
-fn trade(edit ledger: Ledger, traders: [Int], edit partners: Partners) -> Bool {
-  proved require ledger.has_all(traders) and partners.are_in(ledger)
-  claim partners.are_in(ledger)
+fn trade(edit ledger: Ledger, edit market: Market, wanted: Int, given: Int) -> Bool {
+  proved require ledger.has_pack(wanted) and ledger.has_pack(given) and market.is_true_of(ledger)
+  claim market.is_true_of(ledger)
   claim is_progress(old ledger, ledger, result)
 
-  (given, wanted) = (partners.taken, partners.given)
-  if ledger.packs_left[wanted] == 0 and partners.willing.is_empty() { return false }
+  in_return = Trade { given: wanted, taken: given }
+  if not can_supply(ledger, market, in_return) { return false }
 
-  var queue = ledger.queue_of(traders), has_changed = false
-  while queue.pop() is some(turn) {
+  var queue = ledger.queue_of(market.makers_of(:want(Trade { given, taken: wanted })))
+  var has_changed = false
+  while can_supply(ledger, market, in_return) and queue.pop() is some(turn) {
     decreases (ledger.total_penalty(), queue.waiting().size)
 
     // Each trade helps the trader, and hurts nobody.
     invariant is_progress(old ledger, ledger, has_changed)
-    invariant ledger.has_everyone_in(queue) and partners.are_in(ledger)
+    invariant ledger.has_everyone_in(queue) and market.is_true_of(ledger)
 
     trader = turn.recipient
     if not helps(ledger.gain_from_trade(trader, given, wanted)) { continue }
 
     spec before = ledger
     if ledger.packs_left[wanted] > 0 {
+      spec unnoted = market
       ledger.trade(trader, given, wanted)
+      market.note_change(trader)
+      proof stays_true(market, unnoted, before, ledger)
     } else {
-      partner = partners.next_for(ledger, trader) else continue
+      partner = market.partner_for(ledger, trader, in_return) else continue
+      spec unnoted = market
       ledger.swap_packs(trader, partner, given, wanted)
+      market.note_change(trader)
+      market.note_change(partner)
+      proof stays_true(market, unnoted, before, ledger)
     }
 
     proof helping_improves(before, ledger, trader)
@@ -97,28 +140,37 @@ fn trade(edit ledger: Ledger, traders: [Int], edit partners: Partners) -> Bool {
   has_changed
 }
 
+// Whether the pack that a holder would give up is in stock, or some holder may accept the trade.
+fn can_supply(ledger: Ledger, market: Market, trade: Trade) -> Bool {
+  ledger.packs_left[trade.given] > 0 or market.has_any(:accept(trade))
+}
+
 // Each taker gets a pack that has run out, from a holder that takes another from the stock instead.
-fn pass_on(edit ledger: Ledger, takers: [Int], edit partners: Partners) -> Bool {
-  proved require ledger.has_all(takers) and partners.are_in(ledger)
+fn pass_on(edit ledger: Ledger, edit market: Market, wanted: Int, spare: Int) -> Bool {
+  proved require ledger.has_pack(wanted) and ledger.has_pack(spare) and market.is_true_of(ledger)
+  claim market.is_true_of(ledger)
   claim is_progress(old ledger, ledger, result)
 
-  (spare, wanted) = (partners.taken, partners.given)
-  if partners.willing.is_empty() { return false }
-  if ledger.packs_left[wanted] > 0 or ledger.packs_left[spare] == 0 { return false }
+  in_return = Trade { given: wanted, taken: spare }
+  if ledger.packs_left[wanted] > 0 or not can_free(ledger, market, in_return) { return false }
 
-  var queue = ledger.queue_of(takers), has_changed = false
-  while ledger.packs_left[spare] > 0 and queue.pop() is some(turn) {
+  var queue = ledger.queue_of(market.makers_of(:take_one(wanted))), has_changed = false
+  while can_free(ledger, market, in_return) and queue.pop() is some(turn) {
     decreases (ledger.total_penalty(), queue.waiting().size)
     invariant is_progress(old ledger, ledger, has_changed)
-    invariant ledger.has_everyone_in(queue) and partners.are_in(ledger)
+    invariant ledger.has_everyone_in(queue) and market.is_true_of(ledger)
 
     taker = turn.recipient
     if not helps(ledger.gain_from(taker, wanted)) { continue }
 
-    partner = partners.next_for(ledger, taker) else continue
+    partner = market.partner_for(ledger, taker, in_return) else continue
     spec before = ledger
+    spec unnoted = market
     ledger.trade(partner, wanted, spare)
     ledger.send(taker, wanted)
+    market.note_change(partner)
+    market.note_change(taker)
+    proof stays_true(market, unnoted, before, ledger)
     proof helping_improves(before, ledger, taker)
     queue.push(ledger.turn(taker))
     has_changed = true
@@ -127,30 +179,7 @@ fn pass_on(edit ledger: Ledger, takers: [Int], edit partners: Partners) -> Bool 
   has_changed
 }
 
-// The recipients that would be no worse off with a pack of type `taken` in place of a `given`.
-type Partners { given: Int, taken: Int, willing: List<Int> }
-
-spec fn Partners.are_in(self, ledger: Ledger) -> Bool {
-  ledger.has_pack(@given) and ledger.has_pack(@taken) and ledger.has_all(@willing)
-}
-
-// Finds one that's still willing, other than the recipient who is asking.
-fn Partners.next_for(edit self, ledger: Ledger, asker: Int) -> Int? {
-  proved require @are_in(ledger)
-  claim @are_in(ledger)
-  claim if result is some(partner) {
-    partner != asker
-      and ledger.holds(partner, @given)
-      and ledger.has_room(partner, @given, @taken)
-      and ledger.fall(partner, @given, @taken) >= 0
-  }
-
-  for index in reverse 0..@willing.size {
-    partner = @willing[index]
-    if partner == asker { continue }
-    if is_harmless(ledger.gain_from_trade(partner, @given, @taken)) { return partner }
-    _ = @willing.swap_remove(index)
-  }
-
-  none
+// Whether some holder may accept a trade, and the pack that it would take is in stock.
+fn can_free(ledger: Ledger, market: Market, trade: Trade) -> Bool {
+  ledger.packs_left[trade.taken] > 0 and market.has_any(:accept(trade))
 }

@@ -98,6 +98,10 @@ pub spec fn Ledger.can_help(self, recipient: Int, pack: Int) -> Bool {
   at(@packs_left, pack) > 0 and @would_help(recipient, pack)
 }
 
+pub spec fn Ledger.can_be_helped(self, recipient: Int) -> Bool {
+  any pack in 0..@packs_left.size { @can_help(recipient, pack) }
+}
+
 pub spec fn Ledger.may_open(self, pack: Int) -> Bool {
   @request.packs.get(pack) is some(pack_type) and pack_type.seal is :may_open
 }
@@ -146,6 +150,12 @@ pub spec fn Ledger.has_no_spares(self) -> Bool {
   every who, holding in @holdings {
     rules.has_only_useful_packs(@request, @request.recipients[who], holding.packs, holding.units)
   }
+}
+
+pub spec fn Ledger.has_no_spare(self, recipient: Int) -> Bool {
+  @request.recipients.get(recipient) is some(who)
+    and @holdings.get(recipient) is some(holding)
+    and rules.has_only_useful_packs(@request, who, holding.packs, holding.units)
 }
 
 pub spec fn Ledger.has_no_helpful_pack(self) -> Bool {
@@ -276,12 +286,6 @@ pub proof fn lack_is_modest(ledger: Ledger, kind: Int, few: Int) {
     <= max_total
 
   if few > 0 { lack_is_modest(ledger, kind, few - 1) }
-}
-
-pub spec fn is_rising(numbers: [Int]) -> Bool {
-  every i in 0..numbers.size {
-    every j in 0..i { numbers[j] < numbers[i] }
-  }
 }
 
 // Serving one recipient leaves the others' turns as they were.

@@ -23,9 +23,9 @@ spec fn has_nobody_twice(turns: [Turn]) -> Bool {
 pub fn Queue.new(take turns: List<Turn>) -> Queue {
   claim is_permutation(result.waiting(), old turns)
   claim every turn in old turns { result.has(turn.recipient) }
-  claim if is_in_listed_order(old turns) { result.has_nobody_twice() }
+  claim if are_distinct(old turns) { result.has_nobody_twice() }
 
-  proof in_order_has_nobody_twice(turns)
+  proof distinct_has_nobody_twice(turns)
   Queue { turns: Heap.of(turns, goes_before) }
 }
 
@@ -74,18 +74,18 @@ proof fn leaves_no_twin(rest: [Turn], first: Turn, all: [Turn]) {
     == rest.count(turn => turn.recipient == first.recipient) + 1
 }
 
-spec fn is_in_listed_order(turns: [Turn]) -> Bool {
+spec fn are_distinct(turns: [Turn]) -> Bool {
   every i in 0..turns.size {
-    every j in 0..i { turns[j].recipient < turns[i].recipient }
+    every j in 0..i { turns[j].recipient != turns[i].recipient }
   }
 }
 
-proof fn in_order_has_nobody_twice(turns: [Turn]) {
-  claim if is_in_listed_order(turns) { has_nobody_twice(turns) }
+proof fn distinct_has_nobody_twice(turns: [Turn]) {
+  claim if are_distinct(turns) { has_nobody_twice(turns) }
 
   last = turns.last() else return
-  in_order_has_nobody_twice(turns[..turns.size - 1])
-  prove if is_in_listed_order(turns) {
+  distinct_has_nobody_twice(turns[..turns.size - 1])
+  prove if are_distinct(turns) {
     turns[..turns.size - 1].count(turn => turn.recipient == last.recipient) == 0
   }
 }

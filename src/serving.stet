@@ -4,6 +4,7 @@ import ./ledger {
   Ledger, first_is_worst_covered, giving_makes_no_need, helping_improves, only_changes,
   stays_in_step,
 }
+import ./market { Market, stays_true }
 import ./rules
 
 // A pack type that would help a recipient. `gain` is how much it would when it was last scored.
@@ -16,31 +17,35 @@ fn is_more_useful(a: Candidate, b: Candidate) -> Bool {
 }
 
 // Sends packs until none that's in stock would help anyone.
-pub fn serve(edit ledger: Ledger) {
+pub fn serve(edit ledger: Ledger, edit market: Market) {
+  proved require market.is_true_of(ledger)
   claim never panics
-  claim ledger.has_no_helpful_pack()
+  claim ledger.has_no_helpful_pack() and market.is_true_of(ledger)
   claim identical(ledger, old ledger) or ledger.has_improved_since(old ledger)
 
-  recipients = ledger.recipients()
-  var candidates = recipients.map(each => candidates_for(ledger, each))
-  var queue = ledger.queue_of(recipients.filter(each => not candidates[each].is_empty()))
+  hopefuls = market.hopefuls(ledger)
+  var candidates = Map.of(hopefuls, each => (each, candidates_for(ledger, each)))
+  var queue = ledger.queue_of(hopefuls)
   while queue.pop() is some(turn) {
     decreases (ledger.total_penalty(), queue.waiting().size)
     invariant identical(ledger, old ledger) or ledger.has_improved_since(old ledger)
-    invariant ledger.is_in_step_with(queue)
-    invariant candidates.size == ledger.holdings.size
+    invariant ledger.is_in_step_with(queue) and market.is_true_of(ledger)
+    invariant every who, listed in candidates {
+      ledger.has_recipient(who) and are_candidates(listed, ledger, who)
+    }
+
     invariant every who in 0..ledger.holdings.size {
-      are_candidates(candidates[who], ledger, who)
-        and (queue.has(who) or candidates[who].is_empty())
+      if queue.has(who) { candidates.has(who) } else { not ledger.can_be_helped(who) }
     }
 
     recipient = turn.recipient
     pack = most_useful(ledger, recipient, edit candidates[recipient]) else continue
     proof first_is_worst_covered(ledger, turn, queue)
     spec before = ledger
-    serve_one(edit ledger, recipient, pack)
-    prove every who in 0..ledger.holdings.size { are_candidates(candidates[who], ledger, who) } by {
-      still_candidates(candidates[who], before, ledger, who)
+    serve_one(edit ledger, edit market, recipient, pack)
+    proof giving_makes_no_need(before, ledger)
+    prove every who, listed in candidates { are_candidates(listed, ledger, who) } by {
+      still_candidates(listed, before, ledger, who)
     }
 
     proof stays_in_step(queue, before, ledger, recipient)
@@ -49,12 +54,16 @@ pub fn serve(edit ledger: Ledger) {
 }
 
 // The spec's rule for serving is proved here, of every pack that's sent.
-fn serve_one(edit ledger: Ledger, recipient: Int, pack: Int) {
+fn serve_one(edit ledger: Ledger, edit market: Market, recipient: Int, pack: Int) {
+  proved require market.is_true_of(ledger)
   proved require is_worst_covered(ledger, recipient) and is_most_useful(ledger, recipient, pack)
   claim ledger.has_only_given_since(old ledger) and ledger.has_improved_since(old ledger)
   claim only_changes((old ledger).holdings, ledger.holdings, recipient)
+  claim market.is_true_of(ledger)
 
   ledger.send(recipient, pack)
+  market.note_change(recipient)
+  proof stays_true(market, old market, old ledger, ledger)
   proof helping_improves(old ledger, ledger, recipient)
 }
 

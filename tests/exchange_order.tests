@@ -4,7 +4,7 @@ import mixedpacks { Count, Need, Recipient, Request, share_out }
 import random
 import ../src/exchanges
 import ../src/ledger { Ledger }
-import ../src/offers { Offers }
+import ../src/market { Market }
 import ./model { is_better, plus, units_in, worst_covered }
 import ./samples { request_of, sealed }
 
@@ -74,12 +74,18 @@ fn ledger_with(request: Request, held: [List<Int>]) -> Ledger {
   ledger
 }
 
+fn market_of(ledger: Ledger) -> Market {
+  var market = Market(ledger)
+  for who in ledger.recipients() { market.relist(ledger, who) }
+  market
+}
+
 test "each scarce exchange goes to whoever is then worst covered" (seed: u64) {
   var rng = random.new(seed)
   for source in Source.all {
     (request, held) = contest(edit rng, source)
-    var ledger = ledger_with(request, held), offers = Offers.new()
-    _ = exchanges.exchange(edit ledger, edit offers)
+    var ledger = ledger_with(request, held), market = market_of(ledger)
+    _ = exchanges.exchange(edit ledger, edit market)
 
     shares = ledger.holdings[..3].map(holding => Int(holding.packs[prized]))
     expect shares == fair_shares(request, held, source)
@@ -89,7 +95,7 @@ test "each scarce exchange goes to whoever is then worst covered" (seed: u64) {
 test "a trade takes a pack from the stock before it takes one from another recipient" {
   packs = [sealed([1, 0], 1), sealed([1, 1], 2)]
   request = request_of(packs, [Recipient("keen", [1, 1], 1, 0), Recipient("willing", [1, 0], 1, 0)])
-  var ledger = ledger_with(request, [[1, 0], [0, 1]]), offers = Offers.new()
-  expect exchanges.exchange(edit ledger, edit offers)
+  var ledger = ledger_with(request, [[1, 0], [0, 1]]), market = market_of(ledger)
+  expect exchanges.exchange(edit ledger, edit market)
   expect ledger.holdings[0].packs == [0, 1] and ledger.holdings[1].packs == [0, 1]
 }

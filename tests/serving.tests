@@ -1,12 +1,13 @@
 import mixedpacks { Recipient, Request, share_out }
 import ../src/ledger { Ledger }
+import ../src/market { Market }
 import ../src/serving
 import ./model
 import ./samples { needing, openable, request_of, sealed, small_requests }
 
 fn served(request: Request) -> List<List<Int>> {
-  var ledger = Ledger(request)
-  serving.serve(edit ledger)
+  var ledger = Ledger(request), market = Market(ledger)
+  serving.serve(edit ledger, edit market)
   ledger.holdings.map(holding => holding.packs.map(count => Int(count)))
 }
 
