@@ -1,6 +1,6 @@
 import mixedpacks { Count, Plan, Recipient, Request, share_out }
 import ./model { fits, is_better, penalty, plus, units_in }
-import ./samples { needing, request_of, sealed, small_requests }
+import ./samples { needing, openable, request_of, sealed, small_requests }
 
 fn packs_sent(request: Request) -> List<List<Count>> {
   share_out(request).shipments.map(shipment => shipment.packs)
@@ -40,6 +40,27 @@ test "nobody is made worse off to help someone else more" {
   packs = [sealed([3, 0], 1), sealed([1, 1], 1)]
   recipients = [needing([99, 99]), Recipient("second", [3, 0], 50, 0)]
   expect packs_sent(request_of(packs, recipients)) == [[1, 0], [0, 1]]
+}
+
+fn penalties(request: Request) -> List<Int> {
+  share_out(request).shipments.map(shipment => shipment.penalty)
+}
+
+// In these three, the second recipient can only be helped by opening a pack.
+test "a trade doesn't take a pack that may be opened when a sealed-only one would do" {
+  packs = [sealed([5], 1), openable([3], 1), sealed([3], 2)]
+  expect penalties(request_of(packs, [Recipient("shop", [6], 9, 1), needing([2], 0)])) == [0, 0]
+}
+
+test "a trade doesn't give up a sealed-only pack and keep its twin that may be opened" {
+  packs = [sealed([4], 1), openable([4], 1), sealed([3], 2)]
+  expect penalties(request_of(packs, [Recipient("shop", [10], 9, 1), needing([1], 0)])) == [0, 0]
+}
+
+test "of two spare packs, the one that may be opened goes back" {
+  packs = [sealed([2, 2], 1), openable([2, 2], 1), sealed([3, 0], 2), sealed([0, 3], 2)]
+  recipients = [Recipient("shop", [8, 8], 1, 0), needing([1, 1], 0)]
+  expect penalties(request_of(packs, recipients)) == [0, 0]
 }
 
 test "nobody ends with a higher penalty than serving gave it" (seed: u64) {
