@@ -17,6 +17,7 @@
 7. Nobody is worse off than with nothing, and no exchange raises anyone's penalty.
 8. Loose units make no surplus, and no pack is opened that the leftover loose units would fill.
 9. Every request that isn't refused gets a plan, without a panic.
+10. No pack that may be opened is shipped whole, if a sealed-only one that stays in stock has no more units and would do as well in its place.
 
 ## Other rules
 - Of two recipients that are equally covered, the one with the higher penalty is served first, and then the one listed first.

@@ -33,6 +33,7 @@ pub fn share_out(request: Request) -> Plan fails Problem {
   claim if succeeds { promises.keeps_seals(request, result) }
   claim if succeeds { promises.leaves_no_helpful_pack(request, result) }
   claim if succeeds { promises.leaves_no_helpful_unit(request, result) }
+  claim if succeeds { promises.saves_openable_packs(request, result) }
   claim if succeeds { promises.harms_nobody(request, result) }
   claim if succeeds { promises.wastes_no_loose_unit(request, result) }
   claim if succeeds { promises.opens_no_pack_in_vain(request, result) }

@@ -79,6 +79,23 @@ pub spec fn leaves_no_helpful_unit(request: Request, plan: Plan) -> Bool {
   }
 }
 
+// No pack that may be opened is shipped whole, if a sealed-only one that stays in stock has no more
+// units and would do as well in its place.
+pub spec fn saves_openable_packs(request: Request, plan: Plan) -> Bool {
+  every who, recipient in request.recipients {
+    every given, shipped in request.packs {
+      every taken, left in request.packs {
+        if plan.shipments.get(who) is some(shipment)
+            and at(shipment.packs, given) > 0
+            and at(plan.packs_left, taken) > 0
+            and rules.would_save(left, shipped) {
+          not rules.would_accept(recipient, shipment.units, shipped.contents, left.contents)
+        }
+      }
+    }
+  }
+}
+
 // Nobody's penalty is higher than if it had been sent nothing.
 pub spec fn harms_nobody(request: Request, plan: Plan) -> Bool {
   every who, recipient in request.recipients {

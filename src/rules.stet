@@ -156,6 +156,22 @@ pub spec fn would_help(recipient: Recipient, units: [Int], contents: [Int]) -> B
     and total_penalty(recipient.needs, after) < total_penalty(recipient.needs, units)
 }
 
+// Whether a recipient would be within its limit, and no worse off, with one pack in place of
+// another.
+pub spec fn would_accept(recipient: Recipient, units: [Int], given: [Int], taken: [Int]) -> Bool {
+  after = traded(units, given, taken)
+  is_within_limit(recipient, after)
+    and total_penalty(recipient.needs, after) <= total_penalty(recipient.needs, units)
+}
+
+// Whether sending one pack in place of another would keep a pack that may be opened, without
+// sending more units.
+pub spec fn would_save(taken: PackType, given: PackType) -> Bool {
+  taken.seal is :sealed_only
+    and given.seal is :may_open
+    and taken.contents.sum() <= given.contents.sum()
+}
+
 pub spec fn is_at_most(lower: [Int], higher: [Int]) -> Bool {
   lower.size == higher.size and every index in 0..lower.size { lower[index] <= higher[index] }
 }
