@@ -21,7 +21,7 @@
 
 ## Other rules
 - Of two recipients that are equally covered, the one with the higher penalty is served first, and then the one listed first.
-- Of two packs that are equally useful, the one with fewer units is sent, then a sealed-only one, and then the one listed first.
+- Of two packs that are equally useful, the one with fewer units is served, then a sealed-only one, and then the one listed first. An exchange takes the first pack type listed that helps, and then only rule 10 settles a tie.
 - Of the recipients that want the same exchange, the worst covered gets it first, one pack at a time. A trade uses the stock before another recipient's pack.
 - A shortage whose penalty is 0 gets no loose units, and no pack is opened for it.
 - A turn at the loose units gives one kind: the one with the highest shortage penalty, then the one that the recipient lacks most, and then the one listed first.

@@ -49,7 +49,7 @@ A list that goes *by kind* follows the order of `kinds`, and one that goes *by p
 
 ## How it decides
 1. **Serving.** The recipient with the smallest share of its need gets the pack that lowers its penalty most, again and again, until no pack helps anyone.
-2. **Exchanges.** Packs that have become useless go back. Recipients trade a pack with the stock, swap with each other, or pass one on and take another from the stock, whenever one gains and nobody loses. Steps 1 and 2 repeat until nothing changes.
+2. **Exchanges.** Packs that have become useless go back. Recipients trade a pack with the stock, swap with each other, or pass one on and take another from the stock, whenever one gains and nobody loses. Last, a sealed-only pack from the stock replaces one that may be opened, if it's no larger and does as well. Steps 1 and 2 repeat until nothing changes.
 3. **Loose units** fill the remaining shortages, worst covered first. Packs that may be opened are opened as they're needed.
 
 The plan is a good one, and not always the best possible. NOTES.md has the tie-breaks.
@@ -66,6 +66,7 @@ These hold for every plan:
 - Every pack in a shipment lowers that recipient's penalty: without any one of them, it would be higher. Nobody's penalty is higher than if it got nothing.
 - No pack that stays in stock would fit a recipient's limit and lower its penalty.
 - If a shortage costs a recipient anything, no unit of that kind is left loose, or in a pack that may be opened.
+- No pack that may be opened is shipped whole, if a sealed-only one that stays in stock has no more units and would do as well in its place.
 - A recipient only gets loose units of a kind that it pays to lack, and ends with no surplus of that kind.
 - The loose units that are left over wouldn't fill any pack that was opened.
 - A shipment's units, shortage, surplus and penalty are those of the packs and loose units that it lists.

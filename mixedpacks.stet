@@ -3,7 +3,9 @@
 pub module
 
 import ./src/exchanges
-import ./src/ledger { Ledger, giving_makes_no_need, hurting_nobody_keeps_total }
+import ./src/ledger {
+  Ledger, filling_leaves_none_to_save, giving_makes_no_need, hurting_nobody_keeps_total,
+}
 import ./src/loose_units
 import ./src/market { Market }
 import ./src/plans
@@ -11,6 +13,7 @@ import ./src/promises
 import ./src/requests
 import ./src/rules
 import ./src/serving
+import ./src/stand_ins
 
 pub type Count = requests.Count
 pub type Need = requests.Need
@@ -57,19 +60,21 @@ pub fn share_out(request: Request) -> Plan fails Problem {
   spec before = ledger
   loose_units.top_up(edit ledger)
   proof giving_makes_no_need(before, ledger)
+  proof filling_leaves_none_to_save(before, ledger)
   plans.plan_of(ledger)
 }
 
 // An exchange can free a pack, or make room for one, so this goes round until nothing changes. That
-// has to happen, since each move lowers the total penalty, or else leaves it and sends fewer packs.
+// has to happen, since each move lowers the total penalty, or else leaves it and sends fewer packs,
+// or else leaves both and takes a sealed-only pack from the stock.
 fn place_whole_packs(edit ledger: Ledger) {
   claim never panics
-  claim ledger.has_no_spares() and ledger.has_no_helpful_pack()
+  claim ledger.has_no_spares() and ledger.has_no_helpful_pack() and ledger.has_none_to_save()
   claim ledger.has_hurt_nobody_since(old ledger)
 
   var market = Market(ledger)
   loop {
-    decreases (ledger.total_penalty(), ledger.packs_sent())
+    decreases (ledger.total_penalty(), ledger.packs_sent(), ledger.sealed_left())
     invariant market.is_true_of(ledger)
 
     serving.serve(edit ledger, edit market)
@@ -79,6 +84,8 @@ fn place_whole_packs(edit ledger: Ledger) {
       continue
     }
 
-    if not exchanges.exchange(edit ledger, edit market) { return }
+    if exchanges.exchange(edit ledger, edit market) { continue }
+    if not stand_ins.save_openable_packs(edit ledger, edit market) { return }
+    proof hurting_nobody_keeps_total(served, ledger)
   }
 }

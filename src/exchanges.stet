@@ -11,7 +11,7 @@ import ./rules
 pub fn take_back_spares(edit ledger: Ledger, edit market: Market) -> Bool {
   proved require market.is_true_of(ledger)
   claim market.is_true_of(ledger)
-  claim result or ledger.has_no_spares()
+  claim result or (ledger.has_no_spares() and market.changed.is_empty())
   claim if result {
     ledger.has_hurt_nobody_since(old ledger) and ledger.packs_sent() < (old ledger).packs_sent()
   } else {
@@ -83,6 +83,7 @@ pub fn exchange(edit ledger: Ledger, edit market: Market) -> Bool {
   claim never panics
   claim market.is_true_of(ledger)
   claim is_progress(old ledger, ledger, result)
+  claim result or identical(market.changed, old market.changed)
 
   var has_changed = false
   for wanted in 0..ledger.packs_left.size {
@@ -101,6 +102,7 @@ fn trade(edit ledger: Ledger, edit market: Market, wanted: Int, given: Int) -> B
   proved require ledger.has_pack(wanted) and ledger.has_pack(given) and market.is_true_of(ledger)
   claim market.is_true_of(ledger)
   claim is_progress(old ledger, ledger, result)
+  claim result or identical(market.changed, old market.changed)
 
   in_return = Trade { given: wanted, taken: given }
   if not can_supply(ledger, market, in_return) { return false }
@@ -150,6 +152,7 @@ fn pass_on(edit ledger: Ledger, edit market: Market, wanted: Int, spare: Int) ->
   proved require ledger.has_pack(wanted) and ledger.has_pack(spare) and market.is_true_of(ledger)
   claim market.is_true_of(ledger)
   claim is_progress(old ledger, ledger, result)
+  claim result or identical(market.changed, old market.changed)
 
   in_return = Trade { given: wanted, taken: spare }
   if ledger.packs_left[wanted] > 0 or not can_free(ledger, market, in_return) { return false }

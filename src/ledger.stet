@@ -157,6 +157,8 @@ pub fn Ledger.gain_from_trade(self, recipient: Int, given: Int, taken: Int) -> i
       and fall == @fall(recipient, given, taken)
   }
 
+  claim if @would_accept(recipient, given, taken) { result is not none }
+
   holding = @holdings[recipient]
   if holding.packs[given] == 0 { return none }
 
@@ -176,6 +178,8 @@ pub fn Ledger.send(edit self, recipient: Int, pack: Int) {
   claim never panics
   claim @has_only_given_since(old self)
   claim @has_exchanged(old self, recipient, none, pack)
+  claim @packs_sent() == (old self).packs_sent() + 1
+  claim @sealed_left() == (old self).sealed_left() - if @may_open(pack) { 0 } else { 1 }
   claim only_changes(old @holdings, @holdings, recipient)
 
   proof can_be_scored(self, recipient)
@@ -196,6 +200,7 @@ pub fn Ledger.take_back(edit self, recipient: Int, pack: Int) {
   claim never panics
   claim @has_exchanged(old self, recipient, pack, none)
   claim @packs_sent() == (old self).packs_sent() - 1
+  claim if @may_open(pack) { @sealed_left() == (old self).sealed_left() }
   claim only_changes(old @holdings, @holdings, recipient)
   claim every taken: Int {
     if (old self).has_room(recipient, pack, taken) { @has_room(recipient, none, taken) }
@@ -221,7 +226,8 @@ pub fn Ledger.take_back(edit self, recipient: Int, pack: Int) {
 pub fn Ledger.trade(edit self, recipient: Int, given: Int, taken: Int) {
   proved require @holds(recipient, given) and at(@packs_left, taken) > 0
   proved require @has_room(recipient, given, taken)
-  claim at(@packs_left, given) > 0
+  claim at(@packs_left, given) > 0 and @packs_sent() == (old self).packs_sent()
+  claim if @would_save(taken, given) { @sealed_left() < (old self).sealed_left() }
   claim @has_exchanged(old self, recipient, given, taken)
   claim only_changes(old @holdings, @holdings, recipient)
 

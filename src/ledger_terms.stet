@@ -102,6 +102,42 @@ pub spec fn Ledger.can_be_helped(self, recipient: Int) -> Bool {
   any pack in 0..@packs_left.size { @can_help(recipient, pack) }
 }
 
+// Whether a recipient holds one pack, and would fit its limit and be no worse off with another
+// instead.
+pub spec fn Ledger.would_accept(self, recipient: Int, given: Int, taken: Int) -> Bool {
+  @holds(recipient, given)
+    and @has_room(recipient, given, taken)
+    and @fall(recipient, given, taken) >= 0
+}
+
+pub spec fn Ledger.would_save(self, taken: Int, given: Int) -> Bool {
+  @request.packs.get(taken) is some(left)
+    and @request.packs.get(given) is some(shipped)
+    and rules.would_save(left, shipped)
+}
+
+// Whether a recipient would accept a sealed-only pack from the stock for one that may be opened.
+pub spec fn Ledger.can_save(self, recipient: Int, given: Int, taken: Int) -> Bool {
+  at(@packs_left, taken) > 0
+    and @would_save(taken, given)
+    and @would_accept(recipient, given, taken)
+}
+
+pub spec fn Ledger.has_none_to_save(self) -> Bool {
+  every who in 0..@holdings.size {
+    every given in 0..@packs_left.size {
+      every taken in 0..@packs_left.size { not @can_save(who, given, taken) }
+    }
+  }
+}
+
+pub spec fn Ledger.sealed_left(self) -> Int {
+  claim result >= 0
+
+  range_list(0, @packs_left.size)
+    .sum(pack => if @may_open(pack) { 0 } else { at(@packs_left, pack) })
+}
+
 pub spec fn Ledger.may_open(self, pack: Int) -> Bool {
   @request.packs.get(pack) is some(pack_type) and pack_type.seal is :may_open
 }
@@ -214,7 +250,8 @@ pub spec fn Ledger.has_only_given_since(self, earlier: Ledger) -> Bool {
     }
 }
 
-// Whether no whole pack has been sent or taken back, and nobody has lost a unit or is worse off.
+// Whether no whole pack has been sent or taken back, and nobody has lost a unit, gained a surplus
+// or is worse off.
 pub spec fn Ledger.has_only_filled_since(self, earlier: Ledger) -> Bool {
   identical(@request, earlier.request)
     and (every pack in 0..@request.packs.size {
@@ -222,6 +259,12 @@ pub spec fn Ledger.has_only_filled_since(self, earlier: Ledger) -> Bool {
     })
     and every who, holding in @holdings {
       rules.is_at_most(earlier.holdings[who].units, holding.units)
+        and rules.only_fills(
+          @request.recipients[who].needs,
+          earlier.holdings[who].units,
+          holding.units,
+        )
+        and holding.packs == earlier.holdings[who].packs
         and @penalty(who) <= earlier.penalty(who)
     }
 }
@@ -264,6 +307,29 @@ pub proof fn giving_makes_no_need(earlier: Ledger, later: Ledger) {
       earlier.holdings[who].units,
       later.holdings[who].units,
       later.request.packs[pack].contents,
+    )
+  }
+}
+
+// Filling shortages never makes another trade acceptable.
+pub proof fn filling_leaves_none_to_save(earlier: Ledger, later: Ledger) {
+  require later.has_only_filled_since(earlier) and later.has_only_given_since(earlier)
+  require earlier.has_none_to_save()
+  claim later.has_none_to_save()
+
+  prove every who in 0..later.holdings.size {
+    every given in 0..later.packs_left.size {
+      every taken in 0..later.packs_left.size {
+        if later.would_accept(who, given, taken) { earlier.would_accept(who, given, taken) }
+      }
+    }
+  } by {
+    rules.filled_accepts_less(
+      later.request.recipients[who],
+      earlier.holdings[who].units,
+      later.holdings[who].units,
+      later.request.packs[given].contents,
+      later.request.packs[taken].contents,
     )
   }
 }

@@ -33,7 +33,7 @@ spec fn lists(by_offer: Listings, offer: Offer, recipient: Int) -> Bool {
 }
 
 // Whether each recipient that hasn't changed has no spare pack, and is listed for every pack that
-// would help it.
+// would help it and every trade that it would accept.
 pub spec fn Market.is_true_of(self, ledger: Ledger) -> Bool {
   opaque
 
@@ -41,9 +41,20 @@ pub spec fn Market.is_true_of(self, ledger: Ledger) -> Bool {
 
   @by_recipient.size == ledger.holdings.size and every who in 0..ledger.holdings.size {
     @changed.has(who)
-      or (ledger.has_no_spare(who) and every pack in 0..ledger.packs_left.size {
-        if ledger.would_help(who, pack) { lists(@by_offer, :take_one(pack), who) }
+      or (ledger.has_no_spare(who) and every offer: Offer {
+        if must_list(ledger, who, offer) { lists(@by_offer, offer, who) }
       })
+  }
+}
+
+// No claim relies on the lists of trades that are wanted.
+spec fn must_list(ledger: Ledger, recipient: Int, offer: Offer) -> Bool {
+  match offer {
+    :take_one(pack) => ledger.would_help(recipient, pack)
+    :want(_) => false
+    :accept(trade) => ledger.has_pack(trade.taken)
+      and trade.taken != trade.given
+      and ledger.would_accept(recipient, trade.given, trade.taken)
   }
 }
 
@@ -142,6 +153,9 @@ pub fn Market.has_any(self, offer: Offer) -> Bool {
 // The recipients that are listed for an offer. Any that has changed may no longer make it.
 pub fn Market.makers_of(self, offer: Offer) -> List<Int> {
   claim every who in result { 0 <= who < @by_recipient.size }
+  claim every who: Int {
+    if lists(@by_offer, offer, who) { result.has(who) }
+  }
 
   makers = @by_offer.get(offer) else return []
   makers.keys()
@@ -175,12 +189,9 @@ pub fn Market.partner_for(edit self, ledger: Ledger, asker: Int, trade: Trade) -
   proved require @is_true_of(ledger)
   proved require ledger.has_pack(trade.given) and ledger.has_pack(trade.taken)
   claim never panics
-  claim @is_true_of(ledger)
+  claim @is_true_of(ledger) and identical(@changed, old @changed)
   claim if result is some(partner) {
-    partner != asker
-      and ledger.holds(partner, trade.given)
-      and ledger.has_room(partner, trade.given, trade.taken)
-      and ledger.fall(partner, trade.given, trade.taken) >= 0
+    partner != asker and ledger.would_accept(partner, trade.given, trade.taken)
   }
 
   edit willing = @by_offer.get(:accept(trade)) else return none
@@ -196,17 +207,28 @@ pub fn Market.partner_for(edit self, ledger: Ledger, asker: Int, trade: Trade) -
 
 fn offers_of(ledger: Ledger, recipient: Int) -> List<Offer> {
   proved require ledger.has_recipient(recipient)
-  claim every pack in 0..ledger.packs_left.size {
-    if ledger.would_help(recipient, pack) { result.has(:take_one(pack)) }
+  claim every offer: Offer {
+    if must_list(ledger, recipient, offer) { result.has(offer) }
   }
 
   holding = ledger.holdings[recipient]
   var offers = List<Offer>()
   for given, count in holding.packs {
+    invariant every offer: Offer {
+      if must_list(ledger, recipient, offer) and comes_before(offer, given, 0) { offers.has(offer) }
+    }
+
     if helps(ledger.gain_from(recipient, given)) { offers.push(:take_one(given)) }
     if count == 0 { continue }
 
     for taken in 0..holding.packs.size {
+      invariant not ledger.would_help(recipient, given) or offers.has(:take_one(given))
+      invariant every offer: Offer {
+        if must_list(ledger, recipient, offer) and comes_before(offer, given, taken) {
+          offers.has(offer)
+        }
+      }
+
       if taken == given { continue }
       gain = ledger.gain_from_trade(recipient, given, taken)
       if helps(gain) { offers.push(:want(Trade { given, taken })) }
@@ -215,6 +237,13 @@ fn offers_of(ledger: Ledger, recipient: Int) -> List<Offer> {
   }
 
   offers
+}
+
+spec fn comes_before(offer: Offer, given: Int, taken: Int) -> Bool {
+  match offer {
+    :take_one(pack) => pack < given
+    :want(trade) | :accept(trade) => (trade.given, trade.taken) < (given, taken)
+  }
 }
 
 pub fn helps(gain: i128?) -> Bool { gain is some(fall) and fall > 0 }

@@ -124,6 +124,50 @@ pub spec fn has_only_useful_packs(
   }
 }
 
+// Whether the only kinds that have changed are shortages, which have shrunk.
+pub spec fn only_fills(needs: [Need], before: [Int], after: [Int]) -> Bool {
+  every kind, need in needs {
+    at(before, kind) == at(after, kind) or at(before, kind) < at(after, kind) <= need.units
+  }
+}
+
+// A recipient that refused a trade still does once its shortages have shrunk.
+pub proof fn filled_accepts_less(
+  recipient: Recipient,
+  before: [Int],
+  after: [Int],
+  given: [Int],
+  taken: [Int],
+) {
+  require recipient.needs.size <= before.size and before.size == after.size
+  require only_fills(recipient.needs, before, after)
+  claim if would_accept(recipient, after, given, taken) {
+    would_accept(recipient, before, given, taken)
+  }
+
+  trade_gain_falls(recipient.needs, before, after, given, taken)
+  surplus_at_most(recipient.needs, traded(before, given, taken), traded(after, given, taken))
+}
+
+proof fn trade_gain_falls(needs: [Need], before: [Int], after: [Int], given: [Int], taken: [Int]) {
+  require needs.size <= before.size
+    and before.size == after.size
+    and only_fills(needs, before, after)
+  claim total_penalty(needs, after) - total_penalty(needs, traded(after, given, taken))
+    <= total_penalty(needs, before) - total_penalty(needs, traded(before, given, taken))
+
+  last = needs.last() else return
+  kind = needs.size - 1
+  trade_gain_falls(needs[..kind], before, after, given, taken)
+  change = at(taken, kind) - at(given, kind)
+  if change >= 0 {
+    penalty_is_convex(last, before[kind], after[kind], change)
+  } else if before[kind] != after[kind] {
+    loss_when_short(last, before[kind], -change)
+    loss_when_short(last, after[kind], -change)
+  }
+}
+
 // Filling a shortage doesn't change what it would cost to lose a pack.
 pub proof fn filling_keeps_worth(needs: [Need], before: [Int], after: [Int], contents: [Int]) {
   require needs.size <= before.size and before.size == after.size

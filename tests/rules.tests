@@ -14,6 +14,7 @@ pub fn expect_rules(request: Request, plan: Plan) {
   expect_no_unwanted_packs(request, plan)
   expect_no_unwanted_opening(request, plan)
   expect_no_help_left(request, plan)
+  expect_no_stand_in_left(request, plan)
 }
 
 fn expect_nothing_lost(request: Request, plan: Plan) {
@@ -81,6 +82,22 @@ fn expect_no_help_left(request: Request, plan: Plan) {
 
     for kind, need in recipient.needs {
       if units[kind] < need.units and need.shortage_penalty > 0 { expect obtainable[kind] == 0 }
+    }
+  }
+}
+
+fn expect_no_stand_in_left(request: Request, plan: Plan) {
+  for who, shipment in plan.shipments {
+    for given, shipped in request.packs {
+      if shipment.packs[given] == 0 or shipped.seal == :sealed_only { continue }
+      for taken, left in request.packs {
+        if plan.packs_left[taken] == 0 or left.seal == :may_open { continue }
+        if left.contents.sum() > shipped.contents.sum() { continue }
+
+        recipient = request.recipients[who]
+        units = plus(plus(shipment.units, shipped.contents, -1), left.contents)
+        expect not model.fits(recipient, units) or penalty(recipient, units) > shipment.penalty
+      }
     }
   }
 }
