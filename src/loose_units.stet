@@ -59,7 +59,9 @@ fn fill_shortages(edit ledger: Ledger) {
     largest = largest_portion(turn.needed, obtainable[kind], lacking[kind], ledger.holdings.size)
     portion = min(largest, lack(ledger, recipient, kind))
     count = send_portion(edit ledger, recipient, kind, portion, lacking)
+    spec lacked = lacking.sum()
     lacking[kind] -= count
+    prove 0 <= lacking.sum() < lacked
     obtainable[kind] -= count
     queue.push(ledger.turn(recipient))
   }
