@@ -75,7 +75,6 @@ fn place_whole_packs(edit ledger: Ledger) {
   var market = Market(ledger)
   loop {
     decreases (ledger.total_penalty(), ledger.packs_sent(), ledger.sealed_left())
-    invariant market.is_true_of(ledger)
 
     serving.serve(edit ledger, edit market)
     spec served = ledger

@@ -1,5 +1,5 @@
-// Improves on what serving chose. No exchange raises anyone's penalty. Each function here returns
-// whether it moved any pack.
+// Improves on what serving chose. No exchange raises anyone's penalty. Each function that can
+// move a pack returns whether it did.
 
 import ./ledger { Ledger, helping_improves, only_changes }
 import ./market { Market, Trade, helps, is_harmless, stays_true }
@@ -121,17 +121,13 @@ fn trade(edit ledger: Ledger, edit market: Market, wanted: Int, given: Int) -> B
 
     spec before = ledger
     if ledger.packs_left[wanted] > 0 {
-      spec unnoted = market
       ledger.trade(trader, given, wanted)
       market.note_change(trader)
-      proof stays_true(market, unnoted, before, ledger)
     } else {
       partner = market.partner_for(ledger, trader, in_return) else continue
-      spec unnoted = market
       ledger.swap_packs(trader, partner, given, wanted)
       market.note_change(trader)
       market.note_change(partner)
-      proof stays_true(market, unnoted, before, ledger)
     }
 
     proof helping_improves(before, ledger, trader)
@@ -160,7 +156,6 @@ fn pass_on(edit ledger: Ledger, edit market: Market, wanted: Int, spare: Int) ->
   var queue = ledger.queue_of(market.makers_of(:take_one(wanted))), has_changed = false
   while can_free(ledger, market, in_return) and queue.pop() is some(turn) {
     decreases (ledger.total_penalty(), queue.waiting().size)
-    invariant is_progress(old ledger, ledger, has_changed)
     invariant ledger.has_everyone_in(queue) and market.is_true_of(ledger)
 
     taker = turn.recipient

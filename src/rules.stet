@@ -145,6 +145,7 @@ pub proof fn filled_accepts_less(
     would_accept(recipient, before, given, taken)
   }
 
+  // The trade now gains no more, and makes no less surplus.
   trade_gain_falls(recipient.needs, before, after, given, taken)
   surplus_at_most(recipient.needs, traded(before, given, taken), traded(after, given, taken))
 }

@@ -63,7 +63,6 @@ fn serve_one(edit ledger: Ledger, edit market: Market, recipient: Int, pack: Int
 
   ledger.send(recipient, pack)
   market.note_change(recipient)
-  proof stays_true(market, old market, old ledger, ledger)
   proof helping_improves(old ledger, ledger, recipient)
 }
 

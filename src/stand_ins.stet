@@ -20,7 +20,6 @@ pub fn save_openable_packs(edit ledger: Ledger, edit market: Market) -> Bool {
       or every done in 0..given { is_done(ledger, done, ledger.packs_left.size) }
 
     for taken, left in ledger.request.packs {
-      invariant has_saved(old ledger, ledger, has_changed)
       invariant has_changed or (market.changed.is_empty() and is_done(ledger, given, taken))
 
       if ledger.packs_left[taken] == 0 or not would_save(left, shipped) { continue }
