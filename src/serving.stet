@@ -4,7 +4,7 @@ import ./ledger {
   Ledger, first_is_worst_covered, giving_makes_no_need, helping_improves, only_changes,
   stays_in_step,
 }
-import ./market { Market, stays_true }
+import ./market { Market }
 import ./rules
 
 // A pack type that would help a recipient. `gain` is how much it would when it was last scored.
