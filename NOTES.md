@@ -1,11 +1,14 @@
 # Notes
 ## Open questions about the spec
 - **Is a surplus limit for each kind, or for all of them?** Here it's one number for each recipient, which limits the surplus units of all kinds together.
-- **Who is worst covered?** Here it's the recipient that has the smallest share of the units it needs. Surplus doesn't count, and penalties only break ties.
+- **Who is worst covered?** Here it's the recipient that has the smallest share of the units it needs. Surplus doesn't count, and penalties only break ties. So a gram counts as much as a vaccine, and so does a unit that costs nothing to lack.
 - **May an exchange hurt one recipient to help another more?** Here it may not, since that would undo serving the worst covered first.
 - **Should a pack that may be opened ever go out whole with a surplus?** Here it does, whenever that lowers the penalty, since the spec leaves loose units to the end. A surplus limit of 0 prevents it.
 - **Should packs be held back to open for a recipient that no whole pack suits?** Here they aren't, for the same reason. So when stock is scarce, the others may take every pack, and leave it with nothing.
-- **Must loose units be shared as exactly as if they went one at a time?** Here a large need gets several in a turn, to save time. Where kinds of very different sizes have the same shortage penalty, that can still give one of two identical recipients most of the smaller kind. A different penalty for each kind prevents it.
+- **Must loose units be shared as exactly as if they went one at a time?** Here a large need gets several in a turn, to save time. Where kinds of very different sizes have the same shortage penalty, that can still give one of two identical recipients most of the smaller kind.
+- **Should a pack that a trade frees go to the worst covered first?** Here another trade may take it in the same round, even if a recipient with nothing wants it. So the order of the pack types can matter.
+- **Should a larger sealed-only pack go before an equally useful one that may be opened?** Here it doesn't, even if someone else needs the other opened.
+- **Should the pack to open be chosen by what one pack wastes, or by what the whole shortage does?** Here it's one pack, which favors small ones.
 
 ## Rules that must always hold
 1. No unit is lost or made up. For every kind, what's shipped and what remains add up to the starting stock.
@@ -22,7 +25,7 @@
 ## Other rules
 - Of two recipients that are equally covered, the one with the higher penalty is served first, and then the one listed first.
 - Of two packs that are equally useful, the one with fewer units is served, then a sealed-only one, and then the one listed first. An exchange takes the first pack type listed that helps, and then only rule 10 settles a tie.
-- Of the recipients that want the same exchange, the worst covered gets it first, one pack at a time. A trade uses the stock before another recipient's pack.
+- Of the recipients that want the same exchange, the worst covered gets it first, one pack at a time. A trade uses the stock before another recipient's pack, which may come from any holder that's no worse off for it.
 - A shortage whose penalty is 0 gets no loose units, and no pack is opened for it.
 - A turn at the loose units gives one kind: the one with the highest shortage penalty, then the one that the recipient lacks most, and then the one listed first.
 - That turn gives one unit, or up to a thousandth of the recipient's whole need if that's more, so that huge needs don't take long. If there's too little of the kind for everyone, a turn of several units is also limited to what's left of it, divided by the number of recipients.
