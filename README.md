@@ -54,7 +54,7 @@ A list that goes *by kind* follows the order of `kinds`, and one that goes *by p
 
 The plan is a good one, and not always the best possible. NOTES.md has the tie-breaks.
 
-Time grows with the number of whole packs sent, and with the square of the number of pack types. In bench/main.stet, sending 47,000 packs of 10 types to 2,000 recipients took 0.1 s. With 50 types and 20 kinds, 150,000 packs took 3 s, and 1.5 million took 14 s.
+Time grows with the number of whole packs sent, the number of kinds and the square of the number of pack types. In bench/main.stet, sending 47,000 packs of 10 types to 2,000 recipients took 0.1 s. With 50 types and 20 kinds, 150,000 packs took 3 s, and 1.5 million took 10 s. If thousands of recipients all want the packs that a large one frees, it also grows with the square of their number.
 
 ## What's proved
 `share_out` fails exactly in the cases given above. For every other request it returns a plan: it never panics, overflows or loops forever. That doesn't say how long it takes, or that memory won't run out.
@@ -71,6 +71,8 @@ These hold for every plan:
 - The loose units that are left over wouldn't fill any pack that was opened.
 - A shipment's units, shortage, surplus and penalty are those of the packs and loose units that it lists.
 
+None of those says that scarce stock is shared evenly. One recipient can end with a surplus while another has nothing, as REVIEWS.md shows.
+
 These are proved of the steps that lead to a plan:
 - Each pack that step 1 serves goes to a recipient with the smallest share of its need, among those that a pack in stock could help. No other pack in stock that fits its limit would lower its penalty more. Step 2 may move that pack again.
 - No round of exchanges raises anyone's penalty.
@@ -81,7 +83,9 @@ These are tested on examples and on generated requests:
 - How step 1 breaks ties, compared with a plain model.
 - That no helpful exchange of those three kinds is missed, and that the worst covered gets a scarce one first.
 - Step 3 as a whole, compared with a plain model: whose turn it is, how many units a turn gives, that it acts on those two choices, and how many packs are opened or stay closed after all.
+- That identical recipients with no whole packs get the same loose units, to within 2 of each kind, if each kind has its own shortage penalty.
+- That a few large recipients among thousands of small ones are planned within a test's time limit.
 
 These are tested on examples alone: that a trade uses the stock before another recipient's pack, which `Problem` a refusal gives and its message, that the limit in the code and the claims is 10^18, and the `Recipient(…)` shorthand.
 
-Nothing checks how close a plan comes to the best possible, or how fast it's made. No rule relies on a check at run time.
+Nothing checks how close a plan comes to the best possible, and nothing else checks speed. No rule relies on a check at run time.
