@@ -1,13 +1,8 @@
 # Notes
 ## Open questions about the spec
-- **Is a surplus limit for each kind, or for all of them?** Here it's one number for each recipient, which limits the surplus units of all kinds together.
 - **Who is worst covered?** Here it's the recipient that has the smallest share of the units it needs. Surplus doesn't count, and penalties only break ties. So a gram counts as much as a vaccine, and so does a unit that costs nothing to lack.
-- **May an exchange hurt one recipient to help another more?** Here it may not, since that would undo serving the worst covered first.
-- **Should a pack that may be opened ever go out whole with a surplus?** Here it does, whenever that lowers the penalty, since the spec leaves loose units to the end. A surplus limit of 0 prevents it.
-- **Should packs be held back to open for a recipient that no whole pack suits?** Here they aren't, for the same reason. So when stock is scarce, the others may take every pack, and leave it with nothing.
 - **Must loose units be shared as exactly as if they went one at a time?** Here a large need gets several in a turn, to save time. Where kinds of very different sizes have the same shortage penalty, that can still give one of two identical recipients most of the smaller kind.
 - **Should a pack that a trade frees go to the worst covered first?** Here another trade may take it in the same round, even if a recipient with nothing wants it. So the order of the pack types can matter.
-- **Should a larger sealed-only pack go before an equally useful one that may be opened?** Here it doesn't, even if someone else needs the other opened.
 - **Should the pack to open be chosen by what one pack wastes, or by what the whole shortage does?** Here it's one pack, which favors small ones.
 
 ## Rules that must always hold
@@ -23,6 +18,7 @@
 10. No pack that may be opened is shipped whole, if a sealed-only one that stays in stock has no more units and would do as well in its place.
 
 ## Other rules
+- Loose units come last. So a pack that may be opened can go out whole with a surplus, none is held back for opening, and a larger sealed-only pack doesn't go before it.
 - Of two recipients that are equally covered, the one with the higher penalty is served first, and then the one listed first.
 - Of two packs that are equally useful, the one with fewer units is served, then a sealed-only one, and then the one listed first. An exchange takes the first pack type listed that helps, and then only rule 10 settles a tie.
 - Of the recipients that want the same exchange, the worst covered gets it first, one pack at a time. A trade uses the stock before another recipient's pack, which may come from any holder that's no worse off for it.
