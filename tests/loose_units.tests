@@ -1,7 +1,9 @@
 import mixedpacks { Count, Need, Recipient, Request, share_out }
 import random
 import ./loose_model { Goods, topped_up }
-import ./samples { loose_request, needing, openable, request_of, sealed, small_requests }
+import ./samples {
+  loose_request, needing, openable, request_of, sealed, small_clinic, small_requests,
+}
 
 fn loose_sent(request: Request) -> List<List<Count>> {
   share_out(request).shipments.map(shipment => shipment.loose)
@@ -102,6 +104,19 @@ test "two clinics that need a tonne of rice each get half of the vaccines" {
   clinic = Recipient { name: "clinic", needs: [rice, vaccines], surplus_limit: none }
   expect loose_sent(request_of([], [clinic, clinic], [2_000_000, 500]))
     == [[1_000_000, 250], [1_000_000, 250]]
+}
+
+test "three identical recipients share a scarce kind, however much they need of another" {
+  recipients = List.filled(3, needing([725_627, 489], 0))
+  plan = share_out(request_of([openable([25_000, 0], 61)], recipients, [2_857_839, 166]))
+  expect plan.shipments.map(shipment => shipment.units)
+    == [[725_627, 56], [725_627, 55], [725_627, 55]]
+}
+
+test "a clinic that's a sack of rice behind its twin gets half of the loose vaccines" {
+  plan = share_out(request_of([sealed([25_000, 0], 3)], List.filled(2, small_clinic()), [0, 500]))
+  expect plan.shipments.map(shipment => shipment.packs) == [[2], [1]]
+  expect plan.shipments.map(shipment => shipment.loose) == [[0, 250], [0, 250]]
 }
 
 // Identical recipients, whose kinds are counted in very different units and each have a penalty of

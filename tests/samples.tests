@@ -16,6 +16,13 @@ pub fn needing(needs: [Count], surplus_limit: Count? = none) -> Recipient {
   Recipient("shop", needs, 2, 1, surplus_limit)
 }
 
+// It needs grams of rice, and vaccines that each cost 100 times as much to lack.
+pub fn small_clinic() -> Recipient {
+  rice = Need { units: 50_000, shortage_penalty: 1, surplus_penalty: 1 }
+  vaccines = Need { units: 500, shortage_penalty: 100, surplus_penalty: 1 }
+  Recipient { name: "clinic", needs: [rice, vaccines], surplus_limit: 0 }
+}
+
 pub fn request_of(packs: [PackType], recipients: [Recipient], loose: [Count] = []) -> Request {
   kinds = List.filled_by(recipients[0].needs.size, kind => "kind {kind}")
   Request { kinds, packs, recipients, loose }
