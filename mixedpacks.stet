@@ -39,6 +39,7 @@ pub fn share_out(request: Request) -> Plan fails Problem {
   claim if succeeds { promises.saves_openable_packs(request, result) }
   claim if succeeds { promises.harms_nobody(request, result) }
   claim if succeeds { promises.wastes_no_loose_unit(request, result) }
+  claim if succeeds { promises.shares_loose_units_fairly(request, result) }
   claim if succeeds { promises.opens_no_pack_in_vain(request, result) }
   claim if succeeds {
     every who, recipient in request.recipients {

@@ -16,6 +16,13 @@ pub spec fn traded(units: [Int], given_back: [Int], taken: [Int]) -> [Int] {
   range_list(0, units.size).map(kind => at(units, kind) - at(given_back, kind) + at(taken, kind))
 }
 
+// What a recipient needs of a kind, where a missing one needs nothing.
+pub spec fn need_of(request: Request, recipient: Int, kind: Int) -> Need {
+  nothing = Need { units: 0, shortage_penalty: 0, surplus_penalty: 0 }
+  who = request.recipients.get(recipient) else return nothing
+  who.needs.get(kind) else nothing
+}
+
 pub spec fn shortage_of(need: Need, units: Int) -> Int { max(need.units - units, 0) }
 
 pub spec fn surplus_of(need: Need, units: Int) -> Int { max(units - need.units, 0) }
@@ -257,6 +264,15 @@ proof fn penalty_is_convex(need: Need, lower: Int, higher: Int, more: Int) {
 // Whether one more unit of a kind would lower a recipient's penalty.
 pub spec fn goes_short(need: Need, units: Int) -> Bool {
   units < need.units and need.shortage_penalty > 0
+}
+
+// Whether a loose unit would go to one recipient before another. Each is given by its place in the
+// list, its need for the kind and the units of it that it has.
+pub spec fn is_first_in_line(one: (Int, Need, Int), other: (Int, Need, Int)) -> Bool {
+  (place, need, units) = one
+  (other_place, other_need, other_units) = other
+  (units * other_need.units, other_need.shortage_penalty, place)
+    <= (other_units * need.units, need.shortage_penalty, other_place)
 }
 
 // The units of one kind that are inside those of some packs that may be opened.

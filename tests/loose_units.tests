@@ -150,6 +150,44 @@ test "identical recipients get the same loose units, but for rounding" (seed: u6
   }
 }
 
+// The needs, the whole packs and the loose stock of each kind are of any size, up to 10^16.
+fn uneven_request(edit rng: random.Rng) -> Request {
+  sizes = List.filled_by(3, _ => 10.pow(1 + rng.below(16)))
+  packs = List.filled_by(2, index => {
+    contents = sizes.map(size => Count(rng.below(2) * rng.below(size / 2)))
+    if index == 0 { sealed(contents, rng.below(4)) } else { openable(contents, rng.below(4)) }
+  })
+
+  recipients = List.filled_by(2 + rng.below(5), _ => Recipient {
+    name: "recipient",
+    needs: sizes.map(size => {
+      Need {
+        units: rng.below(size) >> rng.below(9),
+        shortage_penalty: rng.below(4),
+        surplus_penalty: 1,
+      }
+    }),
+    surplus_limit: 0,
+  })
+
+  request_of(packs, recipients, sizes.map(size => Count(rng.below(size))))
+}
+
+test "nobody gets a loose unit while another has a smaller share of that kind" (seed: u64) {
+  var rng = random.new(seed)
+  request = uneven_request(edit rng)
+  shipments = share_out(request).shipments
+  for one, given in shipments {
+    for other, waiting in shipments {
+      for kind, need in request.recipients[other].needs {
+        if given.loose[kind] == 0 or need.shortage_penalty == 0 { continue }
+        expect i128(given.units[kind] - 1) * need.units
+          <= i128(waiting.units[kind]) * request.recipients[one].needs[kind].units
+      }
+    }
+  }
+}
+
 test "loose units agree with the plain model" (seed: u64) {
   for request in small_requests(seed) { expect_as_modeled(request) }
 
