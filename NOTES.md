@@ -1,7 +1,6 @@
 # Notes
 ## Open questions about the spec
 - **Who is worst covered?** Here it's the recipient that has the smallest share of the units it needs. Surplus doesn't count, and penalties only break ties. So a gram counts as much as a vaccine, and so does a unit that costs nothing to lack.
-- **Must loose units be shared as exactly as if they went one at a time?** Here a large need gets several in a turn, to save time. Where kinds of very different sizes have the same shortage penalty, that can still give one of two identical recipients most of the smaller kind.
 - **Should a pack that a trade frees go to the worst covered first?** Here another trade may take it in the same round, even if a recipient with nothing wants it. So the order of the pack types can matter.
 - **Should the pack to open be chosen by what one pack wastes, or by what the whole shortage does?** Here it's one pack, which favors small ones.
 
@@ -17,14 +16,16 @@
 9. Every request that isn't refused gets a plan, without a panic.
 10. No pack that may be opened is shipped whole, if a sealed-only one that stays in stock has no more units and would do as well in its place.
 
+Scarce goods are also shared by these:
+- Nobody gets a loose unit while another recipient that pays to lack that kind has a smaller share of its need for it.
+
 ## Other rules
 - Loose units come last. So a pack that may be opened can go out whole with a surplus, none is held back for opening, and a larger sealed-only pack doesn't go before it.
 - Of two recipients that are equally covered, the one with the higher penalty is served first, and then the one listed first.
 - Of two packs that are equally useful, the one with fewer units is served, then a sealed-only one, and then the one listed first. An exchange takes the first pack type listed that helps, and then only rule 10 settles a tie.
 - Of the recipients that want the same exchange, the worst covered gets it first, one pack at a time. A trade uses the stock before another recipient's pack, which may come from any holder that's no worse off for it.
 - A shortage whose penalty is 0 gets no loose units, and no pack is opened for it.
-- A turn at the loose units gives one kind: the one with the highest shortage penalty, then the one that the recipient lacks most, and then the one listed first.
-- That turn gives one unit, or up to a thousandth of the recipient's whole need if that's more, so that huge needs don't take long. If there's too little of the kind for everyone, a turn of several units is also limited to what's left of it, divided by the number of recipients.
-- The pack that's opened is the one with the fewest units that nobody would get, then the one with the most of the kind that's wanted, and then the one listed first.
+- Each kind's loose units are shared on their own, along with those in the packs that remain and may be opened. They go exactly as if one at a time, each to the recipient with the smallest share of its need for that kind, counting its whole packs. A tie goes to the higher shortage penalty for that kind, and then to the one listed first.
+- Packs are opened for each kind in the order listed, one type at a time. That type is the one whose pack has the fewest units that nobody would get, then the one with the most of the kind that's wanted, and then the one listed first.
 - A pack stays closed after all if the loose units that are left over would fill it. Pack types are tried for that in the order listed.
 - Names are only labels, and needn't be different.

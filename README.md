@@ -50,7 +50,7 @@ A list that goes *by kind* follows the order of `kinds`, and one that goes *by p
 ## How it decides
 1. **Serving.** The recipient with the smallest share of its need gets the pack that lowers its penalty most, again and again, until no pack helps anyone.
 2. **Exchanges.** Packs that have become useless go back. Recipients trade a pack with the stock, swap with each other, or pass one on and take another from the stock, whenever one gains and nobody loses. Last, a sealed-only pack from the stock replaces one that may be opened, if it's no larger and does as well. Steps 1 and 2 repeat until nothing changes.
-3. **Loose units** fill the remaining shortages, worst covered first. Packs that may be opened are opened as they're needed.
+3. **Loose units** fill the remaining shortages, each kind on its own. Each unit goes to the recipient with the smallest share of its need for that kind. Packs that may be opened are opened as they're needed.
 
 The plan is a good one, and not always the best possible. NOTES.md has the tie-breaks.
 
@@ -68,22 +68,22 @@ These hold for every plan:
 - If a shortage costs a recipient anything, no unit of that kind is left loose, or in a pack that may be opened.
 - No pack that may be opened is shipped whole, if a sealed-only one that stays in stock has no more units and would do as well in its place.
 - A recipient only gets loose units of a kind that it pays to lack, and ends with no surplus of that kind.
+- Nobody gets a loose unit while another recipient that pays to lack that kind has a smaller share of its need for it, counting whole packs. A tie goes to the higher shortage penalty for that kind, and then to the one listed first.
 - The loose units that are left over wouldn't fill any pack that was opened.
 - A shipment's units, shortage, surplus and penalty are those of the packs and loose units that it lists.
 
-None of those says that scarce stock is shared evenly. One recipient can end with a surplus while another has nothing, as REVIEWS.md shows.
+None of those says that whole packs are shared evenly. One recipient can end with a surplus while another has nothing, as REVIEWS.md shows.
 
 These are proved of the steps that lead to a plan:
 - Each pack that step 1 serves goes to a recipient with the smallest share of its need, among those that a pack in stock could help. No other pack in stock that fits its limit would lower its penalty more. Step 2 may move that pack again.
 - No round of exchanges raises anyone's penalty.
-- In step 3, the functions that choose a turn's kind and the pack to open follow NOTES.md, with all of its tie-breaks.
+- In step 3, the function that chooses the pack type to open follows NOTES.md, with all of its tie-breaks.
 
 ## What's only tested
 These are tested on examples and on generated requests:
 - How step 1 breaks ties, compared with a plain model.
 - That no helpful exchange of those three kinds is missed, and that the worst covered gets a scarce one first.
-- Step 3 as a whole, compared with a plain model: whose turn it is, how many units a turn gives, that it acts on those two choices, and how many packs are opened or stay closed after all.
-- That identical recipients with no whole packs get the same loose units, to within 2 of each kind, if each kind has its own shortage penalty.
+- Which packs step 3 opens, compared with a plain model: the order of the kinds, that it acts on that choice, and how many packs are opened or stay closed after all.
 - That a few large recipients among thousands of small ones are planned within a test's time limit.
 
 These are tested on examples alone: that a trade uses the stock before another recipient's pack, which `Problem` a refusal gives and its message, that the limit in the code and the claims is 10^18, and the `Recipient(…)` shorthand.

@@ -4,38 +4,81 @@
 import ./ledger { Ledger }
 import ./rules
 
-// These two say that a running total, by kind, is up to date.
-pub spec fn is_obtainable(ledger: Ledger, units: [Int]) -> Bool {
-  units.size == ledger.loose_left.size
-    and every kind, count in units { count == ledger.obtainable(kind) }
-}
-
+// Whether these are the units of each kind that the recipients lack between them.
 pub spec fn is_lacking(ledger: Ledger, units: [Int]) -> Bool {
   units.size == ledger.loose_left.size
     and every kind, count in units { count == ledger.total_lack(kind) }
 }
 
-// Whether a recipient lacks none of the kinds that can still be had.
-pub spec fn has_all_it_can(ledger: Ledger, recipient: Int, obtainable: [Int]) -> Bool {
-  every kind, count in obtainable { count <= 0 or not ledger.goes_short(recipient, kind) }
+// Whether a kind has enough loose units for everyone, or no pack is left to open for it.
+pub spec fn has_opened_enough(ledger: Ledger, kind: Int) -> Bool {
+  ledger.total_lack(kind) <= rules.at(ledger.loose_left, kind)
+    or rules.has_none_to_open(ledger.request.packs, ledger.packs_left, kind)
 }
 
-// Whether a recipient lacks a kind that can be had, and no other such kind comes before it.
-pub spec fn is_most_urgent(ledger: Ledger, recipient: Int, obtainable: [Int], kind: Int) -> Bool {
-  ledger.goes_short(recipient, kind)
-    and rules.at(obtainable, kind) > 0
-    and every other, count in obtainable {
-      if count > 0 and ledger.goes_short(recipient, other) {
-        (shortage_penalty(ledger, recipient, other), ledger.lack(recipient, other), kind)
-          <= (shortage_penalty(ledger, recipient, kind), ledger.lack(recipient, kind), other)
+// Whether each recipient, without its last loose unit of a kind, would be in line before all who
+// still go short.
+pub spec fn is_shared_fairly(ledger: Ledger, kind: Int) -> Bool {
+  every one, given in ledger.holdings {
+    every other, waiting in ledger.holdings {
+      if rules.at(given.loose, kind) > 0 and ledger.goes_short(other, kind) {
+        rules.is_first_in_line(
+          (one, rules.need_of(ledger.request, one, kind), rules.at(given.units, kind) - 1),
+          (other, rules.need_of(ledger.request, other, kind), rules.at(waiting.units, kind)),
+        )
       }
+    }
+  }
+}
+
+// Whether a kind is also used up, if anyone still goes short of it.
+pub spec fn is_settled(ledger: Ledger, kind: Int) -> Bool {
+  is_shared_fairly(ledger, kind) and (not ledger.is_lacked(kind) or ledger.obtainable(kind) <= 0)
+}
+
+pub spec fn has_sent_none(ledger: Ledger, kind: Int) -> Bool {
+  every holding in ledger.holdings { rules.at(holding.loose, kind) == 0 }
+}
+
+// Whether these loose units of a kind, by recipient, have gone from the stock to the recipients.
+pub spec fn has_sent(earlier: Ledger, later: Ledger, kind: Int, counts: [Int]) -> Bool {
+  rules.at(later.loose_left, kind) == rules.at(earlier.loose_left, kind) - counts.sum()
+    and later.total_lack(kind) == earlier.total_lack(kind) - counts.sum()
+    and later.holdings.size == earlier.holdings.size
+    and every who, holding in later.holdings {
+      rules.at(holding.units, kind)
+        == rules.at(earlier.holdings[who].units, kind) + rules.at(counts, who)
     }
 }
 
-pub spec fn shortage_penalty(ledger: Ledger, recipient: Int, kind: Int) -> Int {
-  who = ledger.request.recipients.get(recipient) else return 0
-  need = who.needs.get(kind) else return 0
-  need.shortage_penalty
+// Whether nothing has moved but units of one kind.
+pub spec fn only_moves(earlier: Ledger, later: Ledger, kind: Int) -> Bool {
+  identical(later.request, earlier.request)
+    and identical(later.packs_left, earlier.packs_left)
+    and every other in 0..later.loose_left.size {
+      other == kind or is_unmoved(earlier, later, other)
+    }
+}
+
+spec fn is_unmoved(earlier: Ledger, later: Ledger, kind: Int) -> Bool {
+  rules.at(later.loose_left, kind) == rules.at(earlier.loose_left, kind)
+    and later.holdings.size == earlier.holdings.size
+    and every who, holding in later.holdings {
+      rules.at(holding.units, kind) == rules.at(earlier.holdings[who].units, kind)
+        and rules.at(holding.loose, kind) == rules.at(earlier.holdings[who].loose, kind)
+    }
+}
+
+// Sharing out one kind undoes nothing that was true of the others.
+pub proof fn others_stay(earlier: Ledger, later: Ledger, moved: Int) {
+  require only_moves(earlier, later, moved)
+  claim every kind in 0..later.loose_left.size {
+    if kind != moved {
+      (not is_settled(earlier, kind) or is_settled(later, kind))
+        and (not has_sent_none(earlier, kind) or has_sent_none(later, kind))
+        and (not has_opened_enough(earlier, kind) or has_opened_enough(later, kind))
+    }
+  }
 }
 
 // Whether a pack could supply a kind, and none of the first few pack types comes before it.

@@ -1,22 +1,19 @@
 // Fills the shortages that whole packs left, with loose units, and opens packs to get more.
 
-import ./bounds
-import ./ledger { Ledger, lack_is_modest, only_changes }
+import ./ledger { Ledger, lack_is_modest, lacked_adds_up }
 import ./loose_rules {
-  could_stay_closed, has_all_it_can, is_best_to_open, is_lacking, is_most_urgent, is_obtainable,
-  shortage_penalty, supply, unwanted_in,
+  could_stay_closed, has_opened_enough, has_sent, has_sent_none, is_settled, only_moves,
+  others_stay, is_best_to_open, is_lacking, is_shared_fairly, supply, unwanted_in,
 }
-import ./requests { Count, max_total }
+import ./portions { Claimant, portions_of }
+import ./requests { Count }
 import ./rules
-import ./scoring { Positive }
 
-// A turn gives one unit, or this fraction of the recipient's whole need if that's more. Otherwise
-// a need that's counted in grams or tablets could take billions of turns.
-const turns_for_a_whole_need = 1000
-
-// Sends loose units to the worst-covered recipient, until there are none that anyone lacks.
+// Opens packs and sends loose units, until there are none that anyone lacks.
 pub fn top_up(edit ledger: Ledger) {
   proved require ledger.has_opened_nothing()
+  proved require every kind in 0..ledger.loose_left.size { has_sent_none(ledger, kind) }
+  claim every kind in 0..ledger.loose_left.size { is_shared_fairly(ledger, kind) }
   claim if (old ledger).has_no_spares() { ledger.has_no_spares() }
   claim if (old ledger).has_no_spare_loose() { ledger.has_no_spare_loose() }
   claim ledger.has_only_given_since(old ledger) and ledger.has_only_filled_since(old ledger)
@@ -30,76 +27,78 @@ pub fn top_up(edit ledger: Ledger) {
     rules.openable_when_none(ledger.request.packs, ledger.packs_left, kind)
   }
 
+  open_packs(edit ledger)
   fill_shortages(edit ledger)
   close_unused_packs(edit ledger)
 }
 
 fn fill_shortages(edit ledger: Ledger) {
+  proved require every kind in 0..ledger.loose_left.size {
+    has_sent_none(ledger, kind) and has_opened_enough(ledger, kind)
+  }
+
   claim terminates
   claim never panics
   claim if (old ledger).has_no_spares() { ledger.has_no_spares() }
   claim if (old ledger).has_no_spare_loose() { ledger.has_no_spare_loose() }
   claim ledger.has_only_filled_since(old ledger)
-  claim every kind in 0..ledger.loose_left.size {
-    if ledger.is_lacked(kind) { ledger.obtainable(kind) <= 0 }
-  }
+  claim every kind in 0..ledger.loose_left.size { is_settled(ledger, kind) }
 
-  var lacking = units_lacking(ledger), obtainable = units_obtainable(ledger)
-  var queue = ledger.queue_of(ledger.recipients())
-  while queue.pop() is some(turn) {
-    decreases (lacking.sum(), queue.waiting().size)
-    invariant ledger.has_everyone_in(queue) and ledger.has_only_filled_since(old ledger)
-    invariant is_obtainable(ledger, obtainable) and is_lacking(ledger, lacking)
-    invariant every who in 0..ledger.holdings.size {
-      queue.has(who) or has_all_it_can(ledger, who, obtainable)
+  for kind in 0..ledger.loose_left.size {
+    invariant ledger.has_only_filled_since(old ledger)
+    invariant every done in 0..kind { is_settled(ledger, done) }
+    invariant every later in kind..ledger.loose_left.size {
+      has_sent_none(ledger, later) and has_opened_enough(ledger, later)
     }
 
-    recipient = turn.recipient
-    kind = most_urgent_kind(ledger, recipient, obtainable) else continue
-    largest = largest_portion(turn.needed, obtainable[kind], lacking[kind], ledger.holdings.size)
-    portion = min(largest, lack(ledger, recipient, kind))
-    count = send_portion(edit ledger, recipient, kind, portion, lacking)
-    spec lacked = lacking.sum()
-    lacking[kind] -= count
-    prove 0 <= lacking.sum() < lacked
-    obtainable[kind] -= count
-    queue.push(ledger.turn(recipient))
+    spec before = ledger
+    share_kind(edit ledger, kind)
+    proof others_stay(before, ledger, kind)
   }
 }
 
-// A thousandth of a need for grams can be all the vaccines that there are. So when a kind won't go
-// round, a turn takes no more than an equal share of what's left, and the last units go one by one.
-fn largest_portion(whole_need: Int, obtainable: Int, lacking: Int, recipients: Positive) -> Count {
-  usual = whole_need / turns_for_a_whole_need
-  max(if obtainable < lacking { min(usual, obtainable / recipients) } else { usual }, 1)
-}
-
-// Returns how many units it sent, which is less than the portion if the loose ones run out.
-fn send_portion(
-  edit ledger: Ledger,
-  recipient: Int,
-  kind: Int,
-  portion: Count,
-  lacking: [Int],
-) -> Count {
-  proved require 0 < portion <= ledger.lack(recipient, kind) and ledger.obtainable(kind) > 0
-  proved require is_lacking(ledger, lacking)
-  claim result > 0
+fn share_kind(edit ledger: Ledger, kind: Int) {
+  proved require ledger.has_kind(kind)
+    and has_sent_none(ledger, kind)
+    and has_opened_enough(ledger, kind)
+  claim never panics
   claim if (old ledger).has_no_spares() { ledger.has_no_spares() }
   claim if (old ledger).has_no_spare_loose() { ledger.has_no_spare_loose() }
-  claim ledger.has_only_filled_since(old ledger)
-  claim only_changes((old ledger).holdings, ledger.holdings, recipient)
-  claim every each in 0..ledger.loose_left.size {
-    sent = if each == kind { Int(result) } else { 0 }
-    ledger.obtainable(each) == (old ledger).obtainable(each) - sent
-      and ledger.total_lack(each) == (old ledger).total_lack(each) - sent
+  claim ledger.has_only_filled_since(old ledger) and only_moves(old ledger, ledger, kind)
+  claim is_settled(ledger, kind)
+
+  proof rules.openable_when_none(ledger.request.packs, ledger.packs_left, kind)
+  if ledger.loose_left[kind] == 0 { return }
+
+  claimants = List.filled_by(ledger.holdings.size, who => Claimant {
+    need: ledger.request.recipients[who].needs[kind],
+    held: ledger.holdings[who].units[kind],
+  })
+
+  send_portions(edit ledger, kind, portions_of(ledger.loose_left[kind], claimants))
+  prove if ledger.is_lacked(kind) { ledger.total_lack(kind) > 0 } by {
+    lacked_adds_up(ledger, kind)
   }
 
-  if ledger.loose_left[kind] == 0 { open_packs(edit ledger, kind, portion, lacking) }
+  prove if ledger.is_lacked(kind) { ledger.loose_left[kind] == 0 }
+}
 
-  count = min(portion, ledger.loose_left[kind])
-  ledger.send_loose(recipient, kind, count)
-  count
+fn send_portions(edit ledger: Ledger, kind: Int, counts: [Count]) {
+  proved require ledger.has_kind(kind) and counts.sum() <= ledger.loose_left[kind]
+  proved require counts.size == ledger.holdings.size
+  proved require every who, count in counts { count <= ledger.lack(who, kind) }
+  claim never panics
+  claim if (old ledger).has_no_spares() { ledger.has_no_spares() }
+  claim if (old ledger).has_no_spare_loose() { ledger.has_no_spare_loose() }
+  claim ledger.has_only_filled_since(old ledger) and only_moves(old ledger, ledger, kind)
+  claim has_sent(old ledger, ledger, kind, counts)
+
+  for recipient, count in counts {
+    invariant ledger.has_only_filled_since(old ledger) and only_moves(old ledger, ledger, kind)
+    invariant has_sent(old ledger, ledger, kind, counts[..recipient])
+
+    if count > 0 { ledger.send_loose(recipient, kind, count) }
+  }
 }
 
 // How many more units of a kind would each lower a recipient's penalty.
@@ -136,75 +135,30 @@ fn total_lack(ledger: Ledger, kind: Int) -> Int {
   total
 }
 
-// The units of each kind that are loose, or in packs that may be opened.
-fn units_obtainable(ledger: Ledger) -> List<Int> {
+// Opens packs until each kind has enough loose units for everyone, or no more can be had.
+fn open_packs(edit ledger: Ledger) {
+  claim terminates
   claim never panics
-  claim is_obtainable(ledger, result)
+  claim ledger.has_only_filled_since(old ledger)
+  claim every kind in 0..ledger.loose_left.size { has_opened_enough(ledger, kind) }
 
-  var units = ledger.loose_left.map(count => Int(count))
-  for pack, pack_type in ledger.request.packs {
-    invariant units.size == ledger.loose_left.size and every kind, count in units {
-      count
-        == ledger.loose_left[kind]
-          + rules.openable(ledger.request.packs[..pack], ledger.packs_left, kind)
-    }
+  lacking = units_lacking(ledger)
+  for kind in 0..lacking.size {
+    invariant is_lacking(ledger, lacking) and ledger.has_only_filled_since(old ledger)
+    invariant every done in 0..kind { has_opened_enough(ledger, done) }
 
-    if pack_type.seal is :sealed_only { continue }
-    prove every kind, count in pack_type.contents {
-      units[kind] + count * ledger.packs_left[pack] <= max_total
-    } by {
-      bounds.openable_at_most(ledger.request.packs, ledger.packs_left, kind, pack + 1)
-      bounds.stock_is_modest(ledger.request, kind)
-    }
+    while ledger.loose_left[kind] < lacking[kind]
+        and best_pack_to_open(ledger, kind, lacking) is some(pack) {
+      decreases max(lacking[kind] - ledger.loose_left[kind], 0)
+      invariant is_lacking(ledger, lacking) and ledger.has_only_filled_since(old ledger)
+      invariant every done in 0..kind { has_opened_enough(ledger, done) }
 
-    for kind, count in pack_type.contents { units[kind] += count * ledger.packs_left[pack] }
-  }
-
-  units
-}
-
-// The kind with the highest shortage penalty, and among those the one that the recipient lacks
-// most.
-fn most_urgent_kind(ledger: Ledger, recipient: Int, obtainable: [Int]) -> Int? {
-  proved require ledger.has_recipient(recipient) and obtainable.size == ledger.loose_left.size
-  claim never panics
-  claim if result is some(kind) {
-    is_most_urgent(ledger, recipient, obtainable, kind)
-  } else {
-    has_all_it_can(ledger, recipient, obtainable)
-  }
-
-  var best: Int? = none, best_urgency = (0, 0)
-  for kind, need in ledger.request.recipients[recipient].needs {
-    invariant if best is some(so_far) {
-      is_most_urgent(ledger, recipient, obtainable[..kind], so_far)
-        and best_urgency.0 == shortage_penalty(ledger, recipient, so_far)
-        and best_urgency.1 == ledger.lack(recipient, so_far)
-    } else {
-      best_urgency == (0, 0) and has_all_it_can(ledger, recipient, obtainable[..kind])
-    }
-
-    missing = lack(ledger, recipient, kind)
-    urgency = (Int(need.shortage_penalty), Int(missing))
-    if missing > 0 and obtainable[kind] > 0 and urgency > best_urgency {
-      best = kind
-      best_urgency = urgency
+      enough = (lacking[kind] - ledger.loose_left[kind]).ceil_div(
+        ledger.request.packs[pack].contents[kind]
+      )
+      ledger.open(pack, min(enough, ledger.packs_left[pack]))
     }
   }
-
-  best
-}
-
-// Opens packs of one type, enough for a portion of a kind if the stock has that many.
-fn open_packs(edit ledger: Ledger, kind: Int, portion: Count, lacking: [Int]) {
-  proved require is_lacking(ledger, lacking) and portion > 0
-  proved require ledger.has_kind(kind)
-    and ledger.loose_left[kind] == 0
-    and ledger.obtainable(kind) > 0
-
-  pack = best_pack_to_open(ledger, kind, lacking) else panic("an obtainable unit is in some pack")
-  enough = portion.ceil_div(ledger.request.packs[pack].contents[kind])
-  ledger.open(pack, min(enough, ledger.packs_left[pack]))
 }
 
 // Of the packs that could supply a kind, the one with the fewest units that nobody would get, and

@@ -1,5 +1,5 @@
 // The recipients that are waiting for a turn. Every stage uses this queue, so they all serve the
-// worst covered first.
+// smallest share first.
 
 import ./scoring { Turn, goes_before }
 
@@ -46,6 +46,10 @@ pub fn Queue.pop(edit self) -> Turn? {
       and every turn in @waiting() { first.covered * turn.needed <= turn.covered * first.needed }
   } else {
     (old self).waiting().size == 0 and @waiting().size == 0
+  }
+
+  claim if result is some(first) {
+    every turn in @waiting() { not goes_before(turn, first) }
   }
 
   claim every who: Int {

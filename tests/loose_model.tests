@@ -2,7 +2,7 @@
 // and calls none of the package's code.
 
 import mixedpacks { Request }
-import ./model { plus, shortage, units_in, worst_covered }
+import ./model { plus, shortage, units_in }
 
 // `units` is all that each recipient has, by kind.
 pub data Goods {
@@ -23,7 +23,13 @@ pub fn topped_up(request: Request, sent: [List<Int>]) -> Goods {
     opened: List.filled(request.packs.size, 0),
   }
 
-  while next_recipient(request, goods) is some(who) { take_turn(request, edit goods, who) }
+  for kind in 0..request.kinds.size {
+    open_for(request, edit goods, kind)
+    while goods.loose_left[kind] > 0 and next_recipient(request, goods, kind) is some(who) {
+      goods.loose_left[kind] -= 1
+      goods.units[who][kind] += 1
+    }
+  }
 
   for pack, pack_type in request.packs {
     while goods.opened[pack] > 0
@@ -35,37 +41,23 @@ pub fn topped_up(request: Request, sent: [List<Int>]) -> Goods {
   goods
 }
 
-fn next_recipient(request: Request, goods: Goods) -> Int? {
-  worst_covered(request, goods.units, who => kind_for(request, goods, who) is not none)
+// Floats are exact enough for the small requests that this is given.
+fn next_recipient(request: Request, goods: Goods, kind: Int) -> Int? {
+  List
+    .filled_by(goods.units.size, who => who)
+    .filter(who => wanted_by(request, goods, who)[kind] > 0)
+    .min_by(who => {
+      need = request.recipients[who].needs[kind]
+      (F64(goods.units[who][kind]) / F64(need.units), -need.shortage_penalty)
+    })
 }
 
-fn take_turn(request: Request, edit goods: Goods, who: Int) {
-  kind = kind_for(request, goods, who) else panic("it can be helped")
-  portion = portion_for(request, goods, who, kind)
-  if goods.loose_left[kind] == 0 {
-    pack = pack_to_open(request, goods, kind) else panic("the kind can be had")
-    while goods.loose_left[kind] < portion and goods.packs_left[pack] > 0 {
+fn open_for(request: Request, edit goods: Goods, kind: Int) {
+  while spare(request, goods)[kind] < 0 and pack_to_open(request, goods, kind) is some(pack) {
+    while spare(request, goods)[kind] < 0 and goods.packs_left[pack] > 0 {
       open(request, edit goods, pack, 1)
     }
   }
-
-  count = min(portion, goods.loose_left[kind])
-  goods.loose_left[kind] -= count
-  goods.units[who][kind] += count
-}
-
-fn portion_for(request: Request, goods: Goods, who: Int, kind: Int) -> Int {
-  everyone = List.filled_by(goods.units.size, each => each)
-  in_packs = suppliers(request, goods, kind)
-    .sum(pack => { goods.packs_left[pack] * request.packs[pack].contents[kind] })
-
-  left = goods.loose_left[kind] + in_packs
-  var portion = request.recipients[who].needs.sum(need => need.units) / 1000
-  if everyone.sum(each => wanted_by(request, goods, each)[kind]) > left {
-    portion = min(portion, left / everyone.size)
-  }
-
-  portion.clamp(1, wanted_by(request, goods, who)[kind])
 }
 
 fn open(request: Request, edit goods: Goods, pack: Int, count: Int) {
@@ -83,15 +75,11 @@ fn wanted_by(request: Request, goods: Goods, who: Int) -> List<Int> {
   })
 }
 
-fn kind_for(request: Request, goods: Goods, who: Int) -> Int? {
-  wanted = wanted_by(request, goods, who)
-  List
-    .filled_by(wanted.size, kind => kind)
-    .filter(kind => {
-      wanted[kind] > 0
-        and (goods.loose_left[kind] > 0 or not suppliers(request, goods, kind).is_empty())
-    })
-    .min_by(kind => (-request.recipients[who].needs[kind].shortage_penalty, -wanted[kind]))
+// The loose units that would be left if everyone had all that they want. Negative means too few.
+fn spare(request: Request, goods: Goods) -> List<Int> {
+  var left = copy goods.loose_left
+  for who in 0..goods.units.size { left = plus(left, wanted_by(request, goods, who), -1) }
+  left
 }
 
 // The pack types that could be opened for a kind.
@@ -104,12 +92,8 @@ fn suppliers(request: Request, goods: Goods, kind: Int) -> List<Int> {
 }
 
 fn pack_to_open(request: Request, goods: Goods, kind: Int) -> Int? {
-  // The loose units that would be left if everyone had all that they want. Negative means too few.
-  var spare = copy goods.loose_left
-  for who in 0..goods.units.size { spare = plus(spare, wanted_by(request, goods, who), -1) }
-
   suppliers(request, goods, kind).min_by(pack => {
     contents = request.packs[pack].contents
-    (plus(spare, contents).sum(count => max(count, 0)), -contents[kind])
+    (plus(spare(request, goods), contents).sum(count => max(count, 0)), -contents[kind])
   })
 }

@@ -34,7 +34,17 @@ test "scarce loose units go to the worst covered" {
   expect loose_sent(request_of([sealed([4], 1)], recipients, [2])) == [[0], [2]]
 }
 
-test "a recipient's turn goes to the kind that costs it most to lack" {
+test "a tie for a loose unit goes to the higher shortage penalty, and then to the first listed" {
+  (small, keen) = (needing([10], 0), Recipient("keen", [30], 5, 1, 0))
+  expect loose_sent(request_of([], [small, needing([30], 0)], [9])) == [[3], [6]]
+  expect loose_sent(request_of([], [small, keen], [9])) == [[2], [7]]
+
+  plan = share_out(request_of([sealed([12], 1)], [small, keen], [9]))
+  expect plan.shipments.map(shipment => shipment.packs) == [[0], [1]]
+  expect plan.shipments.map(shipment => shipment.loose) == [[5], [4]]
+}
+
+test "a tie for a loose unit goes by the shortage penalty for that kind" {
   cheap = Need { units: 1, shortage_penalty: 1, surplus_penalty: 0 }
   first = Recipient {
     name: "first",
@@ -45,15 +55,9 @@ test "a recipient's turn goes to the kind that costs it most to lack" {
   expect loose_sent(request_of([], [first, needing([1, 1])], [1, 1])) == [[0, 1], [1, 0]]
 }
 
-test "of two kinds that cost the same to lack, a turn goes to the one that's lacked most" {
-  // The first recipient has one turn, and the second takes what that leaves.
-  second = needing([1, 1])
-  expect loose_sent(request_of([], [needing([1, 2]), second], [1, 1])) == [[0, 1], [1, 0]]
-  expect loose_sent(request_of([], [needing([2, 1]), second], [1, 1])) == [[1, 0], [0, 1]]
-}
-
-test "of two kinds that are lacked alike, a turn goes to the one listed first" {
-  expect loose_sent(request_of([], [needing([1, 1]), needing([1, 1])], [1, 1])) == [[1, 0], [0, 1]]
+test "loose units of one kind don't count against a recipient in another" {
+  first = needing([each(1, 2), each(1, 2)])
+  expect loose_sent(request_of([], [first, needing([1, 1])], [1, 1])) == [[1, 1], [0, 0]]
 }
 
 test "nothing is opened for a shortage that costs nothing" {
@@ -89,13 +93,19 @@ test "a pack stays closed if one that's opened later covers for it" {
   expect plan.opened == [0, 1] and plan.loose_left == [4, 4]
 }
 
-test "a huge need is shared out in portions of a thousandth" {
+test "billions of packs are opened and shared out at once" {
   billion = 1_000_000_000
   recipients = [needing([billion, 0], 0), needing([3 * billion, 0], 0)]
   plan = share_out(request_of([openable([1, 1], 2 * billion)], recipients))
   expect plan.opened == [2 * billion]
   expect plan.shipments[0].loose == [billion / 2, 0]
     and plan.shipments[1].loose == [3 * billion / 2, 0]
+}
+
+test "the largest needs get their exact shares of the loose units" {
+  tenth = 10.pow(17)
+  expect loose_sent(request_of([], [needing([tenth], 0), needing([3 * tenth], 0)], [2 * tenth]))
+    == [[5 * 10.pow(16)], [15 * 10.pow(16)]]
 }
 
 test "two clinics that need a tonne of rice each get half of the vaccines" {
@@ -119,12 +129,11 @@ test "a clinic that's a sack of rice behind its twin gets half of the loose vacc
   expect plan.shipments.map(shipment => shipment.loose) == [[0, 250], [0, 250]]
 }
 
-// Identical recipients, whose kinds are counted in very different units and each have a penalty of
-// their own. Every pack has a kind that they refuse, so it can only be opened.
+// Identical recipients, whose kinds are counted in very different units. Every pack has a kind that
+// they refuse, so it can only be opened.
 fn twins_request(edit rng: random.Rng) -> Request {
   twins = 2 + rng.below(4)
-  var penalties: List<Count> = [1, 2, 3]
-  rng.shuffle(edit penalties)
+  penalties = List.filled_by(3, _ => Count(1 + rng.below(3)))
   wanted = penalties.map(shortage_penalty => {
     Need { units: 1 + rng.below(10.pow(1 + rng.below(9))), shortage_penalty, surplus_penalty: 1 }
   })
@@ -139,14 +148,12 @@ fn twins_request(edit rng: random.Rng) -> Request {
   request_of(packs, List.filled(twins, twin), loose)
 }
 
-// One unit at a time, their totals would stay within 1. A twin that's a unit behind when one kind
-// runs out can be a unit ahead when the next does, so one kind can differ by 2.
 test "identical recipients get the same loose units, but for rounding" (seed: u64) {
   var rng = random.new(seed)
   request = twins_request(edit rng)
   sent = loose_sent(request)
   for kind in 0..request.kinds.size {
-    expect sent.all(one => sent.all(other => one[kind] - other[kind] <= 2))
+    expect sent.all(one => sent.all(other => one[kind] - other[kind] <= 1))
   }
 }
 
@@ -195,7 +202,7 @@ test "loose units agree with the plain model" (seed: u64) {
   for _ in 0..20 { expect_as_modeled(loose_request(edit rng, 1)) }
 }
 
-test "portions of several units agree with the plain model" {
+test "thousands of loose units agree with the plain model" {
   var rng = random.new(each(u64(0), 1, 2, 3, 4, 5, 6, 7, 8, 9, 10, 11))
   expect_as_modeled(loose_request(edit rng, 600))
 }
