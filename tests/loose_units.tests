@@ -70,6 +70,13 @@ test "the pack that's opened is the one that leaves the least over" {
   expect plan.opened == [0, 1] and plan.loose_left == [0, 0, 0]
 }
 
+test "a few large packs are opened in place of hundreds of small ones that waste more" {
+  plan =
+    share_out(request_of([openable([1, 1], 600), openable([50, 2], 12)], [needing([600, 0], 0)]))
+  expect plan.opened == [0, 12] and plan.loose_left == [0, 24]
+  expect plan.shipments[0].units == [600, 0]
+}
+
 test "units that have been sent are no longer counted as wanted when a pack is chosen" {
   // The loose units meet the need for the first kind, so the first pack's would be left over.
   packs = [openable([3, 2, 0], 1), openable([0, 2, 1], 1)]
