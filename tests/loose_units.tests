@@ -77,6 +77,23 @@ test "a few large packs are opened in place of hundreds of small ones that waste
   expect plan.shipments[0].units == [600, 0]
 }
 
+test "filling one shortage leaves no more loose than any plentiful pack type would" (seed: u64) {
+  var rng = random.new(seed)
+  shortage = 1 + rng.below(10.pow(1 + rng.below(12)))
+
+  // Every pack has kinds that the recipient refuses, so it can only be opened.
+  packs = List.filled_by(2 + rng.below(4), _ => {
+    openable(List.filled_by(3, _ => Count(1 + rng.below(10.pow(rng.below(4))))), shortage)
+  })
+
+  plan = share_out(request_of(packs, [needing([0, shortage, 0], 0)]))
+  expect plan.shipments[0].penalty == 0
+  for pack in packs {
+    expect plan.loose_left.sum()
+      <= shortage.ceil_div(pack.contents[1]) * pack.contents.sum() - shortage
+  }
+}
+
 test "units that have been sent are no longer counted as wanted when a pack is chosen" {
   // The loose units meet the need for the first kind, so the first pack's would be left over.
   packs = [openable([3, 2, 0], 1), openable([0, 2, 1], 1)]
