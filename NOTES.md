@@ -2,7 +2,6 @@
 ## Open questions about the spec
 - **Who is worst covered?** Here it's the recipient that has the smallest share of the units it needs. Surplus doesn't count, and penalties only break ties. So a gram counts as much as a vaccine, and so does a unit that costs nothing to lack.
 - **Should a pack that a trade frees go to the worst covered first?** Here another trade may take it in the same round, even if a recipient with nothing wants it. So the order of the pack types can matter.
-- **Should the pack to open be chosen by what one pack wastes, or by what the whole shortage does?** Here it's one pack, which favors small ones.
 
 ## Rules that must always hold
 1. No unit is lost or made up. For every kind, what's shipped and what remains add up to the starting stock.
@@ -26,6 +25,6 @@ Scarce goods are also shared by these:
 - Of the recipients that want the same exchange, the worst covered gets it first, one pack at a time. A trade uses the stock before another recipient's pack, which may come from any holder that's no worse off for it.
 - A shortage whose penalty is 0 gets no loose units, and no pack is opened for it.
 - Each kind's loose units are shared on their own, along with those in the packs that remain and may be opened. They go exactly as if one at a time, each to the recipient with the smallest share of its need for that kind, counting its whole packs. A tie goes to the higher shortage penalty for that kind, and then to the one listed first.
-- Packs are opened for each kind in the order listed, one type at a time. That type is the one whose pack has the fewest units that nobody would get, then the one with the most of the kind that's wanted, and then the one listed first.
+- Packs are opened for each kind in the order listed. Each pack type in stock is judged by the units that nobody would get if it alone filled the whole shortage of that kind, as if there were enough of it. The type with the fewest is opened, then the one with the most of that kind in a pack, and then the one listed first. If it runs out, the choice is made again for what's still short.
 - A pack stays closed after all if the loose units that are left over would fill it. Pack types are tried for that in the order listed.
 - Names are only labels, and needn't be different.

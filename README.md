@@ -50,7 +50,7 @@ A list that goes *by kind* follows the order of `kinds`, and one that goes *by p
 ## How it decides
 1. **Serving.** The recipient with the smallest share of its need gets the pack that lowers its penalty most, again and again, until no pack helps anyone.
 2. **Exchanges.** Packs that have become useless go back. Recipients trade a pack with the stock, swap with each other, or pass one on and take another from the stock, whenever one gains and nobody loses. Last, a sealed-only pack from the stock replaces one that may be opened, if it's no larger and does as well. Steps 1 and 2 repeat until nothing changes.
-3. **Loose units** fill the remaining shortages, each kind on its own. Each unit goes to the recipient with the smallest share of its need for that kind. Packs that may be opened are opened as they're needed.
+3. **Loose units** fill the remaining shortages, each kind on its own. Each unit goes to the recipient with the smallest share of its need for that kind. Packs that may be opened are opened as they're needed, starting with the type that would waste least in filling a kind's whole shortage. That rule doesn't always waste least, since it looks at one kind and one pack type at a time.
 
 The plan is a good one, and not always the best possible. NOTES.md has the tie-breaks.
 

@@ -83,11 +83,10 @@ pub proof fn others_stay(earlier: Ledger, later: Ledger, moved: Int) {
 
 // Whether a pack could supply a kind, and none of the first few pack types comes before it.
 pub spec fn is_best_to_open(ledger: Ledger, kind: Int, pack: Int, first_few: Int) -> Bool {
-  kinds = ledger.loose_left.size
   supply(ledger, pack, kind) > 0 and every other in 0..first_few {
     if supply(ledger, other, kind) > 0 {
-      (unwanted_in(ledger, pack, kinds), supply(ledger, other, kind), pack)
-        <= (unwanted_in(ledger, other, kinds), supply(ledger, pack, kind), other)
+      (waste_of(ledger, pack, kind), supply(ledger, other, kind), pack)
+        <= (waste_of(ledger, other, kind), supply(ledger, pack, kind), other)
     }
   }
 }
@@ -98,13 +97,22 @@ pub spec fn supply(ledger: Ledger, pack: Int, kind: Int) -> Int {
   if rules.at(ledger.packs_left, pack) > 0 { rules.yield_of(pack_type, kind) } else { 0 }
 }
 
-// The units in a pack, of the first few kinds, that nobody would get if it were opened now.
-pub spec fn unwanted_in(ledger: Ledger, pack: Int, kinds: Int) -> Int {
+// The units that nobody would get, if a kind's whole shortage were filled from one pack type.
+pub spec fn waste_of(ledger: Ledger, pack: Int, kind: Int) -> Int {
+  shortage = ledger.total_lack(kind) - rules.at(ledger.loose_left, kind)
+  units = supply(ledger, pack, kind)
+  if units <= 0 { return 0 }
+  unwanted_in(ledger, pack, shortage.ceil_div(units), ledger.loose_left.size)
+}
+
+// The units in some packs, of the first few kinds, that nobody would get if they were opened now.
+pub spec fn unwanted_in(ledger: Ledger, pack: Int, count: Int, kinds: Int) -> Int {
   if kinds <= 0 { return 0 }
   pack_type = ledger.request.packs.get(pack) else return 0
   kind = kinds - 1
   wanted = max(ledger.total_lack(kind) - rules.at(ledger.loose_left, kind), 0)
-  unwanted_in(ledger, pack, kind) + max(rules.at(pack_type.contents, kind) - wanted, 0)
+  unwanted_in(ledger, pack, count, kind)
+    + max(rules.at(pack_type.contents, kind) * count - wanted, 0)
 }
 
 pub spec fn could_stay_closed(ledger: Ledger, pack: Int) -> Bool {

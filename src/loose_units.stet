@@ -3,7 +3,7 @@
 import ./ledger { Ledger, lack_is_modest, lacked_adds_up }
 import ./loose_rules {
   could_stay_closed, has_opened_enough, has_sent, has_sent_none, is_settled, only_moves,
-  others_stay, is_best_to_open, is_lacking, is_shared_fairly, supply, unwanted_in,
+  others_stay, is_best_to_open, is_lacking, is_shared_fairly, supply, unwanted_in, waste_of,
 }
 import ./portions { Claimant, portions_of }
 import ./requests { Count }
@@ -153,30 +153,34 @@ fn open_packs(edit ledger: Ledger) {
       invariant is_lacking(ledger, lacking) and ledger.has_only_filled_since(old ledger)
       invariant every done in 0..kind { has_opened_enough(ledger, done) }
 
-      enough = (lacking[kind] - ledger.loose_left[kind]).ceil_div(
-        ledger.request.packs[pack].contents[kind]
-      )
-      ledger.open(pack, min(enough, ledger.packs_left[pack]))
+      ledger.open(pack, min(packs_to_fill(ledger, pack, kind, lacking), ledger.packs_left[pack]))
     }
   }
 }
 
-// Of the packs that could supply a kind, the one with the fewest units that nobody would get, and
-// among those the one with the most of that kind.
+// How many packs of one type would fill a kind's whole shortage, whether or not they're in stock.
+fn packs_to_fill(ledger: Ledger, pack: Int, kind: Int, lacking: [Int]) -> Count {
+  (lacking[kind] - ledger.loose_left[kind]).ceil_div(ledger.request.packs[pack].contents[kind])
+}
+
+// Of the pack types that could supply a kind, the one that would waste least in filling its whole
+// shortage, and among those the one with the most of that kind. A type is judged as if there were
+// enough of it, or else it would look thrifty just for being nearly out of stock.
 fn best_pack_to_open(ledger: Ledger, kind: Int, lacking: [Int]) -> Int? {
   proved require is_lacking(ledger, lacking)
+  proved require ledger.has_kind(kind) and ledger.loose_left[kind] < lacking[kind]
   claim if result is some(pack) {
     is_best_to_open(ledger, kind, pack, ledger.packs_left.size)
   } else {
     rules.has_none_to_open(ledger.request.packs, ledger.packs_left, kind)
   }
 
-  var best: Int? = none, best_cost = (0, 0)
+  var best: Int? = none, best_cost = (i128(0), 0)
   for pack, pack_type in ledger.request.packs {
     invariant if best is some(so_far) {
       so_far < pack
         and is_best_to_open(ledger, kind, so_far, pack)
-        and best_cost.0 == unwanted_in(ledger, so_far, ledger.loose_left.size)
+        and best_cost.0 == waste_of(ledger, so_far, kind)
         and best_cost.1 == -supply(ledger, so_far, kind)
     } else {
       rules.has_none_to_open(ledger.request.packs[..pack], ledger.packs_left, kind)
@@ -187,7 +191,8 @@ fn best_pack_to_open(ledger: Ledger, kind: Int, lacking: [Int]) -> Int? {
       continue
     }
 
-    cost = (leftovers(ledger, pack, lacking), -contents[kind])
+    count = packs_to_fill(ledger, pack, kind, lacking)
+    cost = (leftovers(ledger, pack, count, lacking), -contents[kind])
     if best is none or cost < best_cost {
       best = pack
       best_cost = cost
@@ -197,16 +202,17 @@ fn best_pack_to_open(ledger: Ledger, kind: Int, lacking: [Int]) -> Int? {
   best
 }
 
-fn leftovers(ledger: Ledger, pack: Int, lacking: [Int]) -> Int {
+fn leftovers(ledger: Ledger, pack: Int, count: Count, lacking: [Int]) -> i128 {
   proved require ledger.has_pack(pack) and is_lacking(ledger, lacking)
   claim never panics
-  claim result == unwanted_in(ledger, pack, ledger.loose_left.size)
+  claim result == unwanted_in(ledger, pack, count, ledger.loose_left.size)
 
-  var total = 0
-  for kind, count in ledger.request.packs[pack].contents {
-    invariant 0 <= total <= ledger.request.packs[pack].contents[..kind].sum()
+  var total: i128 = 0
+  for kind, units in ledger.request.packs[pack].contents {
+    invariant 0 <= total <= ledger.request.packs[pack].contents[..kind].sum() * Int.max_value()
+    invariant total == unwanted_in(ledger, pack, count, kind)
 
-    total += max(count - max(lacking[kind] - ledger.loose_left[kind], 0), 0)
+    total += max(i128(units) * count - max(lacking[kind] - ledger.loose_left[kind], 0), 0)
   }
 
   total

@@ -28,6 +28,11 @@ test "a surplus whose penalty wouldn't fit in an Int is still weighed" {
   expect plan.shipments[0].loose == [1] and plan.loose_left == [largest - 1]
 }
 
+test "a waste that wouldn't fit in an Int is still weighed" {
+  packs = [openable([1, largest / 4], 1), openable([1, 1], largest / 4)]
+  expect share_out(request_of(packs, [needing([largest / 4, 0], 0)])).opened == [0, largest / 4]
+}
+
 fn one_of(edit rng: random.Rng, counts: [Count]) -> Count { counts[rng.below(counts.size)] }
 
 // The stocks are small, since whole packs are sent one at a time.

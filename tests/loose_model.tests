@@ -94,6 +94,8 @@ fn suppliers(request: Request, goods: Goods, kind: Int) -> List<Int> {
 fn pack_to_open(request: Request, goods: Goods, kind: Int) -> Int? {
   suppliers(request, goods, kind).min_by(pack => {
     contents = request.packs[pack].contents
-    (plus(spare(request, goods), contents).sum(count => max(count, 0)), -contents[kind])
+    var left = spare(request, goods)
+    while left[kind] < 0 { left = plus(left, contents) }
+    (left.sum(count => max(count, 0)), -contents[kind])
   })
 }

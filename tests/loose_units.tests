@@ -77,6 +77,16 @@ test "a few large packs are opened in place of hundreds of small ones that waste
   expect plan.shipments[0].units == [600, 0]
 }
 
+test "when the thriftiest pack type runs out, the next is chosen for what's still short" {
+  packs = [openable([100, 60], 6), openable([1, 1], 600), openable([50, 2], 11)]
+  expect share_out(request_of(packs, [needing([600, 0], 0)])).opened == [0, 50, 11]
+}
+
+test "wasteful pack types aren't opened just because each has a small stock" {
+  packs = List.filled(30, openable([1, 1], 20)) + [openable([50, 2], 12)]
+  expect share_out(request_of(packs, [needing([600, 0], 0)])).loose_left == [0, 24]
+}
+
 test "filling one shortage leaves no more loose than any plentiful pack type would" (seed: u64) {
   var rng = random.new(seed)
   shortage = 1 + rng.below(10.pow(1 + rng.below(12)))
