@@ -1,9 +1,9 @@
-import mixedpacks { Recipient, Request, share_out }
+import mixedpacks { Need, Recipient, Request, share_out }
 import ../src/ledger { Ledger }
 import ../src/market { Market }
 import ../src/serving
 import ./model
-import ./samples { needing, openable, request_of, sealed, small_requests }
+import ./samples { needing, openable, request_of, sealed, small_clinic, small_requests }
 
 fn served(request: Request) -> List<List<Int>> {
   var ledger = Ledger(request), market = Market(ledger)
@@ -24,6 +24,20 @@ test "a request that's refused gives no plan" {
 
 test "scarce packs are shared in proportion to need" {
   expect served(request_of([sealed([1], 20)], [needing([10]), needing([30])])) == [[5], [15]]
+}
+
+test "a sack of rice in grams doesn't outweigh every box of vaccines" {
+  packs = [sealed([25_000, 0], 3), sealed([0, 50], 10)]
+  plan = share_out(request_of(packs, List.filled(2, small_clinic())))
+  expect plan.shipments.map(shipment => shipment.packs) == [[2, 3], [1, 7]]
+}
+
+test "listing a need that costs nothing to lack wins no more packs" {
+  pens = Need { units: 10, shortage_penalty: 2, surplus_penalty: 1 }
+  padding = Need { units: 1000, shortage_penalty: 0, surplus_penalty: 1 }
+  padded = Recipient { name: "padded", needs: [pens, padding], surplus_limit: 0 }
+  plan = share_out(request_of([sealed([1, 0], 10)], [padded, needing([10, 0], 0)]))
+  expect plan.shipments.map(shipment => shipment.packs) == [[5], [5]]
 }
 
 test "a pack that leaves the penalty as it was stays in stock" {
