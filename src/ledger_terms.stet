@@ -39,9 +39,10 @@ pub spec fn Ledger.holds(self, recipient: Int, pack: Int) -> Bool {
   @holdings.get(recipient) is some(holding) and at(holding.packs, pack) > 0
 }
 
+// These two weigh each unit by the recipient's shortage penalty for its kind.
 pub spec fn Ledger.needed(self, recipient: Int) -> Int {
   who = @request.recipients.get(recipient) else return 0
-  rules.total_need(who.needs)
+  worst_penalty(who.needs)
 }
 
 pub spec fn Ledger.covered(self, recipient: Int) -> Int {

@@ -43,14 +43,11 @@ pub spec fn total_surplus(needs: [Need], units: [Int]) -> Int {
   total_surplus(needs[..needs.size - 1], units) + surplus_of(last, at(units, needs.size - 1))
 }
 
-pub spec fn total_need(needs: [Need]) -> Int { needs.sum(need => need.units) }
-
-// How many of the units that it needs a recipient has. Surplus doesn't count.
+// The units that a recipient has, each weighed by its shortage penalty. Surplus doesn't count.
 pub spec fn total_covered(needs: [Need], units: [Int]) -> Int {
   last = needs.last() else return 0
   total_covered(needs[..needs.size - 1], units)
-    + last.units
-    - shortage_of(last, at(units, needs.size - 1))
+    + (last.units - shortage_of(last, at(units, needs.size - 1))) * last.shortage_penalty
 }
 
 pub spec fn is_within_limit(recipient: Recipient, units: [Int]) -> Bool {

@@ -1,7 +1,7 @@
 // Measures how well some units suit a recipient. Every list here has one item for each kind.
 
 import ./bounds { are_modest, is_modest }
-import ./requests { Need, Recipient, max_total }
+import ./requests { Need, Recipient, max_total, worst_penalty }
 import ./rules
 
 // No penalty for one unit is above this.
@@ -80,8 +80,8 @@ pub fn Turn.new(recipient: Int, needs: [Need], units: [Int]) -> Turn {
   proved require are_modest(needs) and is_modest(units) and units.size == needs.size
   claim never panics
   claim result.recipient == recipient
-  claim if rules.total_need(needs) > 0 {
-    result.covered == rules.total_covered(needs, units) and result.needed == rules.total_need(needs)
+  claim if worst_penalty(needs) > 0 {
+    result.covered == rules.total_covered(needs, units) and result.needed == worst_penalty(needs)
   } else {
     rules.total_covered(needs, units) == 0
   }

@@ -1,4 +1,5 @@
 import mixedpacks { Need, Recipient, Request, share_out }
+import random
 import ../src/ledger { Ledger }
 import ../src/market { Market }
 import ../src/serving
@@ -38,6 +39,33 @@ test "listing a need that costs nothing to lack wins no more packs" {
   padded = Recipient { name: "padded", needs: [pens, padding], surplus_limit: 0 }
   plan = share_out(request_of([sealed([1, 0], 10)], [padded, needing([10, 0], 0)]))
   expect plan.shipments.map(shipment => shipment.packs) == [[5], [5]]
+}
+
+// Adds a kind that nobody stocks, so that it can't affect a tie between packs. Some recipients pay
+// nothing to lack it.
+fn with_flour(take request: Request, seed: u64, units_in_a_kilo: Int) -> Request {
+  var rng = random.new(seed)
+  request.kinds.push("flour")
+  if not request.loose.is_empty() { request.loose.push(0) }
+  for edit pack in request.packs { pack.contents.push(0) }
+  for edit recipient in request.recipients {
+    recipient.needs.push(Need {
+      units: rng.below(10) * units_in_a_kilo,
+      shortage_penalty: rng.below(3) * 10 / units_in_a_kilo,
+      surplus_penalty: 0,
+    })
+  }
+
+  request
+}
+
+test "the unit that a kind is counted in doesn't change who gets the packs" (seed: u64) {
+  for request in small_requests(seed) {
+    in_kilos = share_out(with_flour(request, seed, 1))
+    in_tenths = share_out(with_flour(request, seed, 10))
+    expect in_kilos.shipments.map(shipment => shipment.packs)
+      == in_tenths.shipments.map(shipment => shipment.packs)
+  }
 }
 
 test "a pack that leaves the penalty as it was stays in stock" {
