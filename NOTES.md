@@ -1,6 +1,5 @@
 # Notes
 ## Open questions about the spec
-- **Who is worst covered?** Here it's the recipient that has the smallest share of the units it needs. Surplus doesn't count, and penalties only break ties. So a gram counts as much as a vaccine, and so does a unit that costs nothing to lack.
 - **Should a pack that a trade frees go to the worst covered first?** Here another trade may take it in the same round, even if a recipient with nothing wants it. So the order of the pack types can matter.
 
 ## Rules that must always hold
@@ -17,8 +16,10 @@
 
 Scarce goods are also shared by these:
 - Nobody gets a loose unit while another recipient that pays to lack that kind has a smaller share of its need for it.
+- Among those that a pack in stock could help, the worst covered is served first.
 
 ## Other rules
+- For serving and exchanges, coverage is the units that a recipient has, surplus left out, divided by those that it needs, with each unit weighed by its shortage penalty. If it needs none by that measure, it's fully covered. A kind that nobody stocks still counts.
 - Loose units come last. So a pack that may be opened can go out whole with a surplus, none is held back for opening, and a larger sealed-only pack doesn't go before it.
 - Of two recipients that are equally covered, the one with the higher penalty is served first, and then the one listed first.
 - Of two packs that are equally useful, the one with fewer units is served, then a sealed-only one, and then the one listed first. An exchange takes the first pack type listed that helps, and then only rule 10 settles a tie.

@@ -48,7 +48,7 @@ A list that goes *by kind* follows the order of `kinds`, and one that goes *by p
 `share_out` fails with a `Problem` if a list doesn't have one item for each kind, or if a total is over 10^18: the units in one pack, in stock or needed, or a recipient's penalty for getting nothing.
 
 ## How it decides
-1. **Serving.** The recipient with the smallest share of its need gets the pack that lowers its penalty most, again and again, until no pack helps anyone.
+1. **Serving.** The worst-covered recipient gets the pack that lowers its penalty most, again and again, until no pack helps anyone. Coverage is the share of its need that it has, with each unit weighed by its shortage penalty for that kind.
 2. **Exchanges.** Packs that have become useless go back. Recipients trade a pack with the stock, swap with each other, or pass one on and take another from the stock, whenever one gains and nobody loses. Last, a sealed-only pack from the stock replaces one that may be opened, if it's no larger and does as well. Steps 1 and 2 repeat until nothing changes.
 3. **Loose units** fill the remaining shortages, each kind on its own. Each unit goes to the recipient with the smallest share of its need for that kind. Packs that may be opened are opened as they're needed, starting with the type that would waste least in filling a kind's whole shortage. That rule doesn't always waste least, since it looks at one kind and one pack type at a time.
 
@@ -75,7 +75,7 @@ These hold for every plan:
 None of those says that whole packs are shared evenly. One recipient can end with a surplus while another has nothing, as REVIEWS.md shows.
 
 These are proved of the steps that lead to a plan:
-- Each pack that step 1 serves goes to a recipient with the smallest share of its need, among those that a pack in stock could help. No other pack in stock that fits its limit would lower its penalty more. Step 2 may move that pack again.
+- Each pack that step 1 serves goes to the worst covered, by that weighted measure, among those that a pack in stock could help. No other pack in stock that fits its limit would lower its penalty more. Step 2 may move that pack again.
 - No round of exchanges raises anyone's penalty.
 - In step 3, the function that chooses the pack type to open follows NOTES.md, with all of its tie-breaks.
 

@@ -71,13 +71,15 @@ pub fn gain(recipient: Recipient, units: [Int], given_back: [Int], taken: [Int])
   if recipient.surplus_limit is some(limit) and surplus > limit { none } else { fall }
 }
 
-// A recipient's place in the queue. It has `covered` of the `needed` units, not counting surplus.
+// A recipient's place in the queue. Its share of its need is `covered` in `needed`.
 pub data Turn { recipient: Int, covered: Int, needed: Positive, penalty: i128 }
 
 pub type Positive = Int where it > 0
 
+// A turn for a whole pack. Each unit is weighed by its shortage penalty, and surplus doesn't count.
 pub fn Turn.new(recipient: Int, needs: [Need], units: [Int]) -> Turn {
   proved require are_modest(needs) and is_modest(units) and units.size == needs.size
+  proved require worst_penalty(needs) <= max_total
   claim never panics
   claim result.recipient == recipient
   claim if worst_penalty(needs) > 0 {
@@ -88,14 +90,14 @@ pub fn Turn.new(recipient: Int, needs: [Need], units: [Int]) -> Turn {
 
   var covered = 0, needed = 0
   for kind, need in needs {
-    invariant 0 <= covered <= needed and needed == needs[..kind].sum(each => each.units)
+    invariant 0 <= covered <= needed and needed == worst_penalty(needs[..kind])
     invariant covered == rules.total_covered(needs[..kind], units)
 
-    covered += min(units[kind], need.units)
-    needed += need.units
+    covered += min(units[kind], need.units) * need.shortage_penalty
+    needed += need.units * need.shortage_penalty
   }
 
-  // Whoever needs nothing is fully covered. A share of 0 in 0 would tie with every other.
+  // Whoever pays to lack nothing is fully covered. A share of 0 in 0 would tie with every other.
   if needed == 0 { (covered, needed) = (1, 1) }
 
   Turn { recipient, covered, needed, penalty: penalty(needs, units) }

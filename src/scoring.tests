@@ -29,20 +29,24 @@ test "the smaller share goes first, and a surplus doesn't count toward it" {
   needs = school().needs
   expect goes_before(Turn(1, needs, [0, 99]), Turn(0, needs, [3, 0]))
 
-  large = Recipient("large", [600, 0], 1, 1).needs
+  // One pen is 5 in 34 of the school's need.
+  large = Recipient("large", [680, 0], 1, 1).needs
   expect goes_before(Turn(1, large, [99, 0]), Turn(0, needs, [1, 0]))
   expect goes_before(Turn(1, needs, [1, 0]), Turn(0, large, [101, 0]))
 }
 
 test "a tie goes to the higher penalty, and then to the first listed" {
   needs = school().needs
-  expect goes_before(Turn(1, needs, [1, 0]), Turn(0, needs, [0, 1]))
+  expect goes_before(
+    Turn(1, Recipient("large", [680, 0], 1, 1).needs, [100, 0]),
+    Turn(0, needs, [1, 0]),
+  )
   expect goes_before(Turn(0, needs, [1, 0]), Turn(1, needs, [1, 0]))
   expect not goes_before(Turn(1, needs, [1, 0]), Turn(0, needs, [1, 0]))
 }
 
-test "a recipient that needs nothing counts as fully covered" {
-  content = Recipient("content", [0, 0], 1, 1).needs
+test "a recipient that pays to lack nothing counts as fully covered" {
+  content = each(Recipient("content", [0, 0], 1, 1), Recipient("easygoing", [7, 20], 0, 1)).needs
   expect goes_before(Turn(1, school().needs, [4, 1]), Turn(0, content, [0, 0]))
   expect not goes_before(Turn(0, content, [0, 9]), Turn(1, school().needs, [4, 1]))
 }

@@ -48,8 +48,11 @@ pub fn is_better(recipient: Recipient, before: [Int], after: [Int]) -> Bool {
 pub fn worst_covered(request: Request, units: [List<Int>], can_be_helped: fn(Int) -> Bool) -> Int? {
   List.filled_by(units.size, who => who).filter(can_be_helped).min_by(who => {
     recipient = request.recipients[who]
-    missing = F64(shortage(recipient, units[who]).sum())
-    needed = F64(recipient.needs.sum(need => need.units))
+    short = shortage(recipient, units[who])
+    missing = F64(
+      List.filled_by(short.size, kind => short[kind] * recipient.needs[kind].shortage_penalty).sum()
+    )
+    needed = F64(recipient.needs.sum(need => need.units * need.shortage_penalty))
     (-missing / needed, -Int(penalty(recipient, units[who])))
   })
 }
