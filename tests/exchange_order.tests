@@ -6,7 +6,7 @@ import ../src/exchanges
 import ../src/ledger { Ledger }
 import ../src/market { Market }
 import ./model { is_better, plus, units_in, worst_covered }
-import ./samples { request_of, sealed }
+import ./samples { needing, request_of, sealed }
 
 test "the last pack in stock is traded to the worst covered" {
   // Serving gives each a 5 and a 3, and leaves one 3. No pack has the second kind.
@@ -98,4 +98,18 @@ test "a trade takes a pack from the stock before it takes one from another recip
   var ledger = ledger_with(request, [[1, 0], [0, 1]]), market = market_of(ledger)
   expect exchanges.exchange(edit ledger, edit market)
   expect ledger.holdings[0].packs == [0, 1] and ledger.holdings[1].packs == [0, 1]
+}
+
+test "a pack that a trade frees goes to a recipient with nothing, in any order of pack types" {
+  packs = [sealed([3, 1, 0], 2), sealed([5, 0, 0], 1), sealed([0, 0, 2], 1)]
+  recipients = [
+    Recipient("A", [6, 2, 0], 9, 1, 2),
+    Recipient("B", [5, 0, 2], 3, 1, 0),
+    needing([5, 0, 0], 0),
+  ]
+  order = each([0, 1, 2], [0, 2, 1], [1, 0, 2], [1, 2, 0], [2, 0, 1], [2, 1, 0])
+  plan = share_out(request_of(order.map(pack => packs[pack]), recipients))
+  for who, expected in [[2, 0, 0], [0, 0, 1], [0, 1, 0]] {
+    expect plan.shipments[who].packs == order.map(pack => expected[pack])
+  }
 }
