@@ -1,6 +1,6 @@
 // When several recipients want an exchange that only some can have, the worst covered gets it.
 
-import mixedpacks { Count, Need, Recipient, Request, share_out }
+import mixedpacks { Count, Need, PackType, Recipient, Request, share_out }
 import random
 import ../src/exchanges
 import ../src/ledger { Ledger }
@@ -111,5 +111,49 @@ test "a pack that a trade frees goes to a recipient with nothing, in any order o
   plan = share_out(request_of(order.map(pack => packs[pack]), recipients))
   for who, expected in [[2, 0, 0], [0, 0, 1], [0, 1, 0]] {
     expect plan.shipments[who].packs == order.map(pack => expected[pack])
+  }
+}
+
+// Serving gives every prized pack to a holder that then trades it in. Three rivals want those, and
+// may have been served fillers that they'd gladly trade for them. A passer would take one too, so
+// as to pass its own pack on. The pack types are in any order.
+fn freeing_request(edit rng: random.Rng) -> Request {
+  freed = 1 + rng.below(4)
+  rivals = List.filled_by(3, _ => {
+    Recipient("rival", [5 + 5 * rng.below(3), 0, 2 * rng.below(3), 0], 1 + rng.below(3), 1, 0)
+  })
+
+  bystanders = [
+    Recipient("passer", [5, 0, 0, 5], 2, 1, 0),
+    Recipient("taker", [0, 0, 0, 5], 1, 1, 0),
+  ]
+  holders = List.filled(freed, Recipient("holder", [6, 2, 0, 0], 9, 1, 2))
+  var packs: List<PackType> = [
+    PackType { ..sealed([5, 0, 0, 0], freed), name: "prized" },
+    sealed([3, 1, 0, 0], 2 * freed),
+    sealed([0, 0, 2, 0], rng.below(5)),
+    sealed([0, 0, 0, 5], rng.below(2)),
+  ]
+
+  rng.shuffle(edit packs)
+  request_of(packs, rivals + bystanders + holders)
+}
+
+test "freed packs go to the worst covered, whichever exchange wants them" (seed: u64) {
+  var rng = random.new(seed)
+  request = freeing_request(edit rng)
+  freed = request.packs.find_where(pack => pack.name == "prized") else panic("it's listed")
+  contents = request.packs[freed].contents
+  var units = model.served(request).map(packs => units_in(request, packs))
+  plan = share_out(request)
+  for _ in 0..request.packs[freed].stock {
+    winner = worst_covered(request, units, who => {
+      is_better(request.recipients[who], units[who], plus(units[who], contents))
+    }) else panic("more are wanted than are freed")
+
+    // A later exchange may move the pack again, but not so as to hurt the winner.
+    units[winner] = plus(units[winner], contents)
+    expect plan.shipments[winner].penalty
+      <= model.penalty(request.recipients[winner], units[winner])
   }
 }
