@@ -1,6 +1,6 @@
 # Notes
 ## Open questions about the spec
-- **Should a pack that a trade frees go to the worst covered first?** Here another trade may take it in the same round, even if a recipient with nothing wants it. So the order of the pack types can matter.
+None.
 
 ## Rules that must always hold
 1. No unit is lost or made up. For every kind, what's shipped and what remains add up to the starting stock.
@@ -24,6 +24,7 @@ Scarce goods are also shared by these:
 - Of two recipients that are equally covered, the one with the higher penalty is served first, and then the one listed first.
 - Of two packs that are equally useful, the one with fewer units is served, then a sealed-only one, and then the one listed first. An exchange takes the first pack type listed that helps, and then only rule 10 settles a tie.
 - Of the recipients that want the same exchange, the worst covered gets it first, one pack at a time. A trade uses the stock before another recipient's pack, which may come from any holder that's no worse off for it.
+- A pack that goes back to the stock is offered by serving, worst covered first, before an exchange may take it from there. So it waits until that round of exchanges has ended.
 - A shortage whose penalty is 0 gets no loose units, and no pack is opened for it.
 - Each kind's loose units are shared on their own, along with those in the packs that remain and may be opened. They go exactly as if one at a time, each to the recipient with the smallest share of its need for that kind, counting its whole packs. A tie goes to the higher shortage penalty for that kind, and then to the one listed first.
 - Packs are opened for each kind in the order listed. Each pack type in stock is judged by the units that nobody would get if it alone filled the whole shortage of that kind, as if there were enough of it. The type with the fewest is opened, then the one with the most of that kind in a pack, and then the one listed first. If it runs out, the choice is made again for what's still short.

@@ -49,7 +49,7 @@ A list that goes *by kind* follows the order of `kinds`, and one that goes *by p
 
 ## How it decides
 1. **Serving.** The worst-covered recipient gets the pack that lowers its penalty most, again and again, until no pack helps anyone. Coverage is the share of its need that it has, with each unit weighed by its shortage penalty for that kind.
-2. **Exchanges.** Packs that have become useless go back. Recipients trade a pack with the stock, swap with each other, or pass one on and take another from the stock, whenever one gains and nobody loses. Last, a sealed-only pack from the stock replaces one that may be opened, if it's no larger and does as well. Steps 1 and 2 repeat until nothing changes.
+2. **Exchanges.** Packs that have become useless go back. Recipients trade a pack with the stock, swap with each other, or pass one on and take another from the stock, whenever one gains and nobody loses. A pack that goes back to the stock is offered by step 1 before an exchange may take it. Last, a sealed-only pack from the stock replaces one that may be opened, if it's no larger and does as well. Steps 1 and 2 repeat until nothing changes.
 3. **Loose units** fill the remaining shortages, each kind on its own. Each unit goes to the recipient with the smallest share of its need for that kind. Packs that may be opened are opened as they're needed, starting with the type that would waste least in filling a kind's whole shortage. That rule doesn't always waste least, since it looks at one kind and one pack type at a time.
 
 The plan is a good one, and not always the best possible. NOTES.md has the tie-breaks.
@@ -83,6 +83,7 @@ These are proved of the steps that lead to a plan:
 These are tested on examples and on generated requests:
 - How step 1 breaks ties, compared with a plain model.
 - That no helpful exchange of those three kinds is missed, and that the worst covered gets a scarce one first.
+- That a pack that a trade frees is served to the worst covered before an exchange can take it.
 - Which packs step 3 opens, compared with a plain model: the order of the kinds, that it acts on that choice, and how many packs are opened or stay closed after all.
 - That a few large recipients among thousands of small ones are planned within a test's time limit.
 

@@ -179,6 +179,10 @@ pub fn Ledger.send(edit self, recipient: Int, pack: Int) {
   claim @has_only_given_since(old self)
   claim @has_exchanged(old self, recipient, none, pack)
   claim @packs_sent() == (old self).packs_sent() + 1
+  claim every each, count in @packs_left {
+    count == (old @packs_left)[each] - if each == pack { 1 } else { 0 }
+  }
+
   claim @sealed_left() == (old self).sealed_left() - if @may_open(pack) { 0 } else { 1 }
   claim only_changes(old @holdings, @holdings, recipient)
 
@@ -227,6 +231,11 @@ pub fn Ledger.trade(edit self, recipient: Int, given: Int, taken: Int) {
   proved require @holds(recipient, given) and at(@packs_left, taken) > 0
   proved require @has_room(recipient, given, taken)
   claim at(@packs_left, given) > 0 and @packs_sent() == (old self).packs_sent()
+  claim every pack, count in @packs_left {
+    count + (if pack == taken { 1 } else { 0 })
+      == (old @packs_left)[pack] + (if pack == given { 1 } else { 0 })
+  }
+
   claim if @would_save(taken, given) { @sealed_left() < (old self).sealed_left() }
   claim @has_exchanged(old self, recipient, given, taken)
   claim only_changes(old @holdings, @holdings, recipient)
@@ -239,6 +248,7 @@ pub fn Ledger.trade(edit self, recipient: Int, given: Int, taken: Int) {
 pub fn Ledger.swap_packs(edit self, one: Int, other: Int, given: Int, taken: Int) {
   proved require one != other and @holds(one, given) and @holds(other, taken)
   proved require @has_room(one, given, taken) and @has_room(other, taken, given)
+  claim @packs_left == old @packs_left
   claim @has_exchanged(old self, one, given, taken)
     and @has_exchanged(old self, other, taken, given)
   claim every who, holding in @holdings {
