@@ -63,13 +63,3 @@ pub proof fn packed_at_least(types: [PackType], counts: [Int], kind: Int) {
 
   if types.size > 0 { packed_at_least(types[..types.size - 1], counts, kind) }
 }
-
-// What can be opened of the first few pack types is no more than is in all the packs.
-pub proof fn openable_at_most(types: [PackType], counts: [Int], kind: Int, few: Int) {
-  require 0 <= few <= types.size and every count in counts { count >= 0 }
-  claim rules.openable(types[..few], counts, kind) <= packed(types, counts, kind)
-
-  if types.size > 0 {
-    openable_at_most(types[..types.size - 1], counts, kind, min(few, types.size - 1))
-  }
-}

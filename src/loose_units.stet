@@ -2,8 +2,8 @@
 
 import ./ledger { Ledger, lack_is_modest, lacked_adds_up }
 import ./loose_rules {
-  could_stay_closed, has_opened_enough, has_sent, has_sent_none, is_settled, only_moves,
-  others_stay, is_best_to_open, is_lacking, is_shared_fairly, supply, unwanted_in, waste_of,
+  could_stay_closed, has_opened_enough, has_sent, has_sent_none, is_best_to_open, is_lacking,
+  is_settled, is_shared_fairly, only_moves, others_stay, supply, unwanted_in, waste_of,
 }
 import ./portions { Claimant, portions_of }
 import ./requests { Count }
