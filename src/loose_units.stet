@@ -153,7 +153,11 @@ fn open_packs(edit ledger: Ledger) {
       invariant is_lacking(ledger, lacking) and ledger.has_only_filled_since(old ledger)
       invariant every done in 0..kind { has_opened_enough(ledger, done) }
 
+      spec loose = ledger.loose_left[kind]
       ledger.open(pack, min(packs_to_fill(ledger, pack, kind, lacking), ledger.packs_left[pack]))
+
+      // At least one pack with this kind in it was opened, which is why the loop ends.
+      prove ledger.loose_left[kind] > loose
     }
   }
 }
