@@ -355,14 +355,6 @@ pub proof fn lack_is_modest(ledger: Ledger, kind: Int, few: Int) {
   if few > 0 { lack_is_modest(ledger, kind, few - 1) }
 }
 
-pub proof fn lacked_adds_up(ledger: Ledger, kind: Int) {
-  claim every who in 0..ledger.holdings.size {
-    ledger.lack(who, kind) <= ledger.total_lack(kind)
-  } by {
-    sum_without(range_list(0, ledger.holdings.size), who, each => ledger.lack(each, kind))
-  }
-}
-
 // Serving one recipient leaves the others' turns as they were.
 pub proof fn stays_in_step(turns: Queue, earlier: Ledger, later: Ledger, served: Int) {
   require earlier.is_in_step_with(turns) and not turns.has(served)

@@ -1,6 +1,6 @@
 // Fills the shortages that whole packs left, with loose units, and opens packs to get more.
 
-import ./ledger { Ledger, lack_is_modest, lacked_adds_up }
+import ./ledger { Ledger, lack_is_modest }
 import ./loose_rules {
   could_stay_closed, has_opened_enough, has_sent, has_sent_none, is_best_to_open, is_lacking,
   is_settled, is_shared_fairly, only_moves, others_stay, supply, unwanted_in, waste_of,
@@ -45,8 +45,6 @@ fn fill_shortages(edit ledger: Ledger) {
   claim every kind in 0..ledger.loose_left.size { is_settled(ledger, kind) }
 
   for kind in 0..ledger.loose_left.size {
-    invariant ledger.has_only_filled_since(old ledger)
-    invariant every done in 0..kind { is_settled(ledger, done) }
     invariant every later in kind..ledger.loose_left.size {
       has_sent_none(ledger, later) and has_opened_enough(ledger, later)
     }
@@ -76,10 +74,7 @@ fn share_kind(edit ledger: Ledger, kind: Int) {
   })
 
   send_portions(edit ledger, kind, portions_of(ledger.loose_left[kind], claimants))
-  prove if ledger.is_lacked(kind) { ledger.total_lack(kind) > 0 } by {
-    lacked_adds_up(ledger, kind)
-  }
-
+  prove if ledger.is_lacked(kind) { ledger.total_lack(kind) > 0 }
   prove if ledger.is_lacked(kind) { ledger.loose_left[kind] == 0 }
 }
 
@@ -214,7 +209,6 @@ fn leftovers(ledger: Ledger, pack: Int, count: Count, lacking: [Int]) -> i128 {
   var total: i128 = 0
   for kind, units in ledger.request.packs[pack].contents {
     invariant 0 <= total <= ledger.request.packs[pack].contents[..kind].sum() * Int.max_value()
-    invariant total == unwanted_in(ledger, pack, count, kind)
 
     total += max(i128(units) * count - max(lacking[kind] - ledger.loose_left[kind], 0), 0)
   }

@@ -32,6 +32,11 @@ pub fn plan_of(ledger: Ledger) -> Plan {
     describes(shipment, ledger.request.recipients[who], ledger.holdings[who])
   }
 
+  claim every kind in 0..ledger.loose_left.size {
+    result.shipments.sum(shipment => rules.at(shipment.units, kind))
+      == ledger.holdings.sum(holding => rules.at(holding.units, kind))
+  }
+
   recipients = ledger.request.recipients
   prove every who, holding in ledger.holdings {
     are_modest(recipients[who].needs) and is_modest(holding.units)

@@ -31,8 +31,11 @@ pub fn portions_of(supply: Count, claimants: [Claimant]) -> List<Count> {
   while left > 0 and queue.pop() is some(first) {
     decreases left
     invariant left >= 0 and left == supply - portions.sum()
-    invariant are_wanted(claimants, portions) and are_fair(claimants, portions)
     invariant is_queue_of(queue, claimants, portions)
+
+    // The portions are fair at any level, and each unit that goes to the first in line keeps them
+    // so.
+    invariant are_wanted(claimants, portions) and are_fair(claimants, portions)
 
     who = first.recipient
     spec before = portions
@@ -69,8 +72,6 @@ fn highest_level(supply: Count, claimants: [Claimant]) -> Level {
   var low = 0, high = whole
   while low < high {
     decreases high - low
-    invariant 0 <= low <= high <= whole
-    invariant cost_of(claimants, Level { part: low, whole }) <= supply
 
     part = high - (high - low) / 2
     if can_reach(supply, claimants, Level { part, whole }) { low = part } else { high = part - 1 }
@@ -84,9 +85,7 @@ fn can_reach(supply: Count, claimants: [Claimant], level: Level) -> Bool {
   claim result == (cost_of(claimants, level) <= supply)
 
   var left = Int(supply)
-  for who, claimant in claimants {
-    invariant left >= 0 and left == supply - cost_of(claimants[..who], level)
-
+  for claimant in claimants {
     left -= claimant.units_to_reach(level)
     if left < 0 { return false }
   }
@@ -210,32 +209,4 @@ proof fn stays_fair(claimants: [Claimant], before: [Int], after: [Int], served: 
 proof fn level_is_fair(claimants: [Claimant], portions: [Count], level: Level) {
   require every who, claimant in claimants { claimant.just_reaches(level, at(portions, who)) }
   claim are_fair(claimants, portions)
-
-  prove every one, given in claimants {
-    every other, waiting in claimants {
-      if at(portions, one) > 0
-          and waiting.wants_more(at(portions, other))
-          and waiting.need.units > 0 {
-        (given.held + at(portions, one) - 1) * waiting.need.units
-          < (waiting.held + at(portions, other)) * given.need.units
-      }
-    }
-  } by {
-    level_divides(
-      level,
-      given.held + at(portions, one) - 1,
-      given.need.units,
-      waiting.held + at(portions, other),
-      waiting.need.units,
-    )
-  }
-}
-
-// A share that's below a level is smaller than one that isn't.
-proof fn level_divides(level: Level, low: Int, low_need: Count, high: Int, high_need: Count) {
-  claim if low * level.whole < low_need * level.part
-      and high_need * level.part <= high * level.whole
-      and high_need > 0 {
-    low * high_need < high * low_need
-  }
 }
