@@ -85,7 +85,7 @@ These are tested on examples and on generated requests:
 - That no helpful exchange of those three kinds is missed, and that the worst covered gets a scarce one first.
 - That a pack that a trade frees is served to the worst covered before an exchange can take it.
 - Which packs step 3 opens, compared with a plain model: the order of the kinds, that it acts on that choice, and how many packs are opened or stay closed after all.
-- That a few large recipients among thousands of small ones are planned within a test's time limit.
+- That a few large recipients among thousands of small ones, and thousands of huge needs for loose units, are planned within a test's time limit.
 
 These are tested on examples alone: that a trade uses the stock before another recipient's pack, which `Problem` a refusal gives and its message, that the limit in the code and the claims is 10^18, and the `Recipient(…)` shorthand.
 

@@ -39,3 +39,10 @@ test "recipients of very different sizes are planned within the limit, whatever 
   request = lopsided_request(edit rng)
   expect_rules(request, share_out(request))
 }
+
+test "thousands of huge needs share their loose units within the limit" {
+  var rng = random.new(1)
+  recipients = List.filled_by(2000, _ => recipient_of(edit rng, 2, 10.pow(1 + rng.below(15))))
+  request = request_of([], recipients, [10.pow(16), 10.pow(9)])
+  expect_rules(request, share_out(request))
+}
