@@ -22,7 +22,7 @@ Scarce goods are also shared by these:
 - For serving and exchanges, coverage is the units that a recipient has, surplus left out, divided by those that it needs, with each unit weighed by its shortage penalty. If it needs none by that measure, it's fully covered. A kind that nobody stocks still counts.
 - Loose units come last. So a pack that may be opened can go out whole with a surplus, none is held back for opening, and a larger sealed-only pack doesn't go before it.
 - Of two recipients that are equally covered, the one with the higher penalty is served first, and then the one listed first.
-- Of two packs that are equally useful, the one with fewer units is served, then a sealed-only one, and then the one listed first. An exchange takes the first pack type listed that helps, and then only rule 10 settles a tie.
+- Of two packs that are equally useful, the one with fewer units is served, then a sealed-only one, and then the one listed first. An exchange takes the first pack type listed that helps and isn't waiting to be offered, and then only rule 10 settles a tie.
 - Of the recipients that want the same exchange, the worst covered gets it first, one pack at a time. A trade uses the stock before another recipient's pack, which may come from any holder that's no worse off for it.
 - A pack that goes back to the stock is offered by serving, worst covered first, before an exchange may take it from there. So it waits until that round of exchanges has ended.
 - A shortage whose penalty is 0 gets no loose units, and no pack is opened for it.

@@ -54,7 +54,7 @@ A list that goes *by kind* follows the order of `kinds`, and one that goes *by p
 
 The plan is a good one, and not always the best possible. NOTES.md has the tie-breaks.
 
-Time grows with the number of whole packs sent, the number of kinds and the square of the number of pack types. In bench/main.stet, sending 47,000 packs of 10 types to 2,000 recipients took 0.1 s. With 50 types and 20 kinds, 150,000 packs took 3 s, and 1.5 million took 10 s. If thousands of recipients all want the packs that a large one frees, it also grows with the square of their number.
+Time grows with the number of whole packs sent, the number of kinds and the square of the number of pack types. In bench/main.stet, sending 47,000 packs of 10 types to 2,000 recipients took 0.1 s. With 50 types and 20 kinds, 150,000 packs took 3 s, and 1.5 million took 15 s. If thousands of recipients all want the packs that a large one frees, it also grows with the square of their number.
 
 ## What's proved
 `share_out` fails exactly in the cases given above. For every other request it returns a plan: it never panics, overflows or loops forever. That doesn't say how long it takes, or that memory won't run out.
@@ -68,7 +68,7 @@ These hold for every plan:
 - If a shortage costs a recipient anything, no unit of that kind is left loose, or in a pack that may be opened.
 - No pack that may be opened is shipped whole, if a sealed-only one that stays in stock has no more units and would do as well in its place.
 - A recipient only gets loose units of a kind that it pays to lack, and ends with no surplus of that kind.
-- Nobody gets a loose unit while another recipient that pays to lack that kind has a smaller share of its need for it, counting whole packs. A tie goes to the higher shortage penalty for that kind, and then to the one listed first.
+- Nobody gets a loose unit out of turn. Without its last loose unit of a kind, a recipient's share of its need for that kind would be no larger than that of anyone who still pays to lack it. If the two would be equal, it has the higher shortage penalty, or the same one and is listed first.
 - The loose units that are left over wouldn't fill any pack that was opened.
 - A shipment's units, shortage, surplus and penalty are those of the packs and loose units that it lists.
 
@@ -83,6 +83,7 @@ These are proved of the steps that lead to a plan:
 These are tested on examples and on generated requests:
 - How step 1 breaks ties, compared with a plain model.
 - That no helpful exchange of those three kinds is missed, and that the worst covered gets a scarce one first.
+- That the unit that a kind is counted in doesn't change who gets the packs, tried with a kind that nobody stocks.
 - That a pack that a trade frees is served to the worst covered before an exchange can take it.
 - Which packs step 3 opens, compared with a plain model: the order of the kinds, that it acts on that choice, and how many packs are opened or stay closed after all.
 - That a few large recipients among thousands of small ones, and thousands of huge needs for loose units, are planned within a test's time limit.
