@@ -16,11 +16,16 @@ None.
 
 Scarce goods are also shared by these:
 - Nobody gets a loose unit while another recipient that pays to lack that kind has a smaller share of its need for it.
-- Among those that a pack in stock could help, the worst covered is served first.
+- Among those that a pack in stock could help, the worst covered is served first. When opening to fit, that's about the sealed-only packs in its first step.
+
+All of those hold whether or not a request opens to fit. The *pool* is all the units that are loose, or in packs that may be opened.
+- When opening to fit, each recipient gets the same units of each kind as if every pack that may be opened had been given as loose units.
+- When opening to fit, nobody gets a unit from the pool, loose or in a whole pack, and ends with a surplus of that kind. Nor does it get one while another that pays to lack that kind has a smaller share of its need for it.
+- A request that doesn't ask to open to fit gets exactly the plan that it got before there was a choice, and its program builds unchanged.
 
 ## Other rules
 - For serving and exchanges, coverage is the units that a recipient has, surplus left out, divided by those that it needs, with each unit weighed by its shortage penalty. If it needs none by that measure, it's fully covered. A kind that nobody stocks still counts.
-- Loose units come last. So a pack that may be opened can go out whole with a surplus, none is held back for opening, and a larger sealed-only pack doesn't go before it.
+- Unless a request opens to fit, loose units come last. So a pack that may be opened can go out whole with a surplus, none is held back for opening, and a larger sealed-only pack doesn't go before it.
 - Of two recipients that are equally covered, the one with the higher penalty is served first, and then the one listed first.
 - Of two packs that are equally useful, the one with fewer units is served, then a sealed-only one, and then the one listed first. An exchange takes the first pack type listed that helps and isn't waiting to be offered, and then only rule 10 settles a tie.
 - Of the recipients that want the same exchange, the worst covered gets it first, one pack at a time. A trade uses the stock before another recipient's pack, which may come from any holder that's no worse off for it.
@@ -29,4 +34,6 @@ Scarce goods are also shared by these:
 - Each kind's loose units are shared on their own, along with those in the packs that remain and may be opened. They go exactly as if one at a time, each to the recipient with the smallest share of its need for that kind, counting its whole packs. A tie goes to the higher shortage penalty for that kind, and then to the one listed first.
 - Packs are opened for each kind in the order listed. Each pack type in stock is judged by the units that nobody would get if it alone filled the whole shortage of that kind, as if there were enough of it. The type with the fewest is opened, then the one with the most of that kind in a pack, and then the one listed first. If it runs out, the choice is made again for what's still short.
 - A pack stays closed after all if the loose units that are left over would fill it. Pack types are tried for that in the order listed.
-- Names are only labels, and needn't be different.
+- When opening to fit, needless sealed packs go back in one pass: the recipients in the order listed, and for each the pack types in the order listed, as many of a type as qualify one after another. Units of a kind whose shortage penalty is 0 aren't replaced.
+- Portions are put in whole packs by pack type: the most units first, then sealed-only ones, and then in the order listed. For each type, the recipients in the order listed get as many as are in stock and fit wholly inside what remains of their portions. A pack that went back may be used, and one with no units is never sent.
+ labels, and needn't be different.
