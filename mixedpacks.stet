@@ -3,6 +3,7 @@
 pub module
 
 import ./src/exchanges
+import ./src/fitting
 import ./src/ledger {
   Ledger, filling_leaves_none_to_save, giving_makes_no_need, hurting_nobody_keeps_total,
 }
@@ -17,6 +18,7 @@ import ./src/stand_ins
 
 pub type Count = requests.Count
 pub type Need = requests.Need
+pub type Opening = requests.Opening
 pub type PackType = requests.PackType
 pub type Plan = plans.Plan
 pub type Problem = requests.Problem
@@ -25,8 +27,9 @@ pub type Request = requests.Request
 pub type Seal = requests.Seal
 pub type Shipment = plans.Shipment
 
-// Decides who gets what. The same request always gives the same plan.
-pub fn share_out(request: Request) -> Plan fails Problem {
+// Decides who gets what. With `opening: :to_fit`, the units in the packs that may be opened are
+// shared as if they were loose. The same arguments always give the same plan.
+pub fn share_out(request: Request, opening: Opening = :last_resort) -> Plan fails Problem {
   claim terminates
   claim never panics
   claim succeeds == (request.is_aligned() and request.is_small_enough())
@@ -56,13 +59,37 @@ pub fn share_out(request: Request) -> Plan fails Problem {
 
   requests.check(request)
 
+  ledger = match opening {
+    :last_resort => open_as_last_resort(request)
+    :to_fit => open_to_fit(request)
+  }
+
+  plans.plan_of(ledger)
+}
+
+fn open_as_last_resort(request: Request) -> Ledger {
+  proved require request.is_aligned() and request.is_small_enough()
+
   var ledger = Ledger(request)
   place_whole_packs(edit ledger)
   spec before = ledger
   loose_units.top_up(edit ledger)
   proof giving_makes_no_need(before, ledger)
   proof filling_leaves_none_to_save(before, ledger)
-  plans.plan_of(ledger)
+  ledger
+}
+
+// A draft decides everyone's units. It opens all that it may, so only sealed-only packs are placed,
+// and the loose units that it gives a recipient are its portion.
+fn open_to_fit(request: Request) -> Ledger {
+  proved require request.is_aligned() and request.is_small_enough()
+
+  var draft = Ledger(request)
+  fitting.open_all(edit draft)
+  place_whole_packs(edit draft)
+  loose_units.fill_shortages(edit draft)
+  loose_units.close_unused_packs(edit draft)
+  draft
 }
 
 // An exchange can free a pack, or make room for one, so this goes round until nothing changes. That

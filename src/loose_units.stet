@@ -32,7 +32,7 @@ pub fn top_up(edit ledger: Ledger) {
   close_unused_packs(edit ledger)
 }
 
-fn fill_shortages(edit ledger: Ledger) {
+pub fn fill_shortages(edit ledger: Ledger) {
   proved require every kind in 0..ledger.loose_left.size {
     has_sent_none(ledger, kind) and has_opened_enough(ledger, kind)
   }
@@ -217,7 +217,7 @@ fn leftovers(ledger: Ledger, pack: Int, count: Count, lacking: [Int]) -> i128 {
 }
 
 // A pack that's opened for one kind can also cover what an earlier one was opened for.
-fn close_unused_packs(edit ledger: Ledger) {
+pub fn close_unused_packs(edit ledger: Ledger) {
   claim every pack in 0..ledger.opened.size { not could_stay_closed(ledger, pack) }
   claim ledger.has_only_filled_since(old ledger)
   claim every kind in 0..ledger.loose_left.size {

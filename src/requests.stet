@@ -27,6 +27,10 @@ pub data Request {
   loose: List<Count> = [],
 }
 
+// When the packs that may be opened are opened. It's given beside a Request and not in it, since a
+// new field would stop a caller's pattern for a Request from building.
+pub type Opening = last_resort | to_fit
+
 // Why a request was refused. A Text is the name of the pack type or the recipient that's at fault.
 pub type Problem =
   | contents_mismatch(Text)
