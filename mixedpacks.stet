@@ -88,6 +88,7 @@ fn open_to_fit(request: Request) -> Ledger {
   fitting.open_all(edit draft)
   place_whole_packs(edit draft)
   loose_units.fill_shortages(edit draft)
+  fitting.give_back_surplus(edit draft)
   loose_units.close_unused_packs(edit draft)
   draft
 }

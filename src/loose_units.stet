@@ -107,7 +107,7 @@ fn lack(ledger: Ledger, recipient: Int, kind: Int) -> Count {
   max(need.units - ledger.holdings[recipient].units[kind], 0)
 }
 
-fn units_lacking(ledger: Ledger) -> List<Int> {
+pub fn units_lacking(ledger: Ledger) -> List<Int> {
   claim never panics
   claim is_lacking(ledger, result)
 

@@ -1,6 +1,6 @@
 // Examples of opening to fit.
 
-import mixedpacks { Count, Plan, Request, share_out }
+import mixedpacks { Count, Plan, Recipient, Request, share_out }
 import ./rules { expect_rules }
 import ./samples { needing, openable, request_of, sealed }
 
@@ -29,6 +29,47 @@ test "mixed packs are opened for recipients that each need one kind" {
 test "sealed packs are placed first, and count when the pool is divided" {
   plan = fitted(request_of([openable([8], 1), sealed([6], 1)], [needing([10]), needing([10])]))
   expect packs_sent(plan) == [[0, 1], [0, 0]] and loose_sent(plan) == [[1], [7]]
+}
+
+test "sealed packs go back if spare units can replace them" {
+  plan = fitted(request_of([sealed([5], 2)], [needing([3]), needing([4])], [7]))
+  expect loose_sent(plan) == [[3], [4]] and plan.packs_left == [2]
+}
+
+test "with too few spare units for both, the one listed first gives its pack back" {
+  plan = fitted(request_of([sealed([5], 2)], [needing([3]), needing([4])], [6]))
+  expect packs_sent(plan) == [[0], [1]] and loose_sent(plan) == [[3], [0]]
+  expect plan.packs_left == [1] and plan.loose_left == [3]
+}
+
+test "a pack whose surplus costs nothing doesn't go back" {
+  plan = fitted(request_of([sealed([5], 2)], [Recipient("easy", [3], 2, 0), needing([4])], [6]))
+  expect packs_sent(plan) == [[1], [0]] and loose_sent(plan) == [[0], [4]]
+  expect plan.packs_left == [1] and plan.loose_left == [2]
+}
+
+test "no pack goes back while anyone goes short, even of another kind" {
+  recipients = [needing([3, 0]), needing([0, 2])]
+  short = fitted(request_of([sealed([5, 0], 1)], recipients, [9, 1]))
+  expect packs_sent(short) == [[1], [0]] and loose_sent(short) == [[0, 0], [0, 1]]
+  expect short.loose_left == [9, 0]
+
+  enough = fitted(request_of([sealed([5, 0], 1)], recipients, [9, 2]))
+  expect loose_sent(enough) == [[3, 0], [0, 2]]
+  expect enough.packs_left == [1] and enough.loose_left == [6, 0]
+}
+
+test "a shortage that costs nothing doesn't keep a pack out, and isn't replaced" {
+  var recipient = needing([3, 9])
+  recipient.needs[1].shortage_penalty = 0
+  plan = fitted(request_of([sealed([5, 2], 1)], [recipient], [3, 1]))
+  expect loose_sent(plan) == [[3, 0]] and plan.packs_left == [1]
+}
+
+test "packs of one type go back for as long as they qualify" {
+  packs = [sealed([2, 1], 4)]
+  expect packs_sent(fitted(request_of(packs, [needing([8, 1])], [8, 0]))) == [[1]]
+  expect packs_sent(fitted(request_of(packs, [needing([8, 1])], [5, 0]))) == [[2]]
 }
 
 test "a caller that doesn't ask can still take a request apart, and pass share_out by name" {
