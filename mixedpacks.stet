@@ -9,6 +9,7 @@ import ./src/ledger {
 }
 import ./src/loose_units
 import ./src/market { Market }
+import ./src/packing
 import ./src/plans
 import ./src/promises
 import ./src/requests
@@ -89,8 +90,10 @@ fn open_to_fit(request: Request) -> Ledger {
   place_whole_packs(edit draft)
   loose_units.fill_shortages(edit draft)
   fitting.give_back_surplus(edit draft)
-  loose_units.close_unused_packs(edit draft)
-  draft
+
+  var ledger = Ledger(request)
+  packing.carry_out(edit ledger, draft)
+  ledger
 }
 
 // An exchange can free a pack, or make room for one, so this goes round until nothing changes. That

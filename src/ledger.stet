@@ -198,6 +198,14 @@ pub fn Ledger.send(edit self, recipient: Int, pack: Int) {
   )
 }
 
+// Moves any number of packs of one type from the stock to a recipient, in one step.
+pub fn Ledger.send_many(edit self, recipient: Int, pack: Int, count: Count) {
+  edit holding = @holdings[recipient]
+  add_packs(@request, edit @packs_left, pack, -count)
+  add_packs(@request, edit holding.packs, pack, count)
+  add_units(edit holding.units, @request.packs[pack].contents, count)
+}
+
 // Moves one pack from a recipient to the stock.
 pub fn Ledger.take_back(edit self, recipient: Int, pack: Int) {
   proved require @holds(recipient, pack)

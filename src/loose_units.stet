@@ -78,7 +78,7 @@ fn share_kind(edit ledger: Ledger, kind: Int) {
   prove if ledger.is_lacked(kind) { ledger.loose_left[kind] == 0 }
 }
 
-fn send_portions(edit ledger: Ledger, kind: Int, counts: [Count]) {
+pub fn send_portions(edit ledger: Ledger, kind: Int, counts: [Count]) {
   proved require ledger.has_kind(kind) and counts.sum() <= ledger.loose_left[kind]
   proved require counts.size == ledger.holdings.size
   proved require every who, count in counts { count <= ledger.lack(who, kind) }
@@ -131,7 +131,7 @@ fn total_lack(ledger: Ledger, kind: Int) -> Int {
 }
 
 // Opens packs until each kind has enough loose units for everyone, or no more can be had.
-fn open_packs(edit ledger: Ledger) {
+pub fn open_packs(edit ledger: Ledger) {
   claim terminates
   claim never panics
   claim ledger.has_only_filled_since(old ledger)
@@ -227,24 +227,22 @@ pub fn close_unused_packs(edit ledger: Ledger) {
   for pack in 0..ledger.opened.size {
     invariant every done in 0..pack { not could_stay_closed(ledger, done) }
 
-    ledger.leave_closed(pack, unused_packs(ledger, pack))
+    contents = ledger.request.packs[pack].contents
+    ledger.leave_closed(pack, packs_filled(ledger.loose_left, contents, ledger.opened[pack]))
   }
 }
 
-// How many of the opened packs of one type the loose units would fill.
-fn unused_packs(ledger: Ledger, pack: Int) -> Count {
-  spec contents = ledger.request.packs[pack].contents
+// How many packs of these contents some units would fill, up to a number of packs.
+pub fn packs_filled(units: [Count], contents: [Count], most: Count) -> Count {
+  proved require units.size == contents.size
+  claim result <= most
+  claim every kind, count in contents { count * result <= units[kind] }
+  claim result == most or any kind, count in contents { units[kind] - count * result < count }
 
-  proved require ledger.has_pack(pack)
-  claim result <= ledger.opened[pack]
-  claim every kind, count in contents { count * result <= ledger.loose_left[kind] }
-  claim result == ledger.opened[pack]
-    or any kind, count in contents { ledger.loose_left[kind] - count * result < count }
-
-  var unused = ledger.opened[pack]
-  for kind, count in ledger.request.packs[pack].contents {
-    if count > 0 { unused = min(unused, ledger.loose_left[kind] / count) }
+  var filled = most
+  for kind, count in contents {
+    if count > 0 { filled = min(filled, units[kind] / count) }
   }
 
-  unused
+  filled
 }

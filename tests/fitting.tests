@@ -72,6 +72,39 @@ test "packs of one type go back for as long as they qualify" {
   expect packs_sent(fitted(request_of(packs, [needing([8, 1])], [5, 0]))) == [[2]]
 }
 
+test "a portion travels in whole packs where it can" {
+  recipients = [needing([50, 50], 0), needing([4, 4], 0)]
+  plan = fitted(request_of([openable([10, 10], 5)], recipients))
+  expect packs_sent(plan) == [[4], [0]] and loose_sent(plan) == [[6, 6], [4, 4]]
+  expect plan.opened == [1]
+}
+
+test "a recipient can get sealed packs, a whole pack from the pool and loose units" {
+  recipients = [needing([30], 0), needing([5], 0)]
+  plan = fitted(request_of([openable([10], 2), sealed([6], 2)], recipients))
+  expect packs_sent(plan) == [[1, 2], [0, 0]] and loose_sent(plan) == [[5], [5]]
+  expect plan.opened == [1, 0] and plan.packs_left == [0, 0] and plan.loose_left == [0]
+}
+
+test "a sealed pack that went back can carry another recipient's portion" {
+  packs = [openable([2], 4), openable([5], 2), sealed([5], 1)]
+  plan = fitted(request_of(packs, [Recipient("keen", [4], 9, 1), needing([7])]))
+  expect packs_sent(plan) == [[2, 0, 0], [1, 0, 1]] and loose_sent(plan) == [[0], [0]]
+  expect plan.opened == [0, 0, 0] and plan.packs_left == [1, 2, 0]
+}
+
+test "a pack with no units carries no portion" {
+  packs = [openable([0], Int.max_value()), sealed([0], Int.max_value())]
+  plan = fitted(request_of(packs, [needing([5])], [5]))
+  expect plan.packs_left == [Int.max_value(), Int.max_value()] and loose_sent(plan) == [[5]]
+}
+
+test "10^16 packs that may be opened are shared within the time limit" {
+  recipients = [needing([10.pow(17)]), needing([3 * 10.pow(17)])]
+  plan = fitted(request_of([openable([10], 10.pow(16))], recipients))
+  expect packs_sent(plan) == [[25 * 10.pow(14)], [75 * 10.pow(14)]] and plan.opened == [0]
+}
+
 test "a caller that doesn't ask can still take a request apart, and pass share_out by name" {
   Request { kinds, packs, recipients, loose } = request_of([openable([5], 1)], [needing([4])])
   plans = [Request { kinds, packs, recipients, loose }].map(share_out)
