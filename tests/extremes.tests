@@ -1,6 +1,6 @@
 // Requests at the edges: the largest numbers that are allowed, and long lists.
 
-import mixedpacks { Count, Need, PackType, Recipient, Request, share_out }
+import mixedpacks { Count, Need, Opening, PackType, Recipient, Request, share_out }
 import random
 import ./rules { expect_rules }
 import ./samples { needing, openable, request_of, sealed }
@@ -64,7 +64,7 @@ fn huge_request(edit rng: random.Rng) -> Request {
 test "plans with huge numbers keep the rules" (seed: u64) {
   var rng = random.new(seed)
   request = huge_request(edit rng)
-  expect_rules(request, share_out(request))
+  for opening in Opening.all { expect_rules(request, share_out(request, opening)) }
 }
 
 test "a plan for hundreds of recipients keeps the rules, with too little stock or too much" {
@@ -80,5 +80,5 @@ test "a plan for hundreds of recipients keeps the rules, with too little stock o
   })
 
   request = request_of(packs, recipients)
-  expect_rules(request, share_out(request))
+  for opening in Opening.all { expect_rules(request, share_out(request, opening)) }
 }

@@ -1,6 +1,7 @@
 import mixedpacks { Count, Need, Recipient, Request, share_out }
 import random
 import ./loose_model { Goods, topped_up }
+import ./model { ints }
 import ./samples {
   loose_request, needing, openable, request_of, sealed, small_clinic, small_requests,
 }
@@ -252,5 +253,3 @@ fn expect_as_modeled(request: Request) {
 
   expect goods == topped_up(request, plan.shipments.map(shipment => ints(shipment.packs)))
 }
-
-fn ints(counts: [Count]) -> List<Int> { counts.map(count => Int(count)) }

@@ -1,6 +1,8 @@
 // A slow and plain version of the spec, which calls none of the package's code.
 
-import mixedpacks { Recipient, Request }
+import mixedpacks { Count, Recipient, Request }
+
+pub fn ints(counts: [Count]) -> List<Int> { counts.map(count => Int(count)) }
 
 // The units of each kind in some packs.
 pub fn units_in(request: Request, packs: [Int]) -> List<Int> {

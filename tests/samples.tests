@@ -81,3 +81,26 @@ pub fn loose_request(edit rng: random.Rng, scale: Int) -> Request {
 
   Request { kinds, packs, recipients, loose: kinds.map(_ => Count(rng.below(3 * scale))) }
 }
+
+// Sealed packs often leave these recipients a surplus, and the pool often has units to spare. One
+// pack type that may be opened is the twin of a sealed one.
+pub fn well_stocked_request(edit rng: random.Rng) -> Request {
+  kinds = 1 + rng.below(3)
+  var packs = List.filled_by(4, index => {
+    contents = List.filled_by(kinds, _ => Count(rng.below(6)))
+    if index == 0 { openable(contents, rng.below(9)) } else { sealed(contents, rng.below(4)) }
+  })
+
+  packs.insert(rng.below(5), openable(packs[2].contents, rng.below(9)))
+  recipients = List.filled_by(4, _ => Recipient {
+    name: "recipient",
+    needs: List.filled_by(kinds, _ => Need {
+      units: rng.below(14),
+      shortage_penalty: rng.below(8),
+      surplus_penalty: rng.below(3),
+    }),
+    surplus_limit: if rng.below(4) == 0 { rng.below(4) } else { none },
+  })
+
+  request_of(packs, recipients, List.filled_by(kinds, _ => Count(rng.below(20))))
+}

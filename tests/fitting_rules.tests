@@ -1,0 +1,80 @@
+// Checks opening to fit on generated requests.
+
+import mixedpacks { Count, Plan, Request, share_out }
+import random
+import ./fitting_model { Sharing, fitted, pooled }
+import ./loose_model { topped_up }
+import ./model { ints, plus, units_in }
+import ./rules { expect_rules }
+import ./samples { loose_request, small_requests, well_stocked_request }
+
+fn requests_of(seed: u64) -> List<Request> {
+  var rng = random.new(seed)
+  small_requests(seed)
+    + List.filled_by(10, _ => loose_request(edit rng, 2))
+    + List.filled_by(30, _ => well_stocked_request(edit rng))
+}
+
+// The packs that each recipient gets if it doesn't ask to open to fit, and there's no pool.
+fn placed_without_pool(request: Request) -> List<List<Int>> {
+  share_out(Request { ..pooled(request), loose: [] }).shipments.map(shipment => {
+    var packs = ints(shipment.packs)
+    for pack, pack_type in request.packs {
+      if pack_type.seal == :may_open { packs.insert(pack, 0) }
+    }
+
+    packs
+  })
+}
+
+fn units_sent(plan: Plan) -> List<List<Count>> { plan.shipments.map(shipment => shipment.units) }
+
+test "every plan that opens to fit keeps the rules" (seed: u64) {
+  for request in requests_of(seed) { expect_rules(request, share_out(request, :to_fit)) }
+}
+
+test "opening to fit agrees with the plain model" (seed: u64) {
+  for request in requests_of(seed) {
+    plan = share_out(request, :to_fit)
+    sharing = Sharing {
+      packs: plan.shipments.map(shipment => ints(shipment.packs)),
+      portions: plan.shipments.map(shipment => ints(shipment.loose)),
+    }
+
+    expect sharing == fitted(request, placed_without_pool(request))
+    expect ints(plan.opened) == topped_up(request, sharing.packs).opened
+  }
+}
+
+test "everyone gets the same units as if the packs that may be opened were loose" (seed: u64) {
+  for request in requests_of(seed) {
+    expect units_sent(share_out(request, :to_fit))
+      == units_sent(share_out(pooled(request), :to_fit))
+  }
+}
+
+test "the pool makes no surplus, and none of it goes out of turn" (seed: u64) {
+  for request in requests_of(seed) {
+    plan = share_out(request, :to_fit)
+    for who, shipment in plan.shipments {
+      openable = List.filled_by(request.packs.size, pack => {
+        if request.packs[pack].seal == :may_open { shipment.packs[pack] } else { 0 }
+      })
+
+      for kind, count in plus(units_in(request, openable), shipment.loose) {
+        if count > 0 { expect_deserved(request, plan, who, kind) }
+      }
+    }
+  }
+}
+
+fn expect_deserved(request: Request, plan: Plan, who: Int, kind: Int) {
+  given = plan.shipments[who]
+  expect given.surplus[kind] == 0
+  for other, waiting in plan.shipments {
+    need = request.recipients[other].needs[kind]
+    if waiting.shortage[kind] == 0 or need.shortage_penalty == 0 { continue }
+    expect (given.units[kind] - 1) * need.units
+      <= waiting.units[kind] * request.recipients[who].needs[kind].units
+  }
+}
