@@ -1,7 +1,7 @@
-// Times one large request, which is the same on every run.
+// Times one large request, planned both ways. The request is the same on every run.
 // Arguments: RECIPIENTS PACK_TYPES KINDS LARGEST_NEED SUPPLY_PERCENT
 
-import mixedpacks { Count, Need, PackType, Recipient, Request, Seal, share_out }
+import mixedpacks { Count, Need, Opening, PackType, Recipient, Request, Seal, share_out }
 import random
 
 data Shape { recipients: Int, pack_types: Int, kinds: Int, largest_need: Int, supply_percent: Int }
@@ -46,12 +46,18 @@ fn main() -> u8 {
   }
 
   request = request_of(Shape { recipients, pack_types, kinds, largest_need, supply_percent })
+  for opening in Opening.all { time_plan(request, opening) }
+  0
+}
+
+fn time_plan(request: Request, opening: Opening) {
   start = Clock.monotonic()
-  plan = share_out(request)
+  plan = share_out(request, opening)
   elapsed = Clock.monotonic() - start
 
   sent = plan.shipments.sum(shipment => shipment.packs.sum())
   penalty = plan.shipments.sum(shipment => shipment.penalty)
-  Console.print("{sent} packs sent, {plan.opened.sum()} opened, penalty {penalty}, in {elapsed}")
-  0
+  Console.print(
+    "{opening.name}: {sent} packs sent, {plan.opened.sum()} opened, penalty {penalty}, in {elapsed}"
+  )
 }
