@@ -2,6 +2,7 @@
 
 pub module
 
+import ./src/draft_rules { is_finished_draft, portions_come_second }
 import ./src/exchanges
 import ./src/fitting
 import ./src/ledger {
@@ -80,20 +81,31 @@ fn open_as_last_resort(request: Request) -> Ledger {
   ledger
 }
 
-// A draft decides everyone's units. It opens all that it may, so only sealed-only packs are placed,
-// and the loose units that it gives a recipient are its portion.
 fn open_to_fit(request: Request) -> Ledger {
   proved require request.is_aligned() and request.is_small_enough()
+
+  draft = draft_of(request)
+  var ledger = Ledger(request)
+  packing.carry_out(edit ledger, draft)
+  ledger
+}
+
+// A draft decides everyone's units. It opens all that it may, so only sealed-only packs are placed,
+// and the loose units that it gives a recipient are its portion.
+fn draft_of(request: Request) -> Ledger {
+  proved require request.is_aligned() and request.is_small_enough()
+  claim terminates
+  claim never panics
+  claim identical(result.request, request) and is_finished_draft(result)
 
   var draft = Ledger(request)
   fitting.open_all(edit draft)
   place_whole_packs(edit draft)
+  spec placed = draft
   loose_units.fill_shortages(edit draft)
+  proof portions_come_second(placed, draft)
   fitting.give_back_surplus(edit draft)
-
-  var ledger = Ledger(request)
-  packing.carry_out(edit ledger, draft)
-  ledger
+  draft
 }
 
 // An exchange can free a pack, or make room for one, so this goes round until nothing changes. That

@@ -59,6 +59,7 @@ pub spec fn is_counted(request: Request, holding: Holding) -> Bool {
 pub fn Ledger.new(request: Request) -> Ledger {
   proved require request.is_aligned() and request.is_small_enough()
   claim identical(result.request, request) and result.has_opened_nothing()
+  claim result.has_sent_nothing()
   claim every who, holding in result.holdings {
     (every count in holding.loose { count == 0 })
       and result.penalty(who) == worst_penalty(request.recipients[who].needs)

@@ -207,6 +207,19 @@ pub spec fn Ledger.has_no_spare_loose(self) -> Bool {
   }
 }
 
+// Whether all that's been sent does its holder good, and nobody is worse off than with nothing.
+pub spec fn Ledger.wastes_nothing(self) -> Bool {
+  @has_no_spares()
+    and @has_no_spare_loose()
+    and every who in 0..@holdings.size { @penalty(who) <= @needed(who) }
+}
+
+pub spec fn Ledger.has_sent_nothing(self) -> Bool {
+  every holding in @holdings {
+    (every count in holding.packs { count == 0 }) and every count in holding.loose { count == 0 }
+  }
+}
+
 pub spec fn Ledger.has_opened_nothing(self) -> Bool {
   every count in @opened { count == 0 }
 }

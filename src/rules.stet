@@ -252,6 +252,20 @@ pub proof fn gain_falls(needs: [Need], lower: [Int], higher: [Int], contents: [I
   penalty_is_convex(last, lower[kind], higher[kind], at(contents, kind))
 }
 
+// The less a recipient has, the more it would cost it to lose a pack.
+pub proof fn loss_rises(needs: [Need], lower: [Int], higher: [Int], contents: [Int]) {
+  require is_at_most(lower, higher) and needs.size <= lower.size
+  require every count in contents { count >= 0 }
+  claim total_penalty(needs, traded(higher, contents, [])) - total_penalty(needs, higher)
+    <= total_penalty(needs, traded(lower, contents, [])) - total_penalty(needs, lower)
+
+  last = needs.last() else return
+  kind = needs.size - 1
+  lost = at(contents, kind)
+  loss_rises(needs[..kind], lower, higher, contents)
+  penalty_is_convex(last, lower[kind] - lost, higher[kind] - lost, lost)
+}
+
 proof fn penalty_is_convex(need: Need, lower: Int, higher: Int, more: Int) {
   require lower <= higher and more >= 0
   claim penalty_of(need, higher) - penalty_of(need, higher + more)
