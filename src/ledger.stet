@@ -201,10 +201,36 @@ pub fn Ledger.send(edit self, recipient: Int, pack: Int) {
 
 // Moves any number of packs of one type from the stock to a recipient, in one step.
 pub fn Ledger.send_many(edit self, recipient: Int, pack: Int, count: Count) {
+  proved require @has_recipient(recipient) and @has_pack(pack) and count <= @packs_left[pack]
+  proved require is_within_limit(
+    @request.recipients[recipient],
+    @units_with(recipient, pack, count),
+  )
+  claim never panics
+  claim @has_only_given_since(old self) and only_changes(old @holdings, @holdings, recipient)
+  claim @holdings[recipient].units == (old self).units_with(recipient, pack, count)
+  claim @holdings[recipient].loose == (old @holdings)[recipient].loose
+  claim @packs_left[pack] == (old @packs_left)[pack] - count
+  claim every each, held in @holdings[recipient].packs {
+    held == (old @holdings)[recipient].packs[each] + if each == pack { count } else { 0 }
+  }
+
+  prove every kind, units in @request.packs[pack].contents {
+    @holdings[recipient].units[kind] + units * count <= max_total
+  } by {
+    bounds.packed_at_least(@request.packs, @packs_left, kind)
+    bounds.stock_is_modest(@request, kind)
+  }
+
   edit holding = @holdings[recipient]
   add_packs(@request, edit @packs_left, pack, -count)
   add_packs(@request, edit holding.packs, pack, count)
   add_units(edit holding.units, @request.packs[pack].contents, count)
+  proof rules.surplus_at_most(
+    @request.recipients[recipient].needs,
+    holding.units,
+    (old self).units_with(recipient, pack, count),
+  )
 }
 
 // Moves one pack from a recipient to the stock.

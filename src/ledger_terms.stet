@@ -70,6 +70,12 @@ pub spec fn Ledger.units_after(self, recipient: Int, given: Int?, taken: Int?) -
   traded(holding.units, contents_of(@request, given), contents_of(@request, taken))
 }
 
+// What a recipient would have with some more packs of one type.
+pub spec fn Ledger.units_with(self, recipient: Int, pack: Int, count: Int) -> [Int] {
+  holding = @holdings.get(recipient) else return []
+  traded(holding.units, [], contents_of(@request, pack).map(units => units * count))
+}
+
 spec fn contents_of(request: Request, pack: Int?) -> [Int] {
   index = pack else return []
   pack_type = request.packs.get(index) else return []

@@ -102,6 +102,18 @@ pub proof fn packed_after_adding(
   }
 }
 
+// More packs hold more units, by at least those in the extra packs of any one type.
+pub proof fn packed_grows(types: [PackType], fewer: [Int], more: [Int], kind: Int) {
+  require every pack in 0..types.size { at(fewer, pack) <= at(more, pack) }
+  claim packed(types, fewer, kind) <= packed(types, more, kind)
+  claim every pack, pack_type in types {
+    packed(types, fewer, kind) + (at(more, pack) - at(fewer, pack)) * at(pack_type.contents, kind)
+      <= packed(types, more, kind)
+  }
+
+  if types.size > 0 { packed_grows(types[..types.size - 1], fewer, more, kind) }
+}
+
 pub proof fn surplus_at_most(needs: [Need], lower: [Int], higher: [Int]) {
   require every kind, need in needs { at(lower, kind) <= max(at(higher, kind), need.units) }
   claim total_surplus(needs, lower) <= total_surplus(needs, higher)
