@@ -4,10 +4,12 @@ pub module
 
 import ./src/draft_rules { is_finished_draft, portions_come_second }
 import ./src/exchanges
+import ./src/fitted_plans
 import ./src/fitting
 import ./src/ledger {
   Ledger, filling_leaves_none_to_save, giving_makes_no_need, hurting_nobody_keeps_total,
 }
+import ./src/loose_rules { is_finished }
 import ./src/loose_units
 import ./src/market { Market }
 import ./src/packing
@@ -59,6 +61,9 @@ pub fn share_out(request: Request, opening: Opening = :last_resort) -> Plan fail
     }
   }
 
+  claim if succeeds and opening is :to_fit { promises.makes_no_surplus_from_pool(request, result) }
+  claim if succeeds and opening is :to_fit { promises.shares_pool_in_turn(request, result) }
+
   requests.check(request)
 
   ledger = match opening {
@@ -71,6 +76,9 @@ pub fn share_out(request: Request, opening: Opening = :last_resort) -> Plan fail
 
 fn open_as_last_resort(request: Request) -> Ledger {
   proved require request.is_aligned() and request.is_small_enough()
+  claim terminates
+  claim never panics
+  claim identical(result.request, request) and is_finished(result)
 
   var ledger = Ledger(request)
   place_whole_packs(edit ledger)
@@ -83,10 +91,15 @@ fn open_as_last_resort(request: Request) -> Ledger {
 
 fn open_to_fit(request: Request) -> Ledger {
   proved require request.is_aligned() and request.is_small_enough()
+  claim terminates
+  claim never panics
+  claim identical(result.request, request) and is_finished(result)
+  claim every kind in 0..request.kinds.size { fitted_plans.shares_pool_fairly(result, kind) }
 
   draft = draft_of(request)
   var ledger = Ledger(request)
   packing.carry_out(edit ledger, draft)
+  proof fitted_plans.keeps_the_rules(ledger, draft)
   ledger
 }
 

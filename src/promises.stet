@@ -132,6 +132,37 @@ pub spec fn shares_loose_units_fairly(request: Request, plan: Plan) -> Bool {
   }
 }
 
+// Nobody gets a unit from the pool, loose or in a whole pack, and ends with a surplus of that kind.
+pub spec fn makes_no_surplus_from_pool(request: Request, plan: Plan) -> Bool {
+  every kind in 0..request.kinds.size {
+    every given in plan.shipments {
+      if rules.from_pool(request, given.packs, given.loose, kind) > 0 {
+        at(given.surplus, kind) == 0
+      }
+    }
+  }
+}
+
+// Without its last unit of a kind from the pool, loose or in a whole pack, a recipient would be in
+// line before all who still go short.
+pub spec fn shares_pool_in_turn(request: Request, plan: Plan) -> Bool {
+  every kind in 0..request.kinds.size {
+    every one, given in plan.shipments {
+      every other, waiting in plan.shipments {
+        need = rules.need_of(request, one, kind)
+        other_need = rules.need_of(request, other, kind)
+        if rules.from_pool(request, given.packs, given.loose, kind) > 0
+            and rules.goes_short(other_need, at(waiting.units, kind)) {
+          rules.is_first_in_line(
+            (one, need, at(given.units, kind) - 1),
+            (other, other_need, at(waiting.units, kind)),
+          )
+        }
+      }
+    }
+  }
+}
+
 // The loose units that are left over wouldn't fill any pack that was opened.
 pub spec fn opens_no_pack_in_vain(request: Request, plan: Plan) -> Bool {
   every pack, pack_type in request.packs {

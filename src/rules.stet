@@ -305,6 +305,11 @@ pub spec fn openable(types: [PackType], counts: [Int], kind: Int) -> Int {
     + at(counts, types.size - 1) * yield_of(last, kind)
 }
 
+// The units of one kind that a recipient has from the pool: loose, or in packs that may be opened.
+pub spec fn from_pool(request: Request, packs: [Int], loose: [Int], kind: Int) -> Int {
+  at(loose, kind) + openable(request.packs, packs, kind)
+}
+
 // The units of one kind that can be had by opening one pack.
 pub spec fn yield_of(pack: PackType, kind: Int) -> Int {
   if pack.seal is :may_open { at(pack.contents, kind) } else { 0 }
