@@ -76,10 +76,6 @@ pub proof fn part_of_stock_is_modest(draft: Ledger, units: [Int]) {
   require is_at_most(units, draft.loose_left) and every count in units { count >= 0 }
   claim bounds.is_modest(units)
 
-  prove every kind, count in units { count <= rules.starting_units(draft.request, kind) } by {
-    bounds.packed_at_least(draft.request.packs, draft.packs_left, kind)
-  }
-
   bounds.part_is_modest(draft.request, units)
 }
 

@@ -4,8 +4,7 @@ import ./draft_rules { has_placed_all, is_finished_draft, lacks_nothing }
 import ./ledger { Ledger }
 import ./loose_rules { could_stay_closed, is_finished, is_settled, is_shared_fairly }
 import ./packing_rules {
-  carries_out, has_only_sealed_packs, has_units, holding_more_leaves_fewer, is_twin,
-  leaves_no_more_sealed, sealed_or_openable, sends_sealed_first,
+  carries_out, has_only_sealed_packs, has_units, is_twin, leaves_no_more_sealed, sends_sealed_first,
 }
 import ./requests { Count, Need, PackType, Recipient }
 import ./rules {
@@ -81,9 +80,7 @@ proof fn pool_is_in_portions(ledger: Ledger, draft: Ledger, kind: Int) {
       <= rules.from_pool(ledger.request, holding.packs, holding.loose, kind)
       <= draft.holdings[who].loose[kind]
   } by {
-    has_only_sealed_packs(draft)
     openable_is_extra(ledger.request.packs, holding.packs, draft.holdings[who].packs, kind)
-    rules.openable_when_none(ledger.request.packs, holding.packs, kind)
   }
 }
 
@@ -140,7 +137,6 @@ proof fn uses_up(ledger: Ledger, draft: Ledger, kind: Int) {
   claim ledger.obtainable(kind) <= 0
 
   types = ledger.request.packs
-  prove has_placed_all(draft) and is_settled(draft, kind)
   prove every pack, count in ledger.packs_left {
     if not ledger.may_open(pack) { draft.packs_left[pack] <= count }
   } by {
@@ -148,11 +144,8 @@ proof fn uses_up(ledger: Ledger, draft: Ledger, kind: Int) {
   }
 
   has_same_units(ledger, draft)
-  has_only_sealed_packs(draft)
   openable_is_extra(types, ledger.packs_left, draft.packs_left, kind)
   rules.openable_when_none(types, draft.packs_left, kind)
-  prove ledger.holdings.sum(holding => at(holding.units, kind))
-    == draft.holdings.sum(holding => at(holding.units, kind))
 }
 
 proof fn adds_no_sealed_pack(ledger: Ledger, draft: Ledger, pack: Int) {
@@ -166,7 +159,6 @@ proof fn adds_no_sealed_pack(ledger: Ledger, draft: Ledger, pack: Int) {
     ledger.holdings[who].packs[pack] == drafted.packs[pack]
   } by {
     extra_pack_fits(ledger, draft, who, pack)
-    prove traded(drafted.units, contents, contents) == drafted.units
     stand_in_would_have_helped(
       ledger.request.recipients[who],
       drafted.units,
@@ -175,8 +167,6 @@ proof fn adds_no_sealed_pack(ledger: Ledger, draft: Ledger, pack: Int) {
       contents,
     )
   }
-
-  holding_more_leaves_fewer(ledger, draft, pack)
 }
 
 proof fn wastes_nothing(ledger: Ledger, draft: Ledger) {
@@ -248,7 +238,6 @@ proof fn leaves_none_to_save(ledger: Ledger, draft: Ledger, who: Int, given: Int
   has_only_sealed_packs(draft)
   extra_pack_fits(ledger, draft, who, given)
   if has_placed_all(draft) {
-    leaves_no_more_sealed(ledger, draft)
     stand_in_would_have_helped(
       recipient,
       drafted.units,
@@ -265,7 +254,6 @@ proof fn leaves_none_to_save(ledger: Ledger, draft: Ledger, who: Int, given: Int
       types[given].contents,
       types[taken].contents,
     )
-    prove is_twin(types, taken, given)
   }
 }
 
@@ -334,13 +322,4 @@ proof fn only_a_twin_does_as_well(
 
   no_kind_gains(needs, units, traded(units, given, taken))
   prove is_at_most(given, taken)
-  no_larger_is_equal(given, taken)
-}
-
-proof fn no_larger_is_equal(lower: [Int], higher: [Int]) {
-  require is_at_most(lower, higher)
-  claim lower.sum() < higher.sum() or lower == higher
-
-  last = lower.size - 1
-  if last >= 0 { no_larger_is_equal(lower[..last], higher[..last]) }
 }

@@ -1,7 +1,7 @@
 // Gives everyone the units that a draft gave them, in whole packs where it can.
 
 import ./draft_rules { is_draft }
-import ./ledger { Ledger, only_changes }
+import ./ledger { Ledger }
 import ./loose_rules { could_stay_closed, has_opened_enough, others_stay, only_moves }
 import ./loose_units
 import ./packing_rules {
@@ -34,8 +34,6 @@ fn send_sealed_packs(edit ledger: Ledger, draft: Ledger) {
   claim follows(ledger, draft) and sends_sealed_first(ledger)
 
   for recipient, holding in draft.holdings {
-    invariant holds_drafted_packs(ledger, draft, recipient, 0)
-
     for pack, count in holding.packs {
       invariant holds_drafted_packs(ledger, draft, recipient, pack)
 
@@ -124,7 +122,7 @@ fn send_rest_loose(edit ledger: Ledger, draft: Ledger) {
   claim carries_out(ledger, draft) and ledger.has_only_filled_since(old ledger)
 
   for kind in 0..ledger.loose_left.size {
-    invariant follows(ledger, draft) and ledger.has_only_filled_since(old ledger)
+    // Everyone has its whole portion of the kinds that are done.
     invariant every done in 0..kind { has_all_of(ledger, draft, done) }
     invariant every later in kind..ledger.loose_left.size { has_opened_enough(ledger, later) }
 

@@ -23,7 +23,7 @@ pub spec fn has_units(contents: [Int]) -> Bool {
   any count in contents { count > 0 }
 }
 
-pub spec fn due(ledger: Ledger, draft: Ledger, recipient: Int, kind: Int) -> Int {
+spec fn due(ledger: Ledger, draft: Ledger, recipient: Int, kind: Int) -> Int {
   holding = ledger.holdings.get(recipient) else return 0
   drafted = draft.holdings.get(recipient) else return 0
   at(drafted.units, kind) - at(holding.units, kind)
@@ -92,7 +92,6 @@ pub proof fn drafted_packs_fit(ledger: Ledger, draft: Ledger, recipient: Int, pa
     ledger.units_with(recipient, pack, count),
   )
 
-  holding_more_leaves_fewer(ledger, draft, pack)
   prove every kind, units in ledger.request.packs[pack].contents {
     units * count <= due(ledger, draft, recipient, kind)
   } by {
@@ -105,26 +104,6 @@ pub proof fn drafted_packs_fit(ledger: Ledger, draft: Ledger, recipient: Int, pa
   }
 
   has_room_within(ledger, draft, recipient, pack, count)
-}
-
-// If everyone holds at least as many of a pack type, any one recipient's extra packs aren't left.
-pub proof fn holding_more_leaves_fewer(fewer: Ledger, more: Ledger, pack: Int) {
-  spec gap = fewer.packs_left[pack] + fewer.opened[pack] - more.packs_left[pack] - more.opened[pack]
-
-  require identical(fewer.request, more.request) and fewer.has_pack(pack)
-  require every who, holding in fewer.holdings {
-    holding.packs[pack] <= more.holdings[who].packs[pack]
-  }
-
-  claim gap >= 0
-  claim every who, holding in fewer.holdings {
-    more.holdings[who].packs[pack] - holding.packs[pack] <= gap
-  }
-
-  extra = range_list(0, more.holdings.size)
-    .map(who => more.holdings[who].packs[pack] - fewer.holdings[who].packs[pack])
-  sum_of_gaps(fewer.holdings, more.holdings, extra, holding => at(holding.packs, pack))
-  prove every who in 0..extra.size { extra[who] <= extra.sum() }
 }
 
 proof fn sum_of_gaps(lower: [Holding], higher: [Holding], gaps: [Int], count: fn(Holding) -> Int) {
@@ -161,9 +140,6 @@ pub proof fn has_room_within(ledger: Ledger, draft: Ledger, recipient: Int, pack
 pub proof fn starts_to_follow(ledger: Ledger, draft: Ledger) {
   require has_opened_all(draft) and holds_drafted_packs(ledger, draft, draft.holdings.size, 0)
   claim follows(ledger, draft) and sends_sealed_first(ledger)
-
-  has_only_sealed_packs(draft)
-  prove every who, holding in ledger.holdings { holding.packs == draft.holdings[who].packs }
 }
 
 pub proof fn has_only_sealed_packs(draft: Ledger) {
@@ -175,6 +151,7 @@ pub proof fn has_only_sealed_packs(draft: Ledger) {
   }
 }
 
+// Giving goods out never lets a pack carry a portion that it couldn't before.
 pub proof fn uses_only_run_out(earlier: Ledger, later: Ledger, draft: Ledger) {
   require later.has_only_given_since(earlier)
   claim every who in 0..later.holdings.size {
@@ -200,7 +177,6 @@ pub proof fn due_is_at_hand(ledger: Ledger, draft: Ledger, kind: Int, counts: [I
 
   prove counts.sum() <= ledger.total_lack(kind)
   sum_of_gaps(ledger.holdings, draft.holdings, counts, holding => at(holding.units, kind))
-  has_only_sealed_packs(draft)
   leaves_no_more_sealed(ledger, draft)
   sealed_or_openable(types, ledger.packs_left, draft.packs_left, kind)
   rules.openable_when_none(types, ledger.packs_left, kind)
@@ -210,13 +186,11 @@ pub proof fn leaves_no_more_sealed(ledger: Ledger, draft: Ledger) {
   require follows(ledger, draft)
   claim every pack, count in ledger.packs_left {
     ledger.may_open(pack) or count <= draft.packs_left[pack]
-  } by {
-    holding_more_leaves_fewer(draft, ledger, pack)
   }
 }
 
 // The units in some packs are in the sealed-only ones, or in the others.
-pub proof fn sealed_or_openable(types: [PackType], counts: [Int], sealed: [Int], kind: Int) {
+proof fn sealed_or_openable(types: [PackType], counts: [Int], sealed: [Int], kind: Int) {
   require every pack, pack_type in types {
     if pack_type.seal is :may_open {
       at(sealed, pack) == 0
