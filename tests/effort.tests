@@ -46,3 +46,15 @@ test "thousands of huge needs share their loose units within the limit" {
   request = request_of([], recipients, [10.pow(16), 10.pow(9)])
   expect_rules(request, share_out(request))
 }
+
+test "opening to fit isn't slowed by the number of packs that may be opened" {
+  var rng = random.new(1)
+  stock = each(10.pow(12), 10.pow(15))
+  packs = List.filled_by(20, index => {
+    contents = List.filled_by(4, _ => Count(rng.below(7)))
+    if index % 4 == 0 { sealed(contents, 500) } else { openable(contents, stock) }
+  })
+
+  request = request_of(packs, List.filled_by(1000, _ => recipient_of(edit rng, 4, 10.pow(12))))
+  expect_rules(request, share_out(request, :to_fit))
+}
