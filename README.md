@@ -42,12 +42,14 @@ A list that goes *by kind* follows the order of `kinds`, and one that goes *by p
 | `PackType` | `name`, `contents` by kind, `stock`, and `seal`, which is `:sealed_only` or `:may_open` |
 | `Recipient` | `name`, `needs` by kind, and `surplus_limit`, for all kinds together, or `none` for no limit. `Recipient(…)`, as above, gives every kind the same penalties |
 | `Need` | `units`, and the `shortage_penalty` and `surplus_penalty` for each unit too few or too many |
+| `Opening` | The optional second argument of `share_out`: `:last_resort`, which is the default, or `:to_fit` |
 | `Plan` | `shipments`, one for each recipient in order. `opened` and `packs_left` by pack type, and `loose_left` by kind |
 | `Shipment` | `recipient` (its name), `packs` by pack type, and `penalty`. By kind: `loose`, `units` (packed and loose together), `shortage` and `surplus` |
 
 `share_out` fails with a `Problem` if a list doesn't have one item for each kind, or if a total is over 10^18: the units in one pack, in stock or needed, or a recipient's penalty for getting nothing.
 
 ## How it decides
+By default, a pack is opened only as a last resort:
 1. **Serving.** The worst-covered recipient gets the pack that lowers its penalty most, again and again, until no pack helps anyone. Coverage is the share of its need that it has, with each unit weighed by its shortage penalty for that kind.
 2. **Exchanges.** Packs that have become useless go back. Recipients trade a pack with the stock, swap with each other, or pass one on and take another from the stock, whenever one gains and nobody loses. A pack that goes back to the stock is offered by step 1 before an exchange may take it. Last, a sealed-only pack from the stock replaces one that may be opened, if it's no larger and does as well. Steps 1 and 2 repeat until nothing changes.
 3. **Loose units** fill the remaining shortages, each kind on its own. Each unit goes to the recipient with the smallest share of its need for that kind. Packs that may be opened are opened as they're needed, starting with the type that would waste least in filling a kind's whole shortage. That rule doesn't always waste least, since it looks at one kind and one pack type at a time.
@@ -56,10 +58,46 @@ The plan is a good one, and not always the best possible. NOTES.md has the tie-b
 
 Time grows with the number of whole packs sent, the number of kinds and the square of the number of pack types. In bench/main.stet, sending 47,000 packs of 10 types to 2,000 recipients took 0.1 s. With 50 types and 20 kinds, 150,000 packs took 3 s, and 1.5 million took 15 s. If thousands of recipients all want the packs that a large one frees, it also grows with the square of their number.
 
+## Opening to fit
+`share_out(request, opening: :to_fit)` shares the units in the packs that may be opened as if they were loose. The plan's form and the refusals are the same. Here's one request, planned both ways:
+
+```stet
+import local/mixedpacks { Opening, PackType, Recipient, Request, share_out }
+
+fn main() {
+  request = Request {
+    kinds: ["pencils"],
+    packs: [PackType { name: "box", contents: [100], stock: 1, seal: :may_open }],
+    recipients: List.filled(3, Recipient("school", [34], shortage_penalty: 2, surplus_penalty: 1)),
+  }
+
+  for opening in Opening.all {
+    plan = share_out(request, opening)
+    pencils = plan.shipments.map(each => each.units[0])
+    Console.print("{opening.name}: pencils {pencils}, opened {plan.opened}")
+  }
+}
+```
+```text
+last_resort: pencils [100, 0, 0], opened [0]
+to_fit: pencils [34, 33, 33], opened [1]
+```
+
+**How to choose.** Keep the default to save labor. Open to fit if you have hands to spare, and don't want units to go out as surplus while others lack them. It usually opens more packs. In a chain of 200 shops with too little stock it opened 270, where the default opened none and sent 421 units as surplus. It doesn't always lower the total of the penalties, so if in doubt, plan both ways and compare.
+
+The *pool* is all the units that are loose, or in packs that may be opened. A recipient *goes short* if it lacks a kind whose shortage penalty is above 0. Each of these steps is done once:
+1. **Sealed packs** are placed by serving and exchanges, as if there were no pool.
+2. **Portions.** The pool is divided as loose units are, counting the sealed packs. What a recipient is given is its *portion*, and the rest is *spare*.
+3. **Needless surplus goes back.** A sealed pack goes back to the stock if spare units can replace all that its recipient would then go short of, and that lowers its penalty. **This step does nothing while anyone goes short of anything,** even of a kind that isn't in the pack, or that nobody stocks.
+4. **Portions travel in whole packs** where those fit, the largest first. This changes nobody's units.
+5. **The rest goes loose,** and packs are opened for it by the same rules as above.
+
+Time doesn't grow with the number of packs that may be opened, so 10^16 of them take well under a second. Sealed packs are still placed one at a time.
+
 ## What's proved
 `share_out` fails exactly in the cases given above. For every other request it returns a plan: it never panics, overflows or loops forever. That doesn't say how long it takes, or that memory won't run out.
 
-These hold for every plan:
+These hold for every plan, whether or not it opens to fit:
 - For every kind, the units shipped and the units remaining add up to the starting stock. For every pack type, so do the packs shipped, opened and left.
 - No recipient's surplus is over its limit.
 - No sealed-only pack is opened.
@@ -74,19 +112,28 @@ These hold for every plan:
 
 None of those says that whole packs are shared evenly. One recipient can end with a surplus while another has nothing, as REVIEWS.md shows.
 
+When opening to fit, that can only happen with sealed-only packs, since these hold too:
+- Nobody gets a unit from the pool, loose or in a whole pack, and ends with a surplus of that kind.
+- Nobody gets a unit from the pool out of turn, in the sense above, even in a whole pack.
+
 These are proved of the steps that lead to a plan:
-- Each pack that step 1 serves goes to the worst covered, by that weighted measure, among those that a pack in stock could help. No other pack in stock that fits its limit would lower its penalty more. Step 2 may move that pack again.
+- Each pack that's served goes to the worst covered, by that weighted measure, among those that a pack in stock could help. No other pack in stock that fits its limit would lower its penalty more. A later step may move that pack again. When opening to fit, only sealed-only packs are served.
 - No round of exchanges raises anyone's penalty.
-- In step 3, the function that chooses the pack type to open follows NOTES.md, with all of its tie-breaks.
+- The function that chooses the pack type to open follows NOTES.md, with all of its tie-breaks.
+- When opening to fit, step 3 gives no pack back while anyone goes short. Each that it gives back lowers its recipient's penalty, and leaves nobody going short. Steps 4 and 5 give everyone exactly the units that steps 1 to 3 decided.
+
+The proofs take Stet's standard library, such as its sort, to work as documented.
 
 ## What's only tested
 These are tested on examples and on generated requests:
-- How step 1 breaks ties, compared with a plain model.
+- How serving breaks ties, compared with a plain model.
 - That no helpful exchange of those three kinds is missed, and that the worst covered gets a scarce one first.
 - That the unit that a kind is counted in doesn't change who gets the packs, tried with a kind that nobody stocks.
 - That a pack that a trade frees is served to the worst covered before an exchange can take it.
-- Which packs step 3 opens, compared with a plain model: the order of the kinds, that it acts on that choice, and how many packs are opened or stay closed after all.
-- That a few large recipients among thousands of small ones, and thousands of huge needs for loose units, are planned within a test's time limit.
+- Which packs are opened, compared with a plain model: the order of the kinds, that it acts on that choice, and how many packs are opened or stay closed after all.
+- When opening to fit, the exact plan, compared with a plain model: that step 1 places what the default would with no pool, that every pack that qualifies goes back, in order, and which whole packs carry each portion.
+- When opening to fit, that each recipient gets the same units as if every pack that may be opened had been given as loose units.
+- That a few large recipients among thousands of small ones, thousands of huge needs for loose units, and huge stocks that are opened to fit, are planned within a test's time limit.
 
 These are tested on examples alone: that a trade uses the stock before another recipient's pack, which `Problem` a refusal gives and its message, that the limit in the code and the claims is 10^18, and the `Recipient(…)` shorthand.
 
