@@ -5,8 +5,8 @@ import ./ledger { Ledger }
 import ./loose_rules { could_stay_closed, has_opened_enough, others_stay, only_moves }
 import ./loose_units
 import ./packing_rules {
-  can_carry, carries_out, follows, has_room_within, is_of_no_use, sends_sealed_first, is_twin,
-  drafted_packs_fit, holds_drafted_packs, starts_to_follow, due_is_at_hand, has_all_of,
+  can_carry, carries_out, drafted_packs_fit, due_is_at_hand, follows, has_all_of, has_room_within,
+  holds_drafted_packs, is_of_no_use, is_twin, sends_sealed_first, starts_to_follow,
   uses_only_run_out,
 }
 import ./requests { Count, PackType, max_total }
