@@ -36,4 +36,5 @@ All of those hold whether or not a request opens to fit. The *pool* is all the u
 - A pack stays closed after all if the loose units that are left over would fill it. Pack types are tried for that in the order listed.
 - When opening to fit, needless sealed packs go back in one pass: the recipients in the order listed, and for each the pack types in the order listed, as many of a type as qualify one after another. Units of a kind whose shortage penalty is 0 aren't replaced.
 - Portions are put in whole packs by pack type: the most units first, then sealed-only ones, and then in the order listed. For each type, the recipients in the order listed get as many as are in stock and fit wholly inside what remains of their portions. A pack that went back may be used, and one with no units is never sent.
- labels, and needn't be different.
+- When packs are opened for the rest of the portions, a unit counts as wasted only if nobody lacks it, just as when they're opened as a last resort. It needn't be in a portion.
+- Names are only labels, and needn't be different.
