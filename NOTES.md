@@ -1,20 +1,21 @@
 # Notes
 ## Open questions about the spec
-None.
+- **What if units on hand already put a recipient over its surplus limit?** SPEC.md says that nobody exceeds its limit, but those units can't be taken away, or get the request refused. For now, its shipment reports the whole surplus, and it gets only goods that add none.
+- **What if units on hand make a surplus or a penalty too large for an Int?** Two spare units at a surplus penalty of `Int.max_value()` do. Units on hand aren't meant to change which requests are refused, but no plan could then keep rules 5 and 9. For now, just those requests are refused. The `Problem` is `:penalty_too_large` even for a surplus, since a new case would stop a caller's `match` from building.
 
 ## Rules that must always hold
-1. No unit is lost or made up. For every kind, what's shipped and what remains add up to the starting stock.
-2. Nobody gets more surplus than their limit.
+1. No unit is lost or made up. For every kind, what's shipped and what remains add up to the starting stock. Units on hand are never shipped, passed to anyone else, or counted in the stock that remains.
+2. Nobody gets more surplus than their limit, counting what they have on hand. One that is over it already gets nothing that adds to its surplus.
 3. A sealed-only pack is never opened.
 4. Nobody gets a pack that doesn't lower their penalty. That's true of the finished plan too: taking any one pack out of a shipment would raise it.
-5. The shortage, surplus and penalty that a plan reports are those of the goods that it ships.
+5. The shortage, surplus and penalty that a plan reports are those of the goods that it ships, together with the units on hand. A shipment's packs, loose units and units are only what is sent.
 6. Nobody goes short while stock that would help them, and that they may have, is left over.
 7. Nobody is worse off than with nothing, and no exchange raises anyone's penalty.
 8. Loose units make no surplus, and no pack is opened that the leftover loose units would fill.
 9. Every request that isn't refused gets a plan, without a panic.
 10. No pack that may be opened is shipped whole, if a sealed-only one that stays in stock has no more units and would do as well in its place.
 
-Scarce goods are also shared by these:
+Scarce goods are also shared by these, where units on hand count toward a share or a coverage, and both are measured against the whole need:
 - Nobody gets a loose unit while another recipient that pays to lack that kind has a smaller share of its need for it.
 - Among those that a pack in stock could help, the worst covered is served first. When opening to fit, that's about the sealed-only packs in its first step.
 
@@ -23,15 +24,17 @@ All of those hold whether or not a request opens to fit. The *pool* is all the u
 - When opening to fit, nobody gets a unit from the pool, loose or in a whole pack, and ends with a surplus of that kind. Nor does it get one while another that pays to lack that kind has a smaller share of its need for it.
 - A request that doesn't ask to open to fit gets exactly the plan that it got before there was a choice, and its program builds unchanged.
 
+A request with nothing on hand gets exactly the plan that it got before units on hand were counted. Its program builds unchanged, unless it takes a `Need` apart field by field.
+
 ## Other rules
-- For serving and exchanges, coverage is the units that a recipient has, surplus left out, divided by those that it needs, with each unit weighed by its shortage penalty. If it needs none by that measure, it's fully covered. A kind that nobody stocks still counts.
+- For serving and exchanges, coverage is the units that a recipient has, on hand or sent, surplus left out, divided by those that it needs, with each unit weighed by its shortage penalty. If it needs none by that measure, it's fully covered. A kind that nobody stocks still counts.
 - Unless a request opens to fit, loose units come last. So a pack that may be opened can go out whole with a surplus, none is held back for opening, and a larger sealed-only pack doesn't go before it.
-- Of two recipients that are equally covered, the one with the higher penalty is served first, and then the one listed first.
+- Of two recipients that are equally covered, the one with the higher penalty is served first, even if that comes from a surplus on hand, and then the one listed first.
 - Of two packs that are equally useful, the one with fewer units is served, then a sealed-only one, and then the one listed first. An exchange takes the first pack type listed that helps and isn't waiting to be offered, and then only rule 10 settles a tie.
 - Of the recipients that want the same exchange, the worst covered gets it first, one pack at a time. A trade uses the stock before another recipient's pack, which may come from any holder that's no worse off for it.
 - A pack that goes back to the stock is offered by serving, worst covered first, before an exchange may take it from there. So it waits until that round of exchanges has ended.
 - A shortage whose penalty is 0 gets no loose units, and no pack is opened for it.
-- Each kind's loose units are shared on their own, along with those in the packs that remain and may be opened. They go exactly as if one at a time, each to the recipient with the smallest share of its need for that kind, counting its whole packs. A tie goes to the higher shortage penalty for that kind, and then to the one listed first.
+- Each kind's loose units are shared on their own, along with those in the packs that remain and may be opened. They go exactly as if one at a time, each to the recipient with the smallest share of its need for that kind, counting its whole packs and its units on hand. A tie goes to the higher shortage penalty for that kind, and then to the one listed first.
 - Packs are opened for each kind in the order listed. Each pack type in stock is judged by the units that nobody would get if it alone filled the whole shortage of that kind, as if there were enough of it. The type with the fewest is opened, then the one with the most of that kind in a pack, and then the one listed first. If it runs out, the choice is made again for what's still short.
 - A pack stays closed after all if the loose units that are left over would fill it. Pack types are tried for that in the order listed.
 - When opening to fit, needless sealed packs go back in one pass: the recipients in the order listed, and for each the pack types in the order listed, as many of a type as qualify one after another. Units of a kind whose shortage penalty is 0 aren't replaced.
