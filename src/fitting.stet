@@ -6,7 +6,7 @@ import ./draft_rules {
 }
 import ./ledger { Ledger, can_be_scored, only_changes }
 import ./loose_units
-import ./requests { Count }
+import ./requests { Count, still_needed }
 import ./rules { at }
 import ./scoring
 
@@ -67,7 +67,7 @@ fn replacement_for(draft: Ledger, recipient: Int, pack: Int) -> List<Count>? {
     }
 
     kept = holding.units[kind] - contents[kind]
-    lack = if need.shortage_penalty > 0 { max(need.units - kept, 0) } else { 0 }
+    lack = if need.shortage_penalty > 0 { max(still_needed(need) - kept, 0) } else { 0 }
     if lack > draft.loose_left[kind] { return none }
     units.push(lack)
   }

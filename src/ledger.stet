@@ -9,8 +9,8 @@ import ./requests { Count, Request, max_total, worst_penalty }
 import ./rules { at, is_within_limit, packed, starting_units, traded }
 import ./scoring { Turn }
 
-// What one recipient has. `packs` goes by pack type, and the others by kind. `units` counts both
-// the loose units and those in the packs.
+// What one recipient is sent. `packs` goes by pack type, and the others by kind. `units` counts
+// both the loose units and those in the packs. Units on hand aren't here, so nothing can move them.
 pub data Holding { packs: List<Count>, loose: List<Count>, units: List<Count> }
 
 pub type Ledger {

@@ -6,7 +6,7 @@ import ./loose_rules {
   is_settled, is_shared_fairly, only_moves, others_stay, supply, unwanted_in, waste_of,
 }
 import ./portions { Claimant, portions_of }
-import ./requests { Count }
+import ./requests { Count, still_needed }
 import ./rules
 
 // Opens packs and sends loose units, until there are none that anyone lacks.
@@ -70,7 +70,7 @@ fn share_kind(edit ledger: Ledger, kind: Int) {
 
   claimants = List.filled_by(ledger.holdings.size, who => Claimant {
     need: ledger.request.recipients[who].needs[kind],
-    held: ledger.holdings[who].units[kind],
+    sent: ledger.holdings[who].units[kind],
   })
 
   send_portions(edit ledger, kind, portions_of(ledger.loose_left[kind], claimants))
@@ -104,7 +104,7 @@ fn lack(ledger: Ledger, recipient: Int, kind: Int) -> Count {
 
   need = ledger.request.recipients[recipient].needs[kind]
   if need.shortage_penalty == 0 { return 0 }
-  max(need.units - ledger.holdings[recipient].units[kind], 0)
+  max(still_needed(need) - ledger.holdings[recipient].units[kind], 0)
 }
 
 pub fn units_lacking(ledger: Ledger) -> List<Int> {

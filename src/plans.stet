@@ -2,10 +2,11 @@
 
 import ./bounds { are_modest, is_modest }
 import ./ledger { Holding, Ledger, can_be_scored }
-import ./requests { Count, Recipient, max_total }
+import ./requests { Count, Recipient, max_total, still_needed, surplus_on_hand }
 import ./rules
 import ./scoring
 
+// The units that the recipient has on hand count only in `shortage`, `surplus` and `penalty`.
 pub data Shipment {
   recipient: Text,
   packs: List<Count>,     // Whole packs, by pack type.
@@ -66,8 +67,13 @@ fn shipment_of(recipient: Recipient, holding: Holding) -> Shipment {
     packs: holding.packs,
     loose: holding.loose,
     units,
-    shortage: List.filled_by(needs.size, kind => Count(max(needs[kind].units - units[kind], 0))),
-    surplus: List.filled_by(needs.size, kind => Count(max(units[kind] - needs[kind].units, 0))),
+    shortage: List.filled_by(
+      needs.size,
+      kind => Count(max(still_needed(needs[kind]) - units[kind], 0)),
+    ),
+    surplus: List.filled_by(needs.size, kind => {
+      Count(max(units[kind] - still_needed(needs[kind]), 0) + surplus_on_hand(needs[kind]))
+    }),
     penalty: Int(scoring.penalty(needs, units)),
   }
 }

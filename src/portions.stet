@@ -2,12 +2,12 @@
 // recipient.
 
 import ./queue { Queue }
-import ./requests { Count, Need }
+import ./requests { Count, Need, still_needed }
 import ./rules { at }
 import ./scoring { Positive, Turn, goes_before }
 
-// What a recipient needs of the kind, and how many units of it it already has.
-pub data Claimant { need: Need, held: Count }
+// What a recipient needs of the kind, and how many units of it are already in its shipment.
+pub data Claimant { need: Need, sent: Count }
 
 // A share of a need: `part` in `whole`.
 data Level { part: Count, whole: Positive } where part <= whole
@@ -99,7 +99,7 @@ fn Claimant.units_to_reach(self, level: Level) -> Count {
 
   if @need.shortage_penalty == 0 { return 0 }
   due = @need.units.mul_div(level.part, level.whole, :ceiling) else never
-  max(due - @held, 0)
+  if due <= @need.on_hand { 0 } else { max(due - @need.on_hand - @sent, 0) }
 }
 
 // Its place in the queue once it has a portion, or none if it then wants no more.
@@ -111,12 +111,13 @@ fn Claimant.turn(self, recipient: Int, portion: Count) -> Turn? {
     not @wants_more(portion)
   }
 
-  if @need.shortage_penalty == 0 or portion >= @need.units - @held { return none }
-  Turn { recipient, covered: @held + portion, needed: @need.units, penalty: @need.shortage_penalty }
+  if @need.shortage_penalty == 0 or portion >= still_needed(@need) - @sent { return none }
+  covered = @need.on_hand + @sent + portion
+  Turn { recipient, covered, needed: @need.units, penalty: @need.shortage_penalty }
 }
 
 pub spec fn Claimant.wants_more(self, portion: Int) -> Bool {
-  rules.goes_short(@need, @held + portion)
+  rules.goes_short(@need, @sent + portion)
 }
 
 // Whether each recipient has a portion, every unit of which lowers its penalty.
@@ -132,8 +133,8 @@ pub spec fn are_fair(claimants: [Claimant], portions: [Int]) -> Bool {
     every other, waiting in claimants {
       if at(portions, one) > 0 and waiting.wants_more(at(portions, other)) {
         rules.is_first_in_line(
-          (one, given.need, given.held + at(portions, one) - 1),
-          (other, waiting.need, waiting.held + at(portions, other)),
+          (one, given.need, given.sent + at(portions, one) - 1),
+          (other, waiting.need, waiting.sent + at(portions, other)),
         )
       }
     }
@@ -143,8 +144,8 @@ pub spec fn are_fair(claimants: [Claimant], portions: [Int]) -> Bool {
 // Whether a portion raises it to a level, and one unit fewer wouldn't.
 spec fn Claimant.just_reaches(self, level: Level, portion: Int) -> Bool {
   due = @need.units * level.part
-  (not @wants_more(portion) or due <= (@held + portion) * level.whole)
-    and (portion == 0 or (@wants_more(portion - 1) and (@held + portion - 1) * level.whole < due))
+  (not @wants_more(portion) or due <= (@sent + portion) * level.whole)
+    and (portion == 0 or (@wants_more(portion - 1) and (@sent + portion - 1) * level.whole < due))
 }
 
 spec fn cost_of(claimants: [Claimant], level: Level) -> Int {
@@ -153,7 +154,7 @@ spec fn cost_of(claimants: [Claimant], level: Level) -> Int {
 
 spec fn Claimant.has_turn(self, turn: Turn, portion: Int) -> Bool {
   @wants_more(portion)
-    and turn.covered == @held + portion
+    and turn.covered == @need.on_hand + @sent + portion
     and turn.needed == @need.units
     and turn.penalty == @need.shortage_penalty
 }
@@ -177,8 +178,8 @@ spec fn is_next(claimants: [Claimant], portions: [Int], who: Int) -> Bool {
   claimants.get(who) is some(next) and every other, waiting in claimants {
     if waiting.wants_more(at(portions, other)) {
       rules.is_first_in_line(
-        (who, next.need, next.held + at(portions, who)),
-        (other, waiting.need, waiting.held + at(portions, other)),
+        (who, next.need, next.sent + at(portions, who)),
+        (other, waiting.need, waiting.sent + at(portions, other)),
       )
     }
   }

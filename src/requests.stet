@@ -11,8 +11,9 @@ pub type Seal = sealed_only | may_open
 // `contents` has the units of each kind in one pack, and `stock` is the number of packs.
 pub data PackType { name: Text, contents: List<Count>, stock: Count, seal: Seal }
 
-// What a recipient needs of one kind, and what each unit too few or too many costs it.
-pub data Need { units: Count, shortage_penalty: Count, surplus_penalty: Count }
+// What a recipient needs of one kind, and what each unit too few or too many costs it. `units` is
+// the whole need, and `on_hand` is the units that it already has, which count toward that.
+pub data Need { units: Count, shortage_penalty: Count, surplus_penalty: Count, on_hand: Count = 0 }
 
 // `surplus_limit` is the most surplus units that it accepts, of all kinds together, or none if it
 // accepts any number.
@@ -69,6 +70,11 @@ pub fn Recipient.new(
     surplus_limit,
   }
 }
+
+// These two are a recipient's shortage and surplus of a kind if it's sent nothing.
+pub fn still_needed(need: Need) -> Count { max(need.units - need.on_hand, 0) }
+
+pub fn surplus_on_hand(need: Need) -> Count { max(need.on_hand - need.units, 0) }
 
 // Whether each list that goes by kind has an item for every kind.
 pub spec fn Request.is_aligned(self) -> Bool {

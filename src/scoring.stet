@@ -1,12 +1,14 @@
 // Measures how well some units suit a recipient. Every list here has one item for each kind.
+// The units are only those that it's sent, since each need says what it has on hand.
 
 import ./bounds { are_modest, is_modest }
-import ./requests { Need, Recipient, max_total, worst_penalty }
+import ./requests { Need, Recipient, max_total, still_needed, surplus_on_hand, worst_penalty }
 import ./rules
 
 // No penalty for one unit is above this.
 const top_rate = Int.max_value()
 
+// Leaves out the penalty for the surplus on hand, which no shipment can change.
 // Returns an i128, since the surplus penalty of a pack that's only being considered has no limit.
 fn penalty_for(need: Need, units: Int) -> i128 {
   proved require need.units <= max_total and -max_total <= units <= 2 * max_total
@@ -14,7 +16,7 @@ fn penalty_for(need: Need, units: Int) -> i128 {
   claim result == rules.penalty_of(need, units)
   claim 0 <= result <= (need.units + max(units, -units)) * top_rate
 
-  excess = units - need.units
+  excess = units - still_needed(need)
   rate = if excess < 0 { -need.shortage_penalty } else { need.surplus_penalty }
   i128(excess) * rate
 }
@@ -28,7 +30,7 @@ pub fn penalty(needs: [Need], units: [Int]) -> i128 {
   for kind, need in needs {
     invariant total <= (needs[..kind].sum(each => each.units) + units[..kind].sum()) * top_rate
 
-    total += penalty_for(need, units[kind])
+    total += penalty_for(need, units[kind]) + i128(surplus_on_hand(need)) * need.surplus_penalty
   }
 
   total
@@ -62,13 +64,28 @@ pub fn gain(recipient: Recipient, units: [Int], given_back: [Int], taken: [Int])
       ) * top_rate
 
     held = units[kind] - given_back[kind] + taken[kind]
-    surplus += max(held - need.units, 0)
+    surplus += max(held - still_needed(need), 0)
     if held != units[kind] {
       fall += penalty_for(need, units[kind]) - penalty_for(need, held)
     }
   }
 
-  if recipient.surplus_limit is some(limit) and surplus > limit { none } else { fall }
+  if has_room_for(recipient, surplus) { fall } else { none }
+}
+
+// Whether a recipient accepts a shipment that adds this much to the surplus that it has on hand.
+// One that adds none is always accepted, even if the units on hand are over the limit.
+fn has_room_for(recipient: Recipient, added: Int) -> Bool {
+  limit = recipient.surplus_limit else return true
+  if added == 0 { return true }
+
+  var room = limit - added
+  for need in recipient.needs {
+    if room < 0 { return false }
+    room -= surplus_on_hand(need)
+  }
+
+  room >= 0
 }
 
 // A recipient's place in the queue. Its share of its need is `covered` in `needed`.
@@ -93,7 +110,7 @@ pub fn Turn.new(recipient: Int, needs: [Need], units: [Int]) -> Turn {
     invariant 0 <= covered <= needed and needed == worst_penalty(needs[..kind])
     invariant covered == rules.total_covered(needs[..kind], units)
 
-    covered += min(units[kind], need.units) * need.shortage_penalty
+    covered += (need.units - max(still_needed(need) - units[kind], 0)) * need.shortage_penalty
     needed += need.units * need.shortage_penalty
   }
 

@@ -16,6 +16,12 @@ pub fn needing(needs: [Count], surplus_limit: Count? = none) -> Recipient {
   Recipient("shop", needs, 2, 1, surplus_limit)
 }
 
+// The same recipient, with these units on hand.
+pub fn having(take recipient: Recipient, on_hand: [Count]) -> Recipient {
+  for kind, count in on_hand { recipient.needs[kind].on_hand = count }
+  recipient
+}
+
 // It needs grams of rice, and vaccines that each cost 100 times as much to lack.
 pub fn small_clinic() -> Recipient {
   rice = Need { units: 50_000, shortage_penalty: 1, surplus_penalty: 1 }
