@@ -4,15 +4,17 @@ import mixedpacks { Count, Plan, Request, share_out }
 import random
 import ./fitting_model { Sharing, fitted, pooled }
 import ./loose_model { topped_up }
-import ./model { ints, plus, units_in }
+import ./model { ints, owned, plus, units_in }
 import ./rules { expect_rules }
-import ./samples { loose_request, small_requests, well_stocked_request }
+import ./samples { loose_request, small_requests, well_stocked_request, with_units_on_hand }
 
 fn requests_of(seed: u64) -> List<Request> {
   var rng = random.new(seed)
   small_requests(seed)
     + List.filled_by(10, _ => loose_request(edit rng, 2))
     + List.filled_by(30, _ => well_stocked_request(edit rng))
+    + List.filled_by(5, _ => with_units_on_hand(loose_request(edit rng, 2), edit rng))
+    + List.filled_by(15, _ => with_units_on_hand(well_stocked_request(edit rng), edit rng))
 }
 
 // The packs that each recipient gets if it doesn't ask to open to fit, and there's no pool.
@@ -69,12 +71,13 @@ test "the pool makes no surplus, and none of it goes out of turn" (seed: u64) {
 }
 
 fn expect_deserved(request: Request, plan: Plan, who: Int, kind: Int) {
+  recipient = request.recipients[who]
   given = plan.shipments[who]
   expect given.surplus[kind] == 0
   for other, waiting in plan.shipments {
     need = request.recipients[other].needs[kind]
     if waiting.shortage[kind] == 0 or need.shortage_penalty == 0 { continue }
-    expect (given.units[kind] - 1) * need.units
-      <= waiting.units[kind] * request.recipients[who].needs[kind].units
+    expect (owned(recipient, given.units, kind) - 1) * need.units
+      <= owned(request.recipients[other], waiting.units, kind) * recipient.needs[kind].units
   }
 }

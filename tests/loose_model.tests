@@ -2,9 +2,9 @@
 // and calls none of the package's code.
 
 import mixedpacks { Request }
-import ./model { plus, shortage, units_in }
+import ./model { owned, plus, shortage, units_in }
 
-// `units` is all that each recipient has, by kind.
+// `units` is all that each recipient is sent, by kind.
 pub data Goods {
   units: List<List<Int>>,
   packs_left: List<Int>,
@@ -48,7 +48,8 @@ fn next_recipient(request: Request, goods: Goods, kind: Int) -> Int? {
     .filter(who => wanted_by(request, goods, who)[kind] > 0)
     .min_by(who => {
       need = request.recipients[who].needs[kind]
-      (F64(goods.units[who][kind]) / F64(need.units), -need.shortage_penalty)
+      units = owned(request.recipients[who], goods.units[who], kind)
+      (F64(units) / F64(need.units), -need.shortage_penalty)
     })
 }
 

@@ -1,9 +1,10 @@
 import mixedpacks { Count, Need, Recipient, Request, share_out }
 import random
 import ./loose_model { Goods, topped_up }
-import ./model { ints }
+import ./model { ints, owned }
 import ./samples {
   loose_request, needing, openable, request_of, sealed, small_clinic, small_requests,
+  with_units_on_hand,
 }
 
 fn loose_sent(request: Request) -> List<List<Count>> {
@@ -218,13 +219,19 @@ fn uneven_request(edit rng: random.Rng) -> Request {
 test "nobody gets a loose unit while another has a smaller share of that kind" (seed: u64) {
   var rng = random.new(seed)
   request = uneven_request(edit rng)
+  expect_loose_in_turn(request)
+  expect_loose_in_turn(with_units_on_hand(request, edit rng))
+}
+
+fn expect_loose_in_turn(request: Request) {
   shipments = share_out(request).shipments
   for one, given in shipments {
     for other, waiting in shipments {
       for kind, need in request.recipients[other].needs {
         if given.loose[kind] == 0 or need.shortage_penalty == 0 { continue }
-        expect i128(given.units[kind] - 1) * need.units
-          <= i128(waiting.units[kind]) * request.recipients[one].needs[kind].units
+        expect i128(owned(request.recipients[one], given.units, kind) - 1) * need.units
+          <= i128(owned(request.recipients[other], waiting.units, kind))
+            * request.recipients[one].needs[kind].units
       }
     }
   }
@@ -235,6 +242,9 @@ test "loose units agree with the plain model" (seed: u64) {
 
   var rng = random.new(seed)
   for _ in 0..20 { expect_as_modeled(loose_request(edit rng, 1)) }
+  for _ in 0..10 {
+    expect_as_modeled(with_units_on_hand(loose_request(edit rng, 2), edit rng))
+  }
 }
 
 test "thousands of loose units agree with the plain model" {

@@ -15,12 +15,21 @@ pub fn plus(units: [Int], more: [Int], times: Int = 1) -> List<Int> {
   List.filled_by(units.size, kind => units[kind] + more[kind] * times)
 }
 
+// All that a recipient has of a kind once it's sent some units.
+pub fn owned(recipient: Recipient, units: [Int], kind: Int) -> Int {
+  recipient.needs[kind].on_hand + units[kind]
+}
+
 pub fn shortage(recipient: Recipient, units: [Int]) -> List<Int> {
-  List.filled_by(units.size, kind => max(recipient.needs[kind].units - units[kind], 0))
+  List.filled_by(units.size, kind => {
+    max(recipient.needs[kind].units - owned(recipient, units, kind), 0)
+  })
 }
 
 pub fn surplus(recipient: Recipient, units: [Int]) -> List<Int> {
-  List.filled_by(units.size, kind => max(units[kind] - recipient.needs[kind].units, 0))
+  List.filled_by(units.size, kind => {
+    max(owned(recipient, units, kind) - recipient.needs[kind].units, 0)
+  })
 }
 
 pub fn penalty(recipient: Recipient, units: [Int]) -> i128 {
@@ -38,7 +47,8 @@ pub fn penalty(recipient: Recipient, units: [Int]) -> i128 {
 
 pub fn fits(recipient: Recipient, units: [Int]) -> Bool {
   limit = recipient.surplus_limit else return true
-  surplus(recipient, units).sum() <= limit
+  extra = surplus(recipient, units)
+  extra.sum() <= limit or extra == surplus(recipient, List.filled(units.size, 0))
 }
 
 pub fn is_better(recipient: Recipient, before: [Int], after: [Int]) -> Bool {

@@ -1,10 +1,13 @@
 // Recipients that already have some units.
 
 import mixedpacks { Count, Need, Opening, Plan, Recipient, Request, share_out }
+import ./rules { expect_rules }
 import ./samples { having, needing, openable, request_of, sealed }
 
 fn planned(request: Request, opening: Opening = :last_resort) -> Plan {
-  share_out(request, opening)
+  plan = share_out(request, opening)
+  expect_rules(request, plan)
+  plan
 }
 
 fn units_sent(plan: Plan) -> List<List<Count>> { plan.shipments.map(shipment => shipment.units) }

@@ -1,7 +1,7 @@
 // Checks whole plans against the rules in NOTES.md, with the plain model's arithmetic.
 
 import mixedpacks { Plan, Request, share_out }
-import ./model { is_better, penalty, plus, units_in }
+import ./model { is_better, owned, penalty, plus, units_in }
 import ./samples { small_requests }
 
 test "every plan keeps the rules" (seed: u64) {
@@ -81,7 +81,9 @@ fn expect_no_help_left(request: Request, plan: Plan) {
     }
 
     for kind, need in recipient.needs {
-      if units[kind] < need.units and need.shortage_penalty > 0 { expect obtainable[kind] == 0 }
+      if owned(recipient, units, kind) < need.units and need.shortage_penalty > 0 {
+        expect obtainable[kind] == 0
+      }
     }
   }
 }

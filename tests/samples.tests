@@ -62,6 +62,19 @@ pub fn small_request(edit rng: random.Rng) -> Request {
 pub fn small_requests(seed: u64) -> List<Request> {
   var rng = random.new(seed)
   List.filled_by(40, _ => small_request(edit rng))
+    + List.filled_by(30, _ => with_units_on_hand(small_request(edit rng), edit rng))
+}
+
+// Most needs get some units on hand, and a few get more than they need.
+pub fn with_units_on_hand(take request: Request, edit rng: random.Rng) -> Request {
+  for edit recipient in request.recipients {
+    for edit need in recipient.needs {
+      most = [0, need.units / 2, need.units, 2 * need.units + 2][rng.below(4)]
+      need.on_hand = rng.below(most + 1)
+    }
+  }
+
+  request
 }
 
 // Few whole packs suit these recipients, so most of what they get is loose. `scale` multiplies the
