@@ -71,6 +71,7 @@ pub fn share_out(request: Request, opening: Opening = :last_resort) -> Plan fail
     :to_fit => open_to_fit(request)
   }
 
+  plans.check(ledger)
   plans.plan_of(ledger)
 }
 

@@ -2,7 +2,7 @@
 
 import ./bounds { are_modest, is_modest }
 import ./ledger { Holding, Ledger, can_be_scored }
-import ./requests { Count, Recipient, max_total, still_needed, surplus_on_hand }
+import ./requests { Count, Need, Problem, Recipient, still_needed, surplus_on_hand }
 import ./rules
 import ./scoring
 
@@ -24,8 +24,40 @@ pub data Plan {
   loose_left: List<Count>,    // Loose units that stay in stock, by kind.
 }
 
+// Refuses a plan if units on hand give it a surplus or a penalty that doesn't fit in an Int. That
+// depends on what's sent, so checking it with the request would refuse some that do have a plan.
+pub fn check(ledger: Ledger) fails Problem {
+  claim never panics
+  claim succeeds == can_report_all(ledger)
+
+  for who, recipient in ledger.request.recipients {
+    proof can_be_scored(ledger, who)
+    if not can_report(recipient.needs, ledger.holdings[who].units) {
+      fail :penalty_too_large(recipient.name)
+    }
+  }
+}
+
+fn can_report(needs: [Need], units: [Count]) -> Bool {
+  proved require are_modest(needs) and is_modest(units) and units.size == needs.size
+  claim never panics
+  claim result == rules.can_report(needs, units)
+
+  for kind, need in needs {
+    if surplus_on_hand(need) > Int.max_value() - units[kind] { return false }
+  }
+
+  scoring.penalty(needs, units) <= Int.max_value()
+}
+
+pub spec fn can_report_all(ledger: Ledger) -> Bool {
+  every who, recipient in ledger.request.recipients {
+    rules.can_report(recipient.needs, ledger.holdings[who].units)
+  }
+}
+
 pub fn plan_of(ledger: Ledger) -> Plan {
-  proved require every who in 0..ledger.holdings.size { ledger.penalty(who) <= max_total }
+  proved require can_report_all(ledger)
   claim never panics
   claim result.opened == ledger.opened and result.packs_left == ledger.packs_left
   claim result.loose_left == ledger.loose_left and result.shipments.size == ledger.holdings.size
@@ -56,7 +88,7 @@ pub fn plan_of(ledger: Ledger) -> Plan {
 fn shipment_of(recipient: Recipient, holding: Holding) -> Shipment {
   proved require are_modest(recipient.needs) and is_modest(holding.units)
   proved require holding.units.size == recipient.needs.size
-  proved require rules.total_penalty(recipient.needs, holding.units) <= max_total
+  proved require rules.can_report(recipient.needs, holding.units)
   claim never panics
   claim describes(result, recipient, holding)
 

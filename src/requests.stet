@@ -33,6 +33,7 @@ pub data Request {
 pub type Opening = last_resort | to_fit
 
 // Why a request was refused. A Text is the name of the pack type or the recipient that's at fault.
+// `penalty_too_large` also stands for units on hand that make a surplus too large to report.
 pub type Problem =
   | contents_mismatch(Text)
   | needs_mismatch(Text)
@@ -84,7 +85,9 @@ pub spec fn Request.is_aligned(self) -> Bool {
 }
 
 pub spec fn Request.is_small_enough(self) -> Bool {
-  is_stock_small_enough(self) and are_needs_small_enough(@recipients)
+  is_stock_small_enough(self)
+    and are_needs_small_enough(@recipients)
+    and every recipient in @recipients { least_penalty(recipient.needs) <= Int.max_value() }
 }
 
 spec fn is_stock_small_enough(request: Request) -> Bool {
@@ -103,9 +106,14 @@ spec fn units_needed(recipients: [Recipient]) -> Int {
   recipients.sum(recipient => recipient.needs.sum(need => need.units))
 }
 
-// A recipient's penalty if it gets nothing.
+// A recipient's penalty if it had no units at all.
 pub spec fn worst_penalty(needs: [Need]) -> Int {
   needs.sum(need => need.units * need.shortage_penalty)
+}
+
+// The penalty for a recipient's surplus on hand, which no shipment can lower.
+pub spec fn least_penalty(needs: [Need]) -> Int {
+  needs.sum(need => max(need.on_hand - need.units, 0) * need.surplus_penalty)
 }
 
 // Refuses a request whose lists don't line up, or whose totals could overflow.
@@ -115,6 +123,7 @@ pub fn check(request: Request) fails Problem {
   check_alignment(request)
   check_stock(request)
   check_needs(request.recipients)
+  for recipient in request.recipients { check_surplus_on_hand(recipient) }
 }
 
 fn check_alignment(request: Request) fails Problem {
@@ -144,7 +153,7 @@ fn check_stock(request: Request) fails Problem {
   }
 }
 
-// No recipient's penalty ever goes above the one for getting nothing, so that's the one to limit.
+// But for a surplus on hand, no recipient's penalty ever goes above the one for having nothing.
 fn check_needs(recipients: [Recipient]) fails Problem {
   claim succeeds == are_needs_small_enough(recipients)
 
@@ -161,6 +170,19 @@ fn check_needs(recipients: [Recipient]) fails Problem {
       penalty = add_to_total(penalty, need.units, need.shortage_penalty)
         else fail :penalty_too_large(recipient.name)
     }
+  }
+}
+
+// No plan could report a penalty that doesn't fit in an Int, and working one out could overflow.
+fn check_surplus_on_hand(recipient: Recipient) fails Problem {
+  claim succeeds == (least_penalty(recipient.needs) <= Int.max_value())
+
+  var penalty = 0
+  for kind, need in recipient.needs {
+    invariant penalty == least_penalty(recipient.needs[..kind])
+
+    penalty = Int.of(i128(surplus_on_hand(need)) * need.surplus_penalty + penalty)
+      else fail :penalty_too_large(recipient.name)
   }
 }
 

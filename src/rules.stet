@@ -58,6 +58,12 @@ pub spec fn is_within_limit(recipient: Recipient, units: [Int]) -> Bool {
   }
 }
 
+// Whether a recipient's penalty, and its surplus of each kind, fit in an Int.
+pub spec fn can_report(needs: [Need], units: [Int]) -> Bool {
+  total_penalty(needs, units) <= Int.max_value()
+    and every kind, need in needs { surplus_of(need, at(units, kind)) <= Int.max_value() }
+}
+
 // The units of one kind that are inside some packs. `counts` goes by pack type.
 pub spec fn packed(types: [PackType], counts: [Int], kind: Int) -> Int {
   last = types.last() else return 0

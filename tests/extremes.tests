@@ -2,8 +2,9 @@
 
 import mixedpacks { Count, Need, Opening, PackType, Recipient, Request, share_out }
 import random
+import ./model
 import ./rules { expect_rules }
-import ./samples { needing, openable, request_of, sealed }
+import ./samples { having, needing, openable, request_of, sealed, with_units_on_hand }
 
 const largest = 1_000_000_000_000_000_000
 
@@ -31,6 +32,46 @@ test "a surplus whose penalty wouldn't fit in an Int is still weighed" {
 test "a waste that wouldn't fit in an Int is still weighed" {
   packs = [openable([1, largest / 4], 1), openable([1, 1], largest / 4)]
   expect share_out(request_of(packs, [needing([largest / 4, 0], 0)])).opened == [0, largest / 4]
+}
+
+test "units on hand don't count toward the largest totals" {
+  stocked = having(Recipient("stocked", [1, 1, 4], 1, 0, 0), [Int.max_value(), Int.max_value(), 1])
+  request = request_of([sealed([1, 1, 1], 1)], [stocked], [largest - 9, 3, 3])
+  shipment = share_out(request, each(Opening.all)).shipments[0]
+  expect shipment.units == [0, 0, 3] and shipment.penalty == 0
+  expect shipment.surplus == [Int.max_value() - 1, Int.max_value() - 1, 0]
+}
+
+test "units on hand don't excuse a need that's too large" {
+  expect share_out(
+    request_of([], [having(needing([largest]), [largest])])
+  ) fails :penalty_too_large("shop")
+  expect share_out(
+    request_of([], [having(needing([largest + 1]), [largest])])
+  ) fails :needs_too_large
+}
+
+test "a penalty for units on hand is refused only if the plan's own wouldn't fit in an Int" {
+  opening = each(Opening.all)
+  strict = Recipient("strict", [1, 5], 1, Int.max_value())
+  plan = share_out(request_of([], [having(strict, [2, 0])], [0, 5]), opening)
+  expect plan.shipments[0].penalty == Int.max_value()
+
+  on_hand: List<Count> = each([2, 0], [3, 5], [2, 6], [Int.max_value(), Int.max_value()])
+  expect share_out(
+    request_of([], [having(strict, on_hand)], [0, 4]),
+    opening,
+  ) fails :penalty_too_large("strict")
+}
+
+test "a surplus is refused only if the plan's own wouldn't fit in an Int" {
+  opening = each(Opening.all)
+  full = having(Recipient("full", [1, 1], 1, 0), [Int.max_value(), 0])
+  plan = share_out(request_of([sealed([1, 1], 9)], [full]), opening)
+  expect plan.shipments[0].surplus == [Int.max_value(), 0]
+  expect share_out(request_of([sealed([2, 1], 9)], [full]), opening) fails :penalty_too_large(
+    "full"
+  )
 }
 
 fn one_of(edit rng: random.Rng, counts: [Count]) -> Count { counts[rng.below(counts.size)] }
@@ -67,6 +108,22 @@ test "plans with huge numbers keep the rules" (seed: u64) {
   for opening in Opening.all { expect_rules(request, share_out(request, opening)) }
 }
 
+test "plans with huge numbers on hand keep the rules, if their penalties fit in an Int" (
+  seed: u64,
+) {
+  var rng = random.new(seed)
+  request = with_units_on_hand(huge_request(edit rng), edit rng)
+  at_fault = request.recipients.filter(who => model.penalty(who, [0, 0]) > Int.max_value())
+  for opening in Opening.all {
+    plan = share_out(request, opening) catch problem {
+      expect at_fault.any(who => problem == :penalty_too_large(who.name))
+      continue
+    }
+
+    expect_rules(request, plan)
+  }
+}
+
 test "a plan for hundreds of recipients keeps the rules, with too little stock or too much" {
   var rng = random.new(7)
   stock = each(150, 600)
@@ -80,5 +137,9 @@ test "a plan for hundreds of recipients keeps the rules, with too little stock o
   })
 
   request = request_of(packs, recipients)
-  for opening in Opening.all { expect_rules(request, share_out(request, opening)) }
+  later = with_units_on_hand(request, edit rng)
+  for opening in Opening.all {
+    expect_rules(request, share_out(request, opening))
+    expect_rules(later, share_out(later, opening))
+  }
 }
