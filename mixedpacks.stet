@@ -36,10 +36,15 @@ pub type Shipment = plans.Shipment
 pub fn share_out(request: Request, opening: Opening = :last_resort) -> Plan fails Problem {
   claim terminates
   claim never panics
-  claim succeeds == (request.is_aligned() and request.is_small_enough())
+  claim if succeeds { request.is_aligned() and request.has_small_totals() }
+  claim if fails and request.is_aligned() and request.has_small_totals() {
+    promises.has_too_much_on_hand(request)
+  }
+
   claim if succeeds { promises.is_complete(request, result) }
   claim if succeeds { promises.loses_no_unit(request, result) }
   claim if succeeds { promises.loses_no_pack(request, result) }
+  claim if succeeds { promises.sends_nobody_over_limit(request, result) }
   claim if succeeds { promises.keeps_seals(request, result) }
   claim if succeeds { promises.leaves_no_helpful_pack(request, result) }
   claim if succeeds { promises.leaves_no_helpful_unit(request, result) }

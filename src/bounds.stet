@@ -1,7 +1,7 @@
 // Shows that the numbers in an accepted request are small enough to work with. None of this is
 // compiled.
 
-import ./requests { Need, PackType, Request, max_total }
+import ./requests { Need, PackType, Request, least_penalty, max_total }
 import ./rules { at, packed, starting_units }
 
 pub spec fn is_modest(units: [Int]) -> Bool {
@@ -9,7 +9,9 @@ pub spec fn is_modest(units: [Int]) -> Bool {
 }
 
 pub spec fn are_modest(needs: [Need]) -> Bool {
-  (every need in needs { need.units <= max_total }) and needs.sum(need => need.units) <= max_total
+  (every need in needs { need.units <= max_total })
+    and needs.sum(need => need.units) <= max_total
+    and least_penalty(needs) <= Int.max_value()
 }
 
 // Any part of the starting stock is modest.

@@ -107,14 +107,15 @@ pub spec fn shares_pool_fairly(ledger: Ledger, kind: Int) -> Bool {
   every one, given in ledger.holdings {
     need = rules.need_of(ledger.request, one, kind)
     if rules.from_pool(ledger.request, given.packs, given.loose, kind) > 0 {
-      at(given.units, kind) <= need.units and every other, waiting in ledger.holdings {
-        if ledger.goes_short(other, kind) {
-          rules.is_first_in_line(
-            (one, need, at(given.units, kind) - 1),
-            (other, rules.need_of(ledger.request, other, kind), at(waiting.units, kind)),
-          )
+      rules.surplus_of(need, at(given.units, kind)) == 0
+        and every other, waiting in ledger.holdings {
+          if ledger.goes_short(other, kind) {
+            rules.is_first_in_line(
+              (one, need, at(given.units, kind) - 1),
+              (other, rules.need_of(ledger.request, other, kind), at(waiting.units, kind)),
+            )
+          }
         }
-      }
     }
   }
 }

@@ -4,7 +4,7 @@ import ./draft_rules {
   can_replace, has_opened_all, lack_without, lacks_nothing, part_of_stock_is_modest,
   replacing_wastes_nothing,
 }
-import ./ledger { Ledger, can_be_scored, only_changes }
+import ./ledger { Ledger, can_be_scored, has_units_of, only_changes }
 import ./loose_units
 import ./requests { Count, still_needed }
 import ./rules { at }
@@ -58,6 +58,7 @@ fn replacement_for(draft: Ledger, recipient: Int, pack: Int) -> List<Count>? {
   holding = draft.holdings[recipient]
   if holding.packs[pack] == 0 { return none }
 
+  proof has_units_of(draft, recipient, pack)
   who = draft.request.recipients[recipient]
   contents = draft.request.packs[pack].contents
   var units = List<Count>()

@@ -62,7 +62,7 @@ pub fn Ledger.new(request: Request) -> Ledger {
   claim result.has_sent_nothing()
   claim every who, holding in result.holdings {
     (every count in holding.loose { count == 0 })
-      and result.penalty(who) == worst_penalty(request.recipients[who].needs)
+      and result.penalty(who) == rules.starting_penalty(request.recipients[who].needs)
   } by {
     rules.penalty_for_nothing(request.recipients[who].needs, holding.units)
   }
@@ -82,7 +82,7 @@ pub fn Ledger.new(request: Request) -> Ledger {
   }
 
   prove every recipient in request.recipients { is_within_limit(recipient, no_units) } by {
-    rules.no_surplus(recipient.needs, no_units)
+    rules.surplus_for_nothing(recipient.needs, no_units)
   }
 
   Ledger {
@@ -130,7 +130,7 @@ pub fn Ledger.gain_from(self, recipient: Int, pack: Int) -> i128? {
 
 // How far a recipient's penalty would fall without one of its packs.
 pub fn Ledger.gain_without(self, recipient: Int, pack: Int) -> i128? {
-  proved require @has_recipient(recipient) and @has_pack(pack)
+  proved require @holds(recipient, pack)
   claim never panics
   claim result is some(fall) and fall == @fall(recipient, pack, none)
   claim result is some(fall)
@@ -141,6 +141,7 @@ pub fn Ledger.gain_without(self, recipient: Int, pack: Int) -> i128? {
     )
 
   proof can_be_scored(self, recipient)
+  proof has_units_of(self, recipient, pack)
   contents = @request.packs[pack].contents
   who = @request.recipients[recipient]
   units = @holdings[recipient].units
@@ -164,6 +165,7 @@ pub fn Ledger.gain_from_trade(self, recipient: Int, given: Int, taken: Int) -> i
   if holding.packs[given] == 0 { return none }
 
   proof can_be_scored(self, recipient)
+  proof has_units_of(self, recipient, given)
   packs = @request.packs
   scoring.gain(
     @request.recipients[recipient],
@@ -245,12 +247,7 @@ pub fn Ledger.take_back(edit self, recipient: Int, pack: Int) {
     if (old self).has_room(recipient, pack, taken) { @has_room(recipient, none, taken) }
   }
 
-  prove every kind, count in @request.packs[pack].contents {
-    count <= @holdings[recipient].units[kind]
-  } by {
-    bounds.packed_at_least(@request.packs, @holdings[recipient].packs, kind)
-  }
-
+  proof has_units_of(self, recipient, pack)
   edit holding = @holdings[recipient]
   add_packs(@request, edit @packs_left, pack, 1)
   add_packs(@request, edit holding.packs, pack, -1)

@@ -215,9 +215,9 @@ pub spec fn Ledger.has_no_spare_loose(self) -> Bool {
 
 // Whether all that's been sent does its holder good, and nobody is worse off than with nothing.
 pub spec fn Ledger.wastes_nothing(self) -> Bool {
-  @has_no_spares()
-    and @has_no_spare_loose()
-    and every who in 0..@holdings.size { @penalty(who) <= @needed(who) }
+  @has_no_spares() and @has_no_spare_loose() and every who, recipient in @request.recipients {
+    @penalty(who) <= rules.starting_penalty(recipient.needs)
+  }
 }
 
 pub spec fn Ledger.has_sent_nothing(self) -> Bool {
@@ -362,6 +362,16 @@ pub proof fn can_be_scored(ledger: Ledger, recipient: Int) {
   claim every pack in ledger.request.packs { is_modest(pack.contents) }
 
   bounds.part_is_modest(ledger.request, ledger.holdings[recipient].units)
+}
+
+// A recipient has been sent at least the units in any pack that it holds.
+pub proof fn has_units_of(ledger: Ledger, recipient: Int, pack: Int) {
+  require ledger.holds(recipient, pack)
+  claim every kind, count in ledger.request.packs[pack].contents {
+    count <= ledger.holdings[recipient].units[kind]
+  } by {
+    bounds.packed_at_least(ledger.request.packs, ledger.holdings[recipient].packs, kind)
+  }
 }
 
 // The first few recipients lack no more of a kind than all that they need.

@@ -1,8 +1,20 @@
 // What `share_out` claims of every plan. These are the rules in NOTES.md.
 
 import ./plans { Plan, Shipment }
-import ./requests { Recipient, Request, worst_penalty }
+import ./requests { Recipient, Request }
 import ./rules { at, packed, shortage_of, starting_units, surplus_of, total_penalty, would_help }
+
+// Whether units on hand would make a recipient's penalty too large for an Int if it got nothing, or
+// its surplus of a kind too large if it got the whole stock.
+pub spec fn has_too_much_on_hand(request: Request) -> Bool {
+  any recipient in request.recipients {
+    (any need in recipient.needs { need.on_hand > need.units })
+      and (rules.starting_penalty(recipient.needs) > Int.max_value()
+        or any kind, need in recipient.needs {
+          surplus_of(need, starting_units(request, kind)) > Int.max_value()
+        })
+  }
+}
 
 // Every list in the plan has an item for each recipient, pack type or kind.
 pub spec fn is_complete(request: Request, plan: Plan) -> Bool {
@@ -46,6 +58,18 @@ pub spec fn is_true_report(request: Request, recipient: Recipient, shipment: Shi
         and at(shipment.shortage, kind) == shortage_of(need, units)
         and at(shipment.surplus, kind) == surplus_of(need, units)
     }
+}
+
+// A shipment reports more surplus than its recipient's limit only if it sends no unit of any kind
+// that's in surplus.
+pub spec fn sends_nobody_over_limit(request: Request, plan: Plan) -> Bool {
+  every who, recipient in request.recipients {
+    if plan.shipments.get(who) is some(shipment)
+        and recipient.surplus_limit is some(limit)
+        and shipment.surplus.sum() > limit {
+      every kind, count in shipment.surplus { count == 0 or at(shipment.units, kind) == 0 }
+    }
+  }
 }
 
 pub spec fn keeps_seals(request: Request, plan: Plan) -> Bool {
@@ -100,7 +124,7 @@ pub spec fn saves_openable_packs(request: Request, plan: Plan) -> Bool {
 pub spec fn harms_nobody(request: Request, plan: Plan) -> Bool {
   every who, recipient in request.recipients {
     if plan.shipments.get(who) is some(shipment) {
-      shipment.penalty <= worst_penalty(recipient.needs)
+      shipment.penalty <= rules.starting_penalty(recipient.needs)
     }
   }
 }

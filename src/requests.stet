@@ -84,9 +84,13 @@ pub spec fn Request.is_aligned(self) -> Bool {
     and (@loose.size == 0 or @loose.size == @kinds.size)
 }
 
+// Units on hand play no part in these totals.
+pub spec fn Request.has_small_totals(self) -> Bool {
+  is_stock_small_enough(self) and are_needs_small_enough(@recipients)
+}
+
 pub spec fn Request.is_small_enough(self) -> Bool {
-  is_stock_small_enough(self)
-    and are_needs_small_enough(@recipients)
+  @has_small_totals()
     and every recipient in @recipients { least_penalty(recipient.needs) <= Int.max_value() }
 }
 

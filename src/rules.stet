@@ -1,7 +1,7 @@
 // The terms that the package's claims are written in. None of this is compiled, and none of it
 // calls the code that it judges.
 
-import ./requests { Need, PackType, Recipient, Request, worst_penalty }
+import ./requests { Need, PackType, Recipient, Request }
 
 // An item of a list of counts, where a missing one counts as 0.
 pub spec fn at(counts: [Int], index: Int) -> Int { counts.get(index) else 0 }
@@ -23,9 +23,12 @@ pub spec fn need_of(request: Request, recipient: Int, kind: Int) -> Need {
   who.needs.get(kind) else nothing
 }
 
-pub spec fn shortage_of(need: Need, units: Int) -> Int { max(need.units - units, 0) }
+// All that a recipient has of a kind. Here and below, `units` is only what it's sent.
+pub spec fn owned(need: Need, units: Int) -> Int { need.on_hand + units }
 
-pub spec fn surplus_of(need: Need, units: Int) -> Int { max(units - need.units, 0) }
+pub spec fn shortage_of(need: Need, units: Int) -> Int { max(need.units - owned(need, units), 0) }
+
+pub spec fn surplus_of(need: Need, units: Int) -> Int { max(owned(need, units) - need.units, 0) }
 
 pub spec fn penalty_of(need: Need, units: Int) -> Int {
   shortage_of(need, units) * need.shortage_penalty + surplus_of(need, units) * need.surplus_penalty
@@ -43,6 +46,12 @@ pub spec fn total_surplus(needs: [Need], units: [Int]) -> Int {
   total_surplus(needs[..needs.size - 1], units) + surplus_of(last, at(units, needs.size - 1))
 }
 
+// A recipient's surplus if it's sent nothing.
+pub spec fn least_surplus(needs: [Need]) -> Int { needs.sum(need => surplus_of(need, 0)) }
+
+// A recipient's penalty if it's sent nothing.
+pub spec fn starting_penalty(needs: [Need]) -> Int { needs.sum(need => penalty_of(need, 0)) }
+
 // The units that a recipient has, each weighed by its shortage penalty. Surplus doesn't count.
 pub spec fn total_covered(needs: [Need], units: [Int]) -> Int {
   last = needs.last() else return 0
@@ -50,9 +59,10 @@ pub spec fn total_covered(needs: [Need], units: [Int]) -> Int {
     + (last.units - shortage_of(last, at(units, needs.size - 1))) * last.shortage_penalty
 }
 
+// A recipient whose units on hand are over its limit may keep that surplus, but gets no more.
 pub spec fn is_within_limit(recipient: Recipient, units: [Int]) -> Bool {
   if recipient.surplus_limit is some(limit) {
-    total_surplus(recipient.needs, units) <= limit
+    total_surplus(recipient.needs, units) <= max(limit, least_surplus(recipient.needs))
   } else {
     true
   }
@@ -121,13 +131,16 @@ pub proof fn packed_grows(types: [PackType], fewer: [Int], more: [Int], kind: In
 }
 
 pub proof fn surplus_at_most(needs: [Need], lower: [Int], higher: [Int]) {
-  require every kind, need in needs { at(lower, kind) <= max(at(higher, kind), need.units) }
+  require every kind, need in needs {
+    at(lower, kind) <= max(at(higher, kind), need.units - need.on_hand)
+  }
+
   claim total_surplus(needs, lower) <= total_surplus(needs, higher)
 }
 
-pub proof fn no_surplus(needs: [Need], units: [Int]) {
+pub proof fn surplus_for_nothing(needs: [Need], units: [Int]) {
   require every kind in 0..needs.size { at(units, kind) == 0 }
-  claim total_surplus(needs, units) == 0
+  claim total_surplus(needs, units) == least_surplus(needs)
 }
 
 // Whether a recipient's penalty would be higher without one pack of these contents.
@@ -149,7 +162,8 @@ pub spec fn has_only_useful_packs(
 // Whether the only kinds that have changed are shortages, which have shrunk.
 pub spec fn only_fills(needs: [Need], before: [Int], after: [Int]) -> Bool {
   every kind, need in needs {
-    at(before, kind) == at(after, kind) or at(before, kind) < at(after, kind) <= need.units
+    at(before, kind) == at(after, kind)
+      or at(before, kind) < at(after, kind) <= need.units - need.on_hand
   }
 }
 
@@ -196,7 +210,7 @@ pub proof fn filling_keeps_worth(needs: [Need], before: [Int], after: [Int], con
   require needs.size <= before.size and before.size == after.size
   require every count in contents { count >= 0 }
   require every kind, need in needs {
-    before[kind] == after[kind] or before[kind] < after[kind] <= need.units
+    before[kind] == after[kind] or before[kind] < after[kind] <= need.units - need.on_hand
   }
 
   claim total_penalty(needs, traded(after, contents, [])) - total_penalty(needs, after)
@@ -212,7 +226,7 @@ pub proof fn filling_keeps_worth(needs: [Need], before: [Int], after: [Int], con
 }
 
 proof fn loss_when_short(need: Need, units: Int, lost: Int) {
-  require units <= need.units and lost >= 0
+  require owned(need, units) <= need.units and lost >= 0
   claim penalty_of(need, units - lost) - penalty_of(need, units) == lost * need.shortage_penalty
 }
 
@@ -292,16 +306,16 @@ proof fn penalty_is_convex(need: Need, lower: Int, higher: Int, more: Int) {
 
 // Whether one more unit of a kind would lower a recipient's penalty.
 pub spec fn goes_short(need: Need, units: Int) -> Bool {
-  units < need.units and need.shortage_penalty > 0
+  owned(need, units) < need.units and need.shortage_penalty > 0
 }
 
 // Whether a loose unit would go to one recipient before another. Each is given by its place in the
-// list, its need for the kind and the units of it that it has.
+// list, its need for the kind and the units of it that it's sent.
 pub spec fn is_first_in_line(one: (Int, Need, Int), other: (Int, Need, Int)) -> Bool {
   (place, need, units) = one
   (other_place, other_need, other_units) = other
-  (units * other_need.units, other_need.shortage_penalty, place)
-    <= (other_units * need.units, need.shortage_penalty, other_place)
+  (owned(need, units) * other_need.units, other_need.shortage_penalty, place)
+    <= (owned(other_need, other_units) * need.units, need.shortage_penalty, other_place)
 }
 
 // The units of one kind that are inside those of some packs that may be opened.
@@ -359,7 +373,8 @@ pub proof fn openable_when_none(types: [PackType], counts: [Int], kind: Int) {
 // Whether each kind that a recipient gets loose is one that it pays to lack, and has no surplus of.
 pub spec fn has_only_useful_loose(needs: [Need], loose: [Int], units: [Int]) -> Bool {
   every kind, need in needs {
-    at(loose, kind) == 0 or (need.shortage_penalty > 0 and at(units, kind) <= need.units)
+    at(loose, kind) == 0
+      or (need.shortage_penalty > 0 and owned(need, at(units, kind)) <= need.units)
   }
 }
 
@@ -369,12 +384,13 @@ pub spec fn would_fill(loose: [Int], contents: [Int]) -> Bool {
 
 pub proof fn penalty_for_nothing(needs: [Need], units: [Int]) {
   require every kind in 0..needs.size { at(units, kind) == 0 }
-  claim total_penalty(needs, units) == worst_penalty(needs)
+  claim total_penalty(needs, units) == starting_penalty(needs)
 }
 
 pub proof fn filling_lowers_penalty(needs: [Need], before: [Int], after: [Int]) {
   require every kind, need in needs {
-    at(before, kind) == at(after, kind) or at(before, kind) < at(after, kind) <= need.units
+    at(before, kind) == at(after, kind)
+      or at(before, kind) < at(after, kind) <= need.units - need.on_hand
   }
 
   claim total_penalty(needs, after) <= total_penalty(needs, before)

@@ -2,7 +2,9 @@
 // The units are only those that it's sent, since each need says what it has on hand.
 
 import ./bounds { are_modest, is_modest }
-import ./requests { Need, Recipient, max_total, still_needed, surplus_on_hand, worst_penalty }
+import ./requests {
+  Count, Need, Recipient, least_penalty, max_total, still_needed, surplus_on_hand, worst_penalty,
+}
 import ./rules
 
 // No penalty for one unit is above this.
@@ -11,10 +13,10 @@ const top_rate = Int.max_value()
 // Leaves out the penalty for the surplus on hand, which no shipment can change.
 // Returns an i128, since the surplus penalty of a pack that's only being considered has no limit.
 fn penalty_for(need: Need, units: Int) -> i128 {
-  proved require need.units <= max_total and -max_total <= units <= 2 * max_total
+  proved require need.units <= max_total and 0 <= units <= 2 * max_total
   claim never panics
-  claim result == rules.penalty_of(need, units)
-  claim 0 <= result <= (need.units + max(units, -units)) * top_rate
+  claim result == rules.penalty_of(need, units) - rules.surplus_of(need, 0) * need.surplus_penalty
+  claim 0 <= result <= (need.units + units) * top_rate
 
   excess = units - still_needed(need)
   rate = if excess < 0 { -need.shortage_penalty } else { need.surplus_penalty }
@@ -28,7 +30,9 @@ pub fn penalty(needs: [Need], units: [Int]) -> i128 {
 
   var total: i128 = 0
   for kind, need in needs {
-    invariant total <= (needs[..kind].sum(each => each.units) + units[..kind].sum()) * top_rate
+    invariant total
+      <= (needs[..kind].sum(each => each.units) + units[..kind].sum()) * top_rate
+        + least_penalty(needs[..kind])
 
     total += penalty_for(need, units[kind]) + i128(surplus_on_hand(need)) * need.surplus_penalty
   }
@@ -43,7 +47,7 @@ pub fn gain(recipient: Recipient, units: [Int], given_back: [Int], taken: [Int])
   spec after = rules.traded(units, given_back, taken)
 
   proved require are_modest(needs) and is_modest(units) and units.size == needs.size
-  proved require is_modest(given_back) and given_back.size == needs.size
+  proved require is_modest(given_back) and rules.is_at_most(given_back, units)
   proved require is_modest(taken) and taken.size == needs.size
   claim never panics
   claim (result is not none) == rules.is_within_limit(recipient, after)
@@ -51,12 +55,13 @@ pub fn gain(recipient: Recipient, units: [Int], given_back: [Int], taken: [Int])
     fall == rules.total_penalty(needs, units) - rules.total_penalty(needs, after)
   }
 
-  var fall: i128 = 0, surplus = 0
+  var fall: i128 = 0, added = 0
   for kind, need in recipient.needs {
     invariant fall
       == rules.total_penalty(needs[..kind], units) - rules.total_penalty(needs[..kind], after)
-    invariant surplus == rules.total_surplus(needs[..kind], after)
-    invariant surplus <= units[..kind].sum() + taken[..kind].sum()
+    invariant added
+      == rules.total_surplus(needs[..kind], after) - rules.least_surplus(needs[..kind])
+    invariant 0 <= added <= units[..kind].sum() + taken[..kind].sum()
     invariant max(fall, -fall)
       <= (
         needs[..kind].sum(each => each.units) + units[..kind].sum() + given_back[..kind].sum()
@@ -64,18 +69,27 @@ pub fn gain(recipient: Recipient, units: [Int], given_back: [Int], taken: [Int])
       ) * top_rate
 
     held = units[kind] - given_back[kind] + taken[kind]
-    surplus += max(held - still_needed(need), 0)
+    added += max(held - still_needed(need), 0)
     if held != units[kind] {
       fall += penalty_for(need, units[kind]) - penalty_for(need, held)
     }
   }
 
-  if has_room_for(recipient, surplus) { fall } else { none }
+  if has_room_for(recipient, added) { fall } else { none }
 }
 
 // Whether a recipient accepts a shipment that adds this much to the surplus that it has on hand.
 // One that adds none is always accepted, even if the units on hand are over the limit.
-fn has_room_for(recipient: Recipient, added: Int) -> Bool {
+fn has_room_for(recipient: Recipient, added: Count) -> Bool {
+  claim never panics
+  claim result
+    == (added == 0
+      or if recipient.surplus_limit is some(limit) {
+        added + rules.least_surplus(recipient.needs) <= limit
+      } else {
+        true
+      })
+
   limit = recipient.surplus_limit else return true
   if added == 0 { return true }
 
