@@ -75,7 +75,7 @@ fn replacement_for(draft: Ledger, recipient: Int, pack: Int) -> List<Count>? {
 
   proof can_be_scored(draft, recipient)
   proof part_of_stock_is_modest(draft, units)
-  gain = try scoring.gain(who, holding.units, contents, units)
+  gain = try scoring.gain(who, draft.rooms[recipient], holding.units, contents, units)
   if gain > 0 { units } else { none }
 }
 

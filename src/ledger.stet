@@ -19,6 +19,7 @@ pub type Ledger {
   pub readonly packs_left: List<Count>,
   pub readonly loose_left: List<Count>,
   pub readonly opened: List<Count>,
+  pub readonly rooms: List<Count?>,  // The most surplus that each recipient may be sent.
   no_units: List<Count>,
 }
   claim @request.is_aligned() and @request.is_small_enough()
@@ -26,6 +27,8 @@ pub type Ledger {
   claim @packs_left.size == @request.packs.size and @opened.size == @request.packs.size
   claim @loose_left.size == @request.kinds.size and @no_units.size == @request.kinds.size
   claim every count in @no_units { count == 0 }
+  claim @rooms.size == @request.recipients.size
+  claim every who, room in @rooms { rules.is_room_of(@request.recipients[who], room) }
   claim every holding in @holdings { is_counted(@request, holding) }
 
   // Every pack is with a recipient, opened or in stock.
@@ -91,6 +94,7 @@ pub fn Ledger.new(request: Request) -> Ledger {
     packs_left,
     loose_left: if request.loose.is_empty() { no_units } else { request.loose },
     opened: no_packs,
+    rooms: request.recipients.map(scoring.room_of),
     no_units,
   }
 }
@@ -125,7 +129,8 @@ pub fn Ledger.gain_from(self, recipient: Int, pack: Int) -> i128? {
 
   proof can_be_scored(self, recipient)
   contents = @request.packs[pack].contents
-  scoring.gain(@request.recipients[recipient], @holdings[recipient].units, @no_units, contents)
+  who = @request.recipients[recipient]
+  scoring.gain(who, @rooms[recipient], @holdings[recipient].units, @no_units, contents)
 }
 
 // How far a recipient's penalty would fall without one of its packs.
@@ -146,7 +151,7 @@ pub fn Ledger.gain_without(self, recipient: Int, pack: Int) -> i128? {
   who = @request.recipients[recipient]
   units = @holdings[recipient].units
   proof rules.surplus_at_most(who.needs, traded(units, contents, @no_units), units)
-  scoring.gain(who, units, contents, @no_units)
+  scoring.gain(who, @rooms[recipient], units, contents, @no_units)
 }
 
 // The same for taking one pack in place of another. It's none if the recipient hasn't that other.
@@ -169,6 +174,7 @@ pub fn Ledger.gain_from_trade(self, recipient: Int, given: Int, taken: Int) -> i
   packs = @request.packs
   scoring.gain(
     @request.recipients[recipient],
+    @rooms[recipient],
     holding.units,
     packs[given].contents,
     packs[taken].contents,

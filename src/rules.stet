@@ -1,7 +1,7 @@
 // The terms that the package's claims are written in. None of this is compiled, and none of it
 // calls the code that it judges.
 
-import ./requests { Need, PackType, Recipient, Request }
+import ./requests { Count, Need, PackType, Recipient, Request }
 
 // An item of a list of counts, where a missing one counts as 0.
 pub spec fn at(counts: [Int], index: Int) -> Int { counts.get(index) else 0 }
@@ -66,6 +66,11 @@ pub spec fn is_within_limit(recipient: Recipient, units: [Int]) -> Bool {
   } else {
     true
   }
+}
+
+pub spec fn is_room_of(recipient: Recipient, room: Count?) -> Bool {
+  limit = recipient.surplus_limit else return room is none
+  room is some(most) and most == max(limit - least_surplus(recipient.needs), 0)
 }
 
 // Whether a recipient's penalty, and its surplus of each kind, fit in an Int.

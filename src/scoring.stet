@@ -41,12 +41,20 @@ pub fn penalty(needs: [Need], units: [Int]) -> i128 {
 }
 
 // Returns how far a recipient's penalty would fall if it gave some units back and took others.
-// That's negative if it would rise, and none if the recipient would be over its surplus limit.
-pub fn gain(recipient: Recipient, units: [Int], given_back: [Int], taken: [Int]) -> i128? {
+// That's negative if it would rise, and none if the recipient has no room for the surplus.
+// The room is passed in, since most of a plan's time is spent here.
+pub fn gain(
+  recipient: Recipient,
+  room: Count?,
+  units: [Int],
+  given_back: [Int],
+  taken: [Int],
+) -> i128? {
   spec needs = recipient.needs
   spec after = rules.traded(units, given_back, taken)
 
   proved require are_modest(needs) and is_modest(units) and units.size == needs.size
+  proved require rules.is_room_of(recipient, room)
   proved require is_modest(given_back) and rules.is_at_most(given_back, units)
   proved require is_modest(taken) and taken.size == needs.size
   claim never panics
@@ -75,31 +83,24 @@ pub fn gain(recipient: Recipient, units: [Int], given_back: [Int], taken: [Int])
     }
   }
 
-  if has_room_for(recipient, added) { fall } else { none }
+  if room is some(most) and added > most { none } else { fall }
 }
 
-// Whether a recipient accepts a shipment that adds this much to the surplus that it has on hand.
-// One that adds none is always accepted, even if the units on hand are over the limit.
-fn has_room_for(recipient: Recipient, added: Count) -> Bool {
+// How much a shipment may add to a recipient's surplus on hand, or none if there's no limit. One
+// that's over its limit already has a room of 0, so it still gets what adds no surplus.
+pub fn room_of(recipient: Recipient) -> Count? {
   claim never panics
-  claim result
-    == (added == 0
-      or if recipient.surplus_limit is some(limit) {
-        added + rules.least_surplus(recipient.needs) <= limit
-      } else {
-        true
-      })
+  claim rules.is_room_of(recipient, result)
 
-  limit = recipient.surplus_limit else return true
-  if added == 0 { return true }
+  limit = try recipient.surplus_limit
+  var room = limit
+  for kind, need in recipient.needs {
+    invariant room == max(limit - rules.least_surplus(recipient.needs[..kind]), 0)
 
-  var room = limit - added
-  for need in recipient.needs {
-    if room < 0 { return false }
-    room -= surplus_on_hand(need)
+    room = max(room - surplus_on_hand(need), 0)
   }
 
-  room >= 0
+  room
 }
 
 // A recipient's place in the queue. Its share of its need is `covered` in `needed`.

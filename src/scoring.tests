@@ -6,6 +6,10 @@ fn school(surplus_limit: Int? = none) -> Recipient {
   Recipient { name: "school", needs: [pens, books], surplus_limit }
 }
 
+fn gain_for(recipient: Recipient, units: [Int], given_back: [Int], taken: [Int]) -> i128? {
+  gain(recipient, room_of(recipient), units, given_back, taken)
+}
+
 test "each kind's shortage and surplus has its own penalty" {
   expect penalty(school().needs, [0, 0]) == 4 * 5 + 2 * 7
   expect penalty(school().needs, [4, 2]) == 0
@@ -14,15 +18,15 @@ test "each kind's shortage and surplus has its own penalty" {
 }
 
 test "a gain weighs the shortage that's filled against the surplus that's made" {
-  expect gain(school(), [3, 2], nothing, [1, 1]) == 5 - 3
-  expect gain(school(), [3, 2], nothing, [1, 2]) == 5 - 6
-  expect gain(school(), [6, 0], [3, 0], [1, 2]) == 2 + 14
+  expect gain_for(school(), [3, 2], nothing, [1, 1]) == 5 - 3
+  expect gain_for(school(), [3, 2], nothing, [1, 2]) == 5 - 6
+  expect gain_for(school(), [6, 0], [3, 0], [1, 2]) == 2 + 14
 }
 
 test "the surplus limit is on all kinds together, and may be reached" {
-  expect gain(school(3), [5, 0], nothing, [1, 3]) is not none
-  expect gain(school(2), [5, 0], nothing, [1, 3]) is none
-  expect gain(school(2), [5, 0], [1, 0], [1, 3]) is not none
+  expect gain_for(school(3), [5, 0], nothing, [1, 3]) is not none
+  expect gain_for(school(2), [5, 0], nothing, [1, 3]) is none
+  expect gain_for(school(2), [5, 0], [1, 0], [1, 3]) is not none
 }
 
 test "the smaller share goes first, and a surplus doesn't count toward it" {
