@@ -12,6 +12,7 @@ import ./src/ledger {
 import ./src/loose_rules { is_finished }
 import ./src/loose_units
 import ./src/market { Market }
+import ./src/on_hand_rules
 import ./src/packing
 import ./src/plans
 import ./src/promises
@@ -76,8 +77,11 @@ pub fn share_out(request: Request, opening: Opening = :last_resort) -> Plan fail
     :to_fit => open_to_fit(request)
   }
 
+  proof on_hand_rules.nothing_else_overflows(ledger)
   plans.check(ledger)
-  plans.plan_of(ledger)
+  plan = plans.plan_of(ledger)
+  proof on_hand_rules.nothing_else_passes_a_limit(ledger, plan)
+  plan
 }
 
 fn open_as_last_resort(request: Request) -> Ledger {

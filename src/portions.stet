@@ -144,8 +144,9 @@ pub spec fn are_fair(claimants: [Claimant], portions: [Int]) -> Bool {
 // Whether a portion raises it to a level, and one unit fewer wouldn't.
 spec fn Claimant.just_reaches(self, level: Level, portion: Int) -> Bool {
   due = @need.units * level.part
-  (not @wants_more(portion) or due <= (@sent + portion) * level.whole)
-    and (portion == 0 or (@wants_more(portion - 1) and (@sent + portion - 1) * level.whole < due))
+  owned = rules.owned(@need, @sent + portion)
+  (not @wants_more(portion) or due <= owned * level.whole)
+    and (portion == 0 or (@wants_more(portion - 1) and (owned - 1) * level.whole < due))
 }
 
 spec fn cost_of(claimants: [Claimant], level: Level) -> Int {
@@ -154,7 +155,7 @@ spec fn cost_of(claimants: [Claimant], level: Level) -> Int {
 
 spec fn Claimant.has_turn(self, turn: Turn, portion: Int) -> Bool {
   @wants_more(portion)
-    and turn.covered == @need.on_hand + @sent + portion
+    and turn.covered == rules.owned(@need, @sent + portion)
     and turn.needed == @need.units
     and turn.penalty == @need.shortage_penalty
 }
