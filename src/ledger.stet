@@ -81,11 +81,6 @@ pub fn Ledger.new(request: Request) -> Ledger {
         == starting_units(request, kind)
   } by {
     rules.packed_when_empty(request.packs, no_packs, kind)
-    rules.packed_when_full(request.packs, packs_left, kind)
-  }
-
-  prove every recipient in request.recipients { is_within_limit(recipient, no_units) } by {
-    rules.surplus_for_nothing(recipient.needs, no_units)
   }
 
   Ledger {

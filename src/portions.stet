@@ -25,6 +25,8 @@ pub fn portions_of(supply: Count, claimants: [Claimant]) -> List<Count> {
   // are recipients, unless nobody wants more.
   level = highest_level(supply, claimants)
   var portions = claimants.map(claimant => claimant.units_to_reach(level))
+
+  // Without its last unit, each is below the level that all who want more have reached.
   proof level_is_fair(claimants, portions, level)
 
   var left = supply - portions.sum(), queue = queue_of(claimants, portions)

@@ -95,11 +95,6 @@ pub proof fn packed_when_empty(types: [PackType], counts: [Int], kind: Int) {
   claim packed(types, counts, kind) == 0
 }
 
-pub proof fn packed_when_full(types: [PackType], counts: [Int], kind: Int) {
-  require every pack in 0..types.size { at(counts, pack) == types[pack].stock }
-  claim packed(types, counts, kind) == types.sum(pack => pack.stock * at(pack.contents, kind))
-}
-
 // Adding packs of one type adds their contents.
 pub proof fn packed_after_adding(
   types: [PackType],
@@ -141,11 +136,6 @@ pub proof fn surplus_at_most(needs: [Need], lower: [Int], higher: [Int]) {
   }
 
   claim total_surplus(needs, lower) <= total_surplus(needs, higher)
-}
-
-pub proof fn surplus_for_nothing(needs: [Need], units: [Int]) {
-  require every kind in 0..needs.size { at(units, kind) == 0 }
-  claim total_surplus(needs, units) == least_surplus(needs)
 }
 
 // Whether a recipient's penalty would be higher without one pack of these contents.

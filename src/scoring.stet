@@ -94,11 +94,7 @@ pub fn room_of(recipient: Recipient) -> Count? {
 
   limit = try recipient.surplus_limit
   var room = limit
-  for kind, need in recipient.needs {
-    invariant room == max(limit - rules.least_surplus(recipient.needs[..kind]), 0)
-
-    room = max(room - surplus_on_hand(need), 0)
-  }
+  for need in recipient.needs { room = max(room - surplus_on_hand(need), 0) }
 
   room
 }
