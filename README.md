@@ -41,16 +41,54 @@ A list that goes *by kind* follows the order of `kinds`, and one that goes *by p
 | `Request` | `kinds`, `packs` and `recipients`. Optionally `loose`, the units already in stock outside any pack, by kind |
 | `PackType` | `name`, `contents` by kind, `stock`, and `seal`, which is `:sealed_only` or `:may_open` |
 | `Recipient` | `name`, `needs` by kind, and `surplus_limit`, for all kinds together, or `none` for no limit. `Recipient(…)`, as above, gives every kind the same penalties |
-| `Need` | `units`, and the `shortage_penalty` and `surplus_penalty` for each unit too few or too many |
+| `Need` | `units`, and the `shortage_penalty` and `surplus_penalty` for each unit too few or too many. Optionally `on_hand`, the units that the recipient already has |
 | `Opening` | The optional second argument of `share_out`: `:last_resort`, which is the default, or `:to_fit` |
 | `Plan` | `shipments`, one for each recipient in order. `opened` and `packs_left` by pack type, and `loose_left` by kind |
-| `Shipment` | `recipient` (its name), `packs` by pack type, and `penalty`. By kind: `loose`, `units` (packed and loose together), `shortage` and `surplus` |
+| `Shipment` | `recipient` (its name), `packs` by pack type, and `penalty`. By kind: `loose`, `units` (all that's sent, packed or loose), `shortage` and `surplus` |
 
-`share_out` fails with a `Problem` if a list doesn't have one item for each kind, or if a total is over 10^18: the units in one pack, in stock or needed, or a recipient's penalty for getting nothing.
+`share_out` fails with a `Problem` if a list doesn't have one item for each kind, or if a total is over 10^18: the units in one pack, in stock or needed, or a recipient's penalty for lacking its whole need. Units on hand aren't counted in those totals.
+
+## A second delivery
+Give each need in full, and say how much of it is `on_hand`. `Recipient(…)` leaves that at 0.
+
+```stet
+import local/mixedpacks { Need, PackType, Recipient, Request, share_out }
+
+fn shop(name: Str, need: Need) -> Recipient {
+  Recipient { name, needs: [need], surplus_limit: none }
+}
+
+fn main() {
+  plan = share_out(Request {
+    kinds: ["shirts"],
+    packs: [PackType { name: "carton", contents: [10], stock: 2, seal: :sealed_only }],
+    recipients: [
+      shop("North", Need { units: 100, on_hand: 70, shortage_penalty: 2, surplus_penalty: 1 }),
+      shop("South", Need { units: 20, on_hand: 2, shortage_penalty: 2, surplus_penalty: 1 }),
+    ],
+  })
+
+  for each in plan.shipments {
+    Console.print(
+      "{each.recipient}: sent {each.units}, shortage {each.shortage}, surplus {each.surplus}"
+    )
+  }
+}
+```
+```text
+North: sent [0], shortage [30], surplus [0]
+South: sent [20], shortage [0], surplus [2]
+```
+
+North lacks more shirts, but it has 70% of its need. South has 10%, and only 60% after one carton, so it gets both. Had you subtracted what they have, they'd look equally bare, and get one each.
+
+Units on hand count in a recipient's shortage, surplus, penalty, coverage and share of each need, whether or not the request opens to fit. They aren't stock, so they're never shipped, passed on or counted in what's left. If a recipient has more of a kind than it needs:
+- That surplus counts toward its limit. If it's over the limit already, its shipment reports the whole surplus, and it gets only goods that add none.
+- A shipment's penalty or surplus could be too large for an Int, as with two spare units at a surplus penalty of `Int.max_value()`. There's then no true plan to return, so `share_out` fails with `:penalty_too_large`. That's the only way that units on hand get a request refused.
 
 ## How it decides
 By default, a pack is opened only as a last resort:
-1. **Serving.** The worst-covered recipient gets the pack that lowers its penalty most, again and again, until no pack helps anyone. Coverage is the share of its need that it has, with each unit weighed by its shortage penalty for that kind.
+1. **Serving.** The worst-covered recipient gets the pack that lowers its penalty most, again and again, until no pack helps anyone. Coverage is the share of its need that it has, on hand or sent, with each unit weighed by its shortage penalty for that kind.
 2. **Exchanges.** Packs that have become useless go back. Recipients trade a pack with the stock, swap with each other, or pass one on and take another from the stock, whenever one gains and nobody loses. A pack that goes back to the stock is offered by step 1 before an exchange may take it. Last, a sealed-only pack from the stock replaces one that may be opened, if it's no larger and does as well. Steps 1 and 2 repeat until nothing changes.
 3. **Loose units** fill the remaining shortages, each kind on its own. Each unit goes to the recipient with the smallest share of its need for that kind. Packs that may be opened are opened as they're needed, starting with the type that would waste least in filling a kind's whole shortage. That rule doesn't always waste least, since it looks at one kind and one pack type at a time.
 
@@ -87,7 +125,7 @@ to_fit: pencils [34, 33, 33], opened [1]
 
 The *pool* is all the units that are loose, or in packs that may be opened. A recipient *goes short* if it lacks a kind whose shortage penalty is above 0. Each of these steps is done once:
 1. **Sealed packs** are placed by serving and exchanges, as if there were no pool.
-2. **Portions.** The pool is divided as loose units are, counting the sealed packs. What a recipient is given is its *portion*, and the rest is *spare*.
+2. **Portions.** The pool is divided as loose units are, counting the sealed packs and the units on hand. What a recipient is given is its *portion*, and the rest is *spare*.
 3. **Needless surplus goes back.** A sealed pack goes back to the stock if spare units can replace all that its recipient would then go short of, and that lowers its penalty. **This step does nothing while anyone goes short of anything,** even of a kind that isn't in the pack, or that nobody stocks.
 4. **Portions travel in whole packs** where those fit, the largest first. This changes nobody's units.
 5. **The rest goes loose,** and packs are opened for it by the same rules as above.
@@ -95,11 +133,11 @@ The *pool* is all the units that are loose, or in packs that may be opened. A re
 Time doesn't grow with the number of packs that may be opened, so 10^16 of them take well under a second. Sealed packs are still placed one at a time.
 
 ## What's proved
-`share_out` fails exactly in the cases given above. For every other request it returns a plan: it never panics, overflows or loops forever. That doesn't say how long it takes, or that memory won't run out.
+`share_out` fails if a list has the wrong size or a total is over 10^18. Otherwise it can fail only if a recipient has a surplus on hand, and an Int wouldn't hold its penalty for getting nothing, or its surplus of a kind if it got the whole stock. For every other request it returns a plan. It never panics, overflows or loops forever. That doesn't say how long it takes, or that memory won't run out.
 
-These hold for every plan, whether or not it opens to fit:
-- For every kind, the units shipped and the units remaining add up to the starting stock. For every pack type, so do the packs shipped, opened and left.
-- No recipient's surplus is over its limit.
+Below, every shortage, surplus, penalty, coverage and share counts the units on hand. These hold for every plan, whether or not it opens to fit:
+- For every kind, the units shipped and the units remaining add up to the starting stock, which doesn't include units on hand. For every pack type, so do the packs shipped, opened and left.
+- No recipient's surplus is over its limit, unless its units on hand alone put it over. Then it's sent no unit of any kind that it ends with a surplus of.
 - No sealed-only pack is opened.
 - Every pack in a shipment lowers that recipient's penalty: without any one of them, it would be higher. Nobody's penalty is higher than if it got nothing.
 - No pack that stays in stock would fit a recipient's limit and lower its penalty.
@@ -108,7 +146,7 @@ These hold for every plan, whether or not it opens to fit:
 - A recipient only gets loose units of a kind that it pays to lack, and ends with no surplus of that kind.
 - Nobody gets a loose unit out of turn. Without its last loose unit of a kind, a recipient's share of its need for that kind would be no larger than that of anyone who still pays to lack it. If the two would be equal, it has the higher shortage penalty, or the same one and is listed first.
 - The loose units that are left over wouldn't fill any pack that was opened.
-- A shipment's units, shortage, surplus and penalty are those of the packs and loose units that it lists.
+- A shipment's units are those of the packs and loose units that it lists. Its shortage, surplus and penalty are those of these units and the ones on hand.
 
 None of those says that whole packs are shared evenly. One recipient can end with a surplus while another has nothing, as REVIEWS.md shows.
 
@@ -125,7 +163,7 @@ These are proved of the steps that lead to a plan:
 The proofs take Stet's standard library, such as its sort, to work as documented.
 
 ## What's only tested
-These are tested on examples and on generated requests:
+These are tested on examples and on generated requests. The plain models are tried both with and without units on hand.
 - How serving breaks ties, compared with a plain model.
 - That no helpful exchange of those three kinds is missed, and that the worst covered gets a scarce one first.
 - That the unit that a kind is counted in doesn't change who gets the packs, tried with a kind that nobody stocks.
@@ -135,6 +173,6 @@ These are tested on examples and on generated requests:
 - When opening to fit, that each recipient gets the same units as if every pack that may be opened had been given as loose units.
 - That a few large recipients among thousands of small ones, thousands of huge needs for loose units, and huge stocks that are opened to fit, are planned within a test's time limit.
 
-These are tested on examples alone: that a trade uses the stock before another recipient's pack, which `Problem` a refusal gives and its message, that the limit in the code and the claims is 10^18, and the `Recipient(…)` shorthand.
+These are tested on examples alone: that a trade uses the stock before another recipient's pack, which `Problem` a refusal gives and its message, that units on hand get a request refused only if a figure in its actual plan wouldn't fit in an Int, that the limit in the code and the claims is 10^18, and the `Recipient(…)` shorthand.
 
 Nothing checks how close a plan comes to the best possible, and nothing else checks speed. No rule relies on a check at run time.

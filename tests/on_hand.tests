@@ -75,6 +75,13 @@ test "packs are opened only for what the units on hand leave short" {
   expect plan.opened == [1] and plan.packs_left == [1] and plan.loose_left == [3]
 }
 
+test "the second delivery in README.md differs from one whose needs were reduced by hand" {
+  packs = [sealed([10], 2)]
+  shops = [having(needing([100]), [70]), having(needing([20]), [2])]
+  expect units_sent(planned(request_of(packs, shops))) == [[0], [20]]
+  expect units_sent(planned(request_of(packs, [needing([30]), needing([18])]))) == [[10], [10]]
+}
+
 test "a surplus on hand is reported, and isn't passed to a recipient that lacks it" {
   plan = planned(request_of([], [having(needing([2]), [9]), needing([4])]), each(Opening.all))
   expect units_sent(plan) == [[0], [0]] and plan.loose_left == [0]
