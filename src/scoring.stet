@@ -109,26 +109,38 @@ pub fn Turn.new(recipient: Int, needs: [Need], units: [Int]) -> Turn {
   proved require are_modest(needs) and is_modest(units) and units.size == needs.size
   proved require worst_penalty(needs) <= max_total
   claim never panics
-  claim result.recipient == recipient
+  claim result.recipient == recipient and result.penalty == rules.total_penalty(needs, units)
   claim if worst_penalty(needs) > 0 {
     result.covered == rules.total_covered(needs, units) and result.needed == worst_penalty(needs)
   } else {
     rules.total_covered(needs, units) == 0
   }
 
-  var covered = 0, needed = 0
+  // Calling `penalty` would take a second pass, and a turn is made for every pack that's sent.
+  var for_shortage = 0, for_surplus: i128 = 0, needed = 0
   for kind, need in needs {
-    invariant 0 <= covered <= needed and needed == worst_penalty(needs[..kind])
-    invariant covered == rules.total_covered(needs[..kind], units)
+    invariant 0 <= for_shortage <= needed and needed == worst_penalty(needs[..kind])
+    invariant needed - for_shortage == rules.total_covered(needs[..kind], units)
+    invariant for_shortage + for_surplus == rules.total_penalty(needs[..kind], units)
+    invariant 0 <= for_surplus <= units[..kind].sum() * top_rate + least_penalty(needs[..kind])
 
-    covered += (need.units - max(still_needed(need) - units[kind], 0)) * need.shortage_penalty
+    wanted = need.units - need.on_hand
+    if units[kind] <= wanted {
+      for_shortage += (wanted - units[kind]) * need.shortage_penalty
+    } else {
+      prove (units[kind] - wanted) * need.surplus_penalty
+        <= units[kind] * top_rate + max(-wanted, 0) * need.surplus_penalty
+      prove least_penalty(needs[..kind + 1]) <= Int.max_value()
+      for_surplus += (i128(units[kind]) - wanted) * need.surplus_penalty
+    }
+
     needed += need.units * need.shortage_penalty
   }
 
   // Whoever pays to lack nothing is fully covered. A share of 0 in 0 would tie with every other.
-  if needed == 0 { (covered, needed) = (1, 1) }
+  if needed == 0 { needed = 1 }
 
-  Turn { recipient, covered, needed, penalty: penalty(needs, units) }
+  Turn { recipient, covered: needed - for_shortage, needed, penalty: for_surplus + for_shortage }
 }
 
 // The worst covered goes first, then the one with the higher penalty, then the one listed first.
