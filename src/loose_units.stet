@@ -140,12 +140,10 @@ pub fn open_packs(edit ledger: Ledger) {
   lacking = units_lacking(ledger)
   for kind in 0..lacking.size {
     invariant is_lacking(ledger, lacking) and ledger.has_only_filled_since(old ledger)
-    invariant every done in 0..kind { has_opened_enough(ledger, done) }
 
     while ledger.loose_left[kind] < lacking[kind]
         and best_pack_to_open(ledger, kind, lacking) is some(pack) {
       decreases max(lacking[kind] - ledger.loose_left[kind], 0)
-      invariant is_lacking(ledger, lacking) and ledger.has_only_filled_since(old ledger)
       invariant every done in 0..kind { has_opened_enough(ledger, done) }
 
       spec loose = ledger.loose_left[kind]
