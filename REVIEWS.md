@@ -21,3 +21,23 @@ Each of these followed the spec, or a choice in NOTES.md, and could hurt a user.
 6. **Size.** Whole packs go one at a time, so 100 million took 3.4 s. With 200 kinds, 200 pack types and 500 recipients, 300,000 packs took 12 s. Where a depot frees packs one by one and every shop wants them, time still grows with the square of the number of shops. The worst that I found took 5 s with 8,000.
 7. **Kinds of very different sizes with one penalty can still be split unevenly.** Three recipients need `[725627, 489]`, with a limit of 0. The stock is openable `[25000, 0] × 61` and `[2857839, 166]` loose. One gets all 166, since a turn at the first kind is larger than the whole need for the second. Two stricter limits on a turn took 3 to 37 times as long, and didn't end it.
 8. **A smaller pack that may be opened goes before a sealed-only one that's as useful.** Packs: sealed `[5] × 3` and openable `[3] × 1`, and every penalty is 1. A needs 4, and B needs 2 with a limit of 0. A gets the 3, and B nothing, though a 5 would suit A as well.
+
+## 2027-01-08: second review, after opening to fit and units on hand
+I read the code and its claims, and called the package from a program that had added it. I compared 360,000 small generated requests with my own model of README.md and NOTES.md, which keeps the package's order of exchanges. They included both ways of opening, units on hand, ties, zeros and empty lists. All but 14 plans were identical, and in those 14 an exchange could choose among holders, which NOTES.md leaves open. I also timed 23,000 larger requests, with up to 200 pack types or thousands of shops, ran README.md's three examples and the demo, and tried the gaps that README.md and NOTES.md name. I found no fault in how units on hand are counted, or in the five steps of opening to fit.
+
+The notation is as above, and there's no surplus limit unless one is given.
+
+### Bugs
+1. **Two depots among thousands of shops take minutes.** Packs, all sealed: `[5, 3, 0] × 10,000`, `[0, 1, 2] × 1,000,000` and `[0, 4, 0] × 200,000`. The depots need `[800000, 900000, 500000]` and `[500000, 400000, 900000]`, and after them 10,000 shops need `[0, 7, 1]` each, all with a limit of 5. It should take about a second, since the depots alone took 0.14 s and the shops 0.03 s, and together everyone gets the same packs as then. It took 230 s. This isn't the square of the number of shops, which the owner accepted at 5 s for 8,000. With 1,000, 2,500 and 5,000 shops it took 16, 45 and 100 s, and with 1,000 shops and a tenth of the stock and of the depots' needs, 2 s.
+2. **A scarce exchange can go to the better covered of two recipients that want it.** Packs, all sealed, one of each: `[2, 1, 1]`, `[0, 2, 2]`, `[0, 4, 0]` and `[0, 0, 1]`. A needs `[0, 1, 1]`, B `[0, 3, 3]` and C `[0, 5, 2]`. Serving gives A the `[0, 0, 1]`, B the `[0, 4, 0]` and C the `[0, 2, 2]`. An exchange takes the first pack type listed that helps, so B swaps with C. Then A can take the `[2, 1, 1]` and pass its pack on, and B and C would each gain 2 by it. C has 4/7 of its need and B 4/6, so by NOTES.md C should get it, for penalties of 2, 4 and 4. B got it, for 2, 2 and 6, whether or not the request opened to fit. Likewise, with sealed `[2, 1] × 1`, `[1, 4] × 3`, `[0, 3] × 2` and `[1, 3] × 2`, and needs of `[3, 7]`, `[7, 9]`, `[1, 6]` and `[1, 4]`, the last, at 80%, swaps a `[1, 3]` for a `[1, 4]` ahead of the second, at 75%. The penalties were 4, 8, 0 and 0, and should be 4, 6, 0 and 2. It's rare, and the harm is small: I found five such requests.
+
+### For the owner to decide
+Each of these follows a ticket, or a choice in NOTES.md, and could hurt a user.
+1. **A few leftover units can stop a whole delivery.** The stock is sealed `[0, 12] × 20`. A shop needs `[0, 11]`, with a limit of 5, and gets a pack. If it has `[6, 0]` on hand, of a kind that isn't even in the pack, it gets nothing. The limit could count only the surplus that's sent.
+2. **One recipient's units on hand can get everyone's request refused,** though the ticket says that they change no refusal. A shop that needs 10, has 12 and gives `Int.max_value()` as its surplus penalty, to mean "never", does that. If it's a surplus that's too large, the message still blames the penalty, even when that's 0.
+3. **An overstocked shop wins a tie.** The stock is sealed `[0, 4] × 1`. A and B each need `[4, 4]`. A has `[4, 0]` and B `[99, 0]`, and B gets the pack.
+4. **Having one kind on hand can cost a recipient all of another.** Two clinics need `[50000, 500]` of rice and vaccines, with shortage penalties of 1 and 100 and a limit of 0. The stock is sealed `[0, 50] × 10`. If one has its rice on hand, it gets no vaccines, and the other gets all 500.
+5. **Opening to fit can spoil a perfect plan.** The stock is sealed `[5, 5] × 1` and openable `[10, 0] × 1`. A needs `[10, 0]` and B `[5, 5]`. By default each gets exactly its need. Opening to fit opens a pack, and sends A a surplus of `[0, 5]`, which B then lacks.
+6. **Opening to fit can leave an exact fit in stock.** The stock is sealed `[4] × 1`, sealed `[7] × 1` and 2 loose. A needs 2, with a shortage penalty of 9, and B needs 4. A gives the `[4]` back for the loose units, and it stays in stock while B gets the `[7]`.
+7. **One missing unit keeps everyone's needless surplus, when opening to fit.** The stock is sealed `[100, 0] × 1` and `[500, 0]` loose. A needs `[34, 0]`, and gets 34 loose. If B needs `[0, 1]`, which nobody stocks, A gets the 100.
+8. **Wide catalogs can be slower than README.md's figures suggest.** A random request with 200 pack types, 20 kinds, three depots and one shop took 71 s for 330,000 packs.
