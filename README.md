@@ -133,11 +133,11 @@ The *pool* is all the units that are loose, or in packs that may be opened. A re
 Time doesn't grow with the number of packs that may be opened, so 10^16 of them take well under a second. Sealed packs are still placed one at a time.
 
 ## What's proved
-`share_out` fails if a list has the wrong size or a total is over 10^18. Otherwise it can fail only if a recipient has a surplus on hand, and an Int wouldn't hold its penalty for getting nothing, or its surplus of a kind if it got the whole stock. For every other request it returns a plan. It never panics, overflows or loops forever. That doesn't say how long it takes, or that memory won't run out.
+`share_out` fails if a list has the wrong size or a total is over 10^18. Otherwise it can fail only if a recipient has more of a kind on hand than it needs, and one of two figures is too large for an Int: its penalty if it got nothing, or its surplus of a kind if it got the whole stock. For every other request it returns a plan. It never panics, overflows or loops forever. That doesn't say how long it takes, or that memory won't run out.
 
 Below, every shortage, surplus, penalty, coverage and share counts the units on hand. These hold for every plan, whether or not it opens to fit:
 - For every kind, the units shipped and the units remaining add up to the starting stock, which doesn't include units on hand. For every pack type, so do the packs shipped, opened and left.
-- No recipient's surplus is over its limit, unless its units on hand alone put it over. Then it's sent no unit of any kind that it ends with a surplus of.
+- No recipient's surplus is over its limit, unless its units on hand alone put it over. Then nothing that it's sent adds to its surplus.
 - No sealed-only pack is opened.
 - Every pack in a shipment lowers that recipient's penalty: without any one of them, it would be higher. Nobody's penalty is higher than if it got nothing.
 - No pack that stays in stock would fit a recipient's limit and lower its penalty.
@@ -148,31 +148,32 @@ Below, every shortage, surplus, penalty, coverage and share counts the units on 
 - The loose units that are left over wouldn't fill any pack that was opened.
 - A shipment's units are those of the packs and loose units that it lists. Its shortage, surplus and penalty are those of these units and the ones on hand.
 
-None of those says that whole packs are shared evenly. One recipient can end with a surplus while another has nothing, as REVIEWS.md shows.
+Those rules don't promise everyone a delivery. A recipient can get nothing while sealed-only packs stay in stock, if its units on hand have used up its limit and each pack would add a surplus.
 
-When opening to fit, that can only happen with sealed-only packs, since these hold too:
+Nor do they say that whole packs are shared evenly. One recipient can be sent a surplus while another gets nothing, as REVIEWS.md shows. When opening to fit, only a sealed-only pack can bring a surplus, since these hold too:
 - Nobody gets a unit from the pool, loose or in a whole pack, and ends with a surplus of that kind.
 - Nobody gets a unit from the pool out of turn, in the sense above, even in a whole pack.
 
-These are proved of the steps that lead to a plan:
-- Each pack that's served goes to the worst covered, by that weighted measure, among those that a pack in stock could help. No other pack in stock that fits its limit would lower its penalty more. A later step may move that pack again. When opening to fit, only sealed-only packs are served.
-- No round of exchanges raises anyone's penalty.
-- The function that chooses the pack type to open follows NOTES.md, with all of its tie-breaks.
+These are proved of single steps. That a plan comes from those steps, in the order given above, is only tested.
+- Each pack that's served goes to the worst covered of the recipients that a pack in stock could help. No other pack in stock that fits its limit would lower its penalty more. A later step may move that pack again. When opening to fit, only sealed-only packs are served.
+- Nobody's penalty is higher after the exchanges than before them.
+- The pack type that's chosen for opening is the one that would waste least if it alone filled that kind's shortage, with the tie-breaks in NOTES.md.
 - When opening to fit, step 3 gives no pack back while anyone goes short. Each that it gives back lowers its recipient's penalty, and leaves nobody going short. Steps 4 and 5 give everyone exactly the units that steps 1 to 3 decided.
 
 The proofs take Stet's standard library, such as its sort, to work as documented.
 
 ## What's only tested
-These are tested on examples and on generated requests. The plain models are tried both with and without units on hand.
+These are tested on examples and on generated requests. A *plain model* is a slow, simple version of a step, and each is tried both with and without units on hand.
 - How serving breaks ties, compared with a plain model.
-- That no helpful exchange of those three kinds is missed, and that the worst covered gets a scarce one first.
+- That by default no helpful trade, swap or passing on is missed. Opening to fit can miss one, since no exchanges follow its step 3.
+- That the worst covered gets a scarce exchange first. REVIEWS.md has rare requests where it doesn't.
 - That the unit that a kind is counted in doesn't change who gets the packs, tried with a kind that nobody stocks.
 - That a pack that a trade frees is served to the worst covered before an exchange can take it.
-- Which packs are opened, compared with a plain model: the order of the kinds, that it acts on that choice, and how many packs are opened or stay closed after all.
+- Which packs are opened, compared with a plain model: the order of the kinds, that the chosen type is the one that's opened, and how many packs are opened or stay closed after all.
 - When opening to fit, the exact plan, compared with a plain model: that step 1 places what the default would with no pool, that every pack that qualifies goes back, in order, and which whole packs carry each portion.
 - When opening to fit, that each recipient gets the same units as if every pack that may be opened had been given as loose units.
-- That a few large recipients among thousands of small ones, thousands of huge needs for loose units, and huge stocks that are opened to fit, are planned within a test's time limit.
+- That a few large recipients among thousands of small ones, thousands of huge needs for loose units, and huge stocks that are opened to fit, are planned within a test's time limit. But REVIEWS.md has a request with two depots and 10,000 shops that takes minutes.
 
 These are tested on examples alone: that a trade uses the stock before another recipient's pack, which `Problem` a refusal gives and its message, that units on hand get a request refused only if a figure in its actual plan wouldn't fit in an Int, that the limit in the code and the claims is 10^18, and the `Recipient(…)` shorthand.
 
-Nothing checks how close a plan comes to the best possible, and nothing else checks speed. No rule relies on a check at run time.
+Nothing checks how close a plan comes to the best possible, and nothing else checks speed. One rule is checked on every call: that the plan's penalties and surpluses fit in an Int. If they don't, the request is refused.
