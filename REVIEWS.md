@@ -41,3 +41,29 @@ Each of these follows a ticket, or a choice in NOTES.md, and could hurt a user.
 6. **Opening to fit can leave an exact fit in stock.** The stock is sealed `[4] × 1`, sealed `[7] × 1` and 2 loose. A needs 2, with a shortage penalty of 9, and B needs 4. A gives the `[4]` back for the loose units, and it stays in stock while B gets the `[7]`.
 7. **One missing unit keeps everyone's needless surplus, when opening to fit.** The stock is sealed `[100, 0] × 1` and `[500, 0]` loose. A needs `[34, 0]`, and gets 34 loose. If B needs `[0, 1]`, which nobody stocks, A gets the 100.
 8. **Wide catalogs can be slower than README.md's figures suggest.** A random request with 200 pack types, 20 kinds, three depots and one shop took 71 s for 330,000 packs.
+
+## 2027-01-08: third review, of fairness at real sizes
+The second review compared plans only for small requests, and left out the choice among holders. So I called the package from a program that had added it, and compared twin recipients in 5.7 million requests with tens to thousands of packs. I also replayed the exchanges of 970,000 requests in a model, to see who was passed over. Both of the second review's bugs are still open.
+
+These found no fault:
+- With nothing on hand, 60,000 plans were the same as those of the versions before the last two tickets.
+- On 30,000 requests each, nobody's units changed when I asked again, multiplied every penalty by 7 × 10^13, added empty or sold-out pack types or a recipient that needs nothing, or gave the pool as loose units when opening to fit.
+- Each total is accepted at 10^18 and refused at one more. Empty, repeated and odd names do no harm.
+- Of 1.8 million timed requests with a few large recipients, and 6,000 with 4,000 small ones, none was slow.
+
+The notation is as above. All the packs are sealed, and there's no surplus limit unless one is given.
+
+### Bugs
+They're rare in random requests: twins' penalties were more than 5% of their whole need's apart in 540 of 1.5 million requests with a third recipient and a limit, and in 80 of 4.2 million with the twins alone. Opening to fit doesn't help.
+
+1. **One of two identical recipients gets all 80 of the packs that they could share, and the other gets none of a kind.** Packs: `[4, 0] × 100` and `[1, 3] × 100`. A and B each need `[100, 300]`, and C `[300, 60]`, all with a limit of 0. Serving gives each twin 25 of the `[4, 0]`, and C then wants 20 of those passed on. The twins should end about level: if each passes on 10, each gets `[100, 120]`, with a penalty of 360, and C gets the same as now. A got `[100, 0]` and B `[100, 240]`, with penalties of 600 and 120, or 25% and 85% of their needs. NOTES.md lets a traded pack come from any holder, but the owner has twice had such a split between twins fixed. NOTES.md is broken here too: after B had passed on two, it was 25% covered and would have gained by the same exchange as C, from A, yet C, at 80%, got the other 18.
+2. **With nobody else in the request, one twin gets 265 scarce packs and the other 35.** Packs: `[3, 3] × 300`, `[1, 2] × 200` and `[6, 1] × 300`. A and B each need `[1000, 1500]`, with a limit of 5. Each should get about 150 of the `[3, 3]`, with a penalty of about 1,550. A plain model of README.md's steps 1 and 2, taken in turn, gives that, and so does the package if the limit is 4 or 6. A got `[1004, 440]` and B `[1002, 1011]`, with penalties of 2,124 and 980. B replaced over 100 of its `[6, 1]` from the stock, and rose to 80% covered, while A stayed at 58%.
+3. **A whole run of scarce exchanges can go to the best covered.** This may be the second review's bug 2, but the harm isn't small. Packs: `[2, 1, 2] × 5`, `[5, 0, 0] × 20` and `[3, 0, 2] × 20`. A and B each need `[40, 40, 100]`, C `[20, 50, 60]` and D `[100, 20, 0]`, all with a limit of 0. Fifteen `[5, 0, 0]` are passed on. From the fourth, C is the worst covered of those that would gain by one, so by NOTES.md it should get that one. A plain model leaves D at 62% to 67%, depending on the holders that it picks. D got all 15, and rose from 21% to 83%, while C stayed at 19%, and A and B at 28%.
+
+   A smaller case of the wrong order, which may have another cause: the packs are `[5, 3] × 5`, `[3, 4] × 30`, `[6, 2] × 50` and `[1, 2] × 30`, and the needs are `[50, 100]` twice, `[20, 0]` and `[40, 80]`, with every penalty 1 and a limit of 5. The first got 4, 6, 0 and 12 packs of those types. Ranking the recipients as they stand at each exchange gives it 3, 7, 0 and 14.
+
+### For the owner to decide
+Each of these is within what README.md or NOTES.md says, and could hurt a user.
+1. **A lone recipient can get none of a kind, while an exact fit stays in stock.** The stock is `[5, 0] × 100` and `[1, 1] × 100`, and the need is `[50, 50]`, with a limit of 0. It gets `[50, 0]`, where fifty `[1, 1]` would be perfect, since no exchange gives several packs for one. With `[2, 0]` in place of `[5, 0]`, the order of the pack types decides between those two plans.
+2. **Listing cartons one by one takes gigabytes.** Twenty recipients each need `[2500, 1250]`. As one pack type, `[10, 5] × 5,000` took under a millisecond. As 5,000 types of one carton each, such as a list by serial number, it took 11 s and 4.3 GB. I stopped a request with 6,000 cartons of random contents at 5.7 GB. README.md says how time grows with the pack types, but not memory.
+3. **Unrelated products take a thousand times as long in one request.** There are 150 styles, each with four kinds of its own, and packs of `[1, 2, 2, 1]`, `[2, 2, 1, 0]` and `[0, 1, 2, 2]`, 600 of each. Each of 300 shops needs a random 2 to 10 of every kind. One request took 126 s. A request for each style took 0.12 s in all, and the total penalty was within 0.1%. README.md doesn't suggest splitting a request.
