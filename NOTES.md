@@ -1,7 +1,6 @@
 # Notes
 ## Open questions about the spec
-- **What if units on hand already put a recipient over its surplus limit?** SPEC.md says that nobody exceeds its limit, but those units can't be taken away, or get the request refused. For now, its shipment reports the whole surplus, and it gets only goods that add none.
-- **What if units on hand make a surplus or a penalty too large for an Int?** Two spare units at a surplus penalty of `Int.max_value()` do. Units on hand aren't meant to change which requests are refused, but no plan could then keep rules 5 and 9. For now, just those requests are refused. The `Problem` is `:penalty_too_large` even for a surplus, since a new case would stop a caller's `match` from building.
+None.
 
 ## Rules that must always hold
 1. No unit is lost or made up. For every kind, what's shipped and what remains add up to the starting stock. Units on hand are never shipped, passed to anyone else, or counted in the stock that remains.
@@ -40,4 +39,6 @@ A request with nothing on hand gets exactly the plan that it got before units on
 - When opening to fit, needless sealed packs go back in one pass: the recipients in the order listed, and for each the pack types in the order listed, as many of a type as qualify one after another. Units of a kind whose shortage penalty is 0 aren't replaced.
 - Portions are put in whole packs by pack type: the most units first, then sealed-only ones, and then in the order listed. For each type, the recipients in the order listed get as many as are in stock and fit wholly inside what remains of their portions. A pack that went back may be used, and one with no units is never sent.
 - When packs are opened for the rest of the portions, a unit counts as wasted only if nobody lacks it, just as when they're opened as a last resort. It needn't be in a portion.
+- A surplus on hand counts toward the limit. A recipient that's over it already reports its whole surplus, and gets only goods that add none.
+- A request is refused if units on hand make a surplus or a penalty too large for an Int. The `Problem` is `:penalty_too_large` for either, since a new case would stop a caller's `match` from building.
 - Names are only labels, and needn't be different.
