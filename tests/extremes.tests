@@ -74,6 +74,21 @@ test "a surplus is refused only if the plan's own wouldn't fit in an Int" {
   )
 }
 
+fn refusal_of(request: Request, opening: Opening) -> Text {
+  _ = share_out(request, opening) catch problem { return "{problem}" }
+  "not refused"
+}
+
+test "a refusal for a surplus that costs nothing doesn't blame just the penalty" {
+  opening = each(Opening.all)
+  request =
+    request_of([sealed([9, 5], 2)], [having(Recipient("Ann", [5, 10], 2, 0), [Int.max_value(), 0])])
+
+  expect share_out(request, opening) fails :penalty_too_large("Ann")
+  expect refusal_of(request, opening)
+    == "recipient Ann's penalty or surplus could be more than 10^18"
+}
+
 fn one_of(edit rng: random.Rng, counts: [Count]) -> Count { counts[rng.below(counts.size)] }
 
 // The stocks are small, since whole packs are sent one at a time.
