@@ -139,6 +139,21 @@ test "plans with huge numbers on hand keep the rules, if their penalties fit in 
   }
 }
 
+test "a refusal names the figure that's too large" (seed: u64) {
+  var rng = random.new(seed)
+  on_hand = one_of(edit rng, [0, largest, Int.max_value()])
+  rate = one_of(edit rng, [0, 1, 10, Int.max_value()])
+  recipient = having(Recipient("Ann", [rng.below(9), 10], 2, rate), [on_hand, 0])
+  request = request_of([sealed([rng.below(9), 5], 2)], [recipient])
+  for opening in Opening.all {
+    message = refusal_of(request, opening)
+    if message == "not refused" { continue }
+
+    // A surplus that costs nothing leaves the penalty small.
+    expect message.contains(if rate == 0 { "surplus" } else { "penalty" })
+  }
+}
+
 test "a plan for hundreds of recipients keeps the rules, with too little stock or too much" {
   var rng = random.new(7)
   stock = each(150, 600)
