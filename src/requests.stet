@@ -52,7 +52,8 @@ Problem is Shown {
       :pack_too_large(pack) => "pack {pack} holds more than 10^18 units"
       :stock_too_large => "the stock has more than 10^18 units"
       :needs_too_large => "the recipients need more than 10^18 units"
-      :penalty_too_large(recipient) => "recipient {recipient}'s penalty could be more than 10^18"
+      :penalty_too_large(recipient) =>
+        "recipient {recipient}'s penalty or surplus could be more than 10^18"
     }
   }
 }

@@ -49,5 +49,5 @@ test message {
   :pack_too_large("box")    => "pack box holds more than 10^18 units"
   :stock_too_large          => "the stock has more than 10^18 units"
   :needs_too_large          => "the recipients need more than 10^18 units"
-  :penalty_too_large("Ann") => "recipient Ann's penalty could be more than 10^18"
+  :penalty_too_large("Ann") => "recipient Ann's penalty or surplus could be more than 10^18"
 }
