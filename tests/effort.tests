@@ -2,7 +2,7 @@
 // cost a look at everyone else. These tests catch that by running out of time, so don't give them
 // more with `set_time_limit`.
 
-import mixedpacks { Count, Recipient, Request, share_out }
+import mixedpacks { Count, Opening, Recipient, Request, share_out }
 import random
 import ./rules { expect_rules }
 import ./samples { needing, openable, request_of, sealed }
@@ -12,6 +12,22 @@ test "a depot that settles slowly isn't slowed by thousands of shops" {
   shops = List.filled(5000, needing([5, 8], 3))
   plan = share_out(request_of(packs, [needing([200_000, 200_000], 3)] + shops))
   expect plan.shipments.all(shipment => shipment.penalty == 0)
+}
+
+// The depots pass packs on to each other for thousands of rounds.
+fn passing_depots() -> Request {
+  packs = [sealed([5, 3, 0], 10_000), sealed([0, 1, 2], 1_000_000), sealed([0, 4, 0], 200_000)]
+  request_of(packs, [
+    needing([800_000, 900_000, 500_000], 5),
+    needing([500_000, 400_000, 900_000], 5),
+  ])
+}
+
+test "two depots aren't slowed by thousands of shops" {
+  var request = passing_depots()
+  request.recipients += List.filled(10_000, needing([0, 7, 1], 5))
+  plan = share_out(request, each(Opening.all))
+  expect plan.shipments[2..].all(shipment => shipment.penalty <= 3)
 }
 
 fn recipient_of(edit rng: random.Rng, kinds: Int, size: Int) -> Recipient {
