@@ -5,7 +5,7 @@
 import mixedpacks { Count, Opening, Recipient, Request, share_out }
 import random
 import ./rules { expect_rules }
-import ./samples { needing, openable, request_of, sealed }
+import ./samples { having, needing, openable, request_of, sealed }
 
 test "a depot that settles slowly isn't slowed by thousands of shops" {
   packs = [sealed([1, 2], 1_000_000), sealed([1, 1], 1_000_000)]
@@ -28,6 +28,28 @@ test "two depots aren't slowed by thousands of shops" {
   request.recipients += List.filled(10_000, needing([0, 7, 1], 5))
   plan = share_out(request, each(Opening.all))
   expect plan.shipments[2..].all(shipment => shipment.penalty <= 3)
+}
+
+// The first depot frees one pack in each round, and the second is served it.
+fn freeing_depots() -> Request {
+  var freer = needing([100_000, 100_000, 100_000], 3)
+  freer.needs[2].shortage_penalty = 0
+  taker = having(needing([1_000_000, 1_000_000, 0], 0), [800_000, 800_000, 0])
+  request_of([sealed([1, 2, 0], 50_000), sealed([1, 1, 1], 1_000_000)], [freer, taker])
+}
+
+// It lacks just a few units, so it wants what the depots do, but is better covered.
+fn nearly_stocked_shop(edit rng: random.Rng) -> Recipient {
+  needs = List.filled_by(3, _ => Count(1000 * rng.below(2)))
+  having(needing(needs, Count(rng.below(6))), needs.map(need => Count(max(need - rng.below(9), 0))))
+}
+
+test "a crowd doesn't slow the depots, whichever of their packs it waits for" {
+  var rng = random.new(u64(each(0..4)))
+  var request = if each(true, false) { passing_depots() } else { freeing_depots() }
+  request.recipients += List.filled_by(5000, _ => nearly_stocked_shop(edit rng))
+  rng.shuffle(edit request.recipients)
+  expect_rules(request, share_out(request))
 }
 
 fn recipient_of(edit rng: random.Rng, kinds: Int, size: Int) -> Recipient {
