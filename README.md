@@ -94,7 +94,7 @@ By default, a pack is opened only as a last resort:
 
 The plan is a good one, and not always the best possible. NOTES.md has the tie-breaks.
 
-Time grows with the number of whole packs sent, the number of kinds and the square of the number of pack types. In bench/main.stet, sending 47,000 packs of 10 types to 2,000 recipients took 0.1 s. With 50 types and 20 kinds, 150,000 packs took 3 s, and 1.5 million took 15 s. If thousands of recipients all want the packs that a large one frees, it also grows with the square of their number.
+Time grows with the number of whole packs sent, the number of kinds and the square of the number of pack types. In bench/main.stet, sending 47,000 packs of 10 types to 2,000 recipients took 0.1 s. With 50 types and 20 kinds, 150,000 packs took 3 s, and 1.5 million took 15 s.
 
 ## Opening to fit
 `share_out(request, opening: :to_fit)` shares the units in the packs that may be opened as if they were loose. The plan's form and the refusals are the same. Here's one request, planned both ways:

@@ -2,7 +2,8 @@
 // move a pack returns whether it did.
 
 import ./ledger { Ledger, helping_improves, only_changes }
-import ./market { Market, Trade, helps, is_harmless, stays_true }
+import ./lines { Offer, Trade }
+import ./market { Market, is_harmless, stays_true }
 import ./requests { Count }
 import ./rules
 
@@ -77,8 +78,7 @@ pub spec fn is_progress(before: Ledger, after: Ledger, has_changed: Bool) -> Boo
   if has_changed { after.has_improved_since(before) } else { identical(after, before) }
 }
 
-// Tries each pack type in place of each other one, once serving has offered the whole stock. The
-// market goes out of date as packs move, so every exchange is scored again just before it's made.
+// Tries each pack type in place of each other one, once serving has offered the whole stock.
 pub fn exchange(edit ledger: Ledger, edit market: Market) -> Bool {
   proved require market.is_true_of(ledger)
   claim never panics
@@ -91,7 +91,9 @@ pub fn exchange(edit ledger: Ledger, edit market: Market) -> Bool {
   var has_changed = false
   for wanted in 0..ledger.packs_left.size {
     for other in 0..ledger.packs_left.size {
+      if other == wanted { continue }
       if trade(edit ledger, edit market, edit offered, wanted, other) { has_changed = true }
+      if swap_packs(edit ledger, edit market, wanted, other) { has_changed = true }
       if pass_on(edit ledger, edit market, edit offered, wanted, other) { has_changed = true }
     }
   }
@@ -99,8 +101,7 @@ pub fn exchange(edit ledger: Ledger, edit market: Market) -> Bool {
   has_changed
 }
 
-// Each trader gives up a pack for one that suits it better. That comes from the stock while there
-// is any, and then from a holder that takes the trader's pack in its place.
+// Each trader gives up a pack for one from the stock that suits it better.
 fn trade(
   edit ledger: Ledger,
   edit market: Market,
@@ -114,47 +115,55 @@ fn trade(
   claim is_progress(old ledger, ledger, result)
   claim result or identical(market.changed, old market.changed)
 
-  in_return = Trade { given: wanted, taken: given }
-  if not can_supply(ledger, market, offered, in_return) { return false }
-
-  var queue = ledger.queue_of(market.makers_of(:want(Trade { given, taken: wanted })))
+  asked = Offer.trade(Trade { given, taken: wanted })
   var has_changed = false
-  while can_supply(ledger, market, offered, in_return) and queue.pop() is some(turn) {
-    decreases (ledger.total_penalty(), queue.waiting().size)
+  while offered[wanted] > 0 and market.first(ledger, asked) is some(bid) and bid.would_gain {
+    decreases ledger.total_penalty()
 
     // Each trade helps the trader, and hurts nobody.
     invariant is_progress(old ledger, ledger, has_changed)
-    invariant ledger.has_everyone_in(queue) and market.is_true_of(ledger)
-    invariant rules.is_at_most(offered, ledger.packs_left)
+    invariant market.is_true_of(ledger) and rules.is_at_most(offered, ledger.packs_left)
 
-    trader = turn.recipient
-    if not helps(ledger.gain_from_trade(trader, given, wanted)) { continue }
-
+    trader = bid.turn.recipient
     spec before = ledger
-    if offered[wanted] > 0 {
-      offered[wanted] -= 1
-      ledger.trade(trader, given, wanted)
-      market.note_change(trader)
-    } else {
-      partner = market.partner_for(ledger, trader, in_return) else continue
-      ledger.swap_packs(trader, partner, given, wanted)
-      market.note_change(trader)
-      market.note_change(partner)
-    }
-
+    offered[wanted] -= 1
+    ledger.trade(trader, given, wanted)
+    market.note_change(trader)
+    market.list(ledger, trader, asked)
     proof helping_improves(before, ledger, trader)
-    queue.push(ledger.turn(trader))
     has_changed = true
   }
 
   has_changed
 }
 
-// Whether the pack that a holder would give up can be taken from the stock, or else has run out and
-// some holder may accept the trade.
-fn can_supply(ledger: Ledger, market: Market, offered: [Count], trade: Trade) -> Bool {
-  offered[trade.given] > 0
-    or (ledger.packs_left[trade.given] == 0 and market.has_any(:accept(trade)))
+// The same for a pack that has run out, from a holder that takes the trader's pack in its place.
+fn swap_packs(edit ledger: Ledger, edit market: Market, wanted: Int, given: Int) -> Bool {
+  proved require ledger.has_pack(wanted) and ledger.has_pack(given) and market.is_true_of(ledger)
+  claim market.is_true_of(ledger) and ledger.packs_left == old ledger.packs_left
+  claim is_progress(old ledger, ledger, result)
+  claim result or identical(market.changed, old market.changed)
+
+  if ledger.packs_left[wanted] > 0 { return false }
+
+  asked = Offer.trade(Trade { given, taken: wanted })
+  in_return = Offer.trade(Trade { given: wanted, taken: given })
+  var has_changed = false
+  while next_pair(ledger, edit market, asked, in_return) is some((trader, holder)) {
+    decreases ledger.total_penalty()
+    invariant is_progress(old ledger, ledger, has_changed) and market.is_true_of(ledger)
+
+    spec before = ledger
+    ledger.swap_packs(trader, holder, given, wanted)
+    market.note_change(trader)
+    market.note_change(holder)
+    market.list(ledger, trader, asked)
+    market.list(ledger, holder, in_return)
+    proof helping_improves(before, ledger, trader)
+    has_changed = true
+  }
+
+  has_changed
 }
 
 // Each taker gets a pack that has run out, from a holder that takes another from the stock instead.
@@ -171,39 +180,42 @@ fn pass_on(
   claim is_progress(old ledger, ledger, result)
   claim result or identical(market.changed, old market.changed)
 
-  in_return = Trade { given: wanted, taken: spare }
-  if ledger.packs_left[wanted] > 0 or not can_free(market, offered, in_return) { return false }
+  if ledger.packs_left[wanted] > 0 { return false }
 
-  var queue = ledger.queue_of(market.makers_of(:take_one(wanted))), has_changed = false
-  while can_free(market, offered, in_return) and queue.pop() is some(turn) {
-    decreases (ledger.total_penalty(), queue.waiting().size)
-    invariant ledger.has_everyone_in(queue) and market.is_true_of(ledger)
-    invariant rules.is_at_most(offered, ledger.packs_left)
+  asked = Offer.take_one(wanted)
+  in_return = Offer.trade(Trade { given: wanted, taken: spare })
+  var has_changed = false
+  while offered[spare] > 0
+      and next_pair(ledger, edit market, asked, in_return) is some((taker, holder)) {
+    decreases ledger.total_penalty()
+    invariant market.is_true_of(ledger) and rules.is_at_most(offered, ledger.packs_left)
 
-    taker = turn.recipient
-    if not helps(ledger.gain_from(taker, wanted)) { continue }
-
-    partner = market.partner_for(ledger, taker, in_return) else continue
     spec before = ledger
-    spec unnoted = market
     offered[spare] -= 1
-    ledger.trade(partner, wanted, spare)
-    prove offered[wanted] < ledger.packs_left[wanted]
-    prove rules.is_at_most(offered, ledger.packs_left)
+    ledger.trade(holder, wanted, spare)
     ledger.send(taker, wanted)
-    prove rules.is_at_most(offered, ledger.packs_left)
-    market.note_change(partner)
     market.note_change(taker)
-    proof stays_true(market, unnoted, before, ledger)
+    market.note_change(holder)
+    market.list(ledger, taker, asked)
+    market.list(ledger, holder, in_return)
     proof helping_improves(before, ledger, taker)
-    queue.push(ledger.turn(taker))
     has_changed = true
   }
 
   has_changed
 }
 
-// Whether some holder may accept a trade, and can take its new pack from the stock.
-fn can_free(market: Market, offered: [Count], trade: Trade) -> Bool {
-  offered[trade.taken] > 0 and market.has_any(:accept(trade))
+// The first that would gain by what's asked and that another would oblige, and the first such
+// other.
+fn next_pair(ledger: Ledger, edit market: Market, asked: Offer, in_return: Offer) -> (Int, Int)? {
+  var asker = try market.first(ledger, asked)
+  if not asker.would_gain { return none }
+  if market.first_besides(ledger, in_return, asker.turn.recipient) is some(holder) {
+    return (asker.turn.recipient, holder.turn.recipient)
+  }
+
+  // Nobody but the first can be a holder, so the second gets its turn.
+  only = try market.first(ledger, in_return)
+  asker = try market.first_besides(ledger, asked, only.turn.recipient)
+  if asker.would_gain { (asker.turn.recipient, only.turn.recipient) } else { none }
 }

@@ -39,6 +39,12 @@ pub fn Queue.push(edit self, turn: Turn) {
   @turns.push(turn, goes_before)
 }
 
+// Whether a turn would go before all that are waiting.
+pub fn Queue.is_behind(self, turn: Turn) -> Bool {
+  first = @turns.peek() else return true
+  goes_before(turn, first)
+}
+
 // Removes a turn whose share of its need is the smallest.
 pub fn Queue.pop(edit self) -> Turn? {
   claim if result is some(first) {

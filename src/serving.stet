@@ -5,7 +5,9 @@ import ./ledger {
   stays_in_step,
 }
 import ./market { Market }
+import ./queue { Queue }
 import ./rules
+import ./scoring { Turn }
 
 // A pack type that would help a recipient. `gain` is how much it would when it was last scored.
 data Candidate { pack: Int, gain: i128, units: Int, may_open: Bool }
@@ -23,15 +25,15 @@ pub fn serve(edit ledger: Ledger, edit market: Market) {
   claim ledger.has_no_helpful_pack() and market.is_true_of(ledger)
   claim identical(ledger, old ledger) or ledger.has_improved_since(old ledger)
 
-  hopefuls = market.hopefuls(ledger)
-  var candidates = Map.of(hopefuls, each => (each, candidates_for(ledger, each)))
-  var queue = ledger.queue_of(hopefuls)
-  while queue.pop() is some(turn) {
+  // Those who haven't changed wait in the market's lines, and only the first of them is looked at.
+  var queue = ledger.queue_of(market.changed.keys()), hopeful = market.first_hopeful(ledger)
+  var candidates = Map<Int, Heap<Candidate>>()
+  while next_turn(edit queue, hopeful) is some(turn) {
     decreases (ledger.total_penalty(), queue.waiting().size)
     invariant identical(ledger, old ledger) or ledger.has_improved_since(old ledger)
     invariant ledger.is_in_step_with(queue) and market.is_true_of(ledger)
-    invariant every who, listed in candidates {
-      ledger.has_recipient(who) and are_candidates(listed, ledger, who)
+    invariant every who, each in candidates {
+      ledger.has_recipient(who) and are_candidates(each, ledger, who)
     }
 
     invariant every who in 0..ledger.holdings.size {
@@ -39,18 +41,24 @@ pub fn serve(edit ledger: Ledger, edit market: Market) {
     }
 
     recipient = turn.recipient
-    pack = most_useful(ledger, recipient, edit candidates[recipient]) else continue
+    edit listed = candidates.get_or_insert_by(recipient, () => candidates_for(ledger, recipient))
+    pack = most_useful(ledger, recipient, edit listed) else continue
     proof first_is_worst_covered(ledger, turn, queue)
     spec before = ledger
     serve_one(edit ledger, edit market, recipient, pack)
     proof giving_makes_no_need(before, ledger)
-    prove every who, listed in candidates { are_candidates(listed, ledger, who) } by {
-      still_candidates(listed, before, ledger, who)
+    prove every who, each in candidates { are_candidates(each, ledger, who) } by {
+      still_candidates(each, before, ledger, who)
     }
 
     proof stays_in_step(queue, before, ledger, recipient)
     queue.push(ledger.turn(recipient))
+    if hopeful == turn or ledger.packs_left[pack] == 0 { hopeful = market.first_hopeful(ledger) }
   }
+}
+
+fn next_turn(edit queue: Queue, hopeful: Turn?) -> Turn? {
+  if hopeful is some(turn) and queue.is_behind(turn) { turn } else { queue.pop() }
 }
 
 // The spec's rule for serving is proved here, of every pack that's sent.

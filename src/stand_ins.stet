@@ -2,7 +2,8 @@
 // prefers them too, but an exchange takes or gives up whichever pack it tries first.
 
 import ./ledger { Ledger }
-import ./market { Market, Trade, is_harmless, stays_true }
+import ./lines { Trade }
+import ./market { Market }
 import ./requests { PackType, max_total }
 import ./rules
 
@@ -64,27 +65,20 @@ fn replace_packs(edit ledger: Ledger, edit market: Market, trade: Trade) -> Bool
   proved require market.is_true_of(ledger) and ledger.would_save(trade.taken, trade.given)
   claim never panics
   claim market.is_true_of(ledger) and has_saved(old ledger, ledger, result)
-  claim result or identical(market, old market)
+  claim result or identical(market.changed, old market.changed)
   claim if not result and market.changed.is_empty() {
     every who in 0..ledger.holdings.size { not ledger.can_save(who, trade.given, trade.taken) }
   }
 
   var has_changed = false
-  holders = market.makers_of(:accept(trade))
-  for done, holder in holders {
-    invariant has_changed
-      or every who in holders[..done] { not ledger.can_save(who, trade.given, trade.taken) }
+  while ledger.packs_left[trade.taken] > 0 and market.first(ledger, :trade(trade)) is some(bid) {
+    decreases ledger.sealed_left()
 
-    while ledger.packs_left[trade.taken] > 0
-        and is_harmless(ledger.gain_from_trade(holder, trade.given, trade.taken)) {
-      decreases ledger.sealed_left()
-
-      spec (before, unnoted) = (ledger, market)
-      ledger.trade(holder, trade.given, trade.taken)
-      market.note_change(holder)
-      proof stays_true(market, unnoted, before, ledger)
-      has_changed = true
-    }
+    holder = bid.turn.recipient
+    ledger.trade(holder, trade.given, trade.taken)
+    market.note_change(holder)
+    market.list(ledger, holder, :trade(trade))
+    has_changed = true
   }
 
   has_changed
