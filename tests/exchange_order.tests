@@ -1,6 +1,6 @@
 // When several recipients want an exchange that only some can have, the worst covered gets it.
 
-import mixedpacks { Count, Need, PackType, Recipient, Request, share_out }
+import mixedpacks { Count, Need, Opening, PackType, Recipient, Request, share_out }
 import random
 import ../src/exchanges
 import ../src/ledger { Ledger }
@@ -14,6 +14,29 @@ test "the last pack in stock is traded to the worst covered" {
   (better, worse) = (Recipient("better", [6, 1], 9, 1), Recipient("worse", [6, 2], 9, 1))
   expect share_out(request_of(packs, [better, worse])).shipments[1].packs == [0, 2]
   expect share_out(request_of(packs, [worse, better])).shipments[0].packs == [0, 2]
+}
+
+fn penalties(request: Request, opening: Opening) -> List<Int> {
+  share_out(request, opening).shipments.map(shipment => shipment.penalty)
+}
+
+test "a run of packs that are passed on doesn't all go to the best covered" {
+  packs = [sealed([2, 1, 2], 5), sealed([5, 0, 0], 20), sealed([3, 0, 2], 20)]
+  twins = List.filled(2, needing([40, 40, 100], 0))
+  request = request_of(packs, twins + [needing([20, 50, 60], 0), needing([100, 20, 0], 0)])
+  expect share_out(request, each(Opening.all)).shipments[3].packs[1] <= 17
+}
+
+test "one that has just swapped is in line for a pack that's passed on" {
+  packs = [sealed([2, 1, 1], 1), sealed([0, 2, 2], 1), sealed([0, 4, 0], 1), sealed([0, 0, 1], 1)]
+  recipients = [needing([0, 1, 1]), needing([0, 3, 3]), needing([0, 5, 2])]
+  expect penalties(request_of(packs, recipients), each(Opening.all)) == [2, 4, 4]
+}
+
+test "one that has just made an exchange is in line for the next swap" {
+  packs = [sealed([2, 1], 1), sealed([1, 4], 3), sealed([0, 3], 2), sealed([1, 3], 2)]
+  recipients = [needing([3, 7]), needing([7, 9]), needing([1, 6]), needing([1, 4])]
+  expect penalties(request_of(packs, recipients), each(Opening.all)) == [4, 6, 0, 2]
 }
 
 // Where the pack that everyone wants comes from.
