@@ -5,8 +5,11 @@ import random
 import ../src/exchanges
 import ../src/ledger { Ledger }
 import ../src/market { Market }
-import ./model { is_better, plus, units_in, worst_covered }
-import ./samples { needing, request_of, sealed }
+import ./exchange_model { placed }
+import ./model { ints, is_better, plus, units_in, worst_covered }
+import ./samples {
+  contested_request, needing, request_of, sealed, small_requests, with_units_on_hand,
+}
 
 test "the last pack in stock is traded to the worst covered" {
   // Serving gives each a 5 and a 3, and leaves one 3. No pack has the second kind.
@@ -37,6 +40,15 @@ test "one that has just made an exchange is in line for the next swap" {
   packs = [sealed([2, 1], 1), sealed([1, 4], 3), sealed([0, 3], 2), sealed([1, 3], 2)]
   recipients = [needing([3, 7]), needing([7, 9]), needing([1, 6]), needing([1, 4])]
   expect penalties(request_of(packs, recipients), each(Opening.all)) == [4, 6, 0, 2]
+}
+
+test "every pack ends where the plain model puts it" (seed: u64) {
+  var rng = random.new(seed)
+  contested = List.filled_by(3, _ => contested_request(edit rng))
+  later = with_units_on_hand(contested_request(edit rng), edit rng)
+  for request in contested + [later] + small_requests(seed) {
+    expect share_out(request).shipments.map(shipment => ints(shipment.packs)) == placed(request)
+  }
 }
 
 // Where the pack that everyone wants comes from.

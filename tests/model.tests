@@ -82,19 +82,31 @@ fn most_useful(request: Request, stock: [Int], recipient: Recipient, units: [Int
     })
 }
 
+// The packs of each type that nobody has been sent.
+pub fn stock_of(request: Request, sent: [List<Int>]) -> List<Int> {
+  List.filled_by(
+    request.packs.size,
+    pack => request.packs[pack].stock - sent.sum(packs => packs[pack]),
+  )
+}
+
 // The packs that each recipient has once the worst covered has been served again and again.
 pub fn served(request: Request) -> List<List<Int>> {
-  var stock = request.packs.map(pack => Int(pack.stock))
-  var sent = List.filled(request.recipients.size, List.filled(stock.size, 0))
+  var sent = List.filled(request.recipients.size, List.filled(request.packs.size, 0))
+  serve(request, edit sent)
+  sent
+}
+
+pub fn serve(request: Request, edit sent: List<List<Int>>) {
   loop {
+    stock = stock_of(request, sent)
     units = sent.map(packs => units_in(request, packs))
     best = List.filled_by(sent.size, who => {
       most_useful(request, stock, request.recipients[who], units[who])
     })
 
-    next = worst_covered(request, units, who => best[who] is not none) else return sent
+    next = worst_covered(request, units, who => best[who] is not none) else return
     pack = best[next] else panic("it can be helped")
-    stock[pack] -= 1
     sent[next][pack] += 1
   }
 }

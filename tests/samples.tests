@@ -77,6 +77,25 @@ pub fn with_units_on_hand(take request: Request, edit rng: random.Rng) -> Reques
   request
 }
 
+// A few recipients, some of them twins, compete for tens of packs, so that many are exchanged.
+pub fn contested_request(edit rng: random.Rng) -> Request {
+  kinds = 2 + rng.below(2)
+  packs = List.filled_by(3 + rng.below(3), _ => {
+    contents = List.filled_by(kinds, _ => Count(rng.below(5)))
+    stock = rng.below(25)
+    if rng.below(4) == 0 { openable(contents, stock) } else { sealed(contents, stock) }
+  })
+
+  limit: Count? = if rng.below(4) == 0 { none } else { Count(rng.below(6)) }
+  var recipients = List<Recipient>()
+  for _ in 0..2 + rng.below(3) {
+    recipient = needing(List.filled_by(kinds, _ => Count(rng.below(50))), limit)
+    recipients += List.filled(1 + rng.below(2), recipient)
+  }
+
+  request_of(packs, recipients)
+}
+
 // Few whole packs suit these recipients, so most of what they get is loose. `scale` multiplies the
 // needs and the stock.
 pub fn loose_request(edit rng: random.Rng, scale: Int) -> Request {
