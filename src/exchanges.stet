@@ -90,6 +90,8 @@ pub fn exchange(edit ledger: Ledger, edit market: Market) -> Bool {
   var offered = copy ledger.packs_left
   var has_changed = false
   for wanted in 0..ledger.packs_left.size {
+    // Each exchange below keeps this line up to date, as well as its own.
+    market.catch_up(ledger, :take_one(wanted))
     for other in 0..ledger.packs_left.size {
       if other == wanted { continue }
       if trade(edit ledger, edit market, edit offered, wanted, other) { has_changed = true }
@@ -115,7 +117,10 @@ fn trade(
   claim is_progress(old ledger, ledger, result)
   claim result or identical(market.changed, old market.changed)
 
+  if offered[wanted] == 0 { return false }
+
   asked = Offer.trade(Trade { given, taken: wanted })
+  market.catch_up(ledger, asked)
   var has_changed = false
   while offered[wanted] > 0 and market.first(ledger, asked) is some(bid) and bid.would_gain {
     decreases ledger.total_penalty()
@@ -128,8 +133,7 @@ fn trade(
     spec before = ledger
     offered[wanted] -= 1
     ledger.trade(trader, given, wanted)
-    market.note_change(trader)
-    market.list(ledger, trader, asked)
+    market.note_exchange(ledger, trader, wanted, [asked, :take_one(wanted)])
     proof helping_improves(before, ledger, trader)
     has_changed = true
   }
@@ -148,6 +152,10 @@ fn swap_packs(edit ledger: Ledger, edit market: Market, wanted: Int, given: Int)
 
   asked = Offer.trade(Trade { given, taken: wanted })
   in_return = Offer.trade(Trade { given: wanted, taken: given })
+  market.catch_up(ledger, asked)
+  if market.first(ledger, asked) is not some(bid) or not bid.would_gain { return false }
+
+  market.catch_up(ledger, in_return)
   var has_changed = false
   while next_pair(ledger, edit market, asked, in_return) is some((trader, holder)) {
     decreases ledger.total_penalty()
@@ -155,10 +163,8 @@ fn swap_packs(edit ledger: Ledger, edit market: Market, wanted: Int, given: Int)
 
     spec before = ledger
     ledger.swap_packs(trader, holder, given, wanted)
-    market.note_change(trader)
-    market.note_change(holder)
-    market.list(ledger, trader, asked)
-    market.list(ledger, holder, in_return)
+    market.note_exchange(ledger, trader, wanted, [asked, in_return, :take_one(wanted)])
+    market.note_exchange(ledger, holder, given, [asked, in_return, :take_one(wanted)])
     proof helping_improves(before, ledger, trader)
     has_changed = true
   }
@@ -180,10 +186,13 @@ fn pass_on(
   claim is_progress(old ledger, ledger, result)
   claim result or identical(market.changed, old market.changed)
 
-  if ledger.packs_left[wanted] > 0 { return false }
+  if ledger.packs_left[wanted] > 0 or offered[spare] == 0 { return false }
 
   asked = Offer.take_one(wanted)
   in_return = Offer.trade(Trade { given: wanted, taken: spare })
+  if market.first(ledger, asked) is none { return false }
+
+  market.catch_up(ledger, in_return)
   var has_changed = false
   while offered[spare] > 0
       and next_pair(ledger, edit market, asked, in_return) is some((taker, holder)) {
@@ -194,10 +203,8 @@ fn pass_on(
     offered[spare] -= 1
     ledger.trade(holder, wanted, spare)
     ledger.send(taker, wanted)
-    market.note_change(taker)
-    market.note_change(holder)
-    market.list(ledger, taker, asked)
-    market.list(ledger, holder, in_return)
+    market.note_exchange(ledger, taker, wanted, [asked, in_return])
+    market.note_exchange(ledger, holder, spare, [asked, in_return])
     proof helping_improves(before, ledger, taker)
     has_changed = true
   }

@@ -7,7 +7,12 @@ import ./lines { Bid, Line, Offer, Trade, bid_of, makes }
 import ./scoring { Turn, goes_before }
 
 // `changed` is the recipients whose packs have moved since all their offers were listed.
-pub type Market { pub readonly changed: Set<Int>, lines: Map<Offer, Line> }
+// `changed_holders` has those of them that may hold each pack type.
+pub type Market {
+  pub readonly changed: Set<Int>,
+  changed_holders: List<Set<Int>>,
+  lines: Map<Offer, Line>,
+}
 
 // Whether a recipient is in line for an offer as it now stands, if it makes it.
 spec fn Market.lists(self, ledger: Ledger, recipient: Int, offer: Offer) -> Bool {
@@ -46,17 +51,48 @@ pub spec fn Market.has_only_noted_since(self, earlier: Market) -> Bool {
 pub fn Market.new(ledger: Ledger) -> Market {
   claim result.is_true_of(ledger)
 
-  Market { changed: Set.of(ledger.recipients()), lines: Map() }
+  changed_holders = List.filled_by(ledger.packs_left.size, pack => {
+    Set.of(ledger.recipients().filter(who => ledger.holdings[who].packs[pack] > 0))
+  })
+
+  Market { changed: Set.of(ledger.recipients()), changed_holders, lines: Map() }
 }
 
-pub fn Market.note_change(edit self, recipient: Int) {
+// Notes that a recipient has just taken a pack, and may have given one up.
+pub fn Market.note_change(edit self, ledger: Ledger, recipient: Int, taken: Int) {
   claim @has_only_noted_since(old self) and @changed.has(recipient)
 
-  @changed.add(recipient)
+  @changed_holders[taken].add(recipient)
+  if not @changed.add(recipient) { return }
+  for pack, count in ledger.holdings[recipient].packs {
+    if count > 0 { @changed_holders[pack].add(recipient) }
+  }
+}
+
+// The same, and keeps it in line for the offers that are being taken up.
+pub fn Market.note_exchange(
+  edit self,
+  ledger: Ledger,
+  recipient: Int,
+  taken: Int,
+  offers: [Offer],
+) {
+  @note_change(ledger, recipient, taken)
+  for offer in offers { @list(ledger, recipient, offer) }
+}
+
+// Brings one offer's line up to date, which is far less work than listing everyone's offers again.
+pub fn Market.catch_up(edit self, ledger: Ledger, offer: Offer) {
+  recipients = match offer {
+    :take_one(_) => @changed.keys()
+    :trade(trade) => @changed_holders[trade.given].keys()
+  }
+
+  for recipient in recipients { @list(ledger, recipient, offer) }
 }
 
 // Puts a recipient in line for an offer, if it makes it.
-pub fn Market.list(edit self, ledger: Ledger, recipient: Int, offer: Offer) {
+fn Market.list(edit self, ledger: Ledger, recipient: Int, offer: Offer) {
   bid = bid_of(ledger, recipient, offer) else return
   @lines.get_or_insert(offer, Line(offer)).join(ledger, bid)
 }
@@ -72,6 +108,7 @@ pub fn Market.relist(edit self, ledger: Ledger, recipient: Int) {
 
   packs = ledger.holdings[recipient].packs
   for given, count in packs {
+    @changed_holders[given].swap_remove(recipient)
     @list(ledger, recipient, :take_one(given))
     if count == 0 { continue }
 

@@ -70,7 +70,7 @@ fn serve_one(edit ledger: Ledger, edit market: Market, recipient: Int, pack: Int
   claim market.is_true_of(ledger)
 
   ledger.send(recipient, pack)
-  market.note_change(recipient)
+  market.note_change(ledger, recipient, pack)
   proof helping_improves(old ledger, ledger, recipient)
 }
 

@@ -70,14 +70,14 @@ fn replace_packs(edit ledger: Ledger, edit market: Market, trade: Trade) -> Bool
     every who in 0..ledger.holdings.size { not ledger.can_save(who, trade.given, trade.taken) }
   }
 
+  market.catch_up(ledger, :trade(trade))
   var has_changed = false
   while ledger.packs_left[trade.taken] > 0 and market.first(ledger, :trade(trade)) is some(bid) {
     decreases ledger.sealed_left()
 
     holder = bid.turn.recipient
     ledger.trade(holder, trade.given, trade.taken)
-    market.note_change(holder)
-    market.list(ledger, holder, :trade(trade))
+    market.note_exchange(ledger, holder, trade.taken, [:trade(trade)])
     has_changed = true
   }
 

@@ -20,6 +20,13 @@ pub fn placed(request: Request) -> List<List<Int>> {
   }
 }
 
+// The packs that each recipient has after one round of exchanges.
+pub fn exchanged(request: Request, sent: [List<Int>]) -> List<List<Int>> {
+  var placing = Placing { request, sent }
+  placing.exchange()
+  placing.sent
+}
+
 fn Placing.stock(self) -> List<Int> { stock_of(@request, @sent) }
 
 // A recipient's packs if it gave one up and took another. Either may be none.

@@ -5,7 +5,7 @@ import random
 import ../src/exchanges
 import ../src/ledger { Ledger }
 import ../src/market { Market }
-import ./exchange_model { placed }
+import ./exchange_model { exchanged, placed }
 import ./model { ints, is_better, plus, units_in, worst_covered }
 import ./samples {
   contested_request, needing, request_of, sealed, small_requests, with_units_on_hand,
@@ -54,9 +54,6 @@ test "every pack ends where the plain model puts it" (seed: u64) {
 // Where the pack that everyone wants comes from.
 type Source = stock | swap | passed_on
 
-const plain = 0
-const prized = 1
-
 // It does as well with a plain pack as with a prized one.
 fn easygoing(packs: Count) -> Recipient {
   plain_need = Need { units: packs, shortage_penalty: 2, surplus_penalty: 0 }
@@ -79,23 +76,6 @@ fn contest(edit rng: random.Rng, source: Source) -> (Request, List<List<Int>>) {
 
   plain_stock = if source is :passed_on { supply } else { plain_needs.sum() }
   (request_of([sealed([1, 0], plain_stock), sealed([0, 2], supply)], recipients), held)
-}
-
-// Each rival's prized packs, if they go one at a time to the worst covered of those who'd gain.
-fn fair_shares(request: Request, start: [List<Int>], source: Source) -> List<Int> {
-  change = [if source is :passed_on { 0 } else { -1 }, 1]
-  var held = copy start[..3]
-  for _ in 0..request.packs[prized].stock {
-    units = held.map(packs => units_in(request, packs))
-    winner = worst_covered(request, units, who => {
-      after = plus(held[who], change)
-      after[plain] >= 0 and is_better(request.recipients[who], units[who], units_in(request, after))
-    }) else break
-
-    held[winner] = plus(held[winner], change)
-  }
-
-  held.map(packs => packs[prized])
 }
 
 fn ledger_with(request: Request, held: [List<Int>]) -> Ledger {
@@ -122,8 +102,7 @@ test "each scarce exchange goes to whoever is then worst covered" (seed: u64) {
     var ledger = ledger_with(request, held), market = market_of(ledger)
     _ = exchanges.exchange(edit ledger, edit market)
 
-    shares = ledger.holdings[..3].map(holding => Int(holding.packs[prized]))
-    expect shares == fair_shares(request, held, source)
+    expect ledger.holdings.map(holding => ints(holding.packs)) == exchanged(request, held)
   }
 }
 
