@@ -1,0 +1,32 @@
+// Whole packs can't promise that identical recipients end level, but no exchange should favor one.
+
+import mixedpacks { Opening, Request, share_out }
+import ./samples { needing, request_of, sealed }
+
+fn penalties(request: Request, opening: Opening) -> List<Int> {
+  share_out(request, opening).shipments.map(shipment => shipment.penalty)
+}
+
+test "two twins share the passing on of their packs" {
+  packs = [sealed([4, 0], 100), sealed([1, 3], 100)]
+  recipients = List.filled(2, needing([100, 300], 0)) + [needing([300, 60], 0)]
+  found = penalties(request_of(packs, recipients), each(Opening.all))
+  expect found[..2].all(penalty => 330 <= penalty <= 390) and found[2] == 0
+}
+
+test "three twins share the passing on of their packs" {
+  packs = [sealed([4, 0], 120), sealed([1, 3], 200)]
+  recipients = List.filled(3, needing([100, 300], 0)) + [needing([300, 60], 0)]
+  found = penalties(request_of(packs, recipients), each(Opening.all))
+  expect found[..3].all(penalty => 370 <= penalty <= 430) and found[3] == 0
+}
+
+test "two twins share the swaps that cost them nothing" {
+  var keen = needing([100, 100])
+  keen.needs[0].shortage_penalty = 3
+  packs = [sealed([1, 0], 28), sealed([0, 1], 28)]
+  plan =
+    share_out(request_of(packs, List.filled(2, needing([100, 100])) + [keen]), each(Opening.all))
+  expect plan.shipments[2].units[1] == 0
+  expect (plan.shipments[0].units[0] - plan.shipments[1].units[0]).abs() <= 1
+}
