@@ -56,8 +56,12 @@ fn Placing.worst_of(self, qualifies: fn(Int) -> Bool) -> Int? {
 
 // Who gives up a pack for another, when someone else asks for it.
 fn Placing.holder(self, given: Int, taken: Int, asker: Int?) -> Int? {
-  @worst_of(who => who != asker and @gains(who, given, taken, 1))
-    else @worst_of(who => who != asker and @gains(who, given, taken, 0))
+  willing = List
+    .filled_by(@sent.size, who => who)
+    .filter(who => who != asker and @gains(who, given, taken, 0))
+  most = try willing.map(who => @sent[who][given]).max()
+  @worst_of(who => willing.has(who) and @gains(who, given, taken, 1))
+    else @worst_of(who => willing.has(who) and @sent[who][given] == most)
 }
 
 fn Placing.give_back_spares(edit self) {

@@ -1,6 +1,7 @@
 // Whole packs can't promise that identical recipients end level, but no exchange should favor one.
 
-import mixedpacks { Opening, Request, share_out }
+import mixedpacks { Opening, Recipient, Request, share_out }
+import random
 import ./samples { needing, request_of, sealed }
 
 fn penalties(request: Request, opening: Opening) -> List<Int> {
@@ -29,4 +30,20 @@ test "two twins share the swaps that cost them nothing" {
     share_out(request_of(packs, List.filled(2, needing([100, 100])) + [keen]), each(Opening.all))
   expect plan.shipments[2].units[1] == 0
   expect (plan.shipments[0].units[0] - plan.shipments[1].units[0]).abs() <= 1
+}
+
+// The twins do as well with either pack type, and the last recipient prefers the first. If the
+// second runs out it has to swap, and otherwise it has packs passed on.
+fn asking_request(edit rng: random.Rng) -> Request {
+  twins = List.filled(2 + rng.below(4), Recipient("twin", [5 + rng.below(20), 0, 0], 2, 0))
+  asker = Recipient("asker", [rng.below(2) * 40, 1 + rng.below(40), 0], 2, 0)
+  packs = [sealed([1, 1, 0], rng.below(60)), sealed([1, 0, 1], rng.below(200))]
+  request_of(packs, twins + [asker])
+}
+
+test "holders that are alike give up as many packs as each other, but for one" (seed: u64) {
+  var rng = random.new(seed)
+  request = asking_request(edit rng)
+  twins = copy share_out(request).shipments[..request.recipients.size - 1]
+  expect twins.all(one => twins.all(other => one.packs[0] <= other.packs[0] + 1))
 }
