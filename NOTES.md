@@ -30,7 +30,8 @@ A request with nothing on hand gets exactly the plan that it got before units on
 - Unless a request opens to fit, loose units come last. So a pack that may be opened can go out whole with a surplus, none is held back for opening, and a larger sealed-only pack doesn't go before it.
 - Of two recipients that are equally covered, the one with the higher penalty is served first, even if that comes from a surplus on hand, and then the one listed first.
 - Of two packs that are equally useful, the one with fewer units is served, then a sealed-only one, and then the one listed first. An exchange takes the first pack type listed that helps and isn't waiting to be offered, and then only rule 10 settles a tie.
-- Of the recipients that want the same exchange, the worst covered gets it first, one pack at a time. Who would gain by it, and who is worst covered, are judged as the recipients stand when it's made. A trade uses the stock before another recipient's pack, which may come from any holder that's no worse off for it.
+- Of the recipients that want the same exchange, the worst covered gets it first, one pack at a time. Who would gain by it, and who is worst covered, are judged as the recipients stand when it's made. A trade uses the stock before another recipient's pack.
+- A pack that's swapped, passed on or replaced by a sealed-only one comes from the willing holder that has the most of that pack type, chosen again for each pack. A tie goes to the one that would be served first. But holders that would gain by the exchange come before all those, in the order in which they'd be served.
 - A pack that goes back to the stock is offered by serving, worst covered first, before an exchange may take it from there. So it waits until that round of exchanges has ended.
 - A shortage whose penalty is 0 gets no loose units, and no pack is opened for it.
 - Each kind's loose units are shared on their own, along with those in the packs that remain and may be opened. They go exactly as if one at a time, each to the recipient with the smallest share of its need for that kind, counting its whole packs and its units on hand. A tie goes to the higher shortage penalty for that kind, and then to the one listed first.

@@ -39,6 +39,11 @@ pub spec fn Ledger.holds(self, recipient: Int, pack: Int) -> Bool {
   @holdings.get(recipient) is some(holding) and at(holding.packs, pack) > 0
 }
 
+pub spec fn Ledger.held(self, recipient: Int, pack: Int) -> Int {
+  holding = @holdings.get(recipient) else return 0
+  at(holding.packs, pack)
+}
+
 // These two weigh each unit by the recipient's shortage penalty for its kind.
 pub spec fn Ledger.needed(self, recipient: Int) -> Int {
   who = @request.recipients.get(recipient) else return 0

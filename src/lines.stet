@@ -2,6 +2,7 @@
 // to round, so finding who is first takes no look at the crowd behind.
 
 import ./ledger { Ledger }
+import ./requests { Count }
 import ./scoring { Turn, goes_before }
 
 // `take_one` is one more pack that would help, and `trade` is a trade that would do no harm.
@@ -9,12 +10,15 @@ pub type Offer = take_one(Int) | trade(Trade)
 
 pub data Trade { given: Int, taken: Int }
 
-// A recipient's place in a line, as it stood when it joined.
-pub data Bid { turn: Turn, would_gain: Bool }
+// A recipient's place in a line, as it stood when it joined. `held` is how many it has of the pack
+// that it would give up, if any.
+pub data Bid { turn: Turn, would_gain: Bool, held: Count }
 
-// Those that would gain go first, and otherwise it's as in serving.
+// Those that would gain go first, as in serving. The others' coverage may never change, so among
+// them the one with the most packs to give goes first, which makes twins take turns.
 fn outbids(a: Bid, b: Bid) -> Bool {
   if a.would_gain != b.would_gain { return a.would_gain }
+  if not a.would_gain and a.held != b.held { return a.held > b.held }
   goes_before(a.turn, b.turn)
 }
 
@@ -37,6 +41,8 @@ pub spec fn is_true(bid: Bid, ledger: Ledger, offer: Offer) -> Bool {
   ledger.is_current(bid.turn)
     and makes(ledger, bid.turn.recipient, offer)
     and bid.would_gain == would_gain(ledger, bid.turn.recipient, offer)
+    and bid.held
+      == if offer is :trade(trade) { ledger.held(bid.turn.recipient, trade.given) } else { 0 }
 }
 
 // Returns none if the recipient doesn't make the offer as it stands.
@@ -47,7 +53,9 @@ pub fn bid_of(ledger: Ledger, recipient: Int, offer: Offer) -> Bid? {
   }
 
   if gain < 0 or (gain == 0 and offer is :take_one(_)) { return none }
-  Bid { turn: ledger.turn(recipient), would_gain: gain > 0 }
+
+  held = if offer is :trade(trade) { ledger.holdings[recipient].packs[trade.given] } else { 0 }
+  Bid { turn: ledger.turn(recipient), would_gain: gain > 0, held }
 }
 
 // A recipient that changes joins again, and its old bids are dropped when they come to the front,
