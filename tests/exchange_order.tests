@@ -106,6 +106,15 @@ test "each scarce exchange goes to whoever is then worst covered" (seed: u64) {
   }
 }
 
+test "the stock is traded to the worst covered, whichever pack it would give up" {
+  packs = [sealed([1, 0], 10), sealed([0, 1], 10), sealed([2, 2], 8)]
+  request = request_of(packs, [needing([20, 20]), needing([40, 40])])
+  held: List<List<Int>> = each([[10, 0, 0], [0, 10, 0]], [[0, 10, 0], [10, 0, 0]])
+  var ledger = ledger_with(request, held), market = market_of(ledger)
+  expect exchanges.exchange(edit ledger, edit market)
+  expect ledger.holdings.map(holding => holding.packs[2]) == [2, 6]
+}
+
 test "a trade takes a pack from the stock before it takes one from another recipient" {
   packs = [sealed([1, 0], 1), sealed([1, 1], 2)]
   request = request_of(packs, [Recipient("keen", [1, 1], 1, 0), Recipient("willing", [1, 0], 1, 0)])

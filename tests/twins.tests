@@ -1,6 +1,6 @@
 // Whole packs can't promise that identical recipients end level, but no exchange should favor one.
 
-import mixedpacks { Opening, Recipient, Request, share_out }
+import mixedpacks { Count, Opening, Recipient, Request, share_out }
 import random
 import ./samples { needing, request_of, sealed }
 
@@ -46,4 +46,14 @@ test "holders that are alike give up as many packs as each other, but for one" (
   request = asking_request(edit rng)
   twins = copy share_out(request).shipments[..request.recipients.size - 1]
   expect twins.all(one => twins.all(other => one.packs[0] <= other.packs[0] + 1))
+}
+
+fn scarce_request(needs: [Count], limit: Count) -> Request {
+  packs = [sealed([3, 3], 300), sealed([1, 2], 200), sealed([6, 1], 300)]
+  request_of(packs, List.filled(2, needing(needs, limit)))
+}
+
+test "a twin that has to trade gets its turns, while the other is served and gives packs back" {
+  found = penalties(scarce_request([1000, 1500], Count(each(2..=9))), each(Opening.all))
+  expect found.all(penalty => 1500 <= penalty <= 1600)
 }
