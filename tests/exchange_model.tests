@@ -2,21 +2,24 @@
 // each pack that moves, and calls none of the package's code.
 
 import mixedpacks { Request }
-import ./model { fits, penalty, plus, serve, served, stock_of, units_in, worst_covered }
+import ./model { Rank, fits, penalty, rank_of, serve, stock_of, units_in }
 
 // `sent` is the packs that each recipient has.
 type Placing { request: Request, sent: List<List<Int>> }
 
 // The whole packs that each recipient ends with.
 pub fn placed(request: Request) -> List<List<Int>> {
-  var placing = Placing { request, sent: served(request) }
+  nothing = List.filled(request.packs.size, 0)
+  var placing = Placing { request, sent: List.filled(request.recipients.size, nothing) }
   loop {
-    before = placing.sent
-    placing.give_back_spares()
-    if placing.sent == before { placing.exchange() }
-    if placing.sent == before { placing.save_openable_packs() }
-    if placing.sent == before { return before }
+    unserved = placing.stock()
     serve(request, edit placing.sent)
+    served = placing.sent
+    placing.give_back_spares()
+    if placing.sent != served { placing.trade_behind_givers(unserved, served) }
+    if placing.sent == served { placing.exchange() }
+    if placing.sent == served { placing.save_openable_packs() }
+    if placing.sent == served { return served }
   }
 }
 
@@ -26,6 +29,10 @@ pub fn exchanged(request: Request, sent: [List<Int>]) -> List<List<Int>> {
   placing.exchange()
   placing.sent
 }
+
+fn Placing.everyone(self) -> List<Int> { List.filled_by(@sent.size, who => who) }
+
+fn Placing.rank(self, who: Int) -> Rank { rank_of(@request, who, units_in(@request, @sent[who])) }
 
 fn Placing.stock(self) -> List<Int> { stock_of(@request, @sent) }
 
@@ -51,14 +58,12 @@ fn Placing.gains(self, who: Int, given: Int?, taken: Int?, least: Int) -> Bool {
 }
 
 fn Placing.worst_of(self, qualifies: fn(Int) -> Bool) -> Int? {
-  worst_covered(@request, @sent.map(packs => units_in(@request, packs)), qualifies)
+  @everyone().filter(qualifies).min_by(who => @rank(who))
 }
 
 // Who gives up a pack for another, when someone else asks for it.
 fn Placing.holder(self, given: Int, taken: Int, asker: Int?) -> Int? {
-  willing = List
-    .filled_by(@sent.size, who => who)
-    .filter(who => who != asker and @gains(who, given, taken, 0))
+  willing = @everyone().filter(who => who != asker and @gains(who, given, taken, 0))
   most = try willing.map(who => @sent[who][given]).max()
   @worst_of(who => willing.has(who) and @gains(who, given, taken, 1))
     else @worst_of(who => willing.has(who) and @sent[who][given] == most)
@@ -72,17 +77,34 @@ fn Placing.give_back_spares(edit self) {
   }
 }
 
+// `unserved` is the stock before this round's serving, and `served` everyone's packs after it.
+fn Placing.trade_behind_givers(edit self, unserved: [Int], served: [List<Int>]) {
+  givers = @everyone().filter(who => @sent[who] != served[who])
+  best_giver = givers.map(who => @rank(who)).max_by(rank => rank)
+  var offered = stock_of(@request, served)
+  for wanted, count in unserved {
+    if offered[wanted] < count { @trade(edit offered, wanted, best_giver) }
+  }
+}
+
+// Trades with the stock, for those whose rank is before the bar, if there is one.
+fn Placing.trade(edit self, edit offered: List<Int>, wanted: Int, bar: Rank? = none) {
+  types = List.filled_by(offered.size, pack => pack)
+  while offered[wanted] > 0 {
+    trader = @worst_of(who => types.any(pack => @gains(who, pack, wanted, 1))) else return
+    if bar is some(rank) and @rank(trader) >= rank { return }
+
+    offered[wanted] -= 1
+    @move(trader, types.find_where(pack => @gains(trader, pack, wanted, 1)), wanted)
+  }
+}
+
 fn Placing.exchange(edit self) {
   var offered = @stock()
   for wanted in 0..offered.size {
+    @trade(edit offered, wanted)
     for other in 0..offered.size {
       if other == wanted { continue }
-      while offered[wanted] > 0
-          and @worst_of(who => @gains(who, other, wanted, 1)) is some(trader) {
-        offered[wanted] -= 1
-        @move(trader, other, wanted)
-      }
-
       while @stock()[wanted] == 0 and @get_from_holder(wanted, other, in_place_of: other) {}
       while @stock()[wanted] == 0 and offered[other] > 0 and @get_from_holder(wanted, other) {
         offered[other] -= 1

@@ -55,18 +55,26 @@ pub fn is_better(recipient: Recipient, before: [Int], after: [Int]) -> Bool {
   fits(recipient, after) and penalty(recipient, after) < penalty(recipient, before)
 }
 
-// Of the recipients that can be helped, the one that's served next. Floats are exact enough for the
-// small requests that this is given.
+// The lower rank is served first. Floats are exact enough for the small requests that this is
+// given.
+pub type Rank = (F64, Int, Int)
+
+pub fn rank_of(request: Request, who: Int, units: [Int]) -> Rank {
+  recipient = request.recipients[who]
+  short = shortage(recipient, units)
+  missing = F64(
+    List.filled_by(short.size, kind => short[kind] * recipient.needs[kind].shortage_penalty).sum()
+  )
+  needed = F64(recipient.needs.sum(need => need.units * need.shortage_penalty))
+  (-missing / needed, -Int(penalty(recipient, units)), who)
+}
+
+// Of the recipients that can be helped, the one that's served next.
 pub fn worst_covered(request: Request, units: [List<Int>], can_be_helped: fn(Int) -> Bool) -> Int? {
-  List.filled_by(units.size, who => who).filter(can_be_helped).min_by(who => {
-    recipient = request.recipients[who]
-    short = shortage(recipient, units[who])
-    missing = F64(
-      List.filled_by(short.size, kind => short[kind] * recipient.needs[kind].shortage_penalty).sum()
-    )
-    needed = F64(recipient.needs.sum(need => need.units * need.shortage_penalty))
-    (-missing / needed, -Int(penalty(recipient, units[who])))
-  })
+  List
+    .filled_by(units.size, who => who)
+    .filter(can_be_helped)
+    .min_by(who => rank_of(request, who, units[who]))
 }
 
 fn most_useful(request: Request, stock: [Int], recipient: Recipient, units: [Int]) -> Int? {

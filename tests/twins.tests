@@ -57,3 +57,10 @@ test "a twin that has to trade gets its turns, while the other is served and giv
   found = penalties(scarce_request([1000, 1500], Count(each(2..=9))), each(Opening.all))
   expect found.all(penalty => 1500 <= penalty <= 1600)
 }
+
+// Which twin is left to trade depends on the last few units that each has room for.
+test "twins end nearly level, whatever room each is left with" {
+  needs = [Count(each(995..1005)), Count(each(1300, 1500))]
+  found = penalties(scarce_request(needs, Count(each(0..10))), :last_resort)
+  expect (found[0] - found[1]).abs() <= 100
+}
