@@ -21,9 +21,8 @@ Scarce goods are also shared by these, where units on hand count toward a share 
 All of those hold whether or not a request opens to fit. The *pool* is all the units that are loose, or in packs that may be opened.
 - When opening to fit, each recipient gets the same units of each kind as if every pack that may be opened had been given as loose units.
 - When opening to fit, nobody gets a unit from the pool, loose or in a whole pack, and ends with a surplus of that kind. Nor does it get one while another that pays to lack that kind has a smaller share of its need for it.
-- A request that doesn't ask to open to fit gets exactly the plan that it got before there was a choice, and its program builds unchanged.
 
-A request with nothing on hand gets exactly the plan that it got before units on hand were counted. Its program builds unchanged, unless it takes a `Need` apart field by field.
+A program that was written before opening to fit or units on hand builds unchanged, unless it takes a `Need` apart field by field. It gets the same plan as it did then, unless there's an exchange or a pack goes back.
 
 ## Other rules
 - For serving and exchanges, coverage is the units that a recipient has, on hand or sent, surplus left out, divided by those that it needs, with each unit weighed by its shortage penalty. If it needs none by that measure, it's fully covered. A kind that nobody stocks still counts.
@@ -31,6 +30,8 @@ A request with nothing on hand gets exactly the plan that it got before units on
 - Of two recipients that are equally covered, the one with the higher penalty is served first, even if that comes from a surplus on hand, and then the one listed first.
 - Of two packs that are equally useful, the one with fewer units is served, then a sealed-only one, and then the one listed first. An exchange takes the first pack type listed that helps and isn't waiting to be offered, and then only rule 10 settles a tie.
 - Of the recipients that want the same exchange, the worst covered gets it first, one pack at a time. Who would gain by it, and who is worst covered, are judged as the recipients stand when it's made. A trade uses the stock before another recipient's pack.
+- Trades for a pack in stock go through the pack types to give up, once a round and in the order listed, each for as long as anyone would gain by it. But every such pack goes to the worst covered of all who'd gain by any trade for it. If giving up the current type doesn't help that one, it gives up the first listed that does.
+- When packs go back as useless, the pack types that were just served may be traded for before serving goes on. That's open to each recipient for as long as it would be served before the best covered of those that gave a pack back, as that one stood after giving. Other exchanges wait until a serving leaves no useless pack.
 - A pack that's swapped, passed on or replaced by a sealed-only one comes from the willing holder that has the most of that pack type, chosen again for each pack. A tie goes to the one that would be served first. But holders that would gain by the exchange come before all those, in the order in which they'd be served.
 - A pack that goes back to the stock is offered by serving, worst covered first, before an exchange may take it from there. So it waits until that round of exchanges has ended.
 - A shortage whose penalty is 0 gets no loose units, and no pack is opened for it.

@@ -143,9 +143,10 @@ fn place_whole_packs(edit ledger: Ledger) {
   loop {
     decreases (ledger.total_penalty(), ledger.packs_sent(), ledger.sealed_left())
 
+    unserved = copy ledger.packs_left
     serving.serve(edit ledger, edit market)
     spec served = ledger
-    if exchanges.take_back_spares(edit ledger, edit market) {
+    if exchanges.take_back_and_trade(edit ledger, edit market, unserved) {
       proof hurting_nobody_keeps_total(served, ledger)
       continue
     }

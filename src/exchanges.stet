@@ -2,15 +2,52 @@
 // move a pack returns whether it did.
 
 import ./ledger { Ledger, helping_improves, only_changes }
-import ./lines { Offer, Trade }
-import ./market { Market, is_harmless, stays_true }
+import ./lines { Offer, Trade, gains_by }
+import ./market { Market, stays_true }
 import ./requests { Count }
 import ./rules
+import ./scoring { Turn, goes_before }
+
+// One that gives a pack back may be served another and give one back again, until the stock is
+// gone. So before the next serving, those who are worse covered may trade for the pack types that
+// were just served. `unserved` is the stock before that.
+pub fn take_back_and_trade(edit ledger: Ledger, edit market: Market, unserved: [Count]) -> Bool {
+  proved require market.is_true_of(ledger) and unserved.size == ledger.packs_left.size
+  claim market.is_true_of(ledger)
+  claim result or (ledger.has_no_spares() and market.changed.is_empty())
+  claim if result {
+    ledger.has_hurt_nobody_since(old ledger) and ledger.packs_sent() < (old ledger).packs_sent()
+  } else {
+    identical(ledger, old ledger)
+  }
+
+  var offered = copy ledger.packs_left
+  if not take_back_spares(edit ledger, edit market) { return false }
+
+  bar = best_covered(ledger, market.changed.keys())
+  for wanted, count in unserved {
+    if offered[wanted] < count {
+      _ = trade(edit ledger, edit market, edit offered, wanted, bar)
+    }
+  }
+
+  true
+}
+
+fn best_covered(ledger: Ledger, recipients: [Int]) -> Turn? {
+  var best: Turn? = none
+  for recipient in recipients {
+    turn = ledger.turn(recipient)
+    if best is not some(last) or goes_before(last, turn) { best = turn }
+  }
+
+  best
+}
 
 // Takes back the packs that no longer lower their holder's penalty, because of what it got later.
 // Only a recipient that has changed can have one. Any that hasn't one is listed in the market
-// again.
-pub fn take_back_spares(edit ledger: Ledger, edit market: Market) -> Bool {
+// again, so only those who gave a pack back are left as changed.
+fn take_back_spares(edit ledger: Ledger, edit market: Market) -> Bool {
   proved require market.is_true_of(ledger)
   claim market.is_true_of(ledger)
   claim result or (ledger.has_no_spares() and market.changed.is_empty())
@@ -90,11 +127,13 @@ pub fn exchange(edit ledger: Ledger, edit market: Market) -> Bool {
   var offered = copy ledger.packs_left
   var has_changed = false
   for wanted in 0..ledger.packs_left.size {
+    if trade(edit ledger, edit market, edit offered, wanted, none) { has_changed = true }
+    if ledger.packs_left[wanted] > 0 { continue }
+
     // Each exchange below keeps this line up to date, as well as its own.
     market.catch_up(ledger, :take_one(wanted))
     for other in 0..ledger.packs_left.size {
       if other == wanted { continue }
-      if trade(edit ledger, edit market, edit offered, wanted, other) { has_changed = true }
       if swap_packs(edit ledger, edit market, wanted, other) { has_changed = true }
       if pass_on(edit ledger, edit market, edit offered, wanted, other) { has_changed = true }
     }
@@ -103,15 +142,16 @@ pub fn exchange(edit ledger: Ledger, edit market: Market) -> Bool {
   has_changed
 }
 
-// Each trader gives up a pack for one from the stock that suits it better.
+// Each trader gives up a pack for one from the stock that suits it better. They all wait in one
+// queue, whichever pack they'd give up. If there's a `bar`, only those who go before it may trade.
 fn trade(
   edit ledger: Ledger,
   edit market: Market,
   edit offered: List<Count>,
   wanted: Int,
-  given: Int,
+  bar: Turn?,
 ) -> Bool {
-  proved require ledger.has_pack(wanted) and ledger.has_pack(given) and market.is_true_of(ledger)
+  proved require ledger.has_pack(wanted) and market.is_true_of(ledger)
   proved require rules.is_at_most(offered, ledger.packs_left)
   claim market.is_true_of(ledger) and rules.is_at_most(offered, ledger.packs_left)
   claim is_progress(old ledger, ledger, result)
@@ -119,26 +159,50 @@ fn trade(
 
   if offered[wanted] == 0 { return false }
 
-  asked = Offer.trade(Trade { given, taken: wanted })
-  market.catch_up(ledger, asked)
+  offers = List.filled_by(offered.size, given => Offer.trade(Trade { given, taken: wanted }))
+  var queue = ledger.queue_of(market.changed_gainers(ledger, offers).into_list())
+  var hopeful = market.first_hopeful(ledger, offers)
   var has_changed = false
-  while offered[wanted] > 0 and market.first(ledger, asked) is some(bid) and bid.would_gain {
-    decreases ledger.total_penalty()
 
-    // Each trade helps the trader, and hurts nobody.
-    invariant is_progress(old ledger, ledger, has_changed)
-    invariant market.is_true_of(ledger) and rules.is_at_most(offered, ledger.packs_left)
+  // Each pack type is given up for as long as anyone would gain by that. Going back to an earlier
+  // one would spend the room that a trade has made, before serving could use it.
+  for usual, offer in offers {
+    if queue.is_empty() and hopeful is none { break }
 
-    trader = bid.turn.recipient
-    spec before = ledger
-    offered[wanted] -= 1
-    ledger.trade(trader, given, wanted)
-    market.note_exchange(ledger, trader, wanted, [asked, :take_one(wanted)])
-    proof helping_improves(before, ledger, trader)
-    has_changed = true
+    var keen = market.changed_gainers(ledger, [offer])
+    while not keen.is_empty() or market.first_hopeful(ledger, [offer]) is not none {
+      decreases (ledger.total_penalty(), queue.waiting().size)
+
+      turn = queue.pop_or(hopeful) else break
+      if bar is some(last) and not goes_before(turn, last) { return has_changed }
+
+      trader = turn.recipient
+      given = pack_to_give(ledger, trader, wanted, usual) else continue
+      spec before = ledger
+      offered[wanted] -= 1
+      ledger.trade(trader, given, wanted)
+      market.note_change(ledger, trader, wanted)
+      proof helping_improves(before, ledger, trader)
+      has_changed = true
+      if offered[wanted] == 0 { return true }
+
+      queue.push(ledger.turn(trader))
+      if hopeful == turn { hopeful = market.first_hopeful(ledger, offers) }
+      if gains_by(ledger, trader, offer) { keen.add(trader) } else { keen.swap_remove(trader) }
+    }
   }
 
   has_changed
+}
+
+// The usual pack type if a recipient would gain by trading that, and otherwise the first listed.
+fn pack_to_give(ledger: Ledger, recipient: Int, wanted: Int, usual: Int) -> Int? {
+  if gains_by(ledger, recipient, :trade(Trade { given: usual, taken: wanted })) { return usual }
+  for given in 0..ledger.packs_left.size {
+    if gains_by(ledger, recipient, :trade(Trade { given, taken: wanted })) { return given }
+  }
+
+  none
 }
 
 // The same for a pack that has run out, from a holder that takes the trader's pack in its place.
@@ -226,3 +290,5 @@ fn next_pair(ledger: Ledger, edit market: Market, asked: Offer, in_return: Offer
   asker = try market.first_besides(ledger, asked, only.turn.recipient)
   if asker.would_gain { (asker.turn.recipient, only.turn.recipient) } else { none }
 }
+
+fn is_harmless(gain: i128?) -> Bool { gain is some(fall) and fall >= 0 }

@@ -45,13 +45,20 @@ pub spec fn is_true(bid: Bid, ledger: Ledger, offer: Offer) -> Bool {
       == if offer is :trade(trade) { ledger.held(bid.turn.recipient, trade.given) } else { 0 }
 }
 
-// Returns none if the recipient doesn't make the offer as it stands.
-pub fn bid_of(ledger: Ledger, recipient: Int, offer: Offer) -> Bid? {
-  gain = try match offer {
+fn gain_by(ledger: Ledger, recipient: Int, offer: Offer) -> i128? {
+  match offer {
     :take_one(pack) => ledger.gain_from(recipient, pack)
     :trade(trade) => ledger.gain_from_trade(recipient, trade.given, trade.taken)
   }
+}
 
+pub fn gains_by(ledger: Ledger, recipient: Int, offer: Offer) -> Bool {
+  gain_by(ledger, recipient, offer) is some(gain) and gain > 0
+}
+
+// Returns none if the recipient doesn't make the offer as it stands.
+pub fn bid_of(ledger: Ledger, recipient: Int, offer: Offer) -> Bid? {
+  gain = try gain_by(ledger, recipient, offer)
   if gain < 0 or (gain == 0 and offer is :take_one(_)) { return none }
 
   held = if offer is :trade(trade) { ledger.holdings[recipient].packs[trade.given] } else { 0 }

@@ -3,7 +3,7 @@
 // again.
 
 import ./ledger { Ledger }
-import ./lines { Bid, Line, Offer, Trade, bid_of, makes }
+import ./lines { Bid, Line, Offer, Trade, bid_of, gains_by, makes }
 import ./scoring { Turn, goes_before }
 
 // `changed` is the recipients whose packs have moved since all their offers were listed.
@@ -83,12 +83,7 @@ pub fn Market.note_exchange(
 
 // Brings one offer's line up to date, which is far less work than listing everyone's offers again.
 pub fn Market.catch_up(edit self, ledger: Ledger, offer: Offer) {
-  recipients = match offer {
-    :take_one(_) => @changed.keys()
-    :trade(trade) => @changed_holders[trade.given].keys()
-  }
-
-  for recipient in recipients { @list(ledger, recipient, offer) }
+  for recipient in @changed_for(offer).keys() { @list(ledger, recipient, offer) }
 }
 
 // Puts a recipient in line for an offer, if it makes it.
@@ -137,17 +132,32 @@ pub fn Market.first_besides(edit self, ledger: Ledger, offer: Offer, recipient: 
   second
 }
 
-// The worst covered of those that haven't changed, and that a pack in stock could help.
-pub fn Market.first_hopeful(edit self, ledger: Ledger) -> Turn? {
+// The worst covered of those that haven't changed, and that would gain by one of some offers.
+pub fn Market.first_hopeful(edit self, ledger: Ledger, offers: [Offer]) -> Turn? {
   var hopeful: Turn? = none
-  for pack, count in ledger.packs_left {
-    if count == 0 { continue }
-    edit line = @lines.get(:take_one(pack)) else continue
+  for offer in offers {
+    edit line = @lines.get(offer) else continue
     bid = line.first(ledger, each => @changed.has(each)) else continue
+    if not bid.would_gain { continue }
     if hopeful is not some(turn) or goes_before(bid.turn, turn) { hopeful = bid.turn }
   }
 
   hopeful
 }
 
-pub fn is_harmless(gain: i128?) -> Bool { gain is some(fall) and fall >= 0 }
+// Those that have changed, and would gain by one of some offers.
+pub fn Market.changed_gainers(self, ledger: Ledger, offers: [Offer]) -> Set<Int> {
+  var gainers = Set<Int>()
+  for offer in offers {
+    for recipient in @changed_for(offer) {
+      if gains_by(ledger, recipient, offer) { gainers.add(recipient) }
+    }
+  }
+
+  gainers
+}
+
+// Those that have changed, and might make an offer.
+fn Market.changed_for(self, offer: Offer) -> read Set<Int> {
+  if offer is :trade(trade) { @changed_holders[trade.given] } else { @changed }
+}

@@ -29,6 +29,8 @@ pub fn Queue.new(take turns: List<Turn>) -> Queue {
   Queue { turns: Heap.of(turns, goes_before) }
 }
 
+pub fn Queue.is_empty(self) -> Bool { @turns.is_empty() }
+
 pub fn Queue.push(edit self, turn: Turn) {
   claim is_permutation(@waiting(), (old self).waiting() + [turn])
   claim every who: Int { @has(who) == (who == turn.recipient or (old self).has(who)) }
@@ -37,12 +39,6 @@ pub fn Queue.push(edit self, turn: Turn) {
   }
 
   @turns.push(turn, goes_before)
-}
-
-// Whether a turn would go before all that are waiting.
-pub fn Queue.is_behind(self, turn: Turn) -> Bool {
-  first = @turns.peek() else return true
-  goes_before(turn, first)
 }
 
 // Removes a turn whose share of its need is the smallest.
@@ -70,6 +66,12 @@ pub fn Queue.pop(edit self) -> Turn? {
   first = try @turns.pop(goes_before)
   proof leaves_no_twin(@waiting(), first, (old self).waiting())
   first
+}
+
+// The same, unless a turn from outside the queue goes before all that are waiting.
+pub fn Queue.pop_or(edit self, outsider: Turn?) -> Turn? {
+  turn = outsider else return @pop()
+  if @turns.peek() is some(first) and goes_before(first, turn) { @pop() } else { turn }
 }
 
 proof fn is_an_order(turns: [Turn]) { claim is_strict_weak_order(turns, goes_before) }

@@ -4,10 +4,9 @@ import ./ledger {
   Ledger, first_is_worst_covered, giving_makes_no_need, helping_improves, only_changes,
   stays_in_step,
 }
+import ./lines { Offer }
 import ./market { Market }
-import ./queue { Queue }
 import ./rules
-import ./scoring { Turn }
 
 // A pack type that would help a recipient. `gain` is how much it would when it was last scored.
 data Candidate { pack: Int, gain: i128, units: Int, may_open: Bool }
@@ -26,9 +25,10 @@ pub fn serve(edit ledger: Ledger, edit market: Market) {
   claim identical(ledger, old ledger) or ledger.has_improved_since(old ledger)
 
   // Those who haven't changed wait in the market's lines, and only the first of them is looked at.
-  var queue = ledger.queue_of(market.changed.keys()), hopeful = market.first_hopeful(ledger)
+  var queue = ledger.queue_of(market.changed.keys())
+  var hopeful = market.first_hopeful(ledger, offers_in_stock(ledger))
   var candidates = Map<Int, Heap<Candidate>>()
-  while next_turn(edit queue, hopeful) is some(turn) {
+  while queue.pop_or(hopeful) is some(turn) {
     decreases (ledger.total_penalty(), queue.waiting().size)
     invariant identical(ledger, old ledger) or ledger.has_improved_since(old ledger)
     invariant ledger.is_in_step_with(queue) and market.is_true_of(ledger)
@@ -53,12 +53,19 @@ pub fn serve(edit ledger: Ledger, edit market: Market) {
 
     proof stays_in_step(queue, before, ledger, recipient)
     queue.push(ledger.turn(recipient))
-    if hopeful == turn or ledger.packs_left[pack] == 0 { hopeful = market.first_hopeful(ledger) }
+    if hopeful == turn or ledger.packs_left[pack] == 0 {
+      hopeful = market.first_hopeful(ledger, offers_in_stock(ledger))
+    }
   }
 }
 
-fn next_turn(edit queue: Queue, hopeful: Turn?) -> Turn? {
-  if hopeful is some(turn) and queue.is_behind(turn) { turn } else { queue.pop() }
+fn offers_in_stock(ledger: Ledger) -> List<Offer> {
+  var offers = List<Offer>()
+  for pack, count in ledger.packs_left {
+    if count > 0 { offers.push(:take_one(pack)) }
+  }
+
+  offers
 }
 
 // The spec's rule for serving is proved here, of every pack that's sent.

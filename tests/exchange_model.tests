@@ -90,12 +90,16 @@ fn Placing.trade_behind_givers(edit self, unserved: [Int], served: [List<Int>]) 
 // Trades with the stock, for those whose rank is before the bar, if there is one.
 fn Placing.trade(edit self, edit offered: List<Int>, wanted: Int, bar: Rank? = none) {
   types = List.filled_by(offered.size, pack => pack)
-  while offered[wanted] > 0 {
-    trader = @worst_of(who => types.any(pack => @gains(who, pack, wanted, 1))) else return
-    if bar is some(rank) and @rank(trader) >= rank { return }
+  for usual in types {
+    while offered[wanted] > 0 and @everyone().any(who => @gains(who, usual, wanted, 1)) {
+      trader =
+        @worst_of(who => types.any(pack => @gains(who, pack, wanted, 1))) else panic("one gains")
+      if bar is some(rank) and @rank(trader) >= rank { return }
 
-    offered[wanted] -= 1
-    @move(trader, types.find_where(pack => @gains(trader, pack, wanted, 1)), wanted)
+      helpful = types.filter(pack => @gains(trader, pack, wanted, 1))
+      offered[wanted] -= 1
+      @move(trader, if helpful.has(usual) { usual } else { helpful[0] }, wanted)
+    }
   }
 }
 

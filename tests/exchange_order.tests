@@ -107,12 +107,12 @@ test "each scarce exchange goes to whoever is then worst covered" (seed: u64) {
 }
 
 test "the stock is traded to the worst covered, whichever pack it would give up" {
-  packs = [sealed([1, 0], 10), sealed([0, 1], 10), sealed([2, 2], 8)]
+  packs = [sealed([2, 2], 8), sealed([1, 0], 10), sealed([0, 1], 10)]
   request = request_of(packs, [needing([20, 20]), needing([40, 40])])
-  held: List<List<Int>> = each([[10, 0, 0], [0, 10, 0]], [[0, 10, 0], [10, 0, 0]])
+  held: List<List<Int>> = each([[0, 10, 0], [0, 0, 10]], [[0, 0, 10], [0, 10, 0]])
   var ledger = ledger_with(request, held), market = market_of(ledger)
   expect exchanges.exchange(edit ledger, edit market)
-  expect ledger.holdings.map(holding => holding.packs[2]) == [2, 6]
+  expect ledger.holdings.map(holding => holding.packs[0]) == [2, 6]
 }
 
 test "a trade takes a pack from the stock before it takes one from another recipient" {
