@@ -160,8 +160,8 @@ fn trade(
   if offered[wanted] == 0 { return false }
 
   offers = List.filled_by(offered.size, given => Offer.trade(Trade { given, taken: wanted }))
-  var queue = ledger.queue_of(market.changed_gainers(ledger, offers).into_list())
-  var hopeful = market.first_hopeful(ledger, offers)
+  var traders = market.changed_gainers(ledger, offers)
+  var queue = ledger.queue_of(traders.keys()), hopeful = market.first_hopeful(ledger, offers)
   var has_changed = false
 
   // Each pack type is given up for as long as anyone would gain by that. Going back to an earlier
@@ -169,7 +169,7 @@ fn trade(
   for usual, offer in offers {
     if queue.is_empty() and hopeful is none { break }
 
-    var keen = market.changed_gainers(ledger, [offer])
+    var keen = traders.filter(each => gains_by(ledger, each, offer))
     while not keen.is_empty() or market.first_hopeful(ledger, [offer]) is not none {
       decreases (ledger.total_penalty(), queue.waiting().size)
 
@@ -187,7 +187,7 @@ fn trade(
       if offered[wanted] == 0 { return true }
 
       queue.push(ledger.turn(trader))
-      if hopeful == turn { hopeful = market.first_hopeful(ledger, offers) }
+      if traders.add(trader) { hopeful = market.first_hopeful(ledger, offers) }
       if gains_by(ledger, trader, offer) { keen.add(trader) } else { keen.swap_remove(trader) }
     }
   }
@@ -216,10 +216,10 @@ fn swap_packs(edit ledger: Ledger, edit market: Market, wanted: Int, given: Int)
 
   asked = Offer.trade(Trade { given, taken: wanted })
   in_return = Offer.trade(Trade { given: wanted, taken: given })
-  market.catch_up(ledger, asked)
-  if market.first(ledger, asked) is not some(bid) or not bid.would_gain { return false }
-
   market.catch_up(ledger, in_return)
+  if not market.has_any(in_return) { return false }
+
+  market.catch_up(ledger, asked)
   var has_changed = false
   while next_pair(ledger, edit market, asked, in_return) is some((trader, holder)) {
     decreases ledger.total_penalty()
@@ -254,7 +254,7 @@ fn pass_on(
 
   asked = Offer.take_one(wanted)
   in_return = Offer.trade(Trade { given: wanted, taken: spare })
-  if market.first(ledger, asked) is none { return false }
+  if not market.has_any(asked) { return false }
 
   market.catch_up(ledger, in_return)
   var has_changed = false
@@ -279,6 +279,8 @@ fn pass_on(
 // The first that would gain by what's asked and that another would oblige, and the first such
 // other.
 fn next_pair(ledger: Ledger, edit market: Market, asked: Offer, in_return: Offer) -> (Int, Int)? {
+  if not market.has_any(asked) or not market.has_any(in_return) { return none }
+
   var asker = try market.first(ledger, asked)
   if not asker.would_gain { return none }
   if market.first_besides(ledger, in_return, asker.turn.recipient) is some(holder) {

@@ -80,6 +80,8 @@ pub spec fn Line.lists(self, ledger: Ledger, recipient: Int) -> Bool {
 
 pub fn Line.new(offer: Offer) -> Line { Line { offer, bids: Heap(), tidied_size: 0 } }
 
+pub fn Line.is_empty(self) -> Bool { @bids.is_empty() }
+
 pub fn Line.join(edit self, ledger: Ledger, bid: Bid) {
   if @bids.size > 2 * @tidied_size + few_bids { @tidy(ledger) }
   @bids.push(bid, outbids)

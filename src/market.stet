@@ -115,6 +115,11 @@ pub fn Market.relist(edit self, ledger: Ledger, recipient: Int) {
   @changed.swap_remove(recipient)
 }
 
+// Whether anyone may be in line for an offer. It's quick, since nobody is scored.
+pub fn Market.has_any(self, offer: Offer) -> Bool {
+  @lines.get(offer) is some(line) and not line.is_empty()
+}
+
 // The first in line for an offer.
 pub fn Market.first(edit self, ledger: Ledger, offer: Offer) -> Bid? {
   edit line = try @lines.get(offer)
