@@ -1,9 +1,13 @@
 // Improves on what serving chose. No exchange raises anyone's penalty. Each function that can
 // move a pack returns whether it did.
 
-import ./ledger { Ledger, helping_improves, only_changes }
-import ./lines { Offer, Trade, gains_by }
-import ./market { Market, stays_true }
+import ./ledger {
+  Ledger, ahead_is_no_better_covered, first_is_worst_covered, helping_improves,
+  hurting_nobody_keeps_total, only_changes, stays_in_step,
+}
+import ./lines { Offer, Trade, gains_by, held_for, is_offer, makes, would_gain }
+import ./market { Market, gains_by_any, is_first_hopeful, stays_true }
+import ./queue { Queue }
 import ./requests { Count }
 import ./rules
 import ./scoring { Turn, goes_before }
@@ -16,7 +20,8 @@ pub fn take_back_and_trade(edit ledger: Ledger, edit market: Market, unserved: [
   claim market.is_true_of(ledger)
   claim result or (ledger.has_no_spares() and market.changed.is_empty())
   claim if result {
-    ledger.has_hurt_nobody_since(old ledger) and ledger.packs_sent() < (old ledger).packs_sent()
+    ledger.has_hurt_nobody_since(old ledger)
+      and (ledger.has_improved_since(old ledger) or ledger.packs_sent() < (old ledger).packs_sent())
   } else {
     identical(ledger, old ledger)
   }
@@ -24,8 +29,13 @@ pub fn take_back_and_trade(edit ledger: Ledger, edit market: Market, unserved: [
   var offered = copy ledger.packs_left
   if not take_back_spares(edit ledger, edit market) { return false }
 
+  spec lighter = ledger
+  proof hurting_nobody_keeps_total(old ledger, lighter)
   bar = best_covered(ledger, market.changed.keys())
   for wanted, count in unserved {
+    invariant market.is_true_of(ledger) and rules.is_at_most(offered, ledger.packs_left)
+    invariant identical(ledger, lighter) or ledger.has_improved_since(lighter)
+
     if offered[wanted] < count {
       _ = trade(edit ledger, edit market, edit offered, wanted, bar)
     }
@@ -35,6 +45,8 @@ pub fn take_back_and_trade(edit ledger: Ledger, edit market: Market, unserved: [
 }
 
 fn best_covered(ledger: Ledger, recipients: [Int]) -> Turn? {
+  proved require ledger.has_all(recipients)
+
   var best: Turn? = none
   for recipient in recipients {
     turn = ledger.turn(recipient)
@@ -49,7 +61,7 @@ fn best_covered(ledger: Ledger, recipients: [Int]) -> Turn? {
 // again, so only those who gave a pack back are left as changed.
 fn take_back_spares(edit ledger: Ledger, edit market: Market) -> Bool {
   proved require market.is_true_of(ledger)
-  claim market.is_true_of(ledger)
+  claim market.is_true_of(ledger) and rules.is_at_most((old ledger).packs_left, ledger.packs_left)
   claim result or (ledger.has_no_spares() and market.changed.is_empty())
   claim if result {
     ledger.has_hurt_nobody_since(old ledger) and ledger.packs_sent() < (old ledger).packs_sent()
@@ -68,7 +80,7 @@ fn take_back_spares(edit ledger: Ledger, edit market: Market) -> Bool {
 
     spec before = ledger
     if take_back_from(edit ledger, recipient) {
-      proof stays_true(market, market, before, ledger)
+      proof stays_true(market, before, ledger)
       has_changed = true
     } else {
       market.relist(ledger, recipient)
@@ -81,6 +93,11 @@ fn take_back_spares(edit ledger: Ledger, edit market: Market) -> Bool {
 fn take_back_from(edit ledger: Ledger, recipient: Int) -> Bool {
   proved require ledger.has_recipient(recipient)
   claim only_changes((old ledger).holdings, ledger.holdings, recipient)
+  claim rules.is_at_most((old ledger).packs_left, ledger.packs_left)
+  claim every pack: Int {
+    if ledger.holds(recipient, pack) { (old ledger).holds(recipient, pack) }
+  }
+
   claim if result {
     ledger.has_hurt_nobody_since(old ledger) and ledger.packs_sent() < (old ledger).packs_sent()
   } else {
@@ -133,6 +150,8 @@ pub fn exchange(edit ledger: Ledger, edit market: Market) -> Bool {
     // Each exchange below keeps this line up to date, as well as its own.
     market.catch_up(ledger, :take_one(wanted))
     for other in 0..ledger.packs_left.size {
+      invariant market.is_true_of(ledger) and market.lists_all(ledger, :take_one(wanted))
+
       if other == wanted { continue }
       if swap_packs(edit ledger, edit market, wanted, other) { has_changed = true }
       if pass_on(edit ledger, edit market, edit offered, wanted, other) { has_changed = true }
@@ -159,7 +178,7 @@ fn trade(
 
   if offered[wanted] == 0 { return false }
 
-  offers = List.filled_by(offered.size, given => Offer.trade(Trade { given, taken: wanted }))
+  offers = trades_for(ledger, wanted)
   var traders = market.changed_gainers(ledger, offers)
   var queue = ledger.queue_of(traders.keys()), hopeful = market.first_hopeful(ledger, offers)
   var has_changed = false
@@ -167,27 +186,44 @@ fn trade(
   // Each pack type is given up for as long as anyone would gain by that. Going back to an earlier
   // one would spend the room that a trade has made, before serving could use it.
   for usual, offer in offers {
+    invariant is_progress(old ledger, ledger, has_changed) and market.is_true_of(ledger)
+    invariant has_changed or identical(market.changed, old market.changed)
+    invariant rules.is_at_most(offered, ledger.packs_left) and offered[wanted] > 0
+    invariant are_waiting(ledger, market.changed, offers, queue, hopeful)
+    invariant every who: Int {
+      if traders.has(who) { market.changed.has(who) }
+    }
+
     if queue.is_empty() and hopeful is none { break }
 
     var keen = traders.filter(each => gains_by(ledger, each, offer))
-    while not keen.is_empty() or market.first_hopeful(ledger, [offer]) is not none {
+    while not keen.is_empty() or market.first_unchanged(ledger, offer) is not none {
       decreases (ledger.total_penalty(), queue.waiting().size)
+      invariant is_progress(old ledger, ledger, has_changed) and market.is_true_of(ledger)
+      invariant has_changed or identical(market.changed, old market.changed)
+      invariant rules.is_at_most(offered, ledger.packs_left) and offered[wanted] > 0
+      invariant are_waiting(ledger, market.changed, offers, queue, hopeful)
+      invariant every who: Int {
+        if traders.has(who) { market.changed.has(who) }
+      }
 
       turn = queue.pop_or(hopeful) else break
       if bar is some(last) and not goes_before(turn, last) { return has_changed }
 
       trader = turn.recipient
-      given = pack_to_give(ledger, trader, wanted, usual) else continue
-      spec before = ledger
+      given = pack_to_give(ledger, trader, offers, usual) else continue
+      proof first_is_worst_covered(ledger, turn, queue, hopeful)
+      spec (before, changed) = (ledger, market.changed)
       offered[wanted] -= 1
-      ledger.trade(trader, given, wanted)
-      market.note_change(ledger, trader, wanted)
-      proof helping_improves(before, ledger, trader)
+      trade_one(edit ledger, edit market, trader, given, wanted)
       has_changed = true
       if offered[wanted] == 0 { return true }
 
+      proof stays_in_step(queue, before, ledger, trader)
+      proof others_gain_alike(before, ledger, trader, offers)
       queue.push(ledger.turn(trader))
-      if traders.add(trader) { hopeful = market.first_hopeful(ledger, offers) }
+      traders.add(trader)
+      if hopeful == turn { hopeful = market.first_hopeful(ledger, offers) }
       if gains_by(ledger, trader, offer) { keen.add(trader) } else { keen.swap_remove(trader) }
     }
   }
@@ -195,20 +231,100 @@ fn trade(
   has_changed
 }
 
-// The usual pack type if a recipient would gain by trading that, and otherwise the first listed.
-fn pack_to_give(ledger: Ledger, recipient: Int, wanted: Int, usual: Int) -> Int? {
-  if gains_by(ledger, recipient, :trade(Trade { given: usual, taken: wanted })) { return usual }
-  for given in 0..ledger.packs_left.size {
-    if gains_by(ledger, recipient, :trade(Trade { given, taken: wanted })) { return given }
-  }
-
-  none
+// Whether each recipient that would gain by one of some offers is in the queue if it has changed,
+// and otherwise no further on than the hopeful.
+spec fn are_waiting(
+  ledger: Ledger,
+  changed: Set<Int>,
+  offers: [Offer],
+  queue: Queue,
+  hopeful: Turn?,
+) -> Bool {
+  ledger.is_in_step_with(queue)
+    and is_first_hopeful(hopeful, ledger, changed, offers)
+    and every who: Int {
+      if queue.has(who) {
+        changed.has(who)
+      } else {
+        not changed.has(who) or not gains_by_any(ledger, who, offers)
+      }
+    }
 }
 
-// The same for a pack that has run out, from a holder that takes the trader's pack in its place.
+proof fn others_gain_alike(earlier: Ledger, later: Ledger, trader: Int, offers: [Offer]) {
+  require identical(later.request, earlier.request)
+    and only_changes(earlier.holdings, later.holdings, trader)
+  claim every who: Int {
+    who == trader or gains_by_any(later, who, offers) == gains_by_any(earlier, who, offers)
+  }
+
+  claim every turn: Turn {
+    turn.recipient == trader or later.is_current(turn) == earlier.is_current(turn)
+  }
+
+  claim every turn: Turn {
+    every who: Int {
+      who == trader or later.is_ahead(turn, who) == earlier.is_ahead(turn, who)
+    }
+  }
+}
+
+// The offer to trade each pack type for one that's wanted.
+fn trades_for(ledger: Ledger, wanted: Int) -> List<Offer> {
+  claim result.size == ledger.packs_left.size
+  claim every given, offer in result { offer == :trade(Trade { given, taken: wanted }) }
+
+  List.filled_by(ledger.packs_left.size, given => Offer.trade(Trade { given, taken: wanted }))
+}
+
+// The usual pack type if a recipient would gain by trading that, and otherwise the first listed.
+fn pack_to_give(ledger: Ledger, recipient: Int, trades: [Offer], usual: Int) -> Int? {
+  proved require ledger.has_recipient(recipient) and 0 <= usual < trades.size
+  proved require every offer in trades { is_offer(ledger, offer) }
+  claim if result is some(given) {
+    0 <= given < trades.size and would_gain(ledger, recipient, trades[given])
+  } else {
+    not gains_by_any(ledger, recipient, trades)
+  }
+
+  if gains_by(ledger, recipient, trades[usual]) { return usual }
+  trades.find_where(offer => gains_by(ledger, recipient, offer))
+}
+
+// The rule for who gets a pack from the stock by trading is proved here, of every such trade.
+fn trade_one(edit ledger: Ledger, edit market: Market, trader: Int, given: Int, wanted: Int) {
+  proved require market.is_true_of(ledger) and rules.at(ledger.packs_left, wanted) > 0
+  proved require would_gain(ledger, trader, :trade(Trade { given, taken: wanted }))
+  proved require every who: Int {
+    every other in 0..ledger.packs_left.size {
+      if would_gain(ledger, who, :trade(Trade { given: other, taken: wanted })) {
+        ledger.is_no_better_covered(trader, who)
+      }
+    }
+  }
+
+  claim market.is_true_of(ledger) and ledger.has_improved_since(old ledger)
+  claim only_changes((old ledger).holdings, ledger.holdings, trader)
+  claim every who: Int {
+    market.changed.has(who) == (who == trader or (old market.changed).has(who))
+  }
+
+  claim every pack, count in ledger.packs_left {
+    count >= (old ledger).packs_left[pack] - if pack == wanted { 1 } else { 0 }
+  }
+
+  market.note_change(ledger, trader, wanted)
+  ledger.trade(trader, given, wanted)
+  proof stays_true(market, old ledger, ledger)
+  proof helping_improves(old ledger, ledger, trader)
+}
+
+// Each trader gets a pack that has run out, from a holder that takes the trader's in its place.
 fn swap_packs(edit ledger: Ledger, edit market: Market, wanted: Int, given: Int) -> Bool {
   proved require ledger.has_pack(wanted) and ledger.has_pack(given) and market.is_true_of(ledger)
+  proved require market.lists_all(ledger, :take_one(wanted))
   claim market.is_true_of(ledger) and ledger.packs_left == old ledger.packs_left
+  claim market.lists_all(ledger, :take_one(wanted))
   claim is_progress(old ledger, ledger, result)
   claim result or identical(market.changed, old market.changed)
 
@@ -224,12 +340,20 @@ fn swap_packs(edit ledger: Ledger, edit market: Market, wanted: Int, given: Int)
   while next_pair(ledger, edit market, asked, in_return) is some((trader, holder)) {
     decreases ledger.total_penalty()
     invariant is_progress(old ledger, ledger, has_changed) and market.is_true_of(ledger)
+    invariant has_changed or identical(market.changed, old market.changed)
+    invariant ledger.packs_left == old ledger.packs_left
+    invariant market.lists_all(ledger, asked) and market.lists_all(ledger, in_return)
+    invariant market.lists_all(ledger, :take_one(wanted))
 
     spec before = ledger
+    market.note_change(ledger, trader, wanted)
+    market.note_change(ledger, holder, given)
     ledger.swap_packs(trader, holder, given, wanted)
-    market.note_exchange(ledger, trader, wanted, [asked, in_return, :take_one(wanted)])
-    market.note_exchange(ledger, holder, given, [asked, in_return, :take_one(wanted)])
+    proof stays_true(market, before, ledger)
     proof helping_improves(before, ledger, trader)
+    list_pair(ledger, edit market, trader, holder, asked)
+    list_pair(ledger, edit market, trader, holder, in_return)
+    list_pair(ledger, edit market, trader, holder, :take_one(wanted))
     has_changed = true
   }
 
@@ -246,7 +370,9 @@ fn pass_on(
 ) -> Bool {
   proved require ledger.has_pack(wanted) and ledger.has_pack(spare) and market.is_true_of(ledger)
   proved require rules.is_at_most(offered, ledger.packs_left)
+  proved require market.lists_all(ledger, :take_one(wanted))
   claim market.is_true_of(ledger) and rules.is_at_most(offered, ledger.packs_left)
+  claim market.lists_all(ledger, :take_one(wanted))
   claim is_progress(old ledger, ledger, result)
   claim result or identical(market.changed, old market.changed)
 
@@ -261,36 +387,107 @@ fn pass_on(
   while offered[spare] > 0
       and next_pair(ledger, edit market, asked, in_return) is some((taker, holder)) {
     decreases ledger.total_penalty()
-    invariant market.is_true_of(ledger) and rules.is_at_most(offered, ledger.packs_left)
+    invariant is_progress(old ledger, ledger, has_changed) and market.is_true_of(ledger)
+    invariant has_changed or identical(market.changed, old market.changed)
+    invariant rules.is_at_most(offered, ledger.packs_left)
+    invariant market.lists_all(ledger, asked) and market.lists_all(ledger, in_return)
 
     spec before = ledger
     offered[spare] -= 1
+    market.note_change(ledger, taker, wanted)
+    market.note_change(ledger, holder, spare)
     ledger.trade(holder, wanted, spare)
+    prove offered[wanted] < ledger.packs_left[wanted]
+    prove rules.is_at_most(offered, ledger.packs_left)
     ledger.send(taker, wanted)
-    market.note_exchange(ledger, taker, wanted, [asked, in_return])
-    market.note_exchange(ledger, holder, spare, [asked, in_return])
+    prove rules.is_at_most(offered, ledger.packs_left)
+    proof stays_true(market, before, ledger)
     proof helping_improves(before, ledger, taker)
+    list_pair(ledger, edit market, taker, holder, asked)
+    list_pair(ledger, edit market, taker, holder, in_return)
     has_changed = true
   }
 
   has_changed
 }
 
-// The first that would gain by what's asked and that another would oblige, and the first such
-// other.
-fn next_pair(ledger: Ledger, edit market: Market, asked: Offer, in_return: Offer) -> (Int, Int)? {
-  if not market.has_any(asked) or not market.has_any(in_return) { return none }
-
-  var asker = try market.first(ledger, asked)
-  if not asker.would_gain { return none }
-  if market.first_besides(ledger, in_return, asker.turn.recipient) is some(holder) {
-    return (asker.turn.recipient, holder.turn.recipient)
+// Puts the two parties to an exchange back in line for an offer.
+fn list_pair(ledger: Ledger, edit market: Market, one: Int, other: Int, offer: Offer) {
+  proved require market.is_true_of(ledger) and is_offer(ledger, offer)
+  proved require ledger.has_recipient(one) and ledger.has_recipient(other)
+  proved require every who: Int {
+    who == one or who == other or market.lists(ledger, offer, who)
   }
 
-  // Nobody but the first can be a holder, so the second gets its turn.
+  claim market.has_kept(old market, ledger) and market.lists_all(ledger, offer)
+
+  market.list(ledger, one, offer)
+  market.list(ledger, other, offer)
+}
+
+// Who gets what's asked, and the holder that obliges it.
+fn next_pair(ledger: Ledger, edit market: Market, asked: Offer, in_return: Offer) -> (Int, Int)? {
+  proved require market.is_true_of(ledger)
+    and is_offer(ledger, asked)
+    and is_offer(ledger, in_return)
+  proved require market.lists_all(ledger, asked) and market.lists_all(ledger, in_return)
+  claim market.has_kept(old market, ledger)
+  claim if result is some((asker, holder)) { is_fair_pair(ledger, asked, in_return, asker, holder) }
+
+  if not market.has_any(asked) or not market.has_any(in_return) { return none }
+
+  first = try market.first(ledger, asked)
+  if not first.would_gain { return none }
+  proof ahead_is_no_better_covered(ledger, first.turn)
+  if market.first_besides(ledger, in_return, first.turn.recipient) is some(holder) {
+    proof ahead_is_no_better_covered(ledger, holder.turn)
+    return (first.turn.recipient, holder.turn.recipient)
+  }
+
+  // Nobody but the first can be the holder, so the second gets its turn.
   only = try market.first(ledger, in_return)
-  asker = try market.first_besides(ledger, asked, only.turn.recipient)
-  if asker.would_gain { (asker.turn.recipient, only.turn.recipient) } else { none }
+  second = try market.first_besides(ledger, asked, only.turn.recipient)
+  proof ahead_is_no_better_covered(ledger, second.turn)
+  if second.would_gain { (second.turn.recipient, only.turn.recipient) } else { none }
+}
+
+pub spec fn can_pair(
+  ledger: Ledger,
+  asked: Offer,
+  in_return: Offer,
+  asker: Int,
+  holder: Int,
+) -> Bool {
+  asker != holder and would_gain(ledger, asker, asked) and makes(ledger, holder, in_return)
+}
+
+// Whether the asker is the worst covered that any holder could oblige, and no other holder that
+// could oblige it has a better right.
+spec fn is_fair_pair(
+  ledger: Ledger,
+  asked: Offer,
+  in_return: Offer,
+  asker: Int,
+  holder: Int,
+) -> Bool {
+  can_pair(ledger, asked, in_return, asker, holder)
+    and (every who: Int {
+      every other: Int {
+        if can_pair(ledger, asked, in_return, who, other) {
+          ledger.is_no_better_covered(asker, who)
+        }
+      }
+    })
+    and every other: Int {
+      if can_pair(ledger, asked, in_return, asker, other) {
+        if would_gain(ledger, other, in_return) {
+          would_gain(ledger, holder, in_return) and ledger.is_no_better_covered(holder, other)
+        } else {
+          would_gain(ledger, holder, in_return)
+            or held_for(ledger, holder, in_return) >= held_for(ledger, other, in_return)
+        }
+      }
+    }
 }
 
 fn is_harmless(gain: i128?) -> Bool { gain is some(fall) and fall >= 0 }

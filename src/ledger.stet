@@ -7,7 +7,7 @@ import ./bounds { are_modest, is_modest }
 import ./queue { Queue }
 import ./requests { Count, Request, max_total, worst_penalty }
 import ./rules { at, is_within_limit, packed, starting_units, traded }
-import ./scoring { Turn }
+import ./scoring { Turn, goes_before }
 
 // What one recipient is sent. `packs` goes by pack type, and the others by kind. `units` counts
 // both the loose units and those in the packs. Units on hand aren't here, so nothing can move them.

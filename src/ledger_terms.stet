@@ -13,17 +13,21 @@ pub spec fn Ledger.has_everyone_in(self, queue: Queue) -> Bool {
   every turn in queue.waiting() { @has_recipient(turn.recipient) }
 }
 
-// Whether a turn gives the share of its need that its recipient has now.
+// Whether a turn gives the share of its need and the penalty that its recipient has now.
 pub spec fn Ledger.is_current(self, turn: Turn) -> Bool {
   opaque
 
   claim if result { @has_recipient(turn.recipient) }
 
   @has_recipient(turn.recipient)
+    and turn.penalty == @penalty(turn.recipient)
     and if @needed(turn.recipient) > 0 {
       turn.covered == @covered(turn.recipient) and turn.needed == @needed(turn.recipient)
     } else {
-      @covered(turn.recipient) == 0 and @needed(turn.recipient) == 0
+      @covered(turn.recipient) == 0
+        and @needed(turn.recipient) == 0
+        and turn.covered == 1
+        and turn.needed == 1
     }
 }
 
@@ -59,6 +63,13 @@ pub spec fn Ledger.covered(self, recipient: Int) -> Int {
 // Whether one recipient's share of its need is no larger than another's.
 pub spec fn Ledger.is_no_better_covered(self, one: Int, other: Int) -> Bool {
   @covered(one) * @needed(other) <= @covered(other) * @needed(one)
+}
+
+// The same, for a turn's share.
+pub spec fn Ledger.is_ahead(self, turn: Turn, other: Int) -> Bool {
+  opaque
+
+  turn.covered * @needed(other) <= @covered(other) * turn.needed
 }
 
 pub spec fn Ledger.penalty(self, recipient: Int) -> Int {
@@ -240,6 +251,11 @@ pub spec fn only_changes(before: [Holding], after: [Holding], recipient: Int) ->
     and every who, holding in after { who == recipient or identical(holding, before[who]) }
 }
 
+pub spec fn Ledger.has_left_alone(self, earlier: Ledger, recipient: Int) -> Bool {
+  identical(@request, earlier.request)
+    and identical(@holdings.get(recipient), earlier.holdings.get(recipient))
+}
+
 // Whether a recipient has given back one pack and taken another since earlier. Either may be none.
 pub spec fn Ledger.has_exchanged(
   self,
@@ -252,6 +268,9 @@ pub spec fn Ledger.has_exchanged(
     and earlier.holdings.get(recipient) is some(before)
     and holding.units == earlier.units_after(recipient, given, taken)
     and holding.loose == before.loose
+    and every pack: Int {
+      if @holds(recipient, pack) { taken == pack or earlier.holds(recipient, pack) }
+    }
 }
 
 // Whether nobody's penalty is higher than it was earlier, and nobody's loose units have changed.
@@ -397,14 +416,49 @@ pub proof fn stays_in_step(turns: Queue, earlier: Ledger, later: Ledger, served:
   claim later.is_in_step_with(turns)
 }
 
-// Nobody who is still waiting is worse covered than the recipient whose turn has come.
-pub proof fn first_is_worst_covered(ledger: Ledger, first: Turn, turns: Queue) {
+pub proof fn has_one_turn(ledger: Ledger, one: Turn, other: Turn) {
+  require ledger.is_current(one) and other.recipient == one.recipient
+  claim ledger.is_current(other) == (other == one)
+}
+
+pub proof fn goes_before_is_ahead(ledger: Ledger, first: Turn, other: Turn) {
+  claim if ledger.is_current(other) and not goes_before(other, first) {
+    ledger.is_ahead(first, other.recipient)
+  }
+}
+
+// A turn is ahead of everyone that a later turn is.
+pub proof fn stays_ahead(ledger: Ledger, first: Turn, later: Turn) {
+  claim every who: Int {
+    if not goes_before(later, first) and ledger.is_ahead(later, who) { ledger.is_ahead(first, who) }
+  }
+}
+
+// Nobody who is waiting, in the queue or behind the outsider, is worse covered than the recipient
+// whose turn has come.
+pub proof fn first_is_worst_covered(ledger: Ledger, first: Turn, turns: Queue, outsider: Turn?) {
   require ledger.is_current(first) and ledger.is_in_step_with(turns)
-  require every turn in turns.waiting() {
-    first.covered * turn.needed <= turn.covered * first.needed
+  require every turn in turns.waiting() { not goes_before(turn, first) }
+  require outsider is not some(turn) or not goes_before(turn, first)
+  claim every who: Int {
+    if who == first.recipient
+        or turns.has(who)
+        or (outsider is some(turn) and ledger.is_ahead(turn, who)) {
+      ledger.is_no_better_covered(first.recipient, who)
+    }
   }
 
-  claim every who in 0..ledger.holdings.size {
-    if turns.has(who) { ledger.is_no_better_covered(first.recipient, who) }
+  if outsider is some(turn) { stays_ahead(ledger, first, turn) }
+  prove every turn in turns.waiting() { ledger.is_ahead(first, turn.recipient) } by {
+    goes_before_is_ahead(ledger, first, turn)
+  }
+
+  ahead_is_no_better_covered(ledger, first)
+}
+
+pub proof fn ahead_is_no_better_covered(ledger: Ledger, turn: Turn) {
+  require ledger.is_current(turn)
+  claim every who: Int {
+    if ledger.is_ahead(turn, who) { ledger.is_no_better_covered(turn.recipient, who) }
   }
 }

@@ -2,8 +2,13 @@
 // settle, so the lines are kept from round to round, and only those who've changed are scored
 // again.
 
-import ./ledger { Ledger }
-import ./lines { Bid, Line, Offer, Trade, bid_of, gains_by, makes }
+part market_terms
+
+import ./ledger { Ledger, stays_ahead }
+import ./lines {
+  Bid, Line, Offer, Trade, bid_of, gains_by, is_offer, is_true, keeps_place, leads, makes,
+  would_gain,
+}
 import ./scoring { Turn, goes_before }
 
 // `changed` is the recipients whose packs have moved since all their offers were listed.
@@ -14,82 +19,119 @@ pub type Market {
   lines: Map<Offer, Line>,
 }
 
-// Whether a recipient is in line for an offer as it now stands, if it makes it.
-spec fn Market.lists(self, ledger: Ledger, recipient: Int, offer: Offer) -> Bool {
-  not makes(ledger, recipient, offer)
-    or (@lines.get(offer) is some(line) and line.lists(ledger, recipient))
-}
-
-// Whether each recipient that hasn't changed has no spare pack, and is listed for every pack that
-// would help it and every trade that it would accept.
-pub spec fn Market.is_true_of(self, ledger: Ledger) -> Bool {
-  opaque
-
-  every who in 0..ledger.holdings.size {
-    @changed.has(who)
-      or (ledger.has_no_spare(who) and every offer: Offer { @lists(ledger, who, offer) })
-  }
-}
-
-// A market stays true through a move, if it notes everyone whose holding the move changed.
-pub proof fn stays_true(noted: Market, unnoted: Market, earlier: Ledger, later: Ledger) {
-  require unnoted.is_true_of(earlier) and noted.has_only_noted_since(unnoted)
-  require identical(later.request, earlier.request) and every who, holding in later.holdings {
-    noted.changed.has(who) or identical(holding, earlier.holdings[who])
-  }
-
-  claim noted.is_true_of(later)
-}
-
-pub spec fn Market.has_only_noted_since(self, earlier: Market) -> Bool {
-  identical(self, Market { ..earlier, changed: @changed }) and every who: Int {
-    if earlier.changed.has(who) { @changed.has(who) }
-  }
-}
-
 // Starts with nobody listed.
 pub fn Market.new(ledger: Ledger) -> Market {
   claim result.is_true_of(ledger)
 
-  changed_holders = List.filled_by(ledger.packs_left.size, pack => {
-    Set.of(ledger.recipients().filter(who => ledger.holdings[who].packs[pack] > 0))
-  })
-
+  changed_holders = List.filled_by(ledger.packs_left.size, pack => holders_of(ledger, pack))
   Market { changed: Set.of(ledger.recipients()), changed_holders, lines: Map() }
 }
 
-// Notes that a recipient has just taken a pack, and may have given one up.
-pub fn Market.note_change(edit self, ledger: Ledger, recipient: Int, taken: Int) {
-  claim @has_only_noted_since(old self) and @changed.has(recipient)
+fn holders_of(ledger: Ledger, pack: Int) -> Set<Int> {
+  proved require ledger.has_pack(pack)
+  claim never panics
+  claim every who: Int { result.has(who) == ledger.holds(who, pack) }
 
+  var holders = Set<Int>()
+  for recipient, holding in ledger.holdings {
+    invariant every who: Int {
+      holders.has(who) == (who < recipient and ledger.holds(who, pack))
+    }
+
+    if holding.packs[pack] > 0 { holders.add(recipient) }
+  }
+
+  holders
+}
+
+// Notes that a recipient is about to take a pack, and perhaps give one up.
+pub fn Market.note_change(edit self, ledger: Ledger, recipient: Int, taken: Int) {
+  proved require @is_true_of(ledger) and ledger.has_recipient(recipient) and ledger.has_pack(taken)
+  claim never panics
+  claim @is_true_of(ledger) and @has_same_lines_as(old self) and @expects(recipient, taken)
+  claim every who: Int {
+    @changed.has(who) == (who == recipient or (old @changed).has(who))
+  }
+
+  claim every who: Int {
+    every pack: Int {
+      if (old self).expects(who, pack) { @expects(who, pack) }
+    }
+  }
+
+  is_first_change = @changed.add(recipient)
   @changed_holders[taken].add(recipient)
-  if not @changed.add(recipient) { return }
-  for pack, count in ledger.holdings[recipient].packs {
-    if count > 0 { @changed_holders[pack].add(recipient) }
+  if is_first_change {
+    add_holder(edit @changed_holders, recipient, ledger.holdings[recipient].packs)
   }
 }
 
-// The same, and keeps it in line for the offers that are being taken up.
-pub fn Market.note_exchange(
-  edit self,
-  ledger: Ledger,
-  recipient: Int,
-  taken: Int,
-  offers: [Offer],
-) {
-  @note_change(ledger, recipient, taken)
-  for offer in offers { @list(ledger, recipient, offer) }
+fn add_holder(edit holders: [Set<Int>], recipient: Int, packs: [Int]) {
+  proved require packs.size == holders.size
+  claim never panics
+  claim every pack in 0..holders.size {
+    every who: Int {
+      holders[pack].has(who)
+        == ((old holders)[pack].has(who) or (who == recipient and packs[pack] > 0))
+    }
+  }
+
+  for done, count in packs {
+    invariant every pack in 0..holders.size {
+      every who: Int {
+        holders[pack].has(who)
+          == ((old holders)[pack].has(who)
+            or (who == recipient and pack < done and packs[pack] > 0))
+      }
+    }
+
+    if count > 0 { holders[done].add(recipient) }
+  }
+}
+
+fn remove_holder(edit holders: [Set<Int>], recipient: Int) {
+  claim never panics
+  claim every pack in 0..holders.size {
+    every who: Int {
+      holders[pack].has(who) == ((old holders)[pack].has(who) and who != recipient)
+    }
+  }
+
+  for done in 0..holders.size {
+    invariant every pack in 0..holders.size {
+      every who: Int {
+        holders[pack].has(who)
+          == ((old holders)[pack].has(who) and (who != recipient or pack >= done))
+      }
+    }
+
+    holders[done].swap_remove(recipient)
+  }
+}
+
+// Puts a recipient in line for an offer, if it makes it.
+pub fn Market.list(edit self, ledger: Ledger, recipient: Int, offer: Offer) {
+  proved require @is_true_of(ledger) and ledger.has_recipient(recipient) and is_offer(ledger, offer)
+  claim never panics
+  claim @has_kept(old self, ledger) and @lists(ledger, offer, recipient)
+
+  bid = bid_of(ledger, recipient, offer) else return
+  @lines.get_or_insert(offer, Line()).join(ledger, offer, bid)
 }
 
 // Brings one offer's line up to date, which is far less work than listing everyone's offers again.
 pub fn Market.catch_up(edit self, ledger: Ledger, offer: Offer) {
-  for recipient in @changed_for(offer).keys() { @list(ledger, recipient, offer) }
-}
+  proved require @is_true_of(ledger) and is_offer(ledger, offer)
+  claim never panics
+  claim @has_kept(old self, ledger) and @lists_all(ledger, offer)
 
-// Puts a recipient in line for an offer, if it makes it.
-fn Market.list(edit self, ledger: Ledger, recipient: Int, offer: Offer) {
-  bid = bid_of(ledger, recipient, offer) else return
-  @lines.get_or_insert(offer, Line(offer)).join(ledger, bid)
+  recipients = @changed_for(ledger, offer).keys()
+  for done, recipient in recipients {
+    invariant @has_kept(old self, ledger)
+    invariant every who in recipients[..done] { @lists(ledger, offer, who) }
+
+    @list(ledger, recipient, offer)
+  }
 }
 
 // Brings all of a recipient's offers up to date.
@@ -101,18 +143,35 @@ pub fn Market.relist(edit self, ledger: Ledger, recipient: Int) {
     @changed.has(who) == (who != recipient and (old @changed).has(who))
   }
 
+  @list_offers(ledger, recipient)
+  remove_holder(edit @changed_holders, recipient)
+  @changed.swap_remove(recipient)
+}
+
+fn Market.list_offers(edit self, ledger: Ledger, recipient: Int) {
+  proved require @is_true_of(ledger) and ledger.has_recipient(recipient)
+  claim never panics
+  claim @has_kept(old self, ledger) and every offer: Offer { @lists(ledger, offer, recipient) }
+
   packs = ledger.holdings[recipient].packs
   for given, count in packs {
-    @changed_holders[given].swap_remove(recipient)
+    invariant @has_kept(old self, ledger)
+    invariant every offer: Offer {
+      if comes_before(offer, given, 0) { @lists(ledger, offer, recipient) }
+    }
+
     @list(ledger, recipient, :take_one(given))
     if count == 0 { continue }
 
     for taken in 0..packs.size {
-      if taken != given { @list(ledger, recipient, :trade(Trade { given, taken })) }
+      invariant @has_kept(old self, ledger) and @lists(ledger, :take_one(given), recipient)
+      invariant every offer: Offer {
+        if comes_before(offer, given, taken) { @lists(ledger, offer, recipient) }
+      }
+
+      @list(ledger, recipient, :trade(Trade { given, taken }))
     }
   }
-
-  @changed.swap_remove(recipient)
 }
 
 // Whether anyone may be in line for an offer. It's quick, since nobody is scored.
@@ -122,47 +181,141 @@ pub fn Market.has_any(self, offer: Offer) -> Bool {
 
 // The first in line for an offer.
 pub fn Market.first(edit self, ledger: Ledger, offer: Offer) -> Bid? {
+  proved require @is_true_of(ledger) and is_offer(ledger, offer) and @lists_all(ledger, offer)
+  claim never panics
+  claim @has_kept(old self, ledger)
+  claim if result is some(bid) { is_true(bid, ledger, offer) }
+  claim every who: Int {
+    if makes(ledger, who, offer) { leads(result, ledger, offer, who) }
+  }
+
   edit line = try @lines.get(offer)
-  line.first(ledger, _ => false)
+  line.first(ledger, offer, Set())
 }
 
 // The same, but for one recipient, which keeps its place.
 pub fn Market.first_besides(edit self, ledger: Ledger, offer: Offer, recipient: Int) -> Bid? {
-  first = try @first(ledger, offer)
-  if first.turn.recipient != recipient { return first }
+  proved require @is_true_of(ledger) and is_offer(ledger, offer) and @lists_all(ledger, offer)
+  claim never panics
+  claim @has_kept(old self, ledger)
+  claim if result is some(bid) {
+    is_true(bid, ledger, offer) and bid.turn.recipient != recipient
+  }
+
+  claim every who: Int {
+    if who != recipient and makes(ledger, who, offer) { leads(result, ledger, offer, who) }
+  }
 
   edit line = try @lines.get(offer)
-  second = line.first(ledger, each => each == recipient)
-  line.join(ledger, first)
+  first = try line.first(ledger, offer, Set())
+  if first.turn.recipient != recipient { return first }
+
+  second = line.first(ledger, offer, Set.of([recipient]))
+  line.join(ledger, offer, first)
   second
 }
 
 // The worst covered of those that haven't changed, and that would gain by one of some offers.
 pub fn Market.first_hopeful(edit self, ledger: Ledger, offers: [Offer]) -> Turn? {
+  proved require @is_true_of(ledger) and every offer in offers { is_offer(ledger, offer) }
+  claim never panics
+  claim @is_true_of(ledger) and identical(@changed, old @changed)
+  claim is_first_hopeful(result, ledger, @changed, offers)
+
   var hopeful: Turn? = none
-  for offer in offers {
-    edit line = @lines.get(offer) else continue
-    bid = line.first(ledger, each => @changed.has(each)) else continue
-    if not bid.would_gain { continue }
-    if hopeful is not some(turn) or goes_before(bid.turn, turn) { hopeful = bid.turn }
+  for done, offer in offers {
+    invariant @is_true_of(ledger) and identical(@changed, old @changed)
+    invariant is_first_hopeful(hopeful, ledger, @changed, offers[..done])
+
+    turn = @first_unchanged(ledger, offer) else continue
+    if hopeful is some(first) {
+      proof stays_ahead(ledger, first, turn)
+      proof stays_ahead(ledger, turn, first)
+    }
+
+    if hopeful is not some(first) or goes_before(turn, first) { hopeful = turn }
   }
 
   hopeful
 }
 
+// The same for one offer.
+pub fn Market.first_unchanged(edit self, ledger: Ledger, offer: Offer) -> Turn? {
+  proved require @is_true_of(ledger) and is_offer(ledger, offer)
+  claim never panics
+  claim @is_true_of(ledger) and identical(@changed, old @changed)
+  claim if result is some(turn) {
+    ledger.is_current(turn)
+      and not @changed.has(turn.recipient)
+      and would_gain(ledger, turn.recipient, offer)
+  }
+
+  claim every who: Int {
+    if not @changed.has(who) and would_gain(ledger, who, offer) {
+      result is some(turn) and ledger.is_ahead(turn, who)
+    }
+  }
+
+  edit line = try @lines.get(offer)
+  bid = try line.first(ledger, offer, @changed)
+  if bid.would_gain { bid.turn } else { none }
+}
+
 // Those that have changed, and would gain by one of some offers.
 pub fn Market.changed_gainers(self, ledger: Ledger, offers: [Offer]) -> Set<Int> {
+  proved require @is_true_of(ledger) and every offer in offers { is_offer(ledger, offer) }
+  claim never panics
+  claim every who: Int {
+    if result.has(who) { @changed.has(who) and ledger.has_recipient(who) }
+  }
+
+  claim every who: Int {
+    if @changed.has(who) and gains_by_any(ledger, who, offers) { result.has(who) }
+  }
+
   var gainers = Set<Int>()
-  for offer in offers {
-    for recipient in @changed_for(offer) {
-      if gains_by(ledger, recipient, offer) { gainers.add(recipient) }
+  for done, offer in offers {
+    invariant every who: Int {
+      if gainers.has(who) { @changed.has(who) }
     }
+
+    invariant every who: Int {
+      every each in offers[..done] {
+        if @changed.has(who) and would_gain(ledger, who, each) { gainers.has(who) }
+      }
+    }
+
+    add_gainers(edit gainers, ledger, @changed_for(ledger, offer), offer)
   }
 
   gainers
 }
 
+fn add_gainers(edit gainers: Set<Int>, ledger: Ledger, recipients: Set<Int>, offer: Offer) {
+  proved require is_offer(ledger, offer) and every who: Int {
+    if recipients.has(who) { ledger.has_recipient(who) }
+  }
+
+  claim every who: Int {
+    gainers.has(who)
+      == ((old gainers).has(who) or (recipients.has(who) and would_gain(ledger, who, offer)))
+  }
+
+  for recipient in recipients {
+    if gains_by(ledger, recipient, offer) { gainers.add(recipient) }
+  }
+}
+
 // Those that have changed, and might make an offer.
-fn Market.changed_for(self, offer: Offer) -> read Set<Int> {
+fn Market.changed_for(self, ledger: Ledger, offer: Offer) -> read Set<Int> {
+  proved require @is_true_of(ledger) and is_offer(ledger, offer)
+  claim every who: Int {
+    if result.has(who) { @changed.has(who) and ledger.has_recipient(who) }
+  }
+
+  claim every who: Int {
+    if @changed.has(who) and makes(ledger, who, offer) { result.has(who) }
+  }
+
   if offer is :trade(trade) { @changed_holders[trade.given] } else { @changed }
 }

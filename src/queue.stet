@@ -70,7 +70,26 @@ pub fn Queue.pop(edit self) -> Turn? {
 
 // The same, unless a turn from outside the queue goes before all that are waiting.
 pub fn Queue.pop_or(edit self, outsider: Turn?) -> Turn? {
+  proved require @has_nobody_twice() and (outsider is not some(turn) or not @has(turn.recipient))
+  claim @has_nobody_twice()
+  claim if result is some(first) {
+    not @has(first.recipient)
+      and (every turn in @waiting() { not goes_before(turn, first) })
+      and (outsider is not some(turn) or not goes_before(turn, first))
+      and if outsider == first {
+        identical(self, old self)
+      } else {
+        is_permutation(@waiting() + [first], (old self).waiting())
+          and every who: Int { (old self).has(who) == (@has(who) or first.recipient == who) }
+      }
+  } else {
+    outsider is none and (old self).waiting().size == 0 and @waiting().size == 0
+  }
+
   turn = outsider else return @pop()
+  proof is_an_order(@waiting() + [turn])
+  proof is_an_order(@waiting())
+  proof heap_root_is_minimum(@waiting(), goes_before)
   if @turns.peek() is some(first) and goes_before(first, turn) { @pop() } else { turn }
 }
 

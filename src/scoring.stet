@@ -113,7 +113,7 @@ pub fn Turn.new(recipient: Int, needs: [Need], units: [Int]) -> Turn {
   claim if worst_penalty(needs) > 0 {
     result.covered == rules.total_covered(needs, units) and result.needed == worst_penalty(needs)
   } else {
-    rules.total_covered(needs, units) == 0
+    rules.total_covered(needs, units) == 0 and result.covered == 1 and result.needed == 1
   }
 
   // Calling `penalty` would take a second pass, and a turn is made for every pack that's sent.

@@ -5,8 +5,9 @@ import ./ledger {
   stays_in_step,
 }
 import ./lines { Offer }
-import ./market { Market }
+import ./market { Market, stays_true }
 import ./rules
+import ./scoring { Turn }
 
 // A pack type that would help a recipient. `gain` is how much it would when it was last scored.
 data Candidate { pack: Int, gain: i128, units: Int, may_open: Bool }
@@ -26,7 +27,7 @@ pub fn serve(edit ledger: Ledger, edit market: Market) {
 
   // Those who haven't changed wait in the market's lines, and only the first of them is looked at.
   var queue = ledger.queue_of(market.changed.keys())
-  var hopeful = market.first_hopeful(ledger, offers_in_stock(ledger))
+  var hopeful = first_hopeful(ledger, edit market)
   var candidates = Map<Int, Heap<Candidate>>()
   while queue.pop_or(hopeful) is some(turn) {
     decreases (ledger.total_penalty(), queue.waiting().size)
@@ -36,15 +37,20 @@ pub fn serve(edit ledger: Ledger, edit market: Market) {
       ledger.has_recipient(who) and are_candidates(each, ledger, who)
     }
 
-    invariant every who in 0..ledger.holdings.size {
-      if queue.has(who) { candidates.has(who) } else { not ledger.can_be_helped(who) }
+    invariant is_hopeful(hopeful, ledger, market.changed)
+    invariant every who: Int {
+      if queue.has(who) {
+        market.changed.has(who)
+      } else {
+        not market.changed.has(who) or not ledger.can_be_helped(who)
+      }
     }
 
     recipient = turn.recipient
     edit listed = candidates.get_or_insert_by(recipient, () => candidates_for(ledger, recipient))
     pack = most_useful(ledger, recipient, edit listed) else continue
-    proof first_is_worst_covered(ledger, turn, queue)
-    spec before = ledger
+    proof first_is_worst_covered(ledger, turn, queue, hopeful)
+    spec (before, changed) = (ledger, market.changed)
     serve_one(edit ledger, edit market, recipient, pack)
     proof giving_makes_no_need(before, ledger)
     prove every who, each in candidates { are_candidates(each, ledger, who) } by {
@@ -54,18 +60,61 @@ pub fn serve(edit ledger: Ledger, edit market: Market) {
     proof stays_in_step(queue, before, ledger, recipient)
     queue.push(ledger.turn(recipient))
     if hopeful == turn or ledger.packs_left[pack] == 0 {
-      hopeful = market.first_hopeful(ledger, offers_in_stock(ledger))
+      hopeful = first_hopeful(ledger, edit market)
+    } else {
+      proof still_hopeful(hopeful, before, ledger, changed, market.changed, recipient)
     }
   }
 }
 
-fn offers_in_stock(ledger: Ledger) -> List<Offer> {
+// Whether a turn is that of the worst covered who hasn't changed and that a pack in stock could
+// help, or there's no such recipient.
+spec fn is_hopeful(hopeful: Turn?, ledger: Ledger, changed: Set<Int>) -> Bool {
+  (hopeful is not some(turn)
+      or (ledger.is_current(turn)
+        and not changed.has(turn.recipient)
+        and ledger.can_be_helped(turn.recipient)))
+    and every who: Int {
+      if not changed.has(who) and ledger.can_be_helped(who) {
+        hopeful is some(first) and ledger.is_ahead(first, who)
+      }
+    }
+}
+
+proof fn still_hopeful(
+  hopeful: Turn?,
+  earlier: Ledger,
+  later: Ledger,
+  was_changed: Set<Int>,
+  changed: Set<Int>,
+  served: Int,
+) {
+  require is_hopeful(hopeful, earlier, was_changed) and was_changed.has(served)
+  require every who: Int { changed.has(who) == was_changed.has(who) }
+  require identical(later.request, earlier.request)
+    and only_changes(earlier.holdings, later.holdings, served)
+  require every pack, count in later.packs_left { (count > 0) == (earlier.packs_left[pack] > 0) }
+  claim is_hopeful(hopeful, later, changed)
+}
+
+fn first_hopeful(ledger: Ledger, edit market: Market) -> Turn? {
+  proved require market.is_true_of(ledger)
+  claim never panics
+  claim market.is_true_of(ledger) and identical(market.changed, old market.changed)
+  claim is_hopeful(result, ledger, market.changed)
+
   var offers = List<Offer>()
   for pack, count in ledger.packs_left {
+    invariant every offer in offers {
+      offer is :take_one(each) and rules.at(ledger.packs_left, each) > 0
+    }
+
+    invariant every done in 0..pack { ledger.packs_left[done] == 0 or offers.has(:take_one(done)) }
+
     if count > 0 { offers.push(:take_one(pack)) }
   }
 
-  offers
+  market.first_hopeful(ledger, offers)
 }
 
 // The spec's rule for serving is proved here, of every pack that's sent.
@@ -75,9 +124,17 @@ fn serve_one(edit ledger: Ledger, edit market: Market, recipient: Int, pack: Int
   claim ledger.has_only_given_since(old ledger) and ledger.has_improved_since(old ledger)
   claim only_changes((old ledger).holdings, ledger.holdings, recipient)
   claim market.is_true_of(ledger)
+  claim every who: Int {
+    market.changed.has(who) == (who == recipient or (old market.changed).has(who))
+  }
 
-  ledger.send(recipient, pack)
+  claim every each, count in ledger.packs_left {
+    each == pack or count == (old ledger).packs_left[each]
+  }
+
   market.note_change(ledger, recipient, pack)
+  ledger.send(recipient, pack)
+  proof stays_true(market, old ledger, ledger)
   proof helping_improves(old ledger, ledger, recipient)
 }
 

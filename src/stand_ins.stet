@@ -2,8 +2,8 @@
 // prefers them too, but an exchange takes or gives up whichever pack it tries first.
 
 import ./ledger { Ledger }
-import ./lines { Trade }
-import ./market { Market }
+import ./lines { Offer, Trade }
+import ./market { Market, stays_true }
 import ./requests { PackType, max_total }
 import ./rules
 
@@ -70,14 +70,21 @@ fn replace_packs(edit ledger: Ledger, edit market: Market, trade: Trade) -> Bool
     every who in 0..ledger.holdings.size { not ledger.can_save(who, trade.given, trade.taken) }
   }
 
-  market.catch_up(ledger, :trade(trade))
+  offer = Offer.trade(trade)
+  market.catch_up(ledger, offer)
   var has_changed = false
-  while ledger.packs_left[trade.taken] > 0 and market.first(ledger, :trade(trade)) is some(bid) {
+  while ledger.packs_left[trade.taken] > 0 and market.first(ledger, offer) is some(bid) {
     decreases ledger.sealed_left()
+    invariant market.is_true_of(ledger) and market.lists_all(ledger, offer)
+    invariant has_saved(old ledger, ledger, has_changed)
+    invariant has_changed or identical(market.changed, old market.changed)
 
     holder = bid.turn.recipient
+    spec before = ledger
+    market.note_change(ledger, holder, trade.taken)
     ledger.trade(holder, trade.given, trade.taken)
-    market.note_exchange(ledger, holder, trade.taken, [:trade(trade)])
+    proof stays_true(market, before, ledger)
+    market.list(ledger, holder, offer)
     has_changed = true
   }
 
