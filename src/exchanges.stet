@@ -29,13 +29,9 @@ pub fn take_back_and_trade(edit ledger: Ledger, edit market: Market, unserved: [
   var offered = copy ledger.packs_left
   if not take_back_spares(edit ledger, edit market) { return false }
 
-  spec lighter = ledger
-  proof hurting_nobody_keeps_total(old ledger, lighter)
+  proof hurting_nobody_keeps_total(old ledger, ledger)
   bar = best_covered(ledger, market.changed.keys())
   for wanted, count in unserved {
-    invariant market.is_true_of(ledger) and rules.is_at_most(offered, ledger.packs_left)
-    invariant identical(ledger, lighter) or ledger.has_improved_since(lighter)
-
     if offered[wanted] < count {
       _ = trade(edit ledger, edit market, edit offered, wanted, bar)
     }
@@ -144,6 +140,8 @@ pub fn exchange(edit ledger: Ledger, edit market: Market) -> Bool {
   var offered = copy ledger.packs_left
   var has_changed = false
   for wanted in 0..ledger.packs_left.size {
+    invariant is_progress(old ledger, ledger, has_changed)
+
     if trade(edit ledger, edit market, edit offered, wanted, none) { has_changed = true }
     if ledger.packs_left[wanted] > 0 { continue }
 
@@ -151,6 +149,7 @@ pub fn exchange(edit ledger: Ledger, edit market: Market) -> Bool {
     market.catch_up(ledger, :take_one(wanted))
     for other in 0..ledger.packs_left.size {
       invariant market.is_true_of(ledger) and market.lists_all(ledger, :take_one(wanted))
+      invariant is_progress(old ledger, ledger, has_changed)
 
       if other == wanted { continue }
       if swap_packs(edit ledger, edit market, wanted, other) { has_changed = true }
@@ -213,7 +212,7 @@ fn trade(
       trader = turn.recipient
       given = pack_to_give(ledger, trader, offers, usual) else continue
       proof first_is_worst_covered(ledger, turn, queue, hopeful)
-      spec (before, changed) = (ledger, market.changed)
+      spec before = ledger
       offered[wanted] -= 1
       trade_one(edit ledger, edit market, trader, given, wanted)
       has_changed = true
@@ -222,8 +221,11 @@ fn trade(
       proof stays_in_step(queue, before, ledger, trader)
       proof others_gain_alike(before, ledger, trader, offers)
       queue.push(ledger.turn(trader))
-      traders.add(trader)
       if hopeful == turn { hopeful = market.first_hopeful(ledger, offers) }
+      prove is_first_hopeful(hopeful, ledger, market.changed, offers)
+      prove are_waiting(ledger, market.changed, offers, queue, hopeful)
+
+      traders.add(trader)
       if gains_by(ledger, trader, offer) { keen.add(trader) } else { keen.swap_remove(trader) }
     }
   }

@@ -416,17 +416,6 @@ pub proof fn stays_in_step(turns: Queue, earlier: Ledger, later: Ledger, served:
   claim later.is_in_step_with(turns)
 }
 
-pub proof fn has_one_turn(ledger: Ledger, one: Turn, other: Turn) {
-  require ledger.is_current(one) and other.recipient == one.recipient
-  claim ledger.is_current(other) == (other == one)
-}
-
-pub proof fn goes_before_is_ahead(ledger: Ledger, first: Turn, other: Turn) {
-  claim if ledger.is_current(other) and not goes_before(other, first) {
-    ledger.is_ahead(first, other.recipient)
-  }
-}
-
 // A turn is ahead of everyone that a later turn is.
 pub proof fn stays_ahead(ledger: Ledger, first: Turn, later: Turn) {
   claim every who: Int {
@@ -447,15 +436,9 @@ pub proof fn first_is_worst_covered(ledger: Ledger, first: Turn, turns: Queue, o
       ledger.is_no_better_covered(first.recipient, who)
     }
   }
-
-  if outsider is some(turn) { stays_ahead(ledger, first, turn) }
-  prove every turn in turns.waiting() { ledger.is_ahead(first, turn.recipient) } by {
-    goes_before_is_ahead(ledger, first, turn)
-  }
-
-  ahead_is_no_better_covered(ledger, first)
 }
 
+// A turn that's current stands for its recipient.
 pub proof fn ahead_is_no_better_covered(ledger: Ledger, turn: Turn) {
   require ledger.is_current(turn)
   claim every who: Int {

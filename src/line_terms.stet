@@ -78,12 +78,4 @@ proof fn root_leads(line: Line, ledger: Ledger, offer: Offer, root: Bid) {
   claim every who: Int {
     if line.lists(ledger, offer, who) { leads(root, ledger, offer, who) }
   }
-
-  is_an_order(line.bids.items())
-  heap_root_is_minimum(line.bids.items(), outbids)
-  prove every bid in line.bids.items() {
-    if is_true(bid, ledger, offer) { leads(root, ledger, offer, bid.turn.recipient) }
-  } by {
-    goes_before_is_ahead(ledger, root.turn, bid.turn)
-  }
 }

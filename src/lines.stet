@@ -3,7 +3,7 @@
 
 part line_terms
 
-import ./ledger { Ledger, goes_before_is_ahead, has_one_turn }
+import ./ledger { Ledger }
 import ./requests { Count }
 import ./scoring { Turn, goes_before }
 
@@ -87,7 +87,6 @@ pub fn Line.join(edit self, ledger: Ledger, offer: Offer, bid: Bid) {
   }
 
   if @bids.size > 2 * @tidied_size + few_bids { @tidy(ledger, offer) }
-  proof is_an_order(@bids.items() + [bid])
   @bids.push(bid, outbids)
 }
 
@@ -134,7 +133,6 @@ pub fn Line.first(edit self, ledger: Ledger, offer: Offer, excluded: Set<Int>) -
 
   loop {
     decreases @bids.size
-    invariant @has_only(ledger.holdings.size) and is_heap(@bids.items(), outbids)
     invariant every who: Int {
       if (old self).lists(ledger, offer, who) and not excluded.has(who) {
         @lists(ledger, offer, who)
@@ -157,7 +155,6 @@ fn is_still_true(bid: Bid, ledger: Ledger, offer: Offer) -> Bool {
   claim result == is_true(bid, ledger, offer)
 
   current = bid_of(ledger, bid.turn.recipient, offer) else return false
-  proof has_one_turn(ledger, current.turn, bid.turn)
   current == bid
 }
 

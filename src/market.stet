@@ -77,14 +77,6 @@ fn add_holder(edit holders: [Set<Int>], recipient: Int, packs: [Int]) {
   }
 
   for done, count in packs {
-    invariant every pack in 0..holders.size {
-      every who: Int {
-        holders[pack].has(who)
-          == ((old holders)[pack].has(who)
-            or (who == recipient and pack < done and packs[pack] > 0))
-      }
-    }
-
     if count > 0 { holders[done].add(recipient) }
   }
 }
@@ -97,16 +89,7 @@ fn remove_holder(edit holders: [Set<Int>], recipient: Int) {
     }
   }
 
-  for done in 0..holders.size {
-    invariant every pack in 0..holders.size {
-      every who: Int {
-        holders[pack].has(who)
-          == ((old holders)[pack].has(who) and (who != recipient or pack >= done))
-      }
-    }
-
-    holders[done].swap_remove(recipient)
-  }
+  for done in 0..holders.size { holders[done].swap_remove(recipient) }
 }
 
 // Puts a recipient in line for an offer, if it makes it.
@@ -155,7 +138,6 @@ fn Market.list_offers(edit self, ledger: Ledger, recipient: Int) {
 
   packs = ledger.holdings[recipient].packs
   for given, count in packs {
-    invariant @has_kept(old self, ledger)
     invariant every offer: Offer {
       if comes_before(offer, given, 0) { @lists(ledger, offer, recipient) }
     }
@@ -223,10 +205,7 @@ pub fn Market.first_hopeful(edit self, ledger: Ledger, offers: [Offer]) -> Turn?
   claim is_first_hopeful(result, ledger, @changed, offers)
 
   var hopeful: Turn? = none
-  for done, offer in offers {
-    invariant @is_true_of(ledger) and identical(@changed, old @changed)
-    invariant is_first_hopeful(hopeful, ledger, @changed, offers[..done])
-
+  for offer in offers {
     turn = @first_unchanged(ledger, offer) else continue
     if hopeful is some(first) {
       proof stays_ahead(ledger, first, turn)
@@ -274,17 +253,7 @@ pub fn Market.changed_gainers(self, ledger: Ledger, offers: [Offer]) -> Set<Int>
   }
 
   var gainers = Set<Int>()
-  for done, offer in offers {
-    invariant every who: Int {
-      if gainers.has(who) { @changed.has(who) }
-    }
-
-    invariant every who: Int {
-      every each in offers[..done] {
-        if @changed.has(who) and would_gain(ledger, who, each) { gainers.has(who) }
-      }
-    }
-
+  for offer in offers {
     add_gainers(edit gainers, ledger, @changed_for(ledger, offer), offer)
   }
 

@@ -87,9 +87,6 @@ pub fn Queue.pop_or(edit self, outsider: Turn?) -> Turn? {
   }
 
   turn = outsider else return @pop()
-  proof is_an_order(@waiting() + [turn])
-  proof is_an_order(@waiting())
-  proof heap_root_is_minimum(@waiting(), goes_before)
   if @turns.peek() is some(first) and goes_before(first, turn) { @pop() } else { turn }
 }
 

@@ -31,7 +31,6 @@ pub fn serve(edit ledger: Ledger, edit market: Market) {
   var candidates = Map<Int, Heap<Candidate>>()
   while queue.pop_or(hopeful) is some(turn) {
     decreases (ledger.total_penalty(), queue.waiting().size)
-    invariant identical(ledger, old ledger) or ledger.has_improved_since(old ledger)
     invariant ledger.is_in_step_with(queue) and market.is_true_of(ledger)
     invariant every who, each in candidates {
       ledger.has_recipient(who) and are_candidates(each, ledger, who)

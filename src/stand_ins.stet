@@ -77,7 +77,6 @@ fn replace_packs(edit ledger: Ledger, edit market: Market, trade: Trade) -> Bool
     decreases ledger.sealed_left()
     invariant market.is_true_of(ledger) and market.lists_all(ledger, offer)
     invariant has_saved(old ledger, ledger, has_changed)
-    invariant has_changed or identical(market.changed, old market.changed)
 
     holder = bid.turn.recipient
     spec before = ledger
