@@ -284,6 +284,11 @@ pub spec fn Ledger.has_improved_since(self, earlier: Ledger) -> Bool {
   @has_hurt_nobody_since(earlier) and @total_penalty() < earlier.total_penalty()
 }
 
+// Either someone is better off and nobody is worse off, or nothing has changed.
+pub spec fn is_progress(before: Ledger, after: Ledger, has_changed: Bool) -> Bool {
+  if has_changed { after.has_improved_since(before) } else { identical(after, before) }
+}
+
 // Whether everyone has at least the units that they had earlier, and the stock has no more packs.
 pub spec fn Ledger.has_only_given_since(self, earlier: Ledger) -> Bool {
   identical(@request, earlier.request)
