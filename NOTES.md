@@ -17,10 +17,13 @@ None.
 Scarce goods are also shared by these, where units on hand count toward a share or a coverage, and both are measured against the whole need:
 - Nobody gets a loose unit while another recipient that pays to lack that kind has a smaller share of its need for it.
 - Among those that a pack in stock could help, the worst covered is served first. When opening to fit, that's about the sealed-only packs in its first step.
+- Of the recipients that could make the same exchange and would gain by it, the worst covered gets it first, one pack at a time. Who would gain, and who is worst covered, are judged as they stand when it's made.
 
 All of those hold whether or not a request opens to fit. The *pool* is all the units that are loose, or in packs that may be opened.
 - When opening to fit, each recipient gets the same units of each kind as if every pack that may be opened had been given as loose units.
 - When opening to fit, nobody gets a unit from the pool, loose or in a whole pack, and ends with a surplus of that kind. Nor does it get one while another that pays to lack that kind has a smaller share of its need for it.
+
+A crowd of shops whose packs don't change doesn't multiply the time that a few large recipients take.
 
 A program that was written before opening to fit or units on hand builds unchanged, unless it takes a `Need` apart field by field. It gets the same plan as it did then, unless there's an exchange or a pack goes back.
 
@@ -29,7 +32,7 @@ A program that was written before opening to fit or units on hand builds unchang
 - Unless a request opens to fit, loose units come last. So a pack that may be opened can go out whole with a surplus, none is held back for opening, and a larger sealed-only pack doesn't go before it.
 - Of two recipients that are equally covered, the one with the higher penalty is served first, even if that comes from a surplus on hand, and then the one listed first.
 - Of two packs that are equally useful, the one with fewer units is served, then a sealed-only one, and then the one listed first. An exchange takes the first pack type listed that helps and isn't waiting to be offered, and then only rule 10 settles a tie.
-- Of the recipients that want the same exchange, the worst covered gets it first, one pack at a time. Who would gain by it, and who is worst covered, are judged as the recipients stand when it's made. A trade uses the stock before another recipient's pack.
+- A trade uses the stock before another recipient's pack.
 - Trades for a pack in stock go through the pack types to give up, once a round and in the order listed, each for as long as anyone would gain by it. But every such pack goes to the worst covered of all who'd gain by any trade for it. If giving up the current type doesn't help that one, it gives up the first listed that does.
 - When packs go back as useless, the pack types that were just served may be traded for before serving goes on. That's open to each recipient for as long as it would be served before the best covered of those that gave a pack back, as that one stood after giving. Other exchanges wait until a serving leaves no useless pack.
 - A pack that's swapped, passed on or replaced by a sealed-only one comes from the willing holder that has the most of that pack type, chosen again for each pack. A tie goes to the one that would be served first. But holders that would gain by the exchange come before all those, in the order in which they'd be served.

@@ -89,12 +89,14 @@ Units on hand count in a recipient's shortage, surplus, penalty, coverage and sh
 ## How it decides
 By default, a pack is opened only as a last resort:
 1. **Serving.** The worst-covered recipient gets the pack that lowers its penalty most, again and again, until no pack helps anyone. Coverage is the share of its need that it has, on hand or sent, with each unit weighed by its shortage penalty for that kind.
-2. **Exchanges.** Packs that have become useless go back. Recipients trade a pack with the stock, swap with each other, or pass one on and take another from the stock, whenever one gains and nobody loses. A pack that goes back to the stock is offered by step 1 before an exchange may take it. Last, a sealed-only pack from the stock replaces one that may be opened, if it's no larger and does as well. Steps 1 and 2 repeat until nothing changes.
+2. **Exchanges.** Packs that have become useless go back. Recipients trade a pack with the stock, swap with each other, or pass one on and take another from the stock, whenever one gains and nobody loses. Each exchange goes to the worst covered that would then gain by it, and holders that are alike take turns at giving up packs. A pack that goes back to the stock is offered by step 1 before an exchange may take it. While one recipient is served packs and gives others back, those who are worse covered get to trade for those packs too. Last, a sealed-only pack from the stock replaces one that may be opened, if it's no larger and does as well. Steps 1 and 2 repeat until nothing changes.
 3. **Loose units** fill the remaining shortages, each kind on its own. Each unit goes to the recipient with the smallest share of its need for that kind. Packs that may be opened are opened as they're needed, starting with the type that would waste least in filling a kind's whole shortage. That rule doesn't always waste least, since it looks at one kind and one pack type at a time.
 
 The plan is a good one, and not always the best possible. NOTES.md has the tie-breaks.
 
-Time grows with the number of whole packs sent, the number of kinds and the square of the number of pack types. In bench/main.stet, sending 47,000 packs of 10 types to 2,000 recipients took 0.1 s. With 50 types and 20 kinds, 150,000 packs took 3 s, and 1.5 million took 15 s.
+Identical recipients don't always end level, since whole packs can't promise that. One may get the last pack, or be left with too little room under its limit for an exchange that its twin can make again and again, so the gap can be many packs.
+
+Time grows with the number of whole packs sent, the number of kinds and the square of the number of pack types. In bench/main.stet, sending 47,000 packs of 10 types to 2,000 recipients took 0.1 s. With 50 types and 20 kinds, 150,000 packs took 3 s, and 1.5 million took 12 s. Recipients whose packs don't change add their own time, and don't multiply the others': two depots among 10,000 shops took 0.2 s.
 
 ## Opening to fit
 `share_out(request, opening: :to_fit)` shares the units in the packs that may be opened as if they were loose. The plan's form and the refusals are the same. Here's one request, planned both ways:
@@ -156,6 +158,8 @@ Nor do they say that whole packs are shared evenly. One recipient can be sent a 
 
 These are proved of single steps. That a plan comes from those steps, in the order given above, is only tested.
 - Each pack that's served goes to the worst covered of the recipients that a pack in stock could help. No other pack in stock that fits its limit would lower its penalty more. A later step may move that pack again. When opening to fit, only sealed-only packs are served.
+- Each pack that's traded from the stock goes to the worst covered of those that would then gain by trading any pack for it. That leaves out the packs that a holder takes in passing one on, and the sealed-only ones that replace packs that may be opened.
+- The pair that's chosen for a swap or a passing on is the worst covered that would then gain by it and that some holder would oblige, and a holder that's no worse off. If any such holder would gain, it's the worst covered of those, and otherwise one that has the most of that pack type.
 - Nobody's penalty is higher after the exchanges than before them.
 - The pack type that's chosen for opening is the one that would waste least if it alone filled that kind's shortage, with the tie-breaks in NOTES.md.
 - When opening to fit, step 3 gives no pack back while anyone goes short. Each that it gives back lowers its recipient's penalty, and leaves nobody going short. Steps 4 and 5 give everyone exactly the units that steps 1 to 3 decided.
@@ -166,14 +170,15 @@ The proofs take Stet's standard library, such as its sort, to work as documented
 These are tested on examples and on generated requests. A *plain model* is a slow, simple version of a step, and each is tried both with and without units on hand.
 - How serving breaks ties, compared with a plain model.
 - That by default no helpful trade, swap or passing on is missed. Opening to fit can miss one, since no exchanges follow its step 3.
-- That the worst covered gets a scarce exchange first. REVIEWS.md has rare requests where it doesn't.
+- By default, where every whole pack ends, compared with a plain model: the order of the exchanges and their ties, who may trade when packs have gone back, and which holder has a pack replaced by a sealed-only one.
+- That holders that are alike give up as many packs as each other, but for one, in requests where either pack type suits them.
 - That the unit that a kind is counted in doesn't change who gets the packs, tried with a kind that nobody stocks.
 - That a pack that a trade frees is served to the worst covered before an exchange can take it.
 - Which packs are opened, compared with a plain model: the order of the kinds, that the chosen type is the one that's opened, and how many packs are opened or stay closed after all.
 - When opening to fit, the exact plan, compared with a plain model: that step 1 places what the default would with no pool, that every pack that qualifies goes back, in order, and which whole packs carry each portion.
 - When opening to fit, that each recipient gets the same units as if every pack that may be opened had been given as loose units.
-- That a few large recipients among thousands of small ones, thousands of huge needs for loose units, and huge stocks that are opened to fit, are planned within a test's time limit. But REVIEWS.md has a request with two depots and 10,000 shops that takes minutes.
+- That a few large recipients among thousands of small ones, even ones that want the same packs, thousands of huge needs for loose units, and huge stocks that are opened to fit, are planned within a test's time limit.
 
-These are tested on examples alone: that a trade uses the stock before another recipient's pack, which `Problem` a refusal gives and its message, that units on hand get a request refused only if a figure in its actual plan wouldn't fit in an Int, that the limit in the code and the claims is 10^18, and the `Recipient(…)` shorthand.
+These are tested on examples alone: that twins end nearly level when one has to trade for what the other is served, that a trade uses the stock before another recipient's pack, which `Problem` a refusal gives and its message, that units on hand get a request refused only if a figure in its actual plan wouldn't fit in an Int, that the limit in the code and the claims is 10^18, and the `Recipient(…)` shorthand.
 
 Nothing checks how close a plan comes to the best possible, and nothing else checks speed. One rule is checked on every call: that the plan's penalties and surpluses fit in an Int. If they don't, the request is refused.

@@ -28,11 +28,13 @@ I read the code and its claims, and called the package from a program that had a
 The notation is as above, and there's no surplus limit unless one is given.
 
 ### Bugs
+Both have been fixed.
+
 1. **Two depots among thousands of shops take minutes.** Packs, all sealed: `[5, 3, 0] × 10,000`, `[0, 1, 2] × 1,000,000` and `[0, 4, 0] × 200,000`. The depots need `[800000, 900000, 500000]` and `[500000, 400000, 900000]`, and after them 10,000 shops need `[0, 7, 1]` each, all with a limit of 5. It should take about a second, since the depots alone took 0.14 s and the shops 0.03 s, and together everyone gets the same packs as then. It took 230 s. This isn't the square of the number of shops, which the owner accepted at 5 s for 8,000. With 1,000, 2,500 and 5,000 shops it took 16, 45 and 100 s, and with 1,000 shops and a tenth of the stock and of the depots' needs, 2 s.
 2. **A scarce exchange can go to the better covered of two recipients that want it.** Packs, all sealed, one of each: `[2, 1, 1]`, `[0, 2, 2]`, `[0, 4, 0]` and `[0, 0, 1]`. A needs `[0, 1, 1]`, B `[0, 3, 3]` and C `[0, 5, 2]`. Serving gives A the `[0, 0, 1]`, B the `[0, 4, 0]` and C the `[0, 2, 2]`. An exchange takes the first pack type listed that helps, so B swaps with C. Then A can take the `[2, 1, 1]` and pass its pack on, and B and C would each gain 2 by it. C has 4/7 of its need and B 4/6, so by NOTES.md C should get it, for penalties of 2, 4 and 4. B got it, for 2, 2 and 6, whether or not the request opened to fit. Likewise, with sealed `[2, 1] × 1`, `[1, 4] × 3`, `[0, 3] × 2` and `[1, 3] × 2`, and needs of `[3, 7]`, `[7, 9]`, `[1, 6]` and `[1, 4]`, the last, at 80%, swaps a `[1, 3]` for a `[1, 4]` ahead of the second, at 75%. The penalties were 4, 8, 0 and 0, and should be 4, 6, 0 and 2. It's rare, and the harm is small: I found five such requests.
 
 ### For the owner to decide
-Each of these follows a ticket, or a choice in NOTES.md, and could hurt a user.
+Each of these follows a ticket, or a choice in NOTES.md, and could hurt a user. The owner has since accepted them all, but had the message in 2 mended.
 1. **A few leftover units can stop a whole delivery.** The stock is sealed `[0, 12] × 20`. A shop needs `[0, 11]`, with a limit of 5, and gets a pack. If it has `[6, 0]` on hand, of a kind that isn't even in the pack, it gets nothing. The limit could count only the surplus that's sent.
 2. **One recipient's units on hand can get everyone's request refused,** though the ticket says that they change no refusal. A shop that needs 10, has 12 and gives `Int.max_value()` as its surplus penalty, to mean "never", does that. If it's a surplus that's too large, the message still blames the penalty, even when that's 0.
 3. **An overstocked shop wins a tie.** The stock is sealed `[0, 4] × 1`. A and B each need `[4, 4]`. A has `[4, 0]` and B `[99, 0]`, and B gets the pack.
@@ -54,6 +56,8 @@ These found no fault:
 The notation is as above. All the packs are sealed, and there's no surplus limit unless one is given.
 
 ### Bugs
+All three have been fixed.
+
 They're rare in random requests: twins' penalties were more than 5% of their whole need's apart in 540 of 1.5 million requests with a third recipient and a limit, and in 80 of 4.2 million with the twins alone. Opening to fit doesn't help.
 
 1. **One of two identical recipients gets all 80 of the packs that they could share, and the other gets none of a kind.** Packs: `[4, 0] × 100` and `[1, 3] × 100`. A and B each need `[100, 300]`, and C `[300, 60]`, all with a limit of 0. Serving gives each twin 25 of the `[4, 0]`, and C then wants 20 of those passed on. The twins should end about level: if each passes on 10, each gets `[100, 120]`, with a penalty of 360, and C gets the same as now. A got `[100, 0]` and B `[100, 240]`, with penalties of 600 and 120, or 25% and 85% of their needs. NOTES.md lets a traded pack come from any holder, but the owner has twice had such a split between twins fixed. NOTES.md is broken here too: after B had passed on two, it was 25% covered and would have gained by the same exchange as C, from A, yet C, at 80%, got the other 18.
@@ -63,7 +67,7 @@ They're rare in random requests: twins' penalties were more than 5% of their who
    A smaller case of the wrong order, which may have another cause: the packs are `[5, 3] × 5`, `[3, 4] × 30`, `[6, 2] × 50` and `[1, 2] × 30`, and the needs are `[50, 100]` twice, `[20, 0]` and `[40, 80]`, with every penalty 1 and a limit of 5. The first got 4, 6, 0 and 12 packs of those types. Ranking the recipients as they stand at each exchange gives it 3, 7, 0 and 14.
 
 ### For the owner to decide
-Each of these is within what README.md or NOTES.md says, and could hurt a user.
+Each of these is within what README.md or NOTES.md says, and could hurt a user. The owner has since accepted them all.
 1. **A lone recipient can get none of a kind, while an exact fit stays in stock.** The stock is `[5, 0] × 100` and `[1, 1] × 100`, and the need is `[50, 50]`, with a limit of 0. It gets `[50, 0]`, where fifty `[1, 1]` would be perfect, since no exchange gives several packs for one. With `[2, 0]` in place of `[5, 0]`, the order of the pack types decides between those two plans.
 2. **Listing cartons one by one takes gigabytes.** Twenty recipients each need `[2500, 1250]`. As one pack type, `[10, 5] × 5,000` took under a millisecond. As 5,000 types of one carton each, such as a list by serial number, it took 11 s and 4.3 GB. I stopped a request with 6,000 cartons of random contents at 5.7 GB. README.md says how time grows with the pack types, but not memory.
 3. **Unrelated products take a thousand times as long in one request.** There are 150 styles, each with four kinds of its own, and packs of `[1, 2, 2, 1]`, `[2, 2, 1, 0]` and `[0, 1, 2, 2]`, 600 of each. Each of 300 shops needs a random 2 to 10 of every kind. One request took 126 s. A request for each style took 0.12 s in all, and the total penalty was within 0.1%. README.md doesn't suggest splitting a request.
