@@ -7,6 +7,7 @@ import ../src/ledger { Ledger }
 import ../src/market { Market }
 import ./exchange_model { exchanged, placed }
 import ./model { ints, is_better, plus, units_in, worst_covered }
+import ./outcomes { penalties }
 import ./samples {
   contested_request, needing, request_of, sealed, small_requests, with_units_on_hand,
 }
@@ -19,10 +20,6 @@ test "the last pack in stock is traded to the worst covered" {
   expect share_out(request_of(packs, [worse, better])).shipments[0].packs == [0, 2]
 }
 
-fn penalties(request: Request, opening: Opening) -> List<Int> {
-  share_out(request, opening).shipments.map(shipment => shipment.penalty)
-}
-
 test "a run of packs that are passed on doesn't all go to the best covered" {
   packs = [sealed([2, 1, 2], 5), sealed([5, 0, 0], 20), sealed([3, 0, 2], 20)]
   twins = List.filled(2, needing([40, 40, 100], 0))
@@ -33,13 +30,13 @@ test "a run of packs that are passed on doesn't all go to the best covered" {
 test "one that has just swapped is in line for a pack that's passed on" {
   packs = [sealed([2, 1, 1], 1), sealed([0, 2, 2], 1), sealed([0, 4, 0], 1), sealed([0, 0, 1], 1)]
   recipients = [needing([0, 1, 1]), needing([0, 3, 3]), needing([0, 5, 2])]
-  expect penalties(request_of(packs, recipients), each(Opening.all)) == [2, 4, 4]
+  expect penalties(share_out(request_of(packs, recipients), each(Opening.all))) == [2, 4, 4]
 }
 
 test "one that has just made an exchange is in line for the next swap" {
   packs = [sealed([2, 1], 1), sealed([1, 4], 3), sealed([0, 3], 2), sealed([1, 3], 2)]
   recipients = [needing([3, 7]), needing([7, 9]), needing([1, 6]), needing([1, 4])]
-  expect penalties(request_of(packs, recipients), each(Opening.all)) == [4, 6, 0, 2]
+  expect penalties(share_out(request_of(packs, recipients), each(Opening.all))) == [4, 6, 0, 2]
 }
 
 test "every pack ends where the plain model puts it" (seed: u64) {

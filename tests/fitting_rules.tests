@@ -1,10 +1,11 @@
 // Checks opening to fit on generated requests.
 
-import mixedpacks { Count, Plan, Request, share_out }
+import mixedpacks { Plan, Request, share_out }
 import random
 import ./fitting_model { Sharing, fitted, pooled }
 import ./loose_model { topped_up }
 import ./model { ints, owned, plus, units_in }
+import ./outcomes { units_sent }
 import ./rules { expect_rules }
 import ./samples { loose_request, small_requests, well_stocked_request, with_units_on_hand }
 
@@ -28,8 +29,6 @@ fn placed_without_pool(request: Request) -> List<List<Int>> {
     packs
   })
 }
-
-fn units_sent(plan: Plan) -> List<List<Count>> { plan.shipments.map(shipment => shipment.units) }
 
 test "every plan that opens to fit keeps the rules" (seed: u64) {
   for request in requests_of(seed) { expect_rules(request, share_out(request, :to_fit)) }

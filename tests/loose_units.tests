@@ -2,13 +2,10 @@ import mixedpacks { Count, Need, Recipient, Request, share_out }
 import random
 import ./loose_model { Goods, topped_up }
 import ./model { ints, owned }
+import ./outcomes { loose_sent, packs_sent, units_sent }
 import ./samples {
   loose_request, needing, openable, request_of, sealed, small_clinic, small_requests,
   with_units_on_hand,
-}
-
-fn loose_sent(request: Request) -> List<List<Count>> {
-  share_out(request).shipments.map(shipment => shipment.loose)
 }
 
 test "whole packs go first, and one is opened for the rest" {
@@ -29,21 +26,21 @@ test "units that are already loose are used before a pack is opened" {
 }
 
 test "scarce loose units go to the worst covered" {
-  expect loose_sent(request_of([], [needing([10]), needing([30])], [20])) == [[5], [15]]
+  expect loose_sent(share_out(request_of([], [needing([10]), needing([30])], [20]))) == [[5], [15]]
 
   // The first recipient already has 4 of its 6 in a pack.
   recipients = [needing([6], 0), needing([3], 0)]
-  expect loose_sent(request_of([sealed([4], 1)], recipients, [2])) == [[0], [2]]
+  expect loose_sent(share_out(request_of([sealed([4], 1)], recipients, [2]))) == [[0], [2]]
 }
 
 test "a tie for a loose unit goes to the higher shortage penalty, and then to the first listed" {
   (small, keen) = (needing([10], 0), Recipient("keen", [30], 5, 1, 0))
-  expect loose_sent(request_of([], [small, needing([30], 0)], [9])) == [[3], [6]]
-  expect loose_sent(request_of([], [small, keen], [9])) == [[2], [7]]
+  expect loose_sent(share_out(request_of([], [small, needing([30], 0)], [9]))) == [[3], [6]]
+  expect loose_sent(share_out(request_of([], [small, keen], [9]))) == [[2], [7]]
 
   plan = share_out(request_of([sealed([12], 1)], [small, keen], [9]))
-  expect plan.shipments.map(shipment => shipment.packs) == [[0], [1]]
-  expect plan.shipments.map(shipment => shipment.loose) == [[5], [4]]
+  expect packs_sent(plan) == [[0], [1]]
+  expect loose_sent(plan) == [[5], [4]]
 }
 
 test "a tie for a loose unit goes by the shortage penalty for that kind" {
@@ -54,12 +51,12 @@ test "a tie for a loose unit goes by the shortage penalty for that kind" {
     surplus_limit: 0,
   }
 
-  expect loose_sent(request_of([], [first, needing([1, 1])], [1, 1])) == [[0, 1], [1, 0]]
+  expect loose_sent(share_out(request_of([], [first, needing([1, 1])], [1, 1]))) == [[0, 1], [1, 0]]
 }
 
 test "loose units of one kind don't count against a recipient in another" {
   first = needing([each(1, 2), each(1, 2)])
-  expect loose_sent(request_of([], [first, needing([1, 1])], [1, 1])) == [[1, 1], [0, 0]]
+  expect loose_sent(share_out(request_of([], [first, needing([1, 1])], [1, 1]))) == [[1, 1], [0, 0]]
 }
 
 test "nothing is opened for a shortage that costs nothing" {
@@ -140,29 +137,28 @@ test "billions of packs are opened and shared out at once" {
 
 test "the largest needs get their exact shares of the loose units" {
   tenth = 10.pow(17)
-  expect loose_sent(request_of([], [needing([tenth], 0), needing([3 * tenth], 0)], [2 * tenth]))
-    == [[5 * 10.pow(16)], [15 * 10.pow(16)]]
+  plan = share_out(request_of([], [needing([tenth], 0), needing([3 * tenth], 0)], [2 * tenth]))
+  expect loose_sent(plan) == [[5 * 10.pow(16)], [15 * 10.pow(16)]]
 }
 
 test "two clinics that need a tonne of rice each get half of the vaccines" {
   rice = Need { units: 1_000_000, shortage_penalty: 1, surplus_penalty: 1 }
   vaccines = Need { units: 500, shortage_penalty: each(1, 100), surplus_penalty: 1 }
   clinic = Recipient { name: "clinic", needs: [rice, vaccines], surplus_limit: none }
-  expect loose_sent(request_of([], [clinic, clinic], [2_000_000, 500]))
+  expect loose_sent(share_out(request_of([], [clinic, clinic], [2_000_000, 500])))
     == [[1_000_000, 250], [1_000_000, 250]]
 }
 
 test "three identical recipients share a scarce kind, however much they need of another" {
   recipients = List.filled(3, needing([725_627, 489], 0))
   plan = share_out(request_of([openable([25_000, 0], 61)], recipients, [2_857_839, 166]))
-  expect plan.shipments.map(shipment => shipment.units)
-    == [[725_627, 56], [725_627, 55], [725_627, 55]]
+  expect units_sent(plan) == [[725_627, 56], [725_627, 55], [725_627, 55]]
 }
 
 test "a clinic that's a sack of rice behind its twin gets half of the loose vaccines" {
   plan = share_out(request_of([sealed([25_000, 0], 3)], List.filled(2, small_clinic()), [0, 500]))
-  expect plan.shipments.map(shipment => shipment.packs) == [[2], [1]]
-  expect plan.shipments.map(shipment => shipment.loose) == [[0, 250], [0, 250]]
+  expect packs_sent(plan) == [[2], [1]]
+  expect loose_sent(plan) == [[0, 250], [0, 250]]
 }
 
 // Identical recipients, whose kinds are counted in very different units. Every pack has a kind that
@@ -187,7 +183,7 @@ fn twins_request(edit rng: random.Rng) -> Request {
 test "identical recipients get the same loose units, but for rounding" (seed: u64) {
   var rng = random.new(seed)
   request = twins_request(edit rng)
-  sent = loose_sent(request)
+  sent = loose_sent(share_out(request))
   for kind in 0..request.kinds.size {
     expect sent.all(one => sent.all(other => one[kind] - other[kind] <= 1))
   }

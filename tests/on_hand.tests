@@ -1,18 +1,8 @@
 // Recipients that already have some units.
 
-import mixedpacks { Count, Need, Opening, Plan, Recipient, Request, share_out }
-import ./rules { expect_rules }
+import mixedpacks { Count, Need, Opening, Recipient }
+import ./outcomes { penalties, planned, units_sent }
 import ./samples { having, needing, openable, request_of, sealed }
-
-fn planned(request: Request, opening: Opening = :last_resort) -> Plan {
-  plan = share_out(request, opening)
-  expect_rules(request, plan)
-  plan
-}
-
-fn units_sent(plan: Plan) -> List<List<Count>> { plan.shipments.map(shipment => shipment.units) }
-
-fn penalties(plan: Plan) -> List<Int> { plan.shipments.map(shipment => shipment.penalty) }
 
 test "units on hand count toward the need, and aren't part of the shipment" {
   plan = planned(request_of([sealed([5], 3)], [having(needing([12]), [7])]))

@@ -4,6 +4,7 @@ import ../src/ledger { Ledger }
 import ../src/market { Market }
 import ../src/serving
 import ./model
+import ./outcomes { packs_sent }
 import ./samples { needing, openable, request_of, sealed, small_clinic, small_requests }
 
 fn served(request: Request) -> List<List<Int>> {
@@ -30,7 +31,7 @@ test "scarce packs are shared in proportion to need" {
 test "a sack of rice in grams doesn't outweigh every box of vaccines" {
   packs = [sealed([25_000, 0], 3), sealed([0, 50], 10)]
   plan = share_out(request_of(packs, List.filled(2, small_clinic())))
-  expect plan.shipments.map(shipment => shipment.packs) == [[2, 3], [1, 7]]
+  expect packs_sent(plan) == [[2, 3], [1, 7]]
 }
 
 test "listing a need that costs nothing to lack wins no more packs" {
@@ -38,7 +39,7 @@ test "listing a need that costs nothing to lack wins no more packs" {
   padding = Need { units: 1000, shortage_penalty: 0, surplus_penalty: 1 }
   padded = Recipient { name: "padded", needs: [pens, padding], surplus_limit: 0 }
   plan = share_out(request_of([sealed([1, 0], 10)], [padded, needing([10, 0], 0)]))
-  expect plan.shipments.map(shipment => shipment.packs) == [[5], [5]]
+  expect packs_sent(plan) == [[5], [5]]
 }
 
 // Adds a kind that nobody stocks, so that it can't affect a tie between packs. Some recipients pay
@@ -63,8 +64,7 @@ test "the unit that a kind is counted in doesn't change who gets the packs" (see
   for request in small_requests(seed) {
     in_kilos = share_out(with_flour(request, seed, 1))
     in_tenths = share_out(with_flour(request, seed, 10))
-    expect in_kilos.shipments.map(shipment => shipment.packs)
-      == in_tenths.shipments.map(shipment => shipment.packs)
+    expect packs_sent(in_kilos) == packs_sent(in_tenths)
   }
 }
 

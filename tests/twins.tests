@@ -2,23 +2,20 @@
 
 import mixedpacks { Count, Opening, Recipient, Request, share_out }
 import random
+import ./outcomes { penalties }
 import ./samples { needing, request_of, sealed }
-
-fn penalties(request: Request, opening: Opening) -> List<Int> {
-  share_out(request, opening).shipments.map(shipment => shipment.penalty)
-}
 
 test "two twins share the passing on of their packs" {
   packs = [sealed([4, 0], 100), sealed([1, 3], 100)]
   recipients = List.filled(2, needing([100, 300], 0)) + [needing([300, 60], 0)]
-  found = penalties(request_of(packs, recipients), each(Opening.all))
+  found = penalties(share_out(request_of(packs, recipients), each(Opening.all)))
   expect found[..2].all(penalty => 330 <= penalty <= 390) and found[2] == 0
 }
 
 test "three twins share the passing on of their packs" {
   packs = [sealed([4, 0], 120), sealed([1, 3], 200)]
   recipients = List.filled(3, needing([100, 300], 0)) + [needing([300, 60], 0)]
-  found = penalties(request_of(packs, recipients), each(Opening.all))
+  found = penalties(share_out(request_of(packs, recipients), each(Opening.all)))
   expect found[..3].all(penalty => 370 <= penalty <= 430) and found[3] == 0
 }
 
@@ -54,13 +51,13 @@ fn scarce_request(needs: [Count], limit: Count) -> Request {
 }
 
 test "a twin that has to trade gets its turns, while the other is served and gives packs back" {
-  found = penalties(scarce_request([1000, 1500], Count(each(2..=9))), each(Opening.all))
+  found = penalties(share_out(scarce_request([1000, 1500], Count(each(2..=9))), each(Opening.all)))
   expect found.all(penalty => 1500 <= penalty <= 1600)
 }
 
 // Which twin is left to trade depends on the last few units that each has room for.
 test "twins end nearly level, whatever room each is left with" {
   needs = [Count(each(995..1005)), Count(each(1300, 1500))]
-  found = penalties(scarce_request(needs, Count(each(0..10))), :last_resort)
+  found = penalties(share_out(scarce_request(needs, Count(each(0..10))), :last_resort))
   expect (found[0] - found[1]).abs() <= 100
 }
