@@ -3,7 +3,7 @@
 
 import mixedpacks { Count, PackType, Request }
 import ./loose_model { topped_up }
-import ./model { is_better, plus, shortage, units_in }
+import ./model { is_better, lacks, plus, units_in }
 
 // `packs` and `portions` go by recipient, and a portion is what isn't yet in one of its packs.
 pub data Sharing { packs: List<List<Int>>, portions: List<List<Int>> }
@@ -23,11 +23,12 @@ pub fn pooled(request: Request) -> Request {
 }
 
 // What each recipient ends with, given the sealed packs that the first step placed.
-pub fn fitted(request: Request, placed: [List<Int>]) -> Sharing {
+pub fn opened_to_fit(request: Request, placed: [List<Int>]) -> Sharing {
   units = topped_up(request, placed).units
   portions = List.filled_by(units.size, who => plus(units[who], units_in(request, placed[who]), -1))
   var sharing = Sharing { packs: placed, portions }
-  goes_short = List.filled_by(units.size, who => lacks(request, who, units[who]).sum() > 0)
+  goes_short =
+    List.filled_by(units.size, who => lacks(request.recipients[who], units[who]).sum() > 0)
   if not goes_short.has(true) {
     for who in 0..units.size {
       for pack in 0..request.packs.size { give_back(request, edit sharing, who, pack) }
@@ -44,15 +45,6 @@ pub fn fitted(request: Request, placed: [List<Int>]) -> Sharing {
   sharing
 }
 
-fn lacks(request: Request, who: Int, units: [Int]) -> List<Int> {
-  var short = shortage(request.recipients[who], units)
-  for kind, need in request.recipients[who].needs {
-    if need.shortage_penalty == 0 { short[kind] = 0 }
-  }
-
-  short
-}
-
 fn spare(request: Request, sharing: Sharing) -> List<Int> {
   var left = pooled(request).loose.map(count => Int(count))
   for portion in sharing.portions { left = plus(left, portion, -1) }
@@ -65,7 +57,7 @@ fn give_back(request: Request, edit sharing: Sharing, who: Int, pack: Int) {
   while sharing.packs[who][pack] > 0 {
     before = plus(units_in(request, sharing.packs[who]), sharing.portions[who])
     without = plus(before, request.packs[pack].contents, -1)
-    missing = lacks(request, who, without)
+    missing = lacks(request.recipients[who], without)
     if not holds(spare(request, sharing), missing) { return }
     if not is_better(request.recipients[who], before, plus(without, missing)) { return }
 

@@ -2,11 +2,11 @@
 
 import mixedpacks { Plan, Request, share_out }
 import random
-import ./fitting_model { Sharing, fitted, pooled }
+import ./fitting_model { Sharing, opened_to_fit, pooled }
 import ./loose_model { topped_up }
-import ./model { ints, owned, plus, units_in }
+import ./model { ints, plus, units_in }
 import ./outcomes { units_sent }
-import ./rules { expect_rules }
+import ./rules { expect_in_turn, expect_rules }
 import ./samples { loose_request, small_requests, well_stocked_request, with_units_on_hand }
 
 fn requests_of(seed: u64) -> List<Request> {
@@ -42,7 +42,7 @@ test "opening to fit agrees with the plain model" (seed: u64) {
       portions: plan.shipments.map(shipment => ints(shipment.loose)),
     }
 
-    expect sharing == fitted(request, placed_without_pool(request))
+    expect sharing == opened_to_fit(request, placed_without_pool(request))
     expect ints(plan.opened) == topped_up(request, sharing.packs).opened
   }
 }
@@ -63,20 +63,10 @@ test "the pool makes no surplus, and none of it goes out of turn" (seed: u64) {
       })
 
       for kind, count in plus(units_in(request, openable), shipment.loose) {
-        if count > 0 { expect_deserved(request, plan, who, kind) }
+        if count == 0 { continue }
+        expect shipment.surplus[kind] == 0
+        expect_in_turn(request, plan, who, kind)
       }
     }
-  }
-}
-
-fn expect_deserved(request: Request, plan: Plan, who: Int, kind: Int) {
-  recipient = request.recipients[who]
-  given = plan.shipments[who]
-  expect given.surplus[kind] == 0
-  for other, waiting in plan.shipments {
-    need = request.recipients[other].needs[kind]
-    if waiting.shortage[kind] == 0 or need.shortage_penalty == 0 { continue }
-    expect (owned(recipient, given.units, kind) - 1) * need.units
-      <= owned(request.recipients[other], waiting.units, kind) * recipient.needs[kind].units
   }
 }

@@ -2,7 +2,7 @@
 // and calls none of the package's code.
 
 import mixedpacks { Request }
-import ./model { owned, plus, shortage, units_in }
+import ./model { lacks, owned, plus, stock_of, units_in }
 
 // `units` is all that each recipient is sent, by kind.
 pub data Goods {
@@ -16,9 +16,7 @@ pub data Goods {
 pub fn topped_up(request: Request, sent: [List<Int>]) -> Goods {
   var goods = Goods {
     units: sent.map(packs => units_in(request, packs)),
-    packs_left: List.filled_by(request.packs.size, pack => {
-      request.packs[pack].stock - sent.sum(packs => packs[pack])
-    }),
+    packs_left: stock_of(request, sent),
     loose_left: List.filled_by(request.kinds.size, kind => Int(request.loose.get(kind) else 0)),
     opened: List.filled(request.packs.size, 0),
   }
@@ -45,7 +43,7 @@ pub fn topped_up(request: Request, sent: [List<Int>]) -> Goods {
 fn next_recipient(request: Request, goods: Goods, kind: Int) -> Int? {
   List
     .filled_by(goods.units.size, who => who)
-    .filter(who => wanted_by(request, goods, who)[kind] > 0)
+    .filter(who => lacks(request.recipients[who], goods.units[who])[kind] > 0)
     .min_by(who => {
       need = request.recipients[who].needs[kind]
       units = owned(request.recipients[who], goods.units[who], kind)
@@ -67,19 +65,10 @@ fn open(request: Request, edit goods: Goods, pack: Int, count: Int) {
   goods.loose_left = plus(goods.loose_left, request.packs[pack].contents, count)
 }
 
-// A recipient's shortage of each kind, where that costs it something.
-fn wanted_by(request: Request, goods: Goods, who: Int) -> List<Int> {
-  recipient = request.recipients[who]
-  short = shortage(recipient, goods.units[who])
-  List.filled_by(short.size, kind => {
-    if recipient.needs[kind].shortage_penalty > 0 { short[kind] } else { 0 }
-  })
-}
-
 // The loose units that would be left if everyone had all that they want. Negative means too few.
 fn spare(request: Request, goods: Goods) -> List<Int> {
   var left = copy goods.loose_left
-  for who in 0..goods.units.size { left = plus(left, wanted_by(request, goods, who), -1) }
+  for who, units in goods.units { left = plus(left, lacks(request.recipients[who], units), -1) }
   left
 }
 

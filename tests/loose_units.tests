@@ -1,8 +1,9 @@
 import mixedpacks { Count, Need, Recipient, Request, share_out }
 import random
 import ./loose_model { Goods, topped_up }
-import ./model { ints, owned }
+import ./model { ints }
 import ./outcomes { loose_sent, packs_sent, units_sent }
+import ./rules { expect_in_turn }
 import ./samples {
   loose_request, needing, openable, request_of, sealed, small_clinic, small_requests,
   with_units_on_hand,
@@ -214,20 +215,12 @@ fn uneven_request(edit rng: random.Rng) -> Request {
 
 test "nobody gets a loose unit while another has a smaller share of that kind" (seed: u64) {
   var rng = random.new(seed)
-  request = uneven_request(edit rng)
-  expect_loose_in_turn(request)
-  expect_loose_in_turn(with_units_on_hand(request, edit rng))
-}
-
-fn expect_loose_in_turn(request: Request) {
-  shipments = share_out(request).shipments
-  for one, given in shipments {
-    for other, waiting in shipments {
-      for kind, need in request.recipients[other].needs {
-        if given.loose[kind] == 0 or need.shortage_penalty == 0 { continue }
-        expect i128(owned(request.recipients[one], given.units, kind) - 1) * need.units
-          <= i128(owned(request.recipients[other], waiting.units, kind))
-            * request.recipients[one].needs[kind].units
+  first = uneven_request(edit rng)
+  for request in [first, with_units_on_hand(first, edit rng)] {
+    plan = share_out(request)
+    for who, shipment in plan.shipments {
+      for kind, count in shipment.loose {
+        if count > 0 { expect_in_turn(request, plan, who, kind) }
       }
     }
   }

@@ -26,6 +26,16 @@ pub fn shortage(recipient: Recipient, units: [Int]) -> List<Int> {
   })
 }
 
+// A recipient's shortage of each kind, where that costs it something.
+pub fn lacks(recipient: Recipient, units: [Int]) -> List<Int> {
+  var short = shortage(recipient, units)
+  for kind, need in recipient.needs {
+    if need.shortage_penalty == 0 { short[kind] = 0 }
+  }
+
+  short
+}
+
 pub fn surplus(recipient: Recipient, units: [Int]) -> List<Int> {
   List.filled_by(units.size, kind => {
     max(owned(recipient, units, kind) - recipient.needs[kind].units, 0)

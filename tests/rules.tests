@@ -17,6 +17,18 @@ pub fn expect_rules(request: Request, plan: Plan) {
   expect_no_stand_in_left(request, plan)
 }
 
+// Without its last unit of a kind, a recipient's share of its need for that kind would be no larger
+// than that of anyone who pays to lack it.
+pub fn expect_in_turn(request: Request, plan: Plan, who: Int, kind: Int) {
+  recipient = request.recipients[who]
+  without_last = owned(recipient, plan.shipments[who].units, kind) - 1
+  for other, rival in request.recipients {
+    if rival.needs[kind].shortage_penalty == 0 { continue }
+    expect i128(without_last) * rival.needs[kind].units
+      <= i128(owned(rival, plan.shipments[other].units, kind)) * recipient.needs[kind].units
+  }
+}
+
 fn expect_nothing_lost(request: Request, plan: Plan) {
   for pack, pack_type in request.packs {
     sent = plan.shipments.sum(shipment => shipment.packs[pack])
