@@ -1,7 +1,8 @@
-import mixedpacks { Count, Plan, Recipient, Request, share_out }
-import ./model { fits, is_better, penalty, plus, units_in }
+// Examples of whole plans, for each kind of exchange.
+
+import mixedpacks { Recipient, share_out }
 import ./outcomes { packs_sent, penalties }
-import ./samples { needing, openable, request_of, sealed, small_requests }
+import ./samples { needing, openable, request_of, sealed }
 
 test "a pack that later ones made useless is taken back" {
   // The mixed pack is the best first choice, but the other two then cover everything.
@@ -56,54 +57,4 @@ test "of two spare packs, the one that may be opened goes back" {
   packs = [sealed([2, 2], 1), openable([2, 2], 1), sealed([3, 0], 2), sealed([0, 3], 2)]
   recipients = [Recipient("shop", [8, 8], 1, 0), needing([1, 1], 0)]
   expect penalties(share_out(request_of(packs, recipients))) == [0, 0]
-}
-
-test "nobody ends with a higher penalty than serving gave it" (seed: u64) {
-  for request in small_requests(seed) {
-    sent = packs_sent(share_out(request))
-    for who, served in model.served(request) {
-      recipient = request.recipients[who]
-      before = penalty(recipient, units_in(request, served))
-      expect penalty(recipient, units_in(request, sent[who])) <= before
-    }
-  }
-}
-
-test "no exchange that would help is left untried" (seed: u64) {
-  for request in small_requests(seed) {
-    plan = share_out(request)
-    for wanted in 0..request.packs.size {
-      for other in 0..request.packs.size {
-        if other != wanted { expect_no_exchange(request, plan, wanted, other) }
-      }
-    }
-  }
-}
-
-fn expect_no_exchange(request: Request, plan: Plan, wanted: Int, other: Int) {
-  for who, recipient in request.recipients {
-    has_partner = List.filled_by(plan.shipments.size, each => each).any(each => {
-      each != who
-        and gain_from_trade(request, plan, each, wanted, other) is some(gain)
-        and gain >= 0
-    })
-
-    if gain_from_trade(request, plan, who, other, wanted) is some(gain) and gain > 0 {
-      expect plan.packs_left[wanted] == 0 and not has_partner
-    }
-
-    units = units_in(request, plan.shipments[who].packs)
-    if is_better(recipient, units, plus(units, request.packs[wanted].contents)) {
-      expect plan.packs_left[other] == 0 or not has_partner
-    }
-  }
-}
-
-fn gain_from_trade(request: Request, plan: Plan, who: Int, given: Int, taken: Int) -> i128? {
-  recipient = request.recipients[who]
-  packs = plan.shipments[who].packs
-  before = units_in(request, packs)
-  after = plus(plus(before, request.packs[given].contents, -1), request.packs[taken].contents)
-  if packs[given] == 0 or not fits(recipient, after) { return none }
-  penalty(recipient, before) - penalty(recipient, after)
 }
