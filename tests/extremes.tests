@@ -139,7 +139,7 @@ test "plans with huge numbers on hand keep the rules, if their penalties fit in 
   }
 }
 
-test "a refusal names the figure that's too large" (seed: u64) {
+test "a refusal for units on hand names both figures, whichever is too large" (seed: u64) {
   var rng = random.new(seed)
   on_hand = one_of(edit rng, [0, largest, Int.max_value()])
   rate = one_of(edit rng, [0, 1, 10, Int.max_value()])
@@ -148,9 +148,7 @@ test "a refusal names the figure that's too large" (seed: u64) {
   for opening in Opening.all {
     message = refusal_of(request, opening)
     if message == "not refused" { continue }
-
-    // A surplus that costs nothing leaves the penalty small.
-    expect message.contains(if rate == 0 { "surplus" } else { "penalty" })
+    expect message == "recipient Ann's penalty or surplus could be more than 10^18"
   }
 }
 
