@@ -1,7 +1,7 @@
 // Examples of whole plans, in which several recipients want an exchange that only some can have.
 
 import mixedpacks { Opening, Recipient, share_out }
-import ./outcomes { penalties }
+import ./outcomes { packs_sent, penalties, planned }
 import ./samples { needing, request_of, sealed }
 
 test "the last pack in stock is traded to the worst covered" {
@@ -43,4 +43,17 @@ test "a pack that a trade frees goes to a recipient with nothing, in any order o
   for who, expected in [[2, 0, 0], [0, 0, 1], [0, 1, 0]] {
     expect plan.shipments[who].packs == order.map(pack => expected[pack])
   }
+}
+
+test "of two holders that would swap their one pack at no loss, the worse covered does" {
+  recipients = [needing([0, 1]), needing([0, 4]), needing([1, 2])]
+  plan = planned(request_of([sealed([0, 2], 3), sealed([1, 1], 1)], recipients), each(Opening.all))
+  expect packs_sent(plan) == [[1, 0], [2, 0], [0, 1]] and penalties(plan) == [1, 0, 2]
+}
+
+test "of two holders that could pass a pack on, the one that gains by it does" {
+  recipients = [needing([4, 2]), needing([0, 3]), needing([2, 4], 0)]
+  plan = planned(request_of([sealed([1, 2], 2), sealed([2, 1], 3)], recipients), each(Opening.all))
+  expect packs_sent(plan) == [[0, 2], [1, 0], [1, 0]] and penalties(plan) == [0, 3, 6]
+  expect plan.packs_left == [0, 1]
 }

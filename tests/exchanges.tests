@@ -1,7 +1,7 @@
 // Examples of whole plans, for each kind of exchange.
 
-import mixedpacks { Recipient, share_out }
-import ./outcomes { packs_sent, penalties }
+import mixedpacks { Opening, Recipient, share_out }
+import ./outcomes { packs_sent, penalties, planned, units_sent }
 import ./samples { needing, openable, request_of, sealed }
 
 test "a pack that later ones made useless is taken back" {
@@ -57,4 +57,11 @@ test "of two spare packs, the one that may be opened goes back" {
   packs = [sealed([2, 2], 1), openable([2, 2], 1), sealed([3, 0], 2), sealed([0, 3], 2)]
   recipients = [Recipient("shop", [8, 8], 1, 0), needing([1, 1], 0)]
   expect penalties(share_out(request_of(packs, recipients))) == [0, 0]
+}
+
+test "exchanges are one pack for one, so an exact fit can stay in stock" {
+  request = request_of([sealed([5, 0], 100), sealed([1, 1], 100)], [needing([50, 50], 0)])
+  plan = planned(request, each(Opening.all))
+  expect packs_sent(plan) == [[10, 0]] and units_sent(plan) == [[50, 0]]
+  expect penalties(plan) == [100]
 }

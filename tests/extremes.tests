@@ -13,6 +13,13 @@ test "a request with nothing in it has an empty plan" {
   expect plan.shipments.is_empty() and plan.packs_left.is_empty() and plan.loose_left.is_empty()
 }
 
+test "with no recipients, the whole stock is left as it was" {
+  request = Request { kinds: ["S", "M"], packs: [openable([2, 3], 4)], recipients: [] }
+  plan = share_out(request, each(Opening.all))
+  expect plan.shipments.is_empty() and plan.opened == [0]
+  expect plan.packs_left == [4] and plan.loose_left == [0, 0]
+}
+
 test "an empty pack is neither sent nor opened" {
   plan = share_out(request_of([openable([0], Int.max_value())], [needing([5])]))
   expect plan.packs_left == [Int.max_value()] and plan.shipments[0].shortage == [5]

@@ -1,7 +1,7 @@
 // Examples of opening to fit.
 
 import mixedpacks { Recipient, Request, share_out }
-import ./outcomes { loose_sent, packs_sent, planned }
+import ./outcomes { loose_sent, packs_sent, penalties, planned, units_sent }
 import ./samples { needing, openable, request_of, sealed }
 
 test "a box is opened for three schools, but only if that's asked for" {
@@ -83,6 +83,37 @@ test "a sealed pack that went back can carry another recipient's portion" {
   plan = planned(request_of(packs, [Recipient("keen", [4], 9, 1), needing([7])]), :to_fit)
   expect packs_sent(plan) == [[2, 0, 0], [1, 0, 1]] and loose_sent(plan) == [[0], [0]]
   expect plan.opened == [0, 0, 0] and plan.packs_left == [1, 2, 0]
+}
+
+test "a smaller pack that may be opened is served first by default, and shared if opening to fit" {
+  recipients = [Recipient("A", [4], 1, 1), Recipient("B", [2], 1, 1, 0)]
+  request = request_of([sealed([5], 3), openable([3], 1)], recipients)
+  whole = planned(request)
+  expect packs_sent(whole) == [[0, 1], [0, 0]] and loose_sent(whole) == [[0], [0]]
+
+  fitted = planned(request, :to_fit)
+  expect packs_sent(fitted) == [[1, 0], [0, 0]] and loose_sent(fitted) == [[0], [2]]
+  expect fitted.loose_left == [1]
+}
+
+test "placing the sealed packs first can spoil a plan that's perfect by default" {
+  packs = [sealed([5, 5], 1), openable([10, 0], 1)]
+  request = request_of(packs, [needing([10, 0]), needing([5, 5])])
+  expect units_sent(planned(request)) == [[10, 0], [5, 5]]
+
+  fitted = planned(request, :to_fit)
+  expect packs_sent(fitted) == [[1, 0], [0, 0]] and loose_sent(fitted) == [[5, 0], [5, 0]]
+  expect fitted.opened == [0, 1] and penalties(fitted) == [5, 10]
+}
+
+test "a sealed pack that went back isn't traded for, even if it's an exact fit" {
+  recipients = [Recipient("keen", [2], 9, 1), needing([4])]
+  request = request_of([sealed([4], 1), sealed([7], 1)], recipients, [2])
+  expect packs_sent(planned(request)) == [[1, 0], [0, 1]]
+
+  fitted = planned(request, :to_fit)
+  expect packs_sent(fitted) == [[0, 0], [0, 1]] and loose_sent(fitted) == [[2], [0]]
+  expect fitted.packs_left == [1, 0]
 }
 
 test "a pack with no units carries no portion" {

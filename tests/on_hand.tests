@@ -1,8 +1,8 @@
 // Recipients that already have some units.
 
 import mixedpacks { Count, Need, Opening, Recipient }
-import ./outcomes { penalties, planned, units_sent }
-import ./samples { having, needing, openable, request_of, sealed }
+import ./outcomes { packs_sent, penalties, planned, units_sent }
+import ./samples { having, needing, openable, request_of, sealed, small_clinic }
 
 test "units on hand count toward the need, and aren't part of the shipment" {
   plan = planned(request_of([sealed([5], 3)], [having(needing([12]), [7])]))
@@ -36,6 +36,12 @@ test "in coverage, a unit on hand is weighed by its shortage penalty" {
   shop = Recipient { name: "shop", needs: [costly, cheap], surplus_limit: none }
   plan = planned(request_of([sealed([2, 2], 1)], [having(shop, [5, 0]), having(shop, [0, 8])]))
   expect units_sent(plan) == [[0, 0], [2, 2]] and penalties(plan) == [55, 72]
+}
+
+test "having one kind on hand can cost a recipient all of another" {
+  clinics = [having(small_clinic(), [50_000, 0]), small_clinic()]
+  plan = planned(request_of([sealed([0, 50], 10)], clinics), each(Opening.all))
+  expect packs_sent(plan) == [[0], [10]] and penalties(plan) == [50_000, 50_000]
 }
 
 test "a box goes whole to the school that has nothing, or is opened to level all three" {
