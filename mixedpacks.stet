@@ -2,22 +2,22 @@
 
 pub module
 
-import ./src/draft_rules { is_finished_draft, portions_come_second }
 import ./src/exchanges
-import ./src/fitted_plans
 import ./src/fitting
 import ./src/ledger {
   Ledger, filling_leaves_none_to_save, giving_makes_no_need, hurting_nobody_keeps_total,
 }
-import ./src/loose_rules { is_finished }
 import ./src/loose_units
 import ./src/market { Market }
-import ./src/on_hand_rules
 import ./src/packing
 import ./src/plans
-import ./src/promises
+import ./src/proving/draft_terms { is_finished_draft, portions_come_second }
+import ./src/proving/fitting_lemmas
+import ./src/proving/loose_terms { is_finished }
+import ./src/proving/on_hand_lemmas
+import ./src/proving/promises
+import ./src/proving/terms
 import ./src/requests
-import ./src/rules
 import ./src/serving
 import ./src/stand_ins
 
@@ -57,8 +57,8 @@ pub fn share_out(request: Request, opening: Opening = :last_resort) -> Plan fail
   claim if succeeds {
     every who, recipient in request.recipients {
       promises.is_true_report(request, recipient, result.shipments[who])
-        and rules.is_within_limit(recipient, result.shipments[who].units)
-        and rules.has_only_useful_packs(
+        and terms.is_within_limit(recipient, result.shipments[who].units)
+        and terms.has_only_useful_packs(
           request,
           recipient,
           result.shipments[who].packs,
@@ -77,10 +77,10 @@ pub fn share_out(request: Request, opening: Opening = :last_resort) -> Plan fail
     :to_fit => open_to_fit(request)
   }
 
-  proof on_hand_rules.nothing_else_overflows(ledger)
+  proof on_hand_lemmas.nothing_else_overflows(ledger)
   plans.check(ledger)
   plan = plans.plan_of(ledger)
-  proof on_hand_rules.nothing_else_passes_a_limit(ledger, plan)
+  proof on_hand_lemmas.nothing_else_passes_a_limit(ledger, plan)
   plan
 }
 
@@ -104,12 +104,12 @@ fn open_to_fit(request: Request) -> Ledger {
   claim terminates
   claim never panics
   claim identical(result.request, request) and is_finished(result)
-  claim every kind in 0..request.kinds.size { fitted_plans.shares_pool_fairly(result, kind) }
+  claim every kind in 0..request.kinds.size { fitting_lemmas.shares_pool_fairly(result, kind) }
 
   draft = draft_of(request)
   var ledger = Ledger(request)
   packing.carry_out(edit ledger, draft)
-  proof fitted_plans.keeps_the_rules(ledger, draft)
+  proof fitting_lemmas.keeps_the_rules(ledger, draft)
   ledger
 }
 

@@ -3,8 +3,8 @@
 
 import ./ledger { Ledger, hurting_nobody_keeps_total, is_progress, only_changes }
 import ./market { Market, stays_true }
+import ./proving/terms
 import ./requests { Count }
-import ./rules
 import ./scoring { Turn, goes_before }
 import ./stock_trades { trade }
 import ./swaps { pass_on, swap_packs }
@@ -54,7 +54,7 @@ fn best_covered(ledger: Ledger, recipients: [Int]) -> Turn? {
 // again, so only those who gave a pack back are left as changed.
 fn take_back_spares(edit ledger: Ledger, edit market: Market) -> Bool {
   proved require market.is_true_of(ledger)
-  claim market.is_true_of(ledger) and rules.is_at_most((old ledger).packs_left, ledger.packs_left)
+  claim market.is_true_of(ledger) and terms.is_at_most((old ledger).packs_left, ledger.packs_left)
   claim result or (ledger.has_no_spares() and market.changed.is_empty())
   claim if result {
     ledger.has_hurt_nobody_since(old ledger) and ledger.packs_sent() < (old ledger).packs_sent()
@@ -86,7 +86,7 @@ fn take_back_spares(edit ledger: Ledger, edit market: Market) -> Bool {
 fn take_back_from(edit ledger: Ledger, recipient: Int) -> Bool {
   proved require ledger.has_recipient(recipient)
   claim only_changes((old ledger).holdings, ledger.holdings, recipient)
-  claim rules.is_at_most((old ledger).packs_left, ledger.packs_left)
+  claim terms.is_at_most((old ledger).packs_left, ledger.packs_left)
   claim every pack: Int {
     if ledger.holds(recipient, pack) { (old ledger).holds(recipient, pack) }
   }
@@ -101,7 +101,7 @@ fn take_back_from(edit ledger: Ledger, recipient: Int) -> Bool {
   for pack in 0..ledger.packs_left.size {
     invariant has_changed or every done in 0..pack {
       not ledger.holds(recipient, done)
-        or rules.is_useful(
+        or terms.is_useful(
           ledger.request.recipients[recipient].needs,
           ledger.holdings[recipient].units,
           ledger.request.packs[done].contents,

@@ -1,13 +1,13 @@
 // The steps that only a draft takes, in deciding everyone's units when opening to fit.
 
-import ./draft_rules {
+import ./ledger { Ledger, can_be_scored, has_units_of, only_changes }
+import ./loose_units
+import ./proving/draft_terms {
   can_replace, has_opened_all, lack_without, lacks_nothing, part_of_stock_is_modest,
   replacing_wastes_nothing,
 }
-import ./ledger { Ledger, can_be_scored, has_units_of, only_changes }
-import ./loose_units
+import ./proving/terms { at }
 import ./requests { Count, still_needed }
-import ./rules { at }
 import ./scoring
 
 // Makes the whole pool loose.
@@ -93,7 +93,7 @@ fn give_back(edit draft: Ledger, recipient: Int, pack: Int, replacement: [Count]
 }
 
 fn send_units(edit draft: Ledger, recipient: Int, units: [Count]) {
-  proved require draft.has_recipient(recipient) and rules.is_at_most(units, draft.loose_left)
+  proved require draft.has_recipient(recipient) and terms.is_at_most(units, draft.loose_left)
   proved require every kind, count in units { count <= draft.lack(recipient, kind) }
   claim never panics
   claim has_added(old draft, draft, recipient, units)

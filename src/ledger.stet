@@ -1,12 +1,12 @@
 // Records where every pack and unit is. Goods only move through the methods here, and the other
 // modules just choose the moves. Recipients, pack types and kinds are positions in the request.
 
-part ledger_terms
+part proving/ledger_terms
 
-import ./bounds { are_modest, is_modest }
+import ./proving/bounds { are_modest, is_modest }
+import ./proving/terms { at, is_within_limit, packed, starting_units, traded }
 import ./queue { Queue }
 import ./requests { Count, Request, max_total, worst_penalty }
-import ./rules { at, is_within_limit, packed, starting_units, traded }
 import ./scoring { Turn, goes_before }
 
 // What one recipient is sent. `packs` goes by pack type, and the others by kind. `units` counts
@@ -28,7 +28,7 @@ pub type Ledger {
   claim @loose_left.size == @request.kinds.size and @no_units.size == @request.kinds.size
   claim every count in @no_units { count == 0 }
   claim @rooms.size == @request.recipients.size
-  claim every who, room in @rooms { rules.is_room_of(@request.recipients[who], room) }
+  claim every who, room in @rooms { terms.is_room_of(@request.recipients[who], room) }
   claim every holding in @holdings { is_counted(@request, holding) }
 
   // Every pack is with a recipient, opened or in stock.
@@ -65,9 +65,9 @@ pub fn Ledger.new(request: Request) -> Ledger {
   claim result.has_sent_nothing()
   claim every who, holding in result.holdings {
     (every count in holding.loose { count == 0 })
-      and result.penalty(who) == rules.starting_penalty(request.recipients[who].needs)
+      and result.penalty(who) == terms.starting_penalty(request.recipients[who].needs)
   } by {
-    rules.penalty_for_nothing(request.recipients[who].needs, holding.units)
+    terms.penalty_for_nothing(request.recipients[who].needs, holding.units)
   }
 
   no_packs = List.filled(request.packs.size, Count(0))
@@ -80,7 +80,7 @@ pub fn Ledger.new(request: Request) -> Ledger {
       and packed(request.packs, packs_left, kind) + at(request.loose, kind)
         == starting_units(request, kind)
   } by {
-    rules.packed_when_empty(request.packs, no_packs, kind)
+    terms.packed_when_empty(request.packs, no_packs, kind)
   }
 
   Ledger {
@@ -134,7 +134,7 @@ pub fn Ledger.gain_without(self, recipient: Int, pack: Int) -> i128? {
   claim never panics
   claim result is some(fall) and fall == @fall(recipient, pack, none)
   claim result is some(fall)
-    and (fall < 0) == rules.is_useful(
+    and (fall < 0) == terms.is_useful(
       @request.recipients[recipient].needs,
       @holdings[recipient].units,
       @request.packs[pack].contents,
@@ -145,7 +145,7 @@ pub fn Ledger.gain_without(self, recipient: Int, pack: Int) -> i128? {
   contents = @request.packs[pack].contents
   who = @request.recipients[recipient]
   units = @holdings[recipient].units
-  proof rules.surplus_at_most(who.needs, traded(units, contents, @no_units), units)
+  proof terms.surplus_at_most(who.needs, traded(units, contents, @no_units), units)
   scoring.gain(who, @rooms[recipient], units, contents, @no_units)
 }
 
@@ -195,7 +195,7 @@ pub fn Ledger.send(edit self, recipient: Int, pack: Int) {
   add_packs(@request, edit @packs_left, pack, -1)
   add_packs(@request, edit holding.packs, pack, 1)
   add_units(edit holding.units, @request.packs[pack].contents, 1)
-  proof rules.surplus_at_most(
+  proof terms.surplus_at_most(
     @request.recipients[recipient].needs,
     holding.units,
     (old self).units_after(recipient, none, pack),
@@ -229,7 +229,7 @@ pub fn Ledger.send_many(edit self, recipient: Int, pack: Int, count: Count) {
   add_packs(@request, edit @packs_left, pack, -count)
   add_packs(@request, edit holding.packs, pack, count)
   add_units(edit holding.units, @request.packs[pack].contents, count)
-  proof rules.surplus_at_most(
+  proof terms.surplus_at_most(
     @request.recipients[recipient].needs,
     holding.units,
     (old self).units_with(recipient, pack, count),
@@ -253,7 +253,7 @@ pub fn Ledger.take_back(edit self, recipient: Int, pack: Int) {
   add_packs(@request, edit @packs_left, pack, 1)
   add_packs(@request, edit holding.packs, pack, -1)
   add_units(edit holding.units, @request.packs[pack].contents, -1)
-  proof rules.surplus_at_most(
+  proof terms.surplus_at_most(
     @request.recipients[recipient].needs,
     holding.units,
     (old @holdings)[recipient].units,
@@ -353,12 +353,12 @@ pub fn Ledger.send_loose(edit self, recipient: Int, kind: Int, count: Count) {
 
   spec needs = @request.recipients[recipient].needs
   spec before = (old @holdings)[recipient].units
-  proof rules.filling_lowers_penalty(needs, before, holding.units)
+  proof terms.filling_lowers_penalty(needs, before, holding.units)
   prove every pack in @request.packs {
-    rules.is_useful(needs, holding.units, pack.contents)
-      == rules.is_useful(needs, before, pack.contents)
+    terms.is_useful(needs, holding.units, pack.contents)
+      == terms.is_useful(needs, before, pack.contents)
   } by {
-    rules.filling_keeps_worth(needs, before, holding.units, pack.contents)
+    terms.filling_keeps_worth(needs, before, holding.units, pack.contents)
   }
 }
 
@@ -376,15 +376,15 @@ fn add_packs(request: Request, edit counts: List<Count>, pack: Int, count: Int) 
     packed(request.packs, counts, kind)
       == packed(request.packs, old counts, kind) + request.packs[pack].contents[kind] * count
   } by {
-    rules.packed_after_adding(request.packs, old counts, counts, pack, count, kind)
+    terms.packed_after_adding(request.packs, old counts, counts, pack, count, kind)
   }
 
   claim every kind in 0..request.kinds.size {
-    rules.openable(request.packs, counts, kind)
-      == rules.openable(request.packs, old counts, kind)
-        + rules.yield_of(request.packs[pack], kind) * count
+    terms.openable(request.packs, counts, kind)
+      == terms.openable(request.packs, old counts, kind)
+        + terms.yield_of(request.packs[pack], kind) * count
   } by {
-    rules.openable_after_adding(request.packs, old counts, counts, pack, count, kind)
+    terms.openable_after_adding(request.packs, old counts, counts, pack, count, kind)
   }
 
   counts[pack] += count

@@ -1,7 +1,7 @@
 // The recipients that make one offer, in the order in which they'd get it. A line lasts from round
 // to round, so finding who is first takes no look at the crowd behind.
 
-part line_terms
+part proving/line_terms
 
 import ./ledger { Ledger }
 import ./requests { Count }

@@ -1,13 +1,13 @@
 // Fills the shortages that whole packs left, with loose units, and opens packs to get more.
 
 import ./ledger { Ledger, lack_is_modest }
-import ./loose_rules {
+import ./portions { Claimant, portions_of }
+import ./proving/loose_terms {
   could_stay_closed, has_opened_enough, has_sent, has_sent_none, is_best_to_open, is_lacking,
   is_settled, is_shared_fairly, only_moves, others_stay, supply, unwanted_in, waste_of,
 }
-import ./portions { Claimant, portions_of }
+import ./proving/terms
 import ./requests { Count, still_needed }
-import ./rules
 
 // Opens packs and sends loose units, until there are none that anyone lacks.
 pub fn top_up(edit ledger: Ledger) {
@@ -21,10 +21,10 @@ pub fn top_up(edit ledger: Ledger) {
   claim every kind in 0..ledger.loose_left.size {
     if ledger.is_lacked(kind) {
       ledger.loose_left[kind] == 0
-        and rules.has_none_to_open(ledger.request.packs, ledger.packs_left, kind)
+        and terms.has_none_to_open(ledger.request.packs, ledger.packs_left, kind)
     }
   } by {
-    rules.openable_when_none(ledger.request.packs, ledger.packs_left, kind)
+    terms.openable_when_none(ledger.request.packs, ledger.packs_left, kind)
   }
 
   open_packs(edit ledger)
@@ -65,7 +65,7 @@ fn share_kind(edit ledger: Ledger, kind: Int) {
   claim ledger.has_only_filled_since(old ledger) and only_moves(old ledger, ledger, kind)
   claim is_settled(ledger, kind)
 
-  proof rules.openable_when_none(ledger.request.packs, ledger.packs_left, kind)
+  proof terms.openable_when_none(ledger.request.packs, ledger.packs_left, kind)
   if ledger.loose_left[kind] == 0 { return }
 
   claimants = List.filled_by(ledger.holdings.size, who => Claimant {
@@ -169,7 +169,7 @@ fn best_pack_to_open(ledger: Ledger, kind: Int, lacking: [Int]) -> Int? {
   claim if result is some(pack) {
     is_best_to_open(ledger, kind, pack, ledger.packs_left.size)
   } else {
-    rules.has_none_to_open(ledger.request.packs, ledger.packs_left, kind)
+    terms.has_none_to_open(ledger.request.packs, ledger.packs_left, kind)
   }
 
   var best: Int? = none, best_cost = (i128(0), 0)
@@ -180,7 +180,7 @@ fn best_pack_to_open(ledger: Ledger, kind: Int, lacking: [Int]) -> Int? {
         and best_cost.0 == waste_of(ledger, so_far, kind)
         and best_cost.1 == -supply(ledger, so_far, kind)
     } else {
-      rules.has_none_to_open(ledger.request.packs[..pack], ledger.packs_left, kind)
+      terms.has_none_to_open(ledger.request.packs[..pack], ledger.packs_left, kind)
     }
 
     contents = pack_type.contents

@@ -2,7 +2,7 @@
 // settle, so the lines are kept from round to round, and only those who've changed are scored
 // again.
 
-part market_terms
+part proving/market_terms
 
 import ./ledger { Ledger, stays_ahead }
 import ./lines {

@@ -1,10 +1,10 @@
 // Gives everyone the units that a draft gave them, in whole packs where it can.
 
-import ./draft_rules { is_draft }
 import ./ledger { Ledger }
-import ./loose_rules { could_stay_closed, has_opened_enough, others_stay, only_moves }
 import ./loose_units
-import ./packing_rules {
+import ./proving/draft_terms { is_draft }
+import ./proving/loose_terms { could_stay_closed, has_opened_enough, others_stay, only_moves }
+import ./proving/packing_terms {
   can_carry, carries_out, drafted_packs_fit, due_is_at_hand, follows, has_all_of, has_room_within,
   holds_drafted_packs, is_of_no_use, is_twin, sends_sealed_first, starts_to_follow,
   uses_only_run_out,

@@ -1,9 +1,9 @@
 // What the caller gets back. Each list follows the order of the request's own.
 
-import ./bounds { are_modest, is_modest }
 import ./ledger { Holding, Ledger, can_be_scored }
+import ./proving/bounds { are_modest, is_modest }
+import ./proving/terms
 import ./requests { Count, Need, Problem, Recipient, still_needed, surplus_on_hand }
-import ./rules
 import ./scoring
 
 // The units that the recipient has on hand count only in `shortage`, `surplus` and `penalty`.
@@ -41,7 +41,7 @@ pub fn check(ledger: Ledger) fails Problem {
 fn can_report(needs: [Need], units: [Count]) -> Bool {
   proved require are_modest(needs) and is_modest(units) and units.size == needs.size
   claim never panics
-  claim result == rules.can_report(needs, units)
+  claim result == terms.can_report(needs, units)
 
   for kind, need in needs {
     if surplus_on_hand(need) > Int.max_value() - units[kind] { return false }
@@ -52,7 +52,7 @@ fn can_report(needs: [Need], units: [Count]) -> Bool {
 
 pub spec fn can_report_all(ledger: Ledger) -> Bool {
   every who, recipient in ledger.request.recipients {
-    rules.can_report(recipient.needs, ledger.holdings[who].units)
+    terms.can_report(recipient.needs, ledger.holdings[who].units)
   }
 }
 
@@ -66,8 +66,8 @@ pub fn plan_of(ledger: Ledger) -> Plan {
   }
 
   claim every kind in 0..ledger.loose_left.size {
-    result.shipments.sum(shipment => rules.at(shipment.units, kind))
-      == ledger.holdings.sum(holding => rules.at(holding.units, kind))
+    result.shipments.sum(shipment => terms.at(shipment.units, kind))
+      == ledger.holdings.sum(holding => terms.at(holding.units, kind))
   }
 
   recipients = ledger.request.recipients
@@ -88,7 +88,7 @@ pub fn plan_of(ledger: Ledger) -> Plan {
 fn shipment_of(recipient: Recipient, holding: Holding) -> Shipment {
   proved require are_modest(recipient.needs) and is_modest(holding.units)
   proved require holding.units.size == recipient.needs.size
-  proved require rules.can_report(recipient.needs, holding.units)
+  proved require terms.can_report(recipient.needs, holding.units)
   claim never panics
   claim describes(result, recipient, holding)
 
@@ -116,12 +116,12 @@ pub spec fn describes(shipment: Shipment, recipient: Recipient, holding: Holding
     and shipment.packs == holding.packs
     and shipment.loose == holding.loose
     and shipment.units == holding.units
-    and shipment.penalty == rules.total_penalty(needs, holding.units)
+    and shipment.penalty == terms.total_penalty(needs, holding.units)
     and shipment.shortage.size == needs.size
     and shipment.surplus.size == needs.size
     and every kind, need in needs {
-      units = rules.at(holding.units, kind)
-      shipment.shortage[kind] == rules.shortage_of(need, units)
-        and shipment.surplus[kind] == rules.surplus_of(need, units)
+      units = terms.at(holding.units, kind)
+      shipment.shortage[kind] == terms.shortage_of(need, units)
+        and shipment.surplus[kind] == terms.surplus_of(need, units)
     }
 }

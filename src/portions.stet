@@ -1,9 +1,9 @@
 // Divides the loose units of one kind among the recipients. Every list here has one item for each
 // recipient.
 
+import ./proving/terms { at }
 import ./queue { Queue }
 import ./requests { Count, Need, still_needed }
-import ./rules { at }
 import ./scoring { Positive, Turn, goes_before }
 
 // What a recipient needs of the kind, and how many units of it are already in its shipment.
@@ -119,7 +119,7 @@ fn Claimant.turn(self, recipient: Int, portion: Count) -> Turn? {
 }
 
 pub spec fn Claimant.wants_more(self, portion: Int) -> Bool {
-  rules.goes_short(@need, @sent + portion)
+  terms.goes_short(@need, @sent + portion)
 }
 
 // Whether each recipient has a portion, every unit of which lowers its penalty.
@@ -134,7 +134,7 @@ pub spec fn are_fair(claimants: [Claimant], portions: [Int]) -> Bool {
   every one, given in claimants {
     every other, waiting in claimants {
       if at(portions, one) > 0 and waiting.wants_more(at(portions, other)) {
-        rules.is_first_in_line(
+        terms.is_first_in_line(
           (one, given.need, given.sent + at(portions, one) - 1),
           (other, waiting.need, waiting.sent + at(portions, other)),
         )
@@ -146,7 +146,7 @@ pub spec fn are_fair(claimants: [Claimant], portions: [Int]) -> Bool {
 // Whether a portion raises it to a level, and one unit fewer wouldn't.
 spec fn Claimant.just_reaches(self, level: Level, portion: Int) -> Bool {
   due = @need.units * level.part
-  owned = rules.owned(@need, @sent + portion)
+  owned = terms.owned(@need, @sent + portion)
   (not @wants_more(portion) or due <= owned * level.whole)
     and (portion == 0 or (@wants_more(portion - 1) and (owned - 1) * level.whole < due))
 }
@@ -157,7 +157,7 @@ spec fn cost_of(claimants: [Claimant], level: Level) -> Int {
 
 spec fn Claimant.has_turn(self, turn: Turn, portion: Int) -> Bool {
   @wants_more(portion)
-    and turn.covered == rules.owned(@need, @sent + portion)
+    and turn.covered == terms.owned(@need, @sent + portion)
     and turn.needed == @need.units
     and turn.penalty == @need.shortage_penalty
 }
@@ -180,7 +180,7 @@ spec fn is_queue_of(turns: Queue, claimants: [Claimant], portions: [Int]) -> Boo
 spec fn is_next(claimants: [Claimant], portions: [Int], who: Int) -> Bool {
   claimants.get(who) is some(next) and every other, waiting in claimants {
     if waiting.wants_more(at(portions, other)) {
-      rules.is_first_in_line(
+      terms.is_first_in_line(
         (who, next.need, next.sent + at(portions, who)),
         (other, waiting.need, waiting.sent + at(portions, other)),
       )

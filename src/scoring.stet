@@ -1,11 +1,11 @@
 // Measures how well some units suit a recipient. Every list here has one item for each kind.
 // The units are only those that it's sent, since each need says what it has on hand.
 
-import ./bounds { are_modest, is_modest }
+import ./proving/bounds { are_modest, is_modest }
+import ./proving/terms
 import ./requests {
   Count, Need, Recipient, least_penalty, max_total, still_needed, surplus_on_hand, worst_penalty,
 }
-import ./rules
 
 // No penalty for one unit is above this.
 const top_rate = Int.max_value()
@@ -15,7 +15,7 @@ const top_rate = Int.max_value()
 fn penalty_for(need: Need, units: Int) -> i128 {
   proved require need.units <= max_total and 0 <= units <= 2 * max_total
   claim never panics
-  claim result == rules.penalty_of(need, units) - rules.surplus_of(need, 0) * need.surplus_penalty
+  claim result == terms.penalty_of(need, units) - terms.surplus_of(need, 0) * need.surplus_penalty
   claim 0 <= result <= (need.units + units) * top_rate
 
   excess = units - still_needed(need)
@@ -26,7 +26,7 @@ fn penalty_for(need: Need, units: Int) -> i128 {
 pub fn penalty(needs: [Need], units: [Int]) -> i128 {
   proved require are_modest(needs) and is_modest(units) and units.size == needs.size
   claim never panics
-  claim result == rules.total_penalty(needs, units)
+  claim result == terms.total_penalty(needs, units)
 
   var total: i128 = 0
   for kind, need in needs {
@@ -51,24 +51,24 @@ pub fn gain(
   taken: [Int],
 ) -> i128? {
   spec needs = recipient.needs
-  spec after = rules.traded(units, given_back, taken)
+  spec after = terms.traded(units, given_back, taken)
 
   proved require are_modest(needs) and is_modest(units) and units.size == needs.size
-  proved require rules.is_room_of(recipient, room)
-  proved require is_modest(given_back) and rules.is_at_most(given_back, units)
+  proved require terms.is_room_of(recipient, room)
+  proved require is_modest(given_back) and terms.is_at_most(given_back, units)
   proved require is_modest(taken) and taken.size == needs.size
   claim never panics
-  claim (result is not none) == rules.is_within_limit(recipient, after)
+  claim (result is not none) == terms.is_within_limit(recipient, after)
   claim if result is some(fall) {
-    fall == rules.total_penalty(needs, units) - rules.total_penalty(needs, after)
+    fall == terms.total_penalty(needs, units) - terms.total_penalty(needs, after)
   }
 
   var fall: i128 = 0, added = 0
   for kind, need in recipient.needs {
     invariant fall
-      == rules.total_penalty(needs[..kind], units) - rules.total_penalty(needs[..kind], after)
+      == terms.total_penalty(needs[..kind], units) - terms.total_penalty(needs[..kind], after)
     invariant added
-      == rules.total_surplus(needs[..kind], after) - rules.least_surplus(needs[..kind])
+      == terms.total_surplus(needs[..kind], after) - terms.least_surplus(needs[..kind])
     invariant 0 <= added <= units[..kind].sum() + taken[..kind].sum()
     invariant max(fall, -fall)
       <= (
@@ -90,7 +90,7 @@ pub fn gain(
 // that's over its limit already has a room of 0, so it still gets what adds no surplus.
 pub fn room_of(recipient: Recipient) -> Count? {
   claim never panics
-  claim rules.is_room_of(recipient, result)
+  claim terms.is_room_of(recipient, result)
 
   limit = try recipient.surplus_limit
   var room = limit
@@ -109,19 +109,19 @@ pub fn Turn.new(recipient: Int, needs: [Need], units: [Int]) -> Turn {
   proved require are_modest(needs) and is_modest(units) and units.size == needs.size
   proved require worst_penalty(needs) <= max_total
   claim never panics
-  claim result.recipient == recipient and result.penalty == rules.total_penalty(needs, units)
+  claim result.recipient == recipient and result.penalty == terms.total_penalty(needs, units)
   claim if worst_penalty(needs) > 0 {
-    result.covered == rules.total_covered(needs, units) and result.needed == worst_penalty(needs)
+    result.covered == terms.total_covered(needs, units) and result.needed == worst_penalty(needs)
   } else {
-    rules.total_covered(needs, units) == 0 and result.covered == 1 and result.needed == 1
+    terms.total_covered(needs, units) == 0 and result.covered == 1 and result.needed == 1
   }
 
   // Calling `penalty` would take a second pass, and a turn is made for every pack that's sent.
   var for_shortage = 0, for_surplus: i128 = 0, needed = 0
   for kind, need in needs {
     invariant 0 <= for_shortage <= needed and needed == worst_penalty(needs[..kind])
-    invariant needed - for_shortage == rules.total_covered(needs[..kind], units)
-    invariant for_shortage + for_surplus == rules.total_penalty(needs[..kind], units)
+    invariant needed - for_shortage == terms.total_covered(needs[..kind], units)
+    invariant for_shortage + for_surplus == terms.total_penalty(needs[..kind], units)
     invariant 0 <= for_surplus <= units[..kind].sum() * top_rate + least_penalty(needs[..kind])
 
     wanted = need.units - need.on_hand

@@ -6,7 +6,7 @@ import ./ledger {
 }
 import ./lines { Offer }
 import ./market { Market, stays_true }
-import ./rules
+import ./proving/terms
 import ./scoring { Turn }
 
 // A pack type that would help a recipient. `gain` is how much it would when it was last scored.
@@ -105,7 +105,7 @@ fn first_hopeful(ledger: Ledger, edit market: Market) -> Turn? {
   var offers = List<Offer>()
   for pack, count in ledger.packs_left {
     invariant every offer in offers {
-      offer is :take_one(each) and rules.at(ledger.packs_left, each) > 0
+      offer is :take_one(each) and terms.at(ledger.packs_left, each) > 0
     }
 
     invariant every done in 0..pack { ledger.packs_left[done] == 0 or offers.has(:take_one(done)) }
@@ -188,7 +188,7 @@ proof fn still_candidates(
   prove every pack in 0..later.packs_left.size {
     later.fall(recipient, none, pack) <= earlier.fall(recipient, none, pack)
   } by {
-    rules.gain_falls(
+    terms.gain_falls(
       later.request.recipients[recipient].needs,
       earlier.holdings[recipient].units,
       later.holdings[recipient].units,

@@ -4,8 +4,8 @@
 import ./ledger { Ledger }
 import ./lines { Offer, Trade }
 import ./market { Market, stays_true }
+import ./proving/terms
 import ./requests { PackType, max_total }
-import ./rules
 
 // Returns whether it moved any pack.
 pub fn save_openable_packs(edit ledger: Ledger, edit market: Market) -> Bool {
@@ -53,7 +53,7 @@ pub spec fn has_saved(before: Ledger, after: Ledger, has_changed: Bool) -> Bool 
 fn would_save(taken: PackType, given: PackType) -> Bool {
   proved require taken.contents.sum() <= max_total and given.contents.sum() <= max_total
   claim never panics
-  claim result == rules.would_save(taken, given)
+  claim result == terms.would_save(taken, given)
 
   taken.seal is :sealed_only
     and given.seal is :may_open

@@ -5,9 +5,9 @@ import ./ledger {
 }
 import ./lines { Offer, Trade, gains_by, is_offer, would_gain }
 import ./market { Market, gains_by_any, is_first_hopeful, stays_true }
+import ./proving/terms
 import ./queue { Queue }
 import ./requests { Count }
-import ./rules
 import ./scoring { Turn, goes_before }
 
 // Each trader gives up a pack for one from the stock that suits it better. They all wait in one
@@ -20,8 +20,8 @@ pub fn trade(
   bar: Turn?,
 ) -> Bool {
   proved require ledger.has_pack(wanted) and market.is_true_of(ledger)
-  proved require rules.is_at_most(offered, ledger.packs_left)
-  claim market.is_true_of(ledger) and rules.is_at_most(offered, ledger.packs_left)
+  proved require terms.is_at_most(offered, ledger.packs_left)
+  claim market.is_true_of(ledger) and terms.is_at_most(offered, ledger.packs_left)
   claim is_progress(old ledger, ledger, result)
   claim result or identical(market.changed, old market.changed)
 
@@ -37,7 +37,7 @@ pub fn trade(
   for usual, offer in offers {
     invariant is_progress(old ledger, ledger, has_changed) and market.is_true_of(ledger)
     invariant has_changed or identical(market.changed, old market.changed)
-    invariant rules.is_at_most(offered, ledger.packs_left) and offered[wanted] > 0
+    invariant terms.is_at_most(offered, ledger.packs_left) and offered[wanted] > 0
     invariant are_waiting(ledger, market.changed, offers, queue, hopeful)
     invariant every who: Int {
       if traders.has(who) { market.changed.has(who) }
@@ -50,7 +50,7 @@ pub fn trade(
       decreases (ledger.total_penalty(), queue.waiting().size)
       invariant is_progress(old ledger, ledger, has_changed) and market.is_true_of(ledger)
       invariant has_changed or identical(market.changed, old market.changed)
-      invariant rules.is_at_most(offered, ledger.packs_left) and offered[wanted] > 0
+      invariant terms.is_at_most(offered, ledger.packs_left) and offered[wanted] > 0
       invariant are_waiting(ledger, market.changed, offers, queue, hopeful)
       invariant every who: Int {
         if traders.has(who) { market.changed.has(who) }
@@ -145,7 +145,7 @@ fn pack_to_give(ledger: Ledger, recipient: Int, trades: [Offer], usual: Int) -> 
 
 // The rule for who gets a pack from the stock by trading is proved here, of every such trade.
 fn trade_one(edit ledger: Ledger, edit market: Market, trader: Int, given: Int, wanted: Int) {
-  proved require market.is_true_of(ledger) and rules.at(ledger.packs_left, wanted) > 0
+  proved require market.is_true_of(ledger) and terms.at(ledger.packs_left, wanted) > 0
   proved require would_gain(ledger, trader, :trade(Trade { given, taken: wanted }))
   proved require every who: Int {
     every other in 0..ledger.packs_left.size {

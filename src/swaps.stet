@@ -3,8 +3,8 @@
 import ./ledger { Ledger, ahead_is_no_better_covered, helping_improves, is_progress }
 import ./lines { Offer, Trade, held_for, is_offer, makes, would_gain }
 import ./market { Market, stays_true }
+import ./proving/terms
 import ./requests { Count }
-import ./rules
 
 // Each trader gets a pack that has run out, from a holder that takes the trader's in its place.
 pub fn swap_packs(edit ledger: Ledger, edit market: Market, wanted: Int, given: Int) -> Bool {
@@ -56,9 +56,9 @@ pub fn pass_on(
   spare: Int,
 ) -> Bool {
   proved require ledger.has_pack(wanted) and ledger.has_pack(spare) and market.is_true_of(ledger)
-  proved require rules.is_at_most(offered, ledger.packs_left)
+  proved require terms.is_at_most(offered, ledger.packs_left)
   proved require market.lists_all(ledger, :take_one(wanted))
-  claim market.is_true_of(ledger) and rules.is_at_most(offered, ledger.packs_left)
+  claim market.is_true_of(ledger) and terms.is_at_most(offered, ledger.packs_left)
   claim market.lists_all(ledger, :take_one(wanted))
   claim is_progress(old ledger, ledger, result)
   claim result or identical(market.changed, old market.changed)
@@ -76,7 +76,7 @@ pub fn pass_on(
     decreases ledger.total_penalty()
     invariant is_progress(old ledger, ledger, has_changed) and market.is_true_of(ledger)
     invariant has_changed or identical(market.changed, old market.changed)
-    invariant rules.is_at_most(offered, ledger.packs_left)
+    invariant terms.is_at_most(offered, ledger.packs_left)
     invariant market.lists_all(ledger, asked) and market.lists_all(ledger, in_return)
 
     spec before = ledger
@@ -85,9 +85,9 @@ pub fn pass_on(
     market.note_change(ledger, holder, spare)
     ledger.trade(holder, wanted, spare)
     prove offered[wanted] < ledger.packs_left[wanted]
-    prove rules.is_at_most(offered, ledger.packs_left)
+    prove terms.is_at_most(offered, ledger.packs_left)
     ledger.send(taker, wanted)
-    prove rules.is_at_most(offered, ledger.packs_left)
+    prove terms.is_at_most(offered, ledger.packs_left)
     proof stays_true(market, before, ledger)
     proof helping_improves(before, ledger, taker)
     list_pair(ledger, edit market, taker, holder, asked)

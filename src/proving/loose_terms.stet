@@ -1,8 +1,8 @@
 // The terms for the claims about loose units, with the tie-breaks in NOTES.md. None of this is
 // compiled, and none of it calls the code that it judges.
 
-import ./ledger { Ledger }
-import ./rules
+import ../ledger { Ledger }
+import ./terms
 
 // Whether these are the units of each kind that the recipients lack between them.
 pub spec fn is_lacking(ledger: Ledger, units: [Int]) -> Bool {
@@ -12,8 +12,8 @@ pub spec fn is_lacking(ledger: Ledger, units: [Int]) -> Bool {
 
 // Whether a kind has enough loose units for everyone, or no pack is left to open for it.
 pub spec fn has_opened_enough(ledger: Ledger, kind: Int) -> Bool {
-  ledger.total_lack(kind) <= rules.at(ledger.loose_left, kind)
-    or rules.has_none_to_open(ledger.request.packs, ledger.packs_left, kind)
+  ledger.total_lack(kind) <= terms.at(ledger.loose_left, kind)
+    or terms.has_none_to_open(ledger.request.packs, ledger.packs_left, kind)
 }
 
 // Whether each recipient, without its last loose unit of a kind, would be in line before all who
@@ -21,10 +21,10 @@ pub spec fn has_opened_enough(ledger: Ledger, kind: Int) -> Bool {
 pub spec fn is_shared_fairly(ledger: Ledger, kind: Int) -> Bool {
   every one, given in ledger.holdings {
     every other, waiting in ledger.holdings {
-      if rules.at(given.loose, kind) > 0 and ledger.goes_short(other, kind) {
-        rules.is_first_in_line(
-          (one, rules.need_of(ledger.request, one, kind), rules.at(given.units, kind) - 1),
-          (other, rules.need_of(ledger.request, other, kind), rules.at(waiting.units, kind)),
+      if terms.at(given.loose, kind) > 0 and ledger.goes_short(other, kind) {
+        terms.is_first_in_line(
+          (one, terms.need_of(ledger.request, one, kind), terms.at(given.units, kind) - 1),
+          (other, terms.need_of(ledger.request, other, kind), terms.at(waiting.units, kind)),
         )
       }
     }
@@ -37,17 +37,17 @@ pub spec fn is_settled(ledger: Ledger, kind: Int) -> Bool {
 }
 
 pub spec fn has_sent_none(ledger: Ledger, kind: Int) -> Bool {
-  every holding in ledger.holdings { rules.at(holding.loose, kind) == 0 }
+  every holding in ledger.holdings { terms.at(holding.loose, kind) == 0 }
 }
 
 // Whether these loose units of a kind, by recipient, have gone from the stock to the recipients.
 pub spec fn has_sent(earlier: Ledger, later: Ledger, kind: Int, counts: [Int]) -> Bool {
-  rules.at(later.loose_left, kind) == rules.at(earlier.loose_left, kind) - counts.sum()
+  terms.at(later.loose_left, kind) == terms.at(earlier.loose_left, kind) - counts.sum()
     and later.total_lack(kind) == earlier.total_lack(kind) - counts.sum()
     and later.holdings.size == earlier.holdings.size
     and every who, holding in later.holdings {
-      rules.at(holding.units, kind)
-        == rules.at(earlier.holdings[who].units, kind) + rules.at(counts, who)
+      terms.at(holding.units, kind)
+        == terms.at(earlier.holdings[who].units, kind) + terms.at(counts, who)
     }
 }
 
@@ -61,11 +61,11 @@ pub spec fn only_moves(earlier: Ledger, later: Ledger, kind: Int) -> Bool {
 }
 
 spec fn is_unmoved(earlier: Ledger, later: Ledger, kind: Int) -> Bool {
-  rules.at(later.loose_left, kind) == rules.at(earlier.loose_left, kind)
+  terms.at(later.loose_left, kind) == terms.at(earlier.loose_left, kind)
     and later.holdings.size == earlier.holdings.size
     and every who, holding in later.holdings {
-      rules.at(holding.units, kind) == rules.at(earlier.holdings[who].units, kind)
-        and rules.at(holding.loose, kind) == rules.at(earlier.holdings[who].loose, kind)
+      terms.at(holding.units, kind) == terms.at(earlier.holdings[who].units, kind)
+        and terms.at(holding.loose, kind) == terms.at(earlier.holdings[who].loose, kind)
     }
 }
 
@@ -94,12 +94,12 @@ pub spec fn is_best_to_open(ledger: Ledger, kind: Int, pack: Int, first_few: Int
 // The units of a kind that opening one pack would give, or 0 if none can be opened.
 pub spec fn supply(ledger: Ledger, pack: Int, kind: Int) -> Int {
   pack_type = ledger.request.packs.get(pack) else return 0
-  if rules.at(ledger.packs_left, pack) > 0 { rules.yield_of(pack_type, kind) } else { 0 }
+  if terms.at(ledger.packs_left, pack) > 0 { terms.yield_of(pack_type, kind) } else { 0 }
 }
 
 // The units that nobody would get, if a kind's whole shortage were filled from one pack type.
 pub spec fn waste_of(ledger: Ledger, pack: Int, kind: Int) -> Int {
-  shortage = ledger.total_lack(kind) - rules.at(ledger.loose_left, kind)
+  shortage = ledger.total_lack(kind) - terms.at(ledger.loose_left, kind)
   units = supply(ledger, pack, kind)
   if units <= 0 { return 0 }
   unwanted_in(ledger, pack, shortage.ceil_div(units), ledger.loose_left.size)
@@ -110,21 +110,21 @@ pub spec fn unwanted_in(ledger: Ledger, pack: Int, count: Int, kinds: Int) -> In
   if kinds <= 0 { return 0 }
   pack_type = ledger.request.packs.get(pack) else return 0
   kind = kinds - 1
-  wanted = max(ledger.total_lack(kind) - rules.at(ledger.loose_left, kind), 0)
+  wanted = max(ledger.total_lack(kind) - terms.at(ledger.loose_left, kind), 0)
   unwanted_in(ledger, pack, count, kind)
-    + max(rules.at(pack_type.contents, kind) * count - wanted, 0)
+    + max(terms.at(pack_type.contents, kind) * count - wanted, 0)
 }
 
 pub spec fn could_stay_closed(ledger: Ledger, pack: Int) -> Bool {
   ledger.request.packs.get(pack) is some(pack_type)
-    and rules.at(ledger.opened, pack) > 0
-    and rules.would_fill(ledger.loose_left, pack_type.contents)
+    and terms.at(ledger.opened, pack) > 0
+    and terms.would_fill(ledger.loose_left, pack_type.contents)
 }
 
 pub spec fn is_used_up_if_lacked(ledger: Ledger, kind: Int) -> Bool {
   not ledger.is_lacked(kind)
-    or (rules.at(ledger.loose_left, kind) == 0
-      and rules.has_none_to_open(ledger.request.packs, ledger.packs_left, kind))
+    or (terms.at(ledger.loose_left, kind) == 0
+      and terms.has_none_to_open(ledger.request.packs, ledger.packs_left, kind))
 }
 
 // Whether a ledger is fit to be made a plan, whichever way its packs were opened.

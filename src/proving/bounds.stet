@@ -1,8 +1,8 @@
 // Shows that the numbers in an accepted request are small enough to work with. None of this is
 // compiled.
 
-import ./requests { Need, PackType, Request, least_penalty, max_total }
-import ./rules { at, packed, starting_units }
+import ../requests { Need, PackType, Request, least_penalty, max_total }
+import ./terms { at, packed, starting_units }
 
 pub spec fn is_modest(units: [Int]) -> Bool {
   (every count in units { 0 <= count <= max_total }) and units.sum() <= max_total

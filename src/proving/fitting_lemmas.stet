@@ -1,13 +1,13 @@
 // Shows that a plan that opens to fit keeps the rules in NOTES.md. None of this is compiled.
 
-import ./draft_rules { has_placed_all, is_finished_draft, lacks_nothing }
-import ./ledger { Ledger }
-import ./loose_rules { could_stay_closed, is_finished, is_settled, is_shared_fairly }
-import ./packing_rules {
+import ../ledger { Ledger }
+import ../requests { Count, Need, PackType, Recipient }
+import ./draft_terms { has_placed_all, is_finished_draft, lacks_nothing }
+import ./loose_terms { could_stay_closed, is_finished, is_settled, is_shared_fairly }
+import ./packing_terms {
   carries_out, has_only_sealed_packs, has_units, is_twin, leaves_no_more_sealed, sends_sealed_first,
 }
-import ./requests { Count, Need, PackType, Recipient }
-import ./rules {
+import ./terms {
   at, goes_short, has_only_useful_loose, is_at_most, is_useful, penalty_of, total_penalty, traded,
   would_accept, would_help,
 }
@@ -27,10 +27,10 @@ pub proof fn keeps_the_rules(ledger: Ledger, draft: Ledger) {
   prove every kind in 0..ledger.loose_left.size {
     shares_pool_fairly(ledger, kind)
       and is_shared_fairly(ledger, kind)
-      and loose_rules.is_used_up_if_lacked(ledger, kind)
+      and loose_terms.is_used_up_if_lacked(ledger, kind)
   } by {
     shares_fairly(ledger, draft, kind)
-    rules.openable_when_none(ledger.request.packs, ledger.packs_left, kind)
+    terms.openable_when_none(ledger.request.packs, ledger.packs_left, kind)
   }
 
   prove every who in 0..ledger.holdings.size {
@@ -68,7 +68,7 @@ proof fn extra_pack_fits(ledger: Ledger, draft: Ledger, who: Int, pack: Int) {
 
   if ledger.holdings[who].packs[pack] == drafted.packs[pack] { return }
   prove every kind, count in contents { count <= drafted.loose[kind] } by {
-    rules.packed_grows(ledger.request.packs, drafted.packs, ledger.holdings[who].packs, kind)
+    terms.packed_grows(ledger.request.packs, drafted.packs, ledger.holdings[who].packs, kind)
   }
 }
 
@@ -77,7 +77,7 @@ proof fn pool_is_in_portions(ledger: Ledger, draft: Ledger, kind: Int) {
   require is_fitted(ledger, draft) and ledger.has_kind(kind)
   claim every who, holding in ledger.holdings {
     holding.loose[kind]
-      <= rules.from_pool(ledger.request, holding.packs, holding.loose, kind)
+      <= terms.from_pool(ledger.request, holding.packs, holding.loose, kind)
       <= draft.holdings[who].loose[kind]
   } by {
     openable_is_extra(ledger.request.packs, holding.packs, draft.holdings[who].packs, kind)
@@ -93,8 +93,8 @@ proof fn openable_is_extra(types: [PackType], counts: [Int], sealed: [Int], kind
     }
   }
 
-  claim rules.packed(types, sealed, kind) + rules.openable(types, counts, kind)
-    <= rules.packed(types, counts, kind)
+  claim terms.packed(types, sealed, kind) + terms.openable(types, counts, kind)
+    <= terms.packed(types, counts, kind)
 
   if types.size > 0 {
     openable_is_extra(types[..types.size - 1], counts, sealed, kind)
@@ -105,14 +105,14 @@ proof fn openable_is_extra(types: [PackType], counts: [Int], sealed: [Int], kind
 // in its turn.
 pub spec fn shares_pool_fairly(ledger: Ledger, kind: Int) -> Bool {
   every one, given in ledger.holdings {
-    need = rules.need_of(ledger.request, one, kind)
-    if rules.from_pool(ledger.request, given.packs, given.loose, kind) > 0 {
-      rules.surplus_of(need, at(given.units, kind)) == 0
+    need = terms.need_of(ledger.request, one, kind)
+    if terms.from_pool(ledger.request, given.packs, given.loose, kind) > 0 {
+      terms.surplus_of(need, at(given.units, kind)) == 0
         and every other, waiting in ledger.holdings {
           if ledger.goes_short(other, kind) {
-            rules.is_first_in_line(
+            terms.is_first_in_line(
               (one, need, at(given.units, kind) - 1),
-              (other, rules.need_of(ledger.request, other, kind), at(waiting.units, kind)),
+              (other, terms.need_of(ledger.request, other, kind), at(waiting.units, kind)),
             )
           }
         }
@@ -146,7 +146,7 @@ proof fn uses_up(ledger: Ledger, draft: Ledger, kind: Int) {
 
   has_same_units(ledger, draft)
   openable_is_extra(types, ledger.packs_left, draft.packs_left, kind)
-  rules.openable_when_none(types, draft.packs_left, kind)
+  terms.openable_when_none(types, draft.packs_left, kind)
 }
 
 proof fn adds_no_sealed_pack(ledger: Ledger, draft: Ledger, pack: Int) {
@@ -210,13 +210,13 @@ proof fn leaves_no_helpful_pack(ledger: Ledger, draft: Ledger, who: Int, pack: I
   if ledger.may_open(pack) or lacks_nothing(draft) {
     prove every kind, count in contents { count == 0 or not ledger.goes_short(who, kind) } by {
       shares_fairly(ledger, draft, kind)
-      rules.openable_when_none(ledger.request.packs, ledger.packs_left, kind)
+      terms.openable_when_none(ledger.request.packs, ledger.packs_left, kind)
     }
 
     no_kind_gains(recipient.needs, units, traded(units, [], contents))
   } else {
     leaves_no_more_sealed(ledger, draft)
-    rules.more_is_helped_less(
+    terms.more_is_helped_less(
       recipient,
       traded(units, draft.holdings[who].loose, []),
       units,
@@ -304,7 +304,7 @@ proof fn stand_in_would_have_helped(
   without = traded(units, given, [])
   portion_is_useful(recipient.needs, units, portion, given)
   prove traded(without, [], taken) == traded(units, given, taken)
-  rules.more_is_helped_less(recipient, traded(units, portion, []), without, taken)
+  terms.more_is_helped_less(recipient, traded(units, portion, []), without, taken)
 }
 
 proof fn only_a_twin_does_as_well(

@@ -1,7 +1,7 @@
 // The terms that the package's claims are written in. None of this is compiled, and none of it
 // calls the code that it judges.
 
-import ./requests { Count, Need, PackType, Recipient, Request }
+import ../requests { Count, Need, PackType, Recipient, Request }
 
 // An item of a list of counts, where a missing one counts as 0.
 pub spec fn at(counts: [Int], index: Int) -> Int { counts.get(index) else 0 }

@@ -1,10 +1,10 @@
 // The terms for the claims about a draft, and the lemmas about them. A draft's loose units are the
 // recipients' portions. None of this is compiled.
 
+import ../ledger { Ledger, only_changes }
 import ./bounds
-import ./ledger { Ledger, only_changes }
-import ./loose_rules { has_sent_none, is_settled }
-import ./rules { at, is_at_most, is_useful, traded }
+import ./loose_terms { has_sent_none, is_settled }
+import ./terms { at, is_at_most, is_useful, traded }
 
 // Whether a draft could be carried out.
 pub spec fn is_draft(draft: Ledger) -> Bool { has_opened_all(draft) and draft.wastes_nothing() }
@@ -33,7 +33,7 @@ pub spec fn has_placed_all(draft: Ledger) -> Bool {
   every who, holding in draft.holdings {
     every pack, count in draft.packs_left {
       count == 0
-        or not rules.would_help(
+        or not terms.would_help(
           draft.request.recipients[who],
           traded(holding.units, holding.loose, []),
           draft.request.packs[pack].contents,
@@ -55,9 +55,9 @@ pub proof fn portions_come_second(placed: Ledger, draft: Ledger) {
 
 // The units of a kind that a recipient would go short of without one of its packs.
 pub spec fn lack_without(draft: Ledger, recipient: Int, pack: Int, kind: Int) -> Int {
-  need = rules.need_of(draft.request, recipient, kind)
+  need = terms.need_of(draft.request, recipient, kind)
   kept = at(draft.units_after(recipient, pack, none), kind)
-  if need.shortage_penalty > 0 { rules.shortage_of(need, kept) } else { 0 }
+  if need.shortage_penalty > 0 { terms.shortage_of(need, kept) } else { 0 }
 }
 
 // Whether some units are spare, are all that a recipient would go short of without a pack, and
@@ -66,7 +66,7 @@ pub spec fn can_replace(draft: Ledger, recipient: Int, pack: Int, units: [Int]) 
   draft.holds(recipient, pack)
     and is_at_most(units, draft.loose_left)
     and (every kind, count in units { count == lack_without(draft, recipient, pack, kind) })
-    and rules.total_penalty(
+    and terms.total_penalty(
       draft.request.recipients[recipient].needs,
       traded(draft.holdings[recipient].units, draft.request.packs[pack].contents, units),
     ) < draft.penalty(recipient)
@@ -109,6 +109,6 @@ pub proof fn replacing_wastes_nothing(
       is_useful(needs, after.units, each.contents)
     }
   } by {
-    rules.loss_rises(needs, after.units, before.units, each.contents)
+    terms.loss_rises(needs, after.units, before.units, each.contents)
   }
 }

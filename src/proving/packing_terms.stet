@@ -1,11 +1,11 @@
 // The terms for the claims about carrying out a draft, and the lemmas that show that it can be
 // done. None of this is compiled.
 
-import ./draft_rules { has_opened_all, is_draft }
-import ./ledger { Holding, Ledger }
-import ./loose_rules { has_opened_enough }
-import ./requests { PackType }
-import ./rules { at, is_at_most, openable, packed }
+import ../ledger { Holding, Ledger }
+import ../requests { PackType }
+import ./draft_terms { has_opened_all, is_draft }
+import ./loose_terms { has_opened_enough }
+import ./terms { at, is_at_most, openable, packed }
 
 // Whether everyone has the packs that a draft gives it, and no more units. Any other pack that it
 // has isn't empty.
@@ -87,7 +87,7 @@ pub proof fn drafted_packs_fit(ledger: Ledger, draft: Ledger, recipient: Int, pa
   require ledger.has_recipient(recipient) and ledger.has_pack(pack)
 
   claim count <= ledger.packs_left[pack]
-  claim rules.is_within_limit(
+  claim terms.is_within_limit(
     ledger.request.recipients[recipient],
     ledger.units_with(recipient, pack, count),
   )
@@ -95,7 +95,7 @@ pub proof fn drafted_packs_fit(ledger: Ledger, draft: Ledger, recipient: Int, pa
   prove every kind, units in ledger.request.packs[pack].contents {
     units * count <= due(ledger, draft, recipient, kind)
   } by {
-    rules.packed_grows(
+    terms.packed_grows(
       ledger.request.packs,
       ledger.holdings[recipient].packs,
       draft.holdings[recipient].packs,
@@ -127,10 +127,10 @@ pub proof fn has_room_within(ledger: Ledger, draft: Ledger, recipient: Int, pack
     units * count <= due(ledger, draft, recipient, kind)
   }
 
-  claim rules.is_within_limit(ledger.request.recipients[recipient], after)
+  claim terms.is_within_limit(ledger.request.recipients[recipient], after)
   claim is_at_most(after, draft.holdings[recipient].units)
 
-  rules.surplus_at_most(
+  terms.surplus_at_most(
     ledger.request.recipients[recipient].needs,
     after,
     draft.holdings[recipient].units,
@@ -172,14 +172,14 @@ pub proof fn due_is_at_hand(ledger: Ledger, draft: Ledger, kind: Int, counts: [I
 
   types = ledger.request.packs
   prove every who, count in counts { count <= ledger.lack(who, kind) } by {
-    rules.packed_grows(types, draft.holdings[who].packs, ledger.holdings[who].packs, kind)
+    terms.packed_grows(types, draft.holdings[who].packs, ledger.holdings[who].packs, kind)
   }
 
   prove counts.sum() <= ledger.total_lack(kind)
   sum_of_gaps(ledger.holdings, draft.holdings, counts, holding => at(holding.units, kind))
   leaves_no_more_sealed(ledger, draft)
   sealed_or_openable(types, ledger.packs_left, draft.packs_left, kind)
-  rules.openable_when_none(types, ledger.packs_left, kind)
+  terms.openable_when_none(types, ledger.packs_left, kind)
 }
 
 pub proof fn leaves_no_more_sealed(ledger: Ledger, draft: Ledger) {

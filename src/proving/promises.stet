@@ -1,15 +1,15 @@
 // What `share_out` claims of every plan. These are the rules in NOTES.md.
 
-import ./plans { Plan, Shipment }
-import ./requests { Recipient, Request }
-import ./rules { at, packed, shortage_of, starting_units, surplus_of, total_penalty, would_help }
+import ../plans { Plan, Shipment }
+import ../requests { Recipient, Request }
+import ./terms { at, packed, shortage_of, starting_units, surplus_of, total_penalty, would_help }
 
 // Whether units on hand would make a recipient's penalty too large for an Int if it got nothing, or
 // its surplus of a kind too large if it got the whole stock.
 pub spec fn has_too_much_on_hand(request: Request) -> Bool {
   any recipient in request.recipients {
     (any need in recipient.needs { need.on_hand > need.units })
-      and (rules.starting_penalty(recipient.needs) > Int.max_value()
+      and (terms.starting_penalty(recipient.needs) > Int.max_value()
         or any kind, need in recipient.needs {
           surplus_of(need, starting_units(request, kind)) > Int.max_value()
         })
@@ -95,9 +95,9 @@ pub spec fn leaves_no_helpful_unit(request: Request, plan: Plan) -> Bool {
   every who, recipient in request.recipients {
     every kind, need in recipient.needs {
       if plan.shipments.get(who) is some(shipment)
-          and rules.goes_short(need, at(shipment.units, kind)) {
+          and terms.goes_short(need, at(shipment.units, kind)) {
         at(plan.loose_left, kind) == 0
-          and rules.has_none_to_open(request.packs, plan.packs_left, kind)
+          and terms.has_none_to_open(request.packs, plan.packs_left, kind)
       }
     }
   }
@@ -112,8 +112,8 @@ pub spec fn saves_openable_packs(request: Request, plan: Plan) -> Bool {
         if plan.shipments.get(who) is some(shipment)
             and at(shipment.packs, given) > 0
             and at(plan.packs_left, taken) > 0
-            and rules.would_save(left, shipped) {
-          not rules.would_accept(recipient, shipment.units, shipped.contents, left.contents)
+            and terms.would_save(left, shipped) {
+          not terms.would_accept(recipient, shipment.units, shipped.contents, left.contents)
         }
       }
     }
@@ -124,7 +124,7 @@ pub spec fn saves_openable_packs(request: Request, plan: Plan) -> Bool {
 pub spec fn harms_nobody(request: Request, plan: Plan) -> Bool {
   every who, recipient in request.recipients {
     if plan.shipments.get(who) is some(shipment) {
-      shipment.penalty <= rules.starting_penalty(recipient.needs)
+      shipment.penalty <= terms.starting_penalty(recipient.needs)
     }
   }
 }
@@ -132,7 +132,7 @@ pub spec fn harms_nobody(request: Request, plan: Plan) -> Bool {
 pub spec fn wastes_no_loose_unit(request: Request, plan: Plan) -> Bool {
   every who, recipient in request.recipients {
     if plan.shipments.get(who) is some(shipment) {
-      rules.has_only_useful_loose(recipient.needs, shipment.loose, shipment.units)
+      terms.has_only_useful_loose(recipient.needs, shipment.loose, shipment.units)
     }
   }
 }
@@ -143,10 +143,10 @@ pub spec fn shares_loose_units_fairly(request: Request, plan: Plan) -> Bool {
   every kind in 0..request.kinds.size {
     every one, given in plan.shipments {
       every other, waiting in plan.shipments {
-        need = rules.need_of(request, one, kind)
-        other_need = rules.need_of(request, other, kind)
-        if at(given.loose, kind) > 0 and rules.goes_short(other_need, at(waiting.units, kind)) {
-          rules.is_first_in_line(
+        need = terms.need_of(request, one, kind)
+        other_need = terms.need_of(request, other, kind)
+        if at(given.loose, kind) > 0 and terms.goes_short(other_need, at(waiting.units, kind)) {
+          terms.is_first_in_line(
             (one, need, at(given.units, kind) - 1),
             (other, other_need, at(waiting.units, kind)),
           )
@@ -160,7 +160,7 @@ pub spec fn shares_loose_units_fairly(request: Request, plan: Plan) -> Bool {
 pub spec fn makes_no_surplus_from_pool(request: Request, plan: Plan) -> Bool {
   every kind in 0..request.kinds.size {
     every given in plan.shipments {
-      if rules.from_pool(request, given.packs, given.loose, kind) > 0 {
+      if terms.from_pool(request, given.packs, given.loose, kind) > 0 {
         at(given.surplus, kind) == 0
       }
     }
@@ -173,11 +173,11 @@ pub spec fn shares_pool_in_turn(request: Request, plan: Plan) -> Bool {
   every kind in 0..request.kinds.size {
     every one, given in plan.shipments {
       every other, waiting in plan.shipments {
-        need = rules.need_of(request, one, kind)
-        other_need = rules.need_of(request, other, kind)
-        if rules.from_pool(request, given.packs, given.loose, kind) > 0
-            and rules.goes_short(other_need, at(waiting.units, kind)) {
-          rules.is_first_in_line(
+        need = terms.need_of(request, one, kind)
+        other_need = terms.need_of(request, other, kind)
+        if terms.from_pool(request, given.packs, given.loose, kind) > 0
+            and terms.goes_short(other_need, at(waiting.units, kind)) {
+          terms.is_first_in_line(
             (one, need, at(given.units, kind) - 1),
             (other, other_need, at(waiting.units, kind)),
           )
@@ -190,6 +190,6 @@ pub spec fn shares_pool_in_turn(request: Request, plan: Plan) -> Bool {
 // The loose units that are left over wouldn't fill any pack that was opened.
 pub spec fn opens_no_pack_in_vain(request: Request, plan: Plan) -> Bool {
   every pack, pack_type in request.packs {
-    at(plan.opened, pack) == 0 or not rules.would_fill(plan.loose_left, pack_type.contents)
+    at(plan.opened, pack) == 0 or not terms.would_fill(plan.loose_left, pack_type.contents)
   }
 }

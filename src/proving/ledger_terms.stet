@@ -57,7 +57,7 @@ pub spec fn Ledger.needed(self, recipient: Int) -> Int {
 pub spec fn Ledger.covered(self, recipient: Int) -> Int {
   who = @request.recipients.get(recipient) else return 0
   holding = @holdings.get(recipient) else return 0
-  rules.total_covered(who.needs, holding.units)
+  terms.total_covered(who.needs, holding.units)
 }
 
 // Whether one recipient's share of its need is no larger than another's.
@@ -77,7 +77,7 @@ pub spec fn Ledger.penalty(self, recipient: Int) -> Int {
 
   who = @request.recipients.get(recipient) else return 0
   holding = @holdings.get(recipient) else return 0
-  rules.total_penalty(who.needs, holding.units)
+  terms.total_penalty(who.needs, holding.units)
 }
 
 // What a recipient would have after it gave back one pack and took another. Either may be none.
@@ -106,7 +106,7 @@ pub spec fn Ledger.has_room(self, recipient: Int, given: Int?, taken: Int) -> Bo
 // How far a recipient's penalty would fall if it gave back one pack and took another.
 pub spec fn Ledger.fall(self, recipient: Int, given: Int?, taken: Int?) -> Int {
   who = @request.recipients.get(recipient) else return 0
-  @penalty(recipient) - rules.total_penalty(who.needs, @units_after(recipient, given, taken))
+  @penalty(recipient) - terms.total_penalty(who.needs, @units_after(recipient, given, taken))
 }
 
 // Whether a pack type would fit a recipient's limit and lower its penalty, if it were in stock.
@@ -114,7 +114,7 @@ pub spec fn Ledger.would_help(self, recipient: Int, pack: Int) -> Bool {
   @request.recipients.get(recipient) is some(who)
     and @holdings.get(recipient) is some(holding)
     and @request.packs.get(pack) is some(pack_type)
-    and rules.would_help(who, holding.units, pack_type.contents)
+    and terms.would_help(who, holding.units, pack_type.contents)
 }
 
 pub spec fn Ledger.can_help(self, recipient: Int, pack: Int) -> Bool {
@@ -136,7 +136,7 @@ pub spec fn Ledger.would_accept(self, recipient: Int, given: Int, taken: Int) ->
 pub spec fn Ledger.would_save(self, taken: Int, given: Int) -> Bool {
   @request.packs.get(taken) is some(left)
     and @request.packs.get(given) is some(shipped)
-    and rules.would_save(left, shipped)
+    and terms.would_save(left, shipped)
 }
 
 // Whether a recipient would accept a sealed-only pack from the stock for one that may be opened.
@@ -167,7 +167,7 @@ pub spec fn Ledger.may_open(self, pack: Int) -> Bool {
 
 // The units of a kind that are loose in stock, or in packs that may be opened.
 pub spec fn Ledger.obtainable(self, kind: Int) -> Int {
-  at(@loose_left, kind) + rules.openable(@request.packs, @packs_left, kind)
+  at(@loose_left, kind) + terms.openable(@request.packs, @packs_left, kind)
 }
 
 // How many more units of a kind would each lower a recipient's penalty.
@@ -175,7 +175,7 @@ pub spec fn Ledger.lack(self, recipient: Int, kind: Int) -> Int {
   who = @request.recipients.get(recipient) else return 0
   need = who.needs.get(kind) else return 0
   holding = @holdings.get(recipient) else return 0
-  if need.shortage_penalty > 0 { rules.shortage_of(need, at(holding.units, kind)) } else { 0 }
+  if need.shortage_penalty > 0 { terms.shortage_of(need, at(holding.units, kind)) } else { 0 }
 }
 
 pub spec fn Ledger.goes_short(self, recipient: Int, kind: Int) -> Bool {
@@ -207,14 +207,14 @@ pub spec fn Ledger.packs_sent(self) -> Int {
 // Whether every pack that's been sent lowers its holder's penalty.
 pub spec fn Ledger.has_no_spares(self) -> Bool {
   every who, holding in @holdings {
-    rules.has_only_useful_packs(@request, @request.recipients[who], holding.packs, holding.units)
+    terms.has_only_useful_packs(@request, @request.recipients[who], holding.packs, holding.units)
   }
 }
 
 pub spec fn Ledger.has_no_spare(self, recipient: Int) -> Bool {
   @request.recipients.get(recipient) is some(who)
     and @holdings.get(recipient) is some(holding)
-    and rules.has_only_useful_packs(@request, who, holding.packs, holding.units)
+    and terms.has_only_useful_packs(@request, who, holding.packs, holding.units)
 }
 
 pub spec fn Ledger.has_no_helpful_pack(self) -> Bool {
@@ -225,14 +225,14 @@ pub spec fn Ledger.has_no_helpful_pack(self) -> Bool {
 
 pub spec fn Ledger.has_no_spare_loose(self) -> Bool {
   every who, holding in @holdings {
-    rules.has_only_useful_loose(@request.recipients[who].needs, holding.loose, holding.units)
+    terms.has_only_useful_loose(@request.recipients[who].needs, holding.loose, holding.units)
   }
 }
 
 // Whether all that's been sent does its holder good, and nobody is worse off than with nothing.
 pub spec fn Ledger.wastes_nothing(self) -> Bool {
   @has_no_spares() and @has_no_spare_loose() and every who, recipient in @request.recipients {
-    @penalty(who) <= rules.starting_penalty(recipient.needs)
+    @penalty(who) <= terms.starting_penalty(recipient.needs)
   }
 }
 
@@ -292,10 +292,10 @@ pub spec fn is_progress(before: Ledger, after: Ledger, has_changed: Bool) -> Boo
 // Whether everyone has at least the units that they had earlier, and the stock has no more packs.
 pub spec fn Ledger.has_only_given_since(self, earlier: Ledger) -> Bool {
   identical(@request, earlier.request)
-    and rules.is_at_most(@packs_left, earlier.packs_left)
+    and terms.is_at_most(@packs_left, earlier.packs_left)
     and @holdings.size == earlier.holdings.size
     and every who, holding in @holdings {
-      rules.is_at_most(earlier.holdings[who].units, holding.units)
+      terms.is_at_most(earlier.holdings[who].units, holding.units)
     }
 }
 
@@ -307,8 +307,8 @@ pub spec fn Ledger.has_only_filled_since(self, earlier: Ledger) -> Bool {
       @packs_left[pack] + @opened[pack] == earlier.packs_left[pack] + earlier.opened[pack]
     })
     and every who, holding in @holdings {
-      rules.is_at_most(earlier.holdings[who].units, holding.units)
-        and rules.only_fills(
+      terms.is_at_most(earlier.holdings[who].units, holding.units)
+        and terms.only_fills(
           @request.recipients[who].needs,
           earlier.holdings[who].units,
           holding.units,
@@ -351,7 +351,7 @@ pub proof fn giving_makes_no_need(earlier: Ledger, later: Ledger) {
       if later.would_help(who, pack) { earlier.would_help(who, pack) }
     }
   } by {
-    rules.more_is_helped_less(
+    terms.more_is_helped_less(
       later.request.recipients[who],
       earlier.holdings[who].units,
       later.holdings[who].units,
@@ -373,7 +373,7 @@ pub proof fn filling_leaves_none_to_save(earlier: Ledger, later: Ledger) {
       }
     }
   } by {
-    rules.filled_accepts_less(
+    terms.filled_accepts_less(
       later.request.recipients[who],
       earlier.holdings[who].units,
       later.holdings[who].units,

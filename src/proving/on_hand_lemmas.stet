@@ -1,11 +1,11 @@
 // Shows what a surplus on hand can do to a plan. None of this is compiled.
 
+import ../ledger { Ledger }
+import ../plans { Plan, can_report_all, describes }
+import ../requests { Count, Need, least_penalty, worst_penalty }
 import ./bounds
-import ./ledger { Ledger }
-import ./plans { Plan, can_report_all, describes }
 import ./promises { has_too_much_on_hand, sends_nobody_over_limit }
-import ./requests { Count, Need, least_penalty, worst_penalty }
-import ./rules { at, least_surplus, starting_penalty, starting_units, surplus_of, total_surplus }
+import ./terms { at, least_surplus, starting_penalty, starting_units, surplus_of, total_surplus }
 
 // No penalty is above the one for getting nothing, and nobody is sent more than the whole stock.
 pub proof fn nothing_else_overflows(ledger: Ledger) {
@@ -15,7 +15,7 @@ pub proof fn nothing_else_overflows(ledger: Ledger) {
   request = ledger.request
   if has_too_much_on_hand(request) { return }
   prove every who, recipient in request.recipients {
-    rules.can_report(recipient.needs, ledger.holdings[who].units)
+    terms.can_report(recipient.needs, ledger.holdings[who].units)
   } by {
     starting_penalty_at_most(recipient.needs)
     prove every kind, count in ledger.holdings[who].units {
