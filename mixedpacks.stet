@@ -13,8 +13,8 @@ import ./src/packing
 import ./src/plans
 import ./src/proving/draft_terms { is_finished_draft, portions_come_second }
 import ./src/proving/fitting_lemmas
-import ./src/proving/loose_terms { is_finished }
 import ./src/proving/on_hand_lemmas
+import ./src/proving/plan_terms { is_finished, shares_pool_fairly }
 import ./src/proving/promises
 import ./src/proving/terms
 import ./src/requests
@@ -104,7 +104,7 @@ fn open_to_fit(request: Request) -> Ledger {
   claim terminates
   claim never panics
   claim identical(result.request, request) and is_finished(result)
-  claim every kind in 0..request.kinds.size { fitting_lemmas.shares_pool_fairly(result, kind) }
+  claim every kind in 0..request.kinds.size { shares_pool_fairly(result, kind) }
 
   draft = draft_of(request)
   var ledger = Ledger(request)

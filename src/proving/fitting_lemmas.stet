@@ -3,17 +3,18 @@
 import ../ledger { Ledger }
 import ../requests { Count, Need, PackType, Recipient }
 import ./draft_terms { has_placed_all, is_finished_draft, lacks_nothing }
-import ./loose_terms { could_stay_closed, is_finished, is_settled, is_shared_fairly }
+import ./loose_terms { could_stay_closed, is_settled, is_shared_fairly }
 import ./packing_terms {
   carries_out, has_only_sealed_packs, has_units, is_twin, leaves_no_more_sealed, sends_sealed_first,
 }
+import ./plan_terms { is_finished, shares_pool_fairly }
 import ./terms {
   at, goes_short, has_only_useful_loose, is_at_most, is_useful, penalty_of, total_penalty, traded,
   would_accept, would_help,
 }
 
 // Whether a ledger has carried out a finished draft.
-pub spec fn is_fitted(ledger: Ledger, draft: Ledger) -> Bool {
+spec fn is_fitted(ledger: Ledger, draft: Ledger) -> Bool {
   is_finished_draft(draft) and carries_out(ledger, draft)
 }
 
@@ -98,25 +99,6 @@ proof fn openable_is_extra(types: [PackType], counts: [Int], sealed: [Int], kind
 
   if types.size > 0 {
     openable_is_extra(types[..types.size - 1], counts, sealed, kind)
-  }
-}
-
-// Whether all that a recipient gets from the pool is of a kind that it has no surplus of, and came
-// in its turn.
-pub spec fn shares_pool_fairly(ledger: Ledger, kind: Int) -> Bool {
-  every one, given in ledger.holdings {
-    need = terms.need_of(ledger.request, one, kind)
-    if terms.from_pool(ledger.request, given.packs, given.loose, kind) > 0 {
-      terms.surplus_of(need, at(given.units, kind)) == 0
-        and every other, waiting in ledger.holdings {
-          if ledger.goes_short(other, kind) {
-            terms.is_first_in_line(
-              (one, need, at(given.units, kind) - 1),
-              (other, terms.need_of(ledger.request, other, kind), at(waiting.units, kind)),
-            )
-          }
-        }
-    }
   }
 }
 

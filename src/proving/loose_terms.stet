@@ -126,14 +126,3 @@ pub spec fn is_used_up_if_lacked(ledger: Ledger, kind: Int) -> Bool {
     or (terms.at(ledger.loose_left, kind) == 0
       and terms.has_none_to_open(ledger.request.packs, ledger.packs_left, kind))
 }
-
-// Whether a ledger is fit to be made a plan, whichever way its packs were opened.
-pub spec fn is_finished(ledger: Ledger) -> Bool {
-  ledger.wastes_nothing()
-    and ledger.has_no_helpful_pack()
-    and ledger.has_none_to_save()
-    and (every pack in 0..ledger.opened.size { not could_stay_closed(ledger, pack) })
-    and every kind in 0..ledger.loose_left.size {
-      is_shared_fairly(ledger, kind) and is_used_up_if_lacked(ledger, kind)
-    }
-}
