@@ -17,7 +17,7 @@ pub data Trade { given: Int, taken: Int }
 pub data Bid { turn: Turn, would_gain: Bool, held: Count }
 
 // Those that would gain go first, as in serving. The others' coverage may never change, so among
-// them the one with the most packs to give goes first, which makes twins take turns.
+// them the one with the most packs to give goes first, so identical recipients take turns.
 fn outbids(a: Bid, b: Bid) -> Bool {
   if a.would_gain != b.would_gain { return a.would_gain }
   if not a.would_gain and a.held != b.held { return a.held > b.held }

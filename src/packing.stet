@@ -6,7 +6,7 @@ import ./proving/draft_terms { is_draft }
 import ./proving/loose_terms { could_stay_closed, has_opened_enough, others_stay, only_moves }
 import ./proving/packing_terms {
   can_carry, carries_out, drafted_packs_fit, due_is_at_hand, follows, has_all_of, has_room_within,
-  holds_drafted_packs, is_of_no_use, is_twin, sends_sealed_first, starts_to_follow,
+  holds_drafted_packs, is_of_no_use, is_sealed_duplicate, sends_sealed_first, starts_to_follow,
   uses_only_run_out,
 }
 import ./requests { Count, PackType, max_total }
@@ -68,8 +68,8 @@ fn packing_order(types: [PackType]) -> List<Int> {
   claim never panics
   claim every pack in result { 0 <= pack < types.size }
   claim every place, pack in result {
-    every twin in 0..types.size {
-      if is_twin(types, twin, pack) { result[..place].has(twin) }
+    every other in 0..types.size {
+      if is_sealed_duplicate(types, other, pack) { result[..place].has(other) }
     }
   }
 

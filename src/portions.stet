@@ -115,7 +115,7 @@ fn Claimant.turn(self, recipient: Int, portion: Count) -> Turn? {
 
   if @need.shortage_penalty == 0 or portion >= still_needed(@need) - @sent { return none }
   covered = @need.on_hand + @sent + portion
-  Turn { recipient, covered, needed: @need.units, penalty: @need.shortage_penalty }
+  Turn { recipient, covered, needed: @need.units, tie_break: @need.shortage_penalty }
 }
 
 pub spec fn Claimant.wants_more(self, portion: Int) -> Bool {
@@ -159,7 +159,7 @@ spec fn Claimant.has_turn(self, turn: Turn, portion: Int) -> Bool {
   @wants_more(portion)
     and turn.covered == terms.owned(@need, @sent + portion)
     and turn.needed == @need.units
-    and turn.penalty == @need.shortage_penalty
+    and turn.tie_break == @need.shortage_penalty
 }
 
 spec fn is_current(turn: Turn, claimants: [Claimant], portions: [Int]) -> Bool {

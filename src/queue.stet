@@ -1,5 +1,5 @@
-// The recipients that are waiting for a turn. Every stage uses this queue, so they all serve the
-// smallest share first.
+// The recipients that are waiting for a turn, with the smallest share first. Serving, trades with
+// the stock and loose units use this queue. Swaps, passing on and stand-ins use the market's lines.
 
 import ./scoring { Turn, goes_before }
 
@@ -64,7 +64,7 @@ pub fn Queue.pop(edit self) -> Turn? {
 
   proof is_an_order(@waiting())
   first = try @turns.pop(goes_before)
-  proof leaves_no_twin(@waiting(), first, (old self).waiting())
+  proof leaves_no_second_turn(@waiting(), first, (old self).waiting())
   first
 }
 
@@ -92,7 +92,7 @@ pub fn Queue.pop_or(edit self, outsider: Turn?) -> Turn? {
 
 proof fn is_an_order(turns: [Turn]) { claim is_strict_weak_order(turns, goes_before) }
 
-proof fn leaves_no_twin(rest: [Turn], first: Turn, all: [Turn]) {
+proof fn leaves_no_second_turn(rest: [Turn], first: Turn, all: [Turn]) {
   require is_permutation(rest + [first], all)
   claim if has_nobody_twice(all) {
     has_nobody_twice(rest) and every turn in rest { turn.recipient != first.recipient }

@@ -99,8 +99,12 @@ pub fn room_of(recipient: Recipient) -> Count? {
   room
 }
 
-// A recipient's place in the queue. Its share of its need is `covered` in `needed`.
-pub data Turn { recipient: Int, covered: Int, needed: Positive, penalty: i128 }
+// A recipient's place in a queue or a line. Its share of its need is `covered` in `needed`, and of
+// two equal shares, the higher `tie_break` goes first. A turn is one of two sorts, which don't mix:
+// - For a whole pack, the share is its coverage, and `tie_break` is its whole penalty.
+// - For a loose unit, the share is of one kind, and `tie_break` is its penalty for lacking one
+//   unit.
+pub data Turn { recipient: Int, covered: Int, needed: Positive, tie_break: i128 }
 
 pub type Positive = Int where it > 0
 
@@ -109,7 +113,7 @@ pub fn Turn.new(recipient: Int, needs: [Need], units: [Int]) -> Turn {
   proved require are_modest(needs) and is_modest(units) and units.size == needs.size
   proved require worst_penalty(needs) <= max_total
   claim never panics
-  claim result.recipient == recipient and result.penalty == terms.total_penalty(needs, units)
+  claim result.recipient == recipient and result.tie_break == terms.total_penalty(needs, units)
   claim if worst_penalty(needs) > 0 {
     result.covered == terms.total_covered(needs, units) and result.needed == worst_penalty(needs)
   } else {
@@ -140,12 +144,12 @@ pub fn Turn.new(recipient: Int, needs: [Need], units: [Int]) -> Turn {
   // Whoever pays to lack nothing is fully covered. A share of 0 in 0 would tie with every other.
   if needed == 0 { needed = 1 }
 
-  Turn { recipient, covered: needed - for_shortage, needed, penalty: for_surplus + for_shortage }
+  Turn { recipient, covered: needed - for_shortage, needed, tie_break: for_surplus + for_shortage }
 }
 
-// The worst covered goes first, then the one with the higher penalty, then the one listed first.
+// The smaller share goes first, then the higher `tie_break`, then the one listed first.
 pub fn goes_before(a: Turn, b: Turn) -> Bool {
   // Cross-multiplying compares the two shares exactly.
-  (i128(a.covered) * b.needed, b.penalty, a.recipient)
-    < (i128(b.covered) * a.needed, a.penalty, b.recipient)
+  (i128(a.covered) * b.needed, b.tie_break, a.recipient)
+    < (i128(b.covered) * a.needed, a.tie_break, b.recipient)
 }

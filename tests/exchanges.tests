@@ -47,7 +47,7 @@ test "a trade doesn't take a pack that may be opened when a sealed-only one woul
     == [0, 0]
 }
 
-test "a trade doesn't give up a sealed-only pack and keep its twin that may be opened" {
+test "a trade doesn't give up a sealed-only pack and keep an equal one that may be opened" {
   packs = [sealed([4], 1), openable([4], 1), sealed([3], 2)]
   expect penalties(share_out(request_of(packs, [Recipient("shop", [10], 9, 1), needing([1], 0)])))
     == [0, 0]

@@ -121,7 +121,7 @@ pub fn loose_request(edit rng: random.Rng, scale: Int) -> Request {
 }
 
 // Sealed packs often leave these recipients a surplus, and the pool often has units to spare. One
-// pack type that may be opened is the twin of a sealed one.
+// pack type that may be opened has the same contents as a sealed one.
 pub fn well_stocked_request(edit rng: random.Rng) -> Request {
   kinds = 1 + rng.below(3)
   var packs = List.filled_by(4, index => {

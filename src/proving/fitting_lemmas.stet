@@ -5,7 +5,8 @@ import ../requests { Count, Need, PackType, Recipient }
 import ./draft_terms { has_placed_all, is_finished_draft, lacks_nothing }
 import ./loose_terms { could_stay_closed, is_settled, is_shared_fairly }
 import ./packing_terms {
-  carries_out, has_only_sealed_packs, has_units, is_twin, leaves_no_more_sealed, sends_sealed_first,
+  carries_out, has_only_sealed_packs, has_units, is_sealed_duplicate, leaves_no_more_sealed,
+  sends_sealed_first,
 }
 import ./plan_terms { is_finished, shares_pool_fairly }
 import ./terms {
@@ -208,7 +209,8 @@ proof fn leaves_no_helpful_pack(ledger: Ledger, draft: Ledger, who: Int, pack: I
 }
 
 // A sealed pack that could stand in for part of a portion would have been placed first, unless
-// packs went back. Then nobody goes short, so only a twin would do, and twins are sent first.
+// packs went back. Then nobody goes short, so only one with the same contents would do, and those
+// are sent first.
 proof fn leaves_none_to_save(ledger: Ledger, draft: Ledger, who: Int, given: Int, taken: Int) {
   require is_fitted(ledger, draft) and sends_sealed_first(ledger)
   claim not ledger.can_save(who, given, taken)
@@ -230,7 +232,7 @@ proof fn leaves_none_to_save(ledger: Ledger, draft: Ledger, who: Int, given: Int
     )
   } else {
     prove every kind in 0..recipient.needs.size { not draft.goes_short(who, kind) }
-    only_a_twin_does_as_well(
+    only_a_duplicate_does_as_well(
       recipient.needs,
       drafted.units,
       drafted.loose,
@@ -289,7 +291,7 @@ proof fn stand_in_would_have_helped(
   terms.more_is_helped_less(recipient, traded(units, portion, []), without, taken)
 }
 
-proof fn only_a_twin_does_as_well(
+proof fn only_a_duplicate_does_as_well(
   needs: [Need],
   units: [Int],
   portion: [Int],

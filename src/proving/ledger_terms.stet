@@ -20,7 +20,7 @@ pub spec fn Ledger.is_current(self, turn: Turn) -> Bool {
   claim if result { @has_recipient(turn.recipient) }
 
   @has_recipient(turn.recipient)
-    and turn.penalty == @penalty(turn.recipient)
+    and turn.tie_break == @penalty(turn.recipient)
     and if @needed(turn.recipient) > 0 {
       turn.covered == @covered(turn.recipient) and turn.needed == @needed(turn.recipient)
     } else {

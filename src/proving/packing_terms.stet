@@ -52,20 +52,22 @@ pub spec fn is_of_no_use(ledger: Ledger, draft: Ledger, pack: Int) -> Bool {
 }
 
 // Whether a sealed-only pack type has the same contents as one that may be opened.
-pub spec fn is_twin(types: [PackType], twin: Int, pack: Int) -> Bool {
-  types.get(twin) is some(sealed)
+pub spec fn is_sealed_duplicate(types: [PackType], duplicate: Int, pack: Int) -> Bool {
+  types.get(duplicate) is some(sealed)
     and types.get(pack) is some(other)
     and sealed.seal is :sealed_only
     and other.seal is :may_open
     and sealed.contents == other.contents
 }
 
-// Whether nobody has a pack whose sealed-only twin is in stock.
+// Whether nobody has a pack whose sealed-only duplicate is in stock.
 pub spec fn sends_sealed_first(ledger: Ledger) -> Bool {
   every who in 0..ledger.holdings.size {
     every pack in 0..ledger.packs_left.size {
-      every twin, count in ledger.packs_left {
-        if ledger.holds(who, pack) and is_twin(ledger.request.packs, twin, pack) { count == 0 }
+      every other, count in ledger.packs_left {
+        if ledger.holds(who, pack) and is_sealed_duplicate(ledger.request.packs, other, pack) {
+          count == 0
+        }
       }
     }
   }
