@@ -16,7 +16,6 @@ import ./src/proving/fitting_lemmas
 import ./src/proving/on_hand_lemmas
 import ./src/proving/plan_terms { is_finished, shares_pool_fairly }
 import ./src/proving/promises
-import ./src/proving/terms
 import ./src/requests
 import ./src/serving
 import ./src/stand_ins
@@ -45,8 +44,11 @@ pub fn share_out(request: Request, opening: Opening = :last_resort) -> Plan fail
   claim if succeeds { promises.is_complete(request, result) }
   claim if succeeds { promises.loses_no_unit(request, result) }
   claim if succeeds { promises.loses_no_pack(request, result) }
+  claim if succeeds { promises.reports_true_figures(request, result) }
+  claim if succeeds { promises.keeps_within_limits(request, result) }
   claim if succeeds { promises.sends_nobody_over_limit(request, result) }
   claim if succeeds { promises.keeps_seals(request, result) }
+  claim if succeeds { promises.sends_only_useful_packs(request, result) }
   claim if succeeds { promises.leaves_no_helpful_pack(request, result) }
   claim if succeeds { promises.leaves_no_helpful_unit(request, result) }
   claim if succeeds { promises.saves_openable_packs(request, result) }
@@ -54,19 +56,6 @@ pub fn share_out(request: Request, opening: Opening = :last_resort) -> Plan fail
   claim if succeeds { promises.wastes_no_loose_unit(request, result) }
   claim if succeeds { promises.shares_loose_units_fairly(request, result) }
   claim if succeeds { promises.opens_no_pack_in_vain(request, result) }
-  claim if succeeds {
-    every who, recipient in request.recipients {
-      promises.is_true_report(request, recipient, result.shipments[who])
-        and terms.is_within_limit(recipient, result.shipments[who].units)
-        and terms.has_only_useful_packs(
-          request,
-          recipient,
-          result.shipments[who].packs,
-          result.shipments[who].units,
-        )
-    }
-  }
-
   claim if succeeds and opening is :to_fit { promises.makes_no_surplus_from_pool(request, result) }
   claim if succeeds and opening is :to_fit { promises.shares_pool_in_turn(request, result) }
 

@@ -48,8 +48,14 @@ pub spec fn loses_no_pack(request: Request, plan: Plan) -> Bool {
   }
 }
 
-// A shipment's figures are those of the packs and loose units that it lists.
-pub spec fn is_true_report(request: Request, recipient: Recipient, shipment: Shipment) -> Bool {
+// Each shipment's figures are those of the packs and loose units that it lists.
+pub spec fn reports_true_figures(request: Request, plan: Plan) -> Bool {
+  every who, recipient in request.recipients {
+    plan.shipments.get(who) is some(shipment) and is_true_report(request, recipient, shipment)
+  }
+}
+
+spec fn is_true_report(request: Request, recipient: Recipient, shipment: Shipment) -> Bool {
   shipment.recipient == recipient.name
     and shipment.penalty == total_penalty(recipient.needs, shipment.units)
     and every kind, need in recipient.needs {
@@ -58,6 +64,13 @@ pub spec fn is_true_report(request: Request, recipient: Recipient, shipment: Shi
         and at(shipment.shortage, kind) == shortage_of(need, units)
         and at(shipment.surplus, kind) == surplus_of(need, units)
     }
+}
+
+// Nobody's surplus is above its limit, or above its surplus on hand if that's more.
+pub spec fn keeps_within_limits(request: Request, plan: Plan) -> Bool {
+  every who, recipient in request.recipients {
+    plan.shipments.get(who) is some(shipment) and terms.is_within_limit(recipient, shipment.units)
+  }
 }
 
 // A shipment reports more surplus than its recipient's limit only if it sends no unit of any kind
@@ -75,6 +88,14 @@ pub spec fn sends_nobody_over_limit(request: Request, plan: Plan) -> Bool {
 pub spec fn keeps_seals(request: Request, plan: Plan) -> Bool {
   every pack, pack_type in request.packs {
     if pack_type.seal is :sealed_only { at(plan.opened, pack) == 0 }
+  }
+}
+
+// Without any one of its packs, a recipient's penalty would be higher.
+pub spec fn sends_only_useful_packs(request: Request, plan: Plan) -> Bool {
+  every who, recipient in request.recipients {
+    plan.shipments.get(who) is some(shipment)
+      and terms.has_only_useful_packs(request, recipient, shipment.packs, shipment.units)
   }
 }
 
