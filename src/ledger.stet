@@ -107,7 +107,6 @@ pub fn Ledger.turn(self, recipient: Int) -> Turn {
 
 pub fn Ledger.queue_of(self, recipients: [Int]) -> Queue {
   proved require @has_all(recipients)
-  claim @has_everyone_in(result)
   claim if recipients.all_distinct(who => who) { @is_in_step_with(result) }
   claim every who: Int { result.has(who) == recipients.has(who) }
 

@@ -4,7 +4,8 @@ import ./ledger { Ledger, lack_is_modest }
 import ./portions { Claimant, portions_of }
 import ./proving/loose_terms {
   could_stay_closed, has_opened_enough, has_sent, has_sent_none, is_best_to_open, is_lacking,
-  is_settled, is_shared_fairly, only_moves, others_stay, supply, unwanted_in, waste_of,
+  is_settled, is_shared_fairly, is_used_up_if_lacked, only_moves, others_stay, supply, unwanted_in,
+  waste_of,
 }
 import ./proving/terms
 import ./requests { Count, still_needed }
@@ -18,12 +19,7 @@ pub fn top_up(edit ledger: Ledger) {
   claim if (old ledger).has_no_spare_loose() { ledger.has_no_spare_loose() }
   claim ledger.has_only_given_since(old ledger) and ledger.has_only_filled_since(old ledger)
   claim every pack in 0..ledger.opened.size { not could_stay_closed(ledger, pack) }
-  claim every kind in 0..ledger.loose_left.size {
-    if ledger.is_lacked(kind) {
-      ledger.loose_left[kind] == 0
-        and terms.has_none_to_open(ledger.request.packs, ledger.packs_left, kind)
-    }
-  } by {
+  claim every kind in 0..ledger.loose_left.size { is_used_up_if_lacked(ledger, kind) } by {
     terms.openable_when_none(ledger.request.packs, ledger.packs_left, kind)
   }
 

@@ -9,10 +9,6 @@ pub spec fn Ledger.has_all(self, recipients: [Int]) -> Bool {
   every recipient in recipients { @has_recipient(recipient) }
 }
 
-pub spec fn Ledger.has_everyone_in(self, queue: Queue) -> Bool {
-  every turn in queue.waiting() { @has_recipient(turn.recipient) }
-}
-
 // Whether a turn gives the share of its need and the penalty that its recipient has now.
 pub spec fn Ledger.is_current(self, turn: Turn) -> Bool {
   opaque

@@ -204,10 +204,7 @@ proof fn trade_gain_falls(needs: [Need], before: [Int], after: [Int], given: [In
 pub proof fn filling_keeps_worth(needs: [Need], before: [Int], after: [Int], contents: [Int]) {
   require needs.size <= before.size and before.size == after.size
   require every count in contents { count >= 0 }
-  require every kind, need in needs {
-    before[kind] == after[kind] or before[kind] < after[kind] <= need.units - need.on_hand
-  }
-
+  require only_fills(needs, before, after)
   claim total_penalty(needs, traded(after, contents, [])) - total_penalty(needs, after)
     == total_penalty(needs, traded(before, contents, [])) - total_penalty(needs, before)
 
@@ -383,10 +380,6 @@ pub proof fn penalty_for_nothing(needs: [Need], units: [Int]) {
 }
 
 pub proof fn filling_lowers_penalty(needs: [Need], before: [Int], after: [Int]) {
-  require every kind, need in needs {
-    at(before, kind) == at(after, kind)
-      or at(before, kind) < at(after, kind) <= need.units - need.on_hand
-  }
-
+  require only_fills(needs, before, after)
   claim total_penalty(needs, after) <= total_penalty(needs, before)
 }
