@@ -132,10 +132,10 @@ fn place_whole_packs(edit ledger: Ledger) {
   loop {
     decreases (ledger.total_penalty(), ledger.packs_sent(), ledger.sealed_left())
 
-    unserved = copy ledger.packs_left
+    stock_before_serving = copy ledger.packs_left
     serving.serve(edit ledger, edit market)
     spec served = ledger
-    if exchanges.take_back_and_trade(edit ledger, edit market, unserved) {
+    if exchanges.take_back_and_trade(edit ledger, edit market, stock_before_serving) {
       proof hurting_nobody_keeps_total(served, ledger)
       continue
     }

@@ -11,9 +11,13 @@ import ./swaps { pass_on, swap_packs }
 
 // One that gives a pack back may be served another and give one back again, until the stock is
 // gone. So before the next serving, those who are worse covered may trade for the pack types that
-// were just served. `unserved` is the stock before that.
-pub fn take_back_and_trade(edit ledger: Ledger, edit market: Market, unserved: [Count]) -> Bool {
-  proved require market.is_true_of(ledger) and unserved.size == ledger.packs_left.size
+// were just served.
+pub fn take_back_and_trade(
+  edit ledger: Ledger,
+  edit market: Market,
+  stock_before_serving: [Count],
+) -> Bool {
+  proved require market.is_true_of(ledger) and stock_before_serving.size == ledger.packs_left.size
   claim market.is_true_of(ledger)
   claim result or (ledger.has_no_spares() and market.changed.is_empty())
   claim if result {
@@ -24,11 +28,15 @@ pub fn take_back_and_trade(edit ledger: Ledger, edit market: Market, unserved: [
   }
 
   var offered = copy ledger.packs_left
-  if not take_back_spares(edit ledger, edit market) { return false }
+  givers = take_back_spares(edit ledger, market)
+
+  // The givers are likely to change again at once, so listing them now would be wasted work.
+  market.relist_all_but(ledger, givers)
+  if givers.is_empty() { return false }
 
   proof hurting_nobody_keeps_total(old ledger, ledger)
-  bar = best_covered(ledger, market.changed.keys())
-  for wanted, count in unserved {
+  bar = best_covered(ledger, givers.keys())
+  for wanted, count in stock_before_serving {
     if offered[wanted] < count {
       _ = trade(edit ledger, edit market, edit offered, wanted, bar)
     }
@@ -49,38 +57,36 @@ fn best_covered(ledger: Ledger, recipients: [Int]) -> Turn? {
   best
 }
 
-// Takes back the packs that no longer lower their holder's penalty, because of what it got later.
-// Only a recipient that has changed can have one. Any that hasn't one is listed in the market
-// again, so only those who gave a pack back are left as changed.
-fn take_back_spares(edit ledger: Ledger, edit market: Market) -> Bool {
+// Takes back the packs that no longer lower their holder's penalty, because of what it got later,
+// and returns the recipients that gave one back. Only one that has changed can have such a pack.
+fn take_back_spares(edit ledger: Ledger, market: Market) -> Set<Int> {
   proved require market.is_true_of(ledger)
   claim market.is_true_of(ledger) and terms.is_at_most((old ledger).packs_left, ledger.packs_left)
-  claim result or (ledger.has_no_spares() and market.changed.is_empty())
-  claim if result {
-    ledger.has_hurt_nobody_since(old ledger) and ledger.packs_sent() < (old ledger).packs_sent()
-  } else {
-    identical(ledger, old ledger)
+  claim every who: Int {
+    if result.has(who) { ledger.has_recipient(who) }
   }
 
-  var has_changed = false
+  claim every who in 0..ledger.holdings.size { result.has(who) or ledger.has_no_spare(who) }
+  claim if result.is_empty() {
+    identical(ledger, old ledger)
+  } else {
+    ledger.has_hurt_nobody_since(old ledger) and ledger.packs_sent() < (old ledger).packs_sent()
+  }
+
+  var givers = Set<Int>()
   recipients = market.changed.keys()
   for done, recipient in recipients {
     invariant market.is_true_of(ledger)
-    invariant every who in recipients[done..] { market.changed.has(who) }
-    invariant has_changed or every who: Int {
-      if market.changed.has(who) { recipients[done..].has(who) }
-    }
+    invariant every who in recipients[..done] { givers.has(who) or ledger.has_no_spare(who) }
 
     spec before = ledger
     if take_back_from(edit ledger, recipient) {
       proof stays_true(market, before, ledger)
-      has_changed = true
-    } else {
-      market.relist(ledger, recipient)
+      givers.add(recipient)
     }
   }
 
-  has_changed
+  givers
 }
 
 fn take_back_from(edit ledger: Ledger, recipient: Int) -> Bool {
@@ -108,8 +114,7 @@ fn take_back_from(edit ledger: Ledger, recipient: Int) -> Bool {
         )
     }
 
-    while ledger.holdings[recipient].packs[pack] > 0
-        and is_harmless(ledger.gain_without(recipient, pack)) {
+    while ledger.holdings[recipient].packs[pack] > 0 and ledger.gain_without(recipient, pack) >= 0 {
       decreases ledger.packs_sent()
 
       ledger.take_back(recipient, pack)
@@ -151,5 +156,3 @@ pub fn exchange(edit ledger: Ledger, edit market: Market) -> Bool {
 
   has_changed
 }
-
-fn is_harmless(gain: i128?) -> Bool { gain is some(fall) and fall >= 0 }

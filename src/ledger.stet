@@ -128,27 +128,29 @@ pub fn Ledger.gain_from(self, recipient: Int, pack: Int) -> i128? {
 }
 
 // How far a recipient's penalty would fall without one of its packs.
-pub fn Ledger.gain_without(self, recipient: Int, pack: Int) -> i128? {
+pub fn Ledger.gain_without(self, recipient: Int, pack: Int) -> i128 {
   proved require @holds(recipient, pack)
   claim never panics
-  claim result is some(fall) and fall == @fall(recipient, pack, none)
-  claim result is some(fall)
-    and (fall < 0) == terms.is_useful(
-      @request.recipients[recipient].needs,
-      @holdings[recipient].units,
-      @request.packs[pack].contents,
-    )
+  claim result == @fall(recipient, pack, none)
+  claim (result < 0) == terms.is_useful(
+    @request.recipients[recipient].needs,
+    @holdings[recipient].units,
+    @request.packs[pack].contents,
+  )
 
   proof can_be_scored(self, recipient)
   proof has_units_of(self, recipient, pack)
   contents = @request.packs[pack].contents
   who = @request.recipients[recipient]
   units = @holdings[recipient].units
+
+  // Losing a pack adds no surplus, so the limit never forbids it.
   proof terms.surplus_at_most(who.needs, traded(units, contents, @no_units), units)
-  scoring.gain(who, @rooms[recipient], units, contents, @no_units)
+  scoring.gain(who, @rooms[recipient], units, contents, @no_units) else never
 }
 
-// The same for taking one pack in place of another. It's none if the recipient hasn't that other.
+// The same for taking one pack in place of another. It's none if the recipient hasn't that other,
+// or its surplus limit forbids the trade.
 pub fn Ledger.gain_from_trade(self, recipient: Int, given: Int, taken: Int) -> i128? {
   proved require @has_recipient(recipient) and @has_pack(given) and @has_pack(taken)
   claim never panics

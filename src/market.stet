@@ -117,8 +117,26 @@ pub fn Market.catch_up(edit self, ledger: Ledger, offer: Offer) {
   }
 }
 
-// Brings all of a recipient's offers up to date.
-pub fn Market.relist(edit self, ledger: Ledger, recipient: Int) {
+// Lists all the offers of those that have changed, so that they no longer count as changed. Any
+// that are `skipped` stay as they are.
+pub fn Market.relist_all_but(edit self, ledger: Ledger, skipped: Set<Int>) {
+  proved require @is_true_of(ledger)
+  proved require every who in 0..ledger.holdings.size {
+    skipped.has(who) or ledger.has_no_spare(who)
+  }
+
+  claim never panics
+  claim @is_true_of(ledger)
+  claim every who: Int {
+    @changed.has(who) == (skipped.has(who) and (old @changed).has(who))
+  }
+
+  for recipient in @changed.keys() {
+    if not skipped.has(recipient) { @relist(ledger, recipient) }
+  }
+}
+
+fn Market.relist(edit self, ledger: Ledger, recipient: Int) {
   proved require @is_true_of(ledger) and ledger.has_no_spare(recipient)
   claim never panics
   claim @is_true_of(ledger)

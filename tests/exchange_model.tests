@@ -12,11 +12,11 @@ pub fn placed(request: Request) -> List<List<Int>> {
   nothing = List.filled(request.packs.size, 0)
   var placing = Placing { request, sent: List.filled(request.recipients.size, nothing) }
   loop {
-    unserved = placing.stock()
+    stock_before_serving = placing.stock()
     serve(request, edit placing.sent)
     served = placing.sent
     placing.give_back_spares()
-    if placing.sent != served { placing.trade_behind_givers(unserved, served) }
+    if placing.sent != served { placing.trade_behind_givers(stock_before_serving, served) }
     if placing.sent == served { placing.exchange() }
     if placing.sent == served { placing.save_openable_packs() }
     if placing.sent == served { return served }
@@ -77,12 +77,12 @@ fn Placing.give_back_spares(edit self) {
   }
 }
 
-// `unserved` is the stock before this round's serving, and `served` everyone's packs after it.
-fn Placing.trade_behind_givers(edit self, unserved: [Int], served: [List<Int>]) {
+// `served` is everyone's packs after this round's serving.
+fn Placing.trade_behind_givers(edit self, stock_before_serving: [Int], served: [List<Int>]) {
   givers = @everyone().filter(who => @sent[who] != served[who])
   best_giver = givers.map(who => @rank(who)).max_by(rank => rank)
   var offered = stock_of(@request, served)
-  for wanted, count in unserved {
+  for wanted, count in stock_before_serving {
     if offered[wanted] < count { @trade(edit offered, wanted, best_giver) }
   }
 }
