@@ -1,15 +1,21 @@
 // Lists who would want or accept each move. A large recipient can take thousands of rounds to
 // settle, so the lines are kept from round to round, and only those who've changed are scored
 // again.
+//
+// A recipient that has changed may be missing from a line. There are two ways to allow for that:
+// - For one or two offers, as in a swap, a passing on or a stand-in, `catch_up` those lines, and
+//   `list` each party again after its move. Only this finds a holder that accepts without gaining.
+// - For an offer of every pack type, as in serving or trading with the stock, use a Waitlist. It
+//   keeps the changed in one queue, so that they don't have to join every line after every pack.
 
 part proving/market_terms
 
-import ./ledger { Ledger, stays_ahead }
+import ./ledger { Ledger }
 import ./lines {
   Bid, Line, Offer, Trade, bid_of, gains_by, is_offer, is_true, keeps_place, leads, makes,
   would_gain,
 }
-import ./scoring { Turn, goes_before }
+import ./scoring { Turn }
 
 // `changed` is the recipients whose packs have moved since all their offers were listed.
 // `changed_holders` has those of them that may hold each pack type.
@@ -215,28 +221,7 @@ pub fn Market.first_besides(edit self, ledger: Ledger, offer: Offer, recipient: 
   second
 }
 
-// The worst covered of those that haven't changed, and that would gain by one of some offers.
-pub fn Market.first_hopeful(edit self, ledger: Ledger, offers: [Offer]) -> Turn? {
-  proved require @is_true_of(ledger) and every offer in offers { is_offer(ledger, offer) }
-  claim never panics
-  claim @is_true_of(ledger) and identical(@changed, old @changed)
-  claim is_first_hopeful(result, ledger, @changed, offers)
-
-  var hopeful: Turn? = none
-  for offer in offers {
-    turn = @first_unchanged(ledger, offer) else continue
-    if hopeful is some(first) {
-      proof stays_ahead(ledger, first, turn)
-      proof stays_ahead(ledger, turn, first)
-    }
-
-    if hopeful is not some(first) or goes_before(turn, first) { hopeful = turn }
-  }
-
-  hopeful
-}
-
-// The same for one offer.
+// The worst covered of those that haven't changed, and that would gain by an offer.
 pub fn Market.first_unchanged(edit self, ledger: Ledger, offer: Offer) -> Turn? {
   proved require @is_true_of(ledger) and is_offer(ledger, offer)
   claim never panics

@@ -31,6 +31,12 @@ pub fn Queue.new(take turns: List<Turn>) -> Queue {
 
 pub fn Queue.is_empty(self) -> Bool { @turns.is_empty() }
 
+pub fn Queue.unordered(self) -> [Turn] {
+  claim is_permutation(result, @waiting())
+
+  @turns.unordered()
+}
+
 pub fn Queue.push(edit self, turn: Turn) {
   claim is_permutation(@waiting(), (old self).waiting() + [turn])
   claim every who: Int { @has(who) == (who == turn.recipient or (old self).has(who)) }

@@ -1,13 +1,10 @@
 // Sends whole packs, one at a time, to whichever recipient is worst covered.
 
-import ./ledger {
-  Ledger, first_is_worst_covered, giving_makes_no_need, helping_improves, only_changes,
-  stays_in_step,
-}
+import ./ledger { Ledger, giving_makes_no_need, helping_improves, only_changes }
 import ./lines { Offer }
 import ./market { Market, stays_true }
 import ./proving/terms
-import ./scoring { Turn }
+import ./waitlist { Waitlist, others_keep_their_places }
 
 // A pack type that would help a recipient. `gain` is how much it would when it was last scored.
 data Candidate { pack: Int, gain: i128, units: Int, may_open: Bool }
@@ -25,82 +22,35 @@ pub fn serve(edit ledger: Ledger, edit market: Market) {
   claim ledger.has_no_helpful_pack() and market.is_true_of(ledger)
   claim identical(ledger, old ledger) or ledger.has_improved_since(old ledger)
 
-  // Those who haven't changed wait in the market's lines, and only the first of them is looked at.
-  var queue = ledger.queue_of(market.changed.keys())
-  var hopeful = first_hopeful(ledger, edit market)
+  var waitlist = Waitlist(ledger, edit market, offers_in_stock(ledger), market.changed.keys())
   var candidates = Map<Int, Heap<Candidate>>()
-  while queue.pop_or(hopeful) is some(turn) {
-    decreases (ledger.total_penalty(), queue.waiting().size)
-    invariant ledger.is_in_step_with(queue) and market.is_true_of(ledger)
+  while waitlist.pop(ledger, market) is some(turn) {
+    decreases (ledger.total_penalty(), waitlist.queue_size())
+    invariant market.is_true_of(ledger) and waitlist.is_true_of(ledger, market.changed)
+    invariant are_offers_in_stock(waitlist.offers, ledger)
     invariant every who, each in candidates {
       ledger.has_recipient(who) and are_candidates(each, ledger, who)
-    }
-
-    invariant is_hopeful(hopeful, ledger, market.changed)
-    invariant every who: Int {
-      if queue.has(who) {
-        market.changed.has(who)
-      } else {
-        not market.changed.has(who) or not ledger.can_be_helped(who)
-      }
     }
 
     recipient = turn.recipient
     edit listed = candidates.get_or_insert_by(recipient, () => candidates_for(ledger, recipient))
     pack = most_useful(ledger, recipient, edit listed) else continue
-    proof first_is_worst_covered(ledger, turn, queue, hopeful)
     spec (before, changed) = (ledger, market.changed)
     serve_one(edit ledger, edit market, recipient, pack)
-    proof giving_makes_no_need(before, ledger)
     prove every who, each in candidates { are_candidates(each, ledger, who) } by {
       still_candidates(each, before, ledger, who)
     }
 
-    proof stays_in_step(queue, before, ledger, recipient)
-    queue.push(ledger.turn(recipient))
-    if hopeful == turn or ledger.packs_left[pack] == 0 {
-      hopeful = first_hopeful(ledger, edit market)
-    } else {
-      proof still_hopeful(hopeful, before, ledger, changed, market.changed, recipient)
-    }
+    proof others_keep_their_places(waitlist, recipient, before, ledger, changed, market.changed)
+    waitlist.rejoin(ledger, edit market, recipient)
+    if ledger.packs_left[pack] == 0 { waitlist.withdraw(ledger, edit market, :take_one(pack)) }
   }
 }
 
-// Whether a turn is that of the worst covered who hasn't changed and that a pack in stock could
-// help, or there's no such recipient.
-spec fn is_hopeful(hopeful: Turn?, ledger: Ledger, changed: Set<Int>) -> Bool {
-  (hopeful is not some(turn)
-      or (ledger.is_current(turn)
-        and not changed.has(turn.recipient)
-        and ledger.can_be_helped(turn.recipient)))
-    and every who: Int {
-      if not changed.has(who) and ledger.can_be_helped(who) {
-        hopeful is some(first) and ledger.is_ahead(first, who)
-      }
-    }
-}
-
-proof fn still_hopeful(
-  hopeful: Turn?,
-  earlier: Ledger,
-  later: Ledger,
-  was_changed: Set<Int>,
-  changed: Set<Int>,
-  served: Int,
-) {
-  require is_hopeful(hopeful, earlier, was_changed) and was_changed.has(served)
-  require every who: Int { changed.has(who) == was_changed.has(who) }
-  require identical(later.request, earlier.request)
-    and only_changes(earlier.holdings, later.holdings, served)
-  require every pack, count in later.packs_left { (count > 0) == (earlier.packs_left[pack] > 0) }
-  claim is_hopeful(hopeful, later, changed)
-}
-
-fn first_hopeful(ledger: Ledger, edit market: Market) -> Turn? {
-  proved require market.is_true_of(ledger)
+// The offer of one more pack, for each type that's in stock.
+fn offers_in_stock(ledger: Ledger) -> List<Offer> {
   claim never panics
-  claim market.is_true_of(ledger) and identical(market.changed, old market.changed)
-  claim is_hopeful(result, ledger, market.changed)
+  claim are_offers_in_stock(result, ledger)
 
   var offers = List<Offer>()
   for pack, count in ledger.packs_left {
@@ -113,7 +63,13 @@ fn first_hopeful(ledger: Ledger, edit market: Market) -> Turn? {
     if count > 0 { offers.push(:take_one(pack)) }
   }
 
-  market.first_hopeful(ledger, offers)
+  offers
+}
+
+spec fn are_offers_in_stock(offers: [Offer], ledger: Ledger) -> Bool {
+  (every offer in offers {
+    offer is :take_one(pack) and terms.at(ledger.packs_left, pack) > 0
+  }) and every pack, count in ledger.packs_left { count == 0 or offers.has(:take_one(pack)) }
 }
 
 // The spec's rule for serving is proved here, of every pack that's sent.

@@ -1,14 +1,12 @@
 // Trades with the stock. Each pack goes to the worst covered of all who'd gain by trading for it.
 
-import ./ledger {
-  Ledger, first_is_worst_covered, helping_improves, is_progress, only_changes, stays_in_step,
-}
+import ./ledger { Ledger, helping_improves, is_progress, only_changes }
 import ./lines { Offer, Trade, gains_by, is_offer, would_gain }
-import ./market { Market, gains_by_any, is_first_hopeful, stays_true }
+import ./market { Market, gains_by_any, stays_true }
 import ./proving/terms
-import ./queue { Queue }
 import ./requests { Count }
 import ./scoring { Turn, goes_before }
+import ./waitlist { Waitlist, others_keep_their_places }
 
 // Each trader gives up a pack for one from the stock that suits it better. They all wait in one
 // queue, whichever pack they'd give up. If there's a `bar`, only those who go before it may trade.
@@ -28,8 +26,8 @@ pub fn trade(
   if offered[wanted] == 0 { return false }
 
   offers = trades_for(ledger, wanted)
-  var traders = market.changed_gainers(ledger, offers)
-  var queue = ledger.queue_of(traders.keys()), hopeful = market.first_hopeful(ledger, offers)
+  gainers = market.changed_gainers(ledger, offers)
+  var waitlist = Waitlist(ledger, edit market, offers, gainers.keys())
   var has_changed = false
 
   // Each pack type is given up for as long as anyone would gain by that. Going back to an earlier
@@ -38,87 +36,36 @@ pub fn trade(
     invariant is_progress(old ledger, ledger, has_changed) and market.is_true_of(ledger)
     invariant has_changed or identical(market.changed, old market.changed)
     invariant terms.is_at_most(offered, ledger.packs_left) and offered[wanted] > 0
-    invariant are_waiting(ledger, market.changed, offers, queue, hopeful)
-    invariant every who: Int {
-      if traders.has(who) { market.changed.has(who) }
-    }
+    invariant waitlist.is_true_of(ledger, market.changed) and identical(waitlist.offers, offers)
 
-    if queue.is_empty() and hopeful is none { break }
+    if waitlist.is_empty() { break }
 
-    var keen = traders.filter(each => gains_by(ledger, each, offer))
+    var keen = waitlist.queued_gainers(ledger, offer)
     while not keen.is_empty() or market.first_unchanged(ledger, offer) is not none {
-      decreases (ledger.total_penalty(), queue.waiting().size)
+      decreases (ledger.total_penalty(), waitlist.queue_size())
       invariant is_progress(old ledger, ledger, has_changed) and market.is_true_of(ledger)
       invariant has_changed or identical(market.changed, old market.changed)
       invariant terms.is_at_most(offered, ledger.packs_left) and offered[wanted] > 0
-      invariant are_waiting(ledger, market.changed, offers, queue, hopeful)
-      invariant every who: Int {
-        if traders.has(who) { market.changed.has(who) }
-      }
+      invariant waitlist.is_true_of(ledger, market.changed) and identical(waitlist.offers, offers)
 
-      turn = queue.pop_or(hopeful) else break
+      turn = waitlist.pop(ledger, market) else break
       if bar is some(last) and not goes_before(turn, last) { return has_changed }
 
       trader = turn.recipient
       given = pack_to_give(ledger, trader, offers, usual) else continue
-      proof first_is_worst_covered(ledger, turn, queue, hopeful)
-      spec before = ledger
+      spec (before, changed) = (ledger, market.changed)
       offered[wanted] -= 1
       trade_one(edit ledger, edit market, trader, given, wanted)
       has_changed = true
       if offered[wanted] == 0 { return true }
 
-      proof stays_in_step(queue, before, ledger, trader)
-      proof others_gain_alike(before, ledger, trader, offers)
-      queue.push(ledger.turn(trader))
-      if hopeful == turn { hopeful = market.first_hopeful(ledger, offers) }
-      prove is_first_hopeful(hopeful, ledger, market.changed, offers)
-      prove are_waiting(ledger, market.changed, offers, queue, hopeful)
-
-      traders.add(trader)
+      proof others_keep_their_places(waitlist, trader, before, ledger, changed, market.changed)
+      waitlist.rejoin(ledger, edit market, trader)
       if gains_by(ledger, trader, offer) { keen.add(trader) } else { keen.swap_remove(trader) }
     }
   }
 
   has_changed
-}
-
-// Whether each recipient that would gain by one of some offers is in the queue if it has changed,
-// and otherwise no further on than the hopeful.
-spec fn are_waiting(
-  ledger: Ledger,
-  changed: Set<Int>,
-  offers: [Offer],
-  queue: Queue,
-  hopeful: Turn?,
-) -> Bool {
-  ledger.is_in_step_with(queue)
-    and is_first_hopeful(hopeful, ledger, changed, offers)
-    and every who: Int {
-      if queue.has(who) {
-        changed.has(who)
-      } else {
-        not changed.has(who) or not gains_by_any(ledger, who, offers)
-      }
-    }
-}
-
-proof fn others_gain_alike(earlier: Ledger, later: Ledger, trader: Int, offers: [Offer]) {
-  require identical(later.request, earlier.request)
-    and only_changes(earlier.holdings, later.holdings, trader)
-  claim every who: Int {
-    who == trader or gains_by_any(later, who, offers) == gains_by_any(earlier, who, offers)
-  }
-
-  claim every turn: Turn {
-    turn.recipient == trader or later.is_current(turn) == earlier.is_current(turn)
-  }
-
-  claim every turn: Turn {
-    every who: Int {
-      who == trader or later.is_ahead(turn, who) == earlier.is_ahead(turn, who)
-    }
-  }
 }
 
 // The offer to trade each pack type for one that's wanted.

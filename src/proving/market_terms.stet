@@ -68,25 +68,6 @@ pub spec fn gains_by_any(ledger: Ledger, recipient: Int, offers: [Offer]) -> Boo
   any offer in offers { would_gain(ledger, recipient, offer) }
 }
 
-// Whether a turn is that of the worst covered who hasn't changed and would gain by one of some
-// offers, or there's no such recipient.
-pub spec fn is_first_hopeful(
-  hopeful: Turn?,
-  ledger: Ledger,
-  changed: Set<Int>,
-  offers: [Offer],
-) -> Bool {
-  (hopeful is not some(turn)
-      or (ledger.is_current(turn)
-        and not changed.has(turn.recipient)
-        and gains_by_any(ledger, turn.recipient, offers)))
-    and every who: Int {
-      if not changed.has(who) and gains_by_any(ledger, who, offers) {
-        hopeful is some(first) and ledger.is_ahead(first, who)
-      }
-    }
-}
-
 spec fn comes_before(offer: Offer, given: Int, taken: Int) -> Bool {
   match offer {
     :take_one(pack) => pack < given
