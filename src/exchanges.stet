@@ -35,23 +35,23 @@ pub fn take_back_and_trade(
   if givers.is_empty() { return false }
 
   proof hurting_nobody_keeps_total(old ledger, ledger)
-  bar = best_covered(ledger, givers.keys())
+  best_giver = best_covered(ledger, givers.keys())
   for wanted, count in stock_before_serving {
     if offered[wanted] < count {
-      _ = trade(edit ledger, edit market, edit offered, wanted, bar)
+      _ = trade(edit ledger, edit market, edit offered, wanted, :ahead_of(best_giver))
     }
   }
 
   true
 }
 
-fn best_covered(ledger: Ledger, recipients: [Int]) -> Turn? {
-  proved require ledger.has_all(recipients)
+fn best_covered(ledger: Ledger, recipients: [Int]) -> Turn {
+  proved require recipients.size > 0 and ledger.has_all(recipients)
 
-  var best: Turn? = none
-  for recipient in recipients {
+  var best = ledger.turn(recipients[0])
+  for recipient in recipients[1..] {
     turn = ledger.turn(recipient)
-    if best is not some(last) or goes_before(last, turn) { best = turn }
+    if goes_before(best, turn) { best = turn }
   }
 
   best
@@ -139,7 +139,7 @@ pub fn exchange(edit ledger: Ledger, edit market: Market) -> Bool {
   for wanted in 0..ledger.packs_left.size {
     invariant is_progress(old ledger, ledger, has_changed)
 
-    if trade(edit ledger, edit market, edit offered, wanted, none) { has_changed = true }
+    if trade(edit ledger, edit market, edit offered, wanted, :anyone) { has_changed = true }
     if ledger.packs_left[wanted] > 0 { continue }
 
     // Each exchange below keeps this line up to date, as well as its own.

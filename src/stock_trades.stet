@@ -8,14 +8,24 @@ import ./requests { Count }
 import ./scoring { Turn, goes_before }
 import ./waitlist { Waitlist, others_keep_their_places }
 
+// Who may trade: anyone, or only those whose turn goes before a given one.
+pub type Traders = anyone | ahead_of(Turn)
+
+fn Traders.include(self, turn: Turn) -> Bool {
+  match self {
+    :anyone => true
+    :ahead_of(last) => goes_before(turn, last)
+  }
+}
+
 // Each trader gives up a pack for one from the stock that suits it better. They all wait in one
-// queue, whichever pack they'd give up. If there's a `bar`, only those who go before it may trade.
+// list, whichever pack they'd give up.
 pub fn trade(
   edit ledger: Ledger,
   edit market: Market,
   edit offered: List<Count>,
   wanted: Int,
-  bar: Turn?,
+  traders: Traders,
 ) -> Bool {
   proved require ledger.has_pack(wanted) and market.is_true_of(ledger)
   proved require terms.is_at_most(offered, ledger.packs_left)
@@ -28,57 +38,82 @@ pub fn trade(
   offers = trades_for(ledger, wanted)
   gainers = market.changed_gainers(ledger, offers)
   var waitlist = Waitlist(ledger, edit market, offers, gainers.keys())
+  var sweep = Sweep(ledger, waitlist, 0)
   var has_changed = false
-
-  // Each pack type is given up for as long as anyone would gain by that. Going back to an earlier
-  // one would spend the room that a trade has made, before serving could use it.
-  for usual, offer in offers {
+  while offered[wanted] > 0 and sweep.find_pack(ledger, edit market, waitlist) is some(preferred) {
+    decreases (ledger.total_penalty(), waitlist.queue_size())
     invariant is_progress(old ledger, ledger, has_changed) and market.is_true_of(ledger)
     invariant has_changed or identical(market.changed, old market.changed)
-    invariant terms.is_at_most(offered, ledger.packs_left) and offered[wanted] > 0
-    invariant waitlist.is_true_of(ledger, market.changed) and identical(waitlist.offers, offers)
+    invariant terms.is_at_most(offered, ledger.packs_left) and ledger.has_pack(sweep.pack)
+    invariant waitlist.is_true_of(ledger, market.changed)
+    invariant are_trades_for(waitlist.offers, ledger, wanted)
 
-    if waitlist.is_empty() { break }
+    turn = waitlist.pop(ledger, market) else break
+    if not traders.include(turn) { break }
 
-    var keen = waitlist.queued_gainers(ledger, offer)
-    while not keen.is_empty() or market.first_unchanged(ledger, offer) is not none {
-      decreases (ledger.total_penalty(), waitlist.queue_size())
-      invariant is_progress(old ledger, ledger, has_changed) and market.is_true_of(ledger)
-      invariant has_changed or identical(market.changed, old market.changed)
-      invariant terms.is_at_most(offered, ledger.packs_left) and offered[wanted] > 0
-      invariant waitlist.is_true_of(ledger, market.changed) and identical(waitlist.offers, offers)
-
-      turn = waitlist.pop(ledger, market) else break
-      if bar is some(last) and not goes_before(turn, last) { return has_changed }
-
-      trader = turn.recipient
-      given = pack_to_give(ledger, trader, offers, usual) else continue
-      spec (before, changed) = (ledger, market.changed)
-      offered[wanted] -= 1
-      trade_one(edit ledger, edit market, trader, given, wanted)
-      has_changed = true
-      if offered[wanted] == 0 { return true }
-
-      proof others_keep_their_places(waitlist, trader, before, ledger, changed, market.changed)
-      waitlist.rejoin(ledger, edit market, trader)
-      if gains_by(ledger, trader, offer) { keen.add(trader) } else { keen.swap_remove(trader) }
-    }
+    trader = turn.recipient
+    given = pack_to_give(ledger, trader, waitlist.offers, preferred) else continue
+    spec (before, changed) = (ledger, market.changed)
+    offered[wanted] -= 1
+    trade_one(edit ledger, edit market, trader, given, wanted)
+    proof others_keep_their_places(waitlist, trader, before, ledger, changed, market.changed)
+    waitlist.rejoin(ledger, edit market, trader)
+    sweep.note(trader, is_keen: gains_by(ledger, trader, waitlist.offers[preferred]))
+    has_changed = true
   }
 
   has_changed
 }
 
+// One pass through the pack types to give up, which stays at each `pack` for as long as anyone
+// would gain by trading it. Going back to an earlier one would spend the room that a trade has
+// made, before serving could use it. `keen` is those in the waitlist's queue that would gain by
+// this one.
+type Sweep { pack: Int, keen: Set<Int> }
+
+fn Sweep.new(ledger: Ledger, waitlist: Waitlist, pack: Int) -> Sweep {
+  Sweep { pack, keen: waitlist.queued_gainers(ledger, waitlist.offers[pack]) }
+}
+
+// Moves past the pack types that nobody would gain by trading. Returns none if that's all the rest.
+fn Sweep.find_pack(edit self, ledger: Ledger, edit market: Market, waitlist: Waitlist) -> Int? {
+  proved require market.is_true_of(ledger) and waitlist.is_in_step_with(ledger)
+  proved require 0 <= @pack < waitlist.offers.size
+  claim market.is_true_of(ledger) and identical(market.changed, old market.changed)
+  claim 0 <= @pack < waitlist.offers.size and (result is none or result == @pack)
+
+  if waitlist.is_empty() { return none }
+
+  while @keen.is_empty() and market.first_unchanged(ledger, waitlist.offers[@pack]) is none {
+    decreases waitlist.offers.size - @pack
+
+    if @pack + 1 == waitlist.offers.size { return none }
+    self = Sweep(ledger, waitlist, @pack + 1)
+  }
+
+  @pack
+}
+
+fn Sweep.note(edit self, trader: Int, is_keen: Bool) {
+  if is_keen { @keen.add(trader) } else { @keen.swap_remove(trader) }
+}
+
 // The offer to trade each pack type for one that's wanted.
 fn trades_for(ledger: Ledger, wanted: Int) -> List<Offer> {
-  claim result.size == ledger.packs_left.size
-  claim every given, offer in result { offer == :trade(Trade { given, taken: wanted }) }
+  claim are_trades_for(result, ledger, wanted)
 
   List.filled_by(ledger.packs_left.size, given => Offer.trade(Trade { given, taken: wanted }))
 }
 
-// The usual pack type if a recipient would gain by trading that, and otherwise the first listed.
-fn pack_to_give(ledger: Ledger, recipient: Int, trades: [Offer], usual: Int) -> Int? {
-  proved require ledger.has_recipient(recipient) and 0 <= usual < trades.size
+spec fn are_trades_for(offers: [Offer], ledger: Ledger, wanted: Int) -> Bool {
+  offers.size == ledger.packs_left.size
+    and every given, offer in offers { offer == :trade(Trade { given, taken: wanted }) }
+}
+
+// The preferred pack type if a recipient would gain by trading that, and otherwise the first
+// listed.
+fn pack_to_give(ledger: Ledger, recipient: Int, trades: [Offer], preferred: Int) -> Int? {
+  proved require ledger.has_recipient(recipient) and 0 <= preferred < trades.size
   proved require every offer in trades { is_offer(ledger, offer) }
   claim if result is some(given) {
     0 <= given < trades.size and would_gain(ledger, recipient, trades[given])
@@ -86,7 +121,7 @@ fn pack_to_give(ledger: Ledger, recipient: Int, trades: [Offer], usual: Int) -> 
     not gains_by_any(ledger, recipient, trades)
   }
 
-  if gains_by(ledger, recipient, trades[usual]) { return usual }
+  if gains_by(ledger, recipient, trades[preferred]) { return preferred }
   trades.find_where(offer => gains_by(ledger, recipient, offer))
 }
 
