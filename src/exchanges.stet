@@ -28,14 +28,14 @@ pub fn take_back_and_trade(
   }
 
   var offered = copy ledger.packs_left
-  givers = take_back_spares(edit ledger, market)
+  (givers, keepers) = take_back_spares(edit ledger, market)
 
   // The givers are likely to change again at once, so listing them now would be wasted work.
-  market.relist_all_but(ledger, givers)
+  market.relist(ledger, keepers)
   if givers.is_empty() { return false }
 
   proof hurting_nobody_keeps_total(old ledger, ledger)
-  best_giver = best_covered(ledger, givers.keys())
+  best_giver = best_covered(ledger, givers)
   for wanted, count in stock_before_serving {
     if offered[wanted] < count {
       _ = trade(edit ledger, edit market, edit offered, wanted, :ahead_of(best_giver))
@@ -57,36 +57,38 @@ fn best_covered(ledger: Ledger, recipients: [Int]) -> Turn {
   best
 }
 
-// Takes back the packs that no longer lower their holder's penalty, because of what it got later,
-// and returns the recipients that gave one back. Only one that has changed can have such a pack.
-fn take_back_spares(edit ledger: Ledger, market: Market) -> Set<Int> {
+// Takes back the packs that no longer lower their holder's penalty, because of what it got later.
+// Only a recipient that has changed can have one. Of those, it returns the ones that gave a pack
+// back, and the ones that kept all theirs.
+fn take_back_spares(edit ledger: Ledger, market: Market) -> (List<Int>, List<Int>) {
   proved require market.is_true_of(ledger)
   claim market.is_true_of(ledger) and terms.is_at_most((old ledger).packs_left, ledger.packs_left)
-  claim every who: Int {
-    if result.has(who) { ledger.has_recipient(who) }
-  }
-
-  claim every who in 0..ledger.holdings.size { result.has(who) or ledger.has_no_spare(who) }
-  claim if result.is_empty() {
+  claim ledger.has_all(result.0) and every who in result.1 { ledger.has_no_spare(who) }
+  claim if result.0.is_empty() {
     identical(ledger, old ledger)
+      and every who: Int { market.changed.has(who) == result.1.has(who) }
   } else {
     ledger.has_hurt_nobody_since(old ledger) and ledger.packs_sent() < (old ledger).packs_sent()
   }
 
-  var givers = Set<Int>()
-  recipients = market.changed.keys()
-  for done, recipient in recipients {
-    invariant market.is_true_of(ledger)
-    invariant every who in recipients[..done] { givers.has(who) or ledger.has_no_spare(who) }
+  var givers = List<Int>(), keepers = List<Int>()
+  for recipient in market.changed {
+    invariant market.is_true_of(ledger) and ledger.has_all(givers)
+    invariant every who in keepers { ledger.has_no_spare(who) and not _rest.has(who) }
+    invariant not givers.is_empty() or every who: Int {
+      keepers.has(who) == (market.changed.has(who) and not _rest.has(who))
+    }
 
     spec before = ledger
     if take_back_from(edit ledger, recipient) {
       proof stays_true(market, before, ledger)
-      givers.add(recipient)
+      givers.push(recipient)
+    } else {
+      keepers.push(recipient)
     }
   }
 
-  givers
+  (givers, keepers)
 }
 
 fn take_back_from(edit ledger: Ledger, recipient: Int) -> Bool {

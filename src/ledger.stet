@@ -96,7 +96,8 @@ pub fn Ledger.new(request: Request) -> Ledger {
 
 pub fn Ledger.recipients(self) -> List<Int> { List.filled_by(@holdings.size, each => each) }
 
-pub fn Ledger.turn(self, recipient: Int) -> Turn {
+// It's inline because a turn is made for every pack that's sent.
+pub inline fn Ledger.turn(self, recipient: Int) -> Turn {
   proved require @has_recipient(recipient)
   claim never panics
   claim result.recipient == recipient and @is_current(result)

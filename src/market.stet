@@ -65,8 +65,8 @@ pub fn Market.note_change(edit self, ledger: Ledger, recipient: Int, taken: Int)
     }
   }
 
-  is_first_change = @changed.add(recipient)
-  @changed_holders[taken].add(recipient)
+  // One that's already a changed holder of this pack type is already among the changed.
+  is_first_change = @changed_holders[taken].add(recipient) and @changed.add(recipient)
   if is_first_change {
     add_holder(edit @changed_holders, recipient, ledger.holdings[recipient].packs)
   }
@@ -123,26 +123,19 @@ pub fn Market.catch_up(edit self, ledger: Ledger, offer: Offer) {
   }
 }
 
-// Lists all the offers of those that have changed, so that they no longer count as changed. Any
-// that are `skipped` stay as they are.
-pub fn Market.relist_all_but(edit self, ledger: Ledger, skipped: Set<Int>) {
-  proved require @is_true_of(ledger)
-  proved require every who in 0..ledger.holdings.size {
-    skipped.has(who) or ledger.has_no_spare(who)
-  }
-
+// Brings all of some recipients' offers up to date, so that they no longer count as changed.
+pub fn Market.relist(edit self, ledger: Ledger, recipients: [Int]) {
+  proved require @is_true_of(ledger) and every who in recipients { ledger.has_no_spare(who) }
   claim never panics
   claim @is_true_of(ledger)
   claim every who: Int {
-    @changed.has(who) == (skipped.has(who) and (old @changed).has(who))
+    @changed.has(who) == ((old @changed).has(who) and not recipients.has(who))
   }
 
-  for recipient in @changed.keys() {
-    if not skipped.has(recipient) { @relist(ledger, recipient) }
-  }
+  for recipient in recipients { @relist_one(ledger, recipient) }
 }
 
-fn Market.relist(edit self, ledger: Ledger, recipient: Int) {
+fn Market.relist_one(edit self, ledger: Ledger, recipient: Int) {
   proved require @is_true_of(ledger) and ledger.has_no_spare(recipient)
   claim never panics
   claim @is_true_of(ledger)

@@ -38,6 +38,8 @@ pub fn trade(
   offers = trades_for(ledger, wanted)
   gainers = market.changed_gainers(ledger, offers)
   var waitlist = Waitlist(ledger, edit market, offers, gainers.keys())
+  if waitlist.is_empty() { return false }
+
   var sweep = Sweep(ledger, waitlist, 0)
   var has_changed = false
   while offered[wanted] > 0 and sweep.find_pack(ledger, edit market, waitlist) is some(preferred) {
@@ -81,8 +83,6 @@ fn Sweep.find_pack(edit self, ledger: Ledger, edit market: Market, waitlist: Wai
   proved require 0 <= @pack < waitlist.offers.size
   claim market.is_true_of(ledger) and identical(market.changed, old market.changed)
   claim 0 <= @pack < waitlist.offers.size and (result is none or result == @pack)
-
-  if waitlist.is_empty() { return none }
 
   while @keen.is_empty() and market.first_unchanged(ledger, waitlist.offers[@pack]) is none {
     decreases waitlist.offers.size - @pack

@@ -70,8 +70,9 @@ pub fn Waitlist.pop(edit self, ledger: Ledger, market: Market) -> Turn? {
   turn
 }
 
-// Puts a recipient back after its turn, in its new place.
-pub fn Waitlist.rejoin(edit self, ledger: Ledger, edit market: Market, recipient: Int) {
+// Puts a recipient back after its turn, in its new place. It's inline because it runs for every
+// pack.
+pub inline fn Waitlist.rejoin(edit self, ledger: Ledger, edit market: Market, recipient: Int) {
   proved require market.is_true_of(ledger) and market.changed.has(recipient)
   proved require @is_true_without(recipient, ledger, market.changed)
   claim market.is_true_of(ledger) and identical(market.changed, old market.changed)

@@ -49,7 +49,7 @@ fn ledger_with(request: Request, held: [List<Int>]) -> Ledger {
 
 fn market_of(ledger: Ledger) -> Market {
   var market = Market(ledger)
-  market.relist_all_but(ledger, Set())
+  market.relist(ledger, ledger.recipients())
   market
 }
 
