@@ -74,6 +74,8 @@ pub fn trade(
 type Sweep { pack: Int, keen: Set<Int> }
 
 fn Sweep.new(ledger: Ledger, waitlist: Waitlist, pack: Int) -> Sweep {
+  proved require waitlist.is_in_step_with(ledger) and 0 <= pack < waitlist.offers.size
+
   Sweep { pack, keen: waitlist.queued_gainers(ledger, waitlist.offers[pack]) }
 }
 
