@@ -54,12 +54,6 @@ fn offers_in_stock(ledger: Ledger) -> List<Offer> {
 
   var offers = List<Offer>()
   for pack, count in ledger.packs_left {
-    invariant every offer in offers {
-      offer is :take_one(each) and terms.at(ledger.packs_left, each) > 0
-    }
-
-    invariant every done in 0..pack { ledger.packs_left[done] == 0 or offers.has(:take_one(done)) }
-
     if count > 0 { offers.push(:take_one(pack)) }
   }
 

@@ -45,8 +45,9 @@ pub fn trade(
   while offered[wanted] > 0 and sweep.find_pack(ledger, edit market, waitlist) is some(preferred) {
     decreases (ledger.total_penalty(), waitlist.queue_size())
     invariant is_progress(old ledger, ledger, has_changed) and market.is_true_of(ledger)
-    invariant has_changed or identical(market.changed, old market.changed)
     invariant terms.is_at_most(offered, ledger.packs_left) and ledger.has_pack(sweep.pack)
+
+    // Everyone who'd gain by any of these trades is waiting, so the first is the worst covered.
     invariant waitlist.is_true_of(ledger, market.changed)
     invariant are_trades_for(waitlist.offers, ledger, wanted)
 

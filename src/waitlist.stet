@@ -3,7 +3,7 @@
 
 part proving/waitlist_terms
 
-import ./ledger { Ledger, first_is_worst_covered, only_changes, stays_ahead, stays_in_step }
+import ./ledger { Ledger, first_is_worst_covered, only_changes, stays_ahead }
 import ./lines { Offer, gains_by, is_offer }
 import ./market { Market, gains_by_any }
 import ./queue { Queue }

@@ -409,14 +409,6 @@ pub proof fn lack_is_modest(ledger: Ledger, kind: Int, few: Int) {
   if few > 0 { lack_is_modest(ledger, kind, few - 1) }
 }
 
-// Serving one recipient leaves the others' turns as they were.
-pub proof fn stays_in_step(turns: Queue, earlier: Ledger, later: Ledger, served: Int) {
-  require earlier.is_in_step_with(turns) and not turns.has(served)
-  require identical(later.request, earlier.request)
-    and only_changes(earlier.holdings, later.holdings, served)
-  claim later.is_in_step_with(turns)
-}
-
 // A turn is ahead of everyone that a later turn is.
 pub proof fn stays_ahead(ledger: Ledger, first: Turn, later: Turn) {
   claim every who: Int {

@@ -80,7 +80,6 @@ pub proof fn others_keep_their_places(
   require every who: Int { changed.has(who) == (who == absent or was_changed.has(who)) }
   claim waitlist.is_true_without(absent, later, changed)
 
-  stays_in_step(waitlist.queue, earlier, later, absent)
   others_gain_alike(earlier, later, absent, waitlist.offers)
 }
 
