@@ -1,5 +1,5 @@
-// Improves on what serving chose. No exchange raises anyone's penalty. Each function that can
-// move a pack returns whether it did.
+// Improves on what serving chose. No exchange raises anyone's penalty. Each public function
+// returns whether it moved a pack.
 
 import ./ledger { Ledger, hurting_nobody_keeps_total, is_progress, only_changes }
 import ./market { Market, stays_true }

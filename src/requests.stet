@@ -33,7 +33,8 @@ pub data Request {
 pub type Opening = last_resort | to_fit
 
 // Why a request was refused. A Text is the name of the pack type or the recipient that's at fault.
-// `penalty_too_large` also stands for units on hand that make a surplus too large to report.
+// `penalty_too_large` also stands for units on hand that make a surplus too large to report, since
+// a new case would stop a caller's `match` from building.
 pub type Problem =
   | contents_mismatch(Text)
   | needs_mismatch(Text)
