@@ -1,7 +1,10 @@
 # mixedpacks
-A Stet package that shares out packs with fixed assortments among recipients who need different mixes. You give it the pack types, their stock and each recipient's needs. It returns what to ship, which packs to open, what remains, and each recipient's shortage and surplus.
+Clothing, school supplies and aid kits come in cartons with fixed mixtures that match nobody's needs exactly. This Stet package decides who gets which. You give it the pack types, their stock and each recipient's needs. It returns what to ship, which packs to open, what remains, and each recipient's shortage and surplus.
 
-Add it to your project with `stet add PATH_TO_THIS_FOLDER local/mixedpacks`, and then:
+Each recipient says what a unit too few and a unit too many would cost it. The total of those costs is its *penalty*, which the package tries to lower. A recipient can also limit the surplus that it accepts.
+
+## A first plan
+Add the package to your project with `stet add PATH_TO_THIS_FOLDER local/mixedpacks`. Then save this program as src/main.stet, and run it with `stet run src/main.stet`.
 
 ```stet
 import local/mixedpacks { PackType, Recipient, Request, share_out }
@@ -31,7 +34,9 @@ North: packs [2, 0], loose [1, 2], surplus [0, 0]
 South: packs [1, 1], loose [0, 0], surplus [3, 0]
 opened [0, 1], left [1, 1] and loose [1, 2]
 ```
-demo/main.stet is a longer program, which prints its plan as a table.
+North gets two cartons, and a bundle is opened for the pen and the two notebooks that it still lacks. South gets a carton and a bundle, which is three pens too many.
+
+The demo is a longer program, which prints its plan as a table. To see it, run `stet run demo/main.stet` in this folder.
 
 ## What goes in and comes out
 A list that goes *by kind* follows the order of `kinds`, and one that goes *by pack type* follows `packs`. Every number that you give is a `Count`, an Int that isn't negative. Make one from outside data with `Count.of(n)`.
@@ -87,16 +92,18 @@ Units on hand count in a recipient's shortage, surplus, penalty, coverage and sh
 - A shipment's penalty or surplus could be too large for an Int, as with two spare units at a surplus penalty of `Int.max_value()`. There's then no true plan to return, so `share_out` fails with `:penalty_too_large`. That's the only way that units on hand get a request refused.
 
 ## How it decides
-By default, a pack is opened only as a last resort:
-1. **Serving.** The worst-covered recipient gets the pack that lowers its penalty most, again and again, until no pack helps anyone. Coverage is the share of its need that it has, on hand or sent, with each unit weighed by its shortage penalty for that kind.
-2. **Exchanges.** Packs that have become useless go back. Recipients trade a pack with the stock, swap with each other, or pass one on and take another from the stock, whenever one gains and nobody loses. Each exchange goes to the worst covered that would then gain by it, and holders that are alike take turns at giving up packs. A pack that goes back to the stock is offered by step 1 before an exchange may take it. While one recipient is served packs and gives others back, those who are worse covered get to trade for those packs too. Last, a sealed-only pack from the stock replaces one that may be opened, if it's no larger and does as well. Steps 1 and 2 repeat until nothing changes.
-3. **Loose units** fill the remaining shortages, each kind on its own. Each unit goes to the recipient with the smallest share of its need for that kind. Packs that may be opened are opened as they're needed, starting with the type that would waste least in filling a kind's whole shortage. That rule doesn't always waste least, since it looks at one kind and one pack type at a time.
+A recipient's *share* of a kind is the fraction of its whole need for that kind that it has, on hand or sent. Its *coverage* is the same for all kinds together, with each unit weighed by its shortage penalty, and any surplus left out.
 
-The plan is a good one, and not always the best possible. NOTES.md has the tie-breaks.
+By default, a pack is opened only as a last resort. Steps 1 and 2 repeat until nothing changes, and then step 3 is done once.
+1. **Serving.** The worst-covered recipient gets the pack that lowers its penalty most, again and again, until no pack helps anyone.
+2. **Exchanges** improve on that, and never raise anyone's penalty.
+   - A pack that later ones have made useless goes back to the stock. Before its holder is served again, those who are worse covered may trade for the pack types that were just served.
+   - A recipient may *trade* a pack for one in stock. If the pack that it wants has run out, it may *swap* with a recipient that holds one, or that holder may *pass it on* and take a different pack from the stock. Each exchange goes to the worst covered of those that would gain by it.
+   - A pack that comes back to the stock is offered by step 1 before an exchange may take it.
+   - Last, a sealed-only pack from the stock replaces one that may be opened, if it's no larger and does as well.
+3. **Loose units** fill the remaining shortages that cost anything, each kind on its own. Each unit goes to the recipient with the smallest share of that kind. Packs that may be opened are opened as they're needed, starting with the type that would waste least in filling a kind's whole shortage.
 
-Identical recipients don't always end level, since whole packs can't promise that. One may get the last pack, or be left with too little room under its limit for an exchange that its twin can make again and again, so the gap can be many packs.
-
-Time grows with the number of whole packs sent, the number of kinds and the square of the number of pack types. In bench/main.stet, sending 47,000 packs of 10 types to 2,000 recipients took 0.1 s. With 50 types and 20 kinds, 150,000 packs took 3 s, and 1.5 million took 12 s. Recipients whose packs don't change add their own time, and don't multiply the others': two depots among 10,000 shops took 0.2 s.
+Since loose units come last, a pack that may be opened can go out whole with a surplus, and none is held back for opening. NOTES.md says how ties are settled, and in what order the exchanges are tried.
 
 ## Opening to fit
 `share_out(request, opening: :to_fit)` shares the units in the packs that may be opened as if they were loose. The plan's form and the refusals are the same. Here's one request, planned both ways:
@@ -132,7 +139,35 @@ The *pool* is all the units that are loose, or in packs that may be opened. A re
 4. **Portions travel in whole packs** where those fit, the largest first. This changes nobody's units.
 5. **The rest goes loose,** and packs are opened for it by the same rules as above.
 
-Time doesn't grow with the number of packs that may be opened, so 10^16 of them take well under a second. Sealed packs are still placed one at a time.
+## Limits
+The plan is a good one, and not always the best possible.
+- **One recipient can be sent a surplus while another gets nothing,** as with the box of pencils above. When opening to fit, only a sealed-only pack can bring a surplus.
+- **Exchanges are one pack for one,** so a recipient can lack a kind while an exact fit stays in stock. Say that it needs `[50, 50]` and accepts no surplus, and there are plenty of `[5, 0]` and `[1, 1]` packs. It gets ten of the first and nothing else, though fifty of the second would be perfect.
+- **Not everyone is promised a delivery.** A recipient can get nothing while sealed-only packs stay in stock, if its units on hand have used up its limit and each pack would add a surplus.
+- **Identical recipients don't always end level.** One may get the last pack, or be left with too little room under its limit for an exchange that the other can make again and again, so the gap can be many packs.
+- **The packs that are opened don't always waste least,** since the choice looks at one kind and one pack type at a time.
+
+Time grows with the number of whole packs sent, the number of kinds and the square of the number of pack types. So keep the pack types few:
+- **List like cartons as one pack type.** Listing 2,000 one by one, for 20 recipients, took 6 s and half a gigabyte.
+- **Plan unrelated products apart.** For 300 shops, 50 styles with their own kinds and packs took 19 s in one request, and 0.1 s in a request each.
+
+Recipients whose packs don't change add their own time, and don't multiply the others'. Two depots among 10,000 shops took 0.2 s. When opening to fit, time doesn't grow with the number of packs that may be opened, so 10^16 of them take well under a second. Sealed packs are still placed one at a time.
+
+## The benchmark
+The benchmark makes up one large request, and times it with both ways of opening. Build and run it in this folder:
+
+```sh
+stet build bench/main.stet -o tmp/bench
+tmp/bench 2000 10 6 100 90
+```
+
+That asks for 2,000 recipients, 10 pack types and 6 kinds, with needs of up to 100 units of each kind, and stock for 90% of what's needed. These are its times with the default way of opening:
+
+| Arguments | Packs sent | Time |
+|-|-|-|
+| `2000 10 6 100 90` | 47,000 | 0.1 s |
+| `2000 50 20 100 90` | 150,000 | 4 s |
+| `2000 50 20 1000 90` | 1.5 million | 16 s |
 
 ## What's proved
 `share_out` fails if a list has the wrong size or a total is over 10^18. Otherwise it can fail only if a recipient has more of a kind on hand than it needs, and one of two figures is too large for an Int: its penalty if it got nothing, or its surplus of a kind if it got the whole stock. For every other request it returns a plan. It never panics, overflows or loops forever. That doesn't say how long it takes, or that memory won't run out.
@@ -150,16 +185,15 @@ Below, every shortage, surplus, penalty, coverage and share counts the units on 
 - The loose units that are left over wouldn't fill any pack that was opened.
 - A shipment's units are those of the packs and loose units that it lists. Its shortage, surplus and penalty are those of these units and the ones on hand.
 
-Those rules don't promise everyone a delivery. A recipient can get nothing while sealed-only packs stay in stock, if its units on hand have used up its limit and each pack would add a surplus.
-
-Nor do they say that whole packs are shared evenly. One recipient can be sent a surplus while another gets nothing, as REVIEWS.md shows. When opening to fit, only a sealed-only pack can bring a surplus, since these hold too:
+When opening to fit, these hold too:
 - Nobody gets a unit from the pool, loose or in a whole pack, and ends with a surplus of that kind.
 - Nobody gets a unit from the pool out of turn, in the sense above, even in a whole pack.
 
 These are proved of single steps. That a plan comes from those steps, in the order given above, is only tested.
 - Each pack that's served goes to the worst covered of the recipients that a pack in stock could help. No other pack in stock that fits its limit would lower its penalty more. A later step may move that pack again. When opening to fit, only sealed-only packs are served.
 - Each pack that's traded from the stock goes to the worst covered of those that would then gain by trading any pack for it. That leaves out the packs that a holder takes in passing one on, and the sealed-only ones that replace packs that may be opened.
-- The pair that's chosen for a swap or a passing on is the worst covered that would then gain by it and that some holder would oblige, and a holder that's no worse off. If any such holder would gain, it's the worst covered of those, and otherwise one that has the most of that pack type.
+- The recipient that's chosen to get a pack by a swap, or by having it passed on, would gain by that exchange. Nobody who is worse covered would also gain by it and could find a holder to make it with.
+- The holder that's chosen to give up that pack would be no worse off. If some holders would gain, it's the worst covered of those. Otherwise, no other willing holder has more packs of that type. That the pack then moves between the two who were chosen is only tested.
 - Nobody's penalty is higher after the exchanges than before them.
 - The pack type that's chosen for opening is the one that would waste least if it alone filled that kind's shortage, with the tie-breaks in NOTES.md.
 - When opening to fit, step 3 gives no pack back while anyone goes short. Each that it gives back lowers its recipient's penalty, and leaves nobody going short. Steps 4 and 5 give everyone exactly the units that steps 1 to 3 decided.
@@ -168,17 +202,28 @@ The proofs take Stet's standard library, such as its sort, to work as documented
 
 ## What's only tested
 These are tested on examples and on generated requests. A *plain model* is a slow, simple version of a step, and each is tried both with and without units on hand.
-- How serving breaks ties, compared with a plain model.
-- That by default no helpful trade, swap or passing on is missed. Opening to fit can miss one, since no exchanges follow its step 3.
-- By default, where every whole pack ends, compared with a plain model: the order of the exchanges and their ties, who may trade when packs have gone back, and which holder has a pack replaced by a sealed-only one.
-- That holders that are alike give up as many packs as each other, but for one, in requests where either pack type suits them.
-- That the unit that a kind is counted in doesn't change who gets the packs, tried with a kind that nobody stocks.
-- That a pack that a trade frees is served to the worst covered before an exchange can take it.
-- Which packs are opened, compared with a plain model: the order of the kinds, that the chosen type is the one that's opened, and how many packs are opened or stay closed after all.
-- When opening to fit, the exact plan, compared with a plain model: that step 1 places what the default would with no pool, that every pack that qualifies goes back, in order, and which whole packs carry each portion.
-- When opening to fit, that each recipient gets the same units as if every pack that may be opened had been given as loose units.
-- That a few large recipients among thousands of small ones, even ones that want the same packs, thousands of huge needs for loose units, and huge stocks that are opened to fit, are planned within a test's time limit.
+- Serving breaks ties as a plain model does.
+- By default, no helpful trade, swap or passing on is missed. Opening to fit can miss one, since no exchanges follow its step 3.
+- By default, every whole pack ends where a plain model puts it. That covers the order of the exchanges and their ties, who may trade when packs have gone back, and which holder has a pack replaced by a sealed-only one.
+- Identical holders give up as many packs as each other, but for one, in requests where either pack type suits them.
+- The unit that a kind is counted in doesn't change who gets the packs. This is tried with a kind that nobody stocks.
+- A pack that a trade frees is served to the worst covered before an exchange can take it.
+- The packs that are opened are those that a plain model opens. That covers the order of the kinds, opening the type that was chosen, and how many packs are opened or stay closed after all.
+- When opening to fit, step 1 places what the default would with no pool, and the rest of the plan matches a plain model. That covers which packs go back, and which whole packs carry each portion.
+- When opening to fit, each recipient gets the same units as if every pack that may be opened had been given as loose units.
+- Large requests are planned within a test's time limit. They have a few large recipients among thousands of small ones that may want the same packs, thousands of huge needs for loose units, or huge stocks that are opened to fit.
 
-These are tested on examples alone: that twins end nearly level when one has to trade for what the other is served, that a trade uses the stock before another recipient's pack, which `Problem` a refusal gives and its message, that units on hand get a request refused only if a figure in its actual plan wouldn't fit in an Int, that the limit in the code and the claims is 10^18, and the `Recipient(…)` shorthand.
+These are tested on examples alone:
+- Two identical recipients end nearly level when one has to trade for what the other is served.
+- A trade uses the stock before another recipient's pack.
+- A refusal gives the right `Problem` and message.
+- Units on hand get a request refused only if a figure in its actual plan wouldn't fit in an Int.
+- The largest total that the code and the claims allow is 10^18.
+- `Recipient(…)` gives every kind the same penalties.
 
-Nothing checks how close a plan comes to the best possible, and nothing else checks speed. One rule is checked on every call: that the plan's penalties and surpluses fit in an Int. If they don't, the request is refused.
+Nothing checks how close a plan comes to the best possible, and nothing else checks speed. One rule is checked on every call: the plan's penalties and surpluses have to fit in an Int. If they don't, the request is refused.
+
+## Changing the package
+Start at `share_out` in mixedpacks.stet, which names each promise and calls each step. The code that runs is in src/. Nothing in src/proving/ is compiled: its promises.stet spells out the promises, and its other files hold the terms and lemmas that proofs use. In tests/, the files whose names end in `model` are the plain models, samples.tests makes requests, and outcomes.tests reads plans.
+
+A change has to keep the rules in NOTES.md, and pass `stet prove --thorough` and then `stet test --thorough --scripts`.
