@@ -16,7 +16,7 @@ These hold whether or not a request opens to fit.
 11. Nobody gets a loose unit while another recipient that pays to lack that kind has a smaller share of its need for it. That's judged as if the units went one at a time. A tie goes to the higher shortage penalty for that kind, and then to the one listed first.
 12. Among those that a pack in stock could help, the worst covered is served first. When opening to fit, that's about the sealed-only packs in its first step.
 13. Of the recipients that could make the same exchange and would gain by it, the worst covered gets it first, one pack at a time. Who would gain, and who is worst covered, are judged as they stand when it's made.
-14. When opening to fit, each recipient gets the same units of each kind as if every pack that may be opened had been given as loose units. So a unit from the pool counts as a loose one that it gets in rules 8 and 11, even if it travels in a whole pack.
+14. When opening to fit, each recipient gets the same units of each kind as if every pack that may be opened had been given as loose units. So what rules 8 and 11 say of getting a loose unit holds for every unit from the pool, even one that travels in a whole pack.
 15. A crowd of shops whose packs don't change doesn't multiply the time that a few large recipients take.
 
 ## Other rules
